@@ -1,0 +1,39 @@
+// A place in ASCII text. It's cheap to copy, so a reader tries a form on a copy and keeps the copy
+// only if the form fits.
+
+const digits = ascii_set("0123456789")
+const spaces = ascii_set(" \t\r\n")
+
+pub type Cursor { text: Str, pub readonly at: Size = 0 } where at <= text.size
+
+pub fn Cursor.new(text: Str) -> Cursor { Cursor { text } }
+
+pub fn Cursor.peek(self, ahead: Size = 0) -> u8? { @text.get(@at + ahead) }
+
+// Whether a letter or a digit comes next.
+pub fn Cursor.is_in_word(self) -> Bool {
+  @peek() is some(next) and (next.is_letter() or next.is_digit())
+}
+
+pub fn Cursor.advance(edit self) {
+  require @peek() is not none
+
+  @at += 1
+}
+
+pub fn Cursor.eat(edit self, expected: Str) -> ignorable Bool {
+  if not @text.bytes[@at..].starts_with(expected) { return false }
+  @at += expected.size
+  true
+}
+
+pub fn Cursor.eat_while(edit self, set: AsciiSet) -> ignorable Str {
+  start = @at
+  @at = @text.bytes.skip(start, set)
+  @text[start..@at]
+}
+
+pub fn Cursor.eat_digits(edit self) -> Str { @eat_while(digits) }
+
+// Skips line breaks too.
+pub fn Cursor.skip_spaces(edit self) { @eat_while(spaces) }
