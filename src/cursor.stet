@@ -2,6 +2,7 @@
 // only if the form fits.
 
 const digits = ascii_set("0123456789")
+const letters = ascii_set_where(c => c.is_letter())
 const spaces = ascii_set(" \t\r\n")
 
 pub type Cursor { text: Str, pub readonly at: Size = 0 } where at <= text.size
@@ -37,3 +38,14 @@ pub fn Cursor.eat_digits(edit self) -> Str { @eat_while(digits) }
 
 // Skips line breaks too.
 pub fn Cursor.skip_spaces(edit self) { @eat_while(spaces) }
+
+pub fn Cursor.eat_letters(edit self) -> Str { @eat_while(letters) }
+
+// Skips "nº", "n.º" or "n.", which are "no", "n.o" and "n." in ASCII.
+pub fn Cursor.skip_number_sign(edit self) {
+  if not (@eat("n") or @eat("N")) { return }
+  @eat(".")
+  _ = @eat("o") or @eat("O")
+  @eat(".")
+  @skip_spaces()
+}
