@@ -3,13 +3,15 @@
 
 const digits = ascii_set("0123456789")
 const letters = ascii_set_where(c => c.is_letter())
-const spaces = ascii_set(" \t\r\n")
+const spaces = ascii_set(" \t\r\n\u{c}")
 
 pub type Cursor { text: Str, pub readonly at: Size = 0 } where at <= text.size
 
 pub fn Cursor.new(text: Str) -> Cursor { Cursor { text } }
 
 pub fn Cursor.peek(self, ahead: Size = 0) -> u8? { @text.get(@at + ahead) }
+
+pub fn Cursor.since(self, start: Size) -> Str { @text[start..@at] }
 
 // Whether a letter or a digit comes next.
 pub fn Cursor.is_in_word(self) -> Bool {
@@ -31,13 +33,19 @@ pub fn Cursor.eat(edit self, expected: Str) -> ignorable Bool {
 pub fn Cursor.eat_while(edit self, set: AsciiSet) -> ignorable Str {
   start = @at
   @at = @text.bytes.skip(start, set)
-  @text[start..@at]
+  @since(start)
 }
 
 pub fn Cursor.eat_digits(edit self) -> Str { @eat_while(digits) }
 
 // Skips line breaks too.
 pub fn Cursor.skip_spaces(edit self) { @eat_while(spaces) }
+
+// Skips the spaces ahead only if a line ends among them.
+pub fn Cursor.skip_line_break(edit self) {
+  start = @at
+  if not @eat_while(spaces).has('\n') { @at = start }
+}
 
 pub fn Cursor.eat_letters(edit self) -> Str { @eat_while(letters) }
 

@@ -1,0 +1,48 @@
+// Makes text from any of the court's systems comparable.
+import unicode
+
+// Reads UTF-8, or else the Latin-1 that older systems export.
+pub fn decode(bytes: [u8]) -> Text {
+  text = bytes.utf8() else return Text.from_latin1(bytes)
+  text.trim_prefix("\u{feff}")
+}
+
+// Drops accents and typography, but keeps capitals and line breaks.
+pub fn to_ascii(text: Str) -> Text {
+  if text.is_ascii() { return text }
+  var ascii = ""
+  for char in text.chars {
+    if Ascii.of(Int(char)) is some(byte) { ascii.push(byte) } else { add_folded(edit ascii, char) }
+  }
+
+  ascii
+}
+
+fn add_folded(edit ascii: Text, char: Char) {
+  match char {
+    // A soft hyphen only shows where a word may break, and an accent may follow its letter.
+    '\u{ad}' | '\u{200b}' | '\u{300}'..='\u{36f}' => {}
+    // 93 to 97 are where Windows puts its quotes and dashes in otherwise Latin-1 text.
+    '\u{2010}'..='\u{2015}' | '\u{2212}' | '\u{96}' | '\u{97}' => ascii.push('-')
+    '“' | '”' | '«' | '»' | '\u{93}' | '\u{94}' => ascii.push('"')
+    '°' => ascii.push('o')  // It's often typed for the º of "nº".
+    else => {
+      size = ascii.size
+      for part in unicode.nfkd("{char}").chars {
+        if Ascii.of(Int(part)) is some(byte) { ascii.push(byte) }
+      }
+
+      if ascii.size == size { ascii.push(' ') }
+    }
+  }
+}
+
+test "accents and typography are dropped" {
+  expect to_ascii("AÇÃO nº\u{a0}1 – “ﬁm” §2\ncitac\u{327}a\u{303}o")
+    == "ACAO no 1 - \"fim\"  2\ncitacao"
+}
+
+test "a file may be UTF-8 or Latin-1" {
+  expect decode("\u{feff}não") == "não"
+  expect decode(['n', 0xe3, 'o']) == "não"
+}

@@ -1,0 +1,122 @@
+// Divides ASCII text into words, marks, case numbers, registrations and dates.
+import time { Date }
+import ./calendar
+import ./case_number { CaseNumber }
+import ./cursor { Cursor }
+import ./registration { Registration }
+
+pub type Kind = word | mark(u8) | case(CaseNumber) | lawyer(Registration) | date(Date)
+
+pub data Token { kind: Kind, text: Str, line: Int, starts_line: Bool }
+
+pub fn Token.is_capitalized(self) -> Bool { @text.get(0) is some('A'..='Z') }
+
+// What a token is compared by, however it was written. A mark has no key.
+pub fn Token.key(self) -> Text? {
+  match @kind {
+    :mark(_) => none
+    :word =>
+      @text.lower_ascii().bytes.filter(byte => byte.is_letter() or byte.is_digit()).into_text()
+    :case(number) => "{number}"
+    :lawyer(lawyer) => "{lawyer}".replace(" ", "")
+    :date(date) => "{date}"
+  }
+}
+
+// To look ahead, read from a copy.
+pub type Tokens { cursor: Cursor, line: Int = 1 }
+
+pub fn Tokens.new(ascii: Str) -> Tokens { Tokens { cursor: Cursor(ascii) } }
+
+pub Tokens is Iterator {
+  fn next(edit self) -> Token? {
+    gap_start = @cursor.at
+    @cursor.skip_spaces()
+    breaks = @cursor.since(gap_start).bytes.count(byte => byte == '\n')
+    line = @line + breaks
+
+    start = @cursor.at
+    kind = try read_kind(edit @cursor)
+    text = @cursor.since(start)
+    @line = line + text.bytes.count(byte => byte == '\n')
+    Token { kind, text, line, starts_line: gap_start == 0 or breaks > 0 }
+  }
+}
+
+pub fn Tokens.peek(self) -> Token? {
+  var ahead = self
+  ahead.next()
+}
+
+fn read_kind(edit cursor: Cursor) -> Kind? {
+  first = try cursor.peek()
+  if first.is_digit() {
+    if case_number.read_at(edit cursor) is some(number) { return :case(number) }
+    if read_date(edit cursor) is some(date) { return :date(date) }
+    _ = cursor.eat_digits()
+    return :word
+  }
+
+  if first.is_letter() {
+    if registration.read_at(edit cursor) is some(lawyer) { return :lawyer(lawyer) }
+    skip_word(edit cursor)
+    return :word
+  }
+
+  cursor.advance()
+  :mark(first)
+}
+
+// Hyphens join, since "cite-se" can't be told from "inti-mação" when a line breaks there.
+fn skip_word(edit cursor: Cursor) {
+  loop {
+    letters = cursor.eat_letters()
+    var ahead = cursor
+    if not ahead.eat("-") { return }
+    ahead.skip_line_break()
+
+    // A change of case, as in "Vistos-Processo", shows that the hyphen was a dash.
+    next = ahead.peek() else return
+    if not next.is_letter() or (next is 'a'..='z') != (letters.bytes.last() is some('a'..='z')) {
+      return
+    }
+
+    var lawyer = copy ahead
+    if registration.read_at(edit lawyer) is not none { return }
+    cursor = ahead
+  }
+}
+
+const months = [
+  "janeiro", "fevereiro", "marco", "abril", "maio", "junho",
+  "julho", "agosto", "setembro", "outubro", "novembro", "dezembro",
+]
+
+const date_characters = ascii_set("0123456789/")
+
+// Reads 05/03/2026 or "5 de março de 2026".
+fn read_date(edit cursor: Cursor) -> Date? {
+  var in_digits = cursor
+  if calendar.parse_date(in_digits.eat_while(date_characters)) is some(date) {
+    cursor = in_digits
+    return date
+  }
+
+  var ahead = cursor
+  day = try ahead.eat_digits().to_int()
+  ahead.eat("o")  // The first of the month is "1º".
+  if next_word(edit ahead) != "de" { return none }
+  month = try months.find(next_word(edit ahead)) + 1
+  if next_word(edit ahead) != "de" { return none }
+  ahead.skip_spaces()
+  year = ahead.eat_digits()
+  if year.size != 4 { return none }
+  date = try Date.of(try year.to_int(), month, day)
+  cursor = ahead
+  date
+}
+
+fn next_word(edit cursor: Cursor) -> Text {
+  cursor.skip_spaces()
+  cursor.eat_letters().lower_ascii()
+}

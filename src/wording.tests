@@ -1,0 +1,54 @@
+fn fit(ruling: Str, notice: Str) -> Fit { Wording.of(ruling).fit_in(Wording.of(notice)) }
+
+test "capitals, accents, marks and line breaks don't matter" {
+  expect fit("Cite-se a ré, com urgência.", "Vistos. CITE-SE A RE\ncom urgen-\ncia. Int.").percent()
+    == 100
+}
+
+test "a changed, added or moved word is never a full match" {
+  ruling = "Defiro o pedido de tutela de urgência"
+  expect fit(ruling, "Indefiro o pedido de tutela de urgência") == Fit { found: 5, total: 7 }
+  expect fit(ruling, "Não defiro o pedido de tutela de urgência") == Fit { found: 5, total: 7 }
+  expect fit(ruling, "Defiro em parte o pedido de tutela de urgência") == Fit { found: 5, total: 7 }
+  expect fit(ruling, "de tutela de urgência. Defiro o pedido de") == Fit { found: 6, total: 7 }
+}
+
+test "a ruling of one word is found whole or not at all" {
+  expect fit("Defiro.", "Vistos. Defiro. Int.").percent() == 100
+  expect fit("Defiro.", "Vistos. Indefiro. Int.").percent() == 0
+}
+
+test "a long ruling with a slip beats a short one inside it" {
+  notice = "Defiro a gratuidade da justiça ao autr. Cite-se."
+  expect fit("Defiro a gratuidade da justiça ao autor. Cite-se.", notice).score()
+    > fit("Cite-se.", notice).score()
+}
+
+test "words that one ruling used aren't there for another" {
+  notice = Wording.of("Defiro a gratuidade ao autor. Cite-se o réu. Junte-se o laudo.")
+  left = notice.without(
+    Wording.of(
+      each("Defiro a gratuidade ao autor", "Concedo a gratuidade ao autor") + ". Cite-se o réu."
+    )
+  )
+  expect Wording.of("Cite-se o réu.").fit_in(left).percent() == 0
+  expect Wording.of("Junte-se o laudo.").fit_in(left).percent() == 100
+}
+
+type Word = defiro | indefiro | o | pedido
+
+test "a match is full just when the words appear in a row" (
+  first: Word,
+  rest: List<Word>,
+  notice: List<Word>,
+) {
+  ruling = [first] + rest
+  var is_in_a_row = false
+  for at in 0..notice.size {
+    if notice[at..].first_items(ruling.size) == ruling { is_in_a_row = true }
+  }
+
+  percent =
+    fit(ruling.map(word => word.name).join(" "), notice.map(word => word.name).join(" ")).percent()
+  expect (percent == 100) == is_in_a_row
+}
