@@ -23,6 +23,10 @@ pub fn Token.key(self) -> Text? {
   }
 }
 
+pub fn Token.is_one_of(self, words: [Str]) -> Bool {
+  @kind is :word and words.any(word => @text.equals_no_case_ascii(word))
+}
+
 // To look ahead, read from a copy.
 pub type Tokens { cursor: Cursor, line: Int = 1 }
 
@@ -46,6 +50,10 @@ pub Tokens is Iterator {
 pub fn Tokens.peek(self) -> Token? {
   var ahead = self
   ahead.next()
+}
+
+pub fn Tokens.skip_while(edit self, is_skipped: fn(Token) -> Bool) {
+  while @peek() is some(token) and is_skipped(token) { _ = @next() }
 }
 
 fn read_kind(edit cursor: Cursor) -> Kind? {

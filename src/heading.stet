@@ -1,0 +1,51 @@
+// Recognizes the heading that opens a notice. Only the cases in its heading are a notice's own.
+import ./case_number { CaseNumber }
+import ./phrases { Phrases }
+import ./tokens { Token, Tokens }
+
+// What may stand between a heading's word and its number, as in "Processo digital n.º:".
+const fillers = ["n", "no", "nos", "o", "os", "s", "numero", "numeros", "digital", "eletronico"]
+
+// Words that can't end a sentence.
+const connectives = [
+  "a", "o", "e", "as", "os", "ao", "aos", "da", "das", "de", "do", "dos", "em", "na", "nas", "no",
+  "nos", "pela", "pelo", "pelos", "com", "ou", "cf", "conforme", "ver", "vide",
+]
+
+// Reads a heading such as "Processo A" or "Processos A, B e C", and returns its cases.
+pub fn read_at(edit tokens: Tokens, openers: Phrases) -> List<CaseNumber>? {
+  var ahead = tokens, cases = List<CaseNumber>(), heading: List<CaseNumber>? = none
+  if not openers.eat(edit ahead) { return none }
+  while read_case(edit ahead) is some(number) {
+    cases.push_unique(number)
+    if can_follow_heading(ahead.peek()) { (heading, tokens) = (cases, ahead) }
+    ahead.skip_while(token => token.kind is :mark(',' | ';' | '/') or token.key() == "e")
+    _ = openers.eat(edit ahead)
+  }
+
+  heading
+}
+
+fn read_case(edit tokens: Tokens) -> CaseNumber? {
+  tokens.skip_while(token => token.kind is :mark('.' | ':') or token.is_one_of(fillers))
+  :case(number) = (try tokens.next()).kind else return none
+  number
+}
+
+// A heading's numbers are set off from what follows. In "Processo A foi extinto", they aren't.
+pub fn can_follow_heading(next: Token?) -> Bool {
+  token = next else return true
+  match token.kind {
+    :mark(mark) =>
+      mark is '-' | '(' | ':' | '|' or token.starts_line and mark is not ',' | '.' | ')'
+    else => token.starts_line and token.text.get(0) is not some('a'..='z')
+  }
+}
+
+// Whether a line that ends with this token runs on into the next, which then isn't a heading.
+pub fn runs_on(last: Token) -> Bool {
+  if last.kind is :mark(mark) { return mark is ',' | ':' | '(' }
+
+  // A lone capital is no connective: think of "Banco S/A".
+  last.is_one_of(connectives) and not (last.text.size == 1 and last.is_capitalized())
+}

@@ -1,0 +1,48 @@
+import ./plain
+import ./samples { case_a, case_b, case_c, cases }
+
+fn cases_of(text: Str) -> List<CaseNumber>? {
+  ascii = plain.to_ascii(text)
+  var tokens = Tokens(ascii)
+  read_at(edit tokens, Phrases.of(["Processo", "Processos", "Apelação", "Apelação Cível"]))
+}
+
+test "a heading gives its case" {
+  text = each(
+    "Processo {case_a} - Procedimento Comum",
+    "PROCESSO DIGITAL N.º: {case_a}\nClasse: Execução",
+    "Apelação Cível nº {case_a} (processo principal {case_b})",
+    "Processo {case_a} - apenso ao processo {case_b}",
+    "Processo {case_a}\nProcesso principal: {case_b}",
+  )
+  expect cases_of(text) == cases([case_a])
+}
+
+test "a joint heading gives all its cases" {
+  text = each(
+    "Processos nºs {case_a}, {case_b} e\n{case_c} - Vistos.",
+    "Processo {case_a}\nProcesso {case_b}\nProcesso {case_c}\nVistos.",
+    "Processos:\n{case_a}\n{case_b}\n{case_c}\nVistos.",
+  )
+  expect cases_of(text) == cases([case_a, case_b, case_c])
+}
+
+test "a sentence about a case is no heading" {
+  text = each(
+    "processo {case_a} - Rel. Des. Lima",
+    "Processo {case_a}, Rel. Des. Lima",
+    "Processo {case_a} foi extinto",
+    "Processo {case_a}\nfoi extinto",
+    "Processos {case_a} e {case_b}.",
+    "Processo apenso {case_a} - ",
+    "{case_a} - Rel. Des. Lima",
+  )
+  expect cases_of(text) is none
+}
+
+fn ends_unfinished(line: Str) -> Bool { Tokens(line).last() is some(last) and runs_on(last) }
+
+test "a line runs on if its sentence can't end there" {
+  expect ends_unfinished(each("decidido no", "AUTOS DO", "Nesse sentido:", "apensos,"))
+  expect not ends_unfinished(each("Intime-se.", "(OAB 1/SP)", "Banco S/A", "1a Vara Civel"))
+}
