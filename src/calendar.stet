@@ -1,8 +1,11 @@
 // The days on which the court works.
+import json { Json }
 import time { Date, DayNumber }
 
 // Both ends are included.
 pub data Period { first: Date, last: Date } where first <= last, "ends before it begins"
+
+pub Period is Json
 
 pub data Calendar { holidays: List<Date> = [], recesses: List<Period> = [] }
 

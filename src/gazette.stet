@@ -1,0 +1,131 @@
+// Divides an edition of the gazette into notices.
+import time { Date }
+import ./case_number { CaseNumber }
+import ./heading
+import ./phrases { Phrases }
+import ./plain
+import ./registration { Registration }
+import ./rules { Rules }
+import ./tokens { Token, Tokens }
+import ./wording { Wording }
+
+pub data Edition {
+  file: Text,
+  available: Date,  // the day it came out
+  published: Date,  // the day on which, by the court's rules, it counts as published
+}
+
+pub data Notice {
+  edition: Edition,
+  line: Int,
+  cases: List<CaseNumber>,  // those in its heading
+  cited: List<CaseNumber>,  // those that only its text mentions
+  lawyers: List<Registration>,
+  uncounted_from: Int?,  // the line after which lawyers may be another notice's
+  wording: Wording,
+}
+
+pub type Problem = no_date | second_date(line: Int) | date_too_late
+
+pub Problem is Shown {
+  fn text(self) -> Text {
+    match self {
+      :no_date => "no line gives the edition's date, as in \"Disponibilização: 05/03/2026\""
+      :second_date(line) => "line {line} gives another date, but a file holds one edition"
+      :date_too_late => "the edition's date is too far in the future"
+    }
+  }
+}
+
+// Passes each notice to `found` as it's read, since most of a large edition is about other cases.
+pub fn read(file: Str, text: Str, rules: Rules, found: fn(Notice)) -> Edition {
+  (available, body) = without_page_headers(plain.to_ascii(text), rules)
+  published = rules.publication_date(available) else fail Problem.date_too_late
+  edition = Edition { file, available, published }
+  each_draft(body, rules, draft => found(draft.finish(edition)))
+  edition
+}
+
+// Returns the edition's date, and the text with its page headers blanked, since a page may break in
+// the middle of a notice.
+fn without_page_headers(ascii: Str, rules: Rules) -> (Date, Text) {
+  labels = Phrases.of(rules.date_labels)
+  ignored = Phrases.of(rules.ignored_lines)
+  var available: Date? = none, body = ""
+  for index, line in ascii.lines() {
+    var tokens = Tokens(line)
+    if labeled_date(line, labels) is some(date) {
+      if available is some(known) and known != date { fail Problem.second_date(index + 1) }
+      available = date
+    } else if not ignored.eat(edit tokens) {
+      body.add(line)
+    }
+
+    body.push('\n')
+  }
+
+  (available else fail Problem.no_date, body)
+}
+
+fn labeled_date(line: Str, labels: Phrases) -> Date? {
+  var tokens = Tokens(line)
+  if not labels.eat(edit tokens) or tokens.next()?.kind != :mark(':') { return none }
+  while tokens.next() is some(token) {
+    if token.kind is :date(date) { return date }
+  }
+
+  none
+}
+
+// A notice that's still being read.
+type Draft { line: Int, cases: List<CaseNumber>, body: List<Token> = [] }
+
+fn each_draft(text: Str, rules: Rules, found: fn(Draft)) {
+  openers = Phrases.of(rules.headings)
+  var tokens = Tokens(text), open: Draft? = none
+  loop {
+    var from_here = copy tokens
+    token = tokens.next() else break
+    is_mid_sentence =
+      open is some(draft) and draft.body.last() is some(last) and heading.runs_on(last)
+    if token.starts_line
+        and not is_mid_sentence
+        and heading.read_at(edit from_here, openers) is some(cases) {
+      if open is some(done) { found(done) }
+      open = Draft { line: token.line, cases }
+      tokens = copy from_here
+    } else if edit open is some(draft) {
+      draft.body.push(token)
+    }
+  }
+
+  if open is some(done) { found(done) }
+}
+
+fn Draft.finish(self, edition: Edition) -> Notice {
+  var cited = Set<CaseNumber>(), lawyers = Set<Registration>()
+  var stray_heading: Int? = none, uncounted_from: Int? = none
+  for at, token in @body {
+    if token.kind is :case(number) and not @cases.has(number) {
+      cited.add(number)
+
+      // This may be the next notice, under a heading that the rules don't list. Its lawyers
+      // mustn't make this one look complete.
+      if not lawyers.is_empty() and heading.can_follow_heading(@body.get(at + 1)) {
+        stray_heading = stray_heading else token.line
+      }
+    } else if token.kind is :lawyer(lawyer) {
+      if stray_heading is none { lawyers.add(lawyer) } else { uncounted_from = stray_heading }
+    }
+  }
+
+  Notice {
+    edition,
+    line: @line,
+    cases: @cases,
+    cited: cited.keys(),
+    lawyers: lawyers.keys(),
+    uncounted_from,
+    wording: Wording.of_tokens(@body),
+  }
+}

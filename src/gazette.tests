@@ -1,0 +1,63 @@
+import ./samples { case_a, case_b, case_c, cases, march }
+
+const header = "Disponibilização: sexta-feira, 6 de março de 2026   Diário da Justiça   Página 1"
+
+fn notices_in(body: Str, rules: Rules = Rules {}) -> List<Notice> {
+  var notices = List<Notice>()
+  _ = read("day.txt", "{header}\n{body}", rules, notice => notices.push(notice))
+  notices
+}
+
+fn Notice.lawyer_list(self) -> Text { @lawyers.map(lawyer => "{lawyer}").join(", ") }
+
+test "an edition counts as published on the next business day" {
+  expect read("day.txt", header, Rules { holidays: [march(9)] }, _ => {})
+    == Edition { file: "day.txt", available: march(6), published: march(10) }
+}
+
+test "an edition needs exactly one date" {
+  expect read("", "Disponibilização em breve", Rules {}, _ => {}) fails :no_date
+  expect notices_in("\nDisponibilização: 09/03/2026") fails :second_date(3)
+  expect read("", "Disponibilização: 31/12/9999", Rules {}, _ => {}) fails :date_too_late
+}
+
+test "each notice has its own cases and lawyers" {
+  notices = notices_in("""
+    1ª Vara Cível
+    Processo {case_a} - Vistos. Cite-se. - ADV: ANA (OAB 1/SP), RUI (OAB
+    2/SP)
+    Processos {case_b} e {case_c}
+    Advogada: EVA - OAB/RJ 3
+
+    Arquivem-se.
+    """)
+  expect notices.map(notice => (notice.line, notice.cases, notice.lawyer_list()))
+    == [(3, cases([case_a]), "OAB/SP 1, OAB/SP 2"), (5, cases([case_b, case_c]), "OAB/RJ 3")]
+}
+
+test "a cited case doesn't open a notice, even at the start of a line" {
+  citation = each(
+    "Como no Processo {case_b} - Rel. Lima.",
+    "Como se decidiu no\nProcesso {case_b} - Rel. Lima.",
+    "Nesse sentido:\n\nProcesso {case_b} - Rel. Lima.",
+    "Há precedente.\nProcesso {case_b}, Rel. Lima.",
+  )
+  [notice] = notices_in("Processo {case_a} - {citation} - ADV: ANA (OAB 1/SP)") else panic("one")
+  expect notice.cases == cases([case_a]) and notice.cited == cases([case_b])
+  expect notice.lawyer_list() == "OAB/SP 1"
+}
+
+test "a notice under an unknown heading doesn't lend its lawyers to the one before" {
+  text = "Processo {case_a} - Cite-se. ANA (OAB 1/SP)\nAgravo {case_b} - Nego. RUI (OAB 2/SP)"
+  [notice] = notices_in(text) else panic("one")
+  expect notice.lawyer_list() == "OAB/SP 1" and notice.uncounted_from == 3
+  expect notices_in(text, Rules { headings: ["Processo", "Agravo"] }).size == 2
+}
+
+test "a page may break anywhere in a notice" {
+  page = "\n\u{c}Publicação Oficial do Tribunal\n{header}\n"
+  text = "Processo {case_a[..8]}{page}{case_a[8..]} - Cite-se{page}o réu. ANA (OAB{page}1/SP)"
+  [notice] = notices_in(text, Rules { ignored_lines: ["Publicação oficial"] }) else panic("one")
+  expect notice.cases == cases([case_a]) and notice.lawyer_list() == "OAB/SP 1"
+  expect notice.wording.has(Wording.of("Cite-se o réu."))
+}

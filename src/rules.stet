@@ -1,0 +1,26 @@
+// The rules that a court supplies. README.md describes each one.
+import json { Json }
+import time { Date }
+import ./calendar { Calendar, Period }
+import ./phrases
+
+type Days = Int where 0 <= it <= 365
+type Phrase = Text where not phrases.keys_of(it).is_empty(), "must have a word in it"
+
+pub data Rules {
+  holidays: List<Date> = [],
+  recesses: List<Period> = [],
+  publication_lag: Days = 1,  // Law 11.419 of 2006, article 4
+  date_labels: List<Phrase> = ["Disponibilização", "Data de disponibilização"],
+  ignored_lines: List<Phrase> = [],
+  headings: List<Phrase> = ["Processo", "Processos", "Proc.", "Autos"],
+}
+
+pub Rules is Json
+
+pub fn Rules.calendar(self) -> Calendar { Calendar { holidays: @holidays, recesses: @recesses } }
+
+// The day on which an edition counts as published, or none if the dates run out.
+pub fn Rules.publication_date(self, available: Date) -> Date? {
+  @calendar().add_business_days(available, @publication_lag)
+}
