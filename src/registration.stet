@@ -1,5 +1,6 @@
 // Lawyers' registrations with the bar (OAB), in the many ways that courts write them.
 import ./cursor { Cursor }
+import ./plain
 
 type State =
   | ac
@@ -58,7 +59,7 @@ pub fn read_at(edit cursor: Cursor) -> Registration? {
 // Reads text that holds only registrations, so "OAB" is optional. Anything else in it gives none,
 // because a lawyer who was skipped here would never be missed in a notice.
 pub fn parse_list(text: Str) -> List<Registration>? {
-  upper = text.upper_ascii()
+  upper = plain.to_ascii(text).upper_ascii()
   var cursor = Cursor(upper), registrations = List<Registration>()
   loop {
     cursor.eat_while(list_separators)

@@ -1,0 +1,98 @@
+// Reads the court's list of issued rulings.
+import csv
+import time { Date }
+import ./calendar
+import ./case_number { CaseNumber }
+import ./phrases
+import ./registration { Registration }
+import ./wording { Wording }
+
+type RulingText = Wording where not it.is_empty()
+
+pub data Ruling {
+  id: Text,
+  line: Int,  // in the list
+  case: CaseNumber,
+  issued: Date,
+  lawyers: List<Registration>,  // those that its notice has to name
+  wording: RulingText,
+}
+
+table Column | portuguese: Str | requirement: Str {
+  id         | "id"            | "can't be blank"
+  case       | "processo"      | "must be like 1000001-51.2026.8.26.0100"
+  issued     | "data"          | "must be a date, like 05/03/2026 or 2026-03-05"
+  lawyers    | "advogados"     | "must hold only registrations, like OAB/SP 12345; 678/RJ"
+  text       | "texto"         | "must have the ruling's words"
+}
+
+// None of these quotes the list, since any cell may hold a sealed name.
+pub type Problem =
+  | not_csv(csv.ParseError)
+  | missing_column(Column)
+  | bad_cell(line: Int, column: Column)
+  | repeated_id(line: Int, first_line: Int)
+
+pub Problem is Shown {
+  fn text(self) -> Text {
+    match self {
+      :not_csv(error) => "{error}"
+      :missing_column(column) => "there's no column \"{column.name}\""
+      :bad_cell(line, column) => "line {line}: \"{column.name}\" {column.requirement}"
+      :repeated_id(line, first_line) => "line {line}: line {first_line} has the same id"
+    }
+  }
+}
+
+pub fn read(text: Str) -> List<Ruling> {
+  read_rows(text) catch csv.ParseError(error) { fail Problem.not_csv(error) }
+}
+
+fn read_rows(text: Str) -> List<Ruling> {
+  var rows = csv.named_reader(text, csv.guess_separator(text))
+  rows.rename_columns(name => standard_name(name))
+  if Column.all.first_where(column => not rows.names.has(column.name)) is some(missing) {
+    fail Problem.missing_column(missing)
+  }
+
+  var rulings = List<Ruling>(), line_of_id = Map<Text, Int>()
+  while rows.next() {
+    if rows.row.all(cell => cell.is_blank()) { continue }  // Spreadsheets leave such rows.
+    ruling = read_ruling(rows)
+    if line_of_id.put(ruling.id, ruling.line) is some(first_line) {
+      fail Problem.repeated_id(ruling.line, first_line)
+    }
+
+    rulings.push(ruling)
+  }
+
+  rulings
+}
+
+fn standard_name(heading: Str) -> Text {
+  name = phrases.keys_of(heading).join(" ")
+  if Column.all.first_where(column => column.portuguese == name) is some(column) {
+    return column.name
+  }
+
+  if Column.from_name(name) is none { heading } else { name }
+}
+
+fn cell(rows: csv.Reader, column: Column) -> Str {
+  (rows.get(column.name) else panic("the header was checked")).trim()
+}
+
+fn read_ruling(rows: csv.Reader) -> Ruling {
+  line = rows.line
+  id = cell(rows, :id)
+  if id.is_empty() { fail Problem.bad_cell(line, :id) }
+  Ruling {
+    id,
+    line,
+    case: case_number.parse(cell(rows, :case)) else fail Problem.bad_cell(line, :case),
+    issued: calendar.parse_date(cell(rows, :issued)) else fail Problem.bad_cell(line, :issued),
+    lawyers: registration.parse_list(cell(rows, :lawyers))
+      else fail Problem.bad_cell(line, :lawyers),
+    wording: RulingText.of(Wording.of(cell(rows, :text))) else fail Problem.bad_cell(line, :text),
+  }
+}
