@@ -5,6 +5,7 @@ import ./calendar { Calendar, Period }
 import ./phrases
 
 type Days = Int where 0 <= it <= 365
+type Threshold = Int where 1 <= it <= 100
 type Phrase = Text where not phrases.keys_of(it).is_empty(), "must have a word in it"
 
 pub data Rules {
@@ -14,7 +15,9 @@ pub data Rules {
   date_labels: List<Phrase> = ["Disponibilização", "Data de disponibilização"],
   ignored_lines: List<Phrase> = [],
   headings: List<Phrase> = ["Processo", "Processos", "Proc.", "Autos"],
-}
+  match_percent: Threshold = 70,
+  complete_percent: Threshold = 100,
+} where match_percent <= complete_percent, "match_percent is above complete_percent"
 
 pub Rules is Json
 

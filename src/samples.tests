@@ -1,6 +1,11 @@
 // Values that several modules' tests share.
 import time { Date }
 import ./case_number { CaseNumber }
+import ./docket { Ruling }
+import ./gazette { Notice }
+import ./registration
+import ./rules { Rules }
+import ./wording { Wording }
 
 // A day in March 2026, which began on a Sunday.
 pub fn march(day: Int) -> Date { Date.of(2026, 3, day) else panic("March has no such day") }
@@ -11,4 +16,26 @@ pub const case_c = "1000003-21.2026.8.26.0100"
 
 pub fn cases(texts: [Str]) -> List<CaseNumber> {
   texts.map(text => case_number.parse(text) else panic("that isn't a case number"))
+}
+
+pub fn ruling(day: Int, text: Str, lawyers: Str = "1/SP", case: Str = case_a) -> Ruling {
+  Ruling {
+    id: "r",
+    line: 2,
+    case: cases([case])[0],
+    issued: march(day),
+    lawyers: registration.parse_list(lawyers) else panic("those aren't registrations"),
+    wording: Wording.of(text),
+  }
+}
+
+// The notices in a run of editions, each given as its day in March and its text.
+pub fn notices(editions: [(Int, Str)]) -> List<Notice> {
+  var all = List<Notice>()
+  for (day, body) in editions {
+    text = "Disponibilização: {day}/03/2026\n{body}"
+    _ = gazette.read("{day}.txt", text, Rules {}, notice => all.push(notice))
+  }
+
+  all
 }

@@ -1,0 +1,62 @@
+// One ruling's notices, and which of them stands.
+import ./docket { Ruling }
+import ./gazette { Notice }
+import ./registration { Registration }
+import ./rules { Rules }
+import ./wording { Percent }
+
+// Why a notice may not be this ruling's.
+pub table Doubt | explanation: Str {
+  same_wording  | "it fits another ruling in this case just as well"
+  short_wording | "it prints another ruling, and this one's few words may be part of that"
+}
+
+pub data Match { notice: read Notice, percent: Percent, doubt: Doubt? }
+
+// The matches are in the order of their editions.
+pub type History { pub readonly ruling: read Ruling, pub readonly matches: List<Match> = [] }
+  // A notice never matches a ruling issued after it, or one whose case isn't in its heading.
+  claim every found in @matches { @ruling.issued <= found.notice.edition.available }
+  claim every found in @matches { found.notice.cases.has(@ruling.case) }
+
+pub fn History.new(ruling: Ruling) -> History { History { ruling } }
+
+pub fn History.can_match(self, notice: Notice) -> Bool {
+  notice.cases.has(@ruling.case) and @ruling.issued <= notice.edition.available
+}
+
+pub fn History.add(edit self, take found: Match) {
+  proved require @can_match(found.notice)
+
+  @matches.push(found)
+}
+
+pub fn History.missing_lawyers(self, notice: Notice) -> List<Registration> {
+  @ruling.lawyers.filter(lawyer => not notice.lawyers.has(lawyer))
+}
+
+fn History.names_all_lawyers(self, notice: Notice) -> Bool {
+  @ruling.lawyers.all(lawyer => notice.lawyers.has(lawyer))
+}
+
+fn History.is_complete(self, found: Match, rules: Rules) -> Bool {
+  found.doubt is none
+    and found.percent >= rules.complete_percent
+    and @names_all_lawyers(found.notice)
+}
+
+// A case holds the position of the match that decides it.
+pub type Outcome = stands(Size) | lacks_lawyers(Size) | unclear(Size) | unmatched
+
+// The first complete notice stands. Printing it again changes nothing.
+pub fn History.outcome(self, rules: Rules) -> Outcome {
+  if @matches.is_empty() { return :unmatched }
+  if @matches.find_where(found => @is_complete(found, rules)) is some(at) { return :stands(at) }
+
+  // A notice that may yet prove good goes to a clerk, before anyone orders another.
+  hopeful = @matches.find_last_where(found => {
+    found.doubt is not none or @names_all_lawyers(found.notice)
+  })
+
+  if hopeful is some(at) { :unclear(at) } else { :lacks_lawyers(@matches.size - 1) }
+}
