@@ -1,0 +1,79 @@
+import ./samples { case_a, case_b, case_c, notices, ruling }
+
+const grant = "Defiro o pedido de tutela de urgência."
+const denial = "Indefiro o pedido de tutela de urgência."
+const hearing = "Designo audiência de conciliação para abril."
+
+fn printing(text: Str, lawyers: Str = "ANA (OAB 1/SP)") -> Text {
+  "Processo {case_a} - Vistos. {text} - ADV: {lawyers}\n"
+}
+
+// Each ruling's outcome, with the day of the edition that decides it.
+fn outcomes(rulings: [Ruling], editions: [(Int, Str)], rules: Rules = Rules {}) -> Text {
+  printed = notices(editions)
+  pair(rulings, printed, rules)
+    .map(history => {
+      (word, at) = match history.outcome(rules) {
+        :stands(at) => ("stands", at)
+        :lacks_lawyers(at) => ("incomplete", at)
+        :unclear(at) => ("unclear", at)
+        :unmatched => return "unmatched"
+      }
+
+      "{word} {history.matches[at].notice.edition.available.day}"
+    })
+    .join(", ")
+}
+
+test "a notice matches a ruling issued up to its own day" {
+  editions = [(6, printing(grant)[..])]
+  expect outcomes([ruling(each(2, 6), grant)], editions) == "stands 6"
+
+  // That edition counts as published on the 9th, but it had already been printed.
+  expect outcomes([ruling(each(7, 9), grant)], editions) == "unmatched"
+}
+
+test "a cited case isn't published, even with its wording and its lawyer" {
+  rulings = [ruling(2, grant, case: case_b)]
+  expect outcomes(rulings, [(3, printing("Como no processo {case_b}: {grant}"))]) == "unmatched"
+}
+
+test "a joint notice is judged for each case by that case's lawyers" {
+  rulings = [ruling(2, grant), ruling(2, grant, "2/SP", case_b), ruling(4, grant, case: case_c)]
+  joint = "Processos {case_a}, {case_b} e {case_c} - {grant} ANA (OAB 1/SP)"
+  expect outcomes(rulings, [(3, joint)]) == "stands 3, incomplete 3, unmatched"
+}
+
+test "rulings in one case are told apart by their wording" {
+  rulings = [ruling(2, grant), ruling(2, denial)]
+  expect outcomes(rulings, [(3, printing(denial))]) == "unmatched, stands 3"
+  expect outcomes(rulings, [(4, printing(denial)), (3, printing(grant))]) == "stands 3, stands 4"
+  expect outcomes(rulings, [(3, printing(grant)), (4, printing(grant))]) == "stands 3, unmatched"
+}
+
+test "a ruling inside another doesn't share its notice" {
+  rulings = [ruling(2, grant), ruling(2, "{grant} {hearing}")]
+  expect outcomes(rulings, [(3, printing("{grant} {hearing}"))]) == "unmatched, stands 3"
+  expect outcomes(rulings, [(3, printing(grant))]) == "stands 3, unmatched"
+}
+
+test "one notice may print two rulings, unless one is too short to be sure of" {
+  expect outcomes([ruling(2, grant), ruling(2, hearing)], [(3, printing("{hearing} {grant}"))])
+    == "stands 3, stands 3"
+  expect outcomes(
+    [ruling(2, grant), ruling(2, "Intime-se.")],
+    [(3, printing("{grant} Intime-se."))],
+  ) == "stands 3, unclear 3"
+}
+
+test "a notice that's only close to the wording goes to a clerk" {
+  expect outcomes([ruling(2, grant)], [(3, printing(denial))]) == "unclear 3"
+  expect outcomes([ruling(2, grant)], [(3, printing(hearing))]) == "unmatched"
+}
+
+test "the same wording twice is told apart by date, or not at all" {
+  rulings = [ruling(2, grant), ruling(9, grant)]
+  expect outcomes(rulings, [(3, printing(grant)), (10, printing(grant))]) == "stands 3, stands 10"
+  expect outcomes(rulings, [(3, printing(grant))]) == "stands 3, unmatched"
+  expect outcomes(rulings, [(10, printing(grant))]) == "unclear 10, unclear 10"
+}
