@@ -12,6 +12,7 @@ pub data Rules {
   holidays: List<Date> = [],
   recesses: List<Period> = [],
   publication_lag: Days = 1,  // Law 11.419 of 2006, article 4
+  days_to_publish: Days = 5,
   date_labels: List<Phrase> = ["Disponibilização", "Data de disponibilização"],
   ignored_lines: List<Phrase> = [],
   headings: List<Phrase> = ["Processo", "Processos", "Proc.", "Autos"],
@@ -26,4 +27,9 @@ pub fn Rules.calendar(self) -> Calendar { Calendar { holidays: @holidays, recess
 // The day on which an edition counts as published, or none if the dates run out.
 pub fn Rules.publication_date(self, available: Date) -> Date? {
   @calendar().add_business_days(available, @publication_lag)
+}
+
+// Whether a ruling should have appeared by the edition of this day.
+pub fn Rules.is_due(self, issued: Date, latest_edition: Date) -> Bool {
+  @calendar().add_business_days(issued, @days_to_publish) is some(due) and due <= latest_edition
 }

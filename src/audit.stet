@@ -1,0 +1,120 @@
+// Gives each ruling its status, and notes what a clerk should know about the inputs.
+import time { Date }
+import ./calendar { Period }
+import ./case_number { CaseNumber }
+import ./docket { Ruling }
+import ./gazette { Edition, Notice }
+import ./history { History, Outcome }
+import ./pairing
+import ./rules { Rules }
+
+// In the order of the report.
+pub table Status | needs_action: Bool | title: Str {
+  unpublished    | true               | "Never published: needs publication"
+  incomplete     | true               | "Published incompletely: needs republication"
+  unclear        | true               | "To check by hand"
+  waiting        | false              | "Not due yet"
+  published      | false              | "Published"
+}
+
+// Why a notice that mentions a ruling's case isn't that ruling's.
+pub table Miss | explanation: Str {
+  too_early    | "has its wording, but came out before it was issued"
+  other_text   | "is for this case, but has other wording"
+  only_cited   | "only cites this case"
+}
+
+pub data Lead { notice: read Notice, miss: Miss }
+
+pub data Finding { history: History, outcome: Outcome, status: Status, leads: List<Lead> }
+
+pub data Audit {
+  editions: [Edition],
+  covered: Period,
+  gaps: List<Period>,  // business days with no edition, on which a ruling could have appeared
+  findings: List<Finding>,
+}
+
+pub fn audit(rulings: [Ruling], editions: [Edition], notices: [Notice], rules: Rules) -> Audit {
+  require not editions.is_empty()
+
+  days = editions.map(edition => edition.available).sorted()
+  covered = Period { first: days[0], last: days[days.size - 1] }
+  histories = pairing.pair(rulings, notices, rules)
+  mentions = unmatched_mentions(histories, notices)
+  findings = histories.map(history => {
+    outcome = history.outcome(rules)
+    status = status_of(outcome, rules.is_due(history.ruling.issued, covered.last))
+    leads: List<Lead> = if outcome is :unmatched {
+      leads_for(history.ruling, notices, mentions)
+    } else {
+      []
+    }
+
+    Finding { history, outcome, status, leads }
+  })
+
+  Audit { editions, covered, gaps: gaps_in(days, rulings, rules), findings }
+}
+
+fn status_of(outcome: Outcome, is_due: Bool) -> Status {
+  match outcome {
+    :stands(_) => :published
+    :lacks_lawyers(_) => :incomplete
+    :unclear(_) => :unclear
+    :unmatched => if is_due { :unpublished } else { :waiting }
+  }
+}
+
+// For each case, the positions of the notices that mention it and matched none of its rulings.
+type Mentions = Map<CaseNumber, List<Size>>
+
+fn unmatched_mentions(histories: [History], notices: [Notice]) -> Mentions {
+  var matched = Set<(CaseNumber, Text, Int)>(), mentions = Mentions()
+  for history in histories {
+    for found in history.matches {
+      matched.add((history.ruling.case, found.notice.edition.file, found.notice.line))
+    }
+  }
+
+  for at, notice in notices {
+    for case in notice.cases + notice.cited {
+      if not matched.has((case, notice.edition.file, notice.line)) {
+        mentions.get_or_insert(case, []).push(at)
+      }
+    }
+  }
+
+  mentions
+}
+
+// The earliest notice for each kind of miss.
+fn leads_for(ruling: Ruling, notices: [Notice], mentions: Mentions) -> List<Lead> {
+  from notices
+
+  positions = mentions.get(ruling.case) else return []
+  Miss.all.filter_map(miss => {
+    at = try positions
+      .filter(at => miss_of(ruling, notices[at]) == miss)
+      .min_by(at => notices[at].edition.available)
+    Lead { notice: notices[at], miss }
+  })
+}
+
+fn miss_of(ruling: Ruling, notice: Notice) -> Miss? {
+  is_own = notice.cases.has(ruling.case)
+  if notice.edition.available >= ruling.issued {
+    return if is_own { :other_text } else { :only_cited }
+  }
+
+  if is_own and notice.wording.has(ruling.wording) { :too_early } else { none }
+}
+
+// Looks from the day after the first ruling up to the last edition.
+fn gaps_in(days: [Date], rulings: [Ruling], rules: Rules) -> List<Period> {
+  earliest = rulings.map(ruling => ruling.issued).min() else return []
+  first = earliest.plus_days(1) else return []
+  last = days.max() else return []
+  if first > last { return [] }
+  rules.calendar().gaps(Period { first, last }, Set.of(days))
+}
