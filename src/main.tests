@@ -1,0 +1,117 @@
+// These run the real main on a simulated machine.
+import server/scenarios { CommandResult, run_command, write_file }
+import ./samples { case_a, case_b, case_c }
+
+const columns = "id,case,issued,lawyers,text"
+
+// Runs the command on a list with these rows, and on the edition of Friday 6 March.
+fn check(rows: [Str], edition: Str, rules: Str = "\{}", options: Str = "") -> CommandResult {
+  write_file("rules.json", rules)
+  write_file("list.csv", "{columns}\n{rows.join("\n")}\n")
+  write_file("day.txt", "Disponibilização: 06/03/2026\n{edition}\n")
+  run_command("--rules rules.json list.csv day.txt {options}")
+}
+
+fn on_a_machine(scene: fn()) { scenarios.run(main, autostart: false, scene) }
+
+fn refusal(message: Str) -> CommandResult {
+  CommandResult { exit_code: 2, stderr: "gazette: {message}\n" }
+}
+
+test "a published ruling takes effect by the court's calendar" with scenarios {
+  on_a_machine(() => {
+    result = check(
+      ["7,{case_a},05/03/2026,1/SP,Cite-se."],
+      "Processo {case_a} - Cite-se. - ADV: ANA (OAB 1/SP)",
+      rules: `{"holidays": ["2026-03-09"]}`,
+    )
+    expect result == CommandResult {
+      stdout: """
+        Checked 1 ruling against 1 edition (2026-03-06). Needing action: 0.
+
+        Published (1)
+          {case_a}, ruling 7, issued 2026-03-05
+            Effective 2026-03-10, by the notice of 2026-03-06 (day.txt:2).
+
+        """,
+    }
+  })
+}
+
+test "rulings that need action come first, each with its reason" with scenarios {
+  on_a_machine(() => {
+    result = check(
+      [
+        "1,1000004-00.2026.8.26.0100,06/03/2026,,Cite-se.",
+        "2,{case_c},05/03/2026,1/SP,Defiro o pedido de tutela de urgência.",
+        "3,{case_a},05/03/2026,1/SP 2/RJ,Cite-se.",
+        "4,{case_b},03/03/2026,1/SP,Cite-se.",
+      ],
+      """
+        Processo {case_c} - Indefiro o pedido de tutela de urgência. - ADV: ANA (OAB 1/SP)
+        Processo {case_a} - Cite-se, como no {case_b}. - ADV: ANA (OAB 1/SP)
+        Agravo 1000005-88.2026.8.26.0100 - Nego. - ADV: RUI (OAB 2/RJ)
+        """,
+      rules: `{"days_to_publish": 2}`,
+    )
+    expect result == CommandResult {
+      exit_code: 1,
+      stdout: """
+        Checked 4 rulings against 1 edition (2026-03-06). Needing action: 3.
+        Warning: no edition was supplied for 2026-03-04 to 2026-03-05.
+
+        Never published: needs publication (1)
+          {case_b}, ruling 4, issued 2026-03-03
+            No match: the notice of 2026-03-06 (day.txt:3) only cites this case.
+            Some editions since the ruling weren't supplied.
+
+        Published incompletely: needs republication (1)
+          {case_a}, ruling 3, issued 2026-03-05
+            See the notice of 2026-03-06 (day.txt:3).
+            It doesn't name OAB/RJ 2.
+            Lawyers from line 4 on weren't counted: another notice seems to begin there.
+            Some editions since the ruling weren't supplied.
+
+        To check by hand (1)
+          {case_c}, ruling 2, issued 2026-03-05
+            See the notice of 2026-03-06 (day.txt:2).
+            It has 71% of the ruling's wording.
+            Some editions since the ruling weren't supplied.
+
+        Not due yet (1)
+          1000004-00.2026.8.26.0100, ruling 1, issued 2026-03-06
+            The list requires no lawyer.
+            The case number's check digits are wrong: it may be mistyped in the list.
+
+        """,
+    }
+  })
+}
+
+test "bad input is refused, and nothing is reported" with scenarios {
+  on_a_machine(() => {
+    expect check(["7,1,05/03/2026,,Cite-se."], "")
+      == refusal("list.csv: line 2: \"case\" must be like 1000001-51.2026.8.26.0100")
+    expect check([], "Disponibilização: 09/03/2026")
+      == refusal("day.txt: line 2 gives another date, but a file holds one edition")
+    expect check([], "", options: "gone.txt") == refusal("gone.txt: no such file or folder")
+    expect run_command("--rules rules.json list.csv").exit_code == 2
+  })
+}
+
+test "a mistake in the rules is refused" with scenarios {
+  rules = each(
+    `{"holiday": []}`,
+    `{"holidays": ["2026-02-30"]}`,
+    `{"recesses": [{"first": "2026-03-02", "last": "2026-03-01"}]}`,
+    `{"publication_lag": -1}`,
+    `{"headings": ["-"]}`,
+    `{"match_percent": 0}`,
+    `{"match_percent": 90, "complete_percent": 80}`,
+  )
+  on_a_machine(() => {
+    result = check([], "", rules)
+    expect result.exit_code == 2 and result.stdout == ""
+    expect result.stderr.starts_with("gazette: rules.json: ")
+  })
+}

@@ -1,0 +1,89 @@
+// Words the audit for a clerk. It quotes neither a ruling nor the gazette.
+import printf
+import ./audit { Audit, Finding, Status }
+import ./calendar { Period }
+import ./gazette { Notice }
+import ./history { History, Match }
+
+pub fn as_text(audit: Audit) -> Text {
+  var lines = [summary(audit)] + warnings(audit).map(warning => "Warning: {warning}")
+  for status in Status.all {
+    count = audit.findings.count(finding => finding.status == status)
+    if count == 0 { continue }
+    lines.push("\n{status.title} ({count})")
+    for finding in audit.findings {
+      if finding.status != status { continue }
+      ruling = finding.history.ruling
+      lines.push(
+        "  {ruling.case}, ruling {printf.replace_control_chars(ruling.id)}, issued {ruling.issued}"
+      )
+      for detail in details(finding, audit) { lines.push("    {detail}") }
+    }
+  }
+
+  lines.join("\n") + "\n"
+}
+
+fn summary(audit: Audit) -> Text {
+  rulings = audit.findings.size.with_noun("ruling", "rulings")
+  editions = audit.editions.size.with_noun("edition", "editions")
+  open = audit.findings.count(finding => finding.status.needs_action)
+  "Checked {rulings} against {editions} ({span(audit.covered)}). Needing action: {open}."
+}
+
+fn span(period: Period) -> Text {
+  if period.first == period.last { "{period.first}" } else { "{period.first} to {period.last}" }
+}
+
+fn warnings(audit: Audit) -> List<Text> {
+  audit.gaps.map(gap => "no edition was supplied for {span(gap)}.")
+}
+
+fn details(finding: Finding, audit: Audit) -> List<Text> {
+  history = finding.history
+  var lines: List<Text> = match finding.outcome {
+    :stands(at) => {
+      notice = history.matches[at].notice
+      ["Effective {notice.edition.published}, by {place(notice)}."]
+    }
+    :lacks_lawyers(at) | :unclear(at) => faults(history, history.matches[at])
+    :unmatched =>
+      finding.leads.map(lead => "No match: {place(lead.notice)} {lead.miss.explanation}.")
+  }
+
+  if history.ruling.lawyers.is_empty() { lines.push("The list requires no lawyer.") }
+  if not history.ruling.case.has_valid_check_digits() {
+    lines.push("The case number's check digits are wrong: it may be mistyped in the list.")
+  }
+
+  if finding.status.needs_action and audit.gaps.any(gap => gap.last >= history.ruling.issued) {
+    lines.push("Some editions since the ruling weren't supplied.")
+  }
+
+  lines
+}
+
+fn faults(history: History, found: Match) -> List<Text> {
+  var lines: List<Text> = ["See {place(found.notice)}."]
+  if found.doubt is some(doubt) {
+    lines.push("It may not be this ruling's: {doubt.explanation}.")
+  }
+
+  if found.percent < 100 {
+    lines.push("It has {found.percent}% of the ruling's wording.")
+  }
+
+  missing = history.missing_lawyers(found.notice)
+  if missing.is_empty() { return lines }
+  lines.push("It doesn't name {missing.map(lawyer => "{lawyer}").join(", ")}.")
+  if found.notice.uncounted_from is some(line) {
+    lines.push("Lawyers from line {line} on weren't counted: another notice seems to begin there.")
+  }
+
+  lines
+}
+
+fn place(notice: Notice) -> Text {
+  file = printf.replace_control_chars(notice.edition.file)
+  "the notice of {notice.edition.available} ({file}:{notice.line})"
+}
