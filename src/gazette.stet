@@ -1,6 +1,7 @@
 // Divides an edition of the gazette into notices.
 import time { Date }
 import ./case_number { CaseNumber }
+import ./corrections { Kind, Markers, Parts }
 import ./heading
 import ./phrases { Phrases }
 import ./plain
@@ -23,6 +24,9 @@ pub data Notice {
   lawyers: List<Registration>,
   uncounted_from: Int?,  // the line after which lawyers may be another notice's
   wording: Wording,
+  kind: Kind,
+  struck: Wording,    // what an erratum takes back
+  dates: List<Date>,  // one of which may say which notice a correction replaces
 }
 
 pub type Problem = no_date | second_date(line: Int) | date_too_late
@@ -57,7 +61,7 @@ fn without_page_headers(ascii: Str, rules: Rules) -> (Date, Text) {
     if labeled_date(line, labels) is some(date) {
       if available is some(known) and known != date { fail Problem.second_date(index + 1) }
       available = date
-    } else if not ignored.eat(edit tokens) {
+    } else if not ignored.eat_capitalized(edit tokens) {
       body.add(line)
     }
 
@@ -69,7 +73,7 @@ fn without_page_headers(ascii: Str, rules: Rules) -> (Date, Text) {
 
 fn labeled_date(line: Str, labels: Phrases) -> Date? {
   var tokens = Tokens(line)
-  if not labels.eat(edit tokens) or tokens.next()?.kind != :mark(':') { return none }
+  if not labels.eat_capitalized(edit tokens) or tokens.next()?.kind != :mark(':') { return none }
   while tokens.next() is some(token) {
     if token.kind is :date(date) { return date }
   }
@@ -78,23 +82,24 @@ fn labeled_date(line: Str, labels: Phrases) -> Date? {
 }
 
 // A notice that's still being read.
-type Draft { line: Int, cases: List<CaseNumber>, body: List<Token> = [] }
+type Draft { line: Int, cases: List<CaseNumber>, is_correction: Bool, body: List<Token> }
 
 fn each_draft(text: Str, rules: Rules, found: fn(Draft)) {
   openers = Phrases.of(rules.headings)
+  markers = Markers.of(rules)
   var tokens = Tokens(text), open: Draft? = none
   loop {
-    var from_here = copy tokens
+    here = copy tokens
     token = tokens.next() else break
-    is_mid_sentence =
-      open is some(draft) and draft.body.last() is some(last) and heading.runs_on(last)
+    previous = if open is some(draft) { draft.body.last() } else { none }
+    is_mid_sentence = previous is some(last) and heading.runs_on(last)
     if token.starts_line
-        and not is_mid_sentence
-        and heading.read_at(edit from_here, openers) is some(cases) {
+        and open_draft(here, openers, markers) is some((draft, rest))
+        and (draft.is_correction or not is_mid_sentence) {
       if open is some(done) { found(done) }
-      open = Draft { line: token.line, cases }
-      tokens = copy from_here
+      (open, tokens) = (draft, copy rest)
     } else if edit open is some(draft) {
+      if markers.begin_at(here, previous) { draft.is_correction = true }
       draft.body.push(token)
     }
   }
@@ -102,16 +107,28 @@ fn each_draft(text: Str, rules: Rules, found: fn(Draft)) {
   if open is some(done) { found(done) }
 }
 
+// Reads a heading, with any correction's title above it, and returns the tokens that follow too.
+fn open_draft(start: Tokens, openers: Phrases, markers: Markers) -> (Draft, Tokens)? {
+  from start
+
+  var tokens = start
+  title = markers.read_title(edit tokens)
+  cases = try heading.read_at(edit tokens, openers)
+  line = (try start.peek()).line
+  (Draft { line, cases, is_correction: title is not none, body: title else [] }, tokens)
+}
+
 fn Draft.finish(self, edition: Edition) -> Notice {
+  parts = if @is_correction { Parts.amended(@body) } else { Parts.unchanged(@body) }
   var cited = Set<CaseNumber>(), lawyers = Set<Registration>()
   var stray_heading: Int? = none, uncounted_from: Int? = none
-  for at, token in @body {
+  for at, token in parts.kept {
     if token.kind is :case(number) and not @cases.has(number) {
       cited.add(number)
 
       // This may be the next notice, under a heading that the rules don't list. Its lawyers
       // mustn't make this one look complete.
-      if not lawyers.is_empty() and heading.can_follow_heading(@body.get(at + 1)) {
+      if not lawyers.is_empty() and heading.can_follow_heading(parts.kept.get(at + 1)) {
         stray_heading = stray_heading else token.line
       }
     } else if token.kind is :lawyer(lawyer) {
@@ -126,6 +143,15 @@ fn Draft.finish(self, edition: Edition) -> Notice {
     cited: cited.keys(),
     lawyers: lawyers.keys(),
     uncounted_from,
-    wording: Wording.of_tokens(@body),
+    wording: Wording.of_tokens(parts.kept),
+    kind: if not @is_correction {
+      :original
+    } else if parts.struck.is_empty() {
+      :republication
+    } else {
+      :erratum
+    },
+    struck: Wording.of_tokens(parts.struck),
+    dates: parts.preamble.filter_map(token => if token.kind is :date(date) { date } else { none }),
   }
 }

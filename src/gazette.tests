@@ -61,3 +61,45 @@ test "a page may break anywhere in a notice" {
   expect notice.cases == cases([case_a]) and notice.lawyer_list() == "OAB/SP 1"
   expect notice.wording.has(Wording.of("Cite-se o réu."))
 }
+
+fn kinds_between_two_notices(text: Str) -> List<Kind> {
+  other = "Processo {case_b} - Junte-se. - ADV: RUI (OAB 2/SP)"
+  notices_in("{other}\n{text}\n{other}").map(notice => notice.kind)
+}
+
+test "a title or a note marks its own notice as a correction, and no neighbor" {
+  text = each(
+    "REPUBLICAÇÃO\nProcesso {case_a} - Cite-se.",
+    "Seguem as correções:\nREPUBLICAÇÃO\nProcesso {case_a} - Cite-se.",
+    "Republicação por incorreção - Processo {case_a} - Cite-se.",
+    "RETIFICAÇÃO DA PUBLICAÇÃO DE 03/03/2026:\n\nProcesso {case_a} - Cite-se.",
+    "Processo {case_a} (Republicação) - Cite-se.",
+    "Processo {case_a} - Monitória - Republicação de despacho: Cite-se.",
+    "Processo {case_a} - Cite-se. (republicado por ter saído com incorreção)",
+    "Processo {case_a} - Cite-se. - ADV: ANA (OAB 1/SP)\nRepublicado por incorreção",
+  )
+  expect kinds_between_two_notices(text) == [:original, :republication, :original]
+}
+
+test "a ruling that speaks of corrections isn't one" {
+  text = each(
+    "Processo {case_a} - Retificação de Registro Civil - Cite-se.",
+    "Processo {case_a} - Determino a\nretificação. O edital foi republicado por erro.",
+    "Processo {case_a} - Na sentença, onde se lê autor, leia-se réu.",
+  )
+  expect kinds_between_two_notices(text) == [:original, :original, :original]
+}
+
+test "what an erratum takes back doesn't count" {
+  [notice] = notices_in("""
+    ERRATA
+    Processo {case_a} - Na edição de 03/03/2026, onde se lê "ANA (OAB 7/SP)", leia-se "ANA (OAB
+    1/SP)", e onde se lê "audiência em 04/03/2026", leia se "perícia em 05/03/2026".
+    """)
+    else panic("one")
+  expect notice.kind == :erratum and notice.line == 2 and notice.dates == [march(3)]
+  expect notice.lawyer_list() == "OAB/SP 1"
+  expect notice.wording.has(Wording.of("perícia"))
+    and not notice.wording.has(Wording.of("audiência"))
+  expect notice.struck.has(Wording.of("audiência"))
+}

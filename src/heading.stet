@@ -15,12 +15,12 @@ const connectives = [
 // Reads a heading such as "Processo A" or "Processos A, B e C", and returns its cases.
 pub fn read_at(edit tokens: Tokens, openers: Phrases) -> List<CaseNumber>? {
   var ahead = tokens, cases = List<CaseNumber>(), heading: List<CaseNumber>? = none
-  if not openers.eat(edit ahead) { return none }
+  if not openers.eat_capitalized(edit ahead) { return none }
   while read_case(edit ahead) is some(number) {
     cases.push_unique(number)
     if can_follow_heading(ahead.peek()) { (heading, tokens) = (cases, ahead) }
     ahead.skip_while(token => token.kind is :mark(',' | ';' | '/') or token.key() == "e")
-    _ = openers.eat(edit ahead)
+    _ = openers.eat_capitalized(edit ahead)
   }
 
   heading
@@ -38,7 +38,7 @@ pub fn can_follow_heading(next: Token?) -> Bool {
   match token.kind {
     :mark(mark) =>
       mark is '-' | '(' | ':' | '|' or token.starts_line and mark is not ',' | '.' | ')'
-    else => token.starts_line and token.text.get(0) is not some('a'..='z')
+    else => token.opens_line()
   }
 }
 

@@ -13,10 +13,13 @@ pub fn Phrases.of(texts: [Text]) -> Phrases {
   Phrases { keys: texts.map(text => keys_of(text)).sorted_by(keys => -keys.size) }
 }
 
-// Reads the longest of the phrases that comes next. It has to begin with a capital, which tells a
-// title from a sentence that happens to wrap there.
+// A capital tells a title from a sentence that happens to wrap there.
+pub fn Phrases.eat_capitalized(self, edit tokens: Tokens) -> Bool {
+  tokens.peek() is some(first) and first.is_capitalized() and @eat(edit tokens)
+}
+
+// Reads the longest of the phrases that comes next.
 pub fn Phrases.eat(self, edit tokens: Tokens) -> Bool {
-  if not (tokens.peek() is some(first) and first.is_capitalized()) { return false }
   for keys in @keys {
     var ahead = tokens
     if keys.all(key => ahead.next()?.key() == key) {

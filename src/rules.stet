@@ -16,6 +16,8 @@ pub data Rules {
   date_labels: List<Phrase> = ["Disponibilização", "Data de disponibilização"],
   ignored_lines: List<Phrase> = [],
   headings: List<Phrase> = ["Processo", "Processos", "Proc.", "Autos"],
+  correction_titles: List<Phrase> = ["Republicação", "Retificação", "Errata"],
+  correction_notes: List<Phrase> = ["Republicado por", "Republicada por", "Republicação por"],
   match_percent: Threshold = 70,
   complete_percent: Threshold = 100,
 } where match_percent <= complete_percent, "match_percent is above complete_percent"

@@ -1,0 +1,80 @@
+// Recognizes the notices that correct an earlier one.
+import ./phrases { Phrases }
+import ./rules { Rules }
+import ./tokens { Token, Tokens }
+
+// An erratum gives only what changes: "onde se lê …, leia-se …".
+pub type Kind = original | republication | erratum
+
+// What may follow a title, as in "Retificação da publicação de 03/03/2026". Other words make it a
+// subject, such as "Retificação de Registro Civil".
+const title_words = [
+  "da", "de", "do", "em", "por", "incorrecao", "erro", "material", "publicacao", "edicao",
+  "intimacao", "despacho", "decisao", "sentenca", "acordao", "disponibilizada", "disponibilizado",
+  "publicada", "publicado",
+]
+
+pub type Markers { titles: Phrases, notes: Phrases }
+
+pub fn Markers.of(rules: Rules) -> Markers {
+  Markers { titles: Phrases.of(rules.correction_titles), notes: Phrases.of(rules.correction_notes) }
+}
+
+// Reads a title and the marks that set it off. Returns its tokens after the title's own phrase.
+pub fn Markers.read_title(self, edit tokens: Tokens) -> List<Token>? {
+  from tokens
+
+  var ahead = tokens, rest = List<Token>()
+  if not @titles.eat_capitalized(edit ahead) { return none }
+  while ahead.peek() is some(next) and (next.kind is :date(_) or next.is_one_of(title_words)) {
+    rest.push(next)
+    _ = ahead.next()
+  }
+
+  if ahead.peek() is some(next) and not is_break(next) and not next.opens_line() { return none }
+  ahead.skip_while(token => is_break(token))
+  tokens = ahead
+  rest
+}
+
+fn is_break(token: Token) -> Bool { token.kind is :mark('-' | ':' | '.' | '(' | ')') }
+
+// Whether a title or a note begins here, inside a notice. In the middle of a sentence, the same
+// words are the ruling's own.
+pub fn Markers.begin_at(self, tokens: Tokens, previous: Token?) -> Bool {
+  follows_break = previous is none or previous is some(token) and is_break(token)
+  if not follows_break and not (tokens.peek() is some(next) and next.opens_line()) { return false }
+
+  var ahead = copy tokens
+  @notes.eat(edit ahead) or @read_title(edit ahead) is not none
+}
+
+// A notice's text, divided by an erratum's changes.
+pub data Parts {
+  preamble: [Token],    // what comes before the first change
+  kept: List<Token>,    // everything that isn't struck
+  struck: List<Token>,  // what lies between an "onde se lê" and its "leia-se"
+}
+
+pub fn Parts.unchanged(body: [Token]) -> Parts { Parts { preamble: body, kept: body, struck: [] } }
+
+pub fn Parts.amended(body: [Token]) -> Parts {
+  var parts = Parts { preamble: body, kept: [], struck: [] }, kept_from = 0, opening: Size? = none
+  for at in 0..body.size {
+    rest = body[at..]
+    if opening is none and spells(rest, ["onde", "se", "le"]) { opening = at }
+    if opening is some(start) and (rest[0].key() == "leiase" or spells(rest, ["leia", "se"])) {
+      if parts.struck.is_empty() { parts.preamble = body[..start] }
+      parts.kept.extend(body[kept_from..start])
+      parts.struck.extend(body[start..at])
+      (kept_from, opening) = (at, none)
+    }
+  }
+
+  parts.kept.extend(body[kept_from..])
+  parts
+}
+
+fn spells(tokens: [Token], words: [Str]) -> Bool {
+  tokens.size >= words.size and every at, word in words { tokens[at].is_one_of([word]) }
+}
