@@ -14,6 +14,7 @@ pub table Status | needs_action: Bool | title: Str {
   incomplete     | true               | "Published incompletely: needs republication"
   unclear        | true               | "To check by hand"
   waiting        | false              | "Not due yet"
+  corrected      | false              | "Published by a correction"
   published      | false              | "Published"
 }
 
@@ -29,6 +30,7 @@ pub data Lead { notice: read Notice, miss: Miss }
 pub data Finding { history: History, outcome: Outcome, status: Status, leads: List<Lead> }
 
 pub data Audit {
+  rules: read Rules,
   editions: [Edition],
   covered: Period,
   gaps: List<Period>,  // business days with no edition, on which a ruling could have appeared
@@ -44,7 +46,7 @@ pub fn audit(rulings: [Ruling], editions: [Edition], notices: [Notice], rules: R
   mentions = unmatched_mentions(histories, notices)
   findings = histories.map(history => {
     outcome = history.outcome(rules)
-    status = status_of(outcome, rules.is_due(history.ruling.issued, covered.last))
+    status = status_of(history, outcome, rules.is_due(history.ruling.issued, covered.last))
     leads: List<Lead> = if outcome is :unmatched {
       leads_for(history.ruling, notices, mentions)
     } else {
@@ -54,12 +56,12 @@ pub fn audit(rulings: [Ruling], editions: [Edition], notices: [Notice], rules: R
     Finding { history, outcome, status, leads }
   })
 
-  Audit { editions, covered, gaps: gaps_in(days, rulings, rules), findings }
+  Audit { rules, editions, covered, gaps: gaps_in(days, rulings, rules), findings }
 }
 
-fn status_of(outcome: Outcome, is_due: Bool) -> Status {
+fn status_of(history: History, outcome: Outcome, is_due: Bool) -> Status {
   match outcome {
-    :stands(_) => :published
+    :stands(at) => if history.matches[at].notice.is_correction() { :corrected } else { :published }
     :lacks_lawyers(_) => :incomplete
     :unclear(_) => :unclear
     :unmatched => if is_due { :unpublished } else { :waiting }

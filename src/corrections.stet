@@ -51,22 +51,24 @@ pub fn Markers.begin_at(self, tokens: Tokens, previous: Token?) -> Bool {
 
 // A notice's text, divided by an erratum's changes.
 pub data Parts {
-  preamble: [Token],    // what comes before the first change
-  kept: List<Token>,    // everything that isn't struck
-  struck: List<Token>,  // what lies between an "onde se lê" and its "leia-se"
+  preamble: [Token],      // what comes before the first change
+  kept: List<Token>,      // everything that isn't struck
+  struck: List<[Token]>,  // what lies between each "onde se lê" and its "leia-se"
 }
 
 pub fn Parts.unchanged(body: [Token]) -> Parts { Parts { preamble: body, kept: body, struck: [] } }
+
+const strike = ["onde", "se", "le"]
 
 pub fn Parts.amended(body: [Token]) -> Parts {
   var parts = Parts { preamble: body, kept: [], struck: [] }, kept_from = 0, opening: Size? = none
   for at in 0..body.size {
     rest = body[at..]
-    if opening is none and spells(rest, ["onde", "se", "le"]) { opening = at }
+    if opening is none and spells(rest, strike) { opening = at }
     if opening is some(start) and (rest[0].key() == "leiase" or spells(rest, ["leia", "se"])) {
       if parts.struck.is_empty() { parts.preamble = body[..start] }
       parts.kept.extend(body[kept_from..start])
-      parts.struck.extend(body[start..at])
+      parts.struck.push(body[start + strike.size..at])
       (kept_from, opening) = (at, none)
     }
   }

@@ -25,9 +25,11 @@ pub data Notice {
   uncounted_from: Int?,  // the line after which lawyers may be another notice's
   wording: Wording,
   kind: Kind,
-  struck: Wording,    // what an erratum takes back
-  dates: List<Date>,  // one of which may say which notice a correction replaces
+  struck: List<Wording>,  // what an erratum takes back
+  dates: List<Date>,      // one of which may say which notice a correction replaces
 }
+
+pub fn Notice.is_correction(self) -> Bool { @kind is not :original }
 
 pub type Problem = no_date | second_date(line: Int) | date_too_late
 
@@ -91,15 +93,14 @@ fn each_draft(text: Str, rules: Rules, found: fn(Draft)) {
   loop {
     here = copy tokens
     token = tokens.next() else break
-    previous = if open is some(draft) { draft.body.last() } else { none }
-    is_mid_sentence = previous is some(last) and heading.runs_on(last)
+    is_mid_sentence = token.starts_line and open is some(draft) and heading.runs_on(draft.body)
     if token.starts_line
         and open_draft(here, openers, markers) is some((draft, rest))
         and (draft.is_correction or not is_mid_sentence) {
       if open is some(done) { found(done) }
       (open, tokens) = (draft, copy rest)
     } else if edit open is some(draft) {
-      if markers.begin_at(here, previous) { draft.is_correction = true }
+      if markers.begin_at(here, draft.body.last()) { draft.is_correction = true }
       draft.body.push(token)
     }
   }
@@ -121,14 +122,18 @@ fn open_draft(start: Tokens, openers: Phrases, markers: Markers) -> (Draft, Toke
 fn Draft.finish(self, edition: Edition) -> Notice {
   parts = if @is_correction { Parts.amended(@body) } else { Parts.unchanged(@body) }
   var cited = Set<CaseNumber>(), lawyers = Set<Registration>()
-  var stray_heading: Int? = none, uncounted_from: Int? = none
+  var stray_heading: Int? = none, uncounted_from: Int? = none, has_listed_lawyers = false
   for at, token in parts.kept {
+    if token.kind is :lawyer(_) | :mark(':') and heading.ends_with_lawyers(parts.kept[..at + 1]) {
+      has_listed_lawyers = true
+    }
+
     if token.kind is :case(number) and not @cases.has(number) {
       cited.add(number)
 
       // This may be the next notice, under a heading that the rules don't list. Its lawyers
       // mustn't make this one look complete.
-      if not lawyers.is_empty() and heading.can_follow_heading(parts.kept.get(at + 1)) {
+      if has_listed_lawyers and heading.can_follow_heading(parts.kept.get(at + 1)) {
         stray_heading = stray_heading else token.line
       }
     } else if token.kind is :lawyer(lawyer) {
@@ -151,7 +156,7 @@ fn Draft.finish(self, edition: Edition) -> Notice {
     } else {
       :erratum
     },
-    struck: Wording.of_tokens(parts.struck),
+    struck: parts.struck.map(tokens => Wording.of_tokens(tokens)),
     dates: parts.preamble.filter_map(token => if token.kind is :date(date) { date } else { none }),
   }
 }

@@ -54,6 +54,13 @@ test "a notice under an unknown heading doesn't lend its lawyers to the one befo
   expect notices_in(text, Rules { headings: ["Processo", "Agravo"] }).size == 2
 }
 
+test "a notice whose list of lawyers is empty doesn't borrow the next one's" {
+  next = each("Processo", "Agravo")
+  notices =
+    notices_in("Processo {case_a} - Cite-se. - ADV:\n{next} {case_b} - Nego. RUI (OAB 2/SP)")
+  expect notices[0].lawyers.is_empty()
+}
+
 test "a page may break anywhere in a notice" {
   page = "\n\u{c}Publicação Oficial do Tribunal\n{header}\n"
   text = "Processo {case_a[..8]}{page}{case_a[8..]} - Cite-se{page}o réu. ANA (OAB{page}1/SP)"
@@ -101,5 +108,5 @@ test "what an erratum takes back doesn't count" {
   expect notice.lawyer_list() == "OAB/SP 1"
   expect notice.wording.has(Wording.of("perícia"))
     and not notice.wording.has(Wording.of("audiência"))
-  expect notice.struck.has(Wording.of("audiência"))
+  expect notice.struck.map(text => text.has(Wording.of("audiência"))) == [false, true]
 }

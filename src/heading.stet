@@ -42,10 +42,26 @@ pub fn can_follow_heading(next: Token?) -> Bool {
   }
 }
 
-// Whether a line that ends with this token runs on into the next, which then isn't a heading.
-pub fn runs_on(last: Token) -> Bool {
+// Whether text that ends a line runs on into the next, which then isn't a heading.
+pub fn runs_on(text: [Token]) -> Bool {
+  last = text.last() else return false
+  if ends_with_lawyers(text) { return false }
   if last.kind is :mark(mark) { return mark is ',' | ':' | '(' }
 
   // A lone capital is no connective: think of "Banco S/A".
   last.is_one_of(connectives) and not (last.text.size == 1 and last.is_capitalized())
+}
+
+const lawyer_labels = ["adv", "advs", "advogado", "advogada", "advogados", "advogadas"]
+
+// Whether text ends with a list of lawyers, even an empty one, as in "Advogado(s):".
+pub fn ends_with_lawyers(text: [Token]) -> Bool {
+  ending = text.last_items(8)
+  last_word = ending.last_where(
+    token => token.kind is not :mark(_) and not token.is_one_of(["a", "s"])
+  ) else return false
+  last_word.kind is :lawyer(_)
+    or last_word.is_one_of(lawyer_labels)
+      and last_word.is_capitalized()
+      and text[text.size - 1].kind is :mark(':')
 }

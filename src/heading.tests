@@ -40,9 +40,10 @@ test "a sentence about a case is no heading" {
   expect cases_of(text) is none
 }
 
-fn ends_unfinished(line: Str) -> Bool { Tokens(line).last() is some(last) and runs_on(last) }
+fn ends_unfinished(line: Str) -> Bool { runs_on(Tokens(line).list()) }
 
 test "a line runs on if its sentence can't end there" {
   expect ends_unfinished(each("decidido no", "AUTOS DO", "Nesse sentido:", "apensos,"))
   expect not ends_unfinished(each("Intime-se.", "(OAB 1/SP)", "Banco S/A", "1a Vara Civel"))
+  expect not ends_unfinished(each("- ADV:", "Advogado(a)(s):", "ANA (OAB 1/SP),"))
 }

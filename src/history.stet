@@ -1,14 +1,17 @@
 // One ruling's notices, and which of them stands.
+import time { Date }
 import ./docket { Ruling }
 import ./gazette { Notice }
 import ./registration { Registration }
 import ./rules { Rules }
 import ./wording { Percent }
 
-// Why a notice may not be this ruling's.
+// Why a notice may not count for this ruling.
 pub table Doubt | explanation: Str {
   same_wording  | "it fits another ruling in this case just as well"
   short_wording | "it prints another ruling, and this one's few words may be part of that"
+  unsure_target | "it's a correction in this case, but doesn't print this ruling"
+  altered       | "it's an erratum that takes back some of the ruling's own words"
 }
 
 pub data Match { notice: read Notice, percent: Percent, doubt: Doubt? }
@@ -48,15 +51,35 @@ fn History.is_complete(self, found: Match, rules: Rules) -> Bool {
 // A case holds the position of the match that decides it.
 pub type Outcome = stands(Size) | lacks_lawyers(Size) | unclear(Size) | unmatched
 
-// The first complete notice stands. Printing it again changes nothing.
+// How many of the matches, from the first on, a later correction replaced.
+pub fn History.replaced_count(self) -> Size {
+  @matches.find_last_where(found => found.notice.is_correction()) else 0
+}
+
+// Of the notices that weren't replaced, the first complete one stands. Printing it again changes
+// nothing.
 pub fn History.outcome(self, rules: Rules) -> Outcome {
   if @matches.is_empty() { return :unmatched }
-  if @matches.find_where(found => @is_complete(found, rules)) is some(at) { return :stands(at) }
+  start = @replaced_count()
+  for at in start..@matches.size {
+    if @is_complete(@matches[at], rules) { return :stands(at) }
+  }
 
   // A notice that may yet prove good goes to a clerk, before anyone orders another.
-  hopeful = @matches.find_last_where(found => {
-    found.doubt is not none or @names_all_lawyers(found.notice)
-  })
+  for at in reverse start..@matches.size {
+    found = @matches[at]
+    if found.doubt is not none or @names_all_lawyers(found.notice) { return :unclear(at) }
+  }
 
-  if hopeful is some(at) { :unclear(at) } else { :lacks_lawyers(@matches.size - 1) }
+  :lacks_lawyers(@matches.size - 1)
+}
+
+// The date of publication, given the match that stands. Where corrections don't restart it, it's
+// still never that of an incomplete notice.
+pub fn History.effective_date(self, standing: Size, rules: Rules) -> Date {
+  require standing < @matches.size
+
+  first_complete = @matches[..standing].find_where(found => @is_complete(found, rules))
+  at = if rules.correction_restarts { standing } else { first_complete else standing }
+  @matches[at].notice.edition.published
 }

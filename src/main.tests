@@ -115,3 +115,31 @@ test "a mistake in the rules is refused" with scenarios {
     expect result.stderr.starts_with("gazette: rules.json: ")
   })
 }
+
+test "the court's rules say whether a correction moves the date" with scenarios {
+  (restarts, first_lawyer, effective) =
+    each((true, "1/SP", "2026-03-09"), (false, "1/SP", "2026-03-06"), (false, "9/SP", "2026-03-09"))
+  on_a_machine(() => {
+    write_file(
+      "old.txt",
+      "Disponibilização: 05/03/2026\nProcesso {case_a} - Cite-se. OAB {first_lawyer}",
+    )
+    result = check(
+      ["7,{case_a},04/03/2026,1/SP,Cite-se."],
+      "REPUBLICAÇÃO\nProcesso {case_a} - Cite-se. OAB 1/SP",
+      rules: "\{\"correction_restarts\": {restarts}}",
+      options: "old.txt",
+    )
+    expect result == CommandResult {
+      stdout: """
+        Checked 1 ruling against 2 editions (2026-03-05 to 2026-03-06). Needing action: 0.
+
+        Published by a correction (1)
+          {case_a}, ruling 7, issued 2026-03-04
+            Effective {effective}, by the notice of 2026-03-06 (day.txt:2).
+            A correction replaced the notice of 2026-03-05 (old.txt:2).
+
+        """,
+    }
+  })
+}

@@ -14,12 +14,19 @@ pub fn pair(rulings: [Ruling], notices: [Notice], rules: Rules) -> List<History>
   var rulings_by_case = Map<CaseNumber, List<Size>>()
   for at, ruling in rulings { rulings_by_case.get_or_insert(ruling.case, []).push(at) }
 
+  var has_strays = Set<CaseNumber>()  // the cases with a notice that matched no ruling
   for position in in_order(notices) {
     notice = notices[position]
     for case in notice.cases {
       in_case = rulings_by_case.get(case) else continue
       candidates = in_case.filter(at => histories[at].can_match(notice))
-      for share in share_out(notice, candidates, histories, rules) {
+      var shares = share_out(notice, candidates, histories, rules)
+      if notice.is_correction() {
+        shares = follow(notice, shares, candidates, histories, has_strays.has(case), rules)
+      }
+
+      if shares.is_empty() { has_strays.add(case) }
+      for share in shares {
         histories[share.ruling].add(Match { notice, percent: share.percent, doubt: share.doubt })
       }
     }
@@ -28,10 +35,11 @@ pub fn pair(rulings: [Ruling], notices: [Notice], rules: Rules) -> List<History>
   histories
 }
 
-// The notices' positions, oldest first.
+// The notices' positions, oldest first. Within a day, a correction follows what it may correct.
 fn in_order(notices: [Notice]) -> List<Size> {
   List.filled_by(notices.size, at => Size(at)).sorted_by(at => {
-    (notices[at].edition.available, notices[at].edition.file[..], notices[at].line)
+    notice = notices[at]
+    (notice.edition.available, notice.is_correction(), notice.edition.file[..], notice.line)
   })
 }
 
@@ -55,9 +63,21 @@ fn share_out(
     others = bids.map(bid => bid.ruling).filter(at => at != best.ruling)
     next_bids = bids_for(left, others, histories, rules)
 
-    // A rival fits as well as the best does, and by the same words.
+    // A rival fits as well as the best does, and by the same words. Courts repeat their formulas,
+    // so a notice goes to the rivals that still await one.
     rivals = bids.filter(bid => bid.fit.score() == best.fit.score() and not next_bids.has(bid))
-    shares.append(settle(rivals, is_first, histories, rules))
+    is_incidental = not is_first and best.fit.total < min_distinctive_words
+    claimants = if notice.is_correction() and not is_incidental {
+      corrected_among(rivals, notice, histories, rules)
+    } else {
+      rivals.filter(bid => histories[bid.ruling].outcome(rules) is not :stands(_))
+    }
+
+    doubt = doubt_about(claimants.size, is_incidental)
+    for bid in claimants {
+      shares.push(Share { ruling: bid.ruling, percent: bid.fit.percent(), doubt })
+    }
+
     bids = next_bids.filter(bid => not rivals.any(rival => rival.ruling == bid.ruling))
     is_first = false
   }
@@ -71,20 +91,78 @@ fn bids_for(text: Wording, candidates: [Size], histories: [History], rules: Rule
     .filter(bid => bid.fit.percent() >= rules.match_percent)
 }
 
-// Courts repeat their formulas, so among rivals a notice goes to the one that still awaits it. If
-// several do, nothing says which.
-fn settle(rivals: [Bid], is_first: Bool, histories: [History], rules: Rules) -> List<Share> {
-  awaiting = rivals.filter(bid => histories[bid.ruling].outcome(rules) is not :stands(_))
-  awaiting.map(bid => {
-    is_incidental = not is_first and bid.fit.total < min_distinctive_words
-    doubt: Doubt? = if awaiting.size > 1 {
-      :same_wording
-    } else if is_incidental {
-      :short_wording
-    } else {
-      none
-    }
+table doubt_about(claimants: Int, is_incidental: Bool) -> Doubt? {
+  1 | false => none
+  1 | true  => :short_wording
+  _ | _     => :same_wording
+}
 
-    Share { ruling: bid.ruling, percent: bid.fit.percent(), doubt }
-  })
+// A correction is for the rivals that it points at, or else for those that have appeared.
+fn corrected_among(
+  rivals: [Bid],
+  correction: Notice,
+  histories: [History],
+  rules: Rules,
+) -> List<Bid> {
+  named = rivals.filter(bid => points_at(correction, histories[bid.ruling], rules))
+  if not named.is_empty() { return named }
+  appeared = rivals.filter(bid => not histories[bid.ruling].matches.is_empty())
+  if appeared.is_empty() { rivals } else { appeared }
+}
+
+// Whether a correction gives the date of one of this ruling's notices, or takes back its wording.
+fn points_at(correction: Notice, history: History, rules: Rules) -> Bool {
+  if history.matches.is_empty() { return false }
+  correction.struck.any(
+    text => history.ruling.wording.fit_in(text).percent() >= rules.match_percent
+  )
+    or history.matches.any(found => {
+      correction.dates.has(found.notice.edition.available)
+        or correction.dates.has(found.notice.edition.published)
+    })
+}
+
+// Adds the rulings that a correction affects without printing them to those that it prints.
+fn follow(
+  correction: Notice,
+  printed: [Share],
+  candidates: [Size],
+  histories: [History],
+  has_strays: Bool,
+  rules: Rules,
+) -> List<Share> {
+  appeared = candidates.filter(at => not histories[at].matches.is_empty())
+  named = appeared.filter(at => points_at(correction, histories[at], rules))
+  if printed.any(share => appeared.has(share.ruling)) {
+    return printed.map(share => carried_over(correction, share, histories[share.ruling]))
+  }
+
+  // It prints a ruling that hadn't appeared, perhaps in place of one that was printed by mistake.
+  if not printed.is_empty() { return printed + named.map(at => unsure(at)) }
+
+  // It's surely about a ruling if it names that one's notice, or names none and has no other
+  // choice.
+  suspects = if named.is_empty() { appeared } else { named }
+  is_identified = not named.is_empty() or correction.dates.is_empty() and not has_strays
+  if correction.kind is :erratum and is_identified and suspects is [only] {
+    return [
+      carried_over(correction, Share { ruling: only, percent: 0, doubt: none }, histories[only]),
+    ]
+  }
+
+  suspects.map(at => unsure(at))
+}
+
+fn unsure(ruling: Size) -> Share { Share { ruling, percent: 0, doubt: :unsure_target } }
+
+// An erratum needn't repeat the wording of the notice that it amends, but it inherits any doubt.
+fn carried_over(correction: Notice, share: Share, history: History) -> Share {
+  if correction.kind is not :erratum or share.percent == 100 { return share }
+  amended = history.matches.last() else return share
+  alters_ruling = correction.struck.any(text => history.ruling.wording.has(text))
+  Share {
+    ruling: share.ruling,
+    percent: max(share.percent, amended.percent),
+    doubt: if alters_ruling { :altered } else { share.doubt else amended.doubt },
+  }
 }

@@ -9,7 +9,7 @@ fn printing(text: Str, lawyers: Str = "ANA (OAB 1/SP)") -> Text {
 }
 
 // Each ruling's outcome, with the day of the edition that decides it.
-fn outcomes(rulings: [Ruling], editions: [(Int, Str)], rules: Rules = Rules {}) -> Text {
+fn outcomes(rulings: [Ruling], editions: [(Int, Text)], rules: Rules = Rules {}) -> Text {
   printed = notices(editions)
   pair(rulings, printed, rules)
     .map(history => {
@@ -26,7 +26,7 @@ fn outcomes(rulings: [Ruling], editions: [(Int, Str)], rules: Rules = Rules {}) 
 }
 
 test "a notice matches a ruling issued up to its own day" {
-  editions = [(6, printing(grant)[..])]
+  editions = [(6, printing(grant))]
   expect outcomes([ruling(each(2, 6), grant)], editions) == "stands 6"
 
   // That edition counts as published on the 9th, but it had already been printed.
@@ -76,4 +76,84 @@ test "the same wording twice is told apart by date, or not at all" {
   expect outcomes(rulings, [(3, printing(grant)), (10, printing(grant))]) == "stands 3, stands 10"
   expect outcomes(rulings, [(3, printing(grant))]) == "stands 3, unmatched"
   expect outcomes(rulings, [(10, printing(grant))]) == "unclear 10, unclear 10"
+}
+
+fn republishing(text: Str, lawyers: Str = "ANA (OAB 1/SP)") -> Text {
+  "REPUBLICAÇÃO\n{printing(text, lawyers)}"
+}
+
+fn erratum(preamble: Str = "", lawyers: Str = "ANA (OAB 1/SP)") -> Text {
+  "ERRATA\n{printing("{preamble} onde se lê Ana Lina, leia-se Ana Lima.", lawyers)}"
+}
+
+test "a correction replaces the notice before it, for better or worse" {
+  rulings = [ruling(2, grant)]
+  expect outcomes(rulings, [(3, printing(grant, "")), (5, republishing(grant))]) == "stands 5"
+  expect outcomes(rulings, [(3, printing(grant)), (5, republishing(grant))]) == "stands 5"
+  expect outcomes(rulings, [(3, printing(grant)), (5, republishing(grant, ""))]) == "incomplete 5"
+  expect outcomes(rulings, [(3, republishing(grant, "") + printing(grant))]) == "incomplete 3"
+  expect outcomes(rulings, [(3, republishing(grant)), (5, republishing(grant))]) == "stands 5"
+  expect outcomes(rulings, [(3, republishing(grant, "")), (5, printing(grant))]) == "stands 5"
+}
+
+test "a correction leaves the case's other rulings alone" {
+  editions = [(3, printing(grant) + printing(denial)), (5, republishing(denial))]
+  expect outcomes([ruling(2, grant), ruling(2, denial)], editions) == "stands 3, stands 5"
+
+  with_formula = [
+    (3, printing(grant) + printing("Intime-se.")),
+    (5, republishing("{grant} Intime-se.")),
+  ]
+  expect outcomes([ruling(2, grant), ruling(2, "Intime-se.")], with_formula) == "stands 5, stands 3"
+}
+
+test "a republication isn't taken for a newer ruling with the same wording" {
+  rulings = [ruling(2, grant), ruling(4, grant)]
+  expect outcomes(rulings, [(3, printing(grant)), (5, republishing(grant))])
+    == "stands 5, unmatched"
+
+  both = (3, printing(grant))
+  expect outcomes(rulings, [both, (5, printing(grant)), (9, republishing(grant))])
+    == "unclear 9, unclear 9"
+  expect outcomes(rulings, [
+    both,
+    (5, printing(grant)),
+    (9, republishing("De 03/03/2026: {grant}")),
+  ]) == "stands 9, stands 5"
+}
+
+test "an erratum amends the only notice there is, but has to name every lawyer itself" {
+  rulings = [ruling(2, grant, "1/SP 2/SP"), ruling(4, hearing)]
+  first = (3, printing(grant))
+  expect outcomes(rulings, [first, (5, erratum(lawyers: "OAB/SP 1, OAB/SP 2"))])
+    == "stands 5, unmatched"
+  expect outcomes(rulings, [first, (5, erratum(lawyers: "OAB/SP 2"))]) == "incomplete 5, unmatched"
+  expect outcomes(rulings, [(5, erratum(lawyers: "OAB/SP 1, OAB/SP 2"))]) == "unmatched, unmatched"
+}
+
+test "an erratum is followed by the date that it gives, and otherwise isn't guessed at" {
+  rulings = [ruling(2, grant), ruling(2, hearing)]
+  first = (3, printing(grant))
+  second = (6, printing(hearing))
+  expect outcomes(rulings, [first, second, (10, erratum("Em 9 de março de 2026,"))])
+    == "stands 3, stands 10"
+  expect outcomes(rulings, [first, second, (10, erratum())]) == "unclear 10, unclear 10"
+  expect outcomes(rulings[..1], [first, second, (10, erratum())]) == "unclear 10"
+  expect outcomes(rulings[..1], [first, (10, erratum("Em 20/02/2026,"))]) == "unclear 10"
+}
+
+test "a correction that withdraws a notice, or swaps its ruling, isn't taken for its publication" {
+  first = (3, printing(grant))
+  expect outcomes([ruling(2, grant)], [first, (5, republishing("Sem efeito."))]) == "unclear 5"
+
+  swap = republishing(
+    each("Em lugar da de 03/03/2026: {hearing}", "Onde se lê {grant} leia-se {hearing}")
+  )
+  expect outcomes([ruling(2, grant), ruling(2, hearing)], [first, (5, swap)])
+    == "unclear 5, stands 5"
+}
+
+test "an erratum that changes the ruling's own words goes to a clerk" {
+  reversal = republishing("Onde se lê Defiro, leia-se Indefiro.")
+  expect outcomes([ruling(2, grant)], [(3, printing(grant)), (5, reversal)]) == "unclear 5"
 }

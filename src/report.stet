@@ -42,14 +42,22 @@ fn warnings(audit: Audit) -> List<Text> {
 fn details(finding: Finding, audit: Audit) -> List<Text> {
   history = finding.history
   var lines: List<Text> = match finding.outcome {
-    :stands(at) => {
-      notice = history.matches[at].notice
-      ["Effective {notice.edition.published}, by {place(notice)}."]
-    }
+    :stands(at) => [
+      "Effective {history.effective_date(at, audit.rules)}, by {place(history.matches[at].notice)}.",
+    ]
     :lacks_lawyers(at) | :unclear(at) => faults(history, history.matches[at])
     :unmatched =>
       finding.leads.map(lead => "No match: {place(lead.notice)} {lead.miss.explanation}.")
   }
+
+  replaced = history.matches[..history.replaced_count()]
+  verb = if finding.outcome is :unclear(at) and history.matches[at].doubt is not none {
+    "may have replaced"
+  } else {
+    "replaced"
+  }
+
+  for found in replaced { lines.push("A correction {verb} {place(found.notice)}.") }
 
   if history.ruling.lawyers.is_empty() { lines.push("The list requires no lawyer.") }
   if not history.ruling.case.has_valid_check_digits() {
@@ -65,11 +73,9 @@ fn details(finding: Finding, audit: Audit) -> List<Text> {
 
 fn faults(history: History, found: Match) -> List<Text> {
   var lines: List<Text> = ["See {place(found.notice)}."]
-  if found.doubt is some(doubt) {
-    lines.push("It may not be this ruling's: {doubt.explanation}.")
-  }
+  if found.doubt is some(doubt) { lines.push("It may not count: {doubt.explanation}.") }
 
-  if found.percent < 100 {
+  if 0 < found.percent < 100 {
     lines.push("It has {found.percent}% of the ruling's wording.")
   }
 

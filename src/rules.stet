@@ -18,6 +18,7 @@ pub data Rules {
   headings: List<Phrase> = ["Processo", "Processos", "Proc.", "Autos"],
   correction_titles: List<Phrase> = ["Republicação", "Retificação", "Errata"],
   correction_notes: List<Phrase> = ["Republicado por", "Republicada por", "Republicação por"],
+  correction_restarts: Bool = true,
   match_percent: Threshold = 70,
   complete_percent: Threshold = 100,
 } where match_percent <= complete_percent, "match_percent is above complete_percent"
