@@ -5,12 +5,13 @@ import ./calendar
 import ./case_number { CaseNumber }
 import ./phrases
 import ./registration { Registration }
+import ./secrecy { Identity }
 import ./wording { Wording }
 
 type RulingText = Wording where not it.is_empty()
 
 pub data Ruling {
-  id: Text,
+  identity: Identity,
   line: Int,  // in the list
   case: CaseNumber,
   issued: Date,
@@ -24,6 +25,8 @@ table Column | portuguese: Str | requirement: Str {
   issued     | "data"          | "must be a date, like 05/03/2026 or 2026-03-05"
   lawyers    | "advogados"     | "must hold only registrations, like OAB/SP 12345; 678/RJ"
   text       | "texto"         | "must have the ruling's words"
+  sealed     | "segredo"       | "must be yes or no (sim or não)"
+  parties    | "partes"        | "may be blank"
 }
 
 // None of these quotes the list, since any cell may hold a sealed name.
@@ -59,7 +62,7 @@ fn read_rows(text: Str) -> List<Ruling> {
   while rows.next() {
     if rows.row.all(cell => cell.is_blank()) { continue }  // Spreadsheets leave such rows.
     ruling = read_ruling(rows)
-    if line_of_id.put(ruling.id, ruling.line) is some(first_line) {
+    if line_of_id.put(cell(rows, :id), ruling.line) is some(first_line) {
       fail Problem.repeated_id(ruling.line, first_line)
     }
 
@@ -69,8 +72,17 @@ fn read_rows(text: Str) -> List<Ruling> {
   rulings
 }
 
+fn standard_form(text: Str) -> Text { phrases.keys_of(text).join(" ") }
+
+// A blank isn't a no, since that would unseal a case by accident.
+table yes_or_no(answer: Str) -> Bool? {
+  "yes" or "sim" => true
+  "no" or "nao"  => false
+  else           => none
+}
+
 fn standard_name(heading: Str) -> Text {
-  name = phrases.keys_of(heading).join(" ")
+  name = standard_form(heading)
   if Column.all.first_where(column => column.portuguese == name) is some(column) {
     return column.name
   }
@@ -86,8 +98,10 @@ fn read_ruling(rows: csv.Reader) -> Ruling {
   line = rows.line
   id = cell(rows, :id)
   if id.is_empty() { fail Problem.bad_cell(line, :id) }
+  is_sealed =
+    yes_or_no(standard_form(cell(rows, :sealed))) else fail Problem.bad_cell(line, :sealed)
   Ruling {
-    id,
+    identity: Identity(id, cell(rows, :parties), is_sealed),
     line,
     case: case_number.parse(cell(rows, :case)) else fail Problem.bad_cell(line, :case),
     issued: calendar.parse_date(cell(rows, :issued)) else fail Problem.bad_cell(line, :issued),

@@ -1,6 +1,6 @@
 import ./samples { case_a, cases, march }
 
-const header = "id,case,issued,lawyers,text\n"
+const header = "sealed,parties,id,case,issued,lawyers,text\n"
 
 fn complaint(text: Str) -> Text {
   _ = read(text) catch problem { return "{problem}" }
@@ -9,11 +9,11 @@ fn complaint(text: Str) -> Text {
 
 test "a list may be in English or Portuguese, with any other columns" {
   text = each(
-    "{header}7,{case_a},2026-03-02,OAB/SP 1; 2/RJ,\"Vistos.\nCite-se.\"\n",
-    "Texto;Juiz;ID;Processo;Data;Advogados\r\nVistos. Cite-se.;Eva; 7 ;{case_a};2/3/2026;OAB/SP nº 1, RJ 2\r\n;;;;;\r\n",
+    "{header}no,,7,{case_a},2026-03-02,OAB/SP 1; 2/RJ,\"Vistos.\nCite-se.\"\n",
+    "Segredo;Partes;Texto;Juiz;ID;Processo;Data;Advogados\r\nNÃO;;Vistos. Cite-se.;Eva; 7 ;{case_a};2/3/2026;OAB/SP nº 1, RJ 2\r\n;;;;;;;\r\n",
   )
   [ruling] = read(text) else panic("one")
-  expect (ruling.id, ruling.line, ruling.issued) == ("7", 2, march(2))
+  expect (ruling.identity, ruling.line, ruling.issued) == (Identity("7", "", false), 2, march(2))
   expect [ruling.case] == cases([case_a])
   expect ruling.lawyers == registration.parse_list("1/SP 2/RJ")
   expect ruling.wording.has(Wording.of("vistos cite-se"))
@@ -22,17 +22,21 @@ test "a list may be in English or Portuguese, with any other columns" {
 test "a mistake in the list is refused, with its line and column" {
   expect read("") fails :missing_column(:id)
   expect read("id,case,issued,text\n") fails :missing_column(:lawyers)
-  expect read("{header},{case_a},2026-03-02,,Cite-se") fails :bad_cell(2, :id)
-  expect read("{header}7,123,2026-03-02,,Cite-se") fails :bad_cell(2, :case)
-  expect read("{header}7,{case_a},30/02/2026,,Cite-se") fails :bad_cell(2, :issued)
-  expect read("{header}7,{case_a},2026-03-02,123,Cite-se") fails :bad_cell(2, :lawyers)
-  expect read("{header}7,{case_a},2026-03-02,,...") fails :bad_cell(2, :text)
-  expect read("{header}7,{case_a}") fails :not_csv(_)
-  expect read(header + "7,{case_a},2026-03-02,,Cite-se\n".repeat(2)) fails :repeated_id(3, 2)
+  expect read("{header}no,,,{case_a},2026-03-02,,Cite-se") fails :bad_cell(2, :id)
+  expect read("{header}{each("", "talvez")},,7,{case_a},2026-03-02,,Cite-se") fails :bad_cell(
+    2,
+    :sealed,
+  )
+  expect read("{header}no,,7,123,2026-03-02,,Cite-se") fails :bad_cell(2, :case)
+  expect read("{header}no,,7,{case_a},30/02/2026,,Cite-se") fails :bad_cell(2, :issued)
+  expect read("{header}no,,7,{case_a},2026-03-02,123,Cite-se") fails :bad_cell(2, :lawyers)
+  expect read("{header}no,,7,{case_a},2026-03-02,,...") fails :bad_cell(2, :text)
+  expect read("{header}no,,7,{case_a}") fails :not_csv(_)
+  expect read(header + "no,,7,{case_a},2026-03-02,,Cite-se\n".repeat(2)) fails :repeated_id(3, 2)
 }
 
 test "a complaint never quotes the list" {
   expect complaint("7,{case_a},Maria Sigilo") == "there's no column \"id\""
-  expect complaint("{header}7,{case_a},Maria Sigilo,,Cite-se")
+  expect complaint("{header}no,,7,{case_a},Maria Sigilo,,Cite-se")
     == "line 2: \"issued\" must be a date, like 05/03/2026 or 2026-03-05"
 }

@@ -9,6 +9,7 @@ import ./gazette { Edition, Notice }
 import ./plain
 import ./report
 import ./rules { Rules }
+import ./secrecy { Seal }
 
 // Checks that each of a court's rulings was published in its gazette.
 data Options {
@@ -78,7 +79,7 @@ fn run(options: Options) -> Exit {
   rulings = read_rulings(options.rulings)
   (editions, notices) = read_gazette(options.editions, rulings, rules)
   checked = audit.audit(rulings, editions, notices, rules)
-  io.with_stdout(print => print(report.as_text(checked))) catch e {
+  io.with_stdout(print => print(report.as_text(checked, Seal.of(rulings)))) catch e {
     fail Failure { exit: :output_lost, message: "the report is incomplete: {e}" }
   }
 

@@ -2,7 +2,7 @@
 import server/scenarios { CommandResult, run_command, write_file }
 import ./samples { case_a, case_b, case_c }
 
-const columns = "id,case,issued,lawyers,text"
+const columns = "id,case,issued,lawyers,text,sealed,parties"
 
 // Runs the command on a list with these rows, and on the edition of Friday 6 March.
 fn check(rows: [Str], edition: Str, rules: Str = "\{}", options: Str = "") -> CommandResult {
@@ -21,7 +21,7 @@ fn refusal(message: Str) -> CommandResult {
 test "a published ruling takes effect by the court's calendar" with scenarios {
   on_a_machine(() => {
     result = check(
-      ["7,{case_a},05/03/2026,1/SP,Cite-se."],
+      ["7,{case_a},05/03/2026,1/SP,Cite-se.,no,"],
       "Processo {case_a} - Cite-se. - ADV: ANA (OAB 1/SP)",
       rules: `{"holidays": ["2026-03-09"]}`,
     )
@@ -42,10 +42,10 @@ test "rulings that need action come first, each with its reason" with scenarios 
   on_a_machine(() => {
     result = check(
       [
-        "1,1000004-00.2026.8.26.0100,06/03/2026,,Cite-se.",
-        "2,{case_c},05/03/2026,1/SP,Defiro o pedido de tutela de urgência.",
-        "3,{case_a},05/03/2026,1/SP 2/RJ,Cite-se.",
-        "4,{case_b},03/03/2026,1/SP,Cite-se.",
+        "1,1000004-00.2026.8.26.0100,06/03/2026,,Cite-se.,no,",
+        "2,{case_c},05/03/2026,1/SP,Defiro o pedido de tutela de urgência.,no,",
+        "3,{case_a},05/03/2026,1/SP 2/RJ,Cite-se.,no,",
+        "4,{case_b},03/03/2026,1/SP,Cite-se.,no,",
       ],
       """
         Processo {case_c} - Indefiro o pedido de tutela de urgência. - ADV: ANA (OAB 1/SP)
@@ -90,7 +90,7 @@ test "rulings that need action come first, each with its reason" with scenarios 
 
 test "bad input is refused, and nothing is reported" with scenarios {
   on_a_machine(() => {
-    expect check(["7,1,05/03/2026,,Cite-se."], "")
+    expect check(["7,1,05/03/2026,,Cite-se.,no,"], "")
       == refusal("list.csv: line 2: \"case\" must be like 1000001-51.2026.8.26.0100")
     expect check([], "Disponibilização: 09/03/2026")
       == refusal("day.txt: line 2 gives another date, but a file holds one edition")
@@ -125,7 +125,7 @@ test "the court's rules say whether a correction moves the date" with scenarios 
       "Disponibilização: 05/03/2026\nProcesso {case_a} - Cite-se. OAB {first_lawyer}",
     )
     result = check(
-      ["7,{case_a},04/03/2026,1/SP,Cite-se."],
+      ["7,{case_a},04/03/2026,1/SP,Cite-se.,no,"],
       "REPUBLICAÇÃO\nProcesso {case_a} - Cite-se. OAB 1/SP",
       rules: "\{\"correction_restarts\": {restarts}}",
       options: "old.txt",
@@ -138,6 +138,41 @@ test "the court's rules say whether a correction moves the date" with scenarios 
           {case_a}, ruling 7, issued 2026-03-04
             Effective {effective}, by the notice of 2026-03-06 (day.txt:2).
             A correction replaced the notice of 2026-03-05 (old.txt:2).
+
+        """,
+    }
+  })
+}
+
+test "a sealed case's names stay out, wherever the inputs have them" with scenarios {
+  on_a_machine(() => {
+    write_file(
+      "maria-sigilo.txt",
+      "Disponibilização: 05/03/2026\nProcesso {case_a} - Cite-se Maria Sigilo.",
+    )
+    result = check(
+      [
+        "Sigilo 1,{case_a},04/03/2026,1/SP,Cite-se Maria Sigilo.,sim,Maria Sigilo",
+        "2,{case_b},04/03/2026,1/SP,Cite-se.,não,MARIA SIGILO; Banco Azul",
+      ],
+      "Processo {case_b} - Maria Sigilo x Banco Azul - Cite-se. OAB 1/SP",
+      options: "maria-sigilo.txt",
+    )
+    expect result == CommandResult {
+      exit_code: 1,
+      stdout: """
+        Checked 2 rulings against 2 editions (2026-03-05 to 2026-03-06). Needing action: 1.
+
+        Published incompletely: needs republication (1)
+          {case_a}, the ruling on line 2 of the list, issued 2026-03-04
+            Sealed case.
+            See the notice of 2026-03-05 (line 2).
+            It doesn't name OAB/SP 1.
+
+        Published (1)
+          {case_b}, ruling 2, issued 2026-03-04
+            Parties: Banco Azul
+            Effective 2026-03-09, by the notice of 2026-03-06 (day.txt:2).
 
         """,
     }

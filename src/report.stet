@@ -2,10 +2,12 @@
 import printf
 import ./audit { Audit, Finding, Status }
 import ./calendar { Period }
+import ./docket { Ruling }
 import ./gazette { Notice }
 import ./history { History, Match }
+import ./secrecy { Caption, Seal }
 
-pub fn as_text(audit: Audit) -> Text {
+pub fn as_text(audit: Audit, seal: Seal) -> Text {
   var lines = [summary(audit)] + warnings(audit).map(warning => "Warning: {warning}")
   for status in Status.all {
     count = audit.findings.count(finding => finding.status == status)
@@ -14,10 +16,9 @@ pub fn as_text(audit: Audit) -> Text {
     for finding in audit.findings {
       if finding.status != status { continue }
       ruling = finding.history.ruling
-      lines.push(
-        "  {ruling.case}, ruling {printf.replace_control_chars(ruling.id)}, issued {ruling.issued}"
-      )
-      for detail in details(finding, audit) { lines.push("    {detail}") }
+      caption = seal.caption(ruling)
+      lines.push("  {ruling.case}, {label(ruling, caption)}, issued {ruling.issued}")
+      for detail in parties(caption) + details(finding, audit, seal) { lines.push("    {detail}") }
     }
   }
 
@@ -39,15 +40,26 @@ fn warnings(audit: Audit) -> List<Text> {
   audit.gaps.map(gap => "no edition was supplied for {span(gap)}.")
 }
 
-fn details(finding: Finding, audit: Audit) -> List<Text> {
+fn label(ruling: Ruling, caption: Caption) -> Text {
+  id = caption.id else return "the ruling on line {ruling.line} of the list"
+  "ruling {printf.replace_control_chars(id)}"
+}
+
+fn parties(caption: Caption) -> List<Text> {
+  if caption.is_sealed { return ["Sealed case."] }
+  if caption.parties.is_empty() { return [] }
+  ["Parties: {printf.replace_control_chars(caption.parties.join("; "))}"]
+}
+
+fn details(finding: Finding, audit: Audit, seal: Seal) -> List<Text> {
   history = finding.history
   var lines: List<Text> = match finding.outcome {
     :stands(at) => [
-      "Effective {history.effective_date(at, audit.rules)}, by {place(history.matches[at].notice)}.",
+      "Effective {history.effective_date(at, audit.rules)}, by {place(history.matches[at].notice, seal)}.",
     ]
-    :lacks_lawyers(at) | :unclear(at) => faults(history, history.matches[at])
+    :lacks_lawyers(at) | :unclear(at) => faults(history, history.matches[at], seal)
     :unmatched =>
-      finding.leads.map(lead => "No match: {place(lead.notice)} {lead.miss.explanation}.")
+      finding.leads.map(lead => "No match: {place(lead.notice, seal)} {lead.miss.explanation}.")
   }
 
   replaced = history.matches[..history.replaced_count()]
@@ -57,7 +69,9 @@ fn details(finding: Finding, audit: Audit) -> List<Text> {
     "replaced"
   }
 
-  for found in replaced { lines.push("A correction {verb} {place(found.notice)}.") }
+  for found in replaced {
+    lines.push("A correction {verb} {place(found.notice, seal)}.")
+  }
 
   if history.ruling.lawyers.is_empty() { lines.push("The list requires no lawyer.") }
   if not history.ruling.case.has_valid_check_digits() {
@@ -71,8 +85,8 @@ fn details(finding: Finding, audit: Audit) -> List<Text> {
   lines
 }
 
-fn faults(history: History, found: Match) -> List<Text> {
-  var lines: List<Text> = ["See {place(found.notice)}."]
+fn faults(history: History, found: Match, seal: Seal) -> List<Text> {
+  var lines: List<Text> = ["See {place(found.notice, seal)}."]
   if found.doubt is some(doubt) { lines.push("It may not count: {doubt.explanation}.") }
 
   if 0 < found.percent < 100 {
@@ -89,7 +103,8 @@ fn faults(history: History, found: Match) -> List<Text> {
   lines
 }
 
-fn place(notice: Notice) -> Text {
-  file = printf.replace_control_chars(notice.edition.file)
-  "the notice of {notice.edition.available} ({file}:{notice.line})"
+fn place(notice: Notice, seal: Seal) -> Text {
+  file = notice.edition.file
+  prefix = if seal.allows(file) { "{printf.replace_control_chars(file)}:" } else { "line " }
+  "the notice of {notice.edition.available} ({prefix}{notice.line})"
 }

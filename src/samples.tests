@@ -5,6 +5,7 @@ import ./docket { Ruling }
 import ./gazette { Notice }
 import ./registration
 import ./rules { Rules }
+import ./secrecy { Identity }
 import ./wording { Wording }
 
 // A day in March 2026, which began on a Sunday.
@@ -20,7 +21,7 @@ pub fn cases(texts: [Str]) -> List<CaseNumber> {
 
 pub fn ruling(day: Int, text: Str, lawyers: Str = "1/SP", case: Str = case_a) -> Ruling {
   Ruling {
-    id: "r",
+    identity: Identity("1", "", false),
     line: 2,
     case: cases([case])[0],
     issued: march(day),

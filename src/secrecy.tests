@@ -1,0 +1,32 @@
+import ./samples { case_a, case_b, ruling }
+
+fn listed(case: Str, id: Str, parties: Str, is_sealed: Bool) -> Ruling {
+  Ruling { ..ruling(2, "Cite-se.", case: case), identity: Identity(id, parties, is_sealed) }
+}
+
+fn captions(rulings: [Ruling]) -> List<Caption> {
+  seal = Seal.of(rulings)
+  rulings.map(each => seal.caption(each))
+}
+
+test "one sealed ruling seals its case, and no other" {
+  expect captions([
+    listed(case_a, "2026/7", "Ana Lima", false),
+    listed(case_a, "ana-8", "", true),
+    listed(case_b, "s-9", " Rui Melo ;; Eva Sá", false),
+  ])
+    == [
+      Caption { id: "2026/7", parties: [], is_sealed: true },
+      Caption { id: none, parties: [], is_sealed: true },
+      Caption { id: "s-9", parties: ["Rui Melo", "Eva Sá"], is_sealed: false },
+    ]
+}
+
+test "a sealed name is left out of open cases too, however it's written" {
+  sealed = each("João Lima", "Eva Sá; JOAO LIMA", "Autor: João Lima (menor)", "Eva Sá x João Lima")
+  open = each("João Lima", "Espólio de JOAO  LIMA", "joao_lima2", "JoãoLima")
+  expect captions([
+    listed(case_a, "1", sealed, true),
+    listed(case_b, open, "{open}; João Melo", false),
+  ])[1] == Caption { id: none, parties: ["João Melo"], is_sealed: false }
+}
