@@ -40,6 +40,16 @@ pub data Audit {
 pub fn audit(rulings: [Ruling], editions: [Edition], notices: [Notice], rules: Rules) -> Audit {
   require not editions.is_empty()
 
+  // Each ruling has one finding, which calls it published only if one of its notices names every
+  // lawyer, has its case in the heading, and came out no earlier than it was issued.
+  claim result.findings.size == rulings.size
+  claim every at, finding in result.findings {
+    finding.history.ruling == rulings[at]
+      and if finding.status is :published | :corrected {
+        any found in finding.history.matches { is_valid_for(found.notice, rulings[at]) }
+      }
+  }
+
   days = editions.map(edition => edition.available).sorted()
   covered = Period { first: days[0], last: days[days.size - 1] }
   histories = pairing.pair(rulings, notices, rules)
@@ -57,6 +67,12 @@ pub fn audit(rulings: [Ruling], editions: [Edition], notices: [Notice], rules: R
   })
 
   Audit { rules, editions, covered, gaps: gaps_in(days, rulings, rules), findings }
+}
+
+spec fn is_valid_for(notice: Notice, ruling: Ruling) -> Bool {
+  ruling.issued <= notice.edition.available
+    and notice.cases.has(ruling.case)
+    and every lawyer in ruling.lawyers { notice.lawyers.has(lawyer) }
 }
 
 fn status_of(history: History, outcome: Outcome, is_due: Bool) -> Status {

@@ -48,6 +48,12 @@ fn History.is_complete(self, found: Match, rules: Rules) -> Bool {
     and @names_all_lawyers(found.notice)
 }
 
+spec fn names_everyone(notice: Notice, ruling: Ruling) -> Bool {
+  every required in ruling.lawyers {
+    any named in notice.lawyers { named == required }
+  }
+}
+
 // A case holds the position of the match that decides it.
 pub type Outcome = stands(Size) | lacks_lawyers(Size) | unclear(Size) | unmatched
 
@@ -59,6 +65,32 @@ pub fn History.replaced_count(self) -> Size {
 // Of the notices that weren't replaced, the first complete one stands. Printing it again changes
 // nothing.
 pub fn History.outcome(self, rules: Rules) -> Outcome {
+  // The notice that stands names every required lawyer, and no correction came after it.
+  claim if result is :stands(at) {
+    at < @matches.size
+      and names_everyone(@matches[at].notice, @ruling)
+      and every later in @matches[at + 1..] { later.notice.kind == :original }
+  }
+
+  // Nobody is asked to republish while a notice that names every lawyer is in force.
+  claim if result is :lacks_lawyers(_) {
+    every at, found in @matches {
+      not names_everyone(found.notice, @ruling)
+        or any later in @matches[at + 1..] { later.notice.kind != :original }
+    }
+  }
+
+  // A ruling whose latest notice is surely its own, word for word and with every lawyer, is
+  // published.
+  claim if @matches.last() is some(last)
+      and last.doubt is none
+      and last.percent == 100
+      and names_everyone(last.notice, @ruling) {
+    result is :stands(_)
+  }
+
+  claim (result is :unmatched) == @matches.is_empty()
+
   if @matches.is_empty() { return :unmatched }
   start = @replaced_count()
   for at in start..@matches.size {
@@ -78,6 +110,12 @@ pub fn History.outcome(self, rules: Rules) -> Outcome {
 // still never that of an incomplete notice.
 pub fn History.effective_date(self, standing: Size, rules: Rules) -> Date {
   require standing < @matches.size
+  claim if rules.correction_restarts { result == @matches[standing].notice.edition.published }
+  claim if names_everyone(@matches[standing].notice, @ruling) {
+    any found in @matches {
+      result == found.notice.edition.published and names_everyone(found.notice, @ruling)
+    }
+  }
 
   first_complete = @matches[..standing].find_where(found => @is_complete(found, rules))
   at = if rules.correction_restarts { standing } else { first_complete else standing }

@@ -10,29 +10,38 @@ import ./wording { Fit, Percent, Wording }
 const min_distinctive_words = 5
 
 pub fn pair(rulings: [Ruling], notices: [Notice], rules: Rules) -> List<History> {
+  // Each ruling has one history, in the order of the list.
+  claim are_histories_of(result, rulings)
+
   var histories = rulings.map(ruling => History(ruling))
   var rulings_by_case = Map<CaseNumber, List<Size>>()
   for at, ruling in rulings { rulings_by_case.get_or_insert(ruling.case, []).push(at) }
 
   var has_strays = Set<CaseNumber>()  // the cases with a notice that matched no ruling
   for position in in_order(notices) {
+    invariant are_histories_of(histories, rulings)
+
     notice = notices[position]
     for case in notice.cases {
-      in_case = rulings_by_case.get(case) else continue
-      candidates = in_case.filter(at => histories[at].can_match(notice))
-      var shares = share_out(notice, candidates, histories, rules)
-      if notice.is_correction() {
-        shares = follow(notice, shares, candidates, histories, has_strays.has(case), rules)
-      }
+      invariant are_histories_of(histories, rulings)
 
+      in_case = rulings_by_case.get(case) else continue
+      shares = shares_in(notice, in_case, histories, has_strays.has(case), rules)
       if shares.is_empty() { has_strays.add(case) }
       for share in shares {
+        invariant are_histories_of(histories, rulings)
+
         histories[share.ruling].add(Match { notice, percent: share.percent, doubt: share.doubt })
       }
     }
   }
 
   histories
+}
+
+spec fn are_histories_of(histories: [History], rulings: [Ruling]) -> Bool {
+  histories.size == rulings.size
+    and every at in 0..rulings.size { histories[at].ruling == rulings[at] }
 }
 
 // The notices' positions, oldest first. Within a day, a correction follows what it may correct.
@@ -48,6 +57,24 @@ data Share { ruling: Size, percent: Percent, doubt: Doubt? }
 
 data Bid { ruling: Size, fit: Fit }
 
+// What a notice does for the rulings of one case.
+fn shares_in(
+  notice: Notice,
+  in_case: [Size],
+  histories: [History],
+  has_strays: Bool,
+  rules: Rules,
+) -> List<Share> {
+  claim every share in result {
+    share.ruling < histories.size and histories[share.ruling].can_match(notice)
+  }
+
+  candidates = in_case.filter(at => histories[at].can_match(notice))
+  printed = share_out(notice, candidates, histories, rules)
+  if not notice.is_correction() { return printed }
+  follow(notice, printed, candidates, histories, has_strays, rules)
+}
+
 // The ruling that fits best takes its words out of the notice, and the others may then match only
 // what's left. So a notice can print two rulings, but the same words never count for both.
 fn share_out(
@@ -56,9 +83,14 @@ fn share_out(
   histories: [History],
   rules: Rules,
 ) -> List<Share> {
+  claim every share in result { candidates.has(share.ruling) }
+
   var shares = List<Share>(), left = notice.wording, is_first = true
   var bids = bids_for(left, candidates, histories, rules)
   while bids.max_by(bid => bid.fit.score()) is some(best) {
+    invariant every share in shares { candidates.has(share.ruling) }
+    invariant every bid in bids { candidates.has(bid.ruling) }
+
     left = left.without(histories[best.ruling].ruling.wording)
     others = bids.map(bid => bid.ruling).filter(at => at != best.ruling)
     next_bids = bids_for(left, others, histories, rules)
@@ -74,10 +106,7 @@ fn share_out(
     }
 
     doubt = doubt_about(claimants.size, is_incidental)
-    for bid in claimants {
-      shares.push(Share { ruling: bid.ruling, percent: bid.fit.percent(), doubt })
-    }
-
+    shares += claimants.map(bid => Share { ruling: bid.ruling, percent: bid.fit.percent(), doubt })
     bids = next_bids.filter(bid => not rivals.any(rival => rival.ruling == bid.ruling))
     is_first = false
   }
@@ -86,6 +115,8 @@ fn share_out(
 }
 
 fn bids_for(text: Wording, candidates: [Size], histories: [History], rules: Rules) -> List<Bid> {
+  claim every bid in result { candidates.has(bid.ruling) }
+
   candidates
     .map(at => Bid { ruling: at, fit: histories[at].ruling.wording.fit_in(text) })
     .filter(bid => bid.fit.percent() >= rules.match_percent)
@@ -104,6 +135,8 @@ fn corrected_among(
   histories: [History],
   rules: Rules,
 ) -> List<Bid> {
+  claim every bid in result { rivals.has(bid) }
+
   named = rivals.filter(bid => points_at(correction, histories[bid.ruling], rules))
   if not named.is_empty() { return named }
   appeared = rivals.filter(bid => not histories[bid.ruling].matches.is_empty())
@@ -113,13 +146,16 @@ fn corrected_among(
 // Whether a correction gives the date of one of this ruling's notices, or takes back its wording.
 fn points_at(correction: Notice, history: History, rules: Rules) -> Bool {
   if history.matches.is_empty() { return false }
-  correction.struck.any(
-    text => history.ruling.wording.fit_in(text).percent() >= rules.match_percent
-  )
-    or history.matches.any(found => {
-      correction.dates.has(found.notice.edition.available)
-        or correction.dates.has(found.notice.edition.published)
-    })
+  is_struck = correction.struck.any(text => {
+    history.ruling.wording.fit_in(text).percent() >= rules.match_percent
+  })
+
+  is_dated = history.matches.any(found => {
+    correction.dates.has(found.notice.edition.available)
+      or correction.dates.has(found.notice.edition.published)
+  })
+
+  is_struck or is_dated
 }
 
 // Adds the rulings that a correction affects without printing them to those that it prints.
@@ -131,6 +167,10 @@ fn follow(
   has_strays: Bool,
   rules: Rules,
 ) -> List<Share> {
+  claim if every share in printed { candidates.has(share.ruling) } {
+    every share in result { candidates.has(share.ruling) }
+  }
+
   appeared = candidates.filter(at => not histories[at].matches.is_empty())
   named = appeared.filter(at => points_at(correction, histories[at], rules))
   if printed.any(share => appeared.has(share.ruling)) {
