@@ -1,0 +1,20 @@
+#!/bin/sh
+# Runs the built program on the example in README.md, in both of the encodings that it reads.
+set -e
+example=$(dirname "$0")/../example
+cp "$example"/rules.json "$example"/rulings.csv "$example"/gazette/*.txt .
+
+check() {
+  code=0
+  "$PROGRAM" --rules rules.json rulings.csv 2026-*.txt > report || code=$?
+  test "$code" = 1
+  sed 's|example/gazette/||' "$example/report.txt" | diff - report
+}
+
+check
+
+for file in rulings.csv 2026-*.txt; do
+  iconv -f UTF-8 -t ISO-8859-1 "$file" | sed 's/$/\r/' > converted
+  mv converted "$file"
+done
+check
