@@ -103,12 +103,14 @@ const months = [
   "julho", "agosto", "setembro", "outubro", "novembro", "dezembro",
 ]
 
-const date_characters = ascii_set("0123456789/")
-
 // Reads 05/03/2026 or "5 de março de 2026".
 fn read_date(edit cursor: Cursor) -> Date? {
   var in_digits = cursor
-  if calendar.parse_date(in_digits.eat_while(date_characters)) is some(date) {
+  for part in 0..3 {
+    if part == 0 or in_digits.eat("/") { _ = in_digits.eat_digits() }
+  }
+
+  if calendar.parse_date(in_digits.since(cursor.at)) is some(date) {
     cursor = in_digits
     return date
   }

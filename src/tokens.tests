@@ -14,6 +14,10 @@ test "a longer run of digits doesn't hold a case number" {
   expect keys("910000015120268260100") == "910000015120268260100"
 }
 
+test "a long run of numbers and slashes is read in one pass" {
+  expect Tokens("1/".repeat(100_000)).count() == 200_000
+}
+
 test "a word is the same wherever its line breaks" {
   expect keys(each("Cite-se a ré", "Cite-\nse a ré", "CI-\r\n\nTE-SE A RE")) == "citese a re"
   expect keys("Vistos-\nProcesso - réu") == "vistos processo reu"
