@@ -22,7 +22,7 @@ pub data Notice {
   cases: List<CaseNumber>,  // those in its heading
   cited: List<CaseNumber>,  // those that only its text mentions
   lawyers: List<Registration>,
-  uncounted_from: Int?,  // the line after which lawyers may be another notice's
+  unsure_lawyers: List<Registration>,  // those that may belong to the next notice
   wording: Wording,
   kind: Kind,
   struck: List<Wording>,  // what an erratum takes back
@@ -121,33 +121,15 @@ fn open_draft(start: Tokens, openers: Phrases, markers: Markers) -> (Draft, Toke
 
 fn Draft.finish(self, edition: Edition) -> Notice {
   parts = if @is_correction { Parts.amended(@body) } else { Parts.unchanged(@body) }
-  var cited = Set<CaseNumber>(), lawyers = Set<Registration>()
-  var stray_heading: Int? = none, uncounted_from: Int? = none, has_listed_lawyers = false
-  for at, token in parts.kept {
-    if token.kind is :lawyer(_) | :mark(':') and heading.ends_with_lawyers(parts.kept[..at + 1]) {
-      has_listed_lawyers = true
-    }
-
-    if token.kind is :case(number) and not @cases.has(number) {
-      cited.add(number)
-
-      // This may be the next notice, under a heading that the rules don't list. Its lawyers
-      // mustn't make this one look complete.
-      if has_listed_lawyers and heading.can_follow_heading(parts.kept.get(at + 1)) {
-        stray_heading = stray_heading else token.line
-      }
-    } else if token.kind is :lawyer(lawyer) {
-      if stray_heading is none { lawyers.add(lawyer) } else { uncounted_from = stray_heading }
-    }
-  }
-
+  end = own_part_size(parts.kept, @cases)
+  cited = parts.kept.filter_map(token => cited_case(token, @cases))
   Notice {
     edition,
     line: @line,
     cases: @cases,
-    cited: cited.keys(),
-    lawyers: lawyers.keys(),
-    uncounted_from,
+    cited: Set.of(cited).keys(),
+    lawyers: lawyers_in(parts.kept[..end]),
+    unsure_lawyers: lawyers_in(parts.kept[end..]),
     wording: Wording.of_tokens(parts.kept),
     kind: if not @is_correction {
       :original
@@ -159,4 +141,27 @@ fn Draft.finish(self, edition: Edition) -> Notice {
     struck: parts.struck.map(tokens => Wording.of_tokens(tokens)),
     dates: parts.preamble.filter_map(token => if token.kind is :date(date) { date } else { none }),
   }
+}
+
+// Another case after a list of lawyers may open the next notice, under a heading that wasn't
+// recognized. That one's lawyers mustn't make this one look complete.
+fn own_part_size(body: [Token], own_cases: [CaseNumber]) -> Size {
+  var has_listed_lawyers = false
+  for at, token in body {
+    if has_listed_lawyers and cited_case(token, own_cases) is not none { return at }
+    if token.kind is :lawyer(_) | :mark(':') and heading.ends_with_lawyers(body[..at + 1]) {
+      has_listed_lawyers = true
+    }
+  }
+
+  body.size
+}
+
+fn cited_case(token: Token, own_cases: [CaseNumber]) -> CaseNumber? {
+  if token.kind is :case(number) and not own_cases.has(number) { number } else { none }
+}
+
+fn lawyers_in(tokens: [Token]) -> List<Registration> {
+  Set.of(tokens.filter_map(token => if token.kind is :lawyer(lawyer) { lawyer } else { none }))
+    .keys()
 }

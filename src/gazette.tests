@@ -50,8 +50,9 @@ test "a cited case doesn't open a notice, even at the start of a line" {
 test "a notice under an unknown heading doesn't lend its lawyers to the one before" {
   text = "Processo {case_a} - Cite-se. ANA (OAB 1/SP)\nAgravo {case_b} - Nego. RUI (OAB 2/SP)"
   [notice] = notices_in(text) else panic("one")
-  expect notice.lawyer_list() == "OAB/SP 1" and notice.uncounted_from == 3
+  expect notice.lawyer_list() == "OAB/SP 1" and "{notice.unsure_lawyers}" == "[OAB/SP 2]"
   expect notices_in(text, Rules { headings: ["Processo", "Agravo"] }).size == 2
+  expect notices_in(text.replace(" - Nego", ", de Santos"))[0].lawyer_list() == "OAB/SP 1"
 }
 
 test "a notice whose list of lawyers is empty doesn't borrow the next one's" {

@@ -33,7 +33,7 @@ fn read_case(edit tokens: Tokens) -> CaseNumber? {
 }
 
 // A heading's numbers are set off from what follows. In "Processo A foi extinto", they aren't.
-pub fn can_follow_heading(next: Token?) -> Bool {
+fn can_follow_heading(next: Token?) -> Bool {
   token = next else return true
   match token.kind {
     :mark(mark) =>

@@ -100,7 +100,9 @@ pub fn History.outcome(self, rules: Rules) -> Outcome {
   // A notice that may yet prove good goes to a clerk, before anyone orders another.
   for at in reverse start..@matches.size {
     found = @matches[at]
-    if found.doubt is not none or @names_all_lawyers(found.notice) { return :unclear(at) }
+    may_name_all =
+      @missing_lawyers(found.notice).all(lawyer => found.notice.unsure_lawyers.has(lawyer))
+    if found.doubt is not none or may_name_all { return :unclear(at) }
   }
 
   :lacks_lawyers(@matches.size - 1)

@@ -1,4 +1,4 @@
-import ./samples { case_a, notices, ruling }
+import ./samples { case_a, case_b, notices, ruling }
 
 // A notice's lawyers, how much of the wording it has, and any doubt about it.
 type Printing = (Str, Percent, Doubt?)
@@ -26,6 +26,11 @@ test "one notice has to name every lawyer, exactly" {
   named = each("", "OAB/SP 1", "OAB/SP 1, OAB/RJ 2", "OAB/SP 1, OAB/SP 22", "OAB/SP 1, OAB/SP 2-A")
   expect outcome_of([(named, 100, none)]) == :lacks_lawyers(0)
   expect outcome_of([(named, 100, none), ("OAB/SP 2", 100, none)]) == :lacks_lawyers(1)
+}
+
+test "a lawyer who may be the next notice's goes to a clerk" {
+  expect outcome_of([("OAB/SP 1\nAgravo {case_b} - OAB/SP 2", 100, none)]) == :unclear(0)
+  expect outcome_of([("OAB/SP 1\nAgravo {case_b} - OAB/SP 3", 100, none)]) == :lacks_lawyers(0)
 }
 
 test "a doubt, or less wording than the court accepts, goes to a clerk" {

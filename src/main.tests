@@ -44,7 +44,7 @@ test "rulings that need action come first, each with its reason" with scenarios 
       [
         "1,1000004-00.2026.8.26.0100,06/03/2026,,Cite-se.,no,",
         "2,{case_c},05/03/2026,1/SP,Defiro o pedido de tutela de urgência.,no,",
-        "3,{case_a},05/03/2026,1/SP 2/RJ,Cite-se.,no,",
+        "3,{case_a},05/03/2026,1/SP 2/RJ 3/MG,Cite-se.,no,",
         "4,{case_b},03/03/2026,1/SP,Cite-se.,no,",
       ],
       """
@@ -68,8 +68,8 @@ test "rulings that need action come first, each with its reason" with scenarios 
         Published incompletely: needs republication (1)
           {case_a}, ruling 3, issued 2026-03-05
             See the notice of 2026-03-06 (day.txt:3).
-            It doesn't name OAB/RJ 2.
-            Lawyers from line 4 on weren't counted: another notice seems to begin there.
+            It names OAB/RJ 2 only after another case, where the next notice may have begun.
+            It doesn't name OAB/MG 3.
             Some editions since the ruling weren't supplied.
 
         To check by hand (1)

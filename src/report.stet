@@ -93,11 +93,14 @@ fn faults(history: History, found: Match, seal: Seal) -> List<Text> {
     lines.push("It has {found.percent}% of the ruling's wording.")
   }
 
-  missing = history.missing_lawyers(found.notice)
-  if missing.is_empty() { return lines }
-  lines.push("It doesn't name {missing.map(lawyer => "{lawyer}").join(", ")}.")
-  if found.notice.uncounted_from is some(line) {
-    lines.push("Lawyers from line {line} on weren't counted: another notice seems to begin there.")
+  for lawyer in history.missing_lawyers(found.notice) {
+    lines.push(
+      if found.notice.unsure_lawyers.has(lawyer) {
+        "It names {lawyer} only after another case, where the next notice may have begun."
+      } else {
+        "It doesn't name {lawyer}."
+      }
+    )
   }
 
   lines
