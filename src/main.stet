@@ -3,6 +3,7 @@ import cli
 import io
 import json
 import system
+import time { Date }
 import ./audit
 import ./docket { Ruling }
 import ./gazette { Edition, Notice }
@@ -52,34 +53,39 @@ fn read_rulings(file: cli.File) -> List<Ruling> {
   docket.read(text) catch e { fail bad_input(file, "{e}") }
 }
 
+type Gazette {
+  editions: List<Edition> = [],
+  notices: List<Notice> = [],
+  blank_days: List<Date> = [],  // those of the editions in which no notice was recognized
+}
+
 // Keeps only the notices that mention a listed case.
-fn read_gazette(
-  files: [cli.File],
-  rulings: [Ruling],
-  rules: Rules,
-) -> (List<Edition>, List<Notice>) {
+fn read_gazette(files: [cli.File], rulings: [Ruling], rules: Rules) -> Gazette {
   listed = Set.of(rulings.map(ruling => ruling.case))
-  var editions = List<Edition>(), notices = List<Notice>()
+  var all = Gazette {}
   for file in files {
     text = read_text(file)
+    var has_notices = false
     edition = gazette.read(file.text(), text, rules, notice => {
-      if (notice.cases + notice.cited).any(case => listed.has(case)) { notices.push(notice) }
+      has_notices = true
+      if (notice.cases + notice.cited).any(case => listed.has(case)) { all.notices.push(notice) }
     }) catch e {
       fail bad_input(file, "{e}")
     }
 
-    editions.push(edition)
+    all.editions.push(edition)
+    if not has_notices { all.blank_days.push(edition.available) }
   }
 
-  (editions, notices)
+  all
 }
 
 fn run(options: Options) -> Exit {
   rules = read_rules(options.rules)
   rulings = read_rulings(options.rulings)
-  (editions, notices) = read_gazette(options.editions, rulings, rules)
+  Gazette { editions, notices, blank_days } = read_gazette(options.editions, rulings, rules)
   checked = audit.audit(rulings, editions, notices, rules)
-  io.with_stdout(print => print(report.as_text(checked, Seal.of(rulings)))) catch e {
+  io.with_stdout(print => print(report.as_text(checked, Seal.of(rulings), blank_days))) catch e {
     fail Failure { exit: :output_lost, message: "the report is incomplete: {e}" }
   }
 

@@ -88,6 +88,13 @@ test "rulings that need action come first, each with its reason" with scenarios 
   })
 }
 
+test "an edition in an unknown layout gets a warning" with scenarios {
+  on_a_machine(() => {
+    expect check([], "Agravo {case_a} - Cite-se.").stdout.lines()[1]
+      == "Warning: no notice was found in an edition of 2026-03-06. Do the rules list its headings?"
+  })
+}
+
 test "bad input is refused, and nothing is reported" with scenarios {
   on_a_machine(() => {
     expect check(["7,1,05/03/2026,,Cite-se.,no,"], "")

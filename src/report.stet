@@ -1,5 +1,6 @@
 // Words the audit for a clerk. It quotes neither a ruling nor the gazette.
 import printf
+import time { Date }
 import ./audit { Audit, Finding, Status }
 import ./calendar { Period }
 import ./docket { Ruling }
@@ -7,8 +8,8 @@ import ./gazette { Notice }
 import ./history { History, Match }
 import ./secrecy { Caption, Seal }
 
-pub fn as_text(audit: Audit, seal: Seal) -> Text {
-  var lines = [summary(audit)] + warnings(audit).map(warning => "Warning: {warning}")
+pub fn as_text(audit: Audit, seal: Seal, blank_days: [Date] = []) -> Text {
+  var lines = [summary(audit)] + warnings(audit, blank_days).map(warning => "Warning: {warning}")
   for status in Status.all {
     count = audit.findings.count(finding => finding.status == status)
     if count == 0 { continue }
@@ -36,8 +37,10 @@ fn span(period: Period) -> Text {
   if period.first == period.last { "{period.first}" } else { "{period.first} to {period.last}" }
 }
 
-fn warnings(audit: Audit) -> List<Text> {
-  audit.gaps.map(gap => "no edition was supplied for {span(gap)}.")
+fn warnings(audit: Audit, blank_days: [Date]) -> List<Text> {
+  audit.gaps.map(gap => "no edition was supplied for {span(gap)}.") + blank_days.map(
+    day => "no notice was found in an edition of {day}. Do the rules list its headings?"
+  )
 }
 
 fn label(ruling: Ruling, caption: Caption) -> Text {
