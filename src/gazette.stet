@@ -121,7 +121,7 @@ fn open_draft(start: Tokens, openers: Phrases, markers: Markers) -> (Draft, Toke
 
 fn Draft.finish(self, edition: Edition) -> Notice {
   parts = if @is_correction { Parts.amended(@body) } else { Parts.unchanged(@body) }
-  end = own_part_size(parts.kept, @cases)
+  end = own_part_size(parts.kept)
   cited = parts.kept.filter_map(token => cited_case(token, @cases))
   Notice {
     edition,
@@ -143,12 +143,12 @@ fn Draft.finish(self, edition: Edition) -> Notice {
   }
 }
 
-// Another case after a list of lawyers may open the next notice, under a heading that wasn't
+// A case number after a list of lawyers may open the next notice, under a heading that wasn't
 // recognized. That one's lawyers mustn't make this one look complete.
-fn own_part_size(body: [Token], own_cases: [CaseNumber]) -> Size {
+fn own_part_size(body: [Token]) -> Size {
   var has_listed_lawyers = false
   for at, token in body {
-    if has_listed_lawyers and cited_case(token, own_cases) is not none { return at }
+    if has_listed_lawyers and token.kind is :case(_) { return at }
     if token.kind is :lawyer(_) | :mark(':') and heading.ends_with_lawyers(body[..at + 1]) {
       has_listed_lawyers = true
     }

@@ -29,7 +29,8 @@ test "one notice has to name every lawyer, exactly" {
 }
 
 test "a lawyer who may be the next notice's goes to a clerk" {
-  expect outcome_of([("OAB/SP 1\nAgravo {case_b} - OAB/SP 2", 100, none)]) == :unclear(0)
+  expect outcome_of([("OAB/SP 1\nAgravo {each(case_a, case_b)} - OAB/SP 2", 100, none)])
+    == :unclear(0)
   expect outcome_of([("OAB/SP 1\nAgravo {case_b} - OAB/SP 3", 100, none)]) == :lacks_lawyers(0)
 }
 

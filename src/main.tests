@@ -68,7 +68,7 @@ test "rulings that need action come first, each with its reason" with scenarios 
         Published incompletely: needs republication (1)
           {case_a}, ruling 3, issued 2026-03-05
             See the notice of 2026-03-06 (day.txt:3).
-            It names OAB/RJ 2 only after another case, where the next notice may have begun.
+            It names OAB/RJ 2 only after a later case number, where the next notice may have begun.
             It doesn't name OAB/MG 3.
             Some editions since the ruling weren't supplied.
 

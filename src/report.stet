@@ -99,7 +99,7 @@ fn faults(history: History, found: Match, seal: Seal) -> List<Text> {
   for lawyer in history.missing_lawyers(found.notice) {
     lines.push(
       if found.notice.unsure_lawyers.has(lawyer) {
-        "It names {lawyer} only after another case, where the next notice may have begun."
+        "It names {lawyer} only after a later case number, where the next notice may have begun."
       } else {
         "It doesn't name {lawyer}."
       }
