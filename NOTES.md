@@ -13,3 +13,31 @@
 5. A notice that a correction replaced is never given as the one that stands.
 6. The names of a sealed case's parties never appear in the report.
 7. Every ruling in the list is in the report, once.
+
+## Other rules
+Wording
+- Capitals, accents, punctuation and line breaks don't matter. "Não" counts as part of the next word.
+- Of a case's rulings, the one that fits a notice best takes its words, and the others can match only what's left. One of under five words that matches that way goes to a clerk.
+- Among rulings with the same wording, a notice goes to the one that was already issued and is still unpublished.
+- Printing a published ruling again changes nothing, unless it's marked as a correction.
+
+Lawyers
+- A lawyer is known by state, number and any letter, and not by name. In the gazette, the number needs "OAB" before it, unless it's written like SP123456.
+- A joint notice is judged for each ruling by that ruling's lawyers, wherever in the notice they are.
+- A lawyer who's named after both a list of lawyers and a later case number may belong to the next notice. A ruling that needs that lawyer goes to a clerk.
+- A ruling with no lawyers in the list needs none, and the report says so.
+
+Corrections
+- Within one day, corrections count as coming after the other notices.
+- An erratum needn't repeat the ruling. It amends the notice whose date it gives, or the case's only ruling to have appeared. What it takes back doesn't count, and if that's the ruling's own words, it goes to a clerk.
+- Any other correction that prints none of the listed rulings sends those that it may concern to a clerk.
+
+Sealed cases
+- The list alone says what's sealed, and one sealed ruling seals its case.
+- A sealed ruling whose id has letters is shown by its line in the list.
+- A sealed name is also left out where it's an open case's party, or is in an id or a file's name. An open case's parties show no sign of the omission.
+- Neither the report nor an error quotes a ruling or the gazette.
+
+Inputs
+- One unreadable row, rule or edition refuses the whole run. Wrong check digits in the list only get a remark.
+- "Today" is the day of the latest edition supplied. Missing editions get a warning, and change no status.
