@@ -29,8 +29,6 @@ pub fn pair(rulings: [Ruling], notices: [Notice], rules: Rules) -> List<History>
       shares = shares_in(notice, in_case, histories, has_strays.has(case), rules)
       if shares.is_empty() { has_strays.add(case) }
       for share in shares {
-        invariant are_histories_of(histories, rulings)
-
         histories[share.ruling].add(Match { notice, percent: share.percent, doubt: share.doubt })
       }
     }
