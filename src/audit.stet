@@ -50,6 +50,12 @@ pub fn audit(rulings: [Ruling], editions: [Edition], notices: [Notice], rules: R
       }
   }
 
+  // A ruling is called published just when one of its notices stands.
+  claim every finding in result.findings {
+    finding.outcome == finding.history.outcome(rules)
+      and (finding.status is :published | :corrected) == (finding.outcome is :stands(_))
+  }
+
   days = editions.map(edition => edition.available).sorted()
   covered = Period { first: days[0], last: days[days.size - 1] }
   histories = pairing.pair(rulings, notices, rules)

@@ -39,7 +39,10 @@ pub data Caption { id: Text?, parties: List<Text>, is_sealed: Bool }
 // A name that's left out of an open case leaves no mark, which would tie it to a sealed one.
 pub fn Seal.caption(self, ruling: Ruling) -> Caption {
   claim if @cases.has(ruling.case) {
-    result.parties.is_empty() and if result.id is some(id) { is_only_numbers(id) }
+    result.parties.is_empty()
+      and if result.id is some(id) {
+        every byte in id.bytes { byte < 128 and not byte.is_letter() }
+      }
   }
 
   identity = ruling.identity
