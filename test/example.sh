@@ -18,3 +18,10 @@ for file in rulings.csv 2026-*.txt; do
   mv converted "$file"
 done
 check
+
+# A report that can't be written mustn't look like one that was.
+if [ -e /dev/full ]; then
+  code=0
+  "$PROGRAM" --rules rules.json rulings.csv 2026-*.txt > /dev/full 2> errors || code=$?
+  test "$code" = 3
+fi
