@@ -6,8 +6,8 @@ import ./tokens { Token, Tokens }
 // An erratum gives only what changes: "onde se lê …, leia-se …".
 pub type Kind = original | republication | erratum
 
-// What may follow a title, as in "Retificação da publicação de 03/03/2026". Other words make it a
-// subject, such as "Retificação de Registro Civil".
+// What may follow a title, as in "Retificação da publicação de 03/03/2026". Other words make
+// it a subject, such as "Retificação de Registro Civil".
 const title_words = [
   "da", "de", "do", "em", "por", "incorrecao", "erro", "material", "publicacao", "edicao",
   "intimacao", "despacho", "decisao", "sentenca", "acordao", "disponibilizada", "disponibilizado",

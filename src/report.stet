@@ -57,9 +57,10 @@ fn parties(caption: Caption) -> List<Text> {
 fn details(finding: Finding, audit: Audit, seal: Seal) -> List<Text> {
   history = finding.history
   var lines: List<Text> = match finding.outcome {
-    :stands(at) => [
-      "Effective {history.effective_date(at, audit.rules)}, by {place(history.matches[at].notice, seal)}.",
-    ]
+    :stands(at) => {
+      date = history.effective_date(at, audit.rules)
+      ["Effective {date}, by {place(history.matches[at].notice, seal)}."]
+    }
     :lacks_lawyers(at) | :unclear(at) => faults(history, history.matches[at], seal)
     :unmatched =>
       finding.leads.map(lead => "No match: {place(lead.notice, seal)} {lead.miss.explanation}.")
