@@ -1,10 +1,5 @@
 # Notes
 
-## Open questions about the spec
-- **Can a ruling appear in the edition of the day it was issued?** The list has no times of day, so we say yes. "Issued after" is judged against the day the edition came out, and not the later day on which it counts as published.
-- **Does an incomplete correction undo a complete notice?** We say yes: a correction replaces what came before, so it has to name every lawyer itself.
-- **What if the wording can't tell two rulings apart?** We don't guess. Both go to a clerk.
-
 ## Rules that must always hold
 1. A notice never matches a ruling that was issued after it.
 2. A ruling is reported as published only if one notice names every lawyer that it requires.
@@ -15,10 +10,13 @@
 7. Every ruling in the list is in the report, once.
 
 ## Other rules
+Dates
+- A ruling can appear in the edition of the day it's issued. "Issued after" is judged against the day the edition came out, and not the later day on which it counts as published.
+
 Wording
 - Capitals, accents, punctuation and line breaks don't matter. "Não" counts as part of the next word.
 - Of a case's rulings, the one that fits a notice best takes its words, and the others can match only what's left. One of under five words that matches that way goes to a clerk.
-- Among rulings with the same wording, a notice goes to the one that was already issued and is still unpublished.
+- Among rulings with the same wording, a notice goes to the one that was already issued and is still unpublished. Rulings that wording can't tell apart go to a clerk.
 - Printing a published ruling again changes nothing, unless it's marked as a correction.
 
 Lawyers
@@ -28,6 +26,7 @@ Lawyers
 - A ruling with no lawyers in the list needs none, and the report says so.
 
 Corrections
+- An incomplete correction undoes a complete notice, so a correction has to name every lawyer itself.
 - Within one day, corrections count as coming after the other notices.
 - An erratum needn't repeat the ruling. It amends the notice whose date it gives, or the case's only ruling to have appeared. What it takes back doesn't count, and if that's the ruling's own words, it goes to a clerk.
 - Any other correction that prints none of the listed rulings sends those that it may concern to a clerk.
