@@ -185,3 +185,75 @@ test "a sealed case's names stay out, wherever the inputs have them" with scenar
     }
   })
 }
+
+const grant = "Defiro o pedido de tutela de urgência."
+const reply = "Manifeste-se a parte autora sobre a contestação em quinze dias."
+const ana = "ANA LIMA (OAB 111111/SP)"
+
+fn notice_of(case: Str, text: Str) -> Text {
+  "Processo {case} - Procedimento Comum Cível - Rui Melo - Vistos. {text} - ADV: {ana}"
+}
+
+// Runs the command on rulings of 2 March, each a case and a text, and on the next days' editions.
+fn check_days(rulings: [(Str, Str)], editions: [Str], lawyers: Str = "111111/SP") -> CommandResult {
+  var list = "id,case,issued,sealed,parties,lawyers,text\n", command = "--rules rules.json list.csv"
+  for at, (case, text) in rulings {
+    list.add("{at + 1},{case},2026-03-02,no,Rui Melo,{lawyers},{text}\n")
+  }
+
+  write_file("rules.json", `{"days_to_publish": 1}`)
+  write_file("list.csv", list)
+  for at, edition in editions {
+    day = (at + 3).zero_pad(2)
+    write_file("2026-03-{day}.txt", "Disponibilização: {day}/03/2026\n{edition}\n")
+    command.add(" 2026-03-{day}.txt")
+  }
+
+  run_command(command)
+}
+
+// How the report begins its entry for one of those rulings.
+fn entry(case: Str, id: Int) -> Text {
+  "{case}, ruling {id}, issued 2026-03-02\n    Parties: Rui Melo"
+}
+
+test "words under the next, unlisted heading go to a clerk" with scenarios {
+  on_a_machine(() => {
+    next = "Apelação Cível nº {case_b} - {reply} - ADV: IVO REIS (OAB 22222/RJ)"
+    result =
+      check_days([(case_a, grant), (case_a, reply)], ["{notice_of(case_a, grant)}\n\n{next}"])
+    expect result == CommandResult {
+      exit_code: 1,
+      stdout: """
+        Checked 2 rulings against 1 edition (2026-03-03). Needing action: 1.
+
+        To check by hand (1)
+          {entry(case_a, 2)}
+            See the notice of 2026-03-03 (2026-03-03.txt:2).
+            It may not count: its wording comes after a later case number, where the next notice may have begun.
+
+        Published (1)
+          {entry(case_a, 1)}
+            Effective 2026-03-04, by the notice of 2026-03-03 (2026-03-03.txt:2).
+
+        """,
+    }
+  })
+}
+
+test "a ruling may run past a case number that follows its lawyers" with scenarios {
+  on_a_machine(() => {
+    text = "Determino o apensamento destes autos ao processo {case_b} para julgamento conjunto."
+    edition = "Processo {case_a} - Procedimento Comum Cível\nAdvogado(s): {ana}\nVistos. {text}"
+    expect check_days([(case_a, text)], [edition]) == CommandResult {
+      stdout: """
+        Checked 1 ruling against 1 edition (2026-03-03). Needing action: 0.
+
+        Published (1)
+          {entry(case_a, 1)}
+            Effective 2026-03-04, by the notice of 2026-03-03 (2026-03-03.txt:2).
+
+        """,
+    }
+  })
+}
