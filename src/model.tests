@@ -5,7 +5,7 @@ import ./docket
 import ./gazette { Edition, Notice }
 import ./report
 import ./rules { Rules }
-import ./samples { march }
+import ./samples { Width, march, wrapped }
 import ./secrecy { Seal }
 
 table Case | number: Str                 | party: Str   | sealed: Str {
@@ -19,7 +19,6 @@ table Order | text: Str {
 }
 
 type Day = Int where 2 <= it <= 5  // Monday to Thursday
-type Width = Int where 1 <= it <= 100
 data Lawyers { ana: Bool, eva: Bool }
 data Issued { case: Case, order: Order, day: Day, lawyers: Lawyers }
 
@@ -55,21 +54,6 @@ fn notice_text(notice: Printed, width: Width) -> Text {
   if notice.lawyers.ana { text.add(" ANA (OAB 1234/SP),") }
   if notice.lawyers.eva { text.add(" EVA (OAB/RJ nº 1.234)") }
   wrapped(text, width)
-}
-
-fn wrapped(text: Str, width: Width) -> Text {
-  var out = "", column = 0
-  for word in text.words() {
-    if column >= width {
-      out.push('\n')
-      column = 0
-    }
-
-    out.add("{word} ")
-    column += word.size + 1
-  }
-
-  out + "\n"
 }
 
 fn is_for(notice: Printed, ruling: Issued) -> Bool {

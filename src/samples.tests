@@ -40,3 +40,20 @@ pub fn notices(editions: [(Int, Text)]) -> List<Notice> {
 
   all
 }
+
+pub type Width = Int where 1 <= it <= 100
+
+pub fn wrapped(text: Str, width: Width) -> Text {
+  var out = "", column = 0
+  for word in text.words() {
+    if column >= width {
+      out.push('\n')
+      column = 0
+    }
+
+    out.add("{word} ")
+    column += word.size + 1
+  }
+
+  out + "\n"
+}

@@ -1,0 +1,93 @@
+// Draws gazettes, and tests that what lies around a notice, and where its lines and pages break,
+// doesn't change what it publishes.
+import time { Date }
+import ./audit { Status }
+import ./docket { Ruling }
+import ./gazette { Edition }
+import ./rules { Rules }
+import ./samples { Width, case_a, case_b, march, notices, ruling, wrapped }
+
+table Order | text: Str {
+  grant     | "Vistos. Defiro o pedido de tutela de urgência feito na inicial."
+  denial    | "Vistos. Indefiro o pedido de tutela de urgência feito na inicial."
+  reply     | "Manifeste-se a parte autora sobre a contestação em quinze dias."
+}
+
+type Day = Int where 3 <= it <= 5
+data Printed { order: Order, day: Day, is_complete: Bool, is_correction: Bool }
+
+fn Printed.text(self, case: Str) -> Text {
+  title = if @is_correction { "REPUBLICAÇÃO - " } else { "" }
+  lawyer = if @is_complete { "ANA (OAB 1/SP)" } else { "IVO (OAB 2/RJ)" }
+  "{title}Processo {case} - Monitória - {@order.text} - ADV: {lawyer}"
+}
+
+// A ruling's status, and its effective date if it's published.
+data Fate { status: Status, effective: Date? }
+
+// With `has_pages`, a page ends after every line.
+fn fates(
+  rulings: [Ruling],
+  pieces: [(Day, Text)],
+  has_pages: Bool,
+  rules: Rules = Rules {},
+) -> List<Fate> {
+  var texts = List<(Int, Text)>()
+  for day in 3..=5 {
+    text = pieces.filter(piece => piece.0 == day).map(piece => piece.1).join("\n")
+    line_break = if has_pages { "\n\u{c}Disponibilização: {day}/03/2026\n" } else { "\n" }
+    texts.push((day, text.replace("\n", line_break)))
+  }
+
+  printed = notices(texts)
+  editions = [Edition { file: "", available: march(30), published: march(31) }]
+  audit.audit(rulings, editions, printed, rules).findings.map(finding => Fate {
+    status: finding.status,
+    effective: if finding.outcome is :stands(at) {
+      finding.history.effective_date(at, rules)
+    } else {
+      none
+    },
+  })
+}
+
+// What another case's notice says, under a heading that the rules don't list.
+type Unlisted = order(Order) | misprint(Order)
+
+fn Unlisted.text(self) -> Text {
+  words = match self {
+    :order(order) => order.text
+    :misprint(order) => order.text.replace("pedido", "pleito").replace("quinze", "dez")
+  }
+
+  "Apelação Cível nº {case_b} - {words} - ADV: ANA (OAB 1/SP)"
+}
+
+test "a notice under an unlisted heading publishes nothing, and undoes nothing" (
+  drawn: List<(Printed, Unlisted?)>,
+  width: Width,
+  has_pages: Bool,
+  is_lenient: Bool,
+) {
+  rules = Rules { complete_percent: if is_lenient { 70 } else { 100 } }
+  rulings = Order.all.map(order => ruling(2, order.text))
+  var alone = List<(Day, Text)>(), mixed = List<(Day, Text)>()
+  for (notice, next) in drawn {
+    alone.push((notice.day, notice.text(case_a)))
+    mixed.push((notice.day, wrapped(notice.text(case_a), width)))
+    if next is some(unlisted) { mixed.push((notice.day, wrapped(unlisted.text(), width))) }
+  }
+
+  before = fates(rulings, alone, false, rules)
+  after = fates(rulings, mixed, has_pages, rules)
+  for at, order in Order.all {
+    expect after[at].effective == before[at].effective
+    if before[at].effective is not none {
+      expect after[at].status == before[at].status
+    } else if drawn.any(each => each.1 == :order(order) and each.0.day == 5)
+        and not drawn.any(each => each.0.is_correction and each.0.day == 5) {
+      // No correction comes later, to settle the doubt.
+      expect after[at].status == :unclear
+    }
+  }
+}
