@@ -8,6 +8,7 @@
 5. A notice that a correction replaced is never given as the one that stands.
 6. The names of a sealed case's parties never appear in the report.
 7. Every ruling in the list is in the report, once.
+8. Words that begin after a notice's list of lawyers and a later case number never make a ruling published.
 
 ## Other rules
 Dates
@@ -17,6 +18,7 @@ Wording
 - Capitals, accents, punctuation and line breaks don't matter. "Não" counts as part of the next word.
 - Of a case's rulings, the one that fits a notice best takes its words, and the others can match only what's left. One of under five words that matches that way goes to a clerk.
 - Among rulings with the same wording, a notice goes to the one that was already issued and is still unpublished. Rulings that wording can't tell apart go to a clerk.
+- The "later case number" of rule 8 may be the notice's own. A close match begins before it if at least as much of the match is there as after it, or if its words lead up to the number.
 - Printing a published ruling again changes nothing, unless it's marked as a correction.
 
 Lawyers
@@ -29,7 +31,7 @@ Corrections
 - An incomplete correction undoes a complete notice, so a correction has to name every lawyer itself.
 - Within one day, corrections count as coming after the other notices.
 - An erratum needn't repeat the ruling. It amends the notice whose date it gives, or the case's only ruling to have appeared. What it takes back doesn't count, and if that's the ruling's own words, it goes to a clerk.
-- Any other correction that prints none of the listed rulings sends those that it may concern to a clerk.
+- Any other correction that prints none of the listed rulings sends those that it may concern to a clerk. Words that rule 8 covers count neither as printing a ruling nor as an erratum.
 
 Sealed cases
 - The list alone says what's sealed, and one sealed ruling seals its case.

@@ -24,6 +24,7 @@ pub data Notice {
   lawyers: List<Registration>,
   unsure_lawyers: List<Registration>,  // those that may belong to the next notice
   wording: Wording,
+  sure_words: Size?,  // how many words are surely its own, if the rest may be the next notice's
   kind: Kind,
   struck: List<Wording>,  // what an erratum takes back
   dates: List<Date>,      // one of which may say which notice a correction replaces
@@ -131,9 +132,14 @@ fn Draft.finish(self, edition: Edition) -> Notice {
     lawyers: lawyers_in(parts.kept[..end]),
     unsure_lawyers: lawyers_in(parts.kept[end..]),
     wording: Wording.of_tokens(parts.kept),
+    sure_words: if end < parts.kept.size {
+      Wording.of_tokens(parts.kept[..end]).word_count()
+    } else {
+      none
+    },
     kind: if not @is_correction {
       :original
-    } else if parts.struck.is_empty() {
+    } else if parts.struck.is_empty() or end < parts.preamble.size {
       :republication
     } else {
       :erratum
@@ -144,7 +150,7 @@ fn Draft.finish(self, edition: Edition) -> Notice {
 }
 
 // A case number after a list of lawyers may open the next notice, under a heading that wasn't
-// recognized. That one's lawyers mustn't make this one look complete.
+// recognized. That one's lawyers, words and errata mustn't publish this one's rulings.
 fn own_part_size(body: [Token]) -> Size {
   var has_listed_lawyers = false
   for at, token in body {

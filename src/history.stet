@@ -12,6 +12,7 @@ pub table Doubt | explanation: Str {
   short_wording | "it prints another ruling, and this one's few words may be part of that"
   unsure_target | "it's a correction in this case, but doesn't print this ruling"
   altered       | "it's an erratum that takes back some of the ruling's own words"
+  late_wording  | "its wording comes after a later case number, where the next notice may have begun"
 }
 
 pub data Match { notice: read Notice, percent: Percent, doubt: Doubt? }
@@ -32,6 +33,11 @@ pub fn History.add(edit self, take found: Match) {
   proved require @can_match(found.notice)
 
   @matches.push(found)
+}
+
+// Words that may be the next notice's don't count as an appearance.
+pub fn History.has_surely_appeared(self) -> Bool {
+  @matches.any(found => found.doubt != :late_wording)
 }
 
 pub fn History.missing_lawyers(self, notice: Notice) -> List<Registration> {
@@ -71,6 +77,9 @@ pub fn History.outcome(self, rules: Rules) -> Outcome {
       and names_everyone(@matches[at].notice, @ruling)
       and every later in @matches[at + 1..] { later.notice.kind == :original }
   }
+
+  // A notice that may not count never stands.
+  claim if result is :stands(at) { @matches[at].doubt is none }
 
   // Nobody is asked to republish while a notice that names every lawyer is in force.
   claim if result is :lacks_lawyers(_) {

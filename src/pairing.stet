@@ -53,7 +53,8 @@ fn in_order(notices: [Notice]) -> List<Size> {
 // What a notice does for the ruling at a position in the list.
 data Share { ruling: Size, percent: Percent, doubt: Doubt? }
 
-data Bid { ruling: Size, fit: Fit }
+// A late bid's words begin where the next notice may have begun.
+data Bid { ruling: Size, fit: Fit, is_late: Bool = false }
 
 // What a notice does for the rulings of one case.
 fn shares_in(
@@ -70,8 +71,19 @@ fn shares_in(
   candidates = in_case.filter(at => histories[at].can_match(notice))
   printed = share_out(notice, candidates, histories, rules)
   if not notice.is_correction() { return printed }
-  follow(notice, printed, candidates, histories, has_strays, rules)
+
+  // A correction is followed by its own words. Late ones cast no doubt on a notice that stands,
+  // unless the correction would do so without them.
+  own = printed.filter(share => share.doubt != :late_wording)
+  followed = follow(notice, own, candidates, histories, has_strays, rules)
+  late = printed.filter(share => share.doubt == :late_wording).filter(share => {
+    has_share(followed, share.ruling) or histories[share.ruling].outcome(rules) is not :stands(_)
+  })
+
+  followed.filter(share => not has_share(late, share.ruling)) + late
 }
+
+fn has_share(shares: [Share], ruling: Size) -> Bool { shares.any(share => share.ruling == ruling) }
 
 // The ruling that fits best takes its words out of the notice, and the others may then match only
 // what's left. So a notice can print two rulings, but the same words never count for both.
@@ -84,14 +96,14 @@ fn share_out(
   claim every share in result { candidates.has(share.ruling) }
 
   var shares = List<Share>(), left = notice.wording, is_first = true
-  var bids = bids_for(left, candidates, histories, rules)
+  var bids = bids_for(left, notice.sure_words, candidates, histories, rules)
   while bids.max_by(bid => bid.fit.score()) is some(best) {
     invariant every share in shares { candidates.has(share.ruling) }
     invariant every bid in bids { candidates.has(bid.ruling) }
 
-    left = left.without(histories[best.ruling].ruling.wording)
+    left = left.without(histories[best.ruling].ruling.wording, best.fit)
     others = bids.map(bid => bid.ruling).filter(at => at != best.ruling)
-    next_bids = bids_for(left, others, histories, rules)
+    next_bids = bids_for(left, notice.sure_words, others, histories, rules)
 
     // A rival fits as well as the best does, and by the same words. Courts repeat their formulas,
     // so a notice goes to the rivals that still await one.
@@ -103,8 +115,12 @@ fn share_out(
       rivals.filter(bid => histories[bid.ruling].outcome(rules) is not :stands(_))
     }
 
-    doubt = doubt_about(claimants.size, is_incidental)
-    shares += claimants.map(bid => Share { ruling: bid.ruling, percent: bid.fit.percent(), doubt })
+    early_claimants = claimants.count(bid => not bid.is_late)
+    shares += claimants.map(bid => {
+      doubt = doubt_about(bid.is_late, early_claimants, is_incidental)
+      Share { ruling: bid.ruling, percent: bid.fit.percent(), doubt }
+    })
+
     bids = next_bids.filter(bid => not rivals.any(rival => rival.ruling == bid.ruling))
     is_first = false
   }
@@ -112,18 +128,34 @@ fn share_out(
   shares
 }
 
-fn bids_for(text: Wording, candidates: [Size], histories: [History], rules: Rules) -> List<Bid> {
+fn bids_for(
+  text: Wording,
+  sure_words: Size?,
+  candidates: [Size],
+  histories: [History],
+  rules: Rules,
+) -> List<Bid> {
   claim every bid in result { candidates.has(bid.ruling) }
 
-  candidates
-    .map(at => Bid { ruling: at, fit: histories[at].ruling.wording.fit_in(text) })
-    .filter(bid => bid.fit.percent() >= rules.match_percent)
+  candidates.filter_map(ruling => {
+    wording = histories[ruling].ruling.wording
+    fit = wording.fit_in(text)
+    if fit.percent() < rules.match_percent { return none }
+    count = sure_words else return Bid { ruling, fit }
+    if not wording.begins_after(text, count) { return Bid { ruling, fit } }
+
+    // A better copy further on doesn't spoil one that the court accepts.
+    own_fit = wording.fit_in(text.split_at(count).0)
+    if own_fit.percent() >= rules.complete_percent { return Bid { ruling, fit: own_fit } }
+    Bid { ruling, fit, is_late: true }
+  })
 }
 
-table doubt_about(claimants: Int, is_incidental: Bool) -> Doubt? {
-  1 | false => none
-  1 | true  => :short_wording
-  _ | _     => :same_wording
+table doubt_about(is_late: Bool, early_claimants: Int, is_incidental: Bool) -> Doubt? {
+  true  | _ | _     => :late_wording
+  false | 1 | false => none
+  false | 1 | true  => :short_wording
+  false | _ | _     => :same_wording
 }
 
 // A correction is for the rivals that it points at, or else for those that have appeared.
@@ -135,9 +167,9 @@ fn corrected_among(
 ) -> List<Bid> {
   claim every bid in result { rivals.has(bid) }
 
-  named = rivals.filter(bid => points_at(correction, histories[bid.ruling], rules))
+  appeared = rivals.filter(bid => histories[bid.ruling].has_surely_appeared())
+  named = appeared.filter(bid => points_at(correction, histories[bid.ruling], rules))
   if not named.is_empty() { return named }
-  appeared = rivals.filter(bid => not histories[bid.ruling].matches.is_empty())
   if appeared.is_empty() { rivals } else { appeared }
 }
 

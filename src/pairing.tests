@@ -157,3 +157,58 @@ test "an erratum that changes the ruling's own words goes to a clerk" {
   reversal = republishing("Onde se lê Defiro, leia-se Indefiro.")
   expect outcomes([ruling(2, grant)], [(3, printing(grant)), (5, reversal)]) == "unclear 5"
 }
+
+fn unlisted(text: Str) -> Text {
+  "Apelação Cível nº {case_b} - {text} - ADV: IVO (OAB 2/RJ)\n"
+}
+
+test "words after the lawyers and a later case number go to a clerk, unless another notice stands" {
+  rulings = [ruling(2, grant), ruling(2, hearing)]
+  late = (4, each(printing(grant), republishing(grant)) + unlisted(hearing))
+  expect outcomes(rulings, [late]) == "stands 4, unclear 4"
+  expect outcomes(rulings, [(3, printing(hearing)), late]) == "stands 4, stands 3"
+  expect outcomes(rulings, [late, (5, printing(hearing))]) == "stands 4, stands 5"
+  expect outcomes(rulings, [late, (5, printing(hearing, ""))]) == "stands 4, unclear 4"
+}
+
+test "a ruling whose early words another ruling took has only late ones" {
+  rulings = [ruling(2, grant), ruling(2, "{grant} {hearing}")]
+  expect outcomes(rulings, [(3, printing("{grant} {hearing}") + unlisted(grant))])
+    == "unclear 3, stands 3"
+}
+
+test "late words don't publish a ruling by way of a correction" {
+  rulings = [ruling(2, grant)]
+  late = (3, printing(hearing) + unlisted(grant))
+  expect outcomes(rulings, [late, (5, erratum())]) == "unclear 5"
+  expect outcomes([ruling(2, grant), ruling(4, grant)], [late, (5, republishing(grant))])
+    == "unclear 5, unclear 5"
+
+  next_erratum = printing(hearing) + unlisted("Errata: onde se lê Ivo Rei, leia-se Ivo Reis.")
+  expect outcomes(rulings, [(3, printing(grant, "")), (5, next_erratum)]) == "unclear 5"
+}
+
+test "late words don't hide that a correction withdraws a notice" {
+  rulings = [ruling(2, grant), ruling(2, hearing)]
+  first = (3, printing(grant))
+  withdrawal = republishing("Sem efeito.")
+  expect outcomes(rulings, [first, (5, withdrawal + unlisted(grant))]) == "unclear 5, unmatched"
+  expect outcomes(rulings, [first, (5, withdrawal + unlisted(hearing))]) == "unclear 5, unclear 5"
+}
+
+const lenient = Rules { complete_percent: 70 }
+
+test "a close match that the court accepts stands if it begins before the later case number" {
+  joinder = "Apensem-se estes autos ao {case_b} para que haja julgamento conjunto das duas ações."
+  notice = "Processo {case_a}\nAdvogada: ANA (OAB 1/SP)\n{joinder.replace("duas", "2")}"
+  expect outcomes([ruling(2, joinder)], [(3, notice)], lenient) == "stands 3"
+
+  misprint = printing(grant.replace("urgência", "urgênca"))
+  expect outcomes([ruling(2, grant), ruling(2, denial)], [(3, misprint + unlisted(grant))], lenient)
+    == "stands 3, unclear 3"
+}
+
+test "a close match doesn't begin at words that it shares with the notice by chance" {
+  edition = printing("Defiro o prazo.") + unlisted(denial)
+  expect outcomes([ruling(2, grant)], [(3, edition)], lenient) == "unclear 3"
+}

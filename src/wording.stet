@@ -29,6 +29,16 @@ pub fn Wording.of(text: Str) -> Wording { Wording.of_tokens(Tokens(plain.to_asci
 
 pub fn Wording.is_empty(self) -> Bool { @words.is_blank() }
 
+pub fn Wording.word_count(self) -> Size { @words.words().count() }
+
+// The first `count` words, and the rest.
+pub fn Wording.split_at(self, count: Size) -> (Wording, Wording) {
+  words = @words.words().list()
+  (Wording.of_words(words[..count]), Wording.of_words(words[count..]))
+}
+
+fn Wording.of_words(words: [Str]) -> Wording { Wording { words: " {words.join(" ")} " } }
+
 // Whether all of `phrase` is here, word for word.
 pub fn Wording.has(self, phrase: Wording) -> Bool { @words.contains(phrase.words) }
 
@@ -47,24 +57,43 @@ pub fn Fit.score(self) -> Int { @found - (@total - @found) }
 pub fn Wording.fit_in(self, notice: Wording) -> Fit {
   require not @is_empty()
 
-  total = @words.words().count()
+  total = @word_count()
   if notice.has(self) { return Fit { found: total, total } }
 
   var wanted = @pair_counts(), found = 0
   for pair in notice.pairs() {
-    if edit wanted.get(pair) is some(count) and count > 0 {
-      count -= 1
-      found += 1
-    }
+    if cross_off(edit wanted, pair) { found += 1 }
   }
 
   Fit { found, total }
 }
 
-// What's left of a notice once a ruling has used its words.
-pub fn Wording.without(self, ruling: Wording) -> Wording {
-  if @has(ruling) {
-    return Wording { words: @words.replace_first(ruling.words, " {gap} ") }
+// Whether a ruling that fits a notice begins only after the notice's first `count` words.
+pub fn Wording.begins_after(self, notice: Wording, count: Size) -> Bool {
+  if notice.words.bytes.find_bytes(@words) is some(start) {
+    return notice.words[..start].count(" ") >= count
+  }
+
+  (early, late) = notice.split_at(count)
+  if @fit_in(early).found >= @fit_in(late).found { return false }
+
+  // Most of a close match is late, and a few of its words may be anywhere by chance. It began early
+  // only if words that the late part lacks fill half of some stretch that leads up to that part.
+  var wanted = @pair_counts(), balance = 0
+  for pair in late.pairs() { _ = cross_off(edit wanted, pair) }
+  for pair in reverse notice.pairs().first_items(count) {
+    balance += if cross_off(edit wanted, pair) { 1 } else { -1 }
+    if balance >= 0 { return false }
+  }
+
+  true
+}
+
+// What's left of a notice once a ruling has used the words by which it fits. The others keep their
+// positions.
+pub fn Wording.without(self, ruling: Wording, fit: Fit) -> Wording {
+  if fit.found == fit.total {
+    return Wording { words: @words.replace_first(ruling.words, " {gap}".repeat(fit.total) + " ") }
   }
 
   used = ruling.pair_counts()
@@ -73,7 +102,7 @@ pub fn Wording.without(self, ruling: Wording) -> Wording {
     if used.has(pair) { (words[at], words[at + 1]) = (gap, gap) }
   }
 
-  Wording { words: " {words.join(" ")} " }
+  Wording.of_words(words)
 }
 
 fn Wording.pairs(self) -> List<(Str, Str)> {
@@ -87,4 +116,12 @@ fn Wording.pair_counts(self) -> Map<(Str, Str), Int> {
   var counts = Map<(Str, Str), Int>()
   for pair in @pairs() { counts.increment(pair) }
   counts
+}
+
+// Returns false if the pair isn't wanted, or has been found often enough.
+fn cross_off(edit wanted: Map<(Str, Str), Int>, pair: (Str, Str)) -> Bool {
+  edit count = wanted.get(pair) else return false
+  if count == 0 { return false }
+  count -= 1
+  true
 }

@@ -26,11 +26,11 @@ test "a long ruling with a slip beats a short one inside it" {
 
 test "words that one ruling used aren't there for another" {
   notice = Wording.of("Defiro a gratuidade ao autor. Cite-se o réu. Junte-se o laudo.")
-  left = notice.without(
-    Wording.of(
-      each("Defiro a gratuidade ao autor", "Concedo a gratuidade ao autor") + ". Cite-se o réu."
-    )
+  ruling = Wording.of(
+    each("Defiro a gratuidade ao autor", "Concedo a gratuidade ao autor") + ". Cite-se o réu."
   )
+  left = notice.without(ruling, ruling.fit_in(notice))
+  expect left.word_count() == notice.word_count()
   expect Wording.of("Cite-se o réu.").fit_in(left).percent() == 0
   expect Wording.of("Junte-se o laudo.").fit_in(left).percent() == 100
 }
