@@ -257,3 +257,85 @@ test "a ruling may run past a case number that follows its lawyers" with scenari
     }
   })
 }
+
+test "a heading under a section's title opens a notice" with scenarios {
+  on_a_machine(() => {
+    result = check_days(
+      [(case_a, grant), (case_a, reply), (case_b, reply)],
+      ["{notice_of(case_a, grant)}\n\nDESPACHOS:\n\n{notice_of(case_b, reply)}"],
+    )
+    expect result == CommandResult {
+      exit_code: 1,
+      stdout: """
+        Checked 3 rulings against 1 edition (2026-03-03). Needing action: 1.
+
+        Never published: needs publication (1)
+          {entry(case_a, 2)}
+
+        Published (2)
+          {entry(case_a, 1)}
+            Effective 2026-03-04, by the notice of 2026-03-03 (2026-03-03.txt:2).
+          {entry(case_b, 3)}
+            Effective 2026-03-04, by the notice of 2026-03-03 (2026-03-03.txt:6).
+
+        """,
+    }
+  })
+}
+
+test "a section's title may have several lines, and end a page" with scenarios {
+  on_a_machine(() => {
+    edition = """
+      {notice_of(case_a, grant)}
+      2ª Vara Cível
+      Juiz de Direito: Dr. Caio Mota
+      Ficam as partes intimadas dos despachos abaixo:
+      \u{c}Disponibilização: 03/03/2026
+      {notice_of(case_b, reply)}
+      """
+    expect check_days([(case_a, grant), (case_b, reply)], [edition]) == CommandResult {
+      stdout: """
+        Checked 2 rulings against 1 edition (2026-03-03). Needing action: 0.
+
+        Published (2)
+          {entry(case_a, 1)}
+            Effective 2026-03-04, by the notice of 2026-03-03 (2026-03-03.txt:2).
+          {entry(case_b, 2)}
+            Effective 2026-03-04, by the notice of 2026-03-03 (2026-03-03.txt:7).
+
+        """,
+    }
+  })
+}
+
+// The answer when the first ruling's notice only cites the second's case.
+fn second_only_cited() -> CommandResult {
+  CommandResult {
+    exit_code: 1,
+    stdout: """
+      Checked 2 rulings against 1 edition (2026-03-03). Needing action: 1.
+
+      Never published: needs publication (1)
+        {entry(case_b, 2)}
+          No match: the notice of 2026-03-03 (2026-03-03.txt:2) only cites this case.
+
+      Published (1)
+        {entry(case_a, 1)}
+          Effective 2026-03-04, by the notice of 2026-03-03 (2026-03-03.txt:2).
+
+      """,
+  }
+}
+
+test "a colon runs on once a sentence has ended since the lawyers" with scenarios {
+  on_a_machine(() => {
+    edition = """
+      Processo {case_a} - Procedimento Comum Cível
+      Advogado(s): {ana}
+      Vistos. {grant}
+      Nesse sentido:
+      Processo {case_b} - "{reply}"
+      """
+    expect check_days([(case_a, grant), (case_b, reply)], [edition]) == second_only_cited()
+  })
+}
