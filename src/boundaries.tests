@@ -91,3 +91,42 @@ test "a notice under an unlisted heading publishes nothing, and undoes nothing" 
     }
   }
 }
+
+// No sentence ends in any of these. One has a ruling's words, and two have a correction's title.
+table TitleLine | text: Str {
+  section       | "DESPACHOS"
+  court         | "2ª Vara Cível"
+  judge         | "Juiz de Direito: Dr. Caio Mota."
+  summons       | "Ficam as partes intimadas dos despachos abaixo"
+  dated         | "Expediente de 03/03/2026"
+  numbered      | "Apensos ao 1000002-36.2026.8.26.0100"
+  errata        | "Seção II - Errata"
+  registry      | "Retificação\nRegistros Públicos"
+}
+
+table Ending | text: Str {
+  bare       | ""
+  colon      | ":"
+  comma      | ","
+  dash       | "-"
+  word       | " da"
+  bracket    | " (continuação"
+}
+
+test "a section's title between two notices changes nothing" (
+  drawn: List<(Printed, Bool, List<(TitleLine, Ending)>)>,
+  width: Width,
+  has_pages: Bool,
+) {
+  texts = Order.all.map(order => order.text) + ["Ficam as partes intimadas."]
+  rulings = [case_a, case_b].flat_map(case => texts.map(text => ruling(2, text, case: case)))
+  var alone = List<(Day, Text)>(), titled = List<(Day, Text)>()
+  for (notice, is_case_a, title) in drawn {
+    text = notice.text(if is_case_a { case_a } else { case_b })
+    alone.push((notice.day, text))
+    for (line, ending) in title { titled.push((notice.day, line.text + ending.text)) }
+    titled.push((notice.day, wrapped(text, width)))
+  }
+
+  expect fates(rulings, titled, has_pages) == fates(rulings, alone, false)
+}
