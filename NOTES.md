@@ -1,5 +1,8 @@
 # Notes
 
+## Open questions about the spec
+- **Is a short ruling under its lawyers a section's title?** By the five-letter rule no sentence ends in "Cite-se o réu.", but leaving it out would have it published twice. So a heading under it opens a notice, as under any title, but the notice keeps its text up to its last full stop, or all of it if it has none. That's only if nothing above the lawyers looks like a ruling, by a sentence's end or a full stop after a lower-case word. A title in that stretch is an exception to rule 9.
+
 ## Rules that must always hold
 1. A notice never matches a ruling that was issued after it.
 2. A ruling is reported as published only if one notice names every lawyer that it requires.
@@ -9,10 +12,16 @@
 6. The names of a sealed case's parties never appear in the report.
 7. Every ruling in the list is in the report, once.
 8. Words that begin after a notice's list of lawyers and a later case number never make a ruling published.
+9. Putting a section's title between two notices changes no ruling's status or effective date.
 
 ## Other rules
 Dates
 - A ruling can appear in the edition of the day it's issued. "Issued after" is judged against the day the edition came out, and not the later day on which it counts as published.
+
+Sections' titles
+- A list of lawyers is a line with a label such as "ADV:", or one that ends with a registration.
+- A title's words and dates don't count for the notice above. A line that carries on that notice's own, as by starting in lower case, does count.
+- A correction's note under the lawyers, or "(Republicação)" straight after them, is the notice's own. "Errata" or the like in a section's title marks neither neighbor, unless it starts a line and leads straight to the heading.
 
 Wording
 - Capitals, accents, punctuation and line breaks don't matter. "Não" counts as part of the next word.

@@ -49,6 +49,17 @@ pub fn Markers.begin_at(self, tokens: Tokens, previous: Token?) -> Bool {
   @notes.eat(edit ahead) or @read_title(edit ahead) is not none
 }
 
+// Whether the title or note that begins here is about the text above, and so can't be part of the
+// next section's title. That includes "(Republicação)" just after the lawyers, but not a title with
+// a line to itself.
+pub fn Markers.is_note(self, tokens: Tokens, follows_lawyers: Bool) -> Bool {
+  var ahead = copy tokens
+  if @notes.eat(edit ahead) { return true }
+  first = tokens.peek() else return false
+  if not follows_lawyers or @read_title(edit ahead) is none { return false }
+  not first.starts_line or ahead.peek()?.line == first.line
+}
+
 // A notice's text, divided by an erratum's changes.
 pub data Parts {
   preamble: [Token],      // what comes before the first change

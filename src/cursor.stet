@@ -24,6 +24,8 @@ pub fn Cursor.advance(edit self) {
   @at += 1
 }
 
+pub fn Cursor.go_back(edit self, count: Size) { @at -= count }
+
 pub fn Cursor.eat(edit self, expected: Str) -> ignorable Bool {
   if not @text.bytes[@at..].starts_with(expected) { return false }
   @at += expected.size

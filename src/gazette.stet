@@ -1,5 +1,6 @@
 // Divides an edition of the gazette into notices.
 import time { Date }
+import ./body { Body }
 import ./case_number { CaseNumber }
 import ./corrections { Kind, Markers, Parts }
 import ./heading
@@ -49,7 +50,7 @@ pub fn read(file: Str, text: Str, rules: Rules, found: fn(Notice)) -> Edition {
   (available, body) = without_page_headers(plain.to_ascii(text), rules)
   published = rules.publication_date(available) else fail Problem.date_too_late
   edition = Edition { file, available, published }
-  each_draft(body, rules, draft => found(draft.finish(edition)))
+  each_draft(body, rules, (draft, size) => found(draft.finish(size, edition)))
   edition
 }
 
@@ -85,28 +86,49 @@ fn labeled_date(line: Str, labels: Phrases) -> Date? {
 }
 
 // A notice that's still being read.
-type Draft { line: Int, cases: List<CaseNumber>, is_correction: Bool, body: List<Token> }
+type Draft {
+  line: Int,
+  cases: List<CaseNumber>,
+  marked_size: Size?,  // the body's size when it was first called a correction
+  body: Body,
+}
 
-fn each_draft(text: Str, rules: Rules, found: fn(Draft)) {
+// Passes on each draft with the size of its text, which leaves out the next section's titles.
+fn each_draft(text: Str, rules: Rules, found: fn(Draft, Size)) {
   openers = Phrases.of(rules.headings)
   markers = Markers.of(rules)
   var tokens = Tokens(text), open: Draft? = none
   loop {
     here = copy tokens
     token = tokens.next() else break
-    is_mid_sentence = token.starts_line and open is some(draft) and heading.runs_on(draft.body)
     if token.starts_line
         and open_draft(here, openers, markers) is some((draft, rest))
-        and (draft.is_correction or not is_mid_sentence) {
-      if open is some(done) { found(done) }
+        and (draft.marked_size is not none or not (open is some(above) and above.body.runs_on())) {
+      if open is some(done) { found(done, done.body.size_above_titles()) }
       (open, tokens) = (draft, copy rest)
-    } else if edit open is some(draft) {
-      if markers.begin_at(here, draft.body.last()) { draft.is_correction = true }
-      draft.body.push(token)
+      continue
+    }
+
+    if edit open is some(draft) { draft.push(token, here, markers) }
+
+    // The last dash of a title such as "-DESPACHOS-" doesn't join it to the heading below.
+    if tokens.from_break_in(token) is some(below)
+        and (open is none or open is some(above) and above.body.is_in_titles())
+        and open_draft(below, openers, markers) is not none {
+      tokens = copy below
     }
   }
 
-  if open is some(done) { found(done) }
+  if open is some(done) { found(done, done.body.tokens.size) }
+}
+
+// `here` reads on from the token.
+fn Draft.push(edit self, take token: Token, here: Tokens, markers: Markers) {
+  is_marker = markers.begin_at(here, @body.tokens.last())
+  is_note = is_marker and markers.is_note(here, heading.ends_with_lawyers(@body.tokens))
+  @body.push(token)
+  if is_marker and @marked_size is none { @marked_size = @body.tokens.size }
+  if is_note { @body.keep_line() }
 }
 
 // Reads a heading, with any correction's title above it, and returns the tokens that follow too.
@@ -117,13 +139,17 @@ fn open_draft(start: Tokens, openers: Phrases, markers: Markers) -> (Draft, Toke
   title = markers.read_title(edit tokens)
   cases = try heading.read_at(edit tokens, openers)
   line = (try start.peek()).line
-  (Draft { line, cases, is_correction: title is not none, body: title else [] }, tokens)
+  marked_size: Size? = if title is none { none } else { 0 }
+  (Draft { line, cases, marked_size, body: Body(title else []) }, tokens)
 }
 
-fn Draft.finish(self, edition: Edition) -> Notice {
-  parts = if @is_correction { Parts.amended(@body) } else { Parts.unchanged(@body) }
+fn Draft.finish(self, text_size: Size, edition: Edition) -> Notice {
+  text = @body.tokens[..text_size]
+  titles = @body.tokens[text_size..]
+  is_correction = @marked_size is some(size) and size <= text_size
+  parts = if is_correction { Parts.amended(text) } else { Parts.unchanged(text) }
   end = own_part_size(parts.kept)
-  cited = parts.kept.filter_map(token => cited_case(token, @cases))
+  cited = cited_in(parts.kept, @cases) + cited_in(titles, @cases)
   Notice {
     edition,
     line: @line,
@@ -137,7 +163,7 @@ fn Draft.finish(self, edition: Edition) -> Notice {
     } else {
       none
     },
-    kind: if not @is_correction {
+    kind: if not is_correction {
       :original
     } else if parts.struck.is_empty() or end < parts.preamble.size {
       :republication
@@ -163,8 +189,10 @@ fn own_part_size(body: [Token]) -> Size {
   body.size
 }
 
-fn cited_case(token: Token, own_cases: [CaseNumber]) -> CaseNumber? {
-  if token.kind is :case(number) and not own_cases.has(number) { number } else { none }
+fn cited_in(tokens: [Token], own_cases: [CaseNumber]) -> List<CaseNumber> {
+  tokens.filter_map(token => {
+    if token.kind is :case(number) and not own_cases.has(number) { number } else { none }
+  })
 }
 
 fn lawyers_in(tokens: [Token]) -> List<Registration> {

@@ -79,6 +79,7 @@ test "a title or a note marks its own notice as a correction, and no neighbor" {
   text = each(
     "REPUBLICAÇÃO\nProcesso {case_a} - Cite-se.",
     "Seguem as correções:\nREPUBLICAÇÃO\nProcesso {case_a} - Cite-se.",
+    "-DESPACHOS-\nREPUBLICAÇÃO\nProcesso {case_a} - Cite-se.",
     "Republicação por incorreção - Processo {case_a} - Cite-se.",
     "RETIFICAÇÃO DA PUBLICAÇÃO DE 03/03/2026:\n\nProcesso {case_a} - Cite-se.",
     "Processo {case_a} (Republicação) - Cite-se.",
@@ -110,4 +111,68 @@ test "what an erratum takes back doesn't count" {
   expect notice.wording.has(Wording.of("perícia"))
     and not notice.wording.has(Wording.of("audiência"))
   expect notice.struck.map(text => text.has(Wording.of("audiência"))) == [false, true]
+}
+
+test "lines under a list of lawyers are titles until a sentence ends" {
+  lawyers = each(
+    "- ADV: ANA (OAB 1/SP).",
+    "- ADV: ANA (OAB 1/SP), RUI\nMELO (OAB 2/SP) e outros",
+    "- ADV: DEFENSORIA PÚBLICA",
+    "- ADV:",
+    "ANA - SP123456",
+  )
+  (lines, count) = each(
+    ("Dra. Eva Mota. Lote 12345.\nDESPACHOS:", 2),
+    ("Junte.\nNesse sentido:", 1),
+    ("Cite-se. Nesse sentido:", 1),
+  )
+  expect notices_in(
+    "Processo {case_a} - Vistos. {lawyers}\n{lines}\nProcesso {case_b} - Nego."
+  ).size == count
+}
+
+test "a title's last dash doesn't hide an edition's first heading" {
+  expect notices_in("-DESPACHOS-\nProcesso {case_a} - Cite-se.").map(notice => notice.line) == [3]
+}
+
+test "no title begins on the lawyers' own line, or under a lawyer in mid-sentence" {
+  text = each("ADV: ANA (OAB 1/SP) - Nesse sentido:", "Ouça-se ANA (OAB 1/SP) logo,\nComo no")
+  expect notices_in("Processo {case_a} - {text}\nProcesso {case_b} - Rel. Lima.").size == 1
+}
+
+test "a ruling under its lawyers is still its notice's text, though no sentence ends in it" {
+  text = each(
+    "Banco Azul S.A.\nAdvogada: ANA (OAB 1/SP)\nCite-se o réu.",
+    "Monitória\nAdvogada: ANA (OAB 1/SP)\nCite-se o réu",
+    "Vistos. Ouvida ANA (OAB 1/SP),\ncite-se o réu.",
+  )
+  [first, _] = notices_in("Processo {case_a} - {text}\nDESPACHOS:\nProcesso {case_b} - Nego.")
+    else panic("two")
+  expect first.wording.has(Wording.of("Cite-se o réu."))
+}
+
+test "a note under the lawyers stays with its notice, and a section's title doesn't" {
+  note = each(
+    "Republicado por ter saído com incorreção na\nEdição de 03/03/2026",
+    "(Republicação da edição de 03/03/2026)",
+    "Republicação: saiu sem o réu em 03/03/2026",
+  )
+  [first, second] = notices_in("""
+    Processo {case_a} - Cite-se. - ADV: ANA (OAB 1/SP)
+    {note}
+    Expediente de 05/03/2026:
+    Processo {case_b} - Nego.
+    """)
+    else panic("two")
+  expect first.kind == :republication and first.dates == [march(3)] and second.kind == :original
+}
+
+test "a title's words don't count for a short ruling above the lawyers" {
+  [first, _] = notices_in("""
+    Processo {case_a} - Cite-se o réu. - ADV: ANA (OAB 1/SP)
+    Ficam as partes intimadas pelo Dr. Caio Mota:
+    Processo {case_b} - Nego.
+    """)
+    else panic("two")
+  expect not first.wording.has(Wording.of("Ficam as partes intimadas."))
 }

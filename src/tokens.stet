@@ -59,6 +59,16 @@ pub fn Tokens.skip_while(edit self, is_skipped: fn(Token) -> Bool) {
   while @peek() is some(token) and is_skipped(token) { _ = @next() }
 }
 
+// If the token just read is a word hyphenated across lines, reads on from its last line instead.
+pub fn Tokens.from_break_in(self, word: Token) -> Tokens? {
+  from self
+
+  if word.line == @line or word.kind is not :word { return none }
+  var cursor = @cursor
+  cursor.go_back(word.text.size - (try word.text.find_last('\n')))
+  Tokens { cursor, line: @line - 1 }
+}
+
 fn read_kind(edit cursor: Cursor) -> Kind? {
   first = try cursor.peek()
   if first.is_digit() {

@@ -1,0 +1,67 @@
+// What follows a heading: the notice's text, and then any titles of the next section.
+import ./heading
+import ./tokens { Token }
+
+// A full stop after a shorter word may only abbreviate it, as in "Dr.".
+const min_last_word_letters = 5
+
+// The lines after a list of lawyers are titles, until a sentence ends.
+type Place = in_text | in_lawyers | in_titles(start: Size)
+
+pub type Body { pub readonly tokens: List<Token>, place: Place = :in_text, min_text_size: Size = 0 }
+
+pub fn Body.new(take tokens: List<Token>) -> Body { Body { tokens } }
+
+pub fn Body.is_in_titles(self) -> Bool { @place is :in_titles(_) }
+
+pub fn Body.push(edit self, take token: Token) {
+  if token.starts_line and (@place is :in_lawyers or heading.ends_with_lawyers(@tokens)) {
+    @place = :in_titles(@tokens.size)
+  }
+
+  @tokens.push(token)
+  match token.kind {
+    :mark('.') if ends_sentence(@tokens) => @place = :in_text
+    :mark(':') if heading.ends_with_lawyers(@tokens) => @place = :in_lawyers
+    :lawyer(_) if @is_in_titles() => @place = :in_lawyers
+    else => {}
+  }
+}
+
+// Keeps the current line in the notice's text, even if it's below the lawyers.
+pub fn Body.keep_line(edit self) { @min_text_size = @tokens.size }
+
+// Whether the last line runs on into the next, which then isn't a heading.
+pub fn Body.runs_on(self) -> Bool { not @is_in_titles() and heading.runs_on(@tokens) }
+
+// How many tokens are the notice's text, if the next notice's heading comes now.
+pub fn Body.size_above_titles(self) -> Size {
+  :in_titles(start) = @place else return @tokens.size
+  var end = max(start, @min_text_size)
+  if every size in 0..start { not may_end_ruling(@tokens[..size]) } {
+    // The lawyers may have come first, above a ruling such as "Cite-se o réu."
+    stop = @tokens.find_last_where(token => token.kind is :mark('.')) else return @tokens.size
+    end = max(end, stop + 1)
+  }
+
+  for at in end..@tokens.size {
+    if @tokens[at].opens_line() and not heading.runs_on(@tokens[..at]) { return at }
+  }
+
+  @tokens.size
+}
+
+fn ends_sentence(text: [Token]) -> Bool {
+  word = word_before_stop(text) else return false
+  word.bytes.count(byte => byte.is_letter()) >= min_last_word_letters
+}
+
+// A ruling may end in "réu." too, whereas "S.A." and "Ltda." only end a party's name.
+fn may_end_ruling(text: [Token]) -> Bool {
+  ends_sentence(text) or word_before_stop(text) is some(word) and word.get(0) is some('a'..='z')
+}
+
+fn word_before_stop(text: [Token]) -> Str? {
+  [word, stop] = text.last_items(2) else return none
+  if word.kind is :word and stop.kind is :mark('.') { word.text } else { none }
+}
