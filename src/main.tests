@@ -339,3 +339,11 @@ test "a colon runs on once a sentence has ended since the lawyers" with scenario
     expect check_days([(case_a, grant), (case_b, reply)], [edition]) == second_only_cited()
   })
 }
+
+test "a precedent in brackets doesn't take over the notice" with scenarios {
+  on_a_machine(() => {
+    text = "Sigo o precedente (TJSP;\nProcesso {case_b} - Rel. Des. Lima). {grant}"
+    expect check_days([(case_a, grant), (case_b, grant)], [notice_of(case_a, text)])
+      == second_only_cited()
+  })
+}
