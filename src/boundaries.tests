@@ -5,7 +5,7 @@ import ./audit { Status }
 import ./docket { Ruling }
 import ./gazette { Edition }
 import ./rules { Rules }
-import ./samples { Width, case_a, case_b, march, notices, ruling, wrapped }
+import ./samples { Width, case_a, case_b, case_c, march, notices, ruling, wrapped }
 
 table Order | text: Str {
   grant     | "Vistos. Defiro o pedido de tutela de urgência feito na inicial."
@@ -129,4 +129,38 @@ test "a section's title between two notices changes nothing" (
   }
 
   expect fates(rulings, titled, has_pages) == fates(rulings, alone, false)
+}
+
+table Aside | text: Str {
+  court     | "TJSP;"
+  organ     | "3ª Câmara"
+  closed    | "(digital)"
+  ended     | "Negado provimento."
+  dash      | "-"
+}
+
+test "a case in an open bracket is cited, and the bracket hides no later heading" (
+  outside: List<Aside>,
+  inside: List<Aside>,
+  is_closed: Bool,
+  next: Printed,
+  has_pages: Bool,
+) {
+  before = outside.map(aside => aside.text).join(" ")
+  within = inside.map(aside => aside.text).join(" ")
+  closer = if is_closed { ")" } else { "" }
+  citing = "a) Sigo {before} ({within}\nProcesso {case_b} - Rel. Lima{closer}. {Order.grant.text}"
+  notice = each(
+    "Processo {case_a} - {citing} - ADV: ANA (OAB 1/SP",
+    "Processo {case_a}\nAdvogada: ANA (OAB 1/SP)\n{Order.grant.text} {citing}",
+  )
+  rulings = [
+    ruling(2, Order.grant.text),
+    ruling(2, Order.grant.text, case: case_b),
+    ruling(2, next.order.text, case: case_c),
+  ]
+  following = (next.day, next.text(case_c))
+  found = fates(rulings, [(next.day, notice), following], has_pages)
+  expect found[0].status == :published and found[1].status == :unpublished
+  expect found[2] == fates(rulings, [following], false)[2]
 }
