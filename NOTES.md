@@ -2,11 +2,12 @@
 
 ## Open questions about the spec
 - **Is a short ruling under its lawyers a section's title?** By the five-letter rule no sentence ends in "Cite-se o réu.", but leaving it out would have it published twice. So a heading under it opens a notice, as under any title, but the notice keeps its text up to its last full stop, or all of it if it has none. That's only if nothing above the lawyers looks like a ruling, by a sentence's end or a full stop after a lower-case word. A title in that stretch is an exception to rule 9.
+- **Does a title that leaves a bracket open run on?** The rule for brackets says yes, and rule 9 says no. It does only if the bracket is closed after the heading, before a sentence ends, a lawyer is named or another line leaves a bracket open.
 
 ## Rules that must always hold
 1. A notice never matches a ruling that was issued after it.
 2. A ruling is reported as published only if one notice names every lawyer that it requires.
-3. A case that's merely cited inside another case's notice isn't published by it.
+3. A case that's merely cited inside another case's notice isn't published by it. README.md says what's read as a citation.
 4. The notice of one ruling doesn't pass for another ruling in the same case.
 5. A notice that a correction replaced is never given as the one that stands.
 6. The names of a sealed case's parties never appear in the report.

@@ -1,6 +1,6 @@
 // What follows a heading: the notice's text, and then any titles of the next section.
 import ./heading
-import ./tokens { Token }
+import ./tokens { Token, Tokens }
 
 // A full stop after a shorter word may only abbreviate it, as in "Dr.".
 const min_last_word_letters = 5
@@ -8,7 +8,12 @@ const min_last_word_letters = 5
 // The lines after a list of lawyers are titles, until a sentence ends.
 type Place = in_text | in_lawyers | in_titles(start: Size)
 
-pub type Body { pub readonly tokens: List<Token>, place: Place = :in_text, min_text_size: Size = 0 }
+pub type Body {
+  pub readonly tokens: List<Token>,
+  place: Place = :in_text,
+  min_text_size: Size = 0,
+  open_brackets: Size = 0,  // those that the current line opened
+}
 
 pub fn Body.new(take tokens: List<Token>) -> Body { Body { tokens } }
 
@@ -19,8 +24,11 @@ pub fn Body.push(edit self, take token: Token) {
     @place = :in_titles(@tokens.size)
   }
 
+  if token.starts_line or token.text.has('\n') { @open_brackets = 0 }
   @tokens.push(token)
   match token.kind {
+    :mark('(') => @open_brackets += 1
+    :mark(')') if @open_brackets > 0 => @open_brackets -= 1
     :mark('.') if ends_sentence(@tokens) => @place = :in_text
     :mark(':') if heading.ends_with_lawyers(@tokens) => @place = :in_lawyers
     :lawyer(_) if @is_in_titles() => @place = :in_lawyers
@@ -31,8 +39,44 @@ pub fn Body.push(edit self, take token: Token) {
 // Keeps the current line in the notice's text, even if it's below the lawyers.
 pub fn Body.keep_line(edit self) { @min_text_size = @tokens.size }
 
-// Whether the last line runs on into the next, which then isn't a heading.
-pub fn Body.runs_on(self) -> Bool { not @is_in_titles() and heading.runs_on(@tokens) }
+// Whether the last line runs on into a heading below it, which is then only a citation. `rest` is
+// what follows that heading.
+pub fn Body.runs_on(self, is_correction: Bool, rest: Tokens) -> Bool {
+  if heading.ends_with_lawyers(@tokens) { return false }
+  has_title = is_correction or @is_in_titles()
+  if not has_title and heading.runs_on(@tokens) { return true }
+  if @open_brackets == 0 { return false }
+
+  // Where a heading is expected, a bracket has to be closed after it to make it a citation.
+  not (has_title or @ends_in_labeled_list()) or closes_bracket(rest)
+}
+
+// As in "ADV: DEFENSORIA", with no bracket opened since the label or the last registration.
+fn Body.ends_in_labeled_list(self) -> Bool {
+  @place is :in_lawyers
+    and @tokens.last_where(token => token.kind is :mark('(' | ':') | :lawyer(_))?.kind != :mark('(')
+}
+
+// Whether a bracket that's open before `rest` is closed before a sentence ends or a lawyer is
+// named.
+fn closes_bracket(take rest: Tokens) -> Bool {
+  var seen = List<Token>(), depth = 0
+  while rest.next() is some(token) {
+    seen.push(token)
+
+    // Stopping where another line leaves a bracket open keeps this from reading any text twice.
+    if ends_sentence(seen) or token.starts_line and depth > 0 { return false }
+    match token.kind {
+      :mark('(') => depth += 1
+      :mark(')') if depth == 0 => return true
+      :mark(')') => depth -= 1
+      :lawyer(_) => return false
+      else => {}
+    }
+  }
+
+  false
+}
 
 // How many tokens are the notice's text, if the next notice's heading comes now.
 pub fn Body.size_above_titles(self) -> Size {

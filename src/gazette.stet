@@ -103,7 +103,7 @@ fn each_draft(text: Str, rules: Rules, found: fn(Draft, Size)) {
     token = tokens.next() else break
     if token.starts_line
         and open_draft(here, openers, markers) is some((draft, rest))
-        and (draft.marked_size is not none or not (open is some(above) and above.body.runs_on())) {
+        and not (open is some(above) and above.body.runs_on(draft.marked_size is not none, rest)) {
       if open is some(done) { found(done, done.body.size_above_titles()) }
       (open, tokens) = (draft, copy rest)
       continue

@@ -176,3 +176,23 @@ test "a title's words don't count for a short ruling above the lawyers" {
     else panic("two")
   expect not first.wording.has(Wording.of("Ficam as partes intimadas."))
 }
+
+test "an open bracket runs on for one line, and not from a list of lawyers" {
+  text = each(
+    "Cite-se (fls. 3.\nIntime-se.",
+    "Cite-se (fls. 3. Inti-\nme-se.",
+    "Cite-se (fls. 3. - ADV: DEFENSORIA PÚBLICA",
+    "Cite-se. - ADV: ANA (OAB 1/SP e outros",
+    "Cite-se (fls. 3.\nREPUBLICAÇÃO",
+  )
+  expect notices_in("Processo {case_a} - {text}\nProcesso {case_b} - Vistos. a) Nego.").size == 2
+}
+
+test "a heading that a bracket encloses is a citation, even under a title" {
+  opening = each("\nSigo (TJSP;\n", " - Sigo (TJSP;\n", "\nVistos. Sigo (TJSP;\nErrata - ")
+  expect notices_in("""
+    Processo {case_a} - Advogada: ANA (OAB 1/SP){opening}Processo {case_b} - Relator(a):
+    Des. Lima). Cite-se.
+    """).size
+    == 1
+}
