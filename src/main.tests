@@ -347,3 +347,21 @@ test "a precedent in brackets doesn't take over the notice" with scenarios {
       == second_only_cited()
   })
 }
+
+test "a line break doesn't turn a case's subject into a correction" with scenarios {
+  on_a_machine(() => {
+    reprint = notice_of(case_a, grant).replace("Rui Melo", "Retificação de\nNome - Rui Melo")
+    complete = "{reprint}, IVO REIS (OAB 22222/RJ)"
+    expect check_days([(case_a, grant)], [complete, reprint], "111111/SP;22222/RJ")
+      == CommandResult {
+        stdout: """
+          Checked 1 ruling against 2 editions (2026-03-03 to 2026-03-04). Needing action: 0.
+
+          Published (1)
+            {entry(case_a, 1)}
+              Effective 2026-03-04, by the notice of 2026-03-03 (2026-03-03.txt:2).
+
+          """,
+      }
+  })
+}
