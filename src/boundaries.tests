@@ -164,3 +164,27 @@ test "a case in an open bracket is cited, and the bracket hides no later heading
   expect found[0].status == :published and found[1].status == :unpublished
   expect found[2] == fates(rulings, [following], false)[2]
 }
+
+table Noun      | text: Str {
+  rectification | "Retificação"
+  erratum       | "Errata"
+  longer        | "Republicação de Sentença"
+}
+
+type Preposition = de | da | do | em | por
+
+test "a case's subject changes nothing, wherever its line breaks" (
+  drawn: List<(Printed, Noun, Preposition, Width)>,
+  has_pages: Bool,
+) {
+  rulings = Order.all.map(order => ruling(2, order.text))
+  var usual = List<(Day, Text)>(), renamed = List<(Day, Text)>()
+  for (notice, noun, preposition, width) in drawn {
+    text = notice.text(case_a)
+    subject = "{noun.text} {preposition.name} Registro Civil"
+    usual.push((notice.day, text))
+    renamed.push((notice.day, wrapped(text.replace("Monitória", subject), width)))
+  }
+
+  expect fates(rulings, renamed, has_pages) == fates(rulings, usual, false)
+}
