@@ -9,10 +9,16 @@ pub type Kind = original | republication | erratum
 // What may follow a title, as in "Retificação da publicação de 03/03/2026". Other words make
 // it a subject, such as "Retificação de Registro Civil".
 const title_words = [
-  "da", "de", "do", "em", "por", "incorrecao", "erro", "material", "publicacao", "edicao",
-  "intimacao", "despacho", "decisao", "sentenca", "acordao", "disponibilizada", "disponibilizado",
-  "publicada", "publicado",
+  "incorrecao", "erro", "material", "publicacao", "edicao", "intimacao", "despacho", "decisao",
+  "sentenca", "acordao", "disponibilizada", "disponibilizado", "publicada", "publicado",
 ]
+
+// These may be in a title too, but can't end one.
+const prepositions = ["da", "de", "do", "em", "por"]
+
+fn can_be_in_title(token: Token) -> Bool {
+  token.kind is :date(_) or token.is_one_of(title_words) or token.is_one_of(prepositions)
+}
 
 pub type Markers { titles: Phrases, notes: Phrases }
 
@@ -26,11 +32,12 @@ pub fn Markers.read_title(self, edit tokens: Tokens) -> List<Token>? {
 
   var ahead = tokens, rest = List<Token>()
   if not @titles.eat_capitalized(edit ahead) { return none }
-  while ahead.peek() is some(next) and (next.kind is :date(_) or next.is_one_of(title_words)) {
+  while ahead.peek() is some(next) and can_be_in_title(next) {
     rest.push(next)
     _ = ahead.next()
   }
 
+  if rest.last() is some(last) and last.is_one_of(prepositions) { return none }
   if ahead.peek() is some(next) and not is_break(next) and not next.opens_line() { return none }
   ahead.skip_while(token => is_break(token))
   tokens = ahead
