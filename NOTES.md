@@ -21,7 +21,7 @@ Dates
 
 Sections' titles
 - A list of lawyers is a line with a label such as "ADV:", or one that ends with a registration.
-- A title's words and dates don't count for the notice above. A line that carries on that notice's own, as by starting in lower case, does count.
+- A title's words and dates don't count for the notice above, even as a match to check by hand. A line that carries on that notice's own, as by starting in lower case, does count.
 - A correction's note under the lawyers, or "(Republicação)" straight after them, is the notice's own. "Errata" or the like in a section's title marks neither neighbor, unless it starts a line and leads straight to the heading.
 
 Wording

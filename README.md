@@ -39,9 +39,19 @@ List all of a case's rulings for the period, so that one's notice can't pass for
 `Disponibilização: 30/03/2026`. Lines and pages may break anywhere.
 - A notice opens at a line such as `Processo NUMBER - …`, or `Processos NUMBER e NUMBER - …` for a
   joint one. A dash, a colon, a bracket or the end of the line follows the numbers. Any other
-  mention of a case is a citation, and so is such a line if the sentence above runs on into it.
+  mention of a case is a citation, and so is such a line if the line above runs on into it.
+- A line runs on if it ends in a comma, a colon or a word such as `no`, or if it opens a round
+  bracket and leaves it open. A bracket reaches only the next line, and a line that ends with a list
+  of lawyers never runs on.
+- Lines that follow a notice's list of lawyers are a section's titles, so long as no sentence has
+  ended since that list. A heading under them opens a notice, even after a colon. Here a sentence
+  ends at a full stop after a word of five letters or more, so `Dr.` ends none.
+- A case number after a list of lawyers may begin a notice whose heading the rules don't list. A
+  ruling whose words begin only after that number is to check by hand, unless another notice stands
+  for it. One that begins before the number may run past it.
 - A correction has a title such as `REPUBLICAÇÃO`, above its heading or set off inside it, or a note
-  such as `(republicado por incorreção)`. With `onde se lê …, leia-se …`, it's an erratum.
+  such as `(republicado por incorreção)`. With `onde se lê …, leia-se …`, it's an erratum. Words that
+  stop at `de`, `da`, `do`, `em` or `por` aren't a correction's title.
 
 **The rules** are JSON, and each may be left out. Weekends are never business days.
 
@@ -61,11 +71,45 @@ List all of a case's rulings for the period, so that one's notice can't pass for
 
 [NOTES.md](NOTES.md) has the finer rules, and the open questions.
 
+## How a ruling can still be wrongly called published
+Plain text can't always show where a notice begins. These are the known ways.
+
+A citation that's set out like a heading, at the start of a line, opens a notice. It publishes the
+cited case's ruling if that ruling's wording and lawyers follow. That happens when:
+- The line above doesn't run on, as after a full stop, or in a bracket opened two lines up.
+- It follows a list of lawyers with no sentence ended since, so that the ruling's first lines, or
+  `Nesse sentido:`, pass for a title. Any line that ends with a registration counts as such a list.
+- A correction's title comes just before it, outside brackets.
+
+Text that isn't a notice's own is counted for it:
+- A notice with no lawyers and no `ADV:` label takes the words and lawyers of a notice after it
+  whose heading isn't listed.
+- Any notice takes what comes before such a notice's case number, including a section's title, or
+  all of it if the number isn't in the national form. The last notice takes the rest of the edition.
+- A title's words count for the notice above if a sentence ends in the title, if it names a lawyer
+  or starts in lower case, or if that notice's lawyers seem to come before its text (see NOTES.md).
+
+The wording misleads:
+- A short ruling, such as `Cite-se.`, matches the notice of a ruling that's missing from the list.
+- A notice quotes a precedent, or an earlier ruling, with the words of another of its case's rulings.
+- With `complete_percent` under 100, a close match may say the opposite. If it begins in the notice,
+  words from an unlisted notice after it may make up its percentage.
+
+A correction is missed, so that the notice it replaced still stands, or one is seen where there's
+none, so that a reprint gives the effective date:
+- Its heading or its title isn't in the rules, its title stops at a word such as `do`, or another
+  line parts its title from its heading.
+- A subject passes for a title or a note: `Republicação por Edital`, `Retificação de Erro Médico`
+  broken after `Erro`, or `Ação de Retificação` broken after `de`.
+- The note of a notice under an unlisted heading marks the notice before it.
+
 ## What's proved, and what's only tested
 Proved, of the rulings and notices as they were read:
 - A notice never matches a ruling issued after it, or one whose case isn't in its heading.
 - Each ruling gets exactly one finding. It's called published only if one of its notices names every
   required lawyer, and the notice that stands has no correction after it among the ruling's matches.
+- A match that's marked as doubtful never stands. Marking one, as when its words come after a later
+  case number, is only tested.
 - The effective date is that of a notice that names every required lawyer.
 - A ruling whose last match is free of doubt, word for word and names every lawyer is published.
 - If any ruling of a case is sealed, the captions made for that case's rulings have no parties, and
@@ -73,10 +117,11 @@ Proved, of the rulings and notices as they were read:
 - Counting one or more business days ends on a later day that the calendar has as a business day.
 
 Only tested: reading the files (which includes telling a heading from a citation, and finding
-lawyers and corrections), putting notices in order, choosing among a case's rulings by wording,
-finding what a correction replaces, the calendar itself, keeping sealed names out of open cases and
-file names, and the report's text. The tests compare the whole audit with a plain model on generated
-gazettes, and run the built program on 30,000 rulings, which takes it about 3 seconds.
+sections' titles, lawyers and corrections), putting notices in order, choosing among a case's rulings
+by wording, finding what a correction replaces, the calendar itself, keeping sealed names out of open
+cases and file names, and the report's text. The tests compare the whole audit with a plain model on
+generated gazettes. They draw titles, brackets, unlisted headings, and line and page breaks too, and
+run the built program on 30,000 rulings, which takes it about 4 seconds.
 
 The tests' gazettes are made up, so try a real edition before relying on it. Layouts in which
 lawyers come before the heading, or one text precedes a list of separate entries, aren't understood.
