@@ -2,7 +2,6 @@
 
 ## Open questions about the spec
 - **Is a short ruling under its lawyers a section's title?** By the five-letter rule no sentence ends in "Cite-se o réu.", but leaving it out would have it published twice. So a heading under it opens a notice, as under any title, but the notice keeps its text up to its last full stop, or all of it if it has none. That's only if nothing above the lawyers looks like a ruling, by a sentence's end or a full stop after a lower-case word. A title in that stretch is an exception to rule 9.
-- **Does a title that leaves a bracket open run on?** The rule for brackets says yes, and rule 9 says no. It does only if the bracket is closed after the heading, before a sentence ends, a lawyer is named or another line leaves a bracket open.
 
 ## Rules that must always hold
 1. A notice never matches a ruling that was issued after it.
@@ -23,6 +22,7 @@ Sections' titles
 - A list of lawyers is a line with a label such as "ADV:", or one that ends with a registration.
 - A title's words and dates don't count for the notice above, even as a match to check by hand. A line that carries on that notice's own, as by starting in lower case, does count.
 - A correction's note under the lawyers, or "(Republicação)" straight after them, is the notice's own. "Errata" or the like in a section's title marks neither neighbor, unless it starts a line and leads straight to the heading.
+- A title that leaves a bracket open runs on only if the bracket is closed after the heading, before a sentence ends, a lawyer is named or another line leaves a bracket open.
 
 Wording
 - Capitals, accents, punctuation and line breaks don't matter. "Não" counts as part of the next word.
