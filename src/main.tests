@@ -365,3 +365,99 @@ test "a line break doesn't turn a case's subject into a correction" with scenari
       }
   })
 }
+
+const summons = "Cite-se o réu."
+const deadline = "Manifeste-se a parte autora sobre a contestação em 15 dias."
+
+fn lawyer_first(case: Str, text: Str) -> Text {
+  """
+    Processo nº {case} - Monitória.
+    Autor: Rui Almeida.
+    Advogada: Ana Lima (OAB/SP 111111).
+    {text}
+    """
+}
+
+fn above_another(notice: Str) -> Text { "{notice}\n{lawyer_first(case_b, "Despacho: {grant}")}" }
+
+// The answer when each of two cases' rulings has its notice, the second at `line`.
+fn both_published(line: Int) -> CommandResult {
+  CommandResult {
+    stdout: """
+      Checked 2 rulings against 1 edition (2026-03-03). Needing action: 0.
+
+      Published (2)
+        {entry(case_a, 1)}
+          Effective 2026-03-04, by the notice of 2026-03-03 (2026-03-03.txt:2).
+        {entry(case_b, 2)}
+          Effective 2026-03-04, by the notice of 2026-03-03 (2026-03-03.txt:{line}).
+
+      """,
+  }
+}
+
+test "an erratum under its lawyers is found, though another notice follows" with scenarios {
+  on_a_machine(() => {
+    original = lawyer_first(case_a, "Vistos. {deadline}")
+    erratum = lawyer_first(case_a, "ERRATA\nOnde se lê 15 dias, leia-se 30 dias.")
+    expect check_days([(case_a, deadline)], [original, above_another(erratum)]) == CommandResult {
+      exit_code: 1,
+      stdout: """
+        Checked 1 ruling against 2 editions (2026-03-03 to 2026-03-04). Needing action: 1.
+
+        To check by hand (1)
+          {entry(case_a, 1)}
+            See the notice of 2026-03-04 (2026-03-04.txt:2).
+            It may not count: it's an erratum that takes back some of the ruling's own words.
+            A correction may have replaced the notice of 2026-03-03 (2026-03-03.txt:2).
+
+        """,
+    }
+  })
+}
+
+test "a short ruling under its lawyers is published" with scenarios {
+  on_a_machine(() => {
+    edition = above_another(lawyer_first(case_a, "Despacho: {summons}"))
+    expect check_days([(case_a, summons), (case_b, grant)], [edition]) == both_published(6)
+  })
+}
+
+test "a notice keeps a last line of one short word" with scenarios {
+  on_a_machine(() => {
+    edition = above_another("""
+      Processo nº {case_a} - Monitória. Autor: Rui Almeida. Advogada:
+      Ana Lima (OAB/SP 111111). Despacho: {deadline}
+      Disponibilização: 03/03/2026
+      Int.
+      """)
+    expect check_days([(case_a, "{deadline} Int."), (case_b, grant)], [edition])
+      == both_published(6)
+  })
+}
+
+test "a title under a short ruling doesn't count, though it has a full stop inside" with scenarios {
+  on_a_machine(() => {
+    title = "Ficam as partes intimadas dos despachos do Dr. Caio Mota:"
+    result = check_days(
+      [(case_a, summons), (case_a, "Ficam as partes intimadas."), (case_b, grant)],
+      [above_another(lawyer_first(case_a, "Despacho: {summons}\n{title}"))],
+    )
+    expect result == CommandResult {
+      exit_code: 1,
+      stdout: """
+        Checked 3 rulings against 1 edition (2026-03-03). Needing action: 1.
+
+        Never published: needs publication (1)
+          {entry(case_a, 2)}
+
+        Published (2)
+          {entry(case_a, 1)}
+            Effective 2026-03-04, by the notice of 2026-03-03 (2026-03-03.txt:2).
+          {entry(case_b, 3)}
+            Effective 2026-03-04, by the notice of 2026-03-03 (2026-03-03.txt:7).
+
+        """,
+    }
+  })
+}
