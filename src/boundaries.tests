@@ -3,9 +3,10 @@
 import time { Date }
 import ./audit { Status }
 import ./docket { Ruling }
-import ./gazette { Edition }
+import ./gazette { Edition, Notice }
 import ./rules { Rules }
 import ./samples { Width, case_a, case_b, case_c, march, notices, ruling, wrapped }
+import ./wording { Wording }
 
 table Order | text: Str {
   grant     | "Vistos. Defiro o pedido de tutela de urgência feito na inicial."
@@ -26,6 +27,11 @@ fn Printed.text(self, case: Str) -> Text {
 data Fate { status: Status, effective: Date? }
 
 // With `has_pages`, a page ends after every line.
+fn paged(day: Int, text: Str, has_pages: Bool) -> (Int, Text) {
+  line_break = if has_pages { "\n\u{c}Disponibilização: {day}/03/2026\n" } else { "\n" }
+  (day, text.replace("\n", line_break))
+}
+
 fn fates(
   rulings: [Ruling],
   pieces: [(Day, Text)],
@@ -35,8 +41,7 @@ fn fates(
   var texts = List<(Int, Text)>()
   for day in 3..=5 {
     text = pieces.filter(piece => piece.0 == day).map(piece => piece.1).join("\n")
-    line_break = if has_pages { "\n\u{c}Disponibilização: {day}/03/2026\n" } else { "\n" }
-    texts.push((day, text.replace("\n", line_break)))
+    texts.push(paged(day, text, has_pages))
   }
 
   printed = notices(texts)
@@ -113,6 +118,11 @@ table Ending | text: Str {
   bracket    | " (continuação"
 }
 
+// A line that ended in a full stop would be the text of the notice above.
+fn title_line(line: TitleLine, ending: Ending) -> Text {
+  (line.text + ending.text).trim_suffix(".")
+}
+
 test "a section's title between two notices changes nothing" (
   drawn: List<(Printed, Bool, List<(TitleLine, Ending)>)>,
   width: Width,
@@ -187,4 +197,75 @@ test "a case's subject changes nothing, wherever its line breaks" (
   }
 
   expect fates(rulings, renamed, has_pages) == fates(rulings, usual, false)
+}
+
+// What may stand above or below a notice's lawyers.
+table Passage | text: Str {
+  subject     | "Monitória"
+  party       | "Autor: Rui Almeida."
+  company     | "Banco Azul S.A."
+  label       | "Despacho:"
+  referral    | "Ao Dr. Caio Mota em 03/03/2026"
+  erratum     | "- ERRATA: Onde se lê 15 dias, leia-se 30 dias."
+}
+
+table Lawyers | text: Str {
+  labeled     | "Advogada: Ana Lima (OAB/SP 1)."
+  several     | "ADV: ANA (OAB 1/SP), IVO (OAB 2/RJ) e outros"
+  unlabeled   | "ANA - SP123456"
+  unnumbered  | "ADV: DEFENSORIA PÚBLICA"
+}
+
+// Each ends in a full stop, but by the five-letter rule no sentence ends in it.
+table LastWords | text: Str {
+  summons       | "Cite-se o réu."
+  abbreviation  | "Int."
+  initials      | "P.R.I."
+  number        | "Diga sobre fls. 12."
+  bracket       | "Junte-se (fls. 3)."
+  date          | "Audiência em 05/05/2026."
+  case          | "Apense-se ao 1000003-21.2026.8.26.0100."
+}
+
+test "a notice that ends in a full stop keeps all its text, whatever follows it" (
+  above: List<Passage>,
+  lawyers: Lawyers,
+  below: List<Passage>,
+  last: LastWords,
+  width: Width,
+  next: Printed,
+  has_pages: Bool,
+) {
+  top = "{above.map(passage => passage.text).join(" ")} {lawyers.text}"
+  bottom = "{below.map(passage => passage.text).join(" ")} {last.text}"
+  text = each(
+    wrapped("Processo {case_a} - {top} {bottom}", width),
+    wrapped("Processo {case_a} - {top}", width) + wrapped(bottom, width),
+  )
+  [alone] = notices([paged(3, text, has_pages)]) else panic("one")
+  [first, second] =
+    notices([paged(3, text + wrapped(next.text(case_b), width), has_pages)]) else panic("two")
+  expect first == alone
+  expect second.is_correction() == next.is_correction
+  if below.has(:erratum) or above.has(:erratum) {
+    expect first.kind == :erratum and first.wording.has(Wording.of(last.text))
+  } else {
+    expect first.kind == :original and first.wording == Wording.of("{top} {bottom}")
+  }
+}
+
+test "a section's title under a short ruling is no part of its notice" (
+  lawyers: Lawyers,
+  last: LastWords,
+  title: List<(TitleLine, Ending)>,
+  next: Printed,
+  has_pages: Bool,
+) {
+  text = "Processo {case_a} - {Passage.party.text}\n{lawyers.text}\n{last.text}\n"
+  lines = title.map(((line, ending)) => "{title_line(line, ending)}\n").join("")
+  [first, _] = notices([paged(3, text + lines + next.text(case_b), has_pages)]) else panic("two")
+  [alone] = notices([(3, text)]) else panic("one")
+
+  // A case that a title mentions is still given to the clerk as a lead.
+  expect Notice { ..first, cited: alone.cited } == alone
 }
