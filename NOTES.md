@@ -1,7 +1,8 @@
 # Notes
 
 ## Open questions about the spec
-- **Is a short ruling under its lawyers a section's title?** By the five-letter rule no sentence ends in "Cite-se o réu.", but leaving it out would have it published twice. So a heading under it opens a notice, as under any title, but the notice keeps its text up to its last full stop, or all of it if it has none. That's only if nothing above the lawyers looks like a ruling, by a sentence's end or a full stop after a lower-case word. A title in that stretch is an exception to rule 9.
+- **Does a line end in a full stop if a quote or a bracket closes after it?** It's taken not to. So `Despacho: "Cite-se o réu."` under the lawyers is still a title if another notice follows and a sentence stands above them.
+- **Should a title's words go on counting where they always have?** What counted for a notice still does, so the two kinds of text marked "despite rule 9" below can take in a title that has no line ending in a full stop.
 
 ## Rules that must always hold
 1. A notice never matches a ruling that was issued after it.
@@ -12,7 +13,8 @@
 6. The names of a sealed case's parties never appear in the report.
 7. Every ruling in the list is in the report, once.
 8. Words that begin after a notice's list of lawyers and a later case number never make a ruling published.
-9. Putting a section's title between two notices changes no ruling's status or effective date.
+9. Putting a section's title between two notices changes no ruling's status or effective date, if none of its lines ends in a full stop.
+10. A notice whose last line ends in a full stop keeps all of its text, whether it ends the edition or another notice follows it, and wherever its lines break.
 
 ## Other rules
 Dates
@@ -20,8 +22,10 @@ Dates
 
 Sections' titles
 - A list of lawyers is a line with a label such as "ADV:", or one that ends with a registration.
-- A title's words and dates don't count for the notice above, even as a match to check by hand. A line that carries on that notice's own, as by starting in lower case, does count.
-- A correction's note under the lawyers, or "(Republicação)" straight after them, is the notice's own. "Errata" or the like in a section's title marks neither neighbor, unless it starts a line and leads straight to the heading.
+- A title's words and dates don't count for the notice above, even as a match to check by hand.
+- Despite rule 9, lines count if they carry on from the lawyers or a correction's note, as by starting in lower case. All the lines under the lawyers count once a sentence has ended among them.
+- Despite rule 9, if nothing above the lawyers looks like a ruling, by a sentence's end or a full stop after a lower-case word, the notice keeps the line with its last full stop anywhere in it, and the lines that carry on from that one. With no full stop, it keeps everything.
+- A correction's note under the lawyers, or "(Republicação)" straight after them, is the notice's own. "Errata" or the like in a section's title, below the notice's own text, marks neither neighbor, unless it starts a line and leads straight to the heading.
 - A title that leaves a bracket open runs on only if the bracket is closed after the heading, before a sentence ends, a lawyer is named or another line leaves a bracket open.
 
 Wording

@@ -43,9 +43,13 @@ List all of a case's rulings for the period, so that one's notice can't pass for
 - A line runs on if it ends in a comma, a colon or a word such as `no`, or if it opens a round
   bracket and leaves it open. A bracket reaches only the next line, and a line that ends with a list
   of lawyers never runs on.
-- Lines that follow a notice's list of lawyers are a section's titles, so long as no sentence has
+- Lines that follow a notice's list of lawyers may be a section's titles, so long as no sentence has
   ended since that list. A heading under them opens a notice, even after a colon. Here a sentence
   ends at a full stop after a word of five letters or more, so `Dr.` ends none.
+- Of those lines, all down to the last one that ends in a full stop are the notice's own text, however
+  short its last word is. Plain text can't tell a title with such a line from a ruling, so only a
+  title with none is left out. A correction's title that leads straight to the next heading belongs
+  to that heading.
 - A case number after a list of lawyers may begin a notice whose heading the rules don't list. A
   ruling whose words begin only after that number is to check by hand, unless another notice stands
   for it. One that begins before the number may run past it.
@@ -86,8 +90,10 @@ Text that isn't a notice's own is counted for it:
   whose heading isn't listed.
 - Any notice takes what comes before such a notice's case number, including a section's title, or
   all of it if the number isn't in the national form. The last notice takes the rest of the edition.
-- A title's words count for the notice above if a sentence ends in the title, if it names a lawyer
-  or starts in lower case, or if that notice's lawyers seem to come before its text (see NOTES.md).
+- A title counts for the notice above down to its last line that ends in a full stop, such as
+  `Juiz: Dr. Caio Mota.` Its words can publish a ruling, and an `Errata` in it marks that notice.
+- A title's words also count if a sentence has ended since the lawyers, if it names a lawyer or
+  starts in lower case, or if nothing above the lawyers looks like a ruling (see NOTES.md).
 
 The wording misleads:
 - A short ruling, such as `Cite-se.`, matches the notice of a ruling that's missing from the list.

@@ -5,7 +5,7 @@ import ./tokens { Token, Tokens }
 // A full stop after a shorter word may only abbreviate it, as in "Dr.".
 const min_last_word_letters = 5
 
-// The lines after a list of lawyers are titles, until a sentence ends.
+// The lines after a list of lawyers may be titles, until a sentence ends.
 type Place = in_text | in_lawyers | in_titles(start: Size)
 
 pub type Body {
@@ -81,9 +81,25 @@ fn closes_bracket(take rest: Tokens) -> Bool {
 // How many tokens are the notice's text, if the next notice's heading comes now.
 pub fn Body.size_above_titles(self) -> Size {
   :in_titles(start) = @place else return @tokens.size
+  max(size_to_last_stopped_line(@tokens), @size_by_context(start))
+}
+
+// How many tokens there are down to the last line that ends in a full stop.
+fn size_to_last_stopped_line(lines: [Token]) -> Size {
+  for at, token in reverse lines {
+    ends_line = at + 1 == lines.size or lines[at + 1].starts_line
+    if ends_line and token.kind is :mark('.') { return at + 1 }
+  }
+
+  0
+}
+
+// How far the text runs past the lawyers, who end at `start`, however its lines end. It takes in a
+// correction's note, a ruling if there's none above, and the lines that carry on from its own.
+fn Body.size_by_context(self, start: Size) -> Size {
   var end = max(start, @min_text_size)
   if every size in 0..start { not may_end_ruling(@tokens[..size]) } {
-    // The lawyers may have come first, above a ruling such as "Cite-se o réu."
+    // The lawyers may have come first, above a ruling such as "(Cite-se o réu.)"
     stop = @tokens.find_last_where(token => token.kind is :mark('.')) else return @tokens.size
     end = max(end, stop + 1)
   }

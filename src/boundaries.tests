@@ -134,7 +134,7 @@ test "a section's title between two notices changes nothing" (
   for (notice, is_case_a, title) in drawn {
     text = notice.text(if is_case_a { case_a } else { case_b })
     alone.push((notice.day, text))
-    for (line, ending) in title { titled.push((notice.day, line.text + ending.text)) }
+    for (line, ending) in title { titled.push((notice.day, title_line(line, ending))) }
     titled.push((notice.day, wrapped(text, width)))
   }
 

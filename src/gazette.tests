@@ -151,6 +151,27 @@ test "a ruling under its lawyers is still its notice's text, though no sentence 
   expect first.wording.has(Wording.of("Cite-se o réu."))
 }
 
+test "a correction's title belongs to the heading below, even if it ends in a full stop" {
+  title = each("ERRATA.", "Republicação por incorreção.")
+  notices = notices_in("""
+    Processo {case_a} - Monitória. Advogada: ANA (OAB 1/SP).
+    Cite-se o réu.
+    {title}
+    Processo {case_b} - Nego.
+    """)
+  expect notices.map(notice => (notice.line, notice.kind)) == [(2, :original), (4, :republication)]
+}
+
+test "a last line with no full stop still counts, if the text above shows that it's the notice's" {
+  text = each(
+    "Monitória.\nADV: ANA (OAB 1/SP)\nVistos.\nCite-se o réu",
+    "Monitória.\nADV: ANA (OAB 1/SP)\ncf. fls.\ncite-se o réu",
+    "Monitória\nADV: ANA (OAB 1/SP)\nInt.\n(Cite-se o réu.)",
+  )
+  [first, _] = notices_in("Processo {case_a} - {text}\nProcesso {case_b} - Nego.") else panic("two")
+  expect first.wording.has(Wording.of("Cite-se o réu."))
+}
+
 test "a note under the lawyers stays with its notice, and a section's title doesn't" {
   note = each(
     "Republicado por ter saído com incorreção na\nEdição de 03/03/2026",
