@@ -189,16 +189,19 @@ test "a sealed case's names stay out, wherever the inputs have them" with scenar
 const grant = "Defiro o pedido de tutela de urgência."
 const reply = "Manifeste-se a parte autora sobre a contestação em quinze dias."
 const ana = "ANA LIMA (OAB 111111/SP)"
+const ana_and_ivo = "111111/SP;22222/RJ"
 
 fn notice_of(case: Str, text: Str) -> Text {
   "Processo {case} - Procedimento Comum Cível - Rui Melo - Vistos. {text} - ADV: {ana}"
 }
 
 // Runs the command on rulings of 2 March, each a case and a text, and on the next days' editions.
-fn check_days(rulings: [(Str, Str)], editions: [Str], lawyers: Str = "111111/SP") -> CommandResult {
+// Each ruling requires Ana alone, unless `lawyers` has an entry for it.
+fn check_days(rulings: [(Str, Str)], editions: [Str], lawyers: [Str] = []) -> CommandResult {
   var list = "id,case,issued,sealed,parties,lawyers,text\n", command = "--rules rules.json list.csv"
   for at, (case, text) in rulings {
-    list.add("{at + 1},{case},2026-03-02,no,Rui Melo,{lawyers},{text}\n")
+    required = lawyers.get(at) else "111111/SP"
+    list.add("{at + 1},{case},2026-03-02,no,Rui Melo,{required},{text}\n")
   }
 
   write_file("rules.json", `{"days_to_publish": 1}`)
@@ -352,17 +355,16 @@ test "a line break doesn't turn a case's subject into a correction" with scenari
   on_a_machine(() => {
     reprint = notice_of(case_a, grant).replace("Rui Melo", "Retificação de\nNome - Rui Melo")
     complete = "{reprint}, IVO REIS (OAB 22222/RJ)"
-    expect check_days([(case_a, grant)], [complete, reprint], "111111/SP;22222/RJ")
-      == CommandResult {
-        stdout: """
-          Checked 1 ruling against 2 editions (2026-03-03 to 2026-03-04). Needing action: 0.
+    expect check_days([(case_a, grant)], [complete, reprint], [ana_and_ivo]) == CommandResult {
+      stdout: """
+        Checked 1 ruling against 2 editions (2026-03-03 to 2026-03-04). Needing action: 0.
 
-          Published (1)
-            {entry(case_a, 1)}
-              Effective 2026-03-04, by the notice of 2026-03-03 (2026-03-03.txt:2).
+        Published (1)
+          {entry(case_a, 1)}
+            Effective 2026-03-04, by the notice of 2026-03-03 (2026-03-03.txt:2).
 
-          """,
-      }
+        """,
+    }
   })
 }
 
@@ -459,5 +461,43 @@ test "a title under a short ruling doesn't count, though it has a full stop insi
 
         """,
     }
+  })
+}
+
+// Neither party's bracket is ever closed.
+fn bracketed(case: Str, text: Str, defender: Str = "IVO REIS (OAB/RJ-022222)") -> Text {
+  """
+    Proc. {case} - RUI ALMEIDA (Adv(s). Dr(a). ANA LIMA (OAB/SP-111111) X
+    BANCO AZUL S.A. (Adv(s). Dr(a). {defender} Despacho: {text}
+    """
+}
+
+test "an open bracket around the lawyers doesn't hide the next notice" with scenarios {
+  on_a_machine(() => {
+    edition = "{bracketed(case_a, summons)}\n{bracketed(case_b, grant)}"
+    expect check_days([(case_a, summons), (case_b, grant)], [edition], [ana_and_ivo, ana_and_ivo])
+      == both_published(4)
+  })
+}
+
+test "a lawyers' bracket needs no registration, and may end a page" with scenarios {
+  on_a_machine(() => {
+    referral = "Ao Ministério Público."
+    edition = """
+      {bracketed(case_a, referral, "DEFENSOR PÚBLICO")}
+      Disponibilização: 03/03/2026
+      {bracketed(case_b, grant)}
+      """
+    expect check_days([(case_a, referral), (case_b, grant)], [edition], ["111111/SP", ana_and_ivo])
+      == both_published(5)
+  })
+}
+
+test "a precedent's bracket runs on from the lawyers' own line" with scenarios {
+  on_a_machine(() => {
+    text = "{grant} Sigo o precedente (TJSP;\nProcesso {case_b} - Rel. Des. Lima). Int."
+    edition = bracketed(case_a, text)
+    expect check_days([(case_a, grant), (case_b, grant)], [edition], [ana_and_ivo, ana_and_ivo])
+      == second_only_cited()
   })
 }
