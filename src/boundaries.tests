@@ -5,7 +5,7 @@ import ./audit { Status }
 import ./docket { Ruling }
 import ./gazette { Edition, Notice }
 import ./rules { Rules }
-import ./samples { Width, case_a, case_b, case_c, march, notices, ruling, wrapped }
+import ./samples { Width, case_a, case_b, case_c, cases, march, notices, ruling, wrapped }
 import ./wording { Wording }
 
 table Order | text: Str {
@@ -268,4 +268,38 @@ test "a section's title under a short ruling is no part of its notice" (
 
   // A case that a title mentions is still given to the clerk as a lead.
   expect Notice { ..first, cited: alone.cited } == alone
+}
+
+// Each begins with a label, or has a registration.
+table Bracketed | text: Str {
+  both          | "Adv(s). Dr(a). IVO REIS (OAB/RJ-022222)"
+  colon         | "Advogados: Dr(a). Ivo Reis"
+  bare          | "Advogada Eva Mota"
+  capitals      | "ADV. DEFENSORIA"
+  lower_case    | "adv. Ivo Reis"
+  feminine      | "Advª Eva Mota"
+  unlabeled     | "Dr. Ivo Reis, OAB/RJ 22222, e outros"
+  nested        | "Ivo Reis (RJ022222"
+}
+
+test "a bracket around lawyers hides no heading, and any other on its line still runs on" (
+  first: (Bracketed, Bool),
+  others: List<(Bracketed, Bool)>,
+  asides: List<Aside>,
+  last: LastWords,
+  next: Printed,
+  has_pages: Bool,
+) {
+  var line = "Processo {case_a} - Rui Melo"
+  for (lawyers, is_closed) in [first] + others {
+    line.add(" ({lawyers.text}{if is_closed { ")" } else { "" }}")
+  }
+
+  for aside in asides { line.add(" {aside.text}") }
+  line.add(each("", " {last.text}"))
+  (ending, is_cited) = each(("", false), (" (TJSP;", true), (" (Advertência (Adv. Eva)", true))
+  below = if is_cited { "Processo {case_b} - Rel. Lima)." } else { next.text(case_b) }
+  found = notices([paged(3, "{line}{ending}\n{below}", has_pages)])
+  expect found.flat_map(notice => notice.cases)
+    == if is_cited { cases([case_a]) } else { cases([case_a, case_b]) }
 }
