@@ -15,6 +15,7 @@
 8. Words that begin after a notice's list of lawyers and a later case number never make a ruling published.
 9. Putting a section's title between two notices changes no ruling's status or effective date, if none of its lines ends in a full stop.
 10. A notice whose last line ends in a full stop keeps all of its text, whether it ends the edition or another notice follows it, and wherever its lines break.
+11. A bracket around a list of lawyers, closed or not, never hides the next notice's heading.
 
 ## Other rules
 Dates
@@ -37,6 +38,7 @@ Wording
 
 Lawyers
 - A lawyer is known by state, number and any letter, and not by name. In the gazette, the number needs "OAB" before it, unless it's written like SP123456.
+- The label that begins a lawyers' bracket is "Adv", "Advs", "Advº", "Advª" or a form of "Advogado". In lower case it needs a full stop, a colon or a bracket after it, so "(advogado ausente" still runs on.
 - A joint notice is judged for each ruling by that ruling's lawyers, wherever in the notice they are.
 - A lawyer who's named after both a list of lawyers and a later case number may belong to the next notice. A ruling that needs that lawyer goes to a clerk.
 - A ruling with no lawyers in the list needs none, and the report says so.

@@ -43,6 +43,8 @@ List all of a case's rulings for the period, so that one's notice can't pass for
 - A line runs on if it ends in a comma, a colon or a word such as `no`, or if it opens a round
   bracket and leaves it open. A bracket reaches only the next line, and a line that ends with a list
   of lawyers never runs on.
+- A bracket never makes its line run on if it begins with a lawyers' label, such as `Adv` or
+  `Advogada:`, or if a registration follows it on that line. Any other on the same line still does.
 - Lines that follow a notice's list of lawyers may be a section's titles, so long as no sentence has
   ended since that list. A heading under them opens a notice, even after a colon. Here a sentence
   ends at a full stop after a word of five letters or more, so `Dr.` ends none.
@@ -80,7 +82,8 @@ Plain text can't always show where a notice begins. These are the known ways.
 
 A citation that's set out like a heading, at the start of a line, opens a notice. It publishes the
 cited case's ruling if that ruling's wording and lawyers follow. That happens when:
-- The line above doesn't run on, as after a full stop, or in a bracket opened two lines up.
+- The line above doesn't run on, as after a full stop, in a bracket opened two lines up, or in one
+  that begins with a lawyers' label or has a registration after it on its line.
 - It follows a list of lawyers with no sentence ended since, so that the ruling's first lines, or
   `Nesse sentido:`, pass for a title. Any line that ends with a registration counts as such a list.
 - A correction's title comes just before it, outside brackets.
@@ -126,8 +129,8 @@ Only tested: reading the files (which includes telling a heading from a citation
 sections' titles, lawyers and corrections), putting notices in order, choosing among a case's rulings
 by wording, finding what a correction replaces, the calendar itself, keeping sealed names out of open
 cases and file names, and the report's text. The tests compare the whole audit with a plain model on
-generated gazettes. They draw titles, brackets, unlisted headings, and line and page breaks too, and
-run the built program on 30,000 rulings, which takes it about 4 seconds.
+generated gazettes. They draw titles, text under the lawyers, brackets, unlisted headings, and line and
+page breaks too, and run the built program on 30,000 rulings, which takes it about 4 seconds.
 
 The tests' gazettes are made up, so try a real edition before relying on it. Layouts in which
 lawyers come before the heading, or one text precedes a list of separate entries, aren't understood.

@@ -8,12 +8,7 @@ const min_last_word_letters = 5
 // The lines after a list of lawyers may be titles, until a sentence ends.
 type Place = in_text | in_lawyers | in_titles(start: Size)
 
-pub type Body {
-  pub readonly tokens: List<Token>,
-  place: Place = :in_text,
-  min_text_size: Size = 0,
-  open_brackets: Size = 0,  // those that the current line opened
-}
+pub type Body { pub readonly tokens: List<Token>, place: Place = :in_text, min_text_size: Size = 0 }
 
 pub fn Body.new(take tokens: List<Token>) -> Body { Body { tokens } }
 
@@ -24,11 +19,8 @@ pub fn Body.push(edit self, take token: Token) {
     @place = :in_titles(@tokens.size)
   }
 
-  if token.starts_line or token.text.has('\n') { @open_brackets = 0 }
   @tokens.push(token)
   match token.kind {
-    :mark('(') => @open_brackets += 1
-    :mark(')') if @open_brackets > 0 => @open_brackets -= 1
     :mark('.') if ends_sentence(@tokens) => @place = :in_text
     :mark(':') if heading.ends_with_lawyers(@tokens) => @place = :in_lawyers
     :lawyer(_) if @is_in_titles() => @place = :in_lawyers
@@ -45,10 +37,29 @@ pub fn Body.runs_on(self, is_correction: Bool, rest: Tokens) -> Bool {
   if heading.ends_with_lawyers(@tokens) { return false }
   has_title = is_correction or @is_in_titles()
   if not has_title and heading.runs_on(@tokens) { return true }
-  if @open_brackets == 0 { return false }
+  if not leaves_bracket_open(@tokens) { return false }
 
   // Where a heading is expected, a bracket has to be closed after it to make it a citation.
   not (has_title or @ends_in_labeled_list()) or closes_bracket(rest)
+}
+
+// Whether the last line leaves a bracket open, other than one around a list of lawyers. Such a
+// bracket begins with their label, or has a registration after it.
+fn leaves_bracket_open(lines: [Token]) -> Bool {
+  var closers = 0
+  for at, token in reverse lines {
+    match token.kind {
+      :lawyer(_) => return false
+      :mark(')') => closers += 1
+      :mark('(') if closers > 0 => closers -= 1
+      :mark('(') if not heading.starts_with_lawyer_label(lines[at + 1..]) => return true
+      else => {}
+    }
+
+    if token.starts_line or token.text.has('\n') { break }
+  }
+
+  false
 }
 
 // As in "ADV: DEFENSORIA", with no bracket opened since the label or the last registration.

@@ -209,6 +209,11 @@ test "an open bracket runs on for one line, and not from a list of lawyers" {
   expect notices_in("Processo {case_a} - {text}\nProcesso {case_b} - Vistos. a) Nego.").size == 2
 }
 
+test "a bracket that only speaks of a lawyer runs on" {
+  aside = each("(advogado ausente; TJSP;", "(TJSP; Adv. Ivo Reis;", "ANA (OAB 1/SP) (TJSP;")
+  expect notices_in("Processo {case_a} - Sigo {aside}\nProcesso {case_b} - Rel. Lima).").size == 1
+}
+
 test "a heading that a bracket encloses is a citation, even under a title" {
   opening = each("\nSigo (TJSP;\n", " - Sigo (TJSP;\n", "\nVistos. Sigo (TJSP;\nErrata - ")
   expect notices_in("""
