@@ -25,7 +25,7 @@ Sections' titles
 - A list of lawyers is a line with a label such as "ADV:", or one that ends with a registration.
 - A title's words and dates don't count for the notice above, even as a match to check by hand.
 - Despite rule 9, lines count if they carry on from the lawyers or a correction's note, as by starting in lower case. All the lines under the lawyers count once a sentence has ended among them.
-- Despite rule 9, if nothing above the lawyers looks like a ruling, by a sentence's end or a full stop after a lower-case word, the notice keeps the line with its last full stop anywhere in it, and the lines that carry on from that one. With no full stop, it keeps everything.
+- Despite rule 9, if nothing above the lawyers looks like a ruling, by a sentence's end or a full stop after a lower-case word, the notice keeps its text down to the last line with a full stop anywhere in it, and the lines that carry on from that one. With no full stop, it keeps everything.
 - A correction's note under the lawyers, or "(Republicação)" straight after them, is the notice's own. "Errata" or the like in a section's title, below the notice's own text, marks neither neighbor, unless it starts a line and leads straight to the heading.
 - A title that leaves a bracket open runs on only if the bracket is closed after the heading, before a sentence ends, a lawyer is named or another line leaves a bracket open.
 

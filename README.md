@@ -111,6 +111,9 @@ none, so that a reprint gives the effective date:
 - A subject passes for a title or a note: `Republicação por Edital`, `Retificação de Erro Médico`
   broken after `Erro`, or `Ação de Retificação` broken after `de`.
 - The note of a notice under an unlisted heading marks the notice before it.
+- An `ERRATA` under its lawyers passes for a section's title if none of its lines ends in a full
+  stop, as when it ends in `."`. A short ruling can be lost that way too, and called never published.
+- A notice's last line is only a correction's title, such as `Republicação.`, so it marks the next.
 
 ## What's proved, and what's only tested
 Proved, of the rulings and notices as they were read:
