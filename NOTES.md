@@ -2,7 +2,8 @@
 
 ## Open questions about the spec
 - **Does a line end in a full stop if a quote or a bracket closes after it?** It's taken not to. So `Despacho: "Cite-se o réu."` under the lawyers is still a title if another notice follows and a sentence stands above them.
-- **Should a title's words go on counting where they always have?** What counted for a notice still does, so the two kinds of text marked "despite rule 9" below can take in a title that has no line ending in a full stop.
+- **Should a title's words go on counting where they always have?** What counted for a notice still does, so a notice can take in a title that has no line ending in a full stop. See the lines marked "despite rule 9" below.
+- **Should "DESPACHOS:" hide a heading where the lawyers come before the ruling?** By the five-letter rule it does, once that ruling has ended a sentence, since it can't be told from "Nesse sentido:". A line that's all in capitals could be taken for a title instead.
 
 ## Rules that must always hold
 1. A notice never matches a ruling that was issued after it.
@@ -25,6 +26,7 @@ Sections' titles
 - A list of lawyers is a line with a label such as "ADV:", or one that ends with a registration.
 - A title's words and dates don't count for the notice above, even as a match to check by hand.
 - Despite rule 9, lines count if they carry on from the lawyers or a correction's note, as by starting in lower case. All the lines under the lawyers count once a sentence has ended among them.
+- Despite rule 9, a title can hide the next notice's heading. That happens if its last line runs on, as "DESPACHOS:" does, and either a sentence has ended since the lawyers or the notice above has none. The hidden notice's case is then only cited, so its ruling is called never published. A heading under a correction's title isn't hidden this way.
 - Despite rule 9, if nothing above the lawyers looks like a ruling, by a sentence's end or a full stop after a lower-case word, the notice keeps its text down to the last line with a full stop anywhere in it, and the lines that carry on from that one. With no full stop, it keeps everything.
 - A correction's note under the lawyers, or "(Republicação)" straight after them, is the notice's own. "Errata" or the like in a section's title, below the notice's own text, marks neither neighbor, unless it starts a line and leads straight to the heading.
 - A title that leaves a bracket open runs on only if the bracket is closed after the heading, before a sentence ends, a lawyer is named or another line leaves a bracket open.

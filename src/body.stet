@@ -12,7 +12,7 @@ pub type Body { pub readonly tokens: List<Token>, place: Place = :in_text, min_t
 
 pub fn Body.new(take tokens: List<Token>) -> Body { Body { tokens } }
 
-pub fn Body.is_in_titles(self) -> Bool { @place is :in_titles(_) }
+fn Body.is_in_titles(self) -> Bool { @place is :in_titles(_) }
 
 pub fn Body.push(edit self, take token: Token) {
   if token.starts_line and (@place is :in_lawyers or heading.ends_with_lawyers(@tokens)) {
@@ -41,6 +41,12 @@ pub fn Body.runs_on(self, is_correction: Bool, rest: Tokens) -> Bool {
 
   // Where a heading is expected, a bracket has to be closed after it to make it a citation.
   not (has_title or @ends_in_labeled_list()) or closes_bracket(rest)
+}
+
+// Whether a heading may follow the dash inside the last word, which is broken across two lines.
+pub fn Body.can_end_at_dash(self) -> Bool {
+  last = @tokens.size - 1
+  @is_in_titles() or @tokens[last].starts_line or not leaves_bracket_open(@tokens[..last])
 }
 
 // Whether the last line leaves a bracket open, other than one around a list of lawyers. Such a

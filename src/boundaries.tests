@@ -109,13 +109,13 @@ table TitleLine | text: Str {
   registry      | "Retificação\nRegistros Públicos"
 }
 
-table Ending | text: Str {
-  bare       | ""
-  colon      | ":"
-  comma      | ","
-  dash       | "-"
-  word       | " da"
-  bracket    | " (continuação"
+table Ending | text: Str       | runs_on: Bool {
+  bare       | ""              | false
+  colon      | ":"             | true
+  comma      | ","             | true
+  dash       | "-"             | false
+  word       | " da"           | true
+  bracket    | " (continuação" | true
 }
 
 // A line that ended in a full stop would be the text of the notice above.
@@ -139,6 +139,36 @@ test "a section's title between two notices changes nothing" (
   }
 
   expect fates(rulings, titled, has_pages) == fates(rulings, alone, false)
+}
+
+fn lawyer_first(text: Str) -> Text {
+  "Processo {case_a} - Monitória.\nAdvogada: ANA (OAB 1/SP).\n{text}"
+}
+
+test "a title under a ruling hides the next heading just if it runs on after a sentence's end" (
+  title: List<(TitleLine, Ending)>,
+  next: Printed,
+  has_pages: Bool,
+) {
+  (text, ends_sentence) =
+    each(("Defiro o pedido de tutela de urgência.", true), ("Cite-se o réu.", false))
+  rulings = [ruling(2, text), ruling(2, next.order.text, case: case_b)]
+  first = (next.day, lawyer_first(text))
+  second = (next.day, next.text(case_b))
+  lines = title.map(((line, ending)) => (next.day, title_line(line, ending)))
+  before = fates(rulings, [first, second], false)
+  after = fates(rulings + [ruling(2, Order.reply.text)], [first] + lines + [second], has_pages)
+
+  is_hidden = ends_sentence and title.last()?.1.runs_on == true and not next.is_correction
+  expect after[1]
+    == if is_hidden { Fate { status: :unpublished, effective: none } } else { before[1] }
+
+  // After a sentence's end, a correction's title counts for the notice above.
+  may_mark = ends_sentence and title.any(each => each.0 is :errata | :registry)
+  expect after[0] == before[0] or may_mark and after[0] == Fate { ..before[0], status: :corrected }
+
+  // A hidden notice's words publish nothing in the case above it.
+  expect after[2].effective is none
 }
 
 table Aside | text: Str {

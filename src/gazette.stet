@@ -113,7 +113,7 @@ fn each_draft(text: Str, rules: Rules, found: fn(Draft, Size)) {
 
     // The last dash of a title such as "-DESPACHOS-" doesn't join it to the heading below.
     if tokens.from_break_in(token) is some(below)
-        and (open is none or open is some(above) and above.body.is_in_titles())
+        and (open is none or open is some(above) and above.body.can_end_at_dash())
         and open_draft(below, openers, markers) is not none {
       tokens = copy below
     }

@@ -135,6 +135,12 @@ test "a title's last dash doesn't hide an edition's first heading" {
   expect notices_in("-DESPACHOS-\nProcesso {case_a} - Cite-se.").map(notice => notice.line) == [3]
 }
 
+test "a dash at the end of a line hides no heading, except in an open bracket" {
+  (line, count) = each(("-DESPACHOS-", 2), ("OUTROS DESPACHOS-", 2), ("Sigo (TJSP-", 1))
+  expect notices_in("Processo {case_a} - Vistos.\n{line}\nProcesso {case_b} - Rel. Lima).").size
+    == count
+}
+
 test "no title begins on the lawyers' own line, or under a lawyer in mid-sentence" {
   text = each("ADV: ANA (OAB 1/SP) - Nesse sentido:", "Ouça-se ANA (OAB 1/SP) logo,\nComo no")
   expect notices_in("Processo {case_a} - {text}\nProcesso {case_b} - Rel. Lima.").size == 1
