@@ -56,8 +56,40 @@ pub fn audit(rulings: [Ruling], editions: [Edition], notices: [Notice], rules: R
       and (finding.status is :published | :corrected) == (finding.outcome is :stands(_))
   }
 
+  // A ruling with no notice is "never published" if some edition came out once the court's number
+  // of business days had passed, and otherwise it's "not due yet".
+  claim every finding in result.findings {
+    (finding.status is :unpublished | :waiting) == finding.history.matches.is_empty()
+      and (if finding.status is :unpublished {
+        is_overdue(finding.history.ruling, editions, rules)
+      })
+      and (if finding.status is :waiting {
+        not is_overdue(finding.history.ruling, editions, rules)
+      })
+  }
+
   days = editions.map(edition => edition.available).sorted()
   covered = Period { first: days[0], last: days[days.size - 1] }
+  prove every edition in editions { edition.available <= covered.last }
+  prove any edition in editions { edition.available == covered.last }
+  prove every ruling in rulings {
+    is_overdue(ruling, editions, rules) == rules.has_run_out(ruling.issued, covered.last)
+  } by {
+    prove every edition in editions {
+      if rules.has_run_out(ruling.issued, edition.available) {
+        rules.has_run_out(ruling.issued, covered.last)
+      }
+    } by {
+      calendar.time_stays_up(
+        rules.closed_days(),
+        ruling.issued,
+        rules.days_to_publish,
+        edition.available,
+        covered.last,
+      )
+    }
+  }
+
   histories = pairing.pair(rulings, notices, rules)
   mentions = unmatched_mentions(histories, notices)
   findings = histories.map(history => {
@@ -79,6 +111,10 @@ spec fn is_valid_for(notice: Notice, ruling: Ruling) -> Bool {
   ruling.issued <= notice.edition.available
     and notice.cases.has(ruling.case)
     and every lawyer in ruling.lawyers { notice.lawyers.has(lawyer) }
+}
+
+spec fn is_overdue(ruling: Ruling, editions: [Edition], rules: Rules) -> Bool {
+  any edition in editions { rules.has_run_out(ruling.issued, edition.available) }
 }
 
 fn status_of(history: History, outcome: Outcome, is_due: Bool) -> Status {

@@ -11,34 +11,139 @@ pub data Calendar { holidays: List<Date> = [], recesses: List<Period> = [] }
 
 const last_day: DayNumber = 2_932_896  // 31 December 9999
 
+// Day 0 was a Thursday, so days 2 and 3 of each seven are the weekend.
+pub spec fn Calendar.is_open(self, day: Int) -> Bool {
+  day.floor_mod(7) != 2
+    and day.floor_mod(7) != 3
+    and every holiday in @holidays { holiday.day_number() != day }
+    and every recess in @recesses {
+      day < recess.first.day_number() or recess.last.day_number() < day
+    }
+}
+
+// How many business days there are after `start`, up to and including `end`.
+pub spec fn Calendar.open_days(self, start: Int, end: Int) -> Int {
+  decreases end - start
+  claim result >= 0
+
+  if end <= start { 0 } else { @open_days(start, end - 1) + Int(@is_open(end)) }
+}
+
+// Whether `end` is the business day that's `count` after `start`.
+pub spec fn Calendar.counts_to(self, start: Date, count: Int, end: Date) -> Bool {
+  if count == 0 { return end == start }
+  @is_open(end.day_number()) and @open_days(start.day_number(), end.day_number()) == count
+}
+
 pub fn Calendar.is_business_day(self, day: DayNumber) -> Bool {
+  claim result == @is_open(day)
+
   date = Date.from_day_number(day)
+  proof time.date_round_trip_from_day(day)
+  prove every other: Date {
+    (other <= date) == (other.day_number() <= day)
+      and (date <= other) == (day <= other.day_number())
+  } by {
+    numbers_keep_order(other, date)
+    numbers_keep_order(date, other)
+  }
+
   date.weekday() <= 5
     and not @holidays.has(date)
     and not @recesses.any(recess => recess.first <= date <= recess.last)
 }
 
+proof fn numbers_keep_order(a: Date, b: Date) {
+  claim (a <= b) == (a.day_number() <= b.day_number())
+
+  time.epoch_day_is_monotonic(b, a)
+}
+
 // Returns none only if the dates run out, at the end of the year 9999.
 fn Calendar.next_business_day(self, start: DayNumber) -> DayNumber? {
-  claim if result is some(next) { start < next and @is_business_day(next) }
-  claim every day in start + 1..(result else last_day + 1) { not @is_business_day(day) }
+  claim if result is some(next) {
+    start < next and @is_open(next) and @open_days(start, next) == 1
+  }
+
+  claim if result is none { @open_days(start, last_day) == 0 }
 
   for day in start + 1..last_day + 1 {
+    invariant @open_days(start, day - 1) == 0
+
     if @is_business_day(day) { return day }
   }
 
   none
 }
 
+proof fn open_days_add_up(calendar: Calendar, start: Int, middle: Int, end: Int) {
+  require start <= middle <= end
+  decreases end - middle
+  claim calendar.open_days(start, end)
+    == calendar.open_days(start, middle) + calendar.open_days(middle, end)
+
+  if middle < end { open_days_add_up(calendar, start, middle, end - 1) }
+}
+
 // Counts from the day after `start`. Returns none only if the dates run out.
 pub fn Calendar.add_business_days(self, start: Date, count: Size) -> Date? {
-  claim if count > 0 and result is some(end) {
-    start.day_number() < end.day_number() and @is_business_day(end.day_number())
-  }
+  claim if result is some(end) { @counts_to(start, count, end) }
+  claim if result is none { @open_days(start.day_number(), last_day) < count }
 
   var day = start.day_number()
-  for _ in 0..count { day = try @next_business_day(day) }
+  for counted in 0..count {
+    invariant start.day_number() <= day and @open_days(start.day_number(), day) == counted
+    invariant if counted == 0 { day == start.day_number() } else { @is_open(day) }
+
+    next = @next_business_day(day)
+    proof open_days_add_up(self, start.day_number(), day, next else last_day)
+    day = try next
+  }
+
+  proof time.date_round_trip_from_day(day)
+  proof time.epoch_day_round_trip(start)
   Date.from_day_number(day)
+}
+
+// Whether `count` business days have passed since `start`, by the end of `today`.
+pub spec fn Calendar.have_passed(self, start: Date, count: Int, today: Date) -> Bool {
+  start <= today and @open_days(start.day_number(), today.day_number()) >= count
+}
+
+pub proof fn time_stays_up(calendar: Calendar, start: Date, count: Int, today: Date, later: Date) {
+  require today <= later
+  claim if calendar.have_passed(start, count, today) { calendar.have_passed(start, count, later) }
+
+  numbers_keep_order(start, today)
+  numbers_keep_order(today, later)
+  if start <= today {
+    open_days_add_up(calendar, start.day_number(), today.day_number(), later.day_number())
+  }
+}
+
+pub fn Calendar.is_time_up(self, start: Date, count: Size, today: Date) -> Bool {
+  claim result == @have_passed(start, count, today)
+
+  spec first = start.day_number()
+  spec now = today.day_number()
+  proof numbers_keep_order(start, today)
+  prove if first <= now { @open_days(first, now) <= @open_days(first, last_day) } by {
+    open_days_add_up(self, first, now, last_day)
+  }
+
+  end = @add_business_days(start, count) else return false
+  spec due = end.day_number()
+  proof numbers_keep_order(end, today)
+  prove first <= due
+  prove if due <= now { @open_days(first, now) >= count } by {
+    open_days_add_up(self, first, due, now)
+  }
+
+  prove if first <= now < due { @open_days(first, now) < count } by {
+    open_days_add_up(self, first, now, due - 1)
+  }
+
+  end <= today
 }
 
 // The stretches of business days in `period` that aren't in `covered`.

@@ -47,6 +47,10 @@ pub Problem is Shown {
 
 // Passes each notice to `found` as it's read, since most of a large edition is about other cases.
 pub fn read(file: Str, text: Str, rules: Rules, found: fn(Notice)) -> Edition {
+  claim if succeeds {
+    rules.counts_as_published(result.available, result.published)
+  }
+
   (available, body) = without_page_headers(plain.to_ascii(text), rules)
   published = rules.publication_date(available) else fail Problem.date_too_late
   edition = Edition { file, available, published }

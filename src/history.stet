@@ -60,6 +60,14 @@ spec fn names_everyone(notice: Notice, ruling: Ruling) -> Bool {
   }
 }
 
+// Whether a match is sure, has as much of the wording as the court asks for, and names every
+// lawyer.
+pub spec fn is_good(found: Match, ruling: Ruling, rules: Rules) -> Bool {
+  found.doubt is none
+    and found.percent >= rules.complete_percent
+    and names_everyone(found.notice, ruling)
+}
+
 // A case holds the position of the match that decides it.
 pub type Outcome = stands(Size) | lacks_lawyers(Size) | unclear(Size) | unmatched
 
@@ -79,7 +87,15 @@ pub fn History.outcome(self, rules: Rules) -> Outcome {
   }
 
   // A notice that may not count never stands.
-  claim if result is :stands(at) { @matches[at].doubt is none }
+  claim if result is :stands(at) { is_good(@matches[at], @ruling, rules) }
+
+  // A reprint never moves the date: a good notice gives way only to a correction.
+  claim every at, found in @matches {
+    if is_good(found, @ruling, rules)
+        and every later in @matches[at + 1..] { later.notice.kind == :original } {
+      result is :stands(standing) and standing <= at
+    }
+  }
 
   // Nobody is asked to republish while a notice that names every lawyer is in force.
   claim if result is :lacks_lawyers(_) {
@@ -125,6 +141,16 @@ pub fn History.effective_date(self, standing: Size, rules: Rules) -> Date {
   claim if names_everyone(@matches[standing].notice, @ruling) {
     any found in @matches {
       result == found.notice.edition.published and names_everyone(found.notice, @ruling)
+    }
+  }
+
+  // Without a restart, it's the date of the first complete notice.
+  claim if not rules.correction_restarts {
+    every at in 0..=standing {
+      if is_good(@matches[at], @ruling, rules)
+          and every earlier in @matches[..at] { not is_good(earlier, @ruling, rules) } {
+        result == @matches[at].notice.edition.published
+      }
     }
   }
 

@@ -27,6 +27,19 @@ pub Rules is Json
 
 pub fn Rules.calendar(self) -> Calendar { Calendar { holidays: @holidays, recesses: @recesses } }
 
+// The claims have their own copy, so that they'd notice if the code's left something out.
+pub spec fn Rules.closed_days(self) -> Calendar {
+  Calendar { holidays: @holidays, recesses: @recesses }
+}
+
+pub spec fn Rules.counts_as_published(self, available: Date, day: Date) -> Bool {
+  @closed_days().counts_to(available, @publication_lag, day)
+}
+
+pub spec fn Rules.has_run_out(self, issued: Date, today: Date) -> Bool {
+  @closed_days().have_passed(issued, @days_to_publish, today)
+}
+
 // The day on which an edition counts as published, or none if the dates run out.
 pub fn Rules.publication_date(self, available: Date) -> Date? {
   @calendar().add_business_days(available, @publication_lag)
@@ -34,5 +47,5 @@ pub fn Rules.publication_date(self, available: Date) -> Date? {
 
 // Whether a ruling should have appeared by the edition of this day.
 pub fn Rules.is_due(self, issued: Date, latest_edition: Date) -> Bool {
-  @calendar().add_business_days(issued, @days_to_publish) is some(due) and due <= latest_edition
+  @calendar().is_time_up(issued, @days_to_publish, latest_edition)
 }
