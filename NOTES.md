@@ -55,6 +55,7 @@ Sealed cases
 - The list alone says what's sealed, and one sealed ruling seals its case.
 - A sealed ruling whose id has letters is shown by its line in the list.
 - A sealed name is also left out where it's an open case's party, or is in an id or a file's name. An open case's parties show no sign of the omission.
+- A sealed name is a party as the list gives it, the same without a label ("Ré:") or a bracket, or two or more words in it that marks or a role ("Espólio de") set off. It may be in any script. A name that's shortened or spelled differently isn't recognized.
 - Neither the report nor an error quotes a ruling or the gazette.
 
 Inputs

@@ -1,4 +1,5 @@
 // Keeps the names of sealed cases' parties out of the report.
+import unicode
 import ./case_number { CaseNumber }
 import ./docket { Ruling }
 import ./plain
@@ -81,22 +82,51 @@ pub fn Seal.allows(self, text: Str) -> Bool {
 const not_letters = ascii_set_where(c => not c.is_letter())
 
 fn words_in(text: Str) -> List<Text> {
-  folded = plain.to_ascii(text).lower_ascii()
-  folded.split_in(not_letters).filter(word => not word.is_empty()).map(word => copy word)
+  folded(text).split_in(not_letters).filter(word => not word.is_empty()).map(word => copy word)
 }
 
-const clause_marks = ascii_set(",:()-/")
+const first_non_latin = '\u{370}'
 
-// A party as it's listed, and any full names inside it, as in "Autora: Ana Lima x Rui Lima
-// (menor)".
+// Drops capitals, accents and typography. A letter of another script is kept as a word of its own,
+// since some scripts have no spaces.
+fn folded(text: Str) -> Text {
+  if text.is_ascii() { return text.lower_ascii() }
+  var kept = ""
+  for char in unicode.nfkd(text).chars {
+    is_foreign = char >= first_non_latin and unicode.is_letter(char)
+    kept.add(if is_foreign { " {char} " } else { plain.to_ascii("{char}") })
+  }
+
+  unicode.fold_simple(kept)
+}
+
+const clause_marks = ascii_set(",:()[]\"-/")
+const brackets = ascii_set("([")
+
+// Words that stand beside a name with no mark between, as in "Espólio de Ana Lima".
+const roles: List<Text> = [
+  "autor", "autora", "reu", "re", "requerente", "requerido", "requerida", "menor", "espolio",
+  "representado", "representada", "assistido", "assistida", "por",
+]
+
+// A party as it's listed, the same without its label or bracket, and any full names inside it, as
+// in "Autora: Ana Lima x Rui Lima (menor)".
 fn names_in(party: Str) -> List<Text> {
-  var names: List<Text> = [words_in(party).join("")]
-  for clause in party.split_in(clause_marks) {
+  text = folded(party)
+  (label, after_label) = text.cut_in(brackets).0.cut(':')
+  var names: List<Text> = [words_in(party).join(""), words_in(after_label else label).join("")]
+  for clause in text.split_in(clause_marks) {
     words = words_in(clause)
-    for name in words.split_where(word => word is "e" | "x" | "v" | "vs") {
-      if name.count(word => word.size > 1) >= 2 { names.push(name.join("")) }
+    for person in words.split_where(word => word is "e" | "x" | "v" | "vs") {
+      if is_full_name(person) { names.push(person.join("")) }
+      for part in person.split_where(word => roles.has(word)) {
+        name = if part is ["de" | "da" | "do", ..] { part[1..] } else { part }
+        if is_full_name(name) { names.push(name.join("")) }
+      }
     }
   }
 
   names
 }
+
+fn is_full_name(words: [Text]) -> Bool { words.count(word => word.size > 1) >= 2 }

@@ -23,10 +23,35 @@ test "one sealed ruling seals its case, and no other" {
 }
 
 test "a sealed name is left out of open cases too, however it's written" {
-  sealed = each("João Lima", "Eva Sá; JOAO LIMA", "Autor: João Lima (menor)", "Eva Sá x João Lima")
+  sealed = each(
+    "João Lima",
+    "Eva Sá; JOAO LIMA",
+    "Autor: João Lima (menor)",
+    "Eva Sá x João Lima",
+    "João Lima – menor",
+    "João Lima [incapaz]",
+    "João Lima “Jota”",
+    "Espólio de João Lima",
+    "Eva Sá representada por João Lima",
+    "Réu João Lima",
+  )
   open = each("João Lima", "Espólio de JOAO  LIMA", "joao_lima2", "JoãoLima")
   expect captions([
     listed(case_a, "1", sealed, true),
     listed(case_b, open, "{open}; João Melo", false),
   ])[1] == Caption { id: none, parties: ["João Melo"], is_sealed: false }
+}
+
+test "a sealed name may have one word, or be in another script" {
+  (sealed, open) = each(
+    ("Ré: Petrobras", "PETROBRAS"),
+    ("Petrobras (ré)", "Petrobras"),
+    ("李明", "李明公司"),
+    ("Иван Петров", "ИВАН ПЕТРОВ"),
+    ("Νίκος Παππάς", "ΝΙΚΟΣ ΠΑΠΠΑΣ"),
+  )
+  expect captions([
+    listed(case_a, "1", sealed, true),
+    listed(case_b, open, "{open}; 王芳; Ré: Eva Sá", false),
+  ])[1] == Caption { id: none, parties: ["王芳", "Ré: Eva Sá"], is_sealed: false }
 }
