@@ -54,9 +54,9 @@ Corrections
 Sealed cases
 - The list alone says what's sealed, and one sealed ruling seals its case.
 - A sealed ruling whose id has letters is shown by its line in the list.
-- A sealed name is also left out where it's an open case's party, or is in an id or a file's name. An open case's parties show no sign of the omission.
+- A sealed name is also left out where it's an open case's party, or is in an id or a file's name. An open case's parties show no sign of the omission. If neighboring parties together spell a sealed name, none of that ruling's parties is shown.
 - A sealed name is a party as the list gives it, the same without a label ("Ré:") or a bracket, or two or more words in it that marks or a role ("Espólio de") set off. It may be in any script. A name that's shortened or spelled differently isn't recognized.
-- Neither the report nor an error quotes a ruling or the gazette.
+- Neither the report nor an error quotes a ruling or the gazette. An error gives its file's name as it was typed, even if that has a sealed name.
 
 Inputs
 - One unreadable row, rule or edition refuses the whole run. Wrong check digits in the list only get a remark.

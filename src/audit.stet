@@ -7,6 +7,7 @@ import ./gazette { Edition, Notice }
 import ./history { History, Outcome }
 import ./pairing
 import ./rules { Rules }
+import ./secrecy { FileName }
 
 // In the order of the report.
 pub table Status | needs_action: Bool | title: Str {
@@ -130,7 +131,7 @@ fn status_of(history: History, outcome: Outcome, is_due: Bool) -> Status {
 type Mentions = Map<CaseNumber, List<Size>>
 
 fn unmatched_mentions(histories: [History], notices: [Notice]) -> Mentions {
-  var matched = Set<(CaseNumber, Text, Int)>(), mentions = Mentions()
+  var matched = Set<(CaseNumber, FileName, Int)>(), mentions = Mentions()
   for history in histories {
     for found in history.matches {
       matched.add((history.ruling.case, found.notice.edition.file, found.notice.line))

@@ -1,7 +1,11 @@
 import ./samples { case_a, case_b, march, notices, ruling }
 
 fn editions(days: [Int]) -> List<Edition> {
-  days.map(day => Edition { file: "{day}.txt", available: march(day), published: march(day) })
+  days.map(day => Edition {
+    file: FileName("{day}.txt"),
+    available: march(day),
+    published: march(day),
+  })
 }
 
 test "a ruling is missed only once an edition is as late as the court allows" {

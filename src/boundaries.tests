@@ -6,6 +6,7 @@ import ./docket { Ruling }
 import ./gazette { Edition, Notice }
 import ./rules { Rules }
 import ./samples { Width, case_a, case_b, case_c, cases, march, notices, ruling, wrapped }
+import ./secrecy { FileName }
 import ./wording { Wording }
 
 table Order | text: Str {
@@ -45,7 +46,7 @@ fn fates(
   }
 
   printed = notices(texts)
-  editions = [Edition { file: "", available: march(30), published: march(31) }]
+  editions = [Edition { file: FileName(""), available: march(30), published: march(31) }]
   audit.audit(rulings, editions, printed, rules).findings.map(finding => Fate {
     status: finding.status,
     effective: if finding.outcome is :stands(at) {

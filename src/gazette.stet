@@ -8,11 +8,12 @@ import ./phrases { Phrases }
 import ./plain
 import ./registration { Registration }
 import ./rules { Rules }
+import ./secrecy { FileName }
 import ./tokens { Token, Tokens }
 import ./wording { Wording }
 
 pub data Edition {
-  file: Text,
+  file: FileName,
   available: Date,  // the day it came out
   published: Date,  // the day on which, by the court's rules, it counts as published
 }
@@ -53,7 +54,7 @@ pub fn read(file: Str, text: Str, rules: Rules, found: fn(Notice)) -> Edition {
 
   (available, body) = without_page_headers(plain.to_ascii(text), rules)
   published = rules.publication_date(available) else fail Problem.date_too_late
-  edition = Edition { file, available, published }
+  edition = Edition { file: FileName(file), available, published }
   each_draft(body, rules, (draft, size) => found(draft.finish(size, edition)))
   edition
 }

@@ -12,7 +12,7 @@ fn Notice.lawyer_list(self) -> Text { @lawyers.map(lawyer => "{lawyer}").join(",
 
 test "an edition counts as published on the next business day" {
   expect read("day.txt", header, Rules { holidays: [march(9)] }, _ => {})
-    == Edition { file: "day.txt", available: march(6), published: march(10) }
+    == Edition { file: FileName("day.txt"), available: march(6), published: march(10) }
 }
 
 test "an edition needs exactly one date" {

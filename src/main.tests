@@ -186,6 +186,56 @@ test "a sealed case's names stay out, wherever the inputs have them" with scenar
   })
 }
 
+// What the gazette does with a ruling. Between them, these reach every line that gives a file's
+// name.
+table Treatment | edition: Str {
+  published     | "Processo CASE - NAME - TEXT OAB 1/SP"
+  incomplete    | "Processo CASE - NAME - TEXT"
+  misprinted    | "Processo CASE - NAME - Não TEXT OAB 1/SP"
+  replaced      | "Processo CASE - TEXT\nREPUBLICAÇÃO - Processo CASE - TEXT OAB 1/SP"
+  amended       | "Processo CASE - TEXT\nERRATA - Processo CASE - Onde se lê NAME, leia-se Eva. OAB 1/SP"
+  other_text    | "Processo CASE - NAME - Arquive-se. OAB 1/SP"
+  cited         | "Processo 1000003-21.2026.8.26.0100 - Como no CASE, de NAME: TEXT"
+}
+
+table Mention | text: Str {
+  absent      | ""
+  alone       | "NAME"
+  labeled     | "Ré: NAME (menor)"
+  among       | "Rui Melo; NAME; Banco Azul"
+}
+
+data Listing { is_case_a: Bool, is_in_id: Bool, parties: Mention, treatment: Treatment }
+
+// The first row seals case A, and the others don't say that it's sealed.
+fn report_about(name: Str, listings: [Listing], is_in_file_name: Bool) -> CommandResult {
+  var rows: List<Text> = ["0,{case_a},04/03/2026,1/SP,Junte-se.,sim,{name}"]
+  var edition = "Disponibilização: 05/03/2026\n"
+  for at, listing in listings {
+    case = if listing.is_case_a { case_a } else { case_b }
+    id = "{at + 1} {if listing.is_in_id { name } else { "" }}"
+    text = "Cite-se {name} para que conteste em {at} dias."
+    rows.push("{id},{case},04/03/2026,1/SP,{text},não,{listing.parties.text.replace("NAME", name)}")
+    notices = listing.treatment.edition.replace("CASE", case).replace("TEXT", text)
+    edition.add("{notices.replace("NAME", name)}\n")
+  }
+
+  file = if is_in_file_name { "{name.replace(" ", "_")}.txt" } else { "old.txt" }
+  write_file(file, edition)
+  check([rows.join("\n")], "", options: file)
+}
+
+test "the report is the same whatever a sealed party is called" (
+  listings: List<Listing>,
+  is_in_file_name: Bool,
+) with scenarios {
+  on_a_machine(() => {
+    first = report_about("Maria Sigilo", listings, is_in_file_name)
+    expect first.stdout.count(", issued ") == listings.size + 1
+    expect report_about("ZOÉ ÁVILA", listings, is_in_file_name) == first
+  })
+}
+
 const grant = "Defiro o pedido de tutela de urgência."
 const reply = "Manifeste-se a parte autora sobre a contestação em quinze dias."
 const ana = "ANA LIMA (OAB 111111/SP)"

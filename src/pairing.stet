@@ -46,7 +46,7 @@ spec fn are_histories_of(histories: [History], rulings: [Ruling]) -> Bool {
 fn in_order(notices: [Notice]) -> List<Size> {
   List.filled_by(notices.size, at => Size(at)).sorted_by(at => {
     notice = notices[at]
-    (notice.edition.available, notice.is_correction(), notice.edition.file[..], notice.line)
+    (notice.edition.available, notice.is_correction(), notice.edition.file, notice.line)
   })
 }
 

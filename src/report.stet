@@ -1,5 +1,4 @@
 // Words the audit for a clerk. It quotes neither a ruling nor the gazette.
-import printf
 import time { Date }
 import ./audit { Audit, Finding, Status }
 import ./calendar { Period }
@@ -45,13 +44,13 @@ fn warnings(audit: Audit, blank_days: [Date]) -> List<Text> {
 
 fn label(ruling: Ruling, caption: Caption) -> Text {
   id = caption.id else return "the ruling on line {ruling.line} of the list"
-  "ruling {printf.replace_control_chars(id)}"
+  "ruling {id}"
 }
 
 fn parties(caption: Caption) -> List<Text> {
   if caption.is_sealed { return ["Sealed case."] }
-  if caption.parties.is_empty() { return [] }
-  ["Parties: {printf.replace_control_chars(caption.parties.join("; "))}"]
+  names = caption.parties else return []
+  ["Parties: {names}"]
 }
 
 fn details(finding: Finding, audit: Audit, seal: Seal) -> List<Text> {
@@ -111,7 +110,6 @@ fn faults(history: History, found: Match, seal: Seal) -> List<Text> {
 }
 
 fn place(notice: Notice, seal: Seal) -> Text {
-  file = notice.edition.file
-  prefix = if seal.allows(file) { "{printf.replace_control_chars(file)}:" } else { "line " }
+  prefix = if seal.file_name(notice.edition.file) is some(file) { "{file}:" } else { "line " }
   "the notice of {notice.edition.available} ({prefix}{notice.line})"
 }

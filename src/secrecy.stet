@@ -1,4 +1,5 @@
 // Keeps the names of sealed cases' parties out of the report.
+import printf
 import unicode
 import ./case_number { CaseNumber }
 import ./docket { Ruling }
@@ -13,6 +14,13 @@ pub fn Identity.new(id: Str, parties: Str, is_sealed: Bool) -> Identity {
   names = parties.split_in(party_separators).map(name => copy name.trim())
   Identity { id, parties: names.filter(name => not name.is_empty()), is_sealed }
 }
+
+// An edition's file may be named after a party, so only a Seal gives that out too.
+pub type FileName { text: Text }
+
+pub FileName is Ordered
+
+pub fn FileName.new(text: Str) -> FileName { FileName { text } }
 
 // Names are kept as bare letters, so that "Ana Lima" is also found in "ana-lima.txt".
 pub type Seal { cases: Set<CaseNumber>, names: Set<Text>, longest_name: Size }
@@ -34,13 +42,13 @@ pub fn Seal.of(rulings: [Ruling]) -> Seal {
   Seal { cases, names: Set.of(names), longest_name: names.map(name => name.size).max() else 0 }
 }
 
-// What the report may say about a ruling.
-pub data Caption { id: Text?, parties: List<Text>, is_sealed: Bool }
+// What the report may say about a ruling, exactly as it's printed.
+pub data Caption { id: Text?, parties: Text?, is_sealed: Bool }
 
 // A name that's left out of an open case leaves no mark, which would tie it to a sealed one.
 pub fn Seal.caption(self, ruling: Ruling) -> Caption {
   claim if @cases.has(ruling.case) {
-    result.parties.is_empty()
+    result.parties is none
       and if result.id is some(id) {
         every byte in id.bytes { byte < 128 and not byte.is_letter() }
       }
@@ -50,14 +58,23 @@ pub fn Seal.caption(self, ruling: Ruling) -> Caption {
   if @cases.has(ruling.case) {
     // Any letters in the id could be part of a name.
     id: Text? = if is_only_numbers(identity.id) { identity.id } else { none }
-    return Caption { id, parties: [], is_sealed: true }
+    return Caption { id, parties: none, is_sealed: true }
   }
 
+  // A line break in a name divides it between two parties, so they're checked together too.
+  parties = identity.parties.filter(party => @allows(party))
   Caption {
-    id: if @allows(identity.id) { identity.id } else { none },
-    parties: identity.parties.filter(party => @allows(party)),
+    id: @quote(identity.id),
+    parties: if parties.is_empty() { none } else { @quote(parties.join("; ")) },
     is_sealed: false,
   }
+}
+
+pub fn Seal.file_name(self, file: FileName) -> Text? { @quote(file.text) }
+
+fn Seal.quote(self, text: Str) -> Text? {
+  printed = printf.replace_control_chars(text)
+  if @allows(printed) { printed } else { none }
 }
 
 fn is_only_numbers(id: Str) -> Bool {
@@ -65,7 +82,7 @@ fn is_only_numbers(id: Str) -> Bool {
 }
 
 // Whether text is free of every sealed name, whatever its capitals, accents and punctuation.
-pub fn Seal.allows(self, text: Str) -> Bool {
+fn Seal.allows(self, text: Str) -> Bool {
   words = words_in(text)
   for start in 0..words.size {
     var letters = ""

@@ -16,9 +16,9 @@ test "one sealed ruling seals its case, and no other" {
     listed(case_b, "s-9", " Rui Melo ;; Eva Sá", false),
   ])
     == [
-      Caption { id: "2026/7", parties: [], is_sealed: true },
-      Caption { id: none, parties: [], is_sealed: true },
-      Caption { id: "s-9", parties: ["Rui Melo", "Eva Sá"], is_sealed: false },
+      Caption { id: "2026/7", parties: none, is_sealed: true },
+      Caption { id: none, parties: none, is_sealed: true },
+      Caption { id: "s-9", parties: "Rui Melo; Eva Sá", is_sealed: false },
     ]
 }
 
@@ -39,7 +39,7 @@ test "a sealed name is left out of open cases too, however it's written" {
   expect captions([
     listed(case_a, "1", sealed, true),
     listed(case_b, open, "{open}; João Melo", false),
-  ])[1] == Caption { id: none, parties: ["João Melo"], is_sealed: false }
+  ])[1] == Caption { id: none, parties: "João Melo", is_sealed: false }
 }
 
 test "a sealed name may have one word, or be in another script" {
@@ -53,5 +53,15 @@ test "a sealed name may have one word, or be in another script" {
   expect captions([
     listed(case_a, "1", sealed, true),
     listed(case_b, open, "{open}; 王芳; Ré: Eva Sá", false),
-  ])[1] == Caption { id: none, parties: ["王芳", "Ré: Eva Sá"], is_sealed: false }
+  ])[1] == Caption { id: none, parties: "王芳; Ré: Eva Sá", is_sealed: false }
+}
+
+test "a sealed name isn't put together from an open case's parties" {
+  rulings = [listed(case_a, "1", "João Lima", true), listed(case_b, "2", "João\nLima", false)]
+  expect captions(rulings)[1] == Caption { id: "2", parties: none, is_sealed: false }
+}
+
+test "the list's text can't add a line to the report, or control the terminal" {
+  expect captions([listed(case_a, "1\n2", "Eva\u{1b}Sá", false)])
+    == [Caption { id: "1\u{fffd}2", parties: "Eva\u{fffd}Sá", is_sealed: false }]
 }
