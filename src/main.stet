@@ -80,7 +80,23 @@ fn read_gazette(files: [cli.File], rulings: [Ruling], rules: Rules) -> Gazette {
   all
 }
 
+// Free text is only ever given out by a seal that covers the whole list.
+claim before Seal.caption(seal, _) {
+  any docket.read returned rulings { seal.covers(rulings) }
+}
+
+claim before Seal.file_name(seal, _) {
+  any docket.read returned rulings { seal.covers(rulings) }
+}
+
+claim never uses Stdout except [run, cli.read, cli.report]
+
 fn run(options: Options) -> Exit {
+  // Nothing is printed but the report.
+  claim if succeeds {
+    any report.as_text returned text { io.printed() == text.bytes }
+  }
+
   rules = read_rules(options.rules)
   rulings = read_rulings(options.rulings)
   Gazette { editions, notices, blank_days } = read_gazette(options.editions, rulings, rules)

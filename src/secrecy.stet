@@ -24,12 +24,35 @@ pub fn FileName.new(text: Str) -> FileName { FileName { text } }
 
 // Names are kept as bare letters, so that "Ana Lima" is also found in "ana-lima.txt".
 pub type Seal { cases: Set<CaseNumber>, names: Set<Text>, longest_name: Size }
+  claim every name in @names { name.size <= @longest_name }
+
+// Whether it knows every sealed case in the list, and every party that any row gives for one.
+pub spec fn Seal.covers(self, rulings: [Ruling]) -> Bool {
+  every ruling in rulings {
+    (if ruling.identity.is_sealed { @cases.has(ruling.case) })
+      and if @cases.has(ruling.case) {
+        every party in ruling.identity.parties { @names.has(letters_of(party)) }
+      }
+  }
+}
+
+// Whether no run of these words spells a sealed name.
+spec fn Seal.is_clean(self, words: [Text]) -> Bool {
+  every start in 0..words.size { @begins_no_name(words, start, words.size) }
+}
+
+spec fn Seal.begins_no_name(self, words: [Text], start: Int, limit: Int) -> Bool {
+  if start < 0 or limit > words.size { return false }
+  every end in start + 1..limit + 1 {
+    every name in @names { name.bytes != spelled(words[start..end]) }
+  }
+}
+
+spec fn spelled(words: [Text]) -> [u8] { words.flat_map(word => word.bytes) }
 
 // One sealed ruling seals its whole case.
 pub fn Seal.of(rulings: [Ruling]) -> Seal {
-  claim every ruling in rulings {
-    if ruling.identity.is_sealed { result.cases.has(ruling.case) }
-  }
+  claim result.covers(rulings)
 
   var cases = Set<CaseNumber>()
   for ruling in rulings {
@@ -54,6 +77,10 @@ pub fn Seal.caption(self, ruling: Ruling) -> Caption {
       }
   }
 
+  // Nothing that's printed for an open case has a sealed name in it.
+  claim if not @cases.has(ruling.case) and result.id is some(id) { @is_clean(words_in(id)) }
+  claim if result.parties is some(names) { @is_clean(words_in(names)) }
+
   identity = ruling.identity
   if @cases.has(ruling.case) {
     // Any letters in the id could be part of a name.
@@ -70,7 +97,11 @@ pub fn Seal.caption(self, ruling: Ruling) -> Caption {
   }
 }
 
-pub fn Seal.file_name(self, file: FileName) -> Text? { @quote(file.text) }
+pub fn Seal.file_name(self, file: FileName) -> Text? {
+  claim if result is some(name) { @is_clean(words_in(name)) }
+
+  @quote(file.text)
+}
 
 fn Seal.quote(self, text: Str) -> Text? {
   printed = printf.replace_control_chars(text)
@@ -83,11 +114,25 @@ fn is_only_numbers(id: Str) -> Bool {
 
 // Whether text is free of every sealed name, whatever its capitals, accents and punctuation.
 fn Seal.allows(self, text: Str) -> Bool {
+  claim if result { @is_clean(words_in(text)) }
+
   words = words_in(text)
   for start in 0..words.size {
+    invariant every earlier in 0..start { @begins_no_name(words, earlier, words.size) }
+
     var letters = ""
-    for word in words[start..] {
-      letters.add(word)
+    for at in start..words.size {
+      invariant letters.bytes == spelled(words[start..at])
+      invariant @begins_no_name(words, start, at)
+
+      letters.add(words[at])
+      prove letters.bytes == spelled(words[start..at + 1])
+      prove every end in at + 1..words.size + 1 {
+        spelled(words[start..end]).size >= letters.size
+      } by {
+        prove words[start..end] == words[start..at + 1] + words[at + 1..end]
+      }
+
       if letters.size > @longest_name { break }
       if @names.has(letters) { return false }
     }
@@ -101,6 +146,8 @@ const not_letters = ascii_set_where(c => not c.is_letter())
 fn words_in(text: Str) -> List<Text> {
   folded(text).split_in(not_letters).filter(word => not word.is_empty()).map(word => copy word)
 }
+
+fn letters_of(text: Str) -> Text { words_in(text).join("") }
 
 const first_non_latin = '\u{370}'
 
@@ -129,9 +176,11 @@ const roles: List<Text> = [
 // A party as it's listed, the same without its label or bracket, and any full names inside it, as
 // in "Autora: Ana Lima x Rui Lima (menor)".
 fn names_in(party: Str) -> List<Text> {
+  claim result.has(letters_of(party))
+
   text = folded(party)
   (label, after_label) = text.cut_in(brackets).0.cut(':')
-  var names: List<Text> = [words_in(party).join(""), words_in(after_label else label).join("")]
+  var names: List<Text> = [letters_of(party), letters_of(after_label else label)]
   for clause in text.split_in(clause_marks) {
     words = words_in(clause)
     for person in words.split_where(word => word is "e" | "x" | "v" | "vs") {
