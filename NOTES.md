@@ -33,7 +33,7 @@ Sections' titles
 
 Wording
 - Capitals, accents, punctuation and line breaks don't matter. "Não" counts as part of the next word.
-- Of a case's rulings, the one that fits a notice best takes its words, and the others can match only what's left. One of under five words that matches that way goes to a clerk.
+- Of a case's rulings, the one that fits a notice best takes its words, however often they're printed, and the others can match only what's left. One of under five words that matches that way goes to a clerk.
 - Among rulings with the same wording, a notice goes to the one that was already issued and is still unpublished. Rulings that wording can't tell apart go to a clerk.
 - The "later case number" of rule 8 may be the notice's own. A close match begins before it if at least as much of the match is there as after it, or if its words lead up to the number.
 - Printing a published ruling again changes nothing, unless it's marked as a correction.

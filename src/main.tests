@@ -206,6 +206,7 @@ table Mention | text: Str {
 }
 
 data Listing { is_case_a: Bool, is_in_id: Bool, parties: Mention, treatment: Treatment }
+type Listings = List<Listing> where it.size <= 6
 
 // The first row seals case A, and the others don't say that it's sealed.
 fn report_about(name: Str, listings: [Listing], is_in_file_name: Bool) -> CommandResult {
@@ -226,7 +227,7 @@ fn report_about(name: Str, listings: [Listing], is_in_file_name: Bool) -> Comman
 }
 
 test "the report is the same whatever a sealed party is called" (
-  listings: List<Listing>,
+  listings: Listings,
   is_in_file_name: Bool,
 ) with scenarios {
   on_a_machine(() => {

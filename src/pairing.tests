@@ -57,6 +57,14 @@ test "a ruling inside another doesn't share its notice" {
   expect outcomes(rulings, [(3, printing(grant))]) == "stands 3, unmatched"
 }
 
+test "a second copy of a ruling in its notice doesn't publish another ruling" {
+  long = "{grant} {hearing}"
+  expect outcomes([ruling(2, grant), ruling(2, long)], [(3, printing("Ementa: {long} {long}"))])
+    == "unmatched, stands 3"
+  expect outcomes([ruling(2, grant), ruling(2, grant)], [(3, printing("Ementa: {grant} {grant}"))])
+    == "unclear 3, unclear 3"
+}
+
 test "one notice may print two rulings, unless one is too short to be sure of" {
   expect outcomes([ruling(2, grant), ruling(2, hearing)], [(3, printing("{hearing} {grant}"))])
     == "stands 3, stands 3"

@@ -4,20 +4,20 @@ import ./tokens { Token, Tokens }
 
 // A text's words, each with a space on both sides. They may include a sealed case's names, so the
 // field is private, and nothing here returns any text.
-pub type Wording { words: Text }
+pub type Wording { words: List<u8> }
 
 pub type Percent = Int where 0 <= it <= 100
 
-// Stands where words were taken out, so that their neighbors don't become a phrase.
-const gap = "|"
+// Stands for each letter of a word that was taken out, so that its neighbors don't become a phrase.
+const gap: u8 = '|'
 
 pub fn Wording.of_tokens(tokens: [Token]) -> Wording {
-  var words = " "
+  var words: List<u8> = [' ']
   for token in tokens {
     key = token.key() else continue
 
     // "Não" joins the next word, so that "conheço do recurso" isn't found in its own denial.
-    words.add(key)
+    words.extend(key)
     words.push(if key == "nao" { '_' } else { ' ' })
   }
 
@@ -27,17 +27,24 @@ pub fn Wording.of_tokens(tokens: [Token]) -> Wording {
 
 pub fn Wording.of(text: Str) -> Wording { Wording.of_tokens(Tokens(plain.to_ascii(text)).list()) }
 
-pub fn Wording.is_empty(self) -> Bool { @words.is_blank() }
+pub fn Wording.is_empty(self) -> Bool { @words.size <= 1 }
 
 pub fn Wording.word_count(self) -> Size { @words.words().count() }
 
 // The first `count` words, and the rest.
 pub fn Wording.split_at(self, count: Size) -> (Wording, Wording) {
-  words = @words.words().list()
-  (Wording.of_words(words[..count]), Wording.of_words(words[count..]))
-}
+  var spaces = 0
+  for at, byte in @words {
+    if byte != ' ' { continue }
+    if spaces == count {
+      return (Wording { words: @words[..at + 1] }, Wording { words: @words[at..] })
+    }
 
-fn Wording.of_words(words: [Str]) -> Wording { Wording { words: " {words.join(" ")} " } }
+    spaces += 1
+  }
+
+  panic("there are fewer words than that")
+}
 
 // Whether all of `phrase` is here, word for word.
 pub fn Wording.has(self, phrase: Wording) -> Bool { @words.contains(phrase.words) }
@@ -70,8 +77,8 @@ pub fn Wording.fit_in(self, notice: Wording) -> Fit {
 
 // Whether a ruling that fits a notice begins only after the notice's first `count` words.
 pub fn Wording.begins_after(self, notice: Wording, count: Size) -> Bool {
-  if notice.words.bytes.find_bytes(@words) is some(start) {
-    return notice.words[..start].count(" ") >= count
+  if notice.words.find_bytes(@words) is some(start) {
+    return notice.words[..start].count(byte => byte == ' ') >= count
   }
 
   (early, late) = notice.split_at(count)
@@ -89,37 +96,58 @@ pub fn Wording.begins_after(self, notice: Wording, count: Size) -> Bool {
   true
 }
 
-// What's left of a notice once a ruling has used the words by which it fits. The others keep their
-// positions.
+// What's left of a notice once a ruling has used the words by which it fits, wherever they're
+// printed. The others keep their positions.
 pub fn Wording.without(self, ruling: Wording, fit: Fit) -> Wording {
-  if fit.found == fit.total {
-    return Wording { words: @words.replace_first(ruling.words, " {gap}".repeat(fit.total) + " ") }
-  }
-
-  used = ruling.pair_counts()
-  var words = @words.words().list()
-  for at, pair in @pairs() {
-    if used.has(pair) { (words[at], words[at + 1]) = (gap, gap) }
-  }
-
-  Wording.of_words(words)
+  if fit.found == fit.total { @without_copies(ruling) } else { @without_pairs(ruling) }
 }
 
-fn Wording.pairs(self) -> List<(Str, Str)> {
+fn Wording.without_copies(self, ruling: Wording) -> Wording {
+  var words = copy @words, searched = 0
+  while @words[searched..].find_bytes(ruling.words) is some(offset) {
+    start = searched + offset
+    blank_out(edit words, start, start + ruling.words.size)
+    searched = start + 1
+  }
+
+  Wording { words }
+}
+
+fn Wording.without_pairs(self, ruling: Wording) -> Wording {
+  used = ruling.pair_counts()
+  var words = copy @words, start = 1
+  for (first, second) in @pairs() {
+    next = start + first.size + 1
+    if used.has((first, second)) { blank_out(edit words, start, next + second.size) }
+    start = next
+  }
+
+  Wording { words }
+}
+
+fn blank_out(edit words: [u8], start: Size, end: Size) {
+  for at in start..end {
+    if words[at] != ' ' { words[at] = gap }
+  }
+}
+
+type Pair = ([u8], [u8])
+
+fn Wording.pairs(self) -> List<Pair> {
   words = @words.words().list()
-  var pairs = List<(Str, Str)>()
+  var pairs = List<Pair>()
   for at in 1..words.size { pairs.push((words[at - 1], words[at])) }
   pairs
 }
 
-fn Wording.pair_counts(self) -> Map<(Str, Str), Int> {
-  var counts = Map<(Str, Str), Int>()
+fn Wording.pair_counts(self) -> Map<Pair, Int> {
+  var counts = Map<Pair, Int>()
   for pair in @pairs() { counts.increment(pair) }
   counts
 }
 
 // Returns false if the pair isn't wanted, or has been found often enough.
-fn cross_off(edit wanted: Map<(Str, Str), Int>, pair: (Str, Str)) -> Bool {
+fn cross_off(edit wanted: Map<Pair, Int>, pair: Pair) -> Bool {
   edit count = wanted.get(pair) else return false
   if count == 0 { return false }
   count -= 1
