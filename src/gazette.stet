@@ -29,6 +29,7 @@ pub data Notice {
   sure_words: Size?,  // how many words are surely its own, if the rest may be the next notice's
   kind: Kind,
   struck: List<Wording>,  // what an erratum takes back
+  amendments: Wording,    // its words from the first "leia-se" on
   dates: List<Date>,      // one of which may say which notice a correction replaces
 }
 
@@ -176,6 +177,7 @@ fn Draft.finish(self, text_size: Size, edition: Edition) -> Notice {
       :erratum
     },
     struck: parts.struck.map(tokens => Wording.of_tokens(tokens)),
+    amendments: Wording.of_tokens(parts.kept[parts.preamble.size..]),
     dates: parts.preamble.filter_map(token => if token.kind is :date(date) { date } else { none }),
   }
 }

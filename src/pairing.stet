@@ -203,12 +203,11 @@ fn follow(
 
   appeared = candidates.filter(at => not histories[at].matches.is_empty())
   named = appeared.filter(at => points_at(correction, histories[at], rules))
-  if printed.any(share => appeared.has(share.ruling)) {
-    return printed.map(share => carried_over(correction, share, histories[share.ruling]))
-  }
+  carried = printed.map(share => carried_over(correction, share, histories[share.ruling]))
+  if printed.any(share => appeared.has(share.ruling)) { return carried }
 
   // It prints a ruling that hadn't appeared, perhaps in place of one that was printed by mistake.
-  if not printed.is_empty() { return printed + named.map(at => unsure(at)) }
+  if not printed.is_empty() { return carried + named.map(at => unsure(at)) }
 
   // It's surely about a ruling if it names that one's notice, or names none and has no other
   // choice.
@@ -227,12 +226,18 @@ fn unsure(ruling: Size) -> Share { Share { ruling, percent: 0, doubt: :unsure_ta
 
 // An erratum needn't repeat the wording of the notice that it amends, but it inherits any doubt.
 fn carried_over(correction: Notice, share: Share, history: History) -> Share {
-  if correction.kind is not :erratum or share.percent == 100 { return share }
-  amended = history.matches.last() else return share
-  alters_ruling = correction.struck.any(text => history.ruling.wording.has(text))
+  if correction.kind is not :erratum { return share }
+  amended = history.matches.last()
+  inherited: Doubt? = if share.percent == 100 { none } else { amended?.doubt }
   Share {
     ruling: share.ruling,
-    percent: max(share.percent, amended.percent),
-    doubt: if alters_ruling { :altered } else { share.doubt else amended.doubt },
+    percent: max(share.percent, amended?.percent else 0),
+    doubt: if alters(correction, history.ruling) { :altered } else { share.doubt else inherited },
   }
+}
+
+// Whether an erratum takes back some of a ruling's words, other than to give the ruling in full.
+fn alters(erratum: Notice, ruling: Ruling) -> Bool {
+  erratum.struck.any(text => ruling.wording.has(text))
+    and not erratum.amendments.has(ruling.wording)
 }

@@ -166,6 +166,17 @@ test "an erratum that changes the ruling's own words goes to a clerk" {
   expect outcomes([ruling(2, grant)], [(3, printing(grant)), (5, reversal)]) == "unclear 5"
 }
 
+test "an erratum that changes the ruling's words goes to a clerk, though it quotes the ruling first" {
+  rulings = [ruling(2, grant)]
+  earlier = (3, each("", printing(grant)))
+  reversal = republishing("No despacho \"{grant}\", onde se lê Defiro, leia-se Indefiro.")
+  expect outcomes(rulings, [earlier, (5, reversal)]) == "unclear 5"
+  expect outcomes(rulings, [earlier, (5, erratum("No despacho \"{grant}\","))]) == "stands 5"
+
+  completion = republishing("Onde se lê Defiro o pedido, leia-se {grant}")
+  expect outcomes(rulings, [earlier, (5, completion)]) == "stands 5"
+}
+
 fn unlisted(text: Str) -> Text {
   "Apelação Cível nº {case_b} - {text} - ADV: IVO (OAB 2/RJ)\n"
 }
