@@ -49,7 +49,7 @@ Corrections
 - An incomplete correction undoes a complete notice, so a correction has to name every lawyer itself.
 - Within one day, corrections count as coming after the other notices.
 - An erratum needn't repeat the ruling. It amends the notice whose date it gives, or the case's only ruling to have appeared. What it takes back doesn't count, and if that's the ruling's own words, it goes to a clerk, unless the whole ruling follows its "leia-se".
-- Any other correction that prints none of the listed rulings sends those that it may concern to a clerk. Words that rule 8 covers count neither as printing a ruling nor as an erratum.
+- Any other correction that prints none of the listed rulings sends those that it may concern to a clerk. Words that rule 8 covers count neither as printing a ruling nor as an erratum, and a date among them can raise a doubt but never settles which notice is corrected.
 
 Sealed cases
 - The list alone says what's sealed, and one sealed ruling seals its case.

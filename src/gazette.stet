@@ -28,9 +28,10 @@ pub data Notice {
   wording: Wording,
   sure_words: Size?,  // how many words are surely its own, if the rest may be the next notice's
   kind: Kind,
-  struck: List<Wording>,  // what an erratum takes back
-  amendments: Wording,    // its words from the first "leia-se" on
-  dates: List<Date>,      // one of which may say which notice a correction replaces
+  struck: List<Wording>,   // what an erratum takes back
+  amendments: Wording,     // its words from the first "leia-se" on
+  dates: List<Date>,       // one of which may say which notice a correction replaces
+  sure_dates: List<Date>,  // those of them that can't be the next notice's
 }
 
 pub fn Notice.is_correction(self) -> Bool { @kind is not :original }
@@ -178,7 +179,8 @@ fn Draft.finish(self, text_size: Size, edition: Edition) -> Notice {
     },
     struck: parts.struck.map(tokens => Wording.of_tokens(tokens)),
     amendments: Wording.of_tokens(parts.kept[parts.preamble.size..]),
-    dates: parts.preamble.filter_map(token => if token.kind is :date(date) { date } else { none }),
+    dates: dates_in(parts.preamble),
+    sure_dates: dates_in(parts.preamble.first_items(end)),
   }
 }
 
@@ -200,6 +202,10 @@ fn cited_in(tokens: [Token], own_cases: [CaseNumber]) -> List<CaseNumber> {
   tokens.filter_map(token => {
     if token.kind is :case(number) and not own_cases.has(number) { number } else { none }
   })
+}
+
+fn dates_in(tokens: [Token]) -> List<Date> {
+  tokens.filter_map(token => if token.kind is :date(date) { date } else { none })
 }
 
 fn lawyers_in(tokens: [Token]) -> List<Registration> {

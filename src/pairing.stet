@@ -1,4 +1,5 @@
 // Pairs notices with the rulings that they print.
+import time { Date }
 import ./case_number { CaseNumber }
 import ./docket { Ruling }
 import ./gazette { Notice }
@@ -168,7 +169,7 @@ fn corrected_among(
   claim every bid in result { rivals.has(bid) }
 
   appeared = rivals.filter(bid => histories[bid.ruling].has_surely_appeared())
-  named = appeared.filter(bid => points_at(correction, histories[bid.ruling], rules))
+  named = appeared.filter(bid => surely_points_at(correction, histories[bid.ruling], rules))
   if not named.is_empty() { return named }
   if appeared.is_empty() { rivals } else { appeared }
 }
@@ -180,12 +181,20 @@ fn points_at(correction: Notice, history: History, rules: Rules) -> Bool {
     history.ruling.wording.fit_in(text).percent() >= rules.match_percent
   })
 
-  is_dated = history.matches.any(found => {
-    correction.dates.has(found.notice.edition.available)
-      or correction.dates.has(found.notice.edition.published)
-  })
+  is_struck or has_notice_on(history, correction.dates)
+}
 
-  is_struck or is_dated
+// The same, without the words that may be the next notice's. An erratum's dates and its first
+// change are always its own.
+fn surely_points_at(correction: Notice, history: History, rules: Rules) -> Bool {
+  if correction.kind is :erratum { return points_at(correction, history, rules) }
+  has_notice_on(history, correction.sure_dates)
+}
+
+fn has_notice_on(history: History, dates: [Date]) -> Bool {
+  history.matches.any(found => {
+    dates.has(found.notice.edition.available) or dates.has(found.notice.edition.published)
+  })
 }
 
 // Adds the rulings that a correction affects without printing them to those that it prints.
@@ -211,8 +220,9 @@ fn follow(
 
   // It's surely about a ruling if it names that one's notice, or names none and has no other
   // choice.
-  suspects = if named.is_empty() { appeared } else { named }
-  is_identified = not named.is_empty() or correction.dates.is_empty() and not has_strays
+  names_one = named.any(at => surely_points_at(correction, histories[at], rules))
+  suspects = if names_one { named } else { appeared }
+  is_identified = names_one or correction.dates.is_empty() and not has_strays
   if correction.kind is :erratum and is_identified and suspects is [only] {
     return [
       carried_over(correction, Share { ruling: only, percent: 0, doubt: none }, histories[only]),

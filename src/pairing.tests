@@ -215,6 +215,20 @@ test "late words don't hide that a correction withdraws a notice" {
   expect outcomes(rulings, [first, (5, withdrawal + unlisted(hearing))]) == "unclear 5, unclear 5"
 }
 
+test "late words don't say which notice a correction is for" {
+  first = (3, printing(grant))
+  late = unlisted(each("Julgado em 03/03/2026.", "Errata: onde se lê {grant} leia-se Nego."))
+  twins = [first, (5, printing(grant)), (9, republishing(grant) + late)]
+  expect outcomes([ruling(2, grant), ruling(4, grant)], twins) == "unclear 9, unclear 9"
+
+  rulings = [ruling(2, grant), ruling(2, hearing)]
+  withdrawal = [first, (5, printing(hearing)), (9, republishing("Sem efeito.") + late)]
+  expect outcomes(rulings, withdrawal) == "unclear 9, unclear 9"
+
+  // They may still be its own, so they're enough to raise a doubt.
+  expect outcomes(rulings, [first, (9, republishing(hearing) + late)]) == "unclear 9, stands 9"
+}
+
 const lenient = Rules { complete_percent: 70 }
 
 test "a close match that the court accepts stands if it begins before the later case number" {
