@@ -119,7 +119,7 @@ fn read_number(edit cursor: Cursor) -> Size? {
 
 fn read_letter(edit cursor: Cursor) -> Letter? {
   var ahead = cursor
-  ahead.eat("-")
+  if ahead.eat("-") { ahead.skip_line_break() }
   [letter] = ahead.eat_letters().bytes else return none
   if letter is not 'A'..='Z' { return none }
   cursor = ahead

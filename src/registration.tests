@@ -28,6 +28,12 @@ test "a letter is part of the registration" {
   expect found_in("OAB/RJ 99 A parte") == "OAB/RJ 99"
 }
 
+test "a line may break before the letter" {
+  expect found_in(each("OAB/RJ 99-\nA)", "OAB 99-\r\nA/RJ")) == "OAB/RJ 99-A"
+  expect found_in(each("OAB/RJ 99-\nAna", "OAB/RJ 99-\na parte", "OAB/RJ 99\nA parte"))
+    == "OAB/RJ 99"
+}
+
 test "an appeal, a highway or a number without a state isn't a lawyer" {
   written = each("12345/SP", "SP330", "OAB 12345", "OAB 12345 se", "OAB/XX 12345", "OAB/SP")
   expect found_in(written) is none
