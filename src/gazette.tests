@@ -1,3 +1,4 @@
+import ./drawn { Order, Printed, Typesetting }
 import ./samples { case_a, case_b, case_c, cases, march }
 
 const header = "Disponibilização: sexta-feira, 6 de março de 2026   Diário da Justiça   Página 1"
@@ -227,4 +228,33 @@ test "a heading that a bracket encloses is a citation, even under a title" {
     Des. Lima). Cite-se.
     """).size
     == 1
+}
+
+test "each notice reads back as it was written, in any layout and wherever its lines break" (
+  written: List<Printed>,
+  setting: Typesetting,
+) {
+  printed = written.map(notice => Printed { ..notice, day: 6 })
+  var found = List<Notice>()
+  _ = read("", drawn.edition_text(6, printed, setting), Rules {}, notice => found.push(notice))
+  expect found.size == printed.size
+  for at, facts in printed {
+    notice = found[at]
+    (own, other) = (cases([facts.case.number]), cases([facts.case.other().number]))
+    expect notice.cases == if facts.is_joint { own + other } else { own }
+    expect notice.cited == if facts.cites_other and not facts.is_joint { other } else { [] }
+    expect notice.lawyers == registration.parse_list(facts.lawyers.as_listed())
+    expect notice.unsure_lawyers.is_empty()
+    expect notice.sure_dates == if facts.given_day() is some(day) { [march(day)] } else { [] }
+    expect notice.kind == match facts.content {
+      :original(_) => Kind.original
+      :republication(_, _) | :withdrawal(_) => :republication
+      :erratum(_, _) => :erratum
+    }
+
+    for order in Order.all {
+      expect notice.wording.has(Wording.of(order.text))
+        == (facts.order() is some(whole) and whole.text.contains(order.text))
+    }
+  }
 }

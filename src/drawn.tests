@@ -1,0 +1,115 @@
+// The facts about a made-up court, and the list and gazette that it would write.
+import ./samples { Width, wrapped }
+
+pub table Case | number: Str                 | party: Str   | sealed: Str {
+  open         | "1000001-51.2026.8.26.0100" | "Rui Melo"   | "não"
+  secret       | "1000002-36.2026.8.26.0100" | "Zoé Sigilo" | "sim"
+}
+
+pub fn Case.other(self) -> Case {
+  if self is :open { :secret } else { :open }
+}
+
+// The last has all of the first's words in it.
+pub table Order | verb: Str | text: Str {
+  grant         | "Defiro"  | "Defiro a tutela de urgência pedida na inicial."
+  hearing       | "Designo" | "Designo audiência de conciliação, e intimem-se as partes."
+  longer        | "Defiro"  | "Defiro a tutela de urgência pedida na inicial. Cite-se logo o réu."
+}
+
+pub type Day = Int where 5 <= it <= 10  // Thursday to Tuesday
+pub data Lawyers { ana: Bool, eva: Bool }
+pub data Issued { case: Case, order: Order, day: Day, lawyers: Lawyers }
+
+// A correction may give the day of the notice that it corrects. An erratum takes back an order's
+// verb, or else only a name.
+pub type Content =
+  | original(Order)
+  | republication(Order, Day?)
+  | erratum(Order?, Day?)
+  | withdrawal(Day?)
+
+pub type Layout = lawyers_last | lawyers_first | bracketed
+
+pub data Printed {
+  case: Case,
+  is_joint: Bool,
+  cites_other: Bool,
+  content: Content,
+  day: Day,
+  lawyers: Lawyers,
+  layout: Layout,
+}
+
+pub fn Printed.is_correction(self) -> Bool { @content is not :original(_) }
+
+pub fn Printed.order(self) -> Order? {
+  match @content {
+    :original(order) | :republication(order, _) => order
+    :erratum(_, _) | :withdrawal(_) => none
+  }
+}
+
+pub fn Printed.given_day(self) -> Day? {
+  match @content {
+    :original(_) => none
+    :republication(_, day) | :erratum(_, day) | :withdrawal(day) => day
+  }
+}
+
+pub fn Lawyers.as_listed(self) -> Text {
+  "{if @ana { "1234/SP" } else { "" }} {if @eva { "1234-A/SP" } else { "" }}"
+}
+
+pub fn list_text(rulings: [Issued]) -> Text {
+  var list = "id;processo;data;advogados;texto;segredo;partes\n"
+  for id, Issued { case, order, day, lawyers } in rulings {
+    list.add("{id};{case.number};{day}/3/2026;{lawyers.as_listed()};")
+    list.add("{order.text};{case.sealed};{case.party}\n")
+  }
+
+  list
+}
+
+fn Printed.words(self) -> Text {
+  date = if @given_day() is some(day) { "Edição de {day} de março de 2026. " } else { "" }
+  words: Text = match @content {
+    :original(order) | :republication(order, _) => order.text
+    :erratum(order, _) => "Onde se lê {order?.verb else "Lina"}, leia-se Lima."
+    :withdrawal(_) => "Sem efeito."
+  }
+
+  citation = if @cites_other { " Como no Processo {@case.other().number} - Rel. Lima." } else { "" }
+  "Vistos. {date}{words}{citation}"
+}
+
+fn Printed.text(self) -> Text {
+  title = if @is_correction() { "REPUBLICAÇÃO - " } else { "" }
+  cases = @case.number + if @is_joint { " e {@case.other().number}" } else { "" }
+  ana = if @lawyers.ana { " ANA (OAB 1234/SP)," } else { "" }
+  eva = if @lawyers.eva { " EVA (OAB/SP nº 1.234-A)" } else { "" }
+  match @layout {
+    :lawyers_last => "{title}Processo {cases} - {@case.party} - {@words()} - ADV:{ana}{eva}"
+    :lawyers_first => "Processo nº {cases} - {@case.party}. Advogados:{ana}{eva}. {title}{@words()}"
+    :bracketed => "Proc. {cases} - {title}{@case.party} (Adv(s).{ana}{eva} Despacho: {@words()}"
+  }
+}
+
+pub table LineEnd | text: Str {
+  unix            | "\n"
+  windows         | "\r\n"
+  page            | "\n\u{c}Disponibilização: DAY/03/2026\n"
+}
+
+pub data Typesetting { width: Width, line_end: LineEnd, breaks_at_hyphens: Bool }
+
+pub fn edition_text(day: Day, printed: [Printed], setting: Typesetting) -> Text {
+  var body = ""
+  for notice in printed {
+    if notice.day == day { body.add(wrapped(notice.text(), setting.width)) }
+  }
+
+  if setting.breaks_at_hyphens { body = body.replace("-", "-\n") }
+  line_end = setting.line_end.text.replace("DAY", "{day}")
+  "Disponibilização: {day}/03/2026\n{body.replace("\n", line_end)}"
+}
