@@ -36,7 +36,7 @@ Wording
 - Of a case's rulings, the one that fits a notice best takes its words, however often they're printed, and the others can match only what's left. One of under five words that matches that way goes to a clerk.
 - Among rulings with the same wording, a notice goes to the one that was already issued and is still unpublished. Rulings that wording can't tell apart go to a clerk.
 - The "later case number" of rule 8 may be the notice's own. A close match begins before it if at least as much of the match is there as after it, or if its words lead up to the number.
-- Printing a published ruling again changes nothing, unless it's marked as a correction.
+- Printing a published ruling again changes nothing, unless it's marked as a correction. The reprint goes to no ruling, so a later erratum with no date goes to a clerk.
 
 Lawyers
 - A lawyer is known by state, number and any letter, and not by name. In the gazette, the number needs "OAB" before it, unless it's written like SP123456.
@@ -48,7 +48,7 @@ Lawyers
 Corrections
 - An incomplete correction undoes a complete notice, so a correction has to name every lawyer itself.
 - Within one day, corrections count as coming after the other notices.
-- An erratum needn't repeat the ruling. It amends the notice whose date it gives, or the case's only ruling to have appeared. What it takes back doesn't count, and if that's the ruling's own words, it goes to a clerk, unless the whole ruling follows its "leia-se".
+- An erratum needn't repeat the ruling. It amends the notice whose date it gives, or, if it gives no date and each of the case's earlier notices went to a ruling, the only ruling to have appeared. What it takes back doesn't count, and if that's the ruling's own words, it goes to a clerk, unless the whole ruling follows its "leia-se".
 - Any other correction that prints none of the listed rulings sends those that it may concern to a clerk. Words that rule 8 covers count neither as printing a ruling nor as an erratum, and a date among them can raise a doubt but never settles which notice is corrected.
 
 Sealed cases

@@ -1,123 +1,184 @@
-// Writes out a generated court's list and gazette, and compares the audit of that text with a plain
-// model that works from the generated facts.
+// Compares the report on a drawn court's list and gazette with a plain model that works from the
+// drawn facts. The model follows NOTES.md, and shares no code with the program.
 import ./audit { Status }
+import ./calendar { Period }
 import ./docket
+import ./drawn { Case, Day, Issued, Order, Printed, Typesetting }
 import ./gazette { Edition, Notice }
 import ./report
 import ./rules { Rules }
-import ./samples { Width, march, wrapped }
+import ./samples { march }
 import ./secrecy { Seal }
 
-table Case | number: Str                 | party: Str   | sealed: Str {
-  open     | "1000001-51.2026.8.26.0100" | "Rui Melo"   | "não"
-  secret   | "1000002-36.2026.8.26.0100" | "Zoé Sigilo" | "sim"
+type Few = Int where 0 <= it <= 3
+type ClosedDay = Int where 4 <= it <= 13
+
+data Court {
+  holidays: List<ClosedDay>,
+  recess: (ClosedDay, Few)?,  // its first day, and how many more it lasts
+  lag: Few,
+  days_to_publish: Few,
+  restarts: Bool,
 }
 
-table Order | text: Str {
-  grant     | "Defiro a tutela de urgência pedida na inicial."
-  hearing   | "Designo audiência de conciliação, e intimem-se as partes."
+fn Court.rules(self) -> Rules {
+  var recesses = List<Period>()
+  if @recess is some((first, more)) {
+    recesses.push(Period { first: march(first), last: march(first + more) })
+  }
+
+  Rules {
+    holidays: @holidays.map(day => march(day)),
+    recesses,
+    publication_lag: @lag,
+    days_to_publish: @days_to_publish,
+    correction_restarts: @restarts,
+  }
 }
 
-type Day = Int where 2 <= it <= 5  // Monday to Thursday
-data Lawyers { ana: Bool, eva: Bool }
-data Issued { case: Case, order: Order, day: Day, lawyers: Lawyers }
+// The day of March that's `count` business days after `start`.
+fn Court.day_after(self, start: Int, count: Int) -> Int {
+  var days: List<Int> = [start]
+  for day in start + 1..=31 {
+    is_weekend = day % 7 is 0 | 1
+    is_recess = @recess is some((first, more)) and first <= day <= first + more
+    if not (is_weekend or is_recess or @holidays.any(holiday => holiday == day)) { days.push(day) }
+  }
 
-data Printed {
-  case: Case,
-  is_joint: Bool,
-  cites_other: Bool,
-  order: Order,
-  day: Day,
-  lawyers: Lawyers,
-  is_correction: Bool,
+  days[count]
 }
 
-fn other(case: Case) -> Case {
-  if case is :open { :secret } else { :open }
+// What a clerk has noted about a ruling, from the notices so far.
+data Card {
+  id: Int,
+  ruling: Issued,
+  status: Status? = none,
+  days: List<Int> = [],       // on which its notices came out, or counted as published
+  effective: Int? = none,     // kept through a bad correction, in case a good one follows
+  is_in_doubt: Bool = false,  // about its latest notice
 }
 
-fn row(id: Int, ruling: Issued) -> Text {
-  ana = if ruling.lawyers.ana { "1234/SP" } else { "" }
-  eva = if ruling.lawyers.eva { "1234/RJ" } else { "" }
-  case = ruling.case
-  "{id};{case.number};{ruling.day}/3/2026;{ana} {eva};{ruling.order.text};{case.sealed};{case.party}\n"
+fn Card.stands(self) -> Bool { @status is some(:published | :corrected) }
+
+fn Card.is_dated_by(self, notice: Printed) -> Bool {
+  notice.given_day() is some(day) and @days.has(day)
 }
 
-fn notice_text(notice: Printed, width: Width) -> Text {
-  second = other(notice.case).number
-  var text = if notice.is_correction { "REPUBLICAÇÃO - " } else { "" }
-  text.add("Processo {notice.case.number}")
-  if notice.is_joint { text.add(" e {second}") }
-  text.add(" - {notice.case.party} - ")
-  if notice.cites_other { text.add("Como no Processo {second} - Rel. Lima. ") }
-  text.add("{notice.order.text} - ADV:")
-  if notice.lawyers.ana { text.add(" ANA (OAB 1234/SP),") }
-  if notice.lawyers.eva { text.add(" EVA (OAB/RJ nº 1.234)") }
-  wrapped(text, width)
+fn Card.note(edit self, notice: Printed, is_sure: Bool, court: Court) {
+  published = court.day_after(notice.day, court.lag)
+  @days += [Int(notice.day), published]
+  @is_in_doubt = not is_sure
+  lacks_ana = @ruling.lawyers.ana and not notice.lawyers.ana
+  lacks_eva = @ruling.lawyers.eva and not notice.lawyers.eva
+  if not is_sure {
+    @status = :unclear
+  } else if not lacks_ana and not lacks_eva {
+    @status = if notice.is_correction() { :corrected } else { :published }
+    if court.restarts or @effective is none { @effective = published }
+  } else if notice.is_correction() or @status != :unclear {
+    @status = :incomplete
+  }
 }
 
-fn is_for(notice: Printed, ruling: Issued) -> Bool {
-  (notice.is_joint or notice.case == ruling.case) and ruling.day <= notice.day
+// The cards that a notice goes on, of those of one case's issued rulings, and whether it's sure.
+fn concerned(cards: [Card], notice: Printed, has_strays: Bool) -> List<(Int, Bool)> {
+  // Only an order that's in the list can keep its words from a shorter one.
+  is_listed = cards.any(card => card.ruling.order == notice.order())
+  order: Order? = if notice.order() == :longer and not is_listed { :grant } else { notice.order() }
+  same = cards.filter(card => card.ruling.order == order)
+  if not notice.is_correction() {
+    awaiting = same.filter(card => not card.stands())
+    return awaiting.map(card => (card.id, awaiting.size == 1))
+  }
+
+  dated = cards.filter(card => card.is_dated_by(notice))
+  appeared = cards.filter(card => card.status is not none)
+  for group in [dated, appeared] {
+    corrected = group.filter(card => card.ruling.order == order)
+    if not corrected.is_empty() { return corrected.map(card => (card.id, corrected.size == 1)) }
+  }
+
+  if not same.is_empty() {
+    return same.map(card => (card.id, same.size == 1)) + dated.map(card => (card.id, false))
+  }
+
+  suspects = if dated.is_empty() { appeared } else { dated }
+  is_identified =
+    dated.size == 1 or appeared.size == 1 and notice.given_day() is none and not has_strays
+  suspects.map(card => {
+    is_harmless = notice.content is :erratum(struck, _) and struck?.verb != card.ruling.order.verb
+    (card.id, is_identified and is_harmless and not card.is_in_doubt)
+  })
 }
 
-// A ruling's status, and the day of March on which it took effect.
-fn expected(ruling: Issued, rulings: [Issued], printed: [Printed]) -> (Status, Int?) {
-  var status = Status.unpublished, effective: Int? = none
-  for notice in printed.sorted_by(each => (each.day, each.is_correction)) {
-    if not is_for(notice, ruling) { continue }
-    if notice.order != ruling.order {
-      is_explained = rulings.any(each => {
-        each.case == ruling.case and each.order == notice.order and is_for(notice, each)
-      })
-
-      if notice.is_correction and not is_explained and status != :unpublished {
-        (status, effective) = (:unclear, none)
-      }
-    } else if notice.is_correction or effective is none {
-      lacks_ana = ruling.lawyers.ana and not notice.lawyers.ana
-      lacks_eva = ruling.lawyers.eva and not notice.lawyers.eva
-      if not lacks_ana and not lacks_eva {
-        status = if notice.is_correction { :corrected } else { :published }
-        effective = notice.day + 1
-      } else if notice.is_correction or status != :unclear {
-        (status, effective) = (:incomplete, none)
-      }
+fn cards_for(issued: [Issued], printed: [Printed], court: Court) -> List<Card> {
+  var cards = List.filled_by(issued.size, id => Card { id, ruling: issued[id] })
+  for case in Case.all {
+    var has_strays = false
+    for notice in printed.sorted_by(each => (each.day, each.is_correction())) {
+      if notice.case != case and not notice.is_joint { continue }
+      open = cards.filter(card => card.ruling.case == case and card.ruling.day <= notice.day)
+      found = concerned(open, notice, has_strays)
+      if found.is_empty() { has_strays = true }
+      for (id, is_sure) in found { cards[id].note(notice, is_sure, court) }
     }
   }
 
-  (status, effective)
+  cards
 }
 
-test "the audit agrees with a plain model, however the lines wrap" (
-  drawn: List<Issued>,
-  printed: List<Printed>,
-  width: Width,
+// A ruling's id, the title that it's under, and its effective date.
+type Entry = (Int, Text, Text?)
+
+fn Card.entry(self, court: Court, today: Day) -> Entry {
+  is_due = court.day_after(@ruling.day, court.days_to_publish) <= today
+  status: Status = @status else if is_due { :unpublished } else { :waiting }
+  (@id, status.title, if @stands() { @effective.map(day => "{march(day)}") } else { none })
+}
+
+fn entries_in(text: Str) -> List<Entry>? {
+  var entries = List<Entry>(), title = ""
+  for line in text.lines() {
+    if not line.starts_with(" ") { title = line.cut_text(" (").0 }
+    if line.cut_text(", ruling ").1 is some(rest) {
+      entries.push((try rest.cut(',').0.to_int(), title, none))
+    }
+
+    if line.strip_prefix("    Effective ") is some(rest) {
+      entries[entries.size - 1].2 = rest.cut(',').0
+    }
+  }
+
+  entries.sorted_by(entry => entry.0)
+}
+
+type Docket = List<Issued> where it.size <= 6
+type Notices = List<Printed> where it.size <= 10
+
+test "each day's report agrees with a plain model, however the gazette is set" (
+  issued: Docket,
+  printed: Notices,
+  court: Court,
+  setting: Typesetting,
 ) {
-  // Rulings with the same wording in one case have tests of their own, beside the pairing.
-  issued = Map.of(drawn, ruling => ((ruling.case, ruling.order), ruling)).values()
-  var list = "id;processo;data;advogados;texto;segredo;partes\n"
-  for id, ruling in issued { list.add(row(id, ruling)) }
-  rulings = docket.read(list)
-
-  rules = Rules { days_to_publish: 0 }
+  rulings = docket.read(drawn.list_text(issued))
+  rules = court.rules()
   var editions = List<Edition>(), notices = List<Notice>()
-  for day in [5, 2, 4, 3] {
-    body = printed.filter(each => each.day == day).map(each => notice_text(each, width)).join("")
-    text = "Disponibilização: {day}/03/2026\n{body}"
-    editions.push(gazette.read("{day}.txt", text, rules, notice => notices.push(notice)))
-  }
+  for today in 5..=10 {
+    // The editions are supplied in no order.
+    var found = List<Notice>()
+    edition = drawn.edition_text(today, printed, setting)
+    editions.insert(
+      editions.size / 2,
+      gazette.read("{today}.txt", edition, rules, notice => found.push(notice)),
+    )
+    notices = if today % 2 == 0 { notices + found } else { found + notices }
 
-  checked = audit.audit(rulings, editions, notices, rules)
-  text = report.as_text(checked, Seal.of(rulings))
-  expect not text.contains("Zoé") and not text.contains("Sigilo")
-  expect text.count(", issued ") == issued.size
-  for at, ruling in issued {
-    finding = checked.findings[at]
-    (status, day) = expected(ruling, issued, printed)
-    expect finding.status == status
-    if finding.outcome is :stands(standing) {
-      expect finding.history.effective_date(standing, rules) == march(try day)
-    }
+    text = report.as_text(audit.audit(rulings, editions, notices, rules), Seal.of(rulings))
+    expect not text.contains("Zoé") and not text.contains("Sigilo")
+
+    cards = cards_for(issued, printed.filter(notice => notice.day <= today), court)
+    expect entries_in(text) == cards.map(card => card.entry(court, today))
   }
 }
 
