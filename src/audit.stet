@@ -4,7 +4,7 @@ import ./calendar { Period }
 import ./case_number { CaseNumber }
 import ./docket { Ruling }
 import ./gazette { Edition, Notice }
-import ./history { History, Outcome }
+import ./history { History, Outcome, is_backed }
 import ./pairing
 import ./rules { Rules }
 import ./secrecy { FileName }
@@ -55,6 +55,20 @@ pub fn audit(rulings: [Ruling], editions: [Edition], notices: [Notice], rules: R
   claim every finding in result.findings {
     finding.outcome == finding.history.outcome(rules)
       and (finding.status is :published | :corrected) == (finding.outcome is :stands(_))
+  }
+
+  // Where the court asks for every word, a published ruling has a notice that prints them all, and
+  // they begin before any later case number. Only an erratum can stand in that notice's place.
+  claim every finding in result.findings {
+    if rules.complete_percent == 100 and finding.outcome is :stands(at) {
+      is_backed(
+        finding.history.matches[at].notice,
+        100,
+        none,
+        finding.history.ruling,
+        finding.history.matches,
+      )
+    }
   }
 
   // A ruling with no notice is "never published" if some edition came out once the court's number

@@ -8,7 +8,7 @@ import ./registration { Registration }
 import ./secrecy { Identity }
 import ./wording { Wording }
 
-type RulingText = Wording where not it.is_empty()
+type RulingText = Wording where not it.is_empty() and it.is_whole()
 
 pub data Ruling {
   identity: Identity,

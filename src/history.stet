@@ -23,6 +23,30 @@ pub type History { pub readonly ruling: read Ruling, pub readonly matches: List<
   claim every found in @matches { @ruling.issued <= found.notice.edition.available }
   claim every found in @matches { found.notice.cases.has(@ruling.case) }
 
+  // A match is sure and word for word only if its notice prints the ruling, or amends one that
+  // does.
+  claim every found in @matches {
+    is_backed(found.notice, found.percent, found.doubt, @ruling, @matches)
+  }
+
+// Whether a notice has the ruling word for word, beginning before any later case number.
+pub spec fn prints(notice: Notice, ruling: Ruling) -> Bool {
+  notice.wording.prints(ruling.wording, notice.sure_words)
+}
+
+pub spec fn is_backed(
+  notice: Notice,
+  percent: Percent,
+  doubt: Doubt?,
+  ruling: Ruling,
+  matches: [Match],
+) -> Bool {
+  percent < 100
+    or doubt is not none
+    or prints(notice, ruling)
+    or notice.kind == :erratum and any amended in matches { prints(amended.notice, ruling) }
+}
+
 pub fn History.new(ruling: Ruling) -> History { History { ruling } }
 
 pub fn History.can_match(self, notice: Notice) -> Bool {
@@ -31,6 +55,7 @@ pub fn History.can_match(self, notice: Notice) -> Bool {
 
 pub fn History.add(edit self, take found: Match) {
   proved require @can_match(found.notice)
+  proved require is_backed(found.notice, found.percent, found.doubt, @ruling, @matches)
 
   @matches.push(found)
 }

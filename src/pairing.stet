@@ -3,9 +3,9 @@ import time { Date }
 import ./case_number { CaseNumber }
 import ./docket { Ruling }
 import ./gazette { Notice }
-import ./history { Doubt, History, Match }
+import ./history { Doubt, History, Match, is_backed, prints }
 import ./rules { Rules }
-import ./wording { Fit, Percent, Wording }
+import ./wording { Fit, Percent, Wording, leftovers_print_nothing_new }
 
 // A shorter ruling, such as "Intime-se.", may turn up in any other ruling's notice.
 const min_distinctive_words = 5
@@ -30,6 +30,17 @@ pub fn pair(rulings: [Ruling], notices: [Notice], rules: Rules) -> List<History>
       shares = shares_in(notice, in_case, histories, has_strays.has(case), rules)
       if shares.is_empty() { has_strays.add(case) }
       for share in shares {
+        invariant are_histories_of(histories, rulings)
+        invariant every each in shares {
+          is_backed(
+            notice,
+            each.percent,
+            each.doubt,
+            rulings[each.ruling],
+            histories[each.ruling].matches,
+          )
+        }
+
         histories[share.ruling].add(Match { notice, percent: share.percent, doubt: share.doubt })
       }
     }
@@ -54,8 +65,24 @@ fn in_order(notices: [Notice]) -> List<Size> {
 // What a notice does for the ruling at a position in the list.
 data Share { ruling: Size, percent: Percent, doubt: Doubt? }
 
+spec fn Share.is_exact(self) -> Bool { @percent == 100 and @doubt is none }
+
+// Whether an erratum amends a match that's sure and word for word.
+spec fn amends_exact_match(notice: Notice, history: History) -> Bool {
+  notice.kind == :erratum
+    and history.matches.last() is some(last)
+    and last.percent == 100
+    and last.doubt is none
+}
+
 // A late bid's words begin where the next notice may have begun.
 data Bid { ruling: Size, fit: Fit, is_late: Bool = false }
+
+spec fn Bid.is_exact(self) -> Bool { @fit.found == @fit.total and not @is_late }
+
+spec fn is_printed(text: Wording, limit: Size?, histories: [History], at: Size) -> Bool {
+  at < histories.size and text.prints(histories[at].ruling.wording, limit)
+}
 
 // What a notice does for the rulings of one case.
 fn shares_in(
@@ -67,6 +94,13 @@ fn shares_in(
 ) -> List<Share> {
   claim every share in result {
     share.ruling < histories.size and histories[share.ruling].can_match(notice)
+  }
+
+  claim every share in result {
+    if share.is_exact() {
+      is_printed(notice.wording, notice.sure_words, histories, share.ruling)
+        or amends_exact_match(notice, histories[share.ruling])
+    }
   }
 
   candidates = in_case.filter(at => histories[at].can_match(notice))
@@ -95,12 +129,40 @@ fn share_out(
   rules: Rules,
 ) -> List<Share> {
   claim every share in result { candidates.has(share.ruling) }
+  claim every share in result {
+    if share.is_exact() {
+      is_printed(notice.wording, notice.sure_words, histories, share.ruling)
+    }
+  }
 
   var shares = List<Share>(), left = notice.wording, is_first = true
   var bids = bids_for(left, notice.sure_words, candidates, histories, rules)
   while bids.max_by(bid => bid.fit.score()) is some(best) {
     invariant every share in shares { candidates.has(share.ruling) }
     invariant every bid in bids { candidates.has(bid.ruling) }
+    invariant left.is_left_of(notice.wording)
+    invariant every bid in bids {
+      if bid.is_exact() { is_printed(left, notice.sure_words, histories, bid.ruling) }
+    }
+
+    invariant every share in shares {
+      if share.is_exact() {
+        is_printed(notice.wording, notice.sure_words, histories, share.ruling)
+      }
+    }
+
+    prove every bid in bids {
+      if bid.is_exact() {
+        is_printed(notice.wording, notice.sure_words, histories, bid.ruling)
+      }
+    } by {
+      leftovers_print_nothing_new(
+        left,
+        notice.wording,
+        histories[bid.ruling].ruling.wording,
+        notice.sure_words,
+      )
+    }
 
     left = left.without(histories[best.ruling].ruling.wording, best.fit)
     others = bids.map(bid => bid.ruling).filter(at => at != best.ruling)
@@ -137,6 +199,9 @@ fn bids_for(
   rules: Rules,
 ) -> List<Bid> {
   claim every bid in result { candidates.has(bid.ruling) }
+  claim every bid in result {
+    if bid.is_exact() { is_printed(text, sure_words, histories, bid.ruling) }
+  }
 
   candidates.filter_map(ruling => {
     wording = histories[ruling].ruling.wording
@@ -146,7 +211,7 @@ fn bids_for(
     if not wording.begins_after(text, count) { return Bid { ruling, fit } }
 
     // A better copy further on doesn't spoil one that the court accepts.
-    own_fit = wording.fit_in(text.split_at(count).0)
+    own_fit = wording.fit_in_first(text, count)
     if own_fit.percent() >= rules.complete_percent { return Bid { ruling, fit: own_fit } }
     Bid { ruling, fit, is_late: true }
   })
@@ -208,6 +273,13 @@ fn follow(
 ) -> List<Share> {
   claim if every share in printed { candidates.has(share.ruling) } {
     every share in result { candidates.has(share.ruling) }
+  }
+
+  claim every share in result {
+    if share.is_exact() {
+      printed.has(share)
+        or share.ruling < histories.size and amends_exact_match(correction, histories[share.ruling])
+    }
   }
 
   appeared = candidates.filter(at => not histories[at].matches.is_empty())

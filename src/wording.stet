@@ -5,6 +5,7 @@ import ./tokens { Token, Tokens }
 // A text's words, each with a space on both sides. They may include a sealed case's names, so the
 // field is private, and nothing here returns any text.
 pub type Wording { words: List<u8> }
+  claim @words.first() == ' '
 
 pub type Percent = Int where 0 <= it <= 100
 
@@ -29,12 +30,19 @@ pub fn Wording.of(text: Str) -> Wording { Wording.of_tokens(Tokens(plain.to_asci
 
 pub fn Wording.is_empty(self) -> Bool { @words.size <= 1 }
 
+// Whether none of its words has been taken out.
+pub fn Wording.is_whole(self) -> Bool { not @words.has(gap) }
+
 pub fn Wording.word_count(self) -> Size { @words.words().count() }
 
 // The first `count` words, and the rest.
 pub fn Wording.split_at(self, count: Size) -> (Wording, Wording) {
+  claim result.0.words.is_prefix_of(@words) and @words_before(result.0.words.size - 1) == count
+
   var spaces = 0
   for at, byte in @words {
+    invariant spaces == @words_before(at)
+
     if byte != ' ' { continue }
     if spaces == count {
       return (Wording { words: @words[..at + 1] }, Wording { words: @words[at..] })
@@ -49,11 +57,63 @@ pub fn Wording.split_at(self, count: Size) -> (Wording, Wording) {
 // Whether all of `phrase` is here, word for word.
 pub fn Wording.has(self, phrase: Wording) -> Bool { @words.contains(phrase.words) }
 
+// How many words come before the space at this position.
+spec fn Wording.words_before(self, at: Int) -> Int {
+  if 0 <= at <= @words.size { @words[..at].count(byte => byte == ' ') } else { 0 }
+}
+
+// Whether a word-for-word copy of the ruling begins here, which is among the first `limit` words.
+spec fn Wording.prints_at(self, ruling: Wording, limit: Size?, at: Int) -> Bool {
+  appears_at(@words, ruling.words, at) and if limit is some(count) { @words_before(at) < count }
+}
+
+pub spec fn Wording.prints(self, ruling: Wording, limit: Size?) -> Bool {
+  any at in 0..@words.size { @prints_at(ruling, limit, at) }
+}
+
+// Whether it's the notice, apart from letters that were blanked out.
+pub spec fn Wording.is_left_of(self, notice: Wording) -> Bool { is_blanked(@words, notice.words) }
+
+spec fn is_blanked(left: [u8], whole: [u8]) -> Bool {
+  left.size == whole.size and every at in 0..left.size {
+    left[at] == whole[at] or left[at] == gap and whole[at] != ' '
+  }
+}
+
+proof fn words_keep_positions(left: Wording, notice: Wording, at: Int) {
+  require left.is_left_of(notice), 0 <= at <= left.words.size
+  decreases at
+  claim left.words_before(at) == notice.words_before(at)
+
+  if at > 0 { words_keep_positions(left, notice, at - 1) }
+}
+
+// Taking words out never makes a copy of a ruling, or moves one.
+pub proof fn leftovers_print_nothing_new(
+  left: Wording,
+  notice: Wording,
+  ruling: Wording,
+  limit: Size?,
+) {
+  require left.is_left_of(notice), ruling.is_whole()
+  claim if left.prints(ruling, limit) { notice.prints(ruling, limit) }
+
+  prove every at in 0..left.words.size {
+    if left.prints_at(ruling, limit, at) { notice.prints_at(ruling, limit, at) }
+  } by {
+    words_keep_positions(left, notice, at)
+  }
+}
+
 // How many of a ruling's words were found in a notice.
 pub data Fit { found: Size, total: Size } where 0 < total and found <= total
 
 // It's rounded down, so 100 means word for word.
-pub fn Fit.percent(self) -> Percent { @found * 100 / @total }
+pub fn Fit.percent(self) -> Percent {
+  claim (result == 100) == (@found == @total)
+
+  @found * 100 / @total
+}
 
 // Orders the rulings that fit one notice. A long ruling beats a short one that it contains, unless
 // most of the words that it adds are missing.
@@ -63,20 +123,45 @@ pub fn Fit.score(self) -> Int { @found - (@total - @found) }
 // The first word follows none, so only a word-for-word match finds them all.
 pub fn Wording.fit_in(self, notice: Wording) -> Fit {
   require not @is_empty()
+  claim result.total == @word_count()
+  claim (result.found == result.total) == notice.has(self)
 
   total = @word_count()
   if notice.has(self) { return Fit { found: total, total } }
 
   var wanted = @pair_counts(), found = 0
   for pair in notice.pairs() {
+    invariant every _, count in wanted { count >= 0 }
+    invariant found + wanted.values().sum() == max(total - 1, 0)
+
     if cross_off(edit wanted, pair) { found += 1 }
   }
 
   Fit { found, total }
 }
 
+// How well it fits a notice's first `count` words.
+pub fn Wording.fit_in_first(self, notice: Wording, count: Size) -> Fit {
+  require not @is_empty()
+  claim result.total == @word_count()
+  claim if result.found == result.total { notice.has(self) and notice.prints(self, count) }
+
+  early = notice.split_at(count).0
+  prove every at in 0..early.words.size + 1 {
+    if appears_at(early.words, @words, at) { notice.prints_at(self, count, at) }
+  } by {
+    prove notice.words[at] == ' '
+    prove notice.words_before(at) < notice.words_before(at + 1)
+    prove notice.words_before(at + 1) <= notice.words_before(early.words.size - 1)
+  }
+
+  @fit_in(early)
+}
+
 // Whether a ruling that fits a notice begins only after the notice's first `count` words.
 pub fn Wording.begins_after(self, notice: Wording, count: Size) -> Bool {
+  claim if notice.has(self) and not result { notice.prints(self, count) }
+
   if notice.words.find_bytes(@words) is some(start) {
     return notice.words[..start].count(byte => byte == ' ') >= count
   }
@@ -99,12 +184,18 @@ pub fn Wording.begins_after(self, notice: Wording, count: Size) -> Bool {
 // What's left of a notice once a ruling has used the words by which it fits, wherever they're
 // printed. The others keep their positions.
 pub fn Wording.without(self, ruling: Wording, fit: Fit) -> Wording {
+  claim result.is_left_of(self)
+
   if fit.found == fit.total { @without_copies(ruling) } else { @without_pairs(ruling) }
 }
 
 fn Wording.without_copies(self, ruling: Wording) -> Wording {
+  claim result.is_left_of(self)
+
   var words = copy @words, searched = 0
   while @words[searched..].find_bytes(ruling.words) is some(offset) {
+    invariant is_blanked(words, @words)
+
     start = searched + offset
     blank_out(edit words, start, start + ruling.words.size)
     searched = start + 1
@@ -114,9 +205,13 @@ fn Wording.without_copies(self, ruling: Wording) -> Wording {
 }
 
 fn Wording.without_pairs(self, ruling: Wording) -> Wording {
+  claim result.is_left_of(self)
+
   used = ruling.pair_counts()
   var words = copy @words, start = 1
   for (first, second) in @pairs() {
+    invariant is_blanked(words, @words)
+
     next = start + first.size + 1
     if used.has((first, second)) { blank_out(edit words, start, next + second.size) }
     start = next
@@ -126,6 +221,10 @@ fn Wording.without_pairs(self, ruling: Wording) -> Wording {
 }
 
 fn blank_out(edit words: [u8], start: Size, end: Size) {
+  claim every at in 0..words.size {
+    words[at] == if start <= at < end and (old words)[at] != ' ' { gap } else { (old words)[at] }
+  }
+
   for at in start..end {
     if words[at] != ' ' { words[at] = gap }
   }
@@ -134,6 +233,8 @@ fn blank_out(edit words: [u8], start: Size, end: Size) {
 type Pair = ([u8], [u8])
 
 fn Wording.pairs(self) -> List<Pair> {
+  claim result.size == max(@word_count() - 1, 0)
+
   words = @words.words().list()
   var pairs = List<Pair>()
   for at in 1..words.size { pairs.push((words[at - 1], words[at])) }
@@ -141,8 +242,16 @@ fn Wording.pairs(self) -> List<Pair> {
 }
 
 fn Wording.pair_counts(self) -> Map<Pair, Int> {
+  claim every _, count in result { count >= 0 }
+  claim result.values().sum() == max(@word_count() - 1, 0)
+
   var counts = Map<Pair, Int>()
-  for pair in @pairs() { counts.increment(pair) }
+  for done, pair in @pairs() {
+    invariant counts.values().sum() == done
+
+    counts.increment(pair)
+  }
+
   counts
 }
 
