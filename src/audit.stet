@@ -71,6 +71,13 @@ pub fn audit(rulings: [Ruling], editions: [Edition], notices: [Notice], rules: R
     }
   }
 
+  // Nor does the notice that stands publish it by another ruling's words.
+  claim every at, finding in result.findings {
+    if finding.outcome is :stands(standing) {
+      pairing.borrows_no_words(finding.history.matches[standing].notice, at, rulings, rules)
+    }
+  }
+
   // A ruling with no notice is "never published" if some edition came out once the court's number
   // of business days had passed, and otherwise it's "not due yet".
   claim every finding in result.findings {

@@ -5,7 +5,7 @@ import ./docket { Ruling }
 import ./gazette { Notice }
 import ./history { Doubt, History, Match, is_backed, prints }
 import ./rules { Rules }
-import ./wording { Fit, Percent, Wording, leftovers_print_nothing_new }
+import ./wording { Fit, Percent, Wording, leftovers_print_apart, leftovers_print_nothing_new }
 
 // A shorter ruling, such as "Intime-se.", may turn up in any other ruling's notice.
 const min_distinctive_words = 5
@@ -14,23 +14,34 @@ pub fn pair(rulings: [Ruling], notices: [Notice], rules: Rules) -> List<History>
   // Each ruling has one history, in the order of the list.
   claim are_histories_of(result, rulings)
 
-  var histories = rulings.map(ruling => History(ruling))
-  var rulings_by_case = Map<CaseNumber, List<Size>>()
-  for at, ruling in rulings { rulings_by_case.get_or_insert(ruling.case, []).push(at) }
+  // A notice that's one ruling's doesn't pass for another's, unless it prints that one too, in
+  // other words.
+  claim keep_to_own_words(result, rulings, rules)
 
+  var histories = rulings.map(ruling => History(ruling))
+  rulings_by_case = positions_by_case(rulings)
   var has_strays = Set<CaseNumber>()  // the cases with a notice that matched no ruling
   for position in in_order(notices) {
     invariant are_histories_of(histories, rulings)
+    invariant keep_to_own_words(histories, rulings, rules)
 
     notice = notices[position]
     for case in notice.cases {
       invariant are_histories_of(histories, rulings)
+      invariant keep_to_own_words(histories, rulings, rules)
 
       in_case = rulings_by_case.get(case) else continue
       shares = shares_in(notice, in_case, histories, has_strays.has(case), rules)
+      prove are_positions_of(in_case, case, rulings)
+      prove every share in shares { in_case.has(share.ruling) }
+      prove every share in shares {
+        if share.is_exact() { borrows_no_words(notice, share.ruling, rulings, rules) }
+      }
+
       if shares.is_empty() { has_strays.add(case) }
       for share in shares {
         invariant are_histories_of(histories, rulings)
+        invariant keep_to_own_words(histories, rulings, rules)
         invariant every each in shares {
           is_backed(
             notice,
@@ -47,6 +58,67 @@ pub fn pair(rulings: [Ruling], notices: [Notice], rules: Rules) -> List<History>
   }
 
   histories
+}
+
+fn positions_by_case(rulings: [Ruling]) -> Map<CaseNumber, List<Size>> {
+  claim every case, positions in result { are_positions_of(positions, case, rulings) }
+
+  var by_case = Map<CaseNumber, List<Size>>()
+  for at, ruling in rulings {
+    invariant every case, positions in by_case { are_positions_of(positions, case, rulings[..at]) }
+    invariant every earlier in rulings[..at] { by_case.has(earlier.case) }
+
+    by_case.get_or_insert(ruling.case, []).push(at)
+  }
+
+  by_case
+}
+
+spec fn are_positions_of(positions: [Size], case: CaseNumber, rulings: [Ruling]) -> Bool {
+  (every at in positions { at < rulings.size and rulings[at].case == case })
+    and every at, ruling in rulings {
+      if ruling.case == case {
+        any position in positions { position == at }
+      }
+    }
+}
+
+pub spec fn keep_to_own_words(histories: [History], rulings: [Ruling], rules: Rules) -> Bool {
+  every at, history in histories {
+    every found in history.matches {
+      if found.percent == 100 and found.doubt is none {
+        borrows_no_words(found.notice, at, rulings, rules)
+      }
+    }
+  }
+}
+
+spec fn may_be_for(notice: Notice, ruling: Ruling, case: CaseNumber) -> Bool {
+  ruling.case == case and ruling.issued <= notice.edition.available
+}
+
+// Whether a notice has this ruling word for word, and fits each of the case's other rulings less
+// well.
+spec fn is_notice_of(notice: Notice, owner: Int, rulings: [Ruling]) -> Bool {
+  0 <= owner < rulings.size
+    and notice.wording.has(rulings[owner].wording)
+    and every at, other in rulings {
+      if at != owner and may_be_for(notice, other, rulings[owner].case) {
+        other.wording.fit_in(notice.wording).score() < rulings[owner].wording.word_count()
+      }
+    }
+}
+
+// Whether the notice prints this ruling apart from the words of any other whose notice it is.
+pub spec fn borrows_no_words(notice: Notice, at: Int, rulings: [Ruling], rules: Rules) -> Bool {
+  if notice.kind == :erratum or rules.complete_percent < 100 { return true }
+  0 <= at < rulings.size and every owner, other in rulings {
+    if owner != at
+        and may_be_for(notice, other, rulings[at].case)
+        and is_notice_of(notice, owner, rulings) {
+      notice.wording.prints_apart(rulings[at].wording, notice.sure_words, other.wording)
+    }
+  }
 }
 
 spec fn are_histories_of(histories: [History], rulings: [Ruling]) -> Bool {
@@ -84,6 +156,41 @@ spec fn is_printed(text: Wording, limit: Size?, histories: [History], at: Size) 
   at < histories.size and text.prints(histories[at].ruling.wording, limit)
 }
 
+// The same as is_notice_of, among the rulings of one case.
+spec fn wins(notice: Notice, owner: Size, in_case: [Size], histories: [History]) -> Bool {
+  owner < histories.size
+    and histories[owner].can_match(notice)
+    and notice.wording.has(histories[owner].ruling.wording)
+    and every at in in_case {
+      if at != owner and at < histories.size and histories[at].can_match(notice) {
+        histories[at].ruling.wording.fit_in(notice.wording).score()
+          < histories[owner].ruling.wording.word_count()
+      }
+    }
+}
+
+spec fn outbids_all(owner: Size, total: Int, bids: [Bid]) -> Bool {
+  (any bid in bids { bid.ruling == owner }) and every bid in bids {
+    if bid.ruling == owner {
+      bid.fit.found == total and bid.fit.total == total
+    } else {
+      bid.fit.score() < total
+    }
+  }
+}
+
+spec fn is_apart(notice: Notice, at: Size, in_case: [Size], histories: [History]) -> Bool {
+  at < histories.size and every owner in in_case {
+    if owner != at and wins(notice, owner, in_case, histories) {
+      notice.wording.prints_apart(
+        histories[at].ruling.wording,
+        notice.sure_words,
+        histories[owner].ruling.wording,
+      )
+    }
+  }
+}
+
 // What a notice does for the rulings of one case.
 fn shares_in(
   notice: Notice,
@@ -93,7 +200,9 @@ fn shares_in(
   rules: Rules,
 ) -> List<Share> {
   claim every share in result {
-    share.ruling < histories.size and histories[share.ruling].can_match(notice)
+    in_case.has(share.ruling)
+      and share.ruling < histories.size
+      and histories[share.ruling].can_match(notice)
   }
 
   claim every share in result {
@@ -103,8 +212,26 @@ fn shares_in(
     }
   }
 
+  claim if rules.complete_percent == 100 and notice.kind != :erratum {
+    every share in result {
+      if share.is_exact() { is_apart(notice, share.ruling, in_case, histories) }
+    }
+  }
+
   candidates = in_case.filter(at => histories[at].can_match(notice))
   printed = share_out(notice, candidates, histories, rules)
+  prove every owner in in_case {
+    if wins(notice, owner, in_case, histories) {
+      candidates.has(owner) and wins(notice, owner, candidates, histories)
+    }
+  }
+
+  prove every share in printed {
+    if rules.complete_percent == 100 and share.is_exact() {
+      is_apart(notice, share.ruling, in_case, histories)
+    }
+  }
+
   if not notice.is_correction() { return printed }
 
   // A correction is followed by its own words. Late ones cast no doubt on a notice that stands,
@@ -128,6 +255,7 @@ fn share_out(
   histories: [History],
   rules: Rules,
 ) -> List<Share> {
+  proved require every at in candidates { at < histories.size and histories[at].can_match(notice) }
   claim every share in result { candidates.has(share.ruling) }
   claim every share in result {
     if share.is_exact() {
@@ -135,8 +263,31 @@ fn share_out(
     }
   }
 
+  claim if rules.complete_percent == 100 {
+    every share in result {
+      if share.is_exact() { is_apart(notice, share.ruling, candidates, histories) }
+    }
+  }
+
   var shares = List<Share>(), left = notice.wording, is_first = true
   var bids = bids_for(left, notice.sure_words, candidates, histories, rules)
+  spec first_bids = bids
+  prove every owner in candidates {
+    if rules.complete_percent == 100 and wins(notice, owner, candidates, histories) {
+      outbids_all(owner, histories[owner].ruling.wording.word_count(), bids)
+    }
+  } by {
+    spec total = histories[owner].ruling.wording.word_count()
+    prove any bid in bids { bid.ruling == owner }
+    prove every bid in bids {
+      if bid.ruling == owner { bid.fit.found == total and bid.fit.total == total }
+    }
+
+    prove every bid in bids {
+      if bid.ruling != owner { bid.fit.score() < total }
+    }
+  }
+
   while bids.max_by(bid => bid.fit.score()) is some(best) {
     invariant every share in shares { candidates.has(share.ruling) }
     invariant every bid in bids { candidates.has(bid.ruling) }
@@ -148,6 +299,56 @@ fn share_out(
     invariant every share in shares {
       if share.is_exact() {
         is_printed(notice.wording, notice.sure_words, histories, share.ruling)
+      }
+    }
+
+    invariant if rules.complete_percent == 100 {
+      every share in shares {
+        if share.is_exact() { is_apart(notice, share.ruling, candidates, histories) }
+      }
+    }
+
+    // The ruling whose notice this is goes first, and its words are gone from then on.
+    invariant if is_first { left == notice.wording and bids == first_bids }
+    invariant if rules.complete_percent == 100 and not is_first {
+      every owner in candidates {
+        if wins(notice, owner, candidates, histories) {
+          left.is_rid_of(histories[owner].ruling.wording, notice.wording)
+        }
+      }
+    }
+
+    prove if rules.complete_percent == 100 and is_first {
+      every owner in candidates {
+        if wins(notice, owner, candidates, histories) {
+          best.ruling == owner
+            and best.fit.found == best.fit.total
+            and every bid in bids { bid.ruling == owner or bid.fit.score() < best.fit.score() }
+        }
+      }
+    }
+
+    prove every bid in bids {
+      if rules.complete_percent == 100 and bid.is_exact() and bid.fit.score() == best.fit.score() {
+        is_apart(notice, bid.ruling, candidates, histories)
+      }
+    } by {
+      prove every owner in candidates {
+        if not is_first and wins(notice, owner, candidates, histories) {
+          notice.wording.prints_apart(
+            histories[bid.ruling].ruling.wording,
+            notice.sure_words,
+            histories[owner].ruling.wording,
+          )
+        }
+      } by {
+        leftovers_print_apart(
+          left,
+          notice.wording,
+          histories[bid.ruling].ruling.wording,
+          notice.sure_words,
+          histories[owner].ruling.wording,
+        )
       }
     }
 
@@ -201,6 +402,19 @@ fn bids_for(
   claim every bid in result { candidates.has(bid.ruling) }
   claim every bid in result {
     if bid.is_exact() { is_printed(text, sure_words, histories, bid.ruling) }
+  }
+
+  claim every bid in result {
+    bid.ruling < histories.size
+      and if rules.complete_percent == 100 {
+        bid.fit == histories[bid.ruling].ruling.wording.fit_in(text)
+      }
+  }
+
+  claim every at in candidates {
+    if at < histories.size and text.has(histories[at].ruling.wording) {
+      any bid in result { bid.ruling == at }
+    }
   }
 
   candidates.filter_map(ruling => {

@@ -105,6 +105,54 @@ pub proof fn leftovers_print_nothing_new(
   }
 }
 
+// Whether such a copy of the ruling shares no word with any copy of the other.
+pub spec fn Wording.prints_apart(self, ruling: Wording, limit: Size?, other: Wording) -> Bool {
+  opaque
+
+  any start in 0..@words.size {
+    @prints_at(ruling, limit, start)
+      and every at in start..start + ruling.words.size { not @is_letter_of(other, at) }
+  }
+}
+
+spec fn Wording.is_letter_of(self, ruling: Wording, at: Int) -> Bool {
+  0 <= at < @words.size and @words[at] != ' ' and any start in 0..at + 1 {
+    appears_at(@words, ruling.words, start) and at < start + ruling.words.size
+  }
+}
+
+// Whether every copy that the notice has of the ruling is blanked out here.
+pub spec fn Wording.is_rid_of(self, ruling: Wording, notice: Wording) -> Bool {
+  every at in 0..@words.size {
+    if notice.is_letter_of(ruling, at) { @words[at] == gap }
+  }
+}
+
+pub proof fn leftovers_print_apart(
+  left: Wording,
+  notice: Wording,
+  ruling: Wording,
+  limit: Size?,
+  other: Wording,
+) {
+  require left.is_left_of(notice), ruling.is_whole()
+  claim if left.is_rid_of(other, notice) and left.prints(ruling, limit) {
+    notice.prints_apart(ruling, limit, other)
+  }
+
+  prove every start in 0..left.words.size {
+    if left.is_rid_of(other, notice) and left.prints_at(ruling, limit, start) {
+      notice.prints_at(ruling, limit, start)
+        and every at in start..start + ruling.words.size { not notice.is_letter_of(other, at) }
+    }
+  } by {
+    words_keep_positions(left, notice, start)
+    prove every at in start..start + ruling.words.size {
+      left.words[at] == ruling.words[at - start]
+    }
+  }
+}
+
 // How many of a ruling's words were found in a notice.
 pub data Fit { found: Size, total: Size } where 0 < total and found <= total
 
@@ -185,16 +233,22 @@ pub fn Wording.begins_after(self, notice: Wording, count: Size) -> Bool {
 // printed. The others keep their positions.
 pub fn Wording.without(self, ruling: Wording, fit: Fit) -> Wording {
   claim result.is_left_of(self)
+  claim if fit.found == fit.total { result.is_rid_of(ruling, self) }
 
   if fit.found == fit.total { @without_copies(ruling) } else { @without_pairs(ruling) }
 }
 
 fn Wording.without_copies(self, ruling: Wording) -> Wording {
-  claim result.is_left_of(self)
+  claim result.is_left_of(self) and result.is_rid_of(ruling, self)
 
   var words = copy @words, searched = 0
   while @words[searched..].find_bytes(ruling.words) is some(offset) {
     invariant is_blanked(words, @words)
+    invariant every done in 0..searched {
+      if appears_at(@words, ruling.words, done) {
+        every at in done..done + ruling.words.size { @words[at] == ' ' or words[at] == gap }
+      }
+    }
 
     start = searched + offset
     blank_out(edit words, start, start + ruling.words.size)
