@@ -78,6 +78,16 @@ pub fn audit(rulings: [Ruling], editions: [Edition], notices: [Notice], rules: R
     }
   }
 
+  // None of a ruling's corrections came out after the notice that stands.
+  claim every finding in result.findings {
+    if finding.outcome is :stands(at) {
+      every found in finding.history.matches {
+        found.notice.kind == :original
+          or found.notice.is_no_later_than(finding.history.matches[at].notice)
+      }
+    }
+  }
+
   // A ruling with no notice is "never published" if some edition came out once the court's number
   // of business days had passed, and otherwise it's "not due yet".
   claim every finding in result.findings {

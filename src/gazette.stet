@@ -36,6 +36,13 @@ pub data Notice {
 
 pub fn Notice.is_correction(self) -> Bool { @kind is not :original }
 
+// Within a day, corrections come after the other notices.
+pub spec fn Notice.is_no_later_than(self, other: Notice) -> Bool {
+  @edition.available < other.edition.available
+    or @edition.available == other.edition.available
+      and (@kind == :original or other.kind != :original)
+}
+
 pub type Problem = no_date | second_date(line: Int) | date_too_late
 
 pub Problem is Shown {

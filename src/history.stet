@@ -17,11 +17,15 @@ pub table Doubt | explanation: Str {
 
 pub data Match { notice: read Notice, percent: Percent, doubt: Doubt? }
 
-// The matches are in the order of their editions.
 pub type History { pub readonly ruling: read Ruling, pub readonly matches: List<Match> = [] }
   // A notice never matches a ruling issued after it, or one whose case isn't in its heading.
   claim every found in @matches { @ruling.issued <= found.notice.edition.available }
   claim every found in @matches { found.notice.cases.has(@ruling.case) }
+
+  // The matches are in the order in which they count.
+  claim every at, found in @matches {
+    every later in at..@matches.size { found.notice.is_no_later_than(@matches[later].notice) }
+  }
 
   // A match is sure and word for word only if its notice prints the ruling, or amends one that
   // does.
@@ -53,8 +57,13 @@ pub fn History.can_match(self, notice: Notice) -> Bool {
   notice.cases.has(@ruling.case) and @ruling.issued <= notice.edition.available
 }
 
+pub spec fn History.ends_by(self, notice: Notice) -> Bool {
+  every found in @matches { found.notice.is_no_later_than(notice) }
+}
+
 pub fn History.add(edit self, take found: Match) {
   proved require @can_match(found.notice)
+  proved require @ends_by(found.notice)
   proved require is_backed(found.notice, found.percent, found.doubt, @ruling, @matches)
 
   @matches.push(found)

@@ -21,12 +21,19 @@ pub fn pair(rulings: [Ruling], notices: [Notice], rules: Rules) -> List<History>
   var histories = rulings.map(ruling => History(ruling))
   rulings_by_case = positions_by_case(rulings)
   var has_strays = Set<CaseNumber>()  // the cases with a notice that matched no ruling
-  for position in in_order(notices) {
+  order = in_order(notices)
+  for done, position in order {
+    invariant every history in histories {
+      if done == 0 { history.matches.is_empty() } else { history.ends_by(notices[order[done - 1]]) }
+    }
+
     invariant are_histories_of(histories, rulings)
     invariant keep_to_own_words(histories, rulings, rules)
 
     notice = notices[position]
+    prove if done > 0 { notices[order[done - 1]].is_no_later_than(notice) }
     for case in notice.cases {
+      invariant every history in histories { history.ends_by(notice) }
       invariant are_histories_of(histories, rulings)
       invariant keep_to_own_words(histories, rulings, rules)
 
@@ -40,6 +47,7 @@ pub fn pair(rulings: [Ruling], notices: [Notice], rules: Rules) -> List<History>
 
       if shares.is_empty() { has_strays.add(case) }
       for share in shares {
+        invariant every history in histories { history.ends_by(notice) }
         invariant are_histories_of(histories, rulings)
         invariant keep_to_own_words(histories, rulings, rules)
         invariant every each in shares {
@@ -128,6 +136,11 @@ spec fn are_histories_of(histories: [History], rulings: [Ruling]) -> Bool {
 
 // The notices' positions, oldest first. Within a day, a correction follows what it may correct.
 fn in_order(notices: [Notice]) -> List<Size> {
+  claim every at in result { at < notices.size }
+  claim every at in 1..result.size {
+    notices[result[at - 1]].is_no_later_than(notices[result[at]])
+  }
+
   List.filled_by(notices.size, at => Size(at)).sorted_by(at => {
     notice = notices[at]
     (notice.edition.available, notice.is_correction(), notice.edition.file, notice.line)
