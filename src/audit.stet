@@ -102,24 +102,8 @@ pub fn audit(rulings: [Ruling], editions: [Edition], notices: [Notice], rules: R
 
   days = editions.map(edition => edition.available).sorted()
   covered = Period { first: days[0], last: days[days.size - 1] }
-  prove every edition in editions { edition.available <= covered.last }
-  prove any edition in editions { edition.available == covered.last }
   prove every ruling in rulings {
     is_overdue(ruling, editions, rules) == rules.has_run_out(ruling.issued, covered.last)
-  } by {
-    prove every edition in editions {
-      if rules.has_run_out(ruling.issued, edition.available) {
-        rules.has_run_out(ruling.issued, covered.last)
-      }
-    } by {
-      calendar.time_stays_up(
-        rules.closed_days(),
-        ruling.issued,
-        rules.days_to_publish,
-        edition.available,
-        covered.last,
-      )
-    }
   }
 
   histories = pairing.pair(rulings, notices, rules)

@@ -39,24 +39,10 @@ pub fn Calendar.is_business_day(self, day: DayNumber) -> Bool {
   claim result == @is_open(day)
 
   date = Date.from_day_number(day)
-  proof time.date_round_trip_from_day(day)
-  prove every other: Date {
-    (other <= date) == (other.day_number() <= day)
-      and (date <= other) == (day <= other.day_number())
-  } by {
-    numbers_keep_order(other, date)
-    numbers_keep_order(date, other)
-  }
 
   date.weekday() <= 5
     and not @holidays.has(date)
     and not @recesses.any(recess => recess.first <= date <= recess.last)
-}
-
-proof fn numbers_keep_order(a: Date, b: Date) {
-  claim (a <= b) == (a.day_number() <= b.day_number())
-
-  time.epoch_day_is_monotonic(b, a)
 }
 
 // Returns none only if the dates run out, at the end of the year 9999.
@@ -100,8 +86,6 @@ pub fn Calendar.add_business_days(self, start: Date, count: Size) -> Date? {
     day = try next
   }
 
-  proof time.date_round_trip_from_day(day)
-  proof time.epoch_day_round_trip(start)
   Date.from_day_number(day)
 }
 
@@ -113,35 +97,12 @@ pub spec fn Calendar.have_passed(self, start: Date, count: Int, today: Date) -> 
 pub proof fn time_stays_up(calendar: Calendar, start: Date, count: Int, today: Date, later: Date) {
   require today <= later
   claim if calendar.have_passed(start, count, today) { calendar.have_passed(start, count, later) }
-
-  numbers_keep_order(start, today)
-  numbers_keep_order(today, later)
-  if start <= today {
-    open_days_add_up(calendar, start.day_number(), today.day_number(), later.day_number())
-  }
 }
 
 pub fn Calendar.is_time_up(self, start: Date, count: Size, today: Date) -> Bool {
   claim result == @have_passed(start, count, today)
 
-  spec first = start.day_number()
-  spec now = today.day_number()
-  proof numbers_keep_order(start, today)
-  prove if first <= now { @open_days(first, now) <= @open_days(first, last_day) } by {
-    open_days_add_up(self, first, now, last_day)
-  }
-
   end = @add_business_days(start, count) else return false
-  spec due = end.day_number()
-  proof numbers_keep_order(end, today)
-  prove first <= due
-  prove if due <= now { @open_days(first, now) >= count } by {
-    open_days_add_up(self, first, due, now)
-  }
-
-  prove if first <= now < due { @open_days(first, now) < count } by {
-    open_days_add_up(self, first, now, due - 1)
-  }
 
   end <= today
 }

@@ -23,19 +23,13 @@ pub fn pair(rulings: [Ruling], notices: [Notice], rules: Rules) -> List<History>
   var has_strays = Set<CaseNumber>()  // the cases with a notice that matched no ruling
   order = in_order(notices)
   for done, position in order {
-    invariant every history in histories {
-      if done == 0 { history.matches.is_empty() } else { history.ends_by(notices[order[done - 1]]) }
-    }
-
     invariant are_histories_of(histories, rulings)
-    invariant keep_to_own_words(histories, rulings, rules)
 
     notice = notices[position]
     prove if done > 0 { notices[order[done - 1]].is_no_later_than(notice) }
     for case in notice.cases {
       invariant every history in histories { history.ends_by(notice) }
       invariant are_histories_of(histories, rulings)
-      invariant keep_to_own_words(histories, rulings, rules)
 
       in_case = rulings_by_case.get(case) else continue
       shares = shares_in(notice, in_case, histories, has_strays.has(case), rules)

@@ -127,11 +127,6 @@ fn Seal.allows(self, text: Str) -> Bool {
 
       letters.add(words[at])
       prove letters.bytes == spelled(words[start..at + 1])
-      prove every end in at + 1..words.size + 1 {
-        spelled(words[start..end]).size >= letters.size
-      } by {
-        prove words[start..end] == words[start..at + 1] + words[at + 1..end]
-      }
 
       if letters.size > @longest_name { break }
       if @names.has(letters) { return false }

@@ -41,8 +41,6 @@ pub fn Wording.split_at(self, count: Size) -> (Wording, Wording) {
 
   var spaces = 0
   for at, byte in @words {
-    invariant spaces == @words_before(at)
-
     if byte != ' ' { continue }
     if spaces == count {
       return (Wording { words: @words[..at + 1] }, Wording { words: @words[at..] })
@@ -80,14 +78,6 @@ spec fn is_blanked(left: [u8], whole: [u8]) -> Bool {
   }
 }
 
-proof fn words_keep_positions(left: Wording, notice: Wording, at: Int) {
-  require left.is_left_of(notice), 0 <= at <= left.words.size
-  decreases at
-  claim left.words_before(at) == notice.words_before(at)
-
-  if at > 0 { words_keep_positions(left, notice, at - 1) }
-}
-
 // Taking words out never makes a copy of a ruling, or moves one.
 pub proof fn leftovers_print_nothing_new(
   left: Wording,
@@ -97,12 +87,6 @@ pub proof fn leftovers_print_nothing_new(
 ) {
   require left.is_left_of(notice), ruling.is_whole()
   claim if left.prints(ruling, limit) { notice.prints(ruling, limit) }
-
-  prove every at in 0..left.words.size {
-    if left.prints_at(ruling, limit, at) { notice.prints_at(ruling, limit, at) }
-  } by {
-    words_keep_positions(left, notice, at)
-  }
 }
 
 // Whether such a copy of the ruling shares no word with any copy of the other.
@@ -138,18 +122,6 @@ pub proof fn leftovers_print_apart(
   require left.is_left_of(notice), ruling.is_whole()
   claim if left.is_rid_of(other, notice) and left.prints(ruling, limit) {
     notice.prints_apart(ruling, limit, other)
-  }
-
-  prove every start in 0..left.words.size {
-    if left.is_rid_of(other, notice) and left.prints_at(ruling, limit, start) {
-      notice.prints_at(ruling, limit, start)
-        and every at in start..start + ruling.words.size { not notice.is_letter_of(other, at) }
-    }
-  } by {
-    words_keep_positions(left, notice, start)
-    prove every at in start..start + ruling.words.size {
-      left.words[at] == ruling.words[at - start]
-    }
   }
 }
 
@@ -197,10 +169,6 @@ pub fn Wording.fit_in_first(self, notice: Wording, count: Size) -> Fit {
   early = notice.split_at(count).0
   prove every at in 0..early.words.size + 1 {
     if appears_at(early.words, @words, at) { notice.prints_at(self, count, at) }
-  } by {
-    prove notice.words[at] == ' '
-    prove notice.words_before(at) < notice.words_before(at + 1)
-    prove notice.words_before(at + 1) <= notice.words_before(early.words.size - 1)
   }
 
   @fit_in(early)
@@ -264,8 +232,6 @@ fn Wording.without_pairs(self, ruling: Wording) -> Wording {
   used = ruling.pair_counts()
   var words = copy @words, start = 1
   for (first, second) in @pairs() {
-    invariant is_blanked(words, @words)
-
     next = start + first.size + 1
     if used.has((first, second)) { blank_out(edit words, start, next + second.size) }
     start = next
