@@ -1,9 +1,11 @@
 // Pairs notices with the rulings that they print.
+part proofs/pairing
+
 import time { Date }
 import ./case_number { CaseNumber }
 import ./docket { Ruling }
 import ./gazette { Notice }
-import ./history { Doubt, History, Match, is_backed, prints }
+import ./history { Doubt, History, Match, is_backed }
 import ./rules { Rules }
 import ./wording { Fit, Percent, Wording, leftovers_print_apart, leftovers_print_nothing_new }
 
@@ -76,16 +78,7 @@ fn positions_by_case(rulings: [Ruling]) -> Map<CaseNumber, List<Size>> {
   by_case
 }
 
-spec fn are_positions_of(positions: [Size], case: CaseNumber, rulings: [Ruling]) -> Bool {
-  (every at in positions { at < rulings.size and rulings[at].case == case })
-    and every at, ruling in rulings {
-      if ruling.case == case {
-        any position in positions { position == at }
-      }
-    }
-}
-
-pub spec fn keep_to_own_words(histories: [History], rulings: [Ruling], rules: Rules) -> Bool {
+spec fn keep_to_own_words(histories: [History], rulings: [Ruling], rules: Rules) -> Bool {
   every at, history in histories {
     every found in history.matches {
       if found.percent == 100 and found.doubt is none {
@@ -144,59 +137,8 @@ fn in_order(notices: [Notice]) -> List<Size> {
 // What a notice does for the ruling at a position in the list.
 data Share { ruling: Size, percent: Percent, doubt: Doubt? }
 
-spec fn Share.is_exact(self) -> Bool { @percent == 100 and @doubt is none }
-
-// Whether an erratum amends a match that's sure and word for word.
-spec fn amends_exact_match(notice: Notice, history: History) -> Bool {
-  notice.kind == :erratum
-    and history.matches.last() is some(last)
-    and last.percent == 100
-    and last.doubt is none
-}
-
 // A late bid's words begin where the next notice may have begun.
 data Bid { ruling: Size, fit: Fit, is_late: Bool = false }
-
-spec fn Bid.is_exact(self) -> Bool { @fit.found == @fit.total and not @is_late }
-
-spec fn is_printed(text: Wording, limit: Size?, histories: [History], at: Size) -> Bool {
-  at < histories.size and text.prints(histories[at].ruling.wording, limit)
-}
-
-// The same as is_notice_of, among the rulings of one case.
-spec fn wins(notice: Notice, owner: Size, in_case: [Size], histories: [History]) -> Bool {
-  owner < histories.size
-    and histories[owner].can_match(notice)
-    and notice.wording.has(histories[owner].ruling.wording)
-    and every at in in_case {
-      if at != owner and at < histories.size and histories[at].can_match(notice) {
-        histories[at].ruling.wording.fit_in(notice.wording).score()
-          < histories[owner].ruling.wording.word_count()
-      }
-    }
-}
-
-spec fn outbids_all(owner: Size, total: Int, bids: [Bid]) -> Bool {
-  (any bid in bids { bid.ruling == owner }) and every bid in bids {
-    if bid.ruling == owner {
-      bid.fit.found == total and bid.fit.total == total
-    } else {
-      bid.fit.score() < total
-    }
-  }
-}
-
-spec fn is_apart(notice: Notice, at: Size, in_case: [Size], histories: [History]) -> Bool {
-  at < histories.size and every owner in in_case {
-    if owner != at and wins(notice, owner, in_case, histories) {
-      notice.wording.prints_apart(
-        histories[at].ruling.wording,
-        notice.sure_words,
-        histories[owner].ruling.wording,
-      )
-    }
-  }
-}
 
 // What a notice does for the rulings of one case.
 fn shares_in(
@@ -212,33 +154,22 @@ fn shares_in(
       and histories[share.ruling].can_match(notice)
   }
 
+  spec contest = Contest { notice, in_case, histories, rules }
   claim every share in result {
     if share.is_exact() {
-      is_printed(notice.wording, notice.sure_words, histories, share.ruling)
-        or amends_exact_match(notice, histories[share.ruling])
-    }
-  }
-
-  claim if rules.complete_percent == 100 and notice.kind != :erratum {
-    every share in result {
-      if share.is_exact() { is_apart(notice, share.ruling, in_case, histories) }
+      contest.may_publish(share.ruling) or amends_exact_match(notice, histories[share.ruling])
     }
   }
 
   candidates = in_case.filter(at => histories[at].can_match(notice))
   printed = share_out(notice, candidates, histories, rules)
   prove every owner in in_case {
-    if wins(notice, owner, in_case, histories) {
-      candidates.has(owner) and wins(notice, owner, candidates, histories)
+    if contest.wins(owner) {
+      candidates.has(owner) and Contest { ..contest, in_case: candidates }.wins(owner)
     }
   }
 
-  prove every share in printed {
-    if rules.complete_percent == 100 and share.is_exact() {
-      is_apart(notice, share.ruling, in_case, histories)
-    }
-  }
-
+  prove contest.are_fair(printed)
   if not notice.is_correction() { return printed }
 
   // A correction is followed by its own words. Late ones cast no doubt on a notice that stands,
@@ -263,140 +194,60 @@ fn share_out(
   rules: Rules,
 ) -> List<Share> {
   proved require every at in candidates { at < histories.size and histories[at].can_match(notice) }
-  claim every share in result { candidates.has(share.ruling) }
-  claim every share in result {
-    if share.is_exact() {
-      is_printed(notice.wording, notice.sure_words, histories, share.ruling)
-    }
-  }
-
-  claim if rules.complete_percent == 100 {
-    every share in result {
-      if share.is_exact() { is_apart(notice, share.ruling, candidates, histories) }
-    }
-  }
+  spec contest = Contest { notice, in_case: candidates, histories, rules }
+  claim contest.are_fair(result)
 
   var shares = List<Share>(), left = notice.wording, is_first = true
   var bids = bids_for(left, notice.sure_words, candidates, histories, rules)
-  spec first_bids = bids
-  prove every owner in candidates {
-    if rules.complete_percent == 100 and wins(notice, owner, candidates, histories) {
-      outbids_all(owner, histories[owner].ruling.wording.word_count(), bids)
-    }
-  } by {
-    spec total = histories[owner].ruling.wording.word_count()
-    prove any bid in bids { bid.ruling == owner }
-    prove every bid in bids {
-      if bid.ruling == owner { bid.fit.found == total and bid.fit.total == total }
-    }
-
-    prove every bid in bids {
-      if bid.ruling != owner { bid.fit.score() < total }
-    }
-  }
-
   while bids.max_by(bid => bid.fit.score()) is some(best) {
-    invariant every share in shares { candidates.has(share.ruling) }
-    invariant every bid in bids { candidates.has(bid.ruling) }
-    invariant left.is_left_of(notice.wording)
-    invariant every bid in bids {
-      if bid.is_exact() { is_printed(left, notice.sure_words, histories, bid.ruling) }
-    }
-
-    invariant every share in shares {
-      if share.is_exact() {
-        is_printed(notice.wording, notice.sure_words, histories, share.ruling)
-      }
-    }
-
-    invariant if rules.complete_percent == 100 {
-      every share in shares {
-        if share.is_exact() { is_apart(notice, share.ruling, candidates, histories) }
-      }
-    }
+    invariant contest.are_fair(shares)
+    invariant contest.are_bids_on(left, bids)
 
     // The ruling whose notice this is goes first, and its words are gone from then on.
-    invariant if is_first { left == notice.wording and bids == first_bids }
-    invariant if rules.complete_percent == 100 and not is_first {
-      every owner in candidates {
-        if wins(notice, owner, candidates, histories) {
-          left.is_rid_of(histories[owner].ruling.wording, notice.wording)
-        }
-      }
-    }
+    invariant if is_first { contest.winner_leads(bids) and left == notice.wording }
+    invariant is_first or contest.winner_is_gone(left)
 
-    prove if rules.complete_percent == 100 and is_first {
-      every owner in candidates {
-        if wins(notice, owner, candidates, histories) {
-          best.ruling == owner
-            and best.fit.found == best.fit.total
-            and every bid in bids { bid.ruling == owner or bid.fit.score() < best.fit.score() }
-        }
-      }
-    }
-
-    prove every bid in bids {
-      if rules.complete_percent == 100 and bid.is_exact() and bid.fit.score() == best.fit.score() {
-        is_apart(notice, bid.ruling, candidates, histories)
-      }
-    } by {
-      prove every owner in candidates {
-        if not is_first and wins(notice, owner, candidates, histories) {
-          notice.wording.prints_apart(
-            histories[bid.ruling].ruling.wording,
-            notice.sure_words,
-            histories[owner].ruling.wording,
-          )
-        }
-      } by {
-        leftovers_print_apart(
-          left,
-          notice.wording,
-          histories[bid.ruling].ruling.wording,
-          notice.sure_words,
-          histories[owner].ruling.wording,
-        )
-      }
-    }
-
-    prove every bid in bids {
-      if bid.is_exact() {
-        is_printed(notice.wording, notice.sure_words, histories, bid.ruling)
-      }
-    } by {
-      leftovers_print_nothing_new(
-        left,
-        notice.wording,
-        histories[bid.ruling].ruling.wording,
-        notice.sure_words,
-      )
-    }
-
+    proof top_bids_may_publish(contest, left, bids, best)
     left = left.without(histories[best.ruling].ruling.wording, best.fit)
     others = bids.map(bid => bid.ruling).filter(at => at != best.ruling)
     next_bids = bids_for(left, notice.sure_words, others, histories, rules)
 
-    // A rival fits as well as the best does, and by the same words. Courts repeat their formulas,
-    // so a notice goes to the rivals that still await one.
+    // A rival fits as well as the best does, and by the same words.
     rivals = bids.filter(bid => bid.fit.score() == best.fit.score() and not next_bids.has(bid))
     is_incidental = not is_first and best.fit.total < min_distinctive_words
-    claimants = if notice.is_correction() and not is_incidental {
-      corrected_among(rivals, notice, histories, rules)
-    } else {
-      rivals.filter(bid => histories[bid.ruling].outcome(rules) is not :stands(_))
-    }
-
-    early_claimants = claimants.count(bid => not bid.is_late)
-    shares += claimants.map(bid => {
-      doubt = doubt_about(bid.is_late, early_claimants, is_incidental)
-      Share { ruling: bid.ruling, percent: bid.fit.percent(), doubt }
-    })
-
+    shares += settle(rivals, is_incidental, notice, histories, rules)
     bids = next_bids.filter(bid => not rivals.any(rival => rival.ruling == bid.ruling))
     is_first = false
   }
 
   shares
+}
+
+// Courts repeat their formulas, so a notice goes to the rivals that still await one.
+fn settle(
+  rivals: [Bid],
+  is_incidental: Bool,
+  notice: Notice,
+  histories: [History],
+  rules: Rules,
+) -> List<Share> {
+  claim every share in result {
+    any bid in rivals {
+      bid.ruling == share.ruling and if share.is_exact() { bid.is_exact() }
+    }
+  }
+
+  claimants = if notice.is_correction() and not is_incidental {
+    corrected_among(rivals, notice, histories, rules)
+  } else {
+    rivals.filter(bid => histories[bid.ruling].outcome(rules) is not :stands(_))
+  }
+
+  early_claimants = claimants.count(bid => not bid.is_late)
+  claimants.map(bid => {
+    doubt = doubt_about(bid.is_late, early_claimants, is_incidental)
+    Share { ruling: bid.ruling, percent: bid.fit.percent(), doubt }
+  })
 }
 
 fn bids_for(
@@ -415,6 +266,8 @@ fn bids_for(
     bid.ruling < histories.size
       and if rules.complete_percent == 100 {
         bid.fit == histories[bid.ruling].ruling.wording.fit_in(text)
+          and bid.fit.total == histories[bid.ruling].ruling.wording.word_count()
+          and (bid.fit.found == bid.fit.total) == text.has(histories[bid.ruling].ruling.wording)
       }
   }
 

@@ -28,7 +28,7 @@ pub fn Wording.of_tokens(tokens: [Token]) -> Wording {
 
 pub fn Wording.of(text: Str) -> Wording { Wording.of_tokens(Tokens(plain.to_ascii(text)).list()) }
 
-pub fn Wording.is_empty(self) -> Bool { @words.size <= 1 }
+pub fn Wording.is_empty(self) -> Bool { @words.all(byte => byte.is_space()) }
 
 // Whether none of its words has been taken out.
 pub fn Wording.is_whole(self) -> Bool { not @words.has(gap) }
