@@ -88,6 +88,15 @@ pub fn audit(rulings: [Ruling], editions: [Edition], notices: [Notice], rules: R
     }
   }
 
+  // A ruling whose own notice was read has a match, and its own correction is among its matches.
+  claim every notice in notices {
+    every at, finding in result.findings {
+      if pairing.is_owed(notice, notice.cases, at, rulings, rules) {
+        pairing.heeds(finding.history, notice)
+      }
+    }
+  }
+
   // A ruling with no notice is "never published" if some edition came out once the court's number
   // of business days had passed, and otherwise it's "not due yet".
   claim every finding in result.findings {

@@ -20,16 +20,22 @@ pub fn pair(rulings: [Ruling], notices: [Notice], rules: Rules) -> List<History>
   // other words.
   claim keep_to_own_words(result, rulings, rules)
 
+  // A ruling's own notice is never overlooked.
+  claim every notice in notices { is_heeded(notice, notice.cases, result, rulings, rules) }
+
   var histories = rulings.map(ruling => History(ruling))
   rulings_by_case = positions_by_case(rulings)
   var has_strays = Set<CaseNumber>()  // the cases with a notice that matched no ruling
   order = in_order(notices)
   for done, position in order {
+    invariant are_heeded(notices, order[..done], histories, rulings, rules)
     invariant are_histories_of(histories, rulings)
 
     notice = notices[position]
     prove if done > 0 { notices[order[done - 1]].is_no_later_than(notice) }
-    for case in notice.cases {
+    for cases_done, case in notice.cases {
+      invariant are_heeded(notices, order[..done], histories, rulings, rules)
+      invariant is_heeded(notice, notice.cases[..cases_done], histories, rulings, rules)
       invariant every history in histories { history.ends_by(notice) }
       invariant are_histories_of(histories, rulings)
 
@@ -42,7 +48,21 @@ pub fn pair(rulings: [Ruling], notices: [Notice], rules: Rules) -> List<History>
       }
 
       if shares.is_empty() { has_strays.add(case) }
-      for share in shares {
+      prove every at in 0..rulings.size {
+        if is_owed(notice, notice.cases[..cases_done + 1], at, rulings, rules)
+            and not is_owed(notice, notice.cases[..cases_done], at, rulings, rules) {
+          in_case.has(at) and Contest { notice, in_case, histories, rules }.wins(at)
+        }
+      }
+
+      for added, share in shares {
+        invariant are_heeded(notices, order[..done], histories, rulings, rules)
+        invariant every at, history in histories {
+          if is_owed(notice, notice.cases[..cases_done + 1], at, rulings, rules) {
+            heeds(history, notice) or any later in added..shares.size { shares[later].ruling == at }
+          }
+        }
+
         invariant every history in histories { history.ends_by(notice) }
         invariant are_histories_of(histories, rulings)
         invariant keep_to_own_words(histories, rulings, rules)
@@ -61,11 +81,19 @@ pub fn pair(rulings: [Ruling], notices: [Notice], rules: Rules) -> List<History>
     }
   }
 
+  prove are_heeded(notices, order, histories, rulings, rules)
+  prove every at in 0..notices.size {
+    is_heeded(notices[at], notices[at].cases, histories, rulings, rules)
+  } by {
+    prove order.has(at)
+  }
+
   histories
 }
 
 fn positions_by_case(rulings: [Ruling]) -> Map<CaseNumber, List<Size>> {
   claim every case, positions in result { are_positions_of(positions, case, rulings) }
+  claim every ruling in rulings { result.has(ruling.case) }
 
   var by_case = Map<CaseNumber, List<Size>>()
   for at, ruling in rulings {
@@ -116,6 +144,43 @@ pub spec fn borrows_no_words(notice: Notice, at: Int, rulings: [Ruling], rules: 
   }
 }
 
+// Whether a ruling has a match. A correction whose words are all its own has to be one of them.
+pub spec fn heeds(history: History, notice: Notice) -> Bool {
+  if notice.kind == :original or notice.sure_words is not none {
+    return not history.matches.is_empty()
+  }
+
+  any found in history.matches { found.notice == notice }
+}
+
+// Whether the notice is this ruling's, which is in one of these cases and had been issued.
+pub spec fn is_owed(
+  notice: Notice,
+  cases: [CaseNumber],
+  at: Int,
+  rulings: [Ruling],
+  rules: Rules,
+) -> Bool {
+  opaque
+
+  rules.complete_percent == 100
+    and is_notice_of(notice, at, rulings)
+    and rulings[at].issued <= notice.edition.available
+    and cases.has(rulings[at].case)
+}
+
+spec fn is_heeded(
+  notice: Notice,
+  cases: [CaseNumber],
+  histories: [History],
+  rulings: [Ruling],
+  rules: Rules,
+) -> Bool {
+  every at, history in histories {
+    if is_owed(notice, cases, at, rulings, rules) { heeds(history, notice) }
+  }
+}
+
 spec fn are_histories_of(histories: [History], rulings: [Ruling]) -> Bool {
   histories.size == rulings.size
     and every at in 0..rulings.size { histories[at].ruling == rulings[at] }
@@ -124,6 +189,7 @@ spec fn are_histories_of(histories: [History], rulings: [Ruling]) -> Bool {
 // The notices' positions, oldest first. Within a day, a correction follows what it may correct.
 fn in_order(notices: [Notice]) -> List<Size> {
   claim every at in result { at < notices.size }
+  claim every at in 0..notices.size { result.has(at) }
   claim every at in 1..result.size {
     notices[result[at - 1]].is_no_later_than(notices[result[at]])
   }
@@ -161,6 +227,10 @@ fn shares_in(
     }
   }
 
+  claim every owner in in_case {
+    if contest.wins(owner) { has_share(result, owner) or heeds(histories[owner], notice) }
+  }
+
   candidates = in_case.filter(at => histories[at].can_match(notice))
   printed = share_out(notice, candidates, histories, rules)
   prove every owner in in_case {
@@ -170,6 +240,7 @@ fn shares_in(
   }
 
   prove contest.are_fair(printed)
+  prove contest.serves_winner(printed)
   if not notice.is_correction() { return printed }
 
   // A correction is followed by its own words. Late ones cast no doubt on a notice that stands,
@@ -179,6 +250,17 @@ fn shares_in(
   late = printed.filter(share => share.doubt == :late_wording).filter(share => {
     has_share(followed, share.ruling) or histories[share.ruling].outcome(rules) is not :stands(_)
   })
+
+  prove every share in printed {
+    has_share(followed, share.ruling)
+      or has_share(late, share.ruling)
+      or heeds(histories[share.ruling], notice)
+  } by {
+    prove if share.doubt != :late_wording { own.has(share) }
+    prove if share.doubt == :late_wording and histories[share.ruling].matches.is_empty() {
+      late.has(share)
+    }
+  }
 
   followed.filter(share => not has_share(late, share.ruling)) + late
 }
@@ -195,7 +277,7 @@ fn share_out(
 ) -> List<Share> {
   proved require every at in candidates { at < histories.size and histories[at].can_match(notice) }
   spec contest = Contest { notice, in_case: candidates, histories, rules }
-  claim contest.are_fair(result)
+  claim contest.are_fair(result) and contest.serves_winner(result)
 
   var shares = List<Share>(), left = notice.wording, is_first = true
   var bids = bids_for(left, notice.sure_words, candidates, histories, rules)
@@ -205,7 +287,7 @@ fn share_out(
 
     // The ruling whose notice this is goes first, and its words are gone from then on.
     invariant if is_first { contest.winner_leads(bids) and left == notice.wording }
-    invariant is_first or contest.winner_is_gone(left)
+    invariant is_first or contest.winner_is_gone(left) and contest.serves_winner(shares)
 
     proof top_bids_may_publish(contest, left, bids, best)
     left = left.without(histories[best.ruling].ruling.wording, best.fit)
@@ -214,8 +296,16 @@ fn share_out(
 
     // A rival fits as well as the best does, and by the same words.
     rivals = bids.filter(bid => bid.fit.score() == best.fit.score() and not next_bids.has(bid))
+    prove not others.has(best.ruling)
+    prove not next_bids.has(best)
+    prove rivals.has(best)
     is_incidental = not is_first and best.fit.total < min_distinctive_words
-    shares += settle(rivals, is_incidental, notice, histories, rules)
+    settled = settle(rivals, is_incidental, notice, histories, rules)
+    prove if is_first { contest.serves_winner(settled) } by {
+      winner_is_served(contest, bids, best, rivals, settled)
+    }
+
+    shares += settled
     bids = next_bids.filter(bid => not rivals.any(rival => rival.ruling == bid.ruling))
     is_first = false
   }
@@ -233,7 +323,15 @@ fn settle(
 ) -> List<Share> {
   claim every share in result {
     any bid in rivals {
-      bid.ruling == share.ruling and if share.is_exact() { bid.is_exact() }
+      bid.ruling == share.ruling
+        and (share.doubt == :late_wording) == bid.is_late
+        and if share.is_exact() { bid.is_exact() }
+    }
+  }
+
+  claim if result.is_empty() and not is_incidental {
+    every bid in rivals {
+      notice.kind == :original and not histories[bid.ruling].matches.is_empty()
     }
   }
 
@@ -258,6 +356,7 @@ fn bids_for(
   rules: Rules,
 ) -> List<Bid> {
   claim every bid in result { candidates.has(bid.ruling) }
+  claim every bid in result { not bid.is_late or sure_words is not none }
   claim every bid in result {
     if bid.is_exact() { is_printed(text, sure_words, histories, bid.ruling) }
   }
@@ -306,6 +405,7 @@ fn corrected_among(
   rules: Rules,
 ) -> List<Bid> {
   claim every bid in result { rivals.has(bid) }
+  claim result.is_empty() == rivals.is_empty()
 
   appeared = rivals.filter(bid => histories[bid.ruling].has_surely_appeared())
   named = appeared.filter(bid => surely_points_at(correction, histories[bid.ruling], rules))
@@ -355,6 +455,8 @@ fn follow(
         or share.ruling < histories.size and amends_exact_match(correction, histories[share.ruling])
     }
   }
+
+  claim every share in printed { has_share(result, share.ruling) }
 
   appeared = candidates.filter(at => not histories[at].matches.is_empty())
   named = appeared.filter(at => points_at(correction, histories[at], rules))

@@ -10,6 +10,18 @@ spec fn are_positions_of(positions: [Size], case: CaseNumber, rulings: [Ruling])
     }
 }
 
+spec fn are_heeded(
+  notices: [Notice],
+  positions: [Size],
+  histories: [History],
+  rulings: [Ruling],
+  rules: Rules,
+) -> Bool {
+  every at in positions {
+    at < notices.size and is_heeded(notices[at], notices[at].cases, histories, rulings, rules)
+  }
+}
+
 spec fn Share.is_exact(self) -> Bool { @percent == 100 and @doubt is none }
 
 spec fn Bid.is_exact(self) -> Bool { @fit.found == @fit.total and not @is_late }
@@ -58,13 +70,16 @@ spec fn Contest.may_publish(self, at: Size) -> Bool {
 
 spec fn Contest.are_fair(self, shares: [Share]) -> Bool {
   every share in shares {
-    @in_case.has(share.ruling) and if share.is_exact() { @may_publish(share.ruling) }
+    @in_case.has(share.ruling)
+      and (share.doubt != :late_wording or @notice.sure_words is not none)
+      and if share.is_exact() { @may_publish(share.ruling) }
   }
 }
 
 spec fn Contest.are_bids_on(self, left: Wording, bids: [Bid]) -> Bool {
   left.is_left_of(@notice.wording) and every bid in bids {
     @in_case.has(bid.ruling)
+      and (not bid.is_late or @notice.sure_words is not none)
       and if bid.is_exact() { is_printed(left, @notice.sure_words, @histories, bid.ruling) }
   }
 }
@@ -73,6 +88,15 @@ spec fn Contest.winner_leads(self, bids: [Bid]) -> Bool {
   every owner in @in_case {
     if @wins(owner) {
       outbids_all(owner, @histories[owner].ruling.wording.word_count(), bids)
+    }
+  }
+}
+
+spec fn Contest.serves_winner(self, shares: [Share]) -> Bool {
+  every owner in @in_case {
+    if @wins(owner) {
+      (any share in shares { share.ruling == owner })
+        or @notice.kind == :original and not @histories[owner].matches.is_empty()
     }
   }
 }
@@ -121,6 +145,36 @@ proof fn top_bids_may_publish(contest: Contest, left: Wording, bids: [Bid], best
     } by {
       spec other = contest.histories[owner].ruling.wording
       leftovers_print_apart(left, notice.wording, words, notice.sure_words, other)
+    }
+  }
+}
+
+// While the winner leads, it's the only rival.
+proof fn winner_is_served(
+  contest: Contest,
+  bids: [Bid],
+  best: Bid,
+  rivals: [Bid],
+  settled: [Share],
+) {
+  require contest.winner_leads(bids), rivals.has(best)
+  require every bid in bids { bid.fit.score() <= best.fit.score() }
+  require every bid in rivals { bids.has(bid) and bid.fit.score() == best.fit.score() }
+  require every share in settled {
+    any bid in rivals { bid.ruling == share.ruling }
+  }
+
+  require if settled.is_empty() {
+    contest.notice.kind == :original
+      and best.ruling < contest.histories.size
+      and not contest.histories[best.ruling].matches.is_empty()
+  }
+
+  claim contest.serves_winner(settled)
+
+  prove every owner in contest.in_case {
+    if contest.wins(owner) {
+      best.ruling == owner and if settled.size > 0 { settled[0].ruling == owner }
     }
   }
 }
