@@ -34,6 +34,19 @@ pub fn Body.keep_line(edit self) { @min_text_size = @tokens.size }
 // Whether the last line runs on into a heading below it, which is then only a citation. `rest` is
 // what follows that heading.
 pub fn Body.runs_on(self, is_correction: Bool, rest: Tokens) -> Bool {
+  // A title, or a line that ends in a full stop, hides a heading only by a bracket that isn't the
+  // lawyers'.
+  claim if result and (@is_in_titles() or @tokens.last()?.kind == :mark('.')) {
+    any at in 0..@tokens.size { opens_aside(@tokens, at) }
+  }
+
+  // In a notice's text, a case after a comma, a colon or such a bracket is only cited.
+  claim if @place is :in_text and not is_correction and not heading.ends_with_lawyers(@tokens) {
+    (if @tokens.last()?.kind is some(:mark(',' | ':')) { result }) and every at in 0..@tokens.size {
+      if opens_aside(@tokens, at) and is_never_closed(@tokens, at) { result }
+    }
+  }
+
   if heading.ends_with_lawyers(@tokens) { return false }
   has_title = is_correction or @is_in_titles()
   if not has_title and heading.runs_on(@tokens) { return true }
@@ -41,6 +54,28 @@ pub fn Body.runs_on(self, is_correction: Bool, rest: Tokens) -> Bool {
 
   // Where a heading is expected, a bracket has to be closed after it to make it a citation.
   not (has_title or @ends_in_labeled_list()) or closes_bracket(rest)
+}
+
+// Whether this is a bracket on the last line, with no lawyers' label or registration after it.
+spec fn opens_aside(lines: [Token], at: Int) -> Bool {
+  0 <= at < lines.size
+    and lines[at].kind is :mark('(')
+    and not heading.starts_with_lawyer_label(lines[at + 1..])
+    and is_one_line_without_lawyers(lines, at + 1)
+}
+
+spec fn is_one_line_without_lawyers(lines: [Token], start: Int) -> Bool {
+  every at, token in lines {
+    if at >= start {
+      token.kind is not :lawyer(_) and not token.starts_line and not token.text.has('\n')
+    }
+  }
+}
+
+spec fn is_never_closed(lines: [Token], start: Int) -> Bool {
+  every at, token in lines {
+    if at >= start { token.kind is not :mark(')') }
+  }
 }
 
 // Whether a heading may follow the dash inside the last word, which is broken across two lines.
@@ -52,8 +87,22 @@ pub fn Body.can_end_at_dash(self) -> Bool {
 // Whether the last line leaves a bracket open, other than one around a list of lawyers. Such a
 // bracket begins with their label, or has a registration after it.
 fn leaves_bracket_open(lines: [Token]) -> Bool {
+  claim if result {
+    any at in 0..lines.size { opens_aside(lines, at) }
+  }
+
+  claim every at in 0..lines.size {
+    if opens_aside(lines, at) and is_never_closed(lines, at) { result }
+  }
+
   var closers = 0
   for at, token in reverse lines {
+    invariant is_one_line_without_lawyers(lines, at)
+    invariant if is_never_closed(lines, at) { closers == 0 }
+    invariant every later in at..lines.size {
+      not (opens_aside(lines, later) and is_never_closed(lines, later))
+    }
+
     match token.kind {
       :lawyer(_) => return false
       :mark(')') => closers += 1
@@ -97,8 +146,19 @@ fn closes_bracket(take rest: Tokens) -> Bool {
 
 // How many tokens are the notice's text, if the next notice's heading comes now.
 pub fn Body.size_above_titles(self) -> Size {
+  claim @has_no_stopped_line_from(result)
+
   :in_titles(start) = @place else return @tokens.size
   max(size_to_last_stopped_line(@tokens), @size_by_context(start))
+}
+
+// Whether no line ends in a full stop, from this token on.
+pub spec fn Body.has_no_stopped_line_from(self, start: Int) -> Bool {
+  every at, token in @tokens {
+    if at >= start and token.kind is :mark('.') {
+      at + 1 < @tokens.size and not @tokens[at + 1].starts_line
+    }
+  }
 }
 
 // How many tokens there are down to the last line that ends in a full stop.

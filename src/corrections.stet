@@ -79,6 +79,8 @@ pub fn Parts.unchanged(body: [Token]) -> Parts { Parts { preamble: body, kept: b
 const strike = ["onde", "se", "le"]
 
 pub fn Parts.amended(body: [Token]) -> Parts {
+  claim every token in result.kept { body.has(token) }
+
   var parts = Parts { preamble: body, kept: [], struck: [] }, kept_from = 0, opening: Size? = none
   for at in 0..body.size {
     rest = body[at..]

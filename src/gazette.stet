@@ -61,6 +61,12 @@ pub fn read(file: Str, text: Str, rules: Rules, found: fn(Notice)) -> Edition {
     rules.counts_as_published(result.available, result.published)
   }
 
+  // Each notice has that date, and keeps its text down to the last line that ends in a full stop.
+  claim before Draft.finish(draft, size, edition) {
+    rules.counts_as_published(edition.available, edition.published)
+      and draft.body.has_no_stopped_line_from(size)
+  }
+
   (available, body) = without_page_headers(plain.to_ascii(text), rules)
   published = rules.publication_date(available) else fail Problem.date_too_late
   edition = Edition { file: FileName(file), available, published }
@@ -158,6 +164,31 @@ fn open_draft(start: Tokens, openers: Phrases, markers: Markers) -> (Draft, Toke
 }
 
 fn Draft.finish(self, text_size: Size, edition: Edition) -> Notice {
+  // Only the heading gives a notice its cases.
+  claim result.edition == edition and result.cases == @cases
+
+  // Each lawyer that it surely names is in its own text, and not in a title below it.
+  claim every lawyer in result.lawyers {
+    any token in @body.tokens[..text_size] { token.kind == :lawyer(lawyer) }
+  }
+
+  // Unless it's a correction, which may take words back, a case number after a registration ends
+  // what's sure, and a registration before any case number always counts.
+  claim if result.kind == :original {
+    (result.sure_words is not none or has_no_late_case(@body.tokens, text_size))
+      and (every lawyer in result.lawyers {
+        any at in 0..text_size {
+          @body.tokens[at].kind == :lawyer(lawyer) and has_no_late_case(@body.tokens, at)
+        }
+      })
+      and every at in 0..text_size {
+        if @body.tokens[at].kind is :lawyer(lawyer)
+            and every token in @body.tokens[..at] { token.kind is not :case(_) } {
+          result.lawyers.has(lawyer)
+        }
+      }
+  }
+
   text = @body.tokens[..text_size]
   titles = @body.tokens[text_size..]
   is_correction = @marked_size is some(size) and size <= text_size
@@ -194,8 +225,14 @@ fn Draft.finish(self, text_size: Size, edition: Edition) -> Notice {
 // A case number after a list of lawyers may open the next notice, under a heading that wasn't
 // recognized. That one's lawyers, words and errata mustn't publish this one's rulings.
 fn own_part_size(body: [Token]) -> Size {
+  claim result == body.size or result < body.size and body[result].kind is :case(_)
+  claim has_no_late_case(body, result)
+
   var has_listed_lawyers = false
   for at, token in body {
+    invariant has_listed_lawyers or every earlier in 0..at { body[earlier].kind is not :lawyer(_) }
+    invariant has_no_late_case(body, at)
+
     if has_listed_lawyers and token.kind is :case(_) { return at }
     if token.kind is :lawyer(_) | :mark(':') and heading.ends_with_lawyers(body[..at + 1]) {
       has_listed_lawyers = true
@@ -203,6 +240,15 @@ fn own_part_size(body: [Token]) -> Size {
   }
 
   body.size
+}
+
+// Whether no case number follows a registration, among the first `size` tokens.
+spec fn has_no_late_case(tokens: [Token], size: Int) -> Bool {
+  every at, token in tokens {
+    if at < size and token.kind is :case(_) {
+      every earlier in 0..at { tokens[earlier].kind is not :lawyer(_) }
+    }
+  }
 }
 
 fn cited_in(tokens: [Token], own_cases: [CaseNumber]) -> List<CaseNumber> {
@@ -216,6 +262,14 @@ fn dates_in(tokens: [Token]) -> List<Date> {
 }
 
 fn lawyers_in(tokens: [Token]) -> List<Registration> {
+  claim every lawyer in result {
+    any token in tokens { token.kind == :lawyer(lawyer) }
+  }
+
+  claim every token in tokens {
+    if token.kind is :lawyer(lawyer) { result.has(lawyer) }
+  }
+
   Set.of(tokens.filter_map(token => if token.kind is :lawyer(lawyer) { lawyer } else { none }))
     .keys()
 }
