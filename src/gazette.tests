@@ -22,6 +22,12 @@ test "an edition needs exactly one date" {
   expect read("", "Disponibilização: 31/12/9999", Rules {}, _ => {}) fails :date_too_late
 }
 
+test "a line with some other date is no page header" {
+  line = each("Audiência: 09/03/2026", "Disponibilização do laudo em 09/03/2026")
+  [notice] = notices_in("Processo {case_a} - Vistos.\n{line}") else panic("one")
+  expect notice.wording.has(Wording.of(line))
+}
+
 test "each notice has its own cases and lawyers" {
   notices = notices_in("""
     1ª Vara Cível
@@ -94,6 +100,7 @@ test "a title or a note marks its own notice as a correction, and no neighbor" {
 test "a ruling that speaks of corrections isn't one" {
   text = each(
     "Processo {case_a} - Retificação de Registro Civil - Cite-se.",
+    "Processo {case_a} - Retificação Administrativa - Cite-se.",
     "Processo {case_a} - Determino a\nretificação. O edital foi republicado por erro.",
     "Processo {case_a} - Na sentença, onde se lê autor, leia-se réu.",
   )
@@ -137,7 +144,13 @@ test "a title's last dash doesn't hide an edition's first heading" {
 }
 
 test "a dash at the end of a line hides no heading, except in an open bracket" {
-  (line, count) = each(("-DESPACHOS-", 2), ("OUTROS DESPACHOS-", 2), ("Sigo (TJSP-", 1))
+  (line, count) = each(
+    ("-DESPACHOS-", 2),
+    ("OUTROS DESPACHOS-", 2),
+    ("Cite-se (fls. 3.\nDESPACHOS-", 2),
+    ("ANA (OAB 1/SP)\nVARA (OUTROS DESPACHOS-", 2),
+    ("Sigo (TJSP-", 1),
+  )
   expect notices_in("Processo {case_a} - Vistos.\n{line}\nProcesso {case_b} - Rel. Lima).").size
     == count
 }
@@ -214,6 +227,14 @@ test "an open bracket runs on for one line, and not from a list of lawyers" {
     "Cite-se (fls. 3.\nREPUBLICAÇÃO",
   )
   expect notices_in("Processo {case_a} - {text}\nProcesso {case_b} - Vistos. a) Nego.").size == 2
+}
+
+test "only a lawyers' label with a colon ends a bracket's reach" {
+  expect notices_in(
+    "Processo {case_a} - Sigo (TJSP: 3ª Câmara;\nProcesso {case_b} - Rel. Lima."
+  ).size == 1
+  expect notices_in("Processo {case_a} - Cite-se (fls. 3 - ADV:\nProcesso {case_b} - a) Nego.").size
+    == 2
 }
 
 test "a bracket that only speaks of a lawyer runs on" {

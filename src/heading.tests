@@ -10,6 +10,10 @@ fn cases_of(text: Str) -> List<CaseNumber>? {
 test "a heading gives its case" {
   text = each(
     "Processo {case_a} - Procedimento Comum",
+    "Processo {case_a}: Monitória",
+    "Processo {case_a} | Monitória",
+    "Processo {case_a}",
+    "Processo {case_a}\n\"Cite-se.\"",
     "PROCESSO DIGITAL N.º: {case_a}\nClasse: Execução",
     "Apelação Cível nº {case_a} (processo principal {case_b})",
     "Processo {case_a} - apenso ao processo {case_b}",
@@ -22,6 +26,7 @@ test "a joint heading gives all its cases" {
   text = each(
     "Processos nºs {case_a}, {case_b} e\n{case_c} - Vistos.",
     "Processo {case_a}\nProcesso {case_b}\nProcesso {case_c}\nVistos.",
+    "Processos {case_a}; {case_b} / {case_c} - Vistos.",
     "Processos:\n{case_a}\n{case_b}\n{case_c}\nVistos.",
   )
   expect cases_of(text) == cases([case_a, case_b, case_c])
@@ -31,6 +36,10 @@ test "a sentence about a case is no heading" {
   text = each(
     "processo {case_a} - Rel. Des. Lima",
     "Processo {case_a}, Rel. Des. Lima",
+    "Processo {case_a}\n, Rel. Des. Lima",
+    "Processo {case_a}\n. Cite-se.",
+    "Processo {case_a}\n). Cite-se.",
+    "Processo {case_a}; Rel. Des. Lima",
     "Processo {case_a} foi extinto",
     "Processo {case_a}\nfoi extinto",
     "Processos {case_a} e {case_b}.",
@@ -43,7 +52,12 @@ test "a sentence about a case is no heading" {
 fn ends_unfinished(line: Str) -> Bool { runs_on(Tokens(line).list()) }
 
 test "a line runs on if its sentence can't end there" {
-  expect ends_unfinished(each("decidido no", "AUTOS DO", "Nesse sentido:", "apensos,"))
+  expect ends_unfinished(each("decidido no", "AUTOS DO", "Nesse sentido:", "apensos,", "Sigo ("))
   expect not ends_unfinished(each("Intime-se.", "(OAB 1/SP)", "Banco S/A", "1a Vara Civel"))
   expect not ends_unfinished(each("- ADV:", "Advogado(a)(s):", "ANA (OAB 1/SP),"))
+}
+
+test "a lawyers' label in lower case needs a mark after it" {
+  expect starts_with_lawyer_label(Tokens(each("adv. Ivo", "advogada: Eva", "adv(s) Ivo")).list())
+  expect not starts_with_lawyer_label(Tokens(each("advogado ausente", "advogado, ausente")).list())
 }

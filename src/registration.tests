@@ -13,6 +13,7 @@ test "one lawyer is recognized however the court writes the number" {
     "OAB/SP no 12.345, e",
     "OAB-SP n. 012345.",
     "OAB 12345/SP)",
+    "OAB/SP 12345.2) Cite-se",
     "OAB: 12345/SP",
     "OAB No 12.345 - SP",
     "OAB\n12345/\nSP",
@@ -37,6 +38,10 @@ test "a line may break before the letter" {
 test "an appeal, a highway or a number without a state isn't a lawyer" {
   written = each("12345/SP", "SP330", "OAB 12345", "OAB 12345 se", "OAB/XX 12345", "OAB/SP")
   expect found_in(written) is none
+}
+
+test "a number that runs into other characters isn't a lawyer" {
+  expect found_in(each("OAB/SP 12l45", "OAB 12345/SP6", "SP1234x")) is none
 }
 
 test "a list gives each lawyer once" {

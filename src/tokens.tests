@@ -10,6 +10,11 @@ test "numbers are recognized inside running text" {
   expect keys("em 5/3/2026, fls. 31/35") == "em 2026-03-05 fls 31 35"
 }
 
+test "a date in words needs its whole year" {
+  expect keys("5 de maio de 26") == "5 de maio de 26"
+  expect keys("5 de maio, 2026 casos") == "5 de maio 2026 casos"
+}
+
 test "a longer run of digits doesn't hold a case number" {
   expect keys("910000015120268260100") == "910000015120268260100"
 }
