@@ -97,11 +97,7 @@ fn leaves_bracket_open(lines: [Token]) -> Bool {
 
   var closers = 0
   for at, token in reverse lines {
-    invariant is_one_line_without_lawyers(lines, at)
     invariant if is_never_closed(lines, at) { closers == 0 }
-    invariant every later in at..lines.size {
-      not (opens_aside(lines, later) and is_never_closed(lines, later))
-    }
 
     match token.kind {
       :lawyer(_) => return false

@@ -94,11 +94,6 @@ pub spec fn Calendar.have_passed(self, start: Date, count: Int, today: Date) -> 
   start <= today and @open_days(start.day_number(), today.day_number()) >= count
 }
 
-pub proof fn time_stays_up(calendar: Calendar, start: Date, count: Int, today: Date, later: Date) {
-  require today <= later
-  claim if calendar.have_passed(start, count, today) { calendar.have_passed(start, count, later) }
-}
-
 pub fn Calendar.is_time_up(self, start: Date, count: Size, today: Date) -> Bool {
   claim result == @have_passed(start, count, today)
 

@@ -231,7 +231,6 @@ fn own_part_size(body: [Token]) -> Size {
   var has_listed_lawyers = false
   for at, token in body {
     invariant has_listed_lawyers or every earlier in 0..at { body[earlier].kind is not :lawyer(_) }
-    invariant has_no_late_case(body, at)
 
     if has_listed_lawyers and token.kind is :case(_) { return at }
     if token.kind is :lawyer(_) | :mark(':') and heading.ends_with_lawyers(body[..at + 1]) {

@@ -7,7 +7,7 @@ import ./docket { Ruling }
 import ./gazette { Notice }
 import ./history { Doubt, History, Match, is_backed }
 import ./rules { Rules }
-import ./wording { Fit, Percent, Wording, leftovers_print_apart, leftovers_print_nothing_new }
+import ./wording { Fit, Percent, Wording, leftovers_print_apart }
 
 // A shorter ruling, such as "Intime-se.", may turn up in any other ruling's notice.
 const min_distinctive_words = 5
@@ -257,9 +257,6 @@ fn shares_in(
       or heeds(histories[share.ruling], notice)
   } by {
     prove if share.doubt != :late_wording { own.has(share) }
-    prove if share.doubt == :late_wording and histories[share.ruling].matches.is_empty() {
-      late.has(share)
-    }
   }
 
   followed.filter(share => not has_share(late, share.ruling)) + late
@@ -296,9 +293,6 @@ fn share_out(
 
     // A rival fits as well as the best does, and by the same words.
     rivals = bids.filter(bid => bid.fit.score() == best.fit.score() and not next_bids.has(bid))
-    prove not others.has(best.ruling)
-    prove not next_bids.has(best)
-    prove rivals.has(best)
     is_incidental = not is_first and best.fit.total < min_distinctive_words
     settled = settle(rivals, is_incidental, notice, histories, rules)
     prove if is_first { contest.serves_winner(settled) } by {

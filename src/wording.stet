@@ -78,18 +78,7 @@ spec fn is_blanked(left: [u8], whole: [u8]) -> Bool {
   }
 }
 
-// Taking words out never makes a copy of a ruling, or moves one.
-pub proof fn leftovers_print_nothing_new(
-  left: Wording,
-  notice: Wording,
-  ruling: Wording,
-  limit: Size?,
-) {
-  require left.is_left_of(notice), ruling.is_whole()
-  claim if left.prints(ruling, limit) { notice.prints(ruling, limit) }
-}
-
-// Whether such a copy of the ruling shares no word with any copy of the other.
+// Whether a word-for-word copy of the ruling shares no word with any copy of the other.
 pub spec fn Wording.prints_apart(self, ruling: Wording, limit: Size?, other: Wording) -> Bool {
   opaque
 

@@ -133,7 +133,6 @@ proof fn top_bids_may_publish(contest: Contest, left: Wording, bids: [Bid], best
   } by {
     spec notice = contest.notice
     spec words = contest.histories[bid.ruling].ruling.wording
-    leftovers_print_nothing_new(left, notice.wording, words, notice.sure_words)
     prove every owner in contest.in_case {
       if contest.winner_is_gone(left) and contest.wins(owner) {
         notice.wording.prints_apart(
@@ -171,10 +170,4 @@ proof fn winner_is_served(
   }
 
   claim contest.serves_winner(settled)
-
-  prove every owner in contest.in_case {
-    if contest.wins(owner) {
-      best.ruling == owner and if settled.size > 0 { settled[0].ruling == owner }
-    }
-  }
 }
