@@ -48,6 +48,8 @@ List all of a case's rulings for the period, so that one's notice can't pass for
 - Lines that follow a notice's list of lawyers may be a section's titles, so long as no sentence has
   ended since that list. A heading under them opens a notice, even after a colon. Here a sentence
   ends at a full stop after a word of five letters or more, so `Dr.` ends none.
+- Once a sentence has ended, a title's colon runs on like any other. So where the lawyers come before
+  the ruling, `DESPACHOS:` can hide the next heading, whose ruling is then called never published.
 - Of those lines, all down to the last one that ends in a full stop are the notice's own text, however
   short its last word is. Plain text can't tell a title with such a line from a ruling, so only a
   title with none is left out. A correction's title that leads straight to the next heading belongs
@@ -101,6 +103,7 @@ Text that isn't a notice's own is counted for it:
 The wording misleads:
 - A short ruling, such as `Cite-se.`, matches the notice of a ruling that's missing from the list.
 - A notice quotes a precedent, or an earlier ruling, with the words of another of its case's rulings.
+- A ruling only adds a few words to another of its case's, and its notice misprints those words.
 - With `complete_percent` under 100, a close match may say the opposite. If it begins in the notice,
   words from an unlisted notice after it may make up its percentage.
 
@@ -110,30 +113,66 @@ none, so that a reprint gives the effective date:
   line parts its title from its heading.
 - A subject passes for a title or a note: `Republicação por Edital`, `Retificação de Erro Médico`
   broken after `Erro`, or `Ação de Retificação` broken after `de`.
-- The note of a notice under an unlisted heading marks the notice before it.
+- The note of a notice under an unlisted or hidden heading marks the notice before it.
 - An `ERRATA` under its lawyers passes for a section's title if none of its lines ends in a full
   stop, as when it ends in `."`. A short ruling can be lost that way too, and called never published.
 - A notice's last line is only a correction's title, such as `Republicação.`, so it marks the next.
 
 ## What's proved, and what's only tested
-Proved, of the rulings and notices as they were read:
+**Pairing** is proved of the rulings and notices as they were read.
 - A notice never matches a ruling issued after it, or one whose case isn't in its heading.
-- Each ruling gets exactly one finding. It's called published only if one of its notices names every
-  required lawyer, and the notice that stands has no correction after it among the ruling's matches.
-- A match that's marked as doubtful never stands. Marking one, as when its words come after a later
-  case number, is only tested.
-- The effective date is that of a notice that names every required lawyer.
-- A ruling whose last match is free of doubt, word for word and names every lawyer is published.
-- If any ruling of a case is sealed, the captions made for that case's rulings have no parties, and
-  no id with a letter in it.
-- Counting one or more business days ends on a later day that the calendar has as a business day.
+- Each ruling gets exactly one finding. It's called published only if a notice that names every
+  required lawyer stands, and none of the corrections paired with it came out later.
+- A match that's marked as doubtful never stands. One that's sure, has enough of the wording and
+  names every lawyer publishes its ruling, unless a correction follows.
 
-Only tested: reading the files (which includes telling a heading from a citation, and finding
-sections' titles, lawyers and corrections), putting notices in order, choosing among a case's rulings
-by wording, finding what a correction replaces, the calendar itself, keeping sealed names out of open
-cases and file names, and the report's text. The tests compare the whole audit with a plain model on
-generated gazettes. They draw titles, text under the lawyers, brackets, unlisted headings, and line and
-page breaks too, and run the built program on 30,000 rulings, which takes it about 4 seconds.
+The next three are proved for `complete_percent` of 100, the default, and only tested below that. A
+ruling's *own* notice has it word for word, and fits each of the case's other rulings less well. The
+measure of a fit that's only close is only tested.
+- The notice that stands has the ruling word for word, beginning among the words that were read as
+  surely that notice's. If it's an erratum, it's enough that another of the ruling's notices does.
+- One ruling's own notice, unless it's an erratum, publishes another only by a copy that shares no
+  word with any copy of the first.
+- A ruling with its own notice is never called never published or not due yet. If that notice is a
+  correction, with no case number after its lawyers, it's always paired with the ruling.
+
+**Dates** are proved, given the dates that were read.
+- A business day is any but a weekend, a holiday or a day in a recess, and counting them counts
+  exactly the number asked for.
+- An edition counts as published `publication_lag` business days after it came out.
+- A ruling with no match is never published if `days_to_publish` business days had passed by the
+  latest edition, and otherwise it's not due yet.
+- The effective date is that of the notice that stands or, if corrections don't restart it, of the
+  first complete one.
+
+**Sealed names.** The compiler lets an id, a party or a file's name into the report only through the
+seal, and a ruling's or a notice's words not at all. It's proved that:
+- A run prints only the report, and its seal knows every sealed case and all their listed parties.
+- A sealed case is shown with no parties, and no id with a letter in it.
+- No run of words in an open case's id, its line of parties or a file's name spells a sealed party as
+  the list gives it. Dividing text into words without their accents and capitals is only tested, and
+  so is finding the names inside an entry such as `Espólio de Ana Lima`.
+
+**Reading** is proved only in part, and only once the text is divided into words, marks and numbers.
+- When a notice is ended, it keeps its text down to its last line that ends in a full stop.
+- A line that ends in a full stop, or is taken for a title, runs on only if it has a bracket with no
+  lawyers' label or registration after it.
+- A line that's taken for a notice's text runs on if it ends in a comma or a colon, or has such a
+  bracket and none closes after it, unless it ends with lawyers or a correction's title follows.
+- A notice counts only registrations that are in its own text. If it isn't a correction, it counts
+  all those before any case number, and none after a case number that follows a registration.
+
+**Only tested** are the rest of the reading (the list, numbers, dates, headings, lawyers' labels,
+sentences' ends, titles, corrections, and how many words come before a later case number), passing
+on only the notices of listed cases, choosing among rulings with the same wording, finding what an
+erratum or a withdrawal concerns, the warnings of missing editions, and the report's text, including
+that it gives each finding once with its status and date.
+- The printed report is compared with a plain model on drawn courts, with errata, equal wordings,
+  holidays, recesses and either rule on restarts.
+- Drawn notices have to read back as they were written, in three layouts. Other tests draw titles,
+  text under the lawyers, brackets, unlisted headings, and line and page breaks.
+- The report has to be the same whatever a sealed party is called.
+- The built program is run on 30,000 rulings, which takes it about 4 seconds.
 
 The tests' gazettes are made up, so try a real edition before relying on it. Layouts in which
 lawyers come before the heading, or one text precedes a list of separate entries, aren't understood.
