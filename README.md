@@ -127,8 +127,8 @@ none, so that a reprint gives the effective date:
   names every lawyer publishes its ruling, unless a correction follows.
 
 The next three are proved for `complete_percent` of 100, the default, and only tested below that. A
-ruling's *own* notice has it word for word, and fits each of the case's other rulings less well. The
-measure of a fit that's only close is only tested.
+ruling's *own* notice has its case in the heading, came out once it was issued, has it word for word,
+and fits each of the case's other rulings less well. Measuring a close fit is only tested.
 - The notice that stands has the ruling word for word, beginning among the words that were read as
   surely that notice's. If it's an erratum, it's enough that another of the ruling's notices does.
 - One ruling's own notice, unless it's an erratum, publishes another only by a copy that shares no
