@@ -177,6 +177,11 @@ test "an erratum that changes the ruling's words goes to a clerk, though it quot
   expect outcomes(rulings, [earlier, (5, completion)]) == "stands 5"
 }
 
+test "an erratum that takes back the ruling's words along with others goes to a clerk" {
+  reversal = republishing("Onde se lê Vistos. Defiro, leia-se Vistos. Indefiro.")
+  expect outcomes([ruling(2, grant)], [(3, printing(grant)), (5, reversal)]) == "unclear 5"
+}
+
 fn unlisted(text: Str) -> Text {
   "Apelação Cível nº {case_b} - {text} - ADV: IVO (OAB 2/RJ)\n"
 }
