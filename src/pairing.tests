@@ -182,6 +182,24 @@ test "an erratum that takes back the ruling's words along with others goes to a 
   expect outcomes([ruling(2, grant)], [(3, printing(grant)), (5, reversal)]) == "unclear 5"
 }
 
+// An erratum that takes back the words from `start` up to `end` of a text.
+fn striking(text: Str, start: Int, end: Int, replacement: Str) -> Text {
+  words = text.words().list()[start..end].join(" ")
+  passage = each(words, "\"{words}\"", "esta passagem, “{words}”, na segunda linha")
+  republishing("Onde se lê {passage}, leia-se {replacement}")
+}
+
+test "an erratum goes to a clerk just if the stretch that it takes back reaches the ruling" {
+  text = "Rui de Melo. {grant} Comarca de Santos."  // The ruling is words 3 to 9.
+  start = each(0..13)
+  end = each(start + 1..14)
+  editions = [(3, printing(text)), (5, striking(text, start, end, "nada."))]
+
+  // By itself, "de" may as well be the ruling's.
+  is_reached = start < 10 and end > 3 or (start, end) is (1, 2) | (11, 12)
+  expect outcomes([ruling(2, grant)], editions) == if is_reached { "unclear 5" } else { "stands 5" }
+}
+
 fn unlisted(text: Str) -> Text {
   "Apelação Cível nº {case_b} - {text} - ADV: IVO (OAB 2/RJ)\n"
 }
