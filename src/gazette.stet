@@ -215,7 +215,7 @@ fn Draft.finish(self, text_size: Size, edition: Edition) -> Notice {
     } else {
       :erratum
     },
-    struck: parts.struck.map(tokens => Wording.of_tokens(tokens)),
+    struck: parts.struck.flat_map(tokens => passages_in(tokens)),
     amendments: Wording.of_tokens(parts.kept[parts.preamble.size..]),
     dates: dates_in(parts.preamble),
     sure_dates: dates_in(parts.preamble.first_items(end)),
@@ -248,6 +248,17 @@ spec fn has_no_late_case(tokens: [Token], size: Int) -> Bool {
       every earlier in 0..at { tokens[earlier].kind is not :lawyer(_) }
     }
   }
+}
+
+// All of a text, and each part of it that's in quotes, as in `a palavra "Defiro", na linha 2`.
+fn passages_in(tokens: [Token]) -> List<Wording> {
+  var passages: List<Wording> = [Wording.of_tokens(tokens)]
+  for at, part in tokens.split_where(token => token.kind is :mark('"')) {
+    if at % 2 == 1 { passages.push(Wording.of_tokens(part)) }
+  }
+
+  passages.dedup()
+  passages
 }
 
 fn cited_in(tokens: [Token], own_cases: [CaseNumber]) -> List<CaseNumber> {

@@ -55,6 +55,14 @@ pub fn Wording.split_at(self, count: Size) -> (Wording, Wording) {
 // Whether all of `phrase` is here, word for word.
 pub fn Wording.has(self, phrase: Wording) -> Bool { @words.contains(phrase.words) }
 
+// How strongly two texts seem to be overlapping stretches of one notice, or 0 if they don't. A lone
+// word in common counts only where one text could end as the other begins.
+pub fn Wording.overlap(self, other: Wording) -> Int {
+  if @has(other) or other.has(self) { return min(@word_count(), other.word_count()) + 1 }
+  (mine, theirs) = (@words.words(), other.words.words())
+  @fit_in(other).found + Int(mine.last() == theirs.first() or theirs.last() == mine.first())
+}
+
 // How many words come before the space at this position.
 spec fn Wording.words_before(self, at: Int) -> Int {
   if 0 <= at <= @words.size { @words[..at].count(byte => byte == ' ') } else { 0 }
