@@ -200,6 +200,12 @@ test "an erratum goes to a clerk just if the stretch that it takes back reaches 
   expect outcomes([ruling(2, grant)], editions) == if is_reached { "unclear 5" } else { "stands 5" }
 }
 
+test "an erratum that puts one published ruling in place of another sends that one to a clerk" {
+  swap = republishing("Onde se lê {grant} leia-se {hearing}")
+  editions = [(3, printing(grant)), (4, printing(hearing)), (5, swap)]
+  expect outcomes([ruling(2, grant), ruling(2, hearing)], editions) == "unclear 5, stands 5"
+}
+
 fn unlisted(text: Str) -> Text {
   "Apelação Cível nº {case_b} - {text} - ADV: IVO (OAB 2/RJ)\n"
 }
