@@ -206,6 +206,14 @@ test "an erratum that puts one published ruling in place of another sends that o
   expect outcomes([ruling(2, grant), ruling(2, hearing)], editions) == "unclear 5, stands 5"
 }
 
+test "an erratum that prints a ruling undoes another just if it takes back that one's words" {
+  other = each(hearing, denial)
+  earlier = each("", printing(other), printing(other, ""))
+  (struck, expected) = each((grant, "unclear 5, stands 5"), (other, "stands 3, stands 5"))
+  editions = [(3, printing(grant)), (4, earlier), (5, striking(struck, 0, each(1..7), other))]
+  expect outcomes([ruling(2, grant), ruling(2, other)], editions) == expected
+}
+
 fn unlisted(text: Str) -> Text {
   "Apelação Cível nº {case_b} - {text} - ADV: IVO (OAB 2/RJ)\n"
 }
