@@ -454,11 +454,17 @@ fn follow(
 
   appeared = candidates.filter(at => not histories[at].matches.is_empty())
   named = appeared.filter(at => points_at(correction, histories[at], rules))
-  carried = printed.map(share => carried_over(correction, share, histories[share.ruling]))
-  if printed.any(share => appeared.has(share.ruling)) { return carried }
+  if not printed.is_empty() {
+    carried = printed.map(share => carried_over(correction, share, histories[share.ruling]))
 
-  // It prints a ruling that hadn't appeared, perhaps in place of one that was printed by mistake.
-  if not printed.is_empty() { return carried + named.map(at => unsure(at)) }
+    // A ruling that hadn't appeared may be in place of one that was printed by mistake.
+    is_new = not printed.any(share => appeared.has(share.ruling))
+    displaced = appeared.filter(at => {
+      is_new and named.has(at) or takes_back(correction, histories[at].ruling, printed, histories)
+    })
+
+    return carried + displaced.map(at => unsure(at))
+  }
 
   // It's surely about a ruling if it names that one's notice, or names none and has no other
   // choice.
@@ -472,6 +478,14 @@ fn follow(
   }
 
   suspects.map(at => unsure(at))
+}
+
+// Whether some words that an erratum takes back are more this ruling's than any that it prints.
+fn takes_back(erratum: Notice, ruling: Ruling, printed: [Share], histories: [History]) -> Bool {
+  erratum.struck.any(text => {
+    overlap = ruling.wording.overlap(text)
+    printed.all(share => histories[share.ruling].ruling.wording.overlap(text) < overlap)
+  })
 }
 
 fn unsure(ruling: Size) -> Share { Share { ruling, percent: 0, doubt: :unsure_target } }
