@@ -214,6 +214,11 @@ test "an erratum that prints a ruling undoes another just if it takes back that 
   expect outcomes([ruling(2, grant), ruling(2, other)], editions) == expected
 }
 
+test "an erratum to a notice with the wrong words doesn't borrow a later notice's" {
+  editions = [(3, printing(denial, "")), (6, printing(grant, "")), (10, erratum("Em 03/03/2026,"))]
+  expect outcomes([ruling(2, grant)], editions) == "unclear 10"
+}
+
 fn unlisted(text: Str) -> Text {
   "Apelação Cível nº {case_b} - {text} - ADV: IVO (OAB 2/RJ)\n"
 }
