@@ -56,6 +56,7 @@ data Card {
   days: List<Int> = [],       // on which its notices came out, or counted as published
   effective: Int? = none,     // kept through a bad correction, in case a good one follows
   is_in_doubt: Bool = false,  // about its latest notice
+  sure_days: List<Int> = [],  // those of `days` that came after the latest doubt
 }
 
 fn Card.stands(self) -> Bool { @status is some(:published | :corrected) }
@@ -68,6 +69,7 @@ fn Card.note(edit self, notice: Printed, is_sure: Bool, court: Court) {
   published = court.day_after(notice.day, court.lag)
   @days += [Int(notice.day), published]
   @is_in_doubt = not is_sure
+  if is_sure { @sure_days += [Int(notice.day), published] } else { @sure_days.clear() }
   lacks_ana = @ruling.lawyers.ana and not notice.lawyers.ana
   lacks_eva = @ruling.lawyers.eva and not notice.lawyers.eva
   if not is_sure {
@@ -107,7 +109,13 @@ fn concerned(cards: [Card], notice: Printed, has_strays: Bool) -> List<(Int, Boo
     dated.size == 1 or appeared.size == 1 and notice.given_day() is none and not has_strays
   suspects.map(card => {
     is_harmless = notice.content is :erratum(struck, _) and struck?.verb != card.ruling.order.verb
-    (card.id, is_identified and is_harmless and not card.is_in_doubt)
+    amends_sure_notice = if notice.given_day() is some(day) {
+      card.sure_days.has(day)
+    } else {
+      not card.is_in_doubt
+    }
+
+    (card.id, is_identified and is_harmless and amends_sure_notice)
   })
 }
 

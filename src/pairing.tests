@@ -219,6 +219,23 @@ test "an erratum to a notice with the wrong words doesn't borrow a later notice'
   expect outcomes([ruling(2, grant)], editions) == "unclear 10"
 }
 
+test "an erratum stands just if the notice that it amends, and each one since, has the ruling" {
+  days = [2, 4, 9]
+  amended = each(0..3)
+  var editions: List<(Int, Text)> = [(11, erratum("Em {days[amended]}/03/2026,"))], stands = true
+  for at, day in days {
+    (notice, has_ruling) = each(
+      (printing(grant, ""), true),
+      (printing(denial, ""), false),
+      (printing(hearing, "") + unlisted(grant), false),
+    )
+    editions.push((day, notice))
+    if at >= amended and not has_ruling { stands = false }
+  }
+
+  expect outcomes([ruling(2, grant)], editions) == if stands { "stands 11" } else { "unclear 11" }
+}
+
 fn unlisted(text: Str) -> Text {
   "Apelação Cível nº {case_b} - {text} - ADV: IVO (OAB 2/RJ)\n"
 }
