@@ -425,7 +425,11 @@ fn surely_points_at(correction: Notice, history: History, rules: Rules) -> Bool 
 }
 
 fn has_notice_on(history: History, dates: [Date]) -> Bool {
-  history.matches.any(found => {
+  last_match_on(history, dates) is not none
+}
+
+fn last_match_on(history: History, dates: [Date]) -> Size? {
+  history.matches.find_last_where(found => {
     dates.has(found.notice.edition.available) or dates.has(found.notice.edition.published)
   })
 }
@@ -490,14 +494,16 @@ fn takes_back(erratum: Notice, ruling: Ruling, printed: [Share], histories: [His
 
 fn unsure(ruling: Size) -> Share { Share { ruling, percent: 0, doubt: :unsure_target } }
 
-// An erratum needn't repeat the wording of the notice that it amends, but it inherits any doubt.
+// An erratum needn't repeat the wording of the notice that it amends, but it's no better than that
+// notice, or than any since.
 fn carried_over(correction: Notice, share: Share, history: History) -> Share {
   if correction.kind is not :erratum { return share }
-  amended = history.matches.last()
-  inherited: Doubt? = if share.percent == 100 { none } else { amended?.doubt }
+  start = last_match_on(history, correction.dates) else max(history.matches.size - 1, 0)
+  weakest = history.matches[start..].min_by(found => (found.doubt is none, found.percent))
+  inherited: Doubt? = if share.percent == 100 { none } else { weakest?.doubt }
   Share {
     ruling: share.ruling,
-    percent: max(share.percent, amended?.percent else 0),
+    percent: max(share.percent, weakest?.percent else 0),
     doubt: if alters(correction, history.ruling) { :altered } else { share.doubt else inherited },
   }
 }
