@@ -214,6 +214,13 @@ test "an erratum that prints a ruling undoes another just if it takes back that 
   expect outcomes([ruling(2, grant), ruling(2, other)], editions) == expected
 }
 
+test "an erratum that drops one of a notice's two rulings sends it to a clerk" {
+  (kept, dropped) = each((grant, hearing), (hearing, grant))
+  both = "{grant} {hearing}"
+  editions = [(3, printing(both)), (5, republishing("Onde se lê {both} leia-se {kept}"))]
+  expect outcomes([ruling(2, kept), ruling(2, dropped)], editions) == "stands 5, unclear 5"
+}
+
 test "an erratum to a notice with the wrong words doesn't borrow a later notice's" {
   editions = [(3, printing(denial, "")), (6, printing(grant, "")), (10, erratum("Em 03/03/2026,"))]
   expect outcomes([ruling(2, grant)], editions) == "unclear 10"
