@@ -486,10 +486,11 @@ fn follow(
 
 // Whether some words that an erratum takes back are more this ruling's than any that it prints.
 fn takes_back(erratum: Notice, ruling: Ruling, printed: [Share], histories: [History]) -> Bool {
-  erratum.struck.any(text => {
-    overlap = ruling.wording.overlap(text)
-    printed.all(share => histories[share.ruling].ruling.wording.overlap(text) < overlap)
-  })
+  own = ruling.wording
+  alters(erratum, ruling) and erratum.struck.any(text => printed.all(share => {
+    other = histories[share.ruling].ruling.wording
+    own.overlap(text) > other.overlap(text) or text.has(own) and not other.has(own)
+  }))
 }
 
 fn unsure(ruling: Size) -> Share { Share { ruling, percent: 0, doubt: :unsure_target } }
