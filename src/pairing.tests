@@ -295,6 +295,11 @@ test "late words don't say which notice a correction is for" {
   expect outcomes(rulings, [first, (9, republishing(hearing) + late)]) == "unclear 9, stands 9"
 }
 
+test "an erratum's change that isn't closed doesn't borrow the next notice's lawyer" {
+  unclosed = republishing("Onde se lê Lina, conste Lima.") + unlisted("Onde se lê 1, leia-se 2.")
+  expect outcomes([ruling(2, grant, "2/RJ")], [(3, printing(grant)), (5, unclosed)]) == "unclear 5"
+}
+
 const lenient = Rules { complete_percent: 70 }
 
 test "a close match that the court accepts stands if it begins before the later case number" {
