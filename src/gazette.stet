@@ -167,20 +167,18 @@ fn Draft.finish(self, text_size: Size, edition: Edition) -> Notice {
   // Only the heading gives a notice its cases.
   claim result.edition == edition and result.cases == @cases
 
-  // Each lawyer that it surely names is in its own text, and not in a title below it.
+  // Each lawyer that it surely names is in its own text: not in a title below it, nor after a case
+  // number that follows a registration.
   claim every lawyer in result.lawyers {
-    any token in @body.tokens[..text_size] { token.kind == :lawyer(lawyer) }
+    any at in 0..text_size {
+      @body.tokens[at].kind == :lawyer(lawyer) and has_no_late_case(@body.tokens, at)
+    }
   }
 
   // Unless it's a correction, which may take words back, a case number after a registration ends
   // what's sure, and a registration before any case number always counts.
   claim if result.kind == :original {
     (result.sure_words is not none or has_no_late_case(@body.tokens, text_size))
-      and (every lawyer in result.lawyers {
-        any at in 0..text_size {
-          @body.tokens[at].kind == :lawyer(lawyer) and has_no_late_case(@body.tokens, at)
-        }
-      })
       and every at in 0..text_size {
         if @body.tokens[at].kind is :lawyer(lawyer)
             and every token in @body.tokens[..at] { token.kind is not :case(_) } {

@@ -300,6 +300,16 @@ test "an erratum's change that isn't closed doesn't borrow the next notice's law
   expect outcomes([ruling(2, grant, "2/RJ")], [(3, printing(grant)), (5, unclosed)]) == "unclear 5"
 }
 
+test "no part of an erratum in the next, unlisted notice makes a correction stand" {
+  pieces = ["Sem efeito.", "Onde se lê Lina", "leia-se Lima.", "Onde se lê Lina, leia-se Lima."]
+  (own, next) = (each(pieces), each(pieces))
+  correction = each(republishing(own), "ERRATA\nProcesso {case_a} - ADV: ANA (OAB 1/SP) {own}\n")
+  rulings = [ruling(2, grant, each("1/SP", "2/RJ"))]
+  first = (3, printing(grant, ""))
+  expect outcomes(rulings, [first, (5, correction + unlisted(next))]).starts_with("stands")
+    == outcomes(rulings, [first, (5, correction)]).starts_with("stands")
+}
+
 const lenient = Rules { complete_percent: 70 }
 
 test "a close match that the court accepts stands if it begins before the later case number" {
