@@ -69,33 +69,49 @@ pub fn Markers.is_note(self, tokens: Tokens, follows_lawyers: Bool) -> Bool {
 
 // A notice's text, divided by an erratum's changes.
 pub data Parts {
-  preamble: [Token],      // what comes before the first change
-  kept: List<Token>,      // everything that isn't struck
-  struck: List<[Token]>,  // what lies between each "onde se lê" and its "leia-se"
+  preamble: [Token],           // what comes before the first change
+  own: List<Token> = [],       // what isn't struck, and is surely this notice's
+  late: List<Token> = [],      // the rest of what isn't struck
+  struck: List<[Token]> = [],  // what lies between each "onde se lê" and its "leia-se"
 }
 
-pub fn Parts.unchanged(body: [Token]) -> Parts { Parts { preamble: body, kept: body, struck: [] } }
+pub fn Parts.unchanged(body: [Token], own_size: Size) -> Parts {
+  Parts { preamble: body, own: body[..own_size], late: body[own_size..] }
+}
 
 const strike = ["onde", "se", "le"]
 
-pub fn Parts.amended(body: [Token]) -> Parts {
-  claim every token in result.kept { body.has(token) }
+pub fn Parts.amended(body: [Token], own_size: Size) -> Parts {
+  claim every token in result.own {
+    any at in 0..min(own_size, body.size) { body[at] == token }
+  }
 
-  var parts = Parts { preamble: body, kept: [], struck: [] }, kept_from = 0, opening: Size? = none
+  var parts = Parts { preamble: body }, kept_from = 0, opening: Size? = none
   for at in 0..body.size {
     rest = body[at..]
     if opening is none and spells(rest, strike) { opening = at }
     if opening is some(start) and (rest[0].key() == "leiase" or spells(rest, ["leia", "se"])) {
       if parts.struck.is_empty() { parts.preamble = body[..start] }
-      parts.kept.extend(body[kept_from..start])
+      parts.keep(body[kept_from..start], own_size - kept_from)
       parts.struck.push(body[start + strike.size..at])
       (kept_from, opening) = (at, none)
     }
   }
 
-  parts.kept.extend(body[kept_from..])
+  parts.keep(body[kept_from..], own_size - kept_from)
   parts
 }
+
+fn Parts.keep(edit self, tokens: [Token], own_count: Int) {
+  from tokens
+
+  split = own_count.clamp(0, tokens.size)
+  @own.extend(tokens[..split])
+  @late.extend(tokens[split..])
+}
+
+// Whether the first "leia-se" is surely this notice's.
+pub fn Parts.has_own_change(self) -> Bool { @own.size > @preamble.size }
 
 fn spells(tokens: [Token], words: [Str]) -> Bool {
   tokens.size >= words.size and every at, word in words { tokens[at].is_one_of([word]) }

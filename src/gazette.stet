@@ -190,31 +190,32 @@ fn Draft.finish(self, text_size: Size, edition: Edition) -> Notice {
   text = @body.tokens[..text_size]
   titles = @body.tokens[text_size..]
   is_correction = @marked_size is some(size) and size <= text_size
-  parts = if is_correction { Parts.amended(text) } else { Parts.unchanged(text) }
-  end = own_part_size(parts.kept)
-  cited = cited_in(parts.kept, @cases) + cited_in(titles, @cases)
+  end = own_part_size(text)
+  parts = if is_correction { Parts.amended(text, end) } else { Parts.unchanged(text, end) }
+  kept = parts.own + parts.late
+  cited = cited_in(kept, @cases) + cited_in(titles, @cases)
   Notice {
     edition,
     line: @line,
     cases: @cases,
     cited: Set.of(cited).keys(),
-    lawyers: lawyers_in(parts.kept[..end]),
-    unsure_lawyers: lawyers_in(parts.kept[end..]),
-    wording: Wording.of_tokens(parts.kept),
-    sure_words: if end < parts.kept.size {
-      Wording.of_tokens(parts.kept[..end]).word_count()
-    } else {
+    lawyers: lawyers_in(parts.own),
+    unsure_lawyers: lawyers_in(parts.late),
+    wording: Wording.of_tokens(kept),
+    sure_words: if parts.late.is_empty() {
       none
+    } else {
+      Wording.of_tokens(parts.own).word_count()
     },
     kind: if not is_correction {
       :original
-    } else if parts.struck.is_empty() or end < parts.preamble.size {
-      :republication
-    } else {
+    } else if parts.has_own_change() {
       :erratum
+    } else {
+      :republication
     },
     struck: parts.struck.flat_map(tokens => passages_in(tokens)),
-    amendments: Wording.of_tokens(parts.kept[parts.preamble.size..]),
+    amendments: Wording.of_tokens(kept[parts.preamble.size..]),
     dates: dates_in(parts.preamble),
     sure_dates: dates_in(parts.preamble.first_items(end)),
   }

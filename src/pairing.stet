@@ -498,14 +498,15 @@ fn unsure(ruling: Size) -> Share { Share { ruling, percent: 0, doubt: :unsure_ta
 // An erratum needn't repeat the wording of the notice that it amends, but it's no better than that
 // notice, or than any since.
 fn carried_over(correction: Notice, share: Share, history: History) -> Share {
-  if correction.kind is not :erratum { return share }
+  doubt: Doubt? = if alters(correction, history.ruling) { :altered } else { share.doubt }
+  if correction.kind is not :erratum { return Share { ..share, doubt } }
   start = last_match_on(history, correction.dates) else max(history.matches.size - 1, 0)
   weakest = history.matches[start..].min_by(found => (found.doubt is none, found.percent))
   inherited: Doubt? = if share.percent == 100 { none } else { weakest?.doubt }
   Share {
     ruling: share.ruling,
     percent: max(share.percent, weakest?.percent else 0),
-    doubt: if alters(correction, history.ruling) { :altered } else { share.doubt else inherited },
+    doubt: doubt else inherited,
   }
 }
 
