@@ -104,6 +104,12 @@ test "a correction replaces the notice before it, for better or worse" {
   expect outcomes(rulings, [(3, republishing(grant, "")), (5, printing(grant))]) == "stands 5"
 }
 
+test "a correction whose title or note has an asterisk or a frame replaces the notice before it" {
+  correction =
+    each("- REPUBLICAÇÃO -\n{printing(grant)}", "{printing(grant)}* Republicado por incorreção.")
+  expect outcomes([ruling(2, grant)], [(3, printing(grant)), (5, correction)]) == "stands 5"
+}
+
 test "a correction leaves the case's other rulings alone" {
   editions = [(3, printing(grant) + printing(denial)), (5, republishing(denial))]
   expect outcomes([ruling(2, grant), ruling(2, denial)], editions) == "stands 3, stands 5"
