@@ -97,6 +97,31 @@ test "a title or a note marks its own notice as a correction, and no neighbor" {
   expect kinds_between_two_notices(text) == [:original, :republication, :original]
 }
 
+fn framed(text: Str) -> Text {
+  (left, right) = each(("-", "-"), ("*", "*"), ("***", "***"), ("==", "=="), ("[", "]"), ("|", "|"))
+  space = each("", " ")
+  "{left}{space}{text}{space}{right}"
+}
+
+test "a title or a note marks the same notice, whatever frames it" {
+  notice = "{each("Processo", "PROCESSO")} {case_a} - Cite-se. - ADV: ANA (OAB 1/SP)"
+  (layout, words, kind) = each(
+    ("@\n{notice}", "REPUBLICAÇÃO", Kind.republication),
+    ("@\n{notice}", "Retificação da publicação de 03/03/2026", Kind.republication),
+    ("ERRATA (@)\n{notice}", "", Kind.republication),
+    (notice.replace("Cite-se.", "Monitória @ Cite-se."), "Republicação", Kind.republication),
+    ("{notice}\n@", "Republicado por incorreção.", Kind.republication),
+    ("{notice}\n@\n2ª Vara Cível", "ERRATA", Kind.original),
+  )
+  expect kinds_between_two_notices(layout.replace("@", framed(words)))
+    == [:original, kind, :original]
+}
+
+test "a row of asterisks doesn't carry a note on to the next notice" {
+  note = "Processo {case_a} - Cite-se. - ADV: ANA (OAB 1/SP)\nRepublicação por incorreção.\n* * *"
+  expect kinds_between_two_notices(note) == [:original, :republication, :original]
+}
+
 test "a ruling that speaks of corrections isn't one" {
   text = each(
     "Processo {case_a} - Retificação de Registro Civil - Cite-se.",
