@@ -59,7 +59,8 @@ List all of a case's rulings for the period, so that one's notice can't pass for
   for it. One that begins before the number may run past it.
 - A correction has a title such as `REPUBLICAÇÃO`, above its heading or set off inside it, or a note
   such as `(republicado por incorreção)`. With `onde se lê …, leia-se …`, it's an erratum. Words that
-  stop at `de`, `da`, `do`, `em` or `por` aren't a correction's title.
+  stop at `de`, `da`, `do`, `em` or `por` aren't a correction's title. Asterisks, dashes, `=`, `|` or
+  square brackets may frame a title or a note.
 
 **The rules** are JSON, and each may be left out. Weekends are never business days.
 

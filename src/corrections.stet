@@ -39,12 +39,29 @@ pub fn Markers.read_title(self, edit tokens: Tokens) -> List<Token>? {
 
   if rest.last() is some(last) and last.is_one_of(prepositions) { return none }
   if ahead.peek() is some(next) and not is_break(next) and not next.opens_line() { return none }
-  ahead.skip_while(token => is_break(token))
+  ahead.skip_while(token => is_punctuation(token) or is_frame(token) and not token.starts_line)
   tokens = ahead
   rest
 }
 
-fn is_break(token: Token) -> Bool { token.kind is :mark('-' | ':' | '.' | '(' | ')') }
+fn is_break(token: Token) -> Bool { is_punctuation(token) or is_frame(token) }
+
+fn is_punctuation(token: Token) -> Bool { token.kind is :mark('-' | ':' | '.' | '(' | ')') }
+
+const frame = ascii_set("-*=[]| ")
+
+fn is_frame(token: Token) -> Bool { token.kind is :mark(mark) and frame.has(mark) }
+
+// The title in a line such as "*** ERRATA ***".
+pub fn Markers.framed_title(self, line: Str) -> Str? {
+  from line
+
+  marked = line.trim().bytes
+  if not (frame.has(try marked.first()) and frame.has(try marked.last())) { return none }
+  title = line.trim().trim_chars(frame)
+  var tokens = Tokens(title)
+  if @read_title(edit tokens) is not none and tokens.peek() is none { title } else { none }
+}
 
 // Whether a title or a note begins here, inside a notice. In the middle of a sentence, the same
 // words are the ruling's own.

@@ -67,7 +67,7 @@ pub fn read(file: Str, text: Str, rules: Rules, found: fn(Notice)) -> Edition {
       and draft.body.has_no_stopped_line_from(size)
   }
 
-  (available, body) = without_page_headers(plain.to_ascii(text), rules)
+  (available, body) = tidied(plain.to_ascii(text), rules)
   published = rules.publication_date(available) else fail Problem.date_too_late
   edition = Edition { file: FileName(file), available, published }
   each_draft(body, rules, (draft, size) => found(draft.finish(size, edition)))
@@ -75,16 +75,19 @@ pub fn read(file: Str, text: Str, rules: Rules, found: fn(Notice)) -> Edition {
 }
 
 // Returns the edition's date, and the text with its page headers blanked, since a page may break in
-// the middle of a notice.
-fn without_page_headers(ascii: Str, rules: Rules) -> (Date, Text) {
+// the middle of a notice. A correction's title loses its frame, so that it starts its line.
+fn tidied(ascii: Str, rules: Rules) -> (Date, Text) {
   labels = Phrases.of(rules.date_labels)
   ignored = Phrases.of(rules.ignored_lines)
+  markers = Markers.of(rules)
   var available: Date? = none, body = ""
   for index, line in ascii.lines() {
     var tokens = Tokens(line)
     if labeled_date(line, labels) is some(date) {
       if available is some(known) and known != date { fail Problem.second_date(index + 1) }
       available = date
+    } else if markers.framed_title(line) is some(title) {
+      body.add("{title} -")
     } else if not ignored.eat_capitalized(edit tokens) {
       body.add(line)
     }
