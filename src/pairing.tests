@@ -79,6 +79,16 @@ test "a notice that's only close to the wording goes to a clerk" {
   expect outcomes([ruling(2, grant)], [(3, printing(hearing))]) == "unmatched"
 }
 
+test "a denial that's broken at a soft hyphen doesn't publish the grant" {
+  expect outcomes([ruling(2, grant)], [(3, printing(denial.replace("In", "In\u{ad}\n")))])
+    == "unclear 3"
+}
+
+test "a ruling is published though a line breaks inside its date" {
+  text = "Audiência em 5 de novembro de 2026."
+  expect outcomes([ruling(2, text)], [(3, printing(text.replace("bro", "-\nbro")))]) == "stands 3"
+}
+
 test "the same wording twice is told apart by date, or not at all" {
   rulings = [ruling(2, grant), ruling(9, grant)]
   expect outcomes(rulings, [(3, printing(grant)), (10, printing(grant))]) == "stands 3, stands 10"
