@@ -77,6 +77,24 @@ test "a page may break anywhere in a notice" {
   expect notice.wording.has(Wording.of("Cite-se o réu."))
 }
 
+test "a word or a date reads the same, wherever and however it's broken" {
+  // A line may end at "|" as it is, and at "~" with a hyphen.
+  text = "In~de~fi~ro. In~ti~me-|se a~té 05/|11/|2026 |ou 6 de no~vem~bro |de 2026."
+  pieces = text.split_in(ascii_set("~|"))
+  count = each(1..pieces.size)
+  (above, below) = (pieces[..count].join(""), pieces[count..].join(""))
+  hyphen = if text[above.size + count - 1] == '~' { each("-", "\u{ad}", "\u{2010}") } else { "" }
+  line_end = each("\n", " \r\n", "\r", "\u{c}", "\u{c}{header}\n")
+
+  // Portuguese may repeat a word's own hyphen on the next line.
+  repeated = if above.ends_with("-") { each("", "-") } else { "" }
+  notices = notices_in(
+    "Processo {case_a} - {above}{hyphen}{line_end}{repeated}{below}{line_end}Processo {case_b}"
+  )
+  expect notices.map(notice => notice.wording) == [Wording.of(above + below), Wording.of("")]
+  expect notices[1].line == 2 + 2 * line_end.count("\n")
+}
+
 fn kinds_between_two_notices(text: Str) -> List<Kind> {
   other = "Processo {case_b} - Junte-se. - ADV: RUI (OAB 2/SP)"
   notices_in("{other}\n{text}\n{other}").map(notice => notice.kind)
