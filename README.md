@@ -36,7 +36,8 @@ List all of a case's rulings for the period, so that one's notice can't pass for
 | `text`, `texto` | the words that the gazette should print: the ruling, or an unbroken part of it |
 
 **The gazette** is plain text, with one edition to a file and a line such as
-`Disponibilização: 30/03/2026`. Lines and pages may break anywhere.
+`Disponibilização: 30/03/2026`. Lines and pages may break between words, at a hyphen, or after a
+date's slash.
 - A notice opens at a line such as `Processo NUMBER - …`, or `Processos NUMBER e NUMBER - …` for a
   joint one. A dash, a colon, a bracket or the end of the line follows the numbers. Any other
   mention of a case is a citation, and so is such a line if the line above runs on into it.

@@ -44,9 +44,10 @@ pub fn Cursor.eat_digits(edit self) -> Str { @eat_while(digits) }
 pub fn Cursor.skip_spaces(edit self) { @eat_while(spaces) }
 
 // Skips the spaces ahead only if a line ends among them.
-pub fn Cursor.skip_line_break(edit self) {
+pub fn Cursor.skip_line_break(edit self) -> ignorable Bool {
   start = @at
   if not @eat_while(spaces).has('\n') { @at = start }
+  @at > start
 }
 
 pub fn Cursor.eat_letters(edit self) -> Str { @eat_while(letters) }

@@ -4,8 +4,8 @@ import ./body { Body }
 import ./case_number { CaseNumber }
 import ./corrections { Kind, Markers, Parts }
 import ./heading
+import ./pages { Joined }
 import ./phrases { Phrases }
-import ./plain
 import ./registration { Registration }
 import ./rules { Rules }
 import ./secrecy { FileName }
@@ -43,18 +43,6 @@ pub spec fn Notice.is_no_later_than(self, other: Notice) -> Bool {
       and (@kind == :original or other.kind != :original)
 }
 
-pub type Problem = no_date | second_date(line: Int) | date_too_late
-
-pub Problem is Shown {
-  fn text(self) -> Text {
-    match self {
-      :no_date => "no line gives the edition's date, as in \"Disponibilização: 05/03/2026\""
-      :second_date(line) => "line {line} gives another date, but a file holds one edition"
-      :date_too_late => "the edition's date is too far in the future"
-    }
-  }
-}
-
 // Passes each notice to `found` as it's read, since most of a large edition is about other cases.
 pub fn read(file: Str, text: Str, rules: Rules, found: fn(Notice)) -> Edition {
   claim if succeeds {
@@ -62,50 +50,19 @@ pub fn read(file: Str, text: Str, rules: Rules, found: fn(Notice)) -> Edition {
   }
 
   // Each notice has that date, and keeps its text down to the last line that ends in a full stop.
-  claim before Draft.finish(draft, size, edition) {
+  claim before Draft.finish(draft, size, edition, _) {
     rules.counts_as_published(edition.available, edition.published)
       and draft.body.has_no_stopped_line_from(size)
   }
 
-  (available, body) = tidied(plain.to_ascii(text), rules)
-  published = rules.publication_date(available) else fail Problem.date_too_late
+  Joined { available, text: body, file_lines } = pages.join(text, rules)
+  published = rules.publication_date(available) else fail pages.Problem.date_too_late
   edition = Edition { file: FileName(file), available, published }
-  each_draft(body, rules, (draft, size) => found(draft.finish(size, edition)))
+  each_draft(body, rules, (draft, size) => {
+    found(draft.finish(size, edition, file_lines[draft.line - 1]))
+  })
+
   edition
-}
-
-// Returns the edition's date, and the text with its page headers blanked, since a page may break in
-// the middle of a notice. A correction's title loses its frame, so that it starts its line.
-fn tidied(ascii: Str, rules: Rules) -> (Date, Text) {
-  labels = Phrases.of(rules.date_labels)
-  ignored = Phrases.of(rules.ignored_lines)
-  markers = Markers.of(rules)
-  var available: Date? = none, body = ""
-  for index, line in ascii.lines() {
-    var tokens = Tokens(line)
-    if labeled_date(line, labels) is some(date) {
-      if available is some(known) and known != date { fail Problem.second_date(index + 1) }
-      available = date
-    } else if markers.framed_title(line) is some(title) {
-      body.add("{title} -")
-    } else if not ignored.eat_capitalized(edit tokens) {
-      body.add(line)
-    }
-
-    body.push('\n')
-  }
-
-  (available else fail Problem.no_date, body)
-}
-
-fn labeled_date(line: Str, labels: Phrases) -> Date? {
-  var tokens = Tokens(line)
-  if not labels.eat_capitalized(edit tokens) or tokens.next()?.kind != :mark(':') { return none }
-  while tokens.next() is some(token) {
-    if token.kind is :date(date) { return date }
-  }
-
-  none
 }
 
 // A notice that's still being read.
@@ -166,7 +123,7 @@ fn open_draft(start: Tokens, openers: Phrases, markers: Markers) -> (Draft, Toke
   (Draft { line, cases, marked_size, body: Body(title else []) }, tokens)
 }
 
-fn Draft.finish(self, text_size: Size, edition: Edition) -> Notice {
+fn Draft.finish(self, text_size: Size, edition: Edition, line: Int) -> Notice {
   // Only the heading gives a notice its cases.
   claim result.edition == edition and result.cases == @cases
 
@@ -199,7 +156,7 @@ fn Draft.finish(self, text_size: Size, edition: Edition) -> Notice {
   cited = cited_in(kept, @cases) + cited_in(titles, @cases)
   Notice {
     edition,
-    line: @line,
+    line,
     cases: @cases,
     cited: Set.of(cited).keys(),
     lawyers: lawyers_in(parts.own),

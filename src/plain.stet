@@ -11,17 +11,31 @@ pub fn decode(bytes: [u8]) -> Text {
 pub fn to_ascii(text: Str) -> Text {
   if text.is_ascii() { return text }
   var ascii = ""
-  for char in text.chars {
-    if Ascii.of(Int(char)) is some(byte) { ascii.push(byte) } else { add_folded(edit ascii, char) }
+  for (at, char) in unicode.char_indices(text) {
+    if Ascii.of(Int(char)) is some(byte) {
+      ascii.push(byte)
+    } else if char != soft_hyphen {
+      add_folded(edit ascii, char)
+    } else if is_line_end(text, at + char.utf8_size()) {
+      ascii.push('-')
+    }
   }
 
   ascii
 }
 
+// It shows only where a word does break.
+const soft_hyphen = '\u{ad}'
+const blanks = ascii_set(" \t")
+
+fn is_line_end(text: Str, at: Size) -> Bool {
+  text.get(text.bytes.skip(at, blanks)) is some('\r' | '\n' | '\u{c}')
+}
+
 fn add_folded(edit ascii: Text, char: Char) {
   match char {
-    // A soft hyphen only shows where a word may break, and an accent may follow its letter.
-    '\u{ad}' | '\u{200b}' | '\u{300}'..='\u{36f}' => {}
+    // A space may have no width, and an accent may follow its letter.
+    '\u{200b}' | '\u{300}'..='\u{36f}' => {}
     // 93 to 97 are where Windows puts its quotes and dashes in otherwise Latin-1 text.
     '\u{2010}'..='\u{2015}' | '\u{2212}' | '\u{96}' | '\u{97}' => ascii.push('-')
     '“' | '”' | '«' | '»' | '\u{93}' | '\u{94}' => ascii.push('"')

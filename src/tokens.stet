@@ -1,6 +1,5 @@
 // Divides ASCII text into words, marks, case numbers, registrations and dates.
 import time { Date }
-import ./calendar
 import ./case_number { CaseNumber }
 import ./cursor { Cursor }
 import ./registration { Registration }
@@ -18,12 +17,15 @@ pub fn Token.opens_line(self) -> Bool { @starts_line and @text.get(0) is not som
 pub fn Token.key(self) -> Text? {
   match @kind {
     :mark(_) => none
-    :word =>
-      @text.lower_ascii().bytes.filter(byte => byte.is_letter() or byte.is_digit()).into_text()
+    :word => word_key(@text)
     :case(number) => "{number}"
     :lawyer(lawyer) => "{lawyer}".replace(" ", "")
     :date(date) => "{date}"
   }
+}
+
+fn word_key(word: Str) -> Text? {
+  word.lower_ascii().bytes.filter(byte => byte.is_letter() or byte.is_digit()).into_text()
 }
 
 pub fn Token.is_one_of(self, words: [Str]) -> Bool {
@@ -94,7 +96,7 @@ fn skip_word(edit cursor: Cursor) {
     letters = cursor.eat_letters()
     var ahead = cursor
     if not ahead.eat("-") { return }
-    ahead.skip_line_break()
+    if ahead.skip_line_break() { ahead.eat("-") }  // The next line may repeat the hyphen.
 
     // A change of case, as in "Vistos-Processo", shows that the hyphen was a dash.
     next = ahead.peek() else return
@@ -115,23 +117,9 @@ const months = [
 
 // Reads 05/03/2026 or "5 de março de 2026".
 fn read_date(edit cursor: Cursor) -> Date? {
-  var in_digits = cursor
-  for part in 0..3 {
-    if part == 0 or in_digits.eat("/") { _ = in_digits.eat_digits() }
-  }
-
-  if calendar.parse_date(in_digits.since(cursor.at)) is some(date) {
-    cursor = in_digits
-    return date
-  }
-
   var ahead = cursor
   day = try ahead.eat_digits().to_int()
-  ahead.eat("o")  // The first of the month is "1º".
-  if next_word(edit ahead) != "de" { return none }
-  month = try months.find(next_word(edit ahead)) + 1
-  if next_word(edit ahead) != "de" { return none }
-  ahead.skip_spaces()
+  month = try read_month(edit ahead)
   year = ahead.eat_digits()
   if year.size != 4 { return none }
   date = try Date.of(try year.to_int(), month, day)
@@ -139,7 +127,27 @@ fn read_date(edit cursor: Cursor) -> Date? {
   date
 }
 
-fn next_word(edit cursor: Cursor) -> Text {
+// Reads all that stands between a day and its year.
+fn read_month(edit cursor: Cursor) -> Int? {
+  if cursor.eat("/") {
+    cursor.skip_line_break()
+    number = cursor.eat_digits().to_int()
+    if not cursor.eat("/") { return none }
+    cursor.skip_line_break()
+    return number
+  }
+
+  cursor.eat("o")  // The first of the month is "1º".
+  if next_word(edit cursor) != "de" { return none }
+  name = try next_word(edit cursor)
+  if next_word(edit cursor) != "de" { return none }
   cursor.skip_spaces()
-  cursor.eat_letters().lower_ascii()
+  months.find(name).map(at => at + 1)
+}
+
+fn next_word(edit cursor: Cursor) -> Text? {
+  cursor.skip_spaces()
+  start = cursor.at
+  skip_word(edit cursor)
+  word_key(cursor.since(start))
 }

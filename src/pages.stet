@@ -1,0 +1,64 @@
+// Joins an edition's pages into one text, since a page may break in the middle of a notice.
+import time { Date }
+import ./corrections { Markers }
+import ./phrases { Phrases }
+import ./plain
+import ./rules { Rules }
+import ./tokens { Tokens }
+
+pub data Joined {
+  available: Date,
+  text: Text,             // in ASCII, with no page headers, and with "\n" at every break
+  file_lines: List<Int>,  // for each line of the text, its number in the file
+}
+
+pub type Problem = no_date | second_date(line: Int) | date_too_late
+
+pub Problem is Shown {
+  fn text(self) -> Text {
+    match self {
+      :no_date => "no line gives the edition's date, as in \"Disponibilização: 05/03/2026\""
+      :second_date(line) => "line {line} gives another date, but a file holds one edition"
+      :date_too_late => "the edition's date is too far in the future"
+    }
+  }
+}
+
+// These end a line too, though they don't count in the lines' numbers.
+const other_breaks = ascii_set("\r\u{c}")
+
+pub fn join(edition: Str, rules: Rules) -> Joined {
+  labels = Phrases.of(rules.date_labels)
+  ignored = Phrases.of(rules.ignored_lines)
+  markers = Markers.of(rules)
+  ascii = plain.to_ascii(edition)
+  var available: Date? = none, text = "", file_lines = List<Int>()
+  for index, file_line in ascii.lines() {
+    for line in file_line.split_in(other_breaks) {
+      var tokens = Tokens(line)
+      if labeled_date(line, labels) is some(date) {
+        if available is some(known) and known != date { fail Problem.second_date(index + 1) }
+        available = date
+      } else if markers.framed_title(line) is some(title) {
+        text.add("{title} -")  // It has to start its line, to belong to the heading below.
+      } else if not ignored.eat_capitalized(edit tokens) {
+        text.add(line)
+      }
+
+      text.push('\n')
+      file_lines.push(index + 1)
+    }
+  }
+
+  Joined { available: available else fail Problem.no_date, text, file_lines }
+}
+
+fn labeled_date(line: Str, labels: Phrases) -> Date? {
+  var tokens = Tokens(line)
+  if not labels.eat_capitalized(edit tokens) or tokens.next()?.kind != :mark(':') { return none }
+  while tokens.next() is some(token) {
+    if token.kind is :date(date) { return date }
+  }
+
+  none
+}
