@@ -198,6 +198,13 @@ test "an erratum that takes back the ruling's words along with others goes to a 
   expect outcomes([ruling(2, grant)], [(3, printing(grant)), (5, reversal)]) == "unclear 5"
 }
 
+test "a verb in capitals keeps its pronoun" {
+  expect outcomes([ruling(2, "Cite-se o réu.")], [(3, printing("CITE-se o réu."))]) == "stands 3"
+
+  reversal = republishing("ONDE se lê {grant} LEIA-se Nego.")
+  expect outcomes([ruling(2, grant)], [(3, printing(grant)), (5, reversal)]) == "unclear 5"
+}
+
 // An erratum that takes back the words from `start` up to `end` of a text.
 fn striking(text: Str, start: Int, end: Int, replacement: Str) -> Text {
   words = text.words().list()[start..end].join(" ")
