@@ -164,6 +164,15 @@ test "what an erratum takes back doesn't count" {
   expect notice.struck.map(text => text.has(Wording.of("audiência"))) == [false, true]
 }
 
+test "an erratum's phrases are found, whatever their capitals and hyphens" {
+  joints = [" ", "-", "- ", " - ", "-\n"]
+  strike = "Onde se{each(joints)}{each("lê", "LÊ")}"
+  mend = "{each("leia", "LEIA")}{each(joints)}{each("se", "Se", "SE")}"
+  [notice] =
+    notices_in("ERRATA\nProcesso {case_a} - {strike} Defiro, {mend} Nego.") else panic("one")
+  expect notice.kind == :erratum and notice.struck == [Wording.of("Defiro")]
+}
+
 test "lines under a list of lawyers are titles until a sentence ends" {
   lawyers = each(
     "- ADV: ANA (OAB 1/SP).",
