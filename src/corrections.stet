@@ -96,21 +96,19 @@ pub fn Parts.unchanged(body: [Token], own_size: Size) -> Parts {
   Parts { preamble: body, own: body[..own_size], late: body[own_size..] }
 }
 
-const strike = ["onde", "se", "le"]
-
 pub fn Parts.amended(body: [Token], own_size: Size) -> Parts {
   claim every token in result.own {
     any at in 0..min(own_size, body.size) { body[at] == token }
   }
 
-  var parts = Parts { preamble: body }, kept_from = 0, opening: Size? = none
+  var parts = Parts { preamble: body }, kept_from = 0, opening: (Size, Size)? = none
   for at in 0..body.size {
     rest = body[at..]
-    if opening is none and spells(rest, strike) { opening = at }
-    if opening is some(start) and (rest[0].key() == "leiase" or spells(rest, ["leia", "se"])) {
+    if opening is none and size_of_phrase(rest, "ondesele") is some(size) { opening = (at, size) }
+    if opening is some((start, size)) and size_of_phrase(rest, "leiase") is not none {
       if parts.struck.is_empty() { parts.preamble = body[..start] }
       parts.keep(body[kept_from..start], own_size - kept_from)
-      parts.struck.push(body[start + strike.size..at])
+      parts.struck.push(body[start + size..at])
       (kept_from, opening) = (at, none)
     }
   }
@@ -130,6 +128,14 @@ fn Parts.keep(edit self, tokens: [Token], own_count: Int) {
 // Whether the first "leia-se" is surely this notice's.
 pub fn Parts.has_own_change(self) -> Bool { @own.size > @preamble.size }
 
-fn spells(tokens: [Token], words: [Str]) -> Bool {
-  tokens.size >= words.size and every at, word in words { tokens[at].is_one_of([word]) }
+// How many of the first tokens spell these letters, however spaces and hyphens divide them.
+fn size_of_phrase(tokens: [Token], letters: Str) -> Size? {
+  var rest = letters
+  for at, token in tokens {
+    if at > 0 and token.kind is :mark('-') { continue }
+    rest = try rest.strip_prefix(try token.key())
+    if rest.is_empty() { return at + 1 }
+  }
+
+  none
 }

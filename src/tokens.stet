@@ -90,6 +90,12 @@ fn read_kind(edit cursor: Cursor) -> Kind? {
   :mark(first)
 }
 
+// These belong to their verb even if its case differs, as in "CITE-se" and "Cite-Se".
+const pronouns = [
+  "Se", "se", "me", "lhe", "lhes", "o", "a", "os", "as", "lo", "la", "los", "las", "no", "na",
+  "nos", "nas",
+]
+
 // Hyphens join, since "cite-se" can't be told from "inti-mação" when a line breaks there.
 fn skip_word(edit cursor: Cursor) {
   loop {
@@ -99,10 +105,11 @@ fn skip_word(edit cursor: Cursor) {
     if ahead.skip_line_break() { ahead.eat("-") }  // The next line may repeat the hyphen.
 
     // A change of case, as in "Vistos-Processo", shows that the hyphen was a dash.
-    next = ahead.peek() else return
-    if not next.is_letter() or (next is 'a'..='z') != (letters.bytes.last() is some('a'..='z')) {
-      return
-    }
+    var after = copy ahead
+    next = after.eat_letters()
+    first = next.get(0) else return
+    changes_case = (first is 'a'..='z') != (letters.bytes.last() is some('a'..='z'))
+    if changes_case and not pronouns.has(next) { return }
 
     var lawyer = copy ahead
     if registration.read_at(edit lawyer) is not none { return }

@@ -29,10 +29,10 @@ test "a word is the same wherever its line breaks" {
 }
 
 test "a verb and its pronouns are one word, whichever has capitals" {
-  (verb, pronouns) = each(("Cite", "se"), ("Faça", "se-lhe"), ("Intimá", "los"), ("Defiro", "o"))
+  (verb, suffix) = each(("Cite", "se"), ("Faça", "se-lhe"), ("Intimá", "los"), ("Defiro", "o"))
   written = each(verb, verb.replace("á", "a").replace("ç", "c").upper_ascii())
-  ending = if pronouns == "se" { each("se", "Se") } else { pronouns }
-  expect keys("{written}-{each("", "\n")}{ending}") == keys("{verb}-{pronouns}")
+  ending = if suffix == "se" { each("se", "Se") } else { suffix }
+  expect keys("{written}-{each("", "\n")}{ending}") == keys("{verb}-{suffix}")
 }
 
 test "a hyphen doesn't hide a lawyer" { expect keys("ANA LIMA-OAB/SP 77") == "ana lima OAB/SP77" }
