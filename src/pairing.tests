@@ -89,6 +89,12 @@ test "a ruling is published though a line breaks inside its date" {
   expect outcomes([ruling(2, text)], [(3, printing(text.replace("bro", "-\nbro")))]) == "stands 3"
 }
 
+test "a ruling is published though it, or the sentence before it, ends in a não" {
+  question = "Diga se aceita ou não."
+  text = each(question, "Cite-se o réu.")
+  expect outcomes([ruling(2, text)], [(3, printing("{question} Cite-se o réu."))]) == "stands 3"
+}
+
 test "the same wording twice is told apart by date, or not at all" {
   rulings = [ruling(2, grant), ruling(9, grant)]
   expect outcomes(rulings, [(3, printing(grant)), (10, printing(grant))]) == "stands 3, stands 10"
