@@ -52,3 +52,27 @@ test "a match is full just when the words appear in a row" (
     fit(ruling.map(word => word.name).join(" "), notice.map(word => word.name).join(" ")).percent()
   expect (percent == 100) == is_in_a_row
 }
+
+type Piece = nao | defiro | pedido
+
+// Each word comes with whether it ends its sentence.
+fn sentences(words: [(Piece, Bool)]) -> Text {
+  words.map(((word, is_last)) => "{word.name}{if is_last { "." } else { "" }}").join(" ")
+}
+
+test "any unbroken part of a text is found in it, unless it leaves out the não that denies it" (
+  above: List<(Piece, Bool)>,
+  first: (Piece, Bool),
+  rest: List<(Piece, Bool)>,
+  below: List<(Piece, Bool)>,
+) {
+  excerpt = [first] + rest
+  is_found = fit(sentences(excerpt), sentences(above + excerpt + below)).percent() == 100
+  if above.last() != (Piece.nao, false) { expect is_found }
+  if above == [(Piece.nao, false)] and first.0 != :nao and below.is_empty() { expect not is_found }
+}
+
+test "a não denies the next word across any mark but a sentence's end" {
+  expect fit("defiro", "Não{each(" ", ", ", " - ", " \"", "\n", "... ")}defiro").percent() == 0
+  expect fit("Defiro", "Não{each(".", "?", "!", ").")} Defiro").percent() == 100
+}
