@@ -33,7 +33,7 @@ Sections' titles
 
 Wording
 - Capitals, accents, punctuation and line breaks don't matter, except at a hyphen. That joins two words into one, unless the case changes there and the second isn't a pronoun. So "CITE-se" is "Cite-se", but "Procurador-Geral" isn't "PROCURADOR-GERAL".
-- "Não" counts as part of the next word.
+- A word that follows "não" in its sentence differs from the same word elsewhere.
 - Of a case's rulings, the one that fits a notice best takes its words, however often they're printed, and the others can match only what's left. One of under five words that matches that way goes to a clerk.
 - Among rulings with the same wording, a notice goes to the one that was already issued and is still unpublished. Rulings that wording can't tell apart go to a clerk.
 - The "later case number" of rule 8 may be the notice's own. A close match begins before it if at least as much of the match is there as after it, or if its words lead up to the number.

@@ -13,16 +13,19 @@ pub type Percent = Int where 0 <= it <= 100
 const gap: u8 = '|'
 
 pub fn Wording.of_tokens(tokens: [Token]) -> Wording {
-  var words: List<u8> = [' ']
+  var words: List<u8> = [' '], follows_not = false, stops = 0
   for token in tokens {
+    if token.kind is :mark('.' | '?' | '!') { stops += 1 }
     key = token.key() else continue
 
-    // "Não" joins the next word, so that "conheço do recurso" isn't found in its own denial.
+    // "Não" marks the next word of its sentence, so that "conheço do recurso" isn't found in its
+    // own denial. A row of dots ends no sentence.
+    if follows_not and stops != 1 { words.push('_') }
     words.extend(key)
-    words.push(if key == "nao" { '_' } else { ' ' })
+    words.push(' ')
+    (follows_not, stops) = (key == "nao", 0)
   }
 
-  if words.ends_with("_") { words.push(' ') }
   Wording { words }
 }
 
