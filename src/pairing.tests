@@ -57,6 +57,11 @@ test "a ruling inside another doesn't share its notice" {
   expect outcomes(rulings, [(3, printing(grant))]) == "stands 3, unmatched"
 }
 
+test "a ruling's misprinted notice doesn't publish a shorter ruling inside it" {
+  rulings = [ruling(2, grant), ruling(2, "{grant} Prazo de 15 dias.")]
+  expect outcomes(rulings, [(3, printing("{grant} Prazo de 5 dias."))]) == "unclear 3, unclear 3"
+}
+
 test "a second copy of a ruling in its notice doesn't publish another ruling" {
   long = "{grant} {hearing}"
   expect outcomes([ruling(2, grant), ruling(2, long)], [(3, printing("Ementa: {long} {long}"))])
