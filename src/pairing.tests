@@ -62,6 +62,30 @@ test "a ruling's misprinted notice doesn't publish a shorter ruling inside it" {
   expect outcomes(rulings, [(3, printing("{grant} Prazo de 5 dias."))]) == "unclear 3, unclear 3"
 }
 
+test "no one slip in three or more added words makes a notice the shorter ruling's" {
+  words = "Cite-se logo o réu por carta com aviso".words().list()
+  added = words[..each(3..9)]
+  var printed = copy added
+  printed[each(0..added.size)] = each("errado", "")
+  layout = each("{grant} @.", "@. {grant}")
+  long = layout.replace("@", added.join(" "))
+  misprint = layout.replace("@", printed.join(" "))
+  rulings = [ruling(2, grant), ruling(2, long)]
+  (earlier, notice) = each(("", printing(misprint)), (printing(long), republishing(misprint)))
+  expect outcomes(rulings, [(3, earlier), (4, notice)]) is "unclear 4, unclear 4"
+    | "unmatched, unclear 4"
+
+  // The shorter ruling's own notice still stands, and so does the longer one's.
+  expect outcomes(rulings, [(3, printing(grant)), (4, printing(misprint))]) == "stands 3, unclear 4"
+  expect outcomes(rulings, [(3, printing(long)), (4, printing(grant))]) == "stands 4, stands 3"
+}
+
+test "the next notice's words don't make a ruling look like a longer one's misprint" {
+  rulings = [ruling(2, grant), ruling(2, "{grant} Prazo de 15 dias.")]
+  expect outcomes(rulings, [(3, printing(grant) + unlisted("Urgência. Prazo de 5 dias."))])
+    == "stands 3, unmatched"
+}
+
 test "a second copy of a ruling in its notice doesn't publish another ruling" {
   long = "{grant} {hearing}"
   expect outcomes([ruling(2, grant), ruling(2, long)], [(3, printing("Ementa: {long} {long}"))])
