@@ -35,6 +35,7 @@ Wording
 - Capitals, accents, punctuation and line breaks don't matter, except at a hyphen. That joins two words into one, unless the case changes there and the second isn't a pronoun. So "CITE-se" is "Cite-se", but "Procurador-Geral" isn't "PROCURADOR-GERAL".
 - A word that follows "não" in its sentence differs from the same word elsewhere.
 - Of a case's rulings, the one that fits a notice best takes its words, however often they're printed, and the others can match only what's left. One of under five words that matches that way goes to a clerk.
+- If a longer ruling loses its words that way, but the notice has a third of those that it adds, both go to a clerk. That's unless the longer one is already published and the notice isn't a correction.
 - Among rulings with the same wording, a notice goes to the one that was already issued and is still unpublished. Rulings that wording can't tell apart go to a clerk.
 - The "later case number" of rule 8 may be the notice's own. A close match begins before it if at least as much of the match is there as after it, or if its words lead up to the number.
 - Printing a published ruling again changes nothing, unless it's marked as a correction. The reprint goes to no ruling, so a later erratum with no date goes to a clerk.

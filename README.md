@@ -105,7 +105,8 @@ Text that isn't a notice's own is counted for it:
 The wording misleads:
 - A short ruling, such as `Cite-se.`, matches the notice of a ruling that's missing from the list.
 - A notice quotes a precedent, or an earlier ruling, with the words of another of its case's rulings.
-- A ruling only adds a few words to another of its case's, and its notice misprints those words.
+- A ruling adds only a word or two to another of its case's, and its notice misprints them. With
+  more added words it takes several slips, or a notice that falls below `match_percent`.
 - With `complete_percent` under 100, a close match may say the opposite. If it begins in the notice,
   words from an unlisted notice after it may make up its percentage.
 

@@ -299,12 +299,41 @@ fn share_out(
       winner_is_served(contest, bids, best, rivals, settled)
     }
 
-    shares += settled
+    misprints = bids.filter(bid => {
+      bid.fit.total > best.fit.total
+        and bid.fit.score() < best.fit.score()
+        and not next_bids.any(next => next.ruling == bid.ruling)
+        and may_be_misprinted(histories[bid.ruling], histories[best.ruling].ruling, notice, rules)
+    })
+
+    shares += disputed(settled, misprints)
     bids = next_bids.filter(bid => not rivals.any(rival => rival.ruling == bid.ruling))
     is_first = false
   }
 
   shares
+}
+
+// Whether a notice that seems to be a shorter ruling's may be this one's, with a slip in the words
+// that it adds. A slip costs the next word too, so finding a third of them is enough.
+fn may_be_misprinted(history: History, shorter: Ruling, notice: Notice, rules: Rules) -> Bool {
+  if not notice.is_correction() and history.outcome(rules) is :stands(_) { return false }
+  wording = history.ruling.wording
+  in_both = wording.fit_in(shorter.wording).found
+  fit = wording.fit_in_first(notice.wording, notice.sure_words else notice.wording.word_count())
+  added = fit.total - 1 - in_both
+  3 * (fit.found - in_both) >= added
+}
+
+// A clerk has to choose between the rulings that a notice prints and those that it may misprint.
+fn disputed(printed: [Share], misprints: [Bid]) -> List<Share> {
+  if misprints.is_empty() { return printed }
+  printed.map(share => Share { ..share, doubt: share.doubt else :same_wording })
+    + misprints.map(bid => Share {
+      ruling: bid.ruling,
+      percent: bid.fit.percent(),
+      doubt: :same_wording,
+    })
 }
 
 // Courts repeat their formulas, so a notice goes to the rivals that still await one.

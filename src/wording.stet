@@ -135,8 +135,8 @@ pub fn Fit.percent(self) -> Percent {
   @found * 100 / @total
 }
 
-// Orders the rulings that fit one notice. A long ruling beats a short one that it contains, unless
-// most of the words that it adds are missing.
+// Orders the rulings that fit one notice. A long ruling beats a short one that it contains only if
+// most of the words that it adds are found.
 pub fn Fit.score(self) -> Int { @found - (@total - @found) }
 
 // Short of a word-for-word match, a word counts as found if it follows the same word in both texts.
