@@ -72,8 +72,8 @@ test "no one slip in three or more added words makes a notice the shorter ruling
   misprint = layout.replace("@", printed.join(" "))
   rulings = [ruling(2, grant), ruling(2, long)]
   (earlier, notice) = each(("", printing(misprint)), (printing(long), republishing(misprint)))
-  expect outcomes(rulings, [(3, earlier), (4, notice)]) is "unclear 4, unclear 4"
-    | "unmatched, unclear 4"
+  found = outcomes(rulings, [(3, earlier), (4, notice)])
+  expect found is "unclear 4, unclear 4" | "unmatched, unclear 4"
 
   // The shorter ruling's own notice still stands, and so does the longer one's.
   expect outcomes(rulings, [(3, printing(grant)), (4, printing(misprint))]) == "stands 3, unclear 4"

@@ -69,7 +69,9 @@ test "any unbroken part of a text is found in it, unless it leaves out the não 
   excerpt = [first] + rest
   is_found = fit(sentences(excerpt), sentences(above + excerpt + below)).percent() == 100
   if above.last() != (Piece.nao, false) { expect is_found }
-  if above == [(Piece.nao, false)] and first.0 != :nao and below.is_empty() { expect not is_found }
+  if first.0 != :nao {
+    expect fit(sentences(excerpt), "não {sentences(excerpt)}").percent() < 100
+  }
 }
 
 test "a não denies the next word across any mark but a sentence's end" {
