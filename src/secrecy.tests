@@ -42,6 +42,15 @@ test "a sealed name is left out of open cases too, however it's written" {
   ])[1] == Caption { id: none, parties: "João Melo", is_sealed: false }
 }
 
+test "a sealed name is left out though it has a title, or runs into other words" {
+  rulings = [
+    listed(case_a, "1", "Sra. Ana Lima & Rui Lima", true),
+    listed(case_b, "despachoAnaLima", "Ana Lima; Rui Lima", false),
+  ]
+  expect captions(rulings)[1] == Caption { id: none, parties: none, is_sealed: false }
+  expect Seal.of(rulings).file_name(FileName("intimaçãoRuiLima.txt")) is none
+}
+
 test "a sealed name may have one word, or be in another script" {
   (sealed, open) = each(
     ("Ré: Petrobras", "PETROBRAS"),
