@@ -51,6 +51,25 @@ test "a sealed name is left out though it has a title, or runs into other words"
   expect Seal.of(rulings).file_name(FileName("intimaçãoRuiLima.txt")) is none
 }
 
+test "a name is no open case's party, whatever stands beside it in a sealed entry" (
+  left: Text,
+  right: Text,
+) {
+  open = each("Ana Lima", "ANA LIMA (autora)", "Espólio de Ana Lima")
+  expect captions([
+    listed(case_a, "1", "{left} Ana Lima {right}", true),
+    listed(case_b, open, "{open}; Mariana Limeira", false),
+  ])[1] == Caption { id: none, parties: "Mariana Limeira", is_sealed: false }
+}
+
+test "a file's name is left out, whatever sets a sealed name off in it" {
+  seal = Seal.of([listed(case_a, "1", "Álvaro Sá", true)])
+  joint = each("", " ", "_", "-", ".", "/", "2", "%20")
+  words = [each("", "intimação", "DJE"), "Álvaro", "Sá", each("", "Cópia", "DJE")]
+  expect seal.file_name(FileName(words.join(joint))) is none
+  expect seal.file_name(FileName("Álvaro{joint}Santos")) is not none
+}
+
 test "a sealed name may have one word, or be in another script" {
   (sealed, open) = each(
     ("Ré: Petrobras", "PETROBRAS"),
