@@ -58,7 +58,8 @@ Sealed cases
 - The list alone says what's sealed, and one sealed ruling seals its case.
 - A sealed ruling whose id has letters is shown by its line in the list.
 - A sealed name is also left out where it's an open case's party, or is in an id or a file's name. An open case's parties show no sign of the omission. If neighboring parties together spell a sealed name, none of that ruling's parties is shown.
-- A sealed name is a party as the list gives it, the same without a label ("Ré:") or a bracket, or two or more words in it that marks or a role ("Espólio de") set off. It may be in any script. A name that's shortened or spelled differently isn't recognized.
+- A sealed name is a party as the list gives it, the same without a label ("Ré:") or a bracket, or two or more words in it that marks or a role ("Espólio de") set off. It may be in any script, and capitals alone may set it off, as in "despachoAnaLima". A name that's shortened or spelled differently may not be recognized.
+- An open case's party is also left out if its name is two to ten words in a row of a sealed entry, whatever stands around them. So a sealed "Ana Lima Souza" hides an open "Ana Lima".
 - Neither the report nor an error quotes a ruling or the gazette. An error gives its file's name as it was typed, even if that has a sealed name.
 
 Inputs

@@ -23,7 +23,12 @@ pub FileName is Ordered
 pub fn FileName.new(text: Str) -> FileName { FileName { text } }
 
 // Names are kept as bare letters, so that "Ana Lima" is also found in "ana-lima.txt".
-pub type Seal { cases: Set<CaseNumber>, names: Set<Text>, longest_name: Size }
+pub type Seal {
+  cases: Set<CaseNumber>,
+  names: Set<Text>,
+  longest_name: Size,
+  runs: Set<Text>,  // the runs of words in sealed entries, any of which may be a name
+}
   claim every name in @names { name.size <= @longest_name }
 
 // Whether it knows every sealed case in the list, and every party that any row gives for one.
@@ -59,10 +64,10 @@ pub fn Seal.of(rulings: [Ruling]) -> Seal {
     if ruling.identity.is_sealed { cases.add(ruling.case) }
   }
 
-  names = rulings
-    .filter(ruling => cases.has(ruling.case))
-    .flat_map(ruling => ruling.identity.parties.flat_map(party => names_in(party)))
-  Seal { cases, names: Set.of(names), longest_name: names.map(name => name.size).max() else 0 }
+  sealed = rulings.filter(ruling => cases.has(ruling.case))
+  names = sealed.flat_map(ruling => ruling.identity.parties.flat_map(party => names_in(party)))
+  longest_name = names.map(name => name.size).max() else 0
+  Seal { cases, names: Set.of(names), longest_name, runs: runs_in(sealed) }
 }
 
 // What the report may say about a ruling, exactly as it's printed.
@@ -116,6 +121,7 @@ fn is_only_numbers(id: Str) -> Bool {
 fn Seal.allows(self, text: Str) -> Bool {
   claim if result { @is_clean(words_in(text)) }
 
+  if names_in(text).any(name => @runs.has(name)) { return false }
   words = words_in(text)
   for start in 0..words.size {
     invariant every earlier in 0..start { @begins_no_name(words, earlier, words.size) }
@@ -139,7 +145,23 @@ fn Seal.allows(self, text: Str) -> Bool {
 const not_letters = ascii_set_where(c => not c.is_letter())
 
 fn words_in(text: Str) -> List<Text> {
-  folded(text).split_in(not_letters).filter(word => not word.is_empty()).map(word => copy word)
+  folded(split_at_capitals(text))
+    .split_in(not_letters)
+    .filter(word => not word.is_empty())
+    .map(word => copy word)
+}
+
+// Turns "DJEAnaLima" into "DJE Ana Lima".
+fn split_at_capitals(text: Str) -> Text {
+  chars = text.char_list()
+  var spaced = ""
+  for at, char in chars {
+    neighbors = chars[max(at - 1, 0)..min(at + 2, chars.size)]
+    if unicode.is_upper(char) and neighbors.any(each => unicode.is_lower(each)) { spaced.push(' ') }
+    spaced.push_char(char)
+  }
+
+  spaced
 }
 
 fn letters_of(text: Str) -> Text { words_in(text).join("") }
@@ -159,13 +181,14 @@ fn folded(text: Str) -> Text {
   unicode.fold_simple(kept)
 }
 
-const clause_marks = ascii_set(",:()[]\"-/")
+const clause_marks = ascii_set(",:()[]\"-/&")
 const brackets = ascii_set("([")
 
 // Words that stand beside a name with no mark between, as in "Espólio de Ana Lima".
 const roles: List<Text> = [
   "autor", "autora", "reu", "re", "requerente", "requerido", "requerida", "menor", "espolio",
-  "representado", "representada", "assistido", "assistida", "por",
+  "representado", "representada", "assistido", "assistida", "por", "exequente", "executado",
+  "executada", "herdeiros", "sr", "sra", "dr", "dra", "cpf", "cnpj",
 ]
 
 // A party as it's listed, the same without its label or bracket, and any full names inside it, as
@@ -178,7 +201,7 @@ fn names_in(party: Str) -> List<Text> {
   var names: List<Text> = [letters_of(party), letters_of(after_label else label)]
   for clause in text.split_in(clause_marks) {
     words = words_in(clause)
-    for person in words.split_where(word => word is "e" | "x" | "v" | "vs") {
+    for person in words.split_where(word => word is "e" | "x" | "v" | "vs" | "versus" | "contra") {
       if is_full_name(person) { names.push(person.join("")) }
       for part in person.split_where(word => roles.has(word)) {
         name = if part is ["de" | "da" | "do", ..] { part[1..] } else { part }
@@ -191,3 +214,20 @@ fn names_in(party: Str) -> List<Text> {
 }
 
 fn is_full_name(words: [Text]) -> Bool { words.count(word => word.size > 1) >= 2 }
+
+// Without a limit, an entry that lists hundreds of people would have too many runs to keep.
+const max_name_words = 10
+
+fn runs_in(rulings: [Ruling]) -> Set<Text> {
+  var runs = Set<Text>()
+  for party in rulings.flat_map(ruling => ruling.identity.parties) {
+    words = words_in(party)
+    for start in 0..words.size {
+      for end in start..=min(start + max_name_words, words.size) {
+        if is_full_name(words[start..end]) { runs.add(words[start..end].join("")) }
+      }
+    }
+  }
+
+  runs
+}

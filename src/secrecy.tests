@@ -56,10 +56,11 @@ test "a name is no open case's party, whatever stands beside it in a sealed entr
   right: Text,
 ) {
   open = each("Ana Lima", "ANA LIMA (autora)", "Espólio de Ana Lima")
+  stranger = "Mariana Lima{"z".repeat(left.size + right.size)}"  // It's too long to be drawn.
   expect captions([
     listed(case_a, "1", "{left} Ana Lima {right}", true),
-    listed(case_b, open, "{open}; Mariana Limeira", false),
-  ])[1] == Caption { id: none, parties: "Mariana Limeira", is_sealed: false }
+    listed(case_b, open, "{open}; {stranger}", false),
+  ])[1] == Caption { id: none, parties: stranger, is_sealed: false }
 }
 
 test "a file's name is left out, whatever sets a sealed name off in it" {
