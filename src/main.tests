@@ -552,3 +552,20 @@ test "a precedent's bracket runs on from the lawyers' own line" with scenarios {
       == second_only_cited()
   })
 }
+
+test "a correction in UTF-8 is read under a page header in Latin-1" with scenarios {
+  on_a_machine(() => {
+    accents: [u8; 2] = [0xe7, 0xe3]
+    write_file("new.txt", concat([
+      "Disponibiliza",
+      accents,
+      "o: 09/03/2026\nREPUBLICAÇÃO\nProcesso {case_a} - Cite-se.",
+    ]))
+    result = check(
+      ["7,{case_a},05/03/2026,1/SP,Cite-se.,no,"],
+      "Processo {case_a} - Cite-se. OAB 1/SP",
+      options: "new.txt",
+    )
+    expect result.stdout.lines()[2] == "Published incompletely: needs republication (1)"
+  })
+}
