@@ -60,3 +60,20 @@ test "a file may be UTF-8 or Latin-1" {
   expect decode("\u{feff}não") == "não"
   expect decode(['n', 0xe3, 'o']) == "não"
 }
+
+test "each word is read in its own encoding" (pieces: List<(u8, Bool)>) {
+  words = ["REPUBLICAÇÃO ", "urgência\n", "à ", "nº ", "Órgão "]
+  var text = "ré ", bytes = copy text.bytes
+  for (pick, is_utf8) in pieces {
+    word = words[Int(pick) % words.size]
+    text.add(word)
+    if is_utf8 { bytes.extend(word) } else { bytes += word.char_list().map(char => u8(Int(char))) }
+  }
+
+  expect decode(bytes) == text
+}
+
+test "a Latin-1 capital before a quote or a hard space isn't taken for UTF-8" {
+  bytes: List<u8> = [0xe9, ' ', each(0xc3, 0xc9, 0xca), each(0x93, 0x94, 0xa0, 0xbb)]
+  expect decode(bytes) == Text.from_latin1(bytes)
+}
