@@ -20,7 +20,7 @@ That prints [example/report.txt](example/report.txt). The exit code is 0 if noth
 | Published | a complete notice stands |
 
 ## Inputs
-Files may be in UTF-8 or Latin-1.
+Files may be in UTF-8, Latin-1 or a mix of the two.
 
 **The list** is CSV, separated by commas or semicolons. It needs these columns, under either name.
 List all of a case's rulings for the period, so that one's notice can't pass for another's.

@@ -1,10 +1,23 @@
 // Makes text from any of the court's systems comparable.
 import unicode
 
-// Reads UTF-8, or else the Latin-1 that older systems export.
+// Reads UTF-8, the Latin-1 that older systems export, or a file that was put together from both.
 pub fn decode(bytes: [u8]) -> Text {
-  text = bytes.utf8() else return Text.from_latin1(bytes)
-  text.trim_prefix("\u{feff}")
+  unmarked = bytes.strip_prefix("\u{feff}") else bytes
+  if unmarked.utf8() is some(text) { return text }
+  if not has_utf8_letter(unmarked) { return Text.from_latin1(unmarked) }
+  var mixed = ""
+  for run in unmarked.chunks_by(byte => byte < 128) {
+    if run.utf8() is some(text) { mixed.add(text) } else { mixed.add(Text.from_latin1(run)) }
+  }
+
+  mixed
+}
+
+// Latin-1 can pass for UTF-8 where a mark follows an accented capital, as in "IRMÃ»". So this looks
+// only for common letters whose second bytes are no such marks.
+fn has_utf8_letter(bytes: [u8]) -> Bool {
+  ["Ã", "Ç", "É", "á", "ã", "ç", "é", "ê", "ó"].any(letter => bytes.contains(letter))
 }
 
 // Drops accents and typography, but keeps capitals and line breaks.
