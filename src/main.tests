@@ -569,3 +569,11 @@ test "a correction in UTF-8 is read under a page header in Latin-1" with scenari
     expect result.stdout.lines()[2] == "Published incompletely: needs republication (1)"
   })
 }
+
+test "a correction doesn't replace itself if its edition is given twice" with scenarios {
+  on_a_machine(() => {
+    row = "7,{case_a},05/03/2026,1/SP,Cite-se.,no,"
+    edition = "REPUBLICAÇÃO\nProcesso {case_a} - Cite-se. OAB 1/SP"
+    expect check([row], edition, options: "day.txt") == check([row], edition)
+  })
+}
