@@ -577,3 +577,22 @@ test "a correction doesn't replace itself if its edition is given twice" with sc
     expect check([row], edition, options: "day.txt") == check([row], edition)
   })
 }
+
+type Treatments = List<Treatment> where it.size <= 6
+
+test "a copy of an edition changes nothing, but another file of its day counts" (
+  treatments: Treatments,
+) with scenarios {
+  on_a_machine(() => {
+    row = "7,{case_a},05/03/2026,1/SP,{grant},no,"
+    edition =
+      treatments.map(each => each.edition).join("\n").replace("CASE", case_a).replace("TEXT", grant)
+    alone = check([row], edition)
+    write_file("other.txt", "Disponibilização: 06/03/2026\n{edition}\n")
+    expect check([row], edition, options: "other.txt") == alone
+
+    divided = check([row], "Processo {case_b} - Nego.", options: "other.txt")
+    expect divided.stdout
+      == alone.stdout.replace("day.txt", "other.txt").replace("1 edition", "2 editions")
+  })
+}
