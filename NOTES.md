@@ -64,4 +64,5 @@ Sealed cases
 
 Inputs
 - One unreadable row, rule or edition refuses the whole run. Wrong check digits in the list only get a remark.
+- A file with the same text as an earlier one is skipped. Different files with one date are all read.
 - "Today" is the day of the latest edition supplied. Missing editions get a warning, and change no status.

@@ -4,6 +4,7 @@ import io
 import json
 import system
 import time { Date }
+import xxh
 import ./audit
 import ./docket { Ruling }
 import ./gazette { Edition, Notice }
@@ -62,9 +63,10 @@ type Gazette {
 // Keeps only the notices that mention a listed case.
 fn read_gazette(files: [cli.File], rulings: [Ruling], rules: Rules) -> Gazette {
   listed = Set.of(rulings.map(ruling => ruling.case))
-  var all = Gazette {}
+  var all = Gazette {}, fingerprints = Set<u64>()
   for file in files {
     text = read_text(file)
+    if not fingerprints.add(xxh.xxh64(text)) { continue }  // It's a copy of an earlier file.
     var has_notices = false
     edition = gazette.read(file.text(), text, rules, notice => {
       has_notices = true
