@@ -1,0 +1,25 @@
+#!/usr/bin/env python3
+# Runs the built program on a notice with a very long list of cases, one to a line.
+import os, subprocess
+
+CASE = "1000001-51.2026.8.26.0100"
+MAX_SECONDS = 20  # A run takes under a second, or minutes if it's quadratic.
+
+with open("rules.json", "w") as rules:
+    rules.write("{}")
+with open("list.csv", "w") as rows:
+    rows.write(f"id,case,issued,sealed,parties,lawyers,text\n1,{CASE},2/3/2026,no,,1/SP,Cite-se.\n")
+
+
+def check(above, line, below):
+    with open("day.txt", "w", encoding="utf-8") as edition:
+        edition.write(f"Disponibilização: 03/03/2026\nProcesso {CASE} - {above}\n")
+        edition.writelines(line.format(f"{n:07}-00.2026.8.26.0100") + "\n" for n in range(150_000))
+        edition.write(f"{below}\nProcesso {CASE} - Cite-se. - ADV: ANA (OAB 1/SP)\n")
+
+    command = [os.environ["PROGRAM"], "--rules", "rules.json", "list.csv", "day.txt"]
+    run = subprocess.run(command, capture_output=True, text=True, timeout=MAX_SECONDS)
+    assert "\nPublished (1)\n" in run.stdout, (above, line, below, run.stderr)
+
+
+check("Suspendo os seguintes:", "Processo {};", "Intime-se.")
