@@ -22,4 +22,8 @@ def check(above, line, below):
     assert "\nPublished (1)\n" in run.stdout, (above, line, below, run.stderr)
 
 
-check("Suspendo os seguintes:", "Processo {};", "Intime-se.")
+# The list may be a heading, be hidden by the line above, or turn out to be part of a sentence.
+for above in ["Suspendo os seguintes:", "Nego. - ADV: IVO (OAB 2/RJ)"]:
+    for line in ["Processo {};", "Processo {},", "Processo {} e", "Processo {}"]:
+        for below in ["Intime-se.", f"Processo {CASE} - Intime-se."]:
+            check(above, line, below)
