@@ -48,13 +48,14 @@ pub fn Body.runs_on(self, is_correction: Bool, rest: Tokens) -> Bool {
   }
 
   if heading.ends_with_lawyers(@tokens) { return false }
-  has_title = is_correction or @is_in_titles()
-  if not has_title and heading.runs_on(@tokens) { return true }
+  if not is_correction and @ends_in_mid_sentence() { return true }
   if not leaves_bracket_open(@tokens) { return false }
 
   // Where a heading is expected, a bracket has to be closed after it to make it a citation.
-  not (has_title or @ends_in_labeled_list()) or closes_bracket(rest)
+  not (is_correction or @is_in_titles() or @ends_in_labeled_list()) or closes_bracket(rest)
 }
+
+pub fn Body.ends_in_mid_sentence(self) -> Bool { not @is_in_titles() and heading.runs_on(@tokens) }
 
 // Whether this is a bracket on the last line, with no lawyers' label or registration after it.
 spec fn opens_aside(lines: [Token], at: Int) -> Bool {

@@ -3,7 +3,7 @@ import time { Date }
 import ./body { Body }
 import ./case_number { CaseNumber }
 import ./corrections { Kind, Markers, Parts }
-import ./heading
+import ./heading { Headings }
 import ./pages { Joined }
 import ./phrases { Phrases }
 import ./registration { Registration }
@@ -75,14 +75,15 @@ type Draft {
 
 // Passes on each draft with the size of its text, which leaves out the next section's titles.
 fn each_draft(text: Str, rules: Rules, found: fn(Draft, Size)) {
-  openers = Phrases.of(rules.headings)
+  var headings = Headings(Phrases.of(rules.headings))
   markers = Markers.of(rules)
   var tokens = Tokens(text), open: Draft? = none
   loop {
     here = copy tokens
     token = tokens.next() else break
     if token.starts_line
-        and open_draft(here, openers, markers) is some((draft, rest))
+        and may_open(open, here, markers)
+        and open_draft(here, edit headings, markers) is some((draft, rest))
         and not (open is some(above) and above.body.runs_on(draft.marked_size is not none, rest)) {
       if open is some(done) { found(done, done.body.size_above_titles()) }
       (open, tokens) = (draft, copy rest)
@@ -94,7 +95,7 @@ fn each_draft(text: Str, rules: Rules, found: fn(Draft, Size)) {
     // The last dash of a title such as "-DESPACHOS-" doesn't join it to the heading below.
     if tokens.from_break_in(token) is some(below)
         and (open is none or open is some(above) and above.body.can_end_at_dash())
-        and open_draft(below, openers, markers) is not none {
+        and open_draft(below, edit headings, markers) is not none {
       tokens = copy below
     }
   }
@@ -111,13 +112,20 @@ fn Draft.push(edit self, take token: Token, here: Tokens, markers: Markers) {
   if is_note { @body.keep_line() }
 }
 
+// Asking this first saves reading a long list of cited cases again from each of its lines.
+fn may_open(above: Draft?, here: Tokens, markers: Markers) -> Bool {
+  var ahead = copy here
+  not (above is some(draft) and draft.body.ends_in_mid_sentence())
+    or markers.read_title(edit ahead) is not none
+}
+
 // Reads a heading, with any correction's title above it, and returns the tokens that follow too.
-fn open_draft(start: Tokens, openers: Phrases, markers: Markers) -> (Draft, Tokens)? {
+fn open_draft(start: Tokens, edit headings: Headings, markers: Markers) -> (Draft, Tokens)? {
   from start
 
   var tokens = start
   title = markers.read_title(edit tokens)
-  cases = try heading.read_at(edit tokens, openers)
+  cases = try headings.read_at(edit tokens)
   line = (try start.peek()).line
   marked_size: Size? = if title is none { none } else { 0 }
   (Draft { line, cases, marked_size, body: Body(title else []) }, tokens)
@@ -153,12 +161,11 @@ fn Draft.finish(self, text_size: Size, edition: Edition, line: Int) -> Notice {
   end = own_part_size(text)
   parts = if is_correction { Parts.amended(text, end) } else { Parts.unchanged(text, end) }
   kept = parts.own + parts.late
-  cited = cited_in(kept, @cases) + cited_in(titles, @cases)
   Notice {
     edition,
     line,
     cases: @cases,
-    cited: Set.of(cited).keys(),
+    cited: Set.of(cases_in(kept) + cases_in(titles)).difference(Set.of(@cases)).keys(),
     lawyers: lawyers_in(parts.own),
     unsure_lawyers: lawyers_in(parts.late),
     wording: Wording.of_tokens(kept),
@@ -220,10 +227,8 @@ fn passages_in(tokens: [Token]) -> List<Wording> {
   passages
 }
 
-fn cited_in(tokens: [Token], own_cases: [CaseNumber]) -> List<CaseNumber> {
-  tokens.filter_map(token => {
-    if token.kind is :case(number) and not own_cases.has(number) { number } else { none }
-  })
+fn cases_in(tokens: [Token]) -> List<CaseNumber> {
+  tokens.filter_map(token => if token.kind is :case(number) { number } else { none })
 }
 
 fn dates_in(tokens: [Token]) -> List<Date> {

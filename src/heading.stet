@@ -12,18 +12,31 @@ const connectives = [
   "nos", "pela", "pelo", "pelos", "com", "ou", "cf", "conforme", "ver", "vide",
 ]
 
+// Reads the headings of one text, from top to bottom.
+pub type Headings {
+  openers: Phrases,
+  ruled_out_to: Int = 0,  // the last line of the latest list of cases that was no heading
+}
+
+pub fn Headings.new(take openers: Phrases) -> Headings { Headings { openers } }
+
 // Reads a heading such as "Processo A" or "Processos A, B e C", and returns its cases.
-pub fn read_at(edit tokens: Tokens, openers: Phrases) -> List<CaseNumber>? {
-  var ahead = tokens, cases = List<CaseNumber>(), heading: List<CaseNumber>? = none
-  if not openers.eat_capitalized(edit ahead) { return none }
+pub fn Headings.read_at(edit self, edit tokens: Tokens) -> List<CaseNumber>? {
+  var ahead = tokens, cases = List<CaseNumber>(), size = 0, last_line = @ruled_out_to
+  if not @openers.eat_capitalized(edit ahead) or ahead.line <= @ruled_out_to { return none }
   while read_case(edit ahead) is some(number) {
-    cases.push_unique(number)
-    if can_follow_heading(ahead.peek()) { (heading, tokens) = (cases, ahead) }
+    cases.push(number)
+    last_line = ahead.line
+    if can_follow_heading(ahead.peek()) { (size, tokens) = (cases.size, ahead) }
     ahead.skip_while(token => token.kind is :mark(',' | ';' | '/') or token.key() == "e")
-    _ = openers.eat_capitalized(edit ahead)
+    _ = @openers.eat_capitalized(edit ahead)
   }
 
-  heading
+  if size > 0 { return Set.of(cases[..size]).keys() }
+
+  // No later part of this list can be a heading either, so a long one needn't be read again.
+  @ruled_out_to = last_line
+  none
 }
 
 fn read_case(edit tokens: Tokens) -> CaseNumber? {

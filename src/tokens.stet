@@ -33,7 +33,7 @@ pub fn Token.is_one_of(self, words: [Str]) -> Bool {
 }
 
 // To look ahead, read from a copy.
-pub type Tokens { cursor: Cursor, line: Int = 1 }
+pub type Tokens { cursor: Cursor, pub readonly line: Int = 1 }
 
 pub fn Tokens.new(ascii: Str) -> Tokens { Tokens { cursor: Cursor(ascii) } }
 
