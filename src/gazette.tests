@@ -105,6 +105,7 @@ test "a title or a note marks its own notice as a correction, and no neighbor" {
     "REPUBLICAÇÃO\nProcesso {case_a} - Cite-se.",
     "Seguem as correções:\nREPUBLICAÇÃO\nProcesso {case_a} - Cite-se.",
     "-DESPACHOS-\nREPUBLICAÇÃO\nProcesso {case_a} - Cite-se.",
+    "REPUBLICAÇÃO-\nPROCESSO {case_a} - Cite-se.",
     "Republicação por incorreção - Processo {case_a} - Cite-se.",
     "RETIFICAÇÃO DA PUBLICAÇÃO DE 03/03/2026:\n\nProcesso {case_a} - Cite-se.",
     "Processo {case_a} (Republicação) - Cite-se.",
@@ -119,6 +120,12 @@ fn framed(text: Str) -> Text {
   (left, right) = each(("-", "-"), ("*", "*"), ("***", "***"), ("==", "=="), ("[", "]"), ("|", "|"))
   space = each("", " ")
   "{left}{space}{text}{space}{right}"
+}
+
+test "a title marks the heading below it, whatever mark ends it" {
+  title = "{each("Errata", "ERRATA")}{each("-", "--", " -", ":", ".", "*", "=", "|")}"
+  expect kinds_between_two_notices("{title}\n{each("Processo", "PROCESSO")} {case_a} - Cite-se.")
+    == [:original, :republication, :original]
 }
 
 test "a title or a note marks the same notice, whatever frames it" {
