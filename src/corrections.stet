@@ -52,12 +52,11 @@ const frame = ascii_set("-*=[]| ")
 
 fn is_frame(token: Token) -> Bool { token.kind is :mark(mark) and frame.has(mark) }
 
-// The title in a line such as "*** ERRATA ***".
+// The title in a line such as "*** ERRATA ***" or "ERRATA-".
 pub fn Markers.framed_title(self, line: Str) -> Str? {
   from line
 
-  marked = line.trim().bytes
-  if not (frame.has(try marked.first()) and frame.has(try marked.last())) { return none }
+  if not frame.has(try line.trim().bytes.last()) { return none }
   title = line.trim().trim_chars(frame)
   var tokens = Tokens(title)
   if @read_title(edit tokens) is not none and tokens.peek() is none { title } else { none }
