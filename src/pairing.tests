@@ -368,6 +368,12 @@ test "no part of an erratum in the next, unlisted notice makes a correction stan
     == outcomes(rulings, [first, (5, correction)]).starts_with("stands")
 }
 
+test "the next notice's note doesn't choose between rulings with the same wording" {
+  late = printing(grant) + unlisted("Nego. (Republicado por incorreção)")
+  expect outcomes([ruling(2, grant), ruling(4, grant)], [(3, printing(grant, "")), (5, late)])
+    == "unclear 5, unclear 5"
+}
+
 const lenient = Rules { complete_percent: 70 }
 
 test "a close match that the court accepts stands if it begins before the later case number" {
