@@ -98,6 +98,31 @@ test "a notice under an unlisted heading publishes nothing, and undoes nothing" 
   }
 }
 
+table Remark | text: Str {
+  ruling     | "Manifeste-se a parte autora sobre a contestação em quinze dias."
+  note       | "(Republicado por incorreção)"
+  date       | "Edição de 03/03/2026."
+  change     | "Onde se lê Lina, leia-se Lima."
+  opening    | "Onde se lê Lina."
+  closing    | "Leia-se Lima."
+}
+
+fn remarks(picks: [Remark]) -> Text { picks.map(pick => pick.text).join(" ") }
+
+test "no words of a correction under an unlisted heading make a ruling published" (
+  own: List<Remark>,
+  late: List<Remark>,
+) {
+  rulings = [2, each(2, 4, 9)].map(day => ruling(day, Remark.ruling.text))
+  first = (Day(3), "Processo {case_a} - {Remark.ruling.text} - ADV:")
+  second = "Processo {case_a} - {remarks(own)} - ADV: ANA (OAB 1/SP)"
+  before = fates(rulings, [first, (5, second)], false)
+  after = fates(rulings, [first, (5, "{second}\nApelação {case_b} - {remarks(late)}")], false)
+  for at, fate in after {
+    expect fate.effective is none or before[at].effective is not none
+  }
+}
+
 // No sentence ends in any of these. One has a ruling's words, and two have a correction's title.
 table TitleLine | text: Str {
   section       | "DESPACHOS"
