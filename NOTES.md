@@ -52,7 +52,7 @@ Corrections
 - Within one day, corrections count as coming after the other notices.
 - An erratum needn't repeat the ruling. It amends the notice whose date it gives, or, if it gives no date and each of the case's earlier notices went to a ruling, the only ruling to have appeared. It has only as much of the wording as that notice and each one since, and any doubt about them.
 - What an erratum takes back doesn't count. If that, or a part of it in quotes, overlaps the ruling or shares two words in a row with it, the ruling goes to a clerk, unless all of it follows the "leia-se". An erratum that prints one ruling sends another to a clerk if what it takes back is more like that one.
-- Any other correction that prints none of the listed rulings sends those that it may concern to a clerk. Words that rule 8 covers count neither as printing a ruling nor as an erratum, and a date or a change among them can raise a doubt but never settles which notice is corrected.
+- Any other correction that prints none of the listed rulings sends those that it may concern to a clerk. Words that rule 8 covers count neither as printing a ruling nor as an erratum, and a date, a change or a correction's note among them can raise a doubt but never settles which notice is corrected.
 
 Sealed cases
 - The list alone says what's sealed, and one sealed ruling seals its case.

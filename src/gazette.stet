@@ -28,6 +28,7 @@ pub data Notice {
   wording: Wording,
   sure_words: Size?,  // how many words are surely its own, if the rest may be the next notice's
   kind: Kind,
+  is_marked_late: Bool,    // whether what makes it a correction may be the next notice's
   struck: List<Wording>,   // what an erratum takes back
   amendments: Wording,     // its words from the first "leia-se" on
   dates: List<Date>,       // one of which may say which notice a correction replaces
@@ -160,6 +161,7 @@ fn Draft.finish(self, text_size: Size, edition: Edition, line: Int) -> Notice {
   is_correction = @marked_size is some(size) and size <= text_size
   end = own_part_size(text)
   parts = if is_correction { Parts.amended(text, end) } else { Parts.unchanged(text, end) }
+  is_marked_late = is_correction and @marked_size is some(size) and size > end
   kept = parts.own + parts.late
   Notice {
     edition,
@@ -176,11 +178,12 @@ fn Draft.finish(self, text_size: Size, edition: Edition, line: Int) -> Notice {
     },
     kind: if not is_correction {
       :original
-    } else if parts.has_own_change() {
+    } else if parts.has_own_change() and not is_marked_late {
       :erratum
     } else {
       :republication
     },
+    is_marked_late,
     struck: parts.struck.flat_map(tokens => passages_in(tokens)),
     amendments: Wording.of_tokens(kept[parts.preamble.size..]),
     dates: dates_in(parts.preamble),

@@ -430,6 +430,7 @@ fn corrected_among(
   claim every bid in result { rivals.has(bid) }
   claim result.is_empty() == rivals.is_empty()
 
+  if correction.is_marked_late { return rivals }
   appeared = rivals.filter(bid => histories[bid.ruling].has_surely_appeared())
   named = appeared.filter(bid => surely_points_at(correction, histories[bid.ruling], rules))
   if not named.is_empty() { return named }
