@@ -95,12 +95,14 @@ pub fn Parts.unchanged(body: [Token], own_size: Size) -> Parts {
   Parts { preamble: body, own: body[..own_size], late: body[own_size..] }
 }
 
+// Only the first `own_size` tokens are surely this notice's.
 pub fn Parts.amended(body: [Token], own_size: Size) -> Parts {
   claim every token in result.own {
     any at in 0..min(own_size, body.size) { body[at] == token }
   }
 
-  var parts = Parts { preamble: body }, kept_from = 0, opening: (Size, Size)? = none
+  var parts = Parts { preamble: body }, kept_from = 0
+  var opening: (Size, Size)? = none  // the position and size of an "onde se lê" that's still open
   for at in 0..body.size {
     rest = body[at..]
     if opening is none and size_of_phrase(rest, "ondesele") is some(size) { opening = (at, size) }

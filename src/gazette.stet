@@ -68,7 +68,7 @@ pub fn read(file: Str, text: Str, rules: Rules, found: fn(Notice)) -> Edition {
 
 // A notice that's still being read.
 type Draft {
-  line: Int,
+  line: Int,  // in the joined text
   cases: List<CaseNumber>,
   marked_size: Size?,  // the body's size when it was first called a correction
   body: Body,

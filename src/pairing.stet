@@ -299,6 +299,7 @@ fn share_out(
       winner_is_served(contest, bids, best, rivals, settled)
     }
 
+    // These are longer than the best, and lost their words to it.
     misprints = bids.filter(bid => {
       bid.fit.total > best.fit.total
         and bid.fit.score() < best.fit.score()
@@ -514,7 +515,7 @@ fn follow(
   suspects.map(at => unsure(at))
 }
 
-// Whether some words that an erratum takes back are more this ruling's than any that it prints.
+// Whether an erratum takes back words that are this ruling's, rather than any that it prints.
 fn takes_back(erratum: Notice, ruling: Ruling, printed: [Share], histories: [History]) -> Bool {
   own = ruling.wording
   alters(erratum, ruling) and erratum.struck.any(text => printed.all(share => {
