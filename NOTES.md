@@ -4,6 +4,14 @@
 - **Does a line end in a full stop if a quote or a bracket closes after it?** It's taken not to. So `Despacho: "Cite-se o réu."` under the lawyers is still a title if another notice follows and a sentence stands above them.
 - **Should a title's words go on counting where they always have?** What counted for a notice still does, so a notice can take in a title that has no line ending in a full stop. See the lines marked "despite rule 9" below.
 - **Should "DESPACHOS:" hide a heading where the lawyers come before the ruling?** By the five-letter rule it does, once that ruling has ended a sentence, since it can't be told from "Nesse sentido:". A line that's all in capitals could be taken for a title instead.
+- **Should a correction stand if it only quotes the ruling?** It does, unless "onde se lê …, leia-se …" takes the words back. So "Fica sem efeito …", "onde se lia" and "passa a constar" publish the ruling that they undo. The rules could list such phrases, or only "Republicação" could stand without a clerk.
+- **Which of a correction's dates names a notice?** Any before its first "onde se lê" does, even a ruling's date of issue, and none after it. If it prints a ruling that has already appeared, its dates leave the other rulings alone. Each of these could go to a clerk instead.
+- **If a notice printed two rulings, does republishing one replace it for both?** It doesn't, so the report may give that notice as replaced for one and standing for the other. The other could go to a clerk.
+- **Should a correction's note count if it follows a later case number?** It does, since it may be the notice's own. So the next, unlisted notice's note can make a reprint move the effective date. It could go to a clerk.
+- **Is the list's text the whole ruling?** It may be only a part, so "Julgo procedente" is published by "Julgo procedente em parte", and "R$ 1.000" by "R$ 1.000.000". A match that starts or ends inside a sentence could go to a clerk.
+- **Are "OAB/SP 123/A", "123/SP-A" and "123-a" the lawyer 123 or 123-A?** They're read as 123. Only a capital that's joined to the number, or follows its hyphen, counts as a letter. A sample of the court's gazette would settle it.
+- **Should an erratum with no date stand after a reprint?** It goes to a clerk, though only one ruling has appeared. The reprint could count as that ruling's notice.
+- **May an error give a file's name that has a sealed name in it?** It does, since errors aren't the report and the clerk has to find the file. It could give the file's position in the command instead.
 
 ## Rules that must always hold
 1. A notice never matches a ruling that was issued after it.

@@ -107,8 +107,19 @@ The wording misleads:
 - A notice quotes a precedent, or an earlier ruling, with the words of another of its case's rulings.
 - A ruling adds only a word or two to another of its case's, and its notice misprints them. With
   more added words it takes several slips, or a notice that falls below `match_percent`.
+- A notice adds words or digits just before or after the list's text, such as `em parte`.
+- A joint notice says different things of its cases. All of its words count for each of them.
 - With `complete_percent` under 100, a close match may say the opposite. If it begins in the notice,
   words from an unlisted notice after it may make up its percentage.
+
+A lawyer passes for another whose number lacks its end: `OAB/SP 123/A`, `OAB 123/SP-A` and
+`OAB/SP 123 456` are all read as OAB/SP 123.
+
+A correction is misunderstood:
+- It quotes the ruling to withdraw it, or to change it by other words than `onde se lê …, leia-se …`.
+- An erratum changes the ruling, but has all of its old words somewhere after `leia-se`.
+- An erratum gives a ruling's date of issue, on which another ruling's notice happens to fall, or
+  gives its notice's date only after `onde se lê`.
 
 A correction is missed, so that the notice it replaced still stands, or one is seen where there's
 none, so that a reprint gives the effective date:
@@ -131,13 +142,15 @@ none, so that a reprint gives the effective date:
 
 The next three are proved for `complete_percent` of 100, the default, and only tested below that. A
 ruling's *own* notice has its case in the heading, came out once it was issued, has it word for word,
-and fits each of the case's other rulings less well. Measuring a close fit is only tested.
+and fits each of the case's other rulings less well. What counts as the same word (capitals, hyphens
+and `não`), and measuring a close fit, are only tested.
 - The notice that stands has the ruling word for word, beginning among the words that were read as
   surely that notice's. If it's an erratum, it's enough that another of the ruling's notices does.
 - One ruling's own notice, unless it's an erratum, publishes another only by a copy that shares no
   word with any copy of the first.
 - A ruling with its own notice is never called never published or not due yet. If that notice is a
-  correction, with no case number after its lawyers, it's always paired with the ruling.
+  correction, with no case number after its lawyers, it's always paired with the ruling. That it
+  then stands, and doesn't go to a clerk, is only tested.
 
 **Dates** are proved, given the dates that were read.
 - A business day is any but a weekend, a holiday or a day in a recess, and counting them counts
@@ -162,20 +175,22 @@ seal, and a ruling's or a notice's words not at all. It's proved that:
   lawyers' label or registration after it.
 - A line that's taken for a notice's text runs on if it ends in a comma or a colon, or has such a
   bracket and none closes after it, unless it ends with lawyers or a correction's title follows.
-- A notice counts only registrations that are in its own text. If it isn't a correction, it counts
-  all those before any case number, and none after a case number that follows a registration.
+- A notice counts only registrations that are in its own text, and none after a case number that
+  follows a registration. If it isn't a correction, it counts all those before any case number.
 
 **Only tested** are the rest of the reading (the list, numbers, dates, headings, lawyers' labels,
 sentences' ends, titles, corrections, and how many words come before a later case number), passing
-on only the notices of listed cases, choosing among rulings with the same wording, finding what an
-erratum or a withdrawal concerns, the warnings of missing editions, and the report's text, including
-that it gives each finding once with its status and date.
+on only the notices of listed cases, choosing among rulings with the same wording, telling a longer
+ruling's misprint from a shorter ruling, finding what an erratum or a withdrawal concerns and whether
+it changes the ruling, the warnings of missing editions, the exit code, and the report's text,
+including that it gives each finding once with its status and date.
 - The printed report is compared with a plain model on drawn courts, with errata, equal wordings,
   holidays, recesses and either rule on restarts.
 - Drawn notices have to read back as they were written, in three layouts. Other tests draw titles,
   text under the lawyers, brackets, unlisted headings, and line and page breaks.
 - The report has to be the same whatever a sealed party is called.
-- The built program is run on 30,000 rulings, which takes it about 4 seconds.
+- The built program is run on 30,000 rulings, which takes it a few seconds, and on a notice that
+  lists 150,000 cases.
 
 The tests' gazettes are made up, so try a real edition before relying on it. Layouts in which
 lawyers come before the heading, or one text precedes a list of separate entries, aren't understood.
