@@ -374,6 +374,18 @@ test "the next notice's note doesn't choose between rulings with the same wordin
     == "unclear 5, unclear 5"
 }
 
+test "the next notice's copy of a ruling doesn't excuse an erratum that reverses it" {
+  reversal = republishing("No despacho \"{grant}\", onde se lê Defiro, leia-se Indefiro.")
+  editions = [(3, printing(grant)), (5, reversal + unlisted(grant))]
+  expect outcomes([ruling(2, grant)], editions) == "unclear 5"
+}
+
+test "a ruling that an erratum gives in full may run past a later case number" {
+  joinder = "Apensem-se estes autos ao {case_b} para julgamento."
+  completion = "ERRATA\nProcesso {case_a} - ANA (OAB 1/SP) Onde se lê Apensem-se, leia-se {joinder}"
+  expect outcomes([ruling(2, joinder)], [(5, completion)]) == "stands 5"
+}
+
 const lenient = Rules { complete_percent: 70 }
 
 test "a close match that the court accepts stands if it begins before the later case number" {
