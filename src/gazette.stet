@@ -37,6 +37,13 @@ pub data Notice {
 
 pub fn Notice.is_correction(self) -> Bool { @kind is not :original }
 
+// Whether all of a ruling follows a "leia-se", beginning among the words that are surely its own.
+pub fn Notice.amends_to(self, ruling: Wording) -> Bool {
+  late_words = if @sure_words is some(count) { @wording.word_count() - count } else { 0 }
+  own_words = Size.of(@amendments.word_count() - late_words) else return false
+  @amendments.has(ruling) and not ruling.begins_after(@amendments, own_words)
+}
+
 // Within a day, corrections come after the other notices.
 pub spec fn Notice.is_no_later_than(self, other: Notice) -> Bool {
   @edition.available < other.edition.available

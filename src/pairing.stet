@@ -544,5 +544,5 @@ fn carried_over(correction: Notice, share: Share, history: History) -> Share {
 // Whether an erratum takes back some of a ruling's words, other than to give the ruling in full.
 fn alters(erratum: Notice, ruling: Ruling) -> Bool {
   erratum.struck.any(text => ruling.wording.overlap(text) > 0)
-    and not erratum.amendments.has(ruling.wording)
+    and not erratum.amends_to(ruling.wording)
 }
