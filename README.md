@@ -8,7 +8,8 @@ incompletely or were replaced by a correction.
     tmp/main --rules example/rules.json example/rulings.csv example/gazette/*.txt
 
 That prints [example/report.txt](example/report.txt). The exit code is 0 if nothing needs action,
-1 if something does, 2 if an input was refused and 3 if the report couldn't be written.
+1 if something does, 2 if an input was refused and 3 if the report couldn't be written. A closed
+pipe gives 141, as with other commands.
 
 | A ruling is | When |
 |-|-|
