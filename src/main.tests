@@ -596,3 +596,36 @@ test "a copy of an edition changes nothing, but another file of its day counts" 
       == alone.stdout.replace("day.txt", "other.txt").replace("1 edition", "2 editions")
   })
 }
+
+test "an erratum or a ruling under its lawyers may end in a closing quote" with scenarios {
+  on_a_machine(() => {
+    edition = [
+      lawyer_first(case_a, "ERRATA\nOnde se lê \"quinze dias\", leia-se \"trinta dias.\""),
+      lawyer_first(case_b, "Despacho: “{summons}”"),
+      lawyer_first(case_c, grant),
+    ].join("\n")
+    result = check_days(
+      [(case_a, reply), (case_b, summons), (case_c, grant)],
+      [lawyer_first(case_a, reply), edition],
+    )
+    expect result == CommandResult {
+      exit_code: 1,
+      stdout: """
+        Checked 3 rulings against 2 editions (2026-03-03 to 2026-03-04). Needing action: 1.
+
+        To check by hand (1)
+          {entry(case_a, 1)}
+            See the notice of 2026-03-04 (2026-03-04.txt:2).
+            It may not count: it's an erratum that takes back some of the ruling's own words.
+            A correction may have replaced the notice of 2026-03-03 (2026-03-03.txt:2).
+
+        Published (2)
+          {entry(case_b, 2)}
+            Effective 2026-03-05, by the notice of 2026-03-04 (2026-03-04.txt:7).
+          {entry(case_c, 3)}
+            Effective 2026-03-05, by the notice of 2026-03-04 (2026-03-04.txt:11).
+
+        """,
+    }
+  })
+}
