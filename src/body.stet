@@ -36,7 +36,7 @@ pub fn Body.keep_line(edit self) { @min_text_size = @tokens.size }
 pub fn Body.runs_on(self, is_correction: Bool, rest: Tokens) -> Bool {
   // A title, or a line that ends in a full stop, hides a heading only by a bracket that isn't the
   // lawyers'.
-  claim if result and (@is_in_titles() or @tokens.last()?.kind == :mark('.')) {
+  claim if result and (@is_in_titles() or is_stopped_at(@tokens, @tokens.size - 1)) {
     any at in 0..@tokens.size { opens_aside(@tokens, at) }
   }
 
@@ -151,9 +151,18 @@ pub fn Body.size_above_titles(self) -> Size {
 
 // Whether no line ends in a full stop, from this token on.
 pub spec fn Body.has_no_stopped_line_from(self, start: Int) -> Bool {
-  every at, token in @tokens {
-    if at >= start and token.kind is :mark('.') {
-      at + 1 < @tokens.size and not @tokens[at + 1].starts_line
+  every last in 0..@tokens.size {
+    if last >= start and is_stopped_at(@tokens, last) {
+      last + 1 < @tokens.size and not @tokens[last + 1].starts_line
+    }
+  }
+}
+
+// Whether this is a full stop, or one of the quotes and brackets that close after one on its line.
+spec fn is_stopped_at(lines: [Token], last: Int) -> Bool {
+  last < lines.size and any stop in 0..last + 1 {
+    lines[stop].kind is :mark('.') and every at in stop + 1..last + 1 {
+      lines[at].kind is :mark('"' | '\'' | ')' | ']' | '}') and not lines[at].starts_line
     }
   }
 }

@@ -310,6 +310,36 @@ test "a notice that ends in a full stop keeps all its text, whatever follows it"
   }
 }
 
+table Closer   | text: Str {
+  straight     | "\""
+  curly        | "”"
+  single       | "'"
+  curly_single | "’"
+  angled       | " »"
+  round        | ")"
+  square       | "]"
+  brace        | "}"
+}
+
+test "quotes and brackets that close after a notice's last full stop cost it nothing" (
+  lawyers: Lawyers,
+  below: List<Passage>,
+  last: LastWords,
+  closers: List<Closer>,
+  width: Width,
+  next: Printed,
+  has_pages: Bool,
+) {
+  top = "Processo {case_a} - {Passage.party.text}\n{lawyers.text}\n"
+  bottom = wrapped("{below.map(passage => passage.text).join(" ")} {last.text}", width)
+  tail = each("", "\nDESPACHOS", "\nrepublicado por incorreção", " Republicado por incorreção")
+  found = ["", closers.map(closer => closer.text).join("")].map(marks => {
+    notices([paged(3, "{top}{bottom.trim()}{marks}{tail}\n{next.text(case_b)}", has_pages)])
+  })
+
+  expect found[1] == found[0]
+}
+
 test "a section's title under a short ruling is no part of its notice" (
   lawyers: Lawyers,
   last: LastWords,
