@@ -1,7 +1,6 @@
 # Notes
 
 ## Open questions about the spec
-- **Does a line end in a full stop if a quote or a bracket closes after it?** It's taken not to. So `Despacho: "Cite-se o réu."` under the lawyers is still a title if another notice follows and a sentence stands above them.
 - **Should a title's words go on counting where they always have?** What counted for a notice still does, so a notice can take in a title that has no line ending in a full stop. See the lines marked "despite rule 9" below.
 - **Should "DESPACHOS:" hide a heading where the lawyers come before the ruling?** By the five-letter rule it does, once that ruling has ended a sentence, since it can't be told from "Nesse sentido:". A line that's all in capitals could be taken for a title instead.
 - **Should a correction stand if it only quotes the ruling?** It does, unless "onde se lê …, leia-se …" takes the words back. So "Fica sem efeito …", "onde se lia" and "passa a constar" publish the ruling that they undo. The rules could list such phrases, or only "Republicação" could stand without a clerk.
@@ -23,7 +22,7 @@
 7. Every ruling in the list is in the report, once.
 8. Words that begin after a notice's list of lawyers and a later case number never make a ruling published.
 9. Putting a section's title between two notices changes no ruling's status or effective date, if none of its lines ends in a full stop.
-10. A notice whose last line ends in a full stop keeps all of its text, whether it ends the edition or another notice follows it, and wherever its lines break.
+10. A notice whose last line ends in a full stop keeps all of its text, whether it ends the edition or another notice follows it, and wherever its lines break. Closing quotes or brackets after that full stop never cost it any.
 11. A bracket around a list of lawyers, closed or not, never hides the next notice's heading.
 
 ## Other rules

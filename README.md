@@ -56,6 +56,7 @@ date's slash.
   short its last word is. Plain text can't tell a title with such a line from a ruling, so only a
   title with none is left out. A correction's title that leads straight to the next heading belongs
   to that heading.
+- A line ends in a full stop even if quotes or brackets close after it, as in `"Cite-se o réu."`.
 - A case number after a list of lawyers may begin a notice whose heading the rules don't list. A
   ruling whose words begin only after that number is to check by hand, unless another notice stands
   for it. One that begins before the number may run past it.
@@ -130,7 +131,7 @@ none, so that a reprint gives the effective date:
   broken after `Erro`, or `Ação de Retificação` broken after `de`.
 - The note of a notice under an unlisted or hidden heading marks the notice before it.
 - An `ERRATA` under its lawyers passes for a section's title if none of its lines ends in a full
-  stop, as when it ends in `."`. A short ruling can be lost that way too, and called never published.
+  stop. A short ruling can be lost that way too, and called never published.
 - A notice's last line is only a correction's title, such as `Republicação.`, so it marks the next.
 
 ## What's proved, and what's only tested

@@ -1,6 +1,6 @@
 // What follows a heading: the notice's text, and then any titles of the next section.
 import ./heading
-import ./tokens { Token, Tokens }
+import ./tokens { Token, Tokens, final_stop }
 
 // A full stop after a shorter word may only abbreviate it, as in "Dr.".
 const min_last_word_letters = 5
@@ -169,9 +169,9 @@ spec fn is_stopped_at(lines: [Token], last: Int) -> Bool {
 
 // How many tokens there are down to the last line that ends in a full stop.
 fn size_to_last_stopped_line(lines: [Token]) -> Size {
-  for at, token in reverse lines {
+  for at in reverse 0..lines.size {
     ends_line = at + 1 == lines.size or lines[at + 1].starts_line
-    if ends_line and token.kind is :mark('.') { return at + 1 }
+    if ends_line and final_stop(lines[..at + 1]) is not none { return at + 1 }
   }
 
   0
@@ -182,7 +182,7 @@ fn size_to_last_stopped_line(lines: [Token]) -> Size {
 fn Body.size_by_context(self, start: Size) -> Size {
   var end = max(start, @min_text_size)
   if every size in 0..start { not may_end_ruling(@tokens[..size]) } {
-    // The lawyers may have come first, above a ruling such as "(Cite-se o réu.)"
+    // The lawyers may have come first, above a ruling such as "Cite-se o réu. Int"
     stop = @tokens.find_last_where(token => token.kind is :mark('.')) else return @tokens.size
     end = max(end, stop + 1)
   }

@@ -1,7 +1,7 @@
 // Recognizes the notices that correct an earlier one.
 import ./phrases { Phrases }
 import ./rules { Rules }
-import ./tokens { Token, Tokens }
+import ./tokens { Token, Tokens, final_stop }
 
 // An erratum gives only what changes: "onde se lê …, leia-se …".
 pub type Kind = original | republication | erratum
@@ -64,9 +64,12 @@ pub fn Markers.framed_title(self, line: Str) -> Str? {
 
 // Whether a title or a note begins here, inside a notice. In the middle of a sentence, the same
 // words are the ruling's own.
-pub fn Markers.begin_at(self, tokens: Tokens, previous: Token?) -> Bool {
-  follows_break = previous is none or previous is some(token) and is_break(token)
-  if not follows_break and not (tokens.peek() is some(next) and next.opens_line()) { return false }
+pub fn Markers.begin_at(self, tokens: Tokens, above: [Token]) -> Bool {
+  if above.last() is some(previous) and not is_break(previous) {
+    next = tokens.peek() else return false
+    follows_stop = next.kind is :word and tokens.is_at_space() and final_stop(above) is not none
+    if not follows_stop and not next.opens_line() { return false }
+  }
 
   var ahead = copy tokens
   @notes.eat(edit ahead) or @read_title(edit ahead) is not none

@@ -32,6 +32,20 @@ pub fn Token.is_one_of(self, words: [Str]) -> Bool {
   @kind is :word and words.any(word => @text.equals_no_case_ascii(word))
 }
 
+const closers = ascii_set("\"')]}")
+
+// The position of the full stop that a text ends in. Quotes and brackets may close after it, on its
+// line.
+pub fn final_stop(text: [Token]) -> Size? {
+  for at, token in reverse text {
+    :mark(mark) = token.kind else break
+    if mark == '.' { return at }
+    if token.starts_line or not closers.has(mark) { break }
+  }
+
+  none
+}
+
 // To look ahead, read from a copy.
 pub type Tokens { cursor: Cursor, pub readonly line: Int = 1 }
 
@@ -56,6 +70,8 @@ pub fn Tokens.peek(self) -> Token? {
   var ahead = self
   ahead.next()
 }
+
+pub fn Tokens.is_at_space(self) -> Bool { @cursor.peek() is some(next) and next.is_space() }
 
 pub fn Tokens.skip_while(edit self, is_skipped: fn(Token) -> Bool) {
   while @peek() is some(token) and is_skipped(token) { _ = @next() }
