@@ -1,6 +1,6 @@
 // These run the real main on a simulated machine.
 import server/scenarios { CommandResult, run_command, write_file }
-import ./samples { case_a, case_b, case_c }
+import ./samples { case_a, case_b, case_c, march }
 
 const columns = "id,case,issued,lawyers,text,sealed,parties"
 
@@ -246,13 +246,18 @@ fn notice_of(case: Str, text: Str) -> Text {
   "Processo {case} - Procedimento Comum Cível - Rui Melo - Vistos. {text} - ADV: {ana}"
 }
 
-// Runs the command on rulings of 2 March, each a case and a text, and on the next days' editions.
-// Each ruling requires Ana alone, unless `lawyers` has an entry for it.
-fn check_days(rulings: [(Str, Str)], editions: [Str], lawyers: [Str] = []) -> CommandResult {
+// Runs the command on rulings, each a case and a text, and on daily editions in March. Each ruling
+// requires Ana alone and is of the 2nd, unless `lawyers` or `issued` has an entry for it.
+fn check_days(
+  rulings: [(Str, Str)],
+  editions: [Str],
+  lawyers: [Str] = [],
+  issued: [Int] = [],
+) -> CommandResult {
   var list = "id,case,issued,sealed,parties,lawyers,text\n", command = "--rules rules.json list.csv"
   for at, (case, text) in rulings {
     required = lawyers.get(at) else "111111/SP"
-    list.add("{at + 1},{case},2026-03-02,no,Rui Melo,{required},{text}\n")
+    list.add("{at + 1},{case},{march(issued.get(at) else 2)},no,Rui Melo,{required},{text}\n")
   }
 
   write_file("rules.json", `{"days_to_publish": 1}`)
@@ -267,8 +272,8 @@ fn check_days(rulings: [(Str, Str)], editions: [Str], lawyers: [Str] = []) -> Co
 }
 
 // How the report begins its entry for one of those rulings.
-fn entry(case: Str, id: Int) -> Text {
-  "{case}, ruling {id}, issued 2026-03-02\n    Parties: Rui Melo"
+fn entry(case: Str, id: Int, issued: Int = 2) -> Text {
+  "{case}, ruling {id}, issued {march(issued)}\n    Parties: Rui Melo"
 }
 
 test "words under the next, unlisted heading go to a clerk" with scenarios {
@@ -624,6 +629,34 @@ test "an erratum or a ruling under its lawyers may end in a closing quote" with 
             Effective 2026-03-05, by the notice of 2026-03-04 (2026-03-04.txt:7).
           {entry(case_c, 3)}
             Effective 2026-03-05, by the notice of 2026-03-04 (2026-03-04.txt:11).
+
+        """,
+    }
+  })
+}
+
+test "an erratum's date may be one ruling's notice's, or another's date of issue" with scenarios {
+  on_a_machine(() => {
+    change = `No despacho de 03/03/2026, onde se lê "Rui Mello", leia-se "Rui Melo".`
+    result = check_days(
+      [(case_a, grant), (case_a, reply)],
+      [notice_of(case_a, grant), notice_of(case_a, reply), "ERRATA\n{notice_of(case_a, change)}"],
+      issued: [2, 3],
+    )
+    expect result == CommandResult {
+      exit_code: 1,
+      stdout: """
+        Checked 2 rulings against 3 editions (2026-03-03 to 2026-03-05). Needing action: 2.
+
+        To check by hand (2)
+          {entry(case_a, 1)}
+            See the notice of 2026-03-05 (2026-03-05.txt:2).
+            It may not count: it's a correction in this case, but doesn't print this ruling.
+            A correction may have replaced the notice of 2026-03-03 (2026-03-03.txt:2).
+          {entry(case_a, 2, issued: 3)}
+            See the notice of 2026-03-05 (2026-03-05.txt:2).
+            It may not count: it's a correction in this case, but doesn't print this ruling.
+            A correction may have replaced the notice of 2026-03-04 (2026-03-04.txt:2).
 
         """,
     }
