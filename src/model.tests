@@ -104,9 +104,14 @@ fn concerned(cards: [Card], notice: Printed, has_strays: Bool) -> List<(Int, Boo
     return same.map(card => (card.id, same.size == 1)) + dated.map(card => (card.id, false))
   }
 
-  suspects = if dated.is_empty() { appeared } else { dated }
+  suspects = appeared.filter(card => {
+    dated.is_empty()
+      or card.is_dated_by(notice)
+      or notice.content is :erratum(_, day) and day == card.ruling.day
+  })
+
   is_identified =
-    dated.size == 1 or appeared.size == 1 and notice.given_day() is none and not has_strays
+    suspects.size == 1 and (not dated.is_empty() or notice.given_day() is none and not has_strays)
   suspects.map(card => {
     is_harmless = notice.content is :erratum(struck, _) and struck?.verb != card.ruling.order.verb
     amends_sure_notice = if notice.given_day() is some(day) {

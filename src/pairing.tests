@@ -201,6 +201,19 @@ test "an erratum is followed by the date that it gives, and otherwise isn't gues
   expect outcomes(rulings[..1], [first, (10, erratum("Em 20/02/2026,"))]) == "unclear 10"
 }
 
+test "an erratum stands just if its date can mean only one of the rulings that have appeared" {
+  (issued, given) = (each(2..=5), each(3, 4))  // The first notice counts as published on the 4th.
+  rulings = [ruling(each(2, 3), grant), ruling(issued, hearing), ruling(2, denial)]
+  editions = [(3, printing(grant)), (6, printing(denial)), (10, erratum("Em {given}/03/2026,"))]
+  expect outcomes(rulings, editions) == "stands 10, unmatched, stands 6"
+  expect outcomes(rulings, editions + [(5, printing(hearing))])
+    == if issued == given {
+      "unclear 10, unclear 10, stands 6"
+    } else {
+      "stands 10, stands 5, stands 6"
+    }
+}
+
 test "a correction that withdraws a notice, or swaps its ruling, isn't taken for its publication" {
   first = (3, printing(grant))
   expect outcomes([ruling(2, grant)], [first, (5, republishing("Sem efeito."))]) == "unclear 5"
