@@ -4,7 +4,6 @@
 - **Should a title's words go on counting where they always have?** What counted for a notice still does, so a notice can take in a title that has no line ending in a full stop. See the lines marked "despite rule 9" below.
 - **Should "DESPACHOS:" hide a heading where the lawyers come before the ruling?** By the five-letter rule it does, once that ruling has ended a sentence, since it can't be told from "Nesse sentido:". A line that's all in capitals could be taken for a title instead.
 - **Should a correction stand if it only quotes the ruling?** It does, unless "onde se lê …, leia-se …" takes the words back. So "Fica sem efeito …", "onde se lia" and "passa a constar" publish the ruling that they undo. The rules could list such phrases, or only "Republicação" could stand without a clerk.
-- **Which of a correction's dates names a notice?** Any before its first "onde se lê" does, even a ruling's date of issue, and none after it. If it prints a ruling that has already appeared, its dates leave the other rulings alone. Each of these could go to a clerk instead.
 - **If a notice printed two rulings, does republishing one replace it for both?** It doesn't, so the report may give that notice as replaced for one and standing for the other. The other could go to a clerk.
 - **Should a correction's note count if it follows a later case number?** It does, since it may be the notice's own. So the next, unlisted notice's note can make a reprint move the effective date. It could go to a clerk.
 - **Is the list's text the whole ruling?** It may be only a part, so "Julgo procedente" is published by "Julgo procedente em parte", and "R$ 1.000" by "R$ 1.000.000". A match that starts or ends inside a sentence could go to a clerk.
@@ -58,6 +57,8 @@ Corrections
 - An incomplete correction undoes a complete notice, so a correction has to name every lawyer itself.
 - Within one day, corrections count as coming after the other notices.
 - An erratum needn't repeat the ruling. It amends the notice whose date it gives, or, if it gives no date and each of the case's earlier notices went to a ruling, the only ruling to have appeared. It has only as much of the wording as that notice and each one since, and any doubt about them.
+- Any of a correction's dates before its first "onde se lê" may name a notice, and none after it does. If it prints a ruling that has already appeared, its dates leave the other rulings alone.
+- If an erratum prints no ruling, and a date that names one ruling's notice is also the date of issue of another that has appeared, both go to a clerk.
 - What an erratum takes back doesn't count. If that, or a part of it in quotes, overlaps the ruling or shares two words in a row with it, the ruling goes to a clerk, unless all of it follows the "leia-se". An erratum that prints one ruling sends another to a clerk if what it takes back is more like that one.
 - Any other correction that prints none of the listed rulings sends those that it may concern to a clerk. Words that rule 8 covers count neither as printing a ruling nor as an erratum, and a date, a change or a correction's note among them can raise a doubt but never settles which notice is corrected.
 

@@ -120,8 +120,10 @@ A lawyer passes for another whose number lacks its end: `OAB/SP 123/A`, `OAB 123
 A correction is misunderstood:
 - It quotes the ruling to withdraw it, or to change it by other words than `onde se lê …, leia-se …`.
 - An erratum changes the ruling, but has all of its old words somewhere after `leia-se`.
-- An erratum gives a ruling's date of issue, on which another ruling's notice happens to fall, or
-  gives its notice's date only after `onde se lê`.
+- Another ruling's notice happens to fall on a date that it gives, such as a hearing's. A date of
+  issue is allowed for only in an erratum that prints no ruling, and only if the ruling of that day
+  is in the list and has appeared.
+- An erratum gives its notice's date only after `onde se lê`.
 
 A correction is missed, so that the notice it replaced still stands, or one is seen where there's
 none, so that a reprint gives the effective date:

@@ -504,7 +504,12 @@ fn follow(
   // It's surely about a ruling if it names that one's notice, or names none and has no other
   // choice.
   names_one = named.any(at => surely_points_at(correction, histories[at], rules))
-  suspects = if names_one { named } else { appeared }
+  suspects = appeared.filter(at => {
+    not names_one
+      or named.has(at)
+      or named.any(other => may_mean_issue(correction, histories[at].ruling, histories[other]))
+  })
+
   is_identified = names_one or correction.dates.is_empty() and not has_strays
   if correction.kind is :erratum and is_identified and suspects is [only] {
     return [
@@ -513,6 +518,13 @@ fn follow(
   }
 
   suspects.map(at => unsure(at))
+}
+
+// Whether a date by which an erratum names a notice may be this ruling's date of issue instead.
+fn may_mean_issue(correction: Notice, ruling: Ruling, named: History) -> Bool {
+  correction.kind is :erratum
+    and correction.dates.has(ruling.issued)
+    and has_notice_on(named, [ruling.issued])
 }
 
 // Whether an erratum takes back words that are this ruling's, rather than any that it prints.
