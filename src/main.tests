@@ -662,3 +662,39 @@ test "an erratum's date may be one ruling's notice's, or another's date of issue
     }
   })
 }
+
+const case_d = "1000004-06.2026.8.26.0100"
+
+test "a hyphenated word matches in any capitals, and a dash sets off a ruling" with scenarios {
+  on_a_machine(() => {
+    referral = "Remetam-se os autos ao Procurador-Geral de Justiça."
+    in_capitals = "REMETAM-SE OS AUTOS AO PROCURADOR-GERAL DE JUSTIÇA."
+    decree = `"Defiro a liminar, nos termos do Decreto-Lei 911/69."`
+    edition = [
+      notice_of(case_a, in_capitals),
+      notice_of(case_b, "Defiro a liminar, nos termos do Decreto-\nlei 911/69."),
+      notice_of(case_c, referral),
+      "Processo {case_d} - Monitória - Rui Melo-{grant} - ADV: {ana}",
+    ].join("\n")
+    result = check_days(
+      [(case_a, referral), (case_b, decree), (case_c, in_capitals), (case_d, grant)],
+      [edition],
+    )
+    expect result == CommandResult {
+      stdout: """
+        Checked 4 rulings against 1 edition (2026-03-03). Needing action: 0.
+
+        Published (4)
+          {entry(case_a, 1)}
+            Effective 2026-03-04, by the notice of 2026-03-03 (2026-03-03.txt:2).
+          {entry(case_b, 2)}
+            Effective 2026-03-04, by the notice of 2026-03-03 (2026-03-03.txt:3).
+          {entry(case_c, 3)}
+            Effective 2026-03-04, by the notice of 2026-03-03 (2026-03-03.txt:5).
+          {entry(case_d, 4)}
+            Effective 2026-03-04, by the notice of 2026-03-03 (2026-03-03.txt:6).
+
+        """,
+    }
+  })
+}
