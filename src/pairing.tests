@@ -131,6 +131,18 @@ test "the same wording twice is told apart by date, or not at all" {
   expect outcomes(rulings, [(10, printing(grant))]) == "unclear 10, unclear 10"
 }
 
+test "a hyphenated word's capitals don't tell a case's rulings apart" {
+  words = ["Vice-Procurador-Geral", "VICE-PROCURADOR-GERAL", "Vice-procurador-Geral"]
+  (first, second, printed) = (each(words), each(words), each(words))
+  (more, expected) = each(("", "unclear 3, unclear 3"), (" substituto", "unmatched, stands 3"))
+  rulings = docket.read("""
+    id,case,issued,lawyers,text,sealed,parties
+    1,{case_a},2/3/2026,1/SP,Vista ao {first}.,no,
+    2,{case_a},2/3/2026,1/SP,Vista ao {second}{more}.,no,
+    """)
+  expect outcomes(rulings, [(3, printing("Vista ao {printed}{more}."))]) == expected
+}
+
 fn republishing(text: Str, lawyers: Str = "ANA (OAB 1/SP)") -> Text {
   "REPUBLICAÇÃO\n{printing(text, lawyers)}"
 }

@@ -78,3 +78,48 @@ test "a não denies the next word across any mark but a sentence's end" {
   expect fit("defiro", "Não{each(" ", ", ", " - ", " \"", "\n", "... ")}defiro").percent() == 0
   expect fit("Defiro", "Não{each(".", "?", "!", ").")} Defiro").percent() == 100
 }
+
+type Capitals = lower | upper | initial
+
+fn Capitals.set(self, word: Str) -> Text {
+  match self {
+    :lower => word
+    :upper => word.upper_ascii()
+    :initial => word[..1].upper_ascii() + word[1..]
+  }
+}
+
+table Hyphen | text: Str {
+  plain      | "-"
+  broken     | "-\n"
+  repeated   | "-\n-"
+}
+
+type Part = procurador | geral | ex | lhe | a
+
+test "a hyphenated word counts the same in any capitals, and wherever a line breaks at its hyphens" (
+  first: (Capitals, Capitals),
+  second: (Part, Capitals, Capitals, Hyphen),
+  rest: List<(Part, Capitals, Capitals, Hyphen)>,
+) {
+  head = each("vice", "nao")
+  var listed = first.0.set(head), printed = first.1.set(head)
+  for (piece, in_list, in_print, hyphen) in [second] + rest {
+    listed.add("-{in_list.set(piece.name)}")
+    printed.add("{hyphen.text}{in_print.set(piece.name)}")
+  }
+
+  text = each("@", "@ ouvido em cinco dias", "Ao @ em cinco dias", "Em cinco dias ao @")
+  ruling = text.replace("@", listed)
+  expect fit(ruling, text.replace("@", printed)).percent() == 100
+
+  misprint = text.replace("cinco", "dez")
+  expect fit(ruling, misprint.replace("@", printed)) == fit(ruling, misprint.replace("@", listed))
+}
+
+test "a hyphen parts two words just if the capitals change there" {
+  expect fit("Defiro o pedido", "Melo-Defiro o pedido-Int.").percent() == 100
+  expect fit("Procurador-Geral", "Procurador Geral").percent() == 100
+  expect fit("Procurador Geral", "Procurador-Geral").percent() == 100
+  expect fit("Defiro", each("IN-DEFIRO", "In-\ndefiro", "Defiro-o")).percent() == 0
+}
