@@ -1,11 +1,12 @@
 // Measures how much of a ruling's text a notice prints.
+import ./joint { Joint, between_words, inside_word }
 import ./plain
 import ./tokens { Token, Tokens }
 
-// A text's words, each with a space on both sides. They may include a sealed case's names, so the
-// field is private, and nothing here returns any text.
-pub type Wording { words: List<u8> }
-  claim @words.first() == ' '
+// The letters of a text's words, with a joint before each letter and after the last. They may
+// include a sealed case's names, so the fields are private, and nothing here returns any text.
+pub type Wording { letters: List<u8>, joints: List<Joint> }
+  claim @joints.size == @letters.size + 1
 
 pub type Percent = Int where 0 <= it <= 100
 
@@ -13,102 +14,144 @@ pub type Percent = Int where 0 <= it <= 100
 const gap: u8 = '|'
 
 pub fn Wording.of_tokens(tokens: [Token]) -> Wording {
-  var words: List<u8> = [' '], follows_not = false, stops = 0
+  var letters = List<u8>(), joints: List<Joint> = [between_words], follows_not = false, stops = 0
+  size = tokens.sum(token => token.text.size)
+  letters.reserve(size)
+  joints.reserve(size)
   for token in tokens {
     if token.kind is :mark('.' | '?' | '!') { stops += 1 }
     key = token.key() else continue
 
-    // "Não" marks the next word of its sentence, so that "conheço do recurso" isn't found in its
-    // own denial. A row of dots ends no sentence.
-    if follows_not and stops != 1 { words.push('_') }
-    words.extend(key)
-    words.push(' ')
+    // A row of dots ends no sentence.
+    if follows_not and stops != 1 { joints[letters.size].deny() }
+    letters.extend(key)
+    joints.grow_by(key.size, inside_word)
+    joints[letters.size] = between_words
     (follows_not, stops) = (key == "nao", 0)
   }
 
-  Wording { words }
+  Wording { letters, joints }
 }
 
 pub fn Wording.of(text: Str) -> Wording { Wording.of_tokens(Tokens(plain.to_ascii(text)).list()) }
 
-pub fn Wording.is_empty(self) -> Bool { @words.all(byte => byte.is_space()) }
+pub fn Wording.is_empty(self) -> Bool { @letters.is_empty() }
 
 // Whether none of its words has been taken out.
-pub fn Wording.is_whole(self) -> Bool { not @words.has(gap) }
+pub fn Wording.is_whole(self) -> Bool { not @letters.has(gap) }
 
-pub fn Wording.word_count(self) -> Size { @words.words().count() }
+pub fn Wording.word_count(self) -> Size { @words_before(@letters.size) }
+
+// How many words begin before the letter at this position.
+fn Wording.words_before(self, at: Size) -> Size {
+  @joints[..at].count(joint => joint.parts_words())
+}
 
 // The first `count` words, and the rest.
 pub fn Wording.split_at(self, count: Size) -> (Wording, Wording) {
-  claim result.0.words.is_prefix_of(@words) and @words_before(result.0.words.size - 1) == count
+  claim result.0.letters.is_prefix_of(@letters) and result.0.joints.is_prefix_of(@joints)
+  claim @words_before(result.0.letters.size) == count
 
-  var spaces = 0
-  for at, byte in @words {
-    if byte != ' ' { continue }
-    if spaces == count {
-      return (Wording { words: @words[..at + 1] }, Wording { words: @words[at..] })
+  var words = 0
+  for at, joint in @joints {
+    if not joint.parts_words() { continue }
+    if words == count {
+      return (
+        Wording { letters: @letters[..at], joints: @joints[..at + 1] },
+        Wording { letters: @letters[at..], joints: @joints[at..] },
+      )
     }
 
-    spaces += 1
+    words += 1
   }
 
   panic("there are fewer words than that")
 }
 
 // Whether all of `phrase` is here, word for word.
-pub fn Wording.has(self, phrase: Wording) -> Bool { @words.contains(phrase.words) }
+pub fn Wording.has(self, phrase: Wording) -> Bool { @find(phrase, 0) is not none }
+
+// Where the first word-for-word copy of `phrase` begins, from `start` on.
+fn Wording.find(self, phrase: Wording, start: Size) -> Size? {
+  claim never panics
+  claim terminates
+  claim if result is some(at) { start <= at and @has_at(phrase, at) }
+  claim every at in start..@letters.size + 1 {
+    if @has_at(phrase, at) { result is some(first) and first <= at }
+  }
+
+  size = phrase.letters.size
+  var searched = start
+  while searched <= @letters.size {
+    invariant start <= searched and every at in start..searched { not @has_at(phrase, at) }
+
+    at = searched + try @letters[searched..].find_bytes(phrase.letters)
+    joints = @joints[at..at + size + 1]
+    if joints[0].reads_as(between_words)
+        and joints[size].parts_words()
+        and every inner in 1..size { joints[inner].reads_as(phrase.joints[inner]) } {
+      return at
+    }
+
+    searched = at + 1
+  }
+
+  none
+}
+
+// Whether the phrase's letters begin here, as whole words that are divided and denied as its are.
+spec fn Wording.has_at(self, phrase: Wording, at: Int) -> Bool {
+  appears_at(@letters, phrase.letters, at)
+    and @joints[at].parts_words()
+    and not @joints[at].denies()
+    and @joints[at + phrase.letters.size].parts_words()
+    and every inner in 1..phrase.letters.size { @joints[at + inner].reads_as(phrase.joints[inner]) }
+}
 
 // How strongly two texts seem to be overlapping stretches of one notice, or 0 if they don't. A lone
 // word in common counts only where one text could end as the other begins.
 pub fn Wording.overlap(self, other: Wording) -> Int {
   if @has(other) or other.has(self) { return min(@word_count(), other.word_count()) + 1 }
-  (mine, theirs) = (@words.words(), other.words.words())
+  (mine, theirs) = (@words(), other.words())
   @fit_in(other).found + Int(mine.last() == theirs.first() or theirs.last() == mine.first())
-}
-
-// How many words come before the space at this position.
-spec fn Wording.words_before(self, at: Int) -> Int {
-  if 0 <= at <= @words.size { @words[..at].count(byte => byte == ' ') } else { 0 }
 }
 
 // Whether a word-for-word copy of the ruling begins here, which is among the first `limit` words.
 spec fn Wording.prints_at(self, ruling: Wording, limit: Size?, at: Int) -> Bool {
-  appears_at(@words, ruling.words, at) and if limit is some(count) { @words_before(at) < count }
+  @has_at(ruling, at) and if limit is some(count) { @words_before(at) < count }
 }
 
 pub spec fn Wording.prints(self, ruling: Wording, limit: Size?) -> Bool {
-  any at in 0..@words.size { @prints_at(ruling, limit, at) }
+  any at in 0..@joints.size { @prints_at(ruling, limit, at) }
 }
 
 // Whether it's the notice, apart from letters that were blanked out.
-pub spec fn Wording.is_left_of(self, notice: Wording) -> Bool { is_blanked(@words, notice.words) }
+pub spec fn Wording.is_left_of(self, notice: Wording) -> Bool {
+  is_blanked(@letters, notice.letters) and @joints == notice.joints
+}
 
 spec fn is_blanked(left: [u8], whole: [u8]) -> Bool {
-  left.size == whole.size and every at in 0..left.size {
-    left[at] == whole[at] or left[at] == gap and whole[at] != ' '
-  }
+  left.size == whole.size and every at in 0..left.size { left[at] == whole[at] or left[at] == gap }
 }
 
 // Whether a word-for-word copy of the ruling shares no word with any copy of the other.
 pub spec fn Wording.prints_apart(self, ruling: Wording, limit: Size?, other: Wording) -> Bool {
   opaque
 
-  any start in 0..@words.size {
+  any start in 0..@joints.size {
     @prints_at(ruling, limit, start)
-      and every at in start..start + ruling.words.size { not @is_letter_of(other, at) }
+      and every at in start..start + ruling.letters.size { not @is_letter_of(other, at) }
   }
 }
 
 spec fn Wording.is_letter_of(self, ruling: Wording, at: Int) -> Bool {
-  0 <= at < @words.size and @words[at] != ' ' and any start in 0..at + 1 {
-    appears_at(@words, ruling.words, start) and at < start + ruling.words.size
-  }
+  any start in 0..at + 1 { @has_at(ruling, start) and at < start + ruling.letters.size }
 }
 
 // Whether every copy that the notice has of the ruling is blanked out here.
 pub spec fn Wording.is_rid_of(self, ruling: Wording, notice: Wording) -> Bool {
-  every at in 0..@words.size {
-    if notice.is_letter_of(ruling, at) { @words[at] == gap }
+  every at in 0..@letters.size {
+    if notice.is_letter_of(ruling, at) { @letters[at] == gap }
   }
 }
 
@@ -167,8 +210,8 @@ pub fn Wording.fit_in_first(self, notice: Wording, count: Size) -> Fit {
   claim if result.found == result.total { notice.has(self) and notice.prints(self, count) }
 
   early = notice.split_at(count).0
-  prove every at in 0..early.words.size + 1 {
-    if appears_at(early.words, @words, at) { notice.prints_at(self, count, at) }
+  prove every at in 0..early.joints.size {
+    if early.has_at(self, at) { notice.prints_at(self, count, at) }
   }
 
   @fit_in(early)
@@ -178,9 +221,7 @@ pub fn Wording.fit_in_first(self, notice: Wording, count: Size) -> Fit {
 pub fn Wording.begins_after(self, notice: Wording, count: Size) -> Bool {
   claim if notice.has(self) and not result { notice.prints(self, count) }
 
-  if notice.words.find_bytes(@words) is some(start) {
-    return notice.words[..start].count(byte => byte == ' ') >= count
-  }
+  if notice.find(self, 0) is some(start) { return notice.words_before(start) >= count }
 
   (early, late) = notice.split_at(count)
   if @fit_in(early).found >= @fit_in(late).found { return false }
@@ -199,63 +240,70 @@ pub fn Wording.begins_after(self, notice: Wording, count: Size) -> Bool {
 
 // What's left of a notice once a ruling has used the words by which it fits, wherever they're
 // printed. The others keep their positions.
-pub fn Wording.without(self, ruling: Wording, fit: Fit) -> Wording {
+pub fn Wording.without(take self, ruling: Wording, fit: Fit) -> Wording {
   claim result.is_left_of(self)
   claim if fit.found == fit.total { result.is_rid_of(ruling, self) }
 
   if fit.found == fit.total { @without_copies(ruling) } else { @without_pairs(ruling) }
 }
 
-fn Wording.without_copies(self, ruling: Wording) -> Wording {
+fn Wording.without_copies(take self, ruling: Wording) -> Wording {
   claim result.is_left_of(self) and result.is_rid_of(ruling, self)
 
-  var words = copy @words, searched = 0
-  while @words[searched..].find_bytes(ruling.words) is some(offset) {
-    invariant is_blanked(words, @words)
+  var letters = copy @letters, searched = 0
+  while @find(ruling, searched) is some(start) {
+    invariant is_blanked(letters, @letters)
     invariant every done in 0..searched {
-      if appears_at(@words, ruling.words, done) {
-        every at in done..done + ruling.words.size { @words[at] == ' ' or words[at] == gap }
+      if @has_at(ruling, done) {
+        every at in done..done + ruling.letters.size { letters[at] == gap }
       }
     }
 
-    start = searched + offset
-    blank_out(edit words, start, start + ruling.words.size)
+    letters[start..start + ruling.letters.size].fill(gap)
     searched = start + 1
   }
 
-  Wording { words }
+  Wording { ..self, letters }
 }
 
-fn Wording.without_pairs(self, ruling: Wording) -> Wording {
+fn Wording.without_pairs(take self, ruling: Wording) -> Wording {
   claim result.is_left_of(self)
 
   used = ruling.pair_counts()
-  var words = copy @words, start = 1
+  var letters = copy @letters, start = 0
   for (first, second) in @pairs() {
-    next = start + first.size + 1
-    if used.has((first, second)) { blank_out(edit words, start, next + second.size) }
+    next = start + first.letters.size
+    if used.has((first, second)) { letters[start..next + second.letters.size].fill(gap) }
     start = next
   }
 
-  Wording { words }
+  Wording { ..self, letters }
 }
 
-fn blank_out(edit words: [u8], start: Size, end: Size) {
-  claim every at in 0..words.size {
-    words[at] == if start <= at < end and (old words)[at] != ' ' { gap } else { (old words)[at] }
+data Word { letters: [u8], is_denied: Bool }
+
+fn Wording.words(self) -> List<Word> {
+  claim result.size == @word_count()
+
+  var words = List<Word>(), end = @letters.size
+  for at in reverse 0..@letters.size {
+    invariant words.size + @words_before(at) == @word_count()
+
+    if not @joints[at].parts_words() { continue }
+    words.push(Word { letters: @letters[at..end], is_denied: @joints[at].denies() })
+    end = at
   }
 
-  for at in start..end {
-    if words[at] != ' ' { words[at] = gap }
-  }
+  words.reverse()
+  words
 }
 
-type Pair = ([u8], [u8])
+type Pair = (Word, Word)
 
 fn Wording.pairs(self) -> List<Pair> {
   claim result.size == max(@word_count() - 1, 0)
 
-  words = @words.words().list()
+  words = @words()
   var pairs = List<Pair>()
   for at in 1..words.size { pairs.push((words[at - 1], words[at])) }
   pairs

@@ -35,12 +35,12 @@ test "words that one ruling used aren't there for another" {
   expect Wording.of("Junte-se o laudo.").fit_in(left).percent() == 100
 }
 
-type Word = defiro | indefiro | o | pedido
+type Term = defiro | indefiro | o | pedido
 
 test "a match is full just when the words appear in a row" (
-  first: Word,
-  rest: List<Word>,
-  notice: List<Word>,
+  first: Term,
+  rest: List<Term>,
+  notice: List<Term>,
 ) {
   ruling = [first] + rest
   var is_in_a_row = false
