@@ -38,7 +38,8 @@ Sections' titles
 - A title that leaves a bracket open runs on only if the bracket is closed after the heading, before a sentence ends, a lawyer is named or another line leaves a bracket open.
 
 Wording
-- Capitals, accents, punctuation and line breaks don't matter, except at a hyphen. That joins two words into one, unless the case changes there and the second isn't a pronoun. So "CITE-se" is "Cite-se", but "Procurador-Geral" isn't "PROCURADOR-GERAL".
+- Capitals, accents, punctuation and line breaks don't matter, except at a hyphen. That joins two words into one, unless the case changes there and the second isn't a pronoun. So "CITE-se" is "Cite-se", and "Melo-Defiro" sets off a ruling that begins "Defiro".
+- A word that the list hyphenates matches that word in any capitals, even if a line breaks at its hyphen. If one of a case's rulings parts it, as "Procurador-Geral" does, it counts as two words in all of them.
 - A word that follows "não" in its sentence differs from the same word elsewhere.
 - Of a case's rulings, the one that fits a notice best takes its words, however often they're printed, and the others can match only what's left. One of under five words that matches that way goes to a clerk.
 - If a longer ruling loses its words that way, but the notice has a third of those that it adds, both go to a clerk. That's unless the longer one is already published and the notice isn't a correction.

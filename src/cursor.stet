@@ -13,6 +13,8 @@ pub fn Cursor.peek(self, ahead: Size = 0) -> u8? { @text.get(@at + ahead) }
 
 pub fn Cursor.since(self, start: Size) -> Str { @text[start..@at] }
 
+pub fn Cursor.rest(self) -> Str { @text[@at..] }
+
 // Whether a letter or a digit comes next.
 pub fn Cursor.is_in_word(self) -> Bool {
   @peek() is some(next) and (next.is_letter() or next.is_digit())

@@ -6,7 +6,7 @@ import ./case_number { CaseNumber }
 import ./phrases
 import ./registration { Registration }
 import ./secrecy { Identity }
-import ./wording { Wording }
+import ./wording { Compounds, Wording }
 
 type RulingText = Wording where not it.is_empty() and it.is_whole()
 
@@ -69,7 +69,21 @@ fn read_rows(text: Str) -> List<Ruling> {
     rulings.push(ruling)
   }
 
+  divide_alike(edit rulings)
   rulings
+}
+
+// A case's rulings compete for a notice by their numbers of words, so "Procurador-Geral" in one
+// mustn't count for more than "PROCURADOR-GERAL" in another.
+fn divide_alike(edit rulings: [Ruling]) {
+  var by_case = Map<CaseNumber, Compounds>()
+  for ruling in rulings {
+    by_case.get_or_insert(ruling.case, Compounds()).add(ruling.wording)
+  }
+
+  for edit ruling in rulings {
+    ruling.wording = ruling.wording.divided_by(by_case[ruling.case])
+  }
 }
 
 fn standard_form(text: Str) -> Text { phrases.keys_of(text).join(" ") }

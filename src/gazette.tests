@@ -91,8 +91,11 @@ test "a word or a date reads the same, wherever and however it's broken" {
   notices = notices_in(
     "Processo {case_a} - {above}{hyphen}{line_end}{repeated}{below}{line_end}Processo {case_b}"
   )
-  expect notices.map(notice => notice.wording) == [Wording.of(above + below), Wording.of("")]
-  expect notices[1].line == 2 + 2 * line_end.count("\n")
+  [first, second] = notices else panic("two")
+  whole = Wording.of(above + below)
+  expect first.wording.has(whole) and whole.has(first.wording)
+  expect first.wording.word_count() == whole.word_count()
+  expect second.wording == Wording.of("") and second.line == 2 + 2 * line_end.count("\n")
 }
 
 fn kinds_between_two_notices(text: Str) -> List<Kind> {

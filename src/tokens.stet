@@ -6,7 +6,13 @@ import ./registration { Registration }
 
 pub type Kind = word | mark(u8) | case(CaseNumber) | lawyer(Registration) | date(Date)
 
-pub data Token { kind: Kind, text: Str, line: Int, starts_line: Bool }
+pub data Token {
+  kind: Kind,
+  text: Str,
+  after: Str,  // all the text that follows it
+  line: Int,
+  starts_line: Bool,
+}
 
 pub fn Token.is_capitalized(self) -> Bool { @text.get(0) is some('A'..='Z') }
 
@@ -26,6 +32,20 @@ pub fn Token.key(self) -> Text? {
 
 fn word_key(word: Str) -> Text? {
   word.lower_ascii().bytes.filter(byte => byte.is_letter() or byte.is_digit()).into_text()
+}
+
+// How many of a word's letters come before each of its hyphens. That includes one that leads to the
+// next word, as in "Procurador-Geral".
+pub fn Token.hyphens(self) -> List<Size> {
+  var hyphens = List<Size>(), letters = 0, ahead = Cursor(@after)
+  if @kind is not :word or not @text[0].is_letter() { return hyphens }
+  for byte in @text.bytes {
+    if byte == '-' { hyphens.push(letters) }
+    if byte.is_letter() { letters += 1 }
+  }
+
+  if eat_hyphen(edit ahead) and ahead.is_in_word() { hyphens.push(letters) }
+  hyphens
 }
 
 pub fn Token.is_one_of(self, words: [Str]) -> Bool {
@@ -62,7 +82,7 @@ pub Tokens is Iterator {
     kind = try read_kind(edit @cursor)
     text = @cursor.since(start)
     @line = line + text.bytes.count(byte => byte == '\n')
-    Token { kind, text, line, starts_line: gap_start == 0 or breaks > 0 }
+    Token { kind, text, after: @cursor.rest(), line, starts_line: gap_start == 0 or breaks > 0 }
   }
 }
 
@@ -117,8 +137,7 @@ fn skip_word(edit cursor: Cursor) {
   loop {
     letters = cursor.eat_letters()
     var ahead = cursor
-    if not ahead.eat("-") { return }
-    if ahead.skip_line_break() { ahead.eat("-") }  // The next line may repeat the hyphen.
+    if not eat_hyphen(edit ahead) { return }
 
     // A change of case, as in "Vistos-Processo", shows that the hyphen was a dash.
     var after = copy ahead
@@ -131,6 +150,12 @@ fn skip_word(edit cursor: Cursor) {
     if registration.read_at(edit lawyer) is not none { return }
     cursor = ahead
   }
+}
+
+fn eat_hyphen(edit cursor: Cursor) -> Bool {
+  if not cursor.eat("-") { return false }
+  if cursor.skip_line_break() { cursor.eat("-") }  // The next line may repeat the hyphen.
+  true
 }
 
 const months = [

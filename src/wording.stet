@@ -21,12 +21,12 @@ pub fn Wording.of_tokens(tokens: [Token]) -> Wording {
   for token in tokens {
     if token.kind is :mark('.' | '?' | '!') { stops += 1 }
     key = token.key() else continue
-
-    // A row of dots ends no sentence.
-    if follows_not and stops != 1 { joints[letters.size].deny() }
+    start = letters.size
+    if follows_not and stops != 1 { joints[start].deny() }  // A row of dots ends no sentence.
     letters.extend(key)
     joints.grow_by(key.size, inside_word)
     joints[letters.size] = between_words
+    for offset in token.hyphens() { joints[start + offset].hyphenate() }
     (follows_not, stops) = (key == "nao", 0)
   }
 
@@ -112,7 +112,8 @@ spec fn Wording.has_at(self, phrase: Wording, at: Int) -> Bool {
 // word in common counts only where one text could end as the other begins.
 pub fn Wording.overlap(self, other: Wording) -> Int {
   if @has(other) or other.has(self) { return min(@word_count(), other.word_count()) + 1 }
-  (mine, theirs) = (@words(), other.words())
+  divided = other.divided_like(self)
+  (mine, theirs) = (@words(), divided.words())
   @fit_in(other).found + Int(mine.last() == theirs.first() or theirs.last() == mine.first())
 }
 
@@ -193,7 +194,8 @@ pub fn Wording.fit_in(self, notice: Wording) -> Fit {
   if notice.has(self) { return Fit { found: total, total } }
 
   var wanted = @pair_counts(), found = 0
-  for pair in notice.pairs() {
+  divided = notice.divided_like(self)
+  for pair in divided.pairs() {
     invariant every _, count in wanted { count >= 0 }
     invariant found + wanted.values().sum() == max(total - 1, 0)
 
@@ -229,8 +231,11 @@ pub fn Wording.begins_after(self, notice: Wording, count: Size) -> Bool {
   // Most of a close match is late, and a few of its words may be anywhere by chance. It began early
   // only if words that the late part lacks fill half of some stretch that leads up to that part.
   var wanted = @pair_counts(), balance = 0
-  for pair in late.pairs() { _ = cross_off(edit wanted, pair) }
-  for pair in reverse notice.pairs().first_items(count) {
+  divided = notice.divided_like(self)
+  pairs = divided.pairs()
+  early_pairs = pairs.first_items(divided.words_before(early.letters.size))
+  for pair in pairs[early_pairs.size..] { _ = cross_off(edit wanted, pair) }
+  for pair in reverse early_pairs {
     balance += if cross_off(edit wanted, pair) { 1 } else { -1 }
     if balance >= 0 { return false }
   }
@@ -270,8 +275,9 @@ fn Wording.without_pairs(take self, ruling: Wording) -> Wording {
   claim result.is_left_of(self)
 
   used = ruling.pair_counts()
+  divided = @divided_like(ruling)
   var letters = copy @letters, start = 0
-  for (first, second) in @pairs() {
+  for (first, second) in divided.pairs() {
     next = start + first.letters.size
     if used.has((first, second)) { letters[start..next + second.letters.size].fill(gap) }
     start = next
@@ -279,6 +285,54 @@ fn Wording.without_pairs(take self, ruling: Wording) -> Wording {
 
   Wording { ..self, letters }
 }
+
+// The hyphenated words of some texts, each with its inner joints. It's parted wherever one of those
+// texts parts it.
+pub type Compounds { joints: Map<List<u8>, List<Joint>> }
+
+pub fn Compounds.new() -> Compounds { Compounds { joints: Map() } }
+
+pub fn Compounds.add(edit self, text: Wording) {
+  for (start, end) in text.compound_spans() {
+    inner = text.joints[start + 1..end]
+    edit known = @joints.get_or_insert(text.letters[start..end], inner)
+    for at, joint in inner { known[at].merge(joint) }
+  }
+}
+
+// The same text, but where it hyphenates one of these words, its own capitals don't divide it.
+pub fn Wording.divided_by(take self, compounds: Compounds) -> Wording {
+  if compounds.joints.is_empty() { return self }
+  var joints = copy @joints
+  for (start, end) in @compound_spans() {
+    inner = compounds.joints.get(@letters[start..end]) else continue
+    for at, joint in inner { joints[start + 1 + at] = joint }
+  }
+
+  Wording { ..self, joints }
+}
+
+fn Wording.divided_like(self, ruling: Wording) -> Wording {
+  var compounds = Compounds()
+  compounds.add(ruling)
+  @divided_by(compounds)
+}
+
+// Where each hyphenated word starts and ends.
+fn Wording.compound_spans(self) -> List<(Size, Size)> {
+  var spans = List<(Size, Size)>(), start = 0
+  if not has_hyphen(@joints) { return spans }
+  for end in 1..@joints.size {
+    joint = @joints[end]
+    if end < @letters.size and (joint.is_hyphen() or not joint.parts_words()) { continue }
+    if has_hyphen(@joints[start + 1..end]) { spans.push((start, end)) }
+    start = end
+  }
+
+  spans
+}
+
+fn has_hyphen(joints: [Joint]) -> Bool { joints.any(joint => joint.is_hyphen()) }
 
 data Word { letters: [u8], is_denied: Bool }
 
