@@ -698,3 +698,46 @@ test "a hyphenated word matches in any capitals, and a dash sets off a ruling" w
     }
   })
 }
+
+test "a notice whose sentence goes on past the ruling's full stop goes to a clerk" with scenarios {
+  on_a_machine(() => {
+    judgment = "Julgo o pedido procedente."
+    award = "Condeno o réu a pagar à autora R$ 1.000."
+    edition = [
+      notice_of(case_a, "Julgo o pedido procedente\nem parte."),
+      notice_of(case_b, "{award}000."),
+      notice_of(case_c, grant),
+      notice_of(case_d, "Julgo o pedido procedente"),
+    ].join("\n")
+    result = check_days(
+      [
+        (case_a, judgment),
+        (case_b, award),
+        (case_c, "Defiro o pedido de tutela"),
+        (case_d, judgment),
+      ],
+      [edition],
+    )
+    expect result == CommandResult {
+      exit_code: 1,
+      stdout: """
+        Checked 4 rulings against 1 edition (2026-03-03). Needing action: 2.
+
+        To check by hand (2)
+          {entry(case_a, 1)}
+            See the notice of 2026-03-03 (2026-03-03.txt:2).
+            It may not count: its sentence goes on where the ruling's ends.
+          {entry(case_b, 2)}
+            See the notice of 2026-03-03 (2026-03-03.txt:4).
+            It may not count: its sentence goes on where the ruling's ends.
+
+        Published (2)
+          {entry(case_c, 3)}
+            Effective 2026-03-04, by the notice of 2026-03-03 (2026-03-03.txt:5).
+          {entry(case_d, 4)}
+            Effective 2026-03-04, by the notice of 2026-03-03 (2026-03-03.txt:6).
+
+        """,
+    }
+  })
+}
