@@ -427,3 +427,76 @@ test "a close match doesn't begin at words that it shares with the notice by cha
   edition = printing("Defiro o prazo.") + unlisted(denial)
   expect outcomes([ruling(2, grant)], [(3, edition)], lenient) == "unclear 3"
 }
+
+// A ruling's last words, what follows them in a notice, and whether that goes straight on.
+table Copied   | words: Str         | sequel: Str            | goes_on: Bool {
+  word         | "a pagar"          | " em parte."           | true
+  next_line    | "a pagar"          | "\n\nàs partes."       | true
+  comma        | "A PAGAR"          | " , EM PARTE."         | true
+  thousands    | "em R$ 1.000"      | ".000."                | true
+  broken       | "em R$ 1.000"      | ".\n000."              | true
+  spaced       | "em R$ 1 000"      | " 000."                | true
+  cents        | "em R$ 1.000"      | ",50."                 | true
+  year         | "pela Lei 911"     | "/\n69."               | true
+  range        | "a fls. 12"        | "-15."                 | true
+  letter       | "pelo art. 475"    | "-J."                  | true
+  minutes      | "até as 14"        | ":30."                 | true
+  date         | "até 05/05/2026"   | " ou depois."          | true
+  percent      | "em 10%"           | " do valor."           | true
+  bracket      | "a pagar (fls. 3)" | ", em parte."          | true
+  quote        | "à “multa”"        | " em parte."           | true
+  abbreviation | "e a Azul Ltda"    | ". a pagar."           | true
+  initials     | "e a Azul S.A"     | "., em parte."         | true
+  stop         | "a pagar"          | "."                    | false
+  lower_case   | "a pagar"          | ". custas ao final."   | false
+  item         | "em dez dias"      | ".\nb) Nego."          | false
+  no_stop      | "a pagar"          | ""                     | false
+  capital      | "a pagar"          | "\nIntime-se."         | false
+  semicolon    | "a pagar"          | "; intime-se."         | false
+  quoted       | "a pagar"          | ".”, diz o despacho."  | false
+  bare_quoted  | "a pagar"          | "”, diz o despacho."   | false
+  numbered     | "em R$ 1.000"      | ". 100 dias de prazo." | false
+  paragraph    | "em R$ 1.000"      | ".\n2. Intime-se."     | false
+  dash         | "em R$ 1.000"      | " - 2ª Vara"           | false
+  percent_stop | "em 10%"           | ". custas ao final."   | false
+}
+
+test "a copy leaves a ruling in doubt just if it goes straight on past the ruling's full stop" {
+  copied = each(Copied.all)
+  text = "Condeno o réu {copied.words}"
+  (ending, is_stop) = each((".", true), ("", false), ("...", false), (" (…)", false))
+  notice = each(printing(text + copied.sequel), republishing(text + copied.sequel))
+  expect outcomes([ruling(2, text + ending)], [(3, notice)], each(Rules {}, lenient))
+    == if is_stop and copied.goes_on { "unclear 3" } else { "stands 3" }
+}
+
+const in_part = "Defiro o pedido de tutela de urgência em parte."
+
+test "a ruling stands just if one of the notice's own copies ends where it does" (
+  own: List<Bool>,
+  late: List<Bool>,
+) {
+  texts =
+    [own, late].map(copies => copies.map(ends => if ends { grant } else { in_part }).join(" "))
+  found =
+    outcomes([ruling(2, each(grant, "“{grant}”"))], [(3, printing(texts[0]) + unlisted(texts[1]))])
+  expect (found == "stands 3") == own.has(true)
+}
+
+test "a copy that goes on isn't excused by one that another ruling took" {
+  long = "{hearing} {grant}"
+  expect outcomes([ruling(2, grant), ruling(2, long)], [(3, printing("{long} {in_part}"))])
+    == "unclear 3, stands 3"
+}
+
+test "a copy that goes on leaves another notice standing, unless it's a correction" {
+  rulings = [ruling(2, grant)]
+  expect outcomes(rulings, [(4, printing(grant)), (each(3, 5), printing(in_part))]) == "stands 4"
+  expect outcomes(rulings, [(4, printing(grant)), (5, republishing(in_part))]) == "unclear 5"
+}
+
+test "a copy that goes on doesn't publish a ruling by way of an erratum" {
+  longer = republishing("No despacho “{grant}” Onde se lê urgência, leia-se {in_part}")
+  (first, second) = each((printing(in_part), erratum()), (printing(grant), longer))
+  expect outcomes([ruling(2, grant)], [(3, first), (5, second)]) == "unclear 5"
+}
