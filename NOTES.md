@@ -6,7 +6,6 @@
 - **Should a correction stand if it only quotes the ruling?** It does, unless "onde se lê …, leia-se …" takes the words back. So "Fica sem efeito …", "onde se lia" and "passa a constar" publish the ruling that they undo. The rules could list such phrases, or only "Republicação" could stand without a clerk.
 - **If a notice printed two rulings, does republishing one replace it for both?** It doesn't, so the report may give that notice as replaced for one and standing for the other. The other could go to a clerk.
 - **Should a correction's note count if it follows a later case number?** It does, since it may be the notice's own. So the next, unlisted notice's note can make a reprint move the effective date. It could go to a clerk.
-- **Is the list's text the whole ruling?** It may be only a part, so "Julgo procedente" is published by "Julgo procedente em parte", and "R$ 1.000" by "R$ 1.000.000". A match that starts or ends inside a sentence could go to a clerk.
 - **Are "OAB/SP 123/A", "123/SP-A" and "123-a" the lawyer 123 or 123-A?** They're read as 123. Only a capital that's joined to the number, or follows its hyphen, counts as a letter. A sample of the court's gazette would settle it.
 - **Should an erratum with no date stand after a reprint?** It goes to a clerk, though only one ruling has appeared. The reprint could count as that ruling's notice.
 - **May an error give a file's name that has a sealed name in it?** It does, since errors aren't the report and the clerk has to find the file. It could give the file's position in the command instead.
@@ -23,6 +22,7 @@
 9. Putting a section's title between two notices changes no ruling's status or effective date, if none of its lines ends in a full stop.
 10. A notice whose last line ends in a full stop keeps all of its text, whether it ends the edition or another notice follows it, and wherever its lines break. Closing quotes or brackets after that full stop never cost it any.
 11. A bracket around a list of lawyers, closed or not, never hides the next notice's heading.
+12. A ruling that ends in a full stop is never published by a copy that goes straight on with a comma, a lower-case word or more of its last number.
 
 ## Other rules
 Dates
@@ -41,6 +41,10 @@ Wording
 - Capitals, accents, punctuation and line breaks don't matter, except at a hyphen. That joins two words into one, unless the case changes there and the second isn't a pronoun. So "CITE-se" is "Cite-se", and "Melo-Defiro" sets off a ruling that begins "Defiro".
 - A word that the list hyphenates matches that word in any capitals, even if a line breaks at its hyphen. If one of a case's rulings parts it, as "Procurador-Geral" does, it counts as two words in all of them.
 - A word that follows "não" in its sentence differs from the same word elsewhere.
+- If each of a notice's own copies of a ruling goes straight on (rule 12), the ruling goes to a clerk, unless another notice stands. So it does if an erratum takes back some of its words for such a copy.
+- Quotes or brackets may close after a ruling's final full stop, and a row of dots isn't one. If marks come before it, as in "10%.", a copy also goes on after "%" or a closing quote or bracket.
+- A full stop ends a copy's sentence, unless a comma or more of the number follows, or it's that of "Ltda.", "S.A.", "Cia.", "Jr." or "etc." before a lower-case word.
+- More of a number is digits that ".", ":", "/" or "-" joins to it, a lone letter as in "475-J", or three digits after a space or a line break.
 - Of a case's rulings, the one that fits a notice best takes its words, however often they're printed, and the others can match only what's left. One of under five words that matches that way goes to a clerk.
 - If a longer ruling loses its words that way, but the notice has a third of those that it adds, both go to a clerk. That's unless the longer one is already published and the notice isn't a correction.
 - Among rulings with the same wording, a notice goes to the one that was already issued and is still unpublished. Rulings that wording can't tell apart go to a clerk.

@@ -15,7 +15,7 @@ pipe gives 141, as with other commands.
 |-|-|
 | Never published | no notice matches it, and its time is up |
 | Published incompletely | its notice, or the correction that replaced it, lacks a required lawyer |
-| To check by hand | a notice's wording is only close, or it isn't sure whose notice it is |
+| To check by hand | a notice's wording is only close or goes on, or it isn't sure whose notice it is |
 | Not due yet | no notice matches it, but the last edition supplied is too early to tell |
 | Published by a correction | a complete correction stands |
 | Published | a complete notice stands |
@@ -34,7 +34,7 @@ List all of a case's rulings for the period, so that one's notice can't pass for
 | `sealed`, `segredo` | yes, no, sim or não |
 | `parties`, `partes` | names, separated by `;`. It may be blank |
 | `lawyers`, `advogados` | the registrations that the notice must name, as in `OAB/SP 12345; 678-A/RJ` |
-| `text`, `texto` | the words that the gazette should print: the ruling, or an unbroken part of it |
+| `text`, `texto` | the words that the gazette should print: the ruling, or an unbroken part of it. A final full stop means that the sentence ends there |
 
 **The gazette** is plain text, with one edition to a file and a line such as
 `Disponibilização: 30/03/2026`. Lines and pages may break between words, at a hyphen, or after a
@@ -109,7 +109,10 @@ The wording misleads:
 - A notice quotes a precedent, or an earlier ruling, with the words of another of its case's rulings.
 - A ruling adds only a word or two to another of its case's, and its notice misprints them. With
   more added words it takes several slips, or a notice that falls below `match_percent`.
-- A notice adds words or digits just before or after the list's text, such as `em parte`.
+- A notice adds words or digits just before the list's text, or after one with no final full stop.
+- A notice's sentence goes on past that full stop in another way than by a comma, a lower-case word
+  or more of the number: `PROCEDENTE EM PARTE`, `procedente (em parte)`, `procedente; salvo …`, or
+  `Procurador-Geral` for `Procurador.` Or it does go straight on, but another copy in it ends there.
 - A joint notice says different things of its cases. All of its words count for each of them.
 - With `complete_percent` under 100, a close match may say the opposite. If it begins in the notice,
   words from an unlisted notice after it may make up its percentage.
@@ -149,7 +152,9 @@ ruling's *own* notice has its case in the heading, came out once it was issued, 
 and fits each of the case's other rulings less well. What counts as the same word (capitals, hyphens
 and `não`), and measuring a close fit, are only tested.
 - The notice that stands has the ruling word for word, beginning among the words that were read as
-  surely that notice's. If it's an erratum, it's enough that another of the ruling's notices does.
+  surely that notice's. If the ruling ends in a full stop, that copy doesn't go straight on. For an
+  erratum, it's enough that another of the ruling's notices has such a copy. Reading whether a ruling
+  ends in a full stop, and where a sentence goes straight on, is only tested.
 - One ruling's own notice, unless it's an erratum, publishes another only by a copy that shares no
   word with any copy of the first.
 - A ruling with its own notice is never called never published or not due yet. If that notice is a

@@ -57,8 +57,9 @@ pub fn audit(rulings: [Ruling], editions: [Edition], notices: [Notice], rules: R
       and (finding.status is :published | :corrected) == (finding.outcome is :stands(_))
   }
 
-  // Where the court asks for every word, a published ruling has a notice that prints them all, and
-  // they begin before any later case number. Only an erratum can stand in that notice's place.
+  // Where the court asks for every word, a published ruling has a notice that prints them all. They
+  // begin before any later case number, and don't go straight on past the ruling's full stop. Only
+  // an erratum can stand in that notice's place.
   claim every finding in result.findings {
     if rules.complete_percent == 100 and finding.outcome is :stands(at) {
       is_backed(

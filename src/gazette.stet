@@ -39,9 +39,18 @@ pub fn Notice.is_correction(self) -> Bool { @kind is not :original }
 
 // Whether all of a ruling follows a "leia-se", beginning among the words that are surely its own.
 pub fn Notice.amends_to(self, ruling: Wording) -> Bool {
-  late_words = if @sure_words is some(count) { @wording.word_count() - count } else { 0 }
-  own_words = Size.of(@amendments.word_count() - late_words) else return false
+  own_words = @own_amendment_words() else return false
   @amendments.has(ruling) and not ruling.begins_after(@amendments, own_words)
+}
+
+// Whether it does, but only in a sentence that goes on where the ruling's ends.
+pub fn Notice.amends_past(self, ruling: Wording) -> Bool {
+  @amends_to(ruling) and @amendments.overruns(ruling, @own_amendment_words())
+}
+
+fn Notice.own_amendment_words(self) -> Size? {
+  late_words = if @sure_words is some(count) { @wording.word_count() - count } else { 0 }
+  Size.of(@amendments.word_count() - late_words)
 }
 
 // Within a day, corrections come after the other notices.

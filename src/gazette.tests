@@ -180,7 +180,7 @@ test "an erratum's phrases are found, whatever their capitals and hyphens" {
   mend = "{each("leia", "LEIA")}{each(joints)}{each("se", "Se", "SE")}"
   [notice] =
     notices_in("ERRATA\nProcesso {case_a} - {strike} Defiro, {mend} Nego.") else panic("one")
-  expect notice.kind == :erratum and notice.struck == [Wording.of("Defiro")]
+  expect notice.kind == :erratum and notice.struck == [Wording.of("Defiro,")]
 }
 
 test "lines under a list of lawyers are titles until a sentence ends" {

@@ -13,6 +13,7 @@ pub table Doubt | explanation: Str {
   unsure_target | "it's a correction in this case, but doesn't print this ruling"
   altered       | "it's an erratum that takes back some of the ruling's own words"
   late_wording  | "its wording comes after a later case number, where the next notice may have begun"
+  goes_on       | "its sentence goes on where the ruling's ends"
 }
 
 pub data Match { notice: read Notice, percent: Percent, doubt: Doubt? }
@@ -33,7 +34,8 @@ pub type History { pub readonly ruling: read Ruling, pub readonly matches: List<
     is_backed(found.notice, found.percent, found.doubt, @ruling, @matches)
   }
 
-// Whether a notice has the ruling word for word, beginning before any later case number.
+// Whether a notice has the ruling word for word, beginning before any later case number, and not
+// going straight on past its full stop.
 pub spec fn prints(notice: Notice, ruling: Ruling) -> Bool {
   notice.wording.prints(ruling.wording, notice.sure_words)
 }

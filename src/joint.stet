@@ -1,4 +1,6 @@
 // What stands between two letters of a text, or at one of its ends.
+import ./sentence { Ending }
+import ./tokens { Token }
 
 // There's one for each letter of the list and its notices, so it's kept in a byte.
 pub type Joint { flags: u8 }
@@ -6,9 +8,18 @@ pub type Joint { flags: u8 }
 const word_break: u8 = 1
 const denial: u8 = 2
 const hyphen: u8 = 4
+const going_on: u8 = 8
+const going_on_after_marks: u8 = 16
 
 pub const inside_word = Joint { flags: 0 }
 pub const between_words = Joint { flags: word_break }
+
+pub fn Joint.after(word: Token) -> Joint {
+  var flags = word_break
+  if sentence.goes_on(word) { flags |= going_on }
+  if sentence.goes_on_after_marks(word) { flags |= going_on_after_marks }
+  Joint { flags }
+}
 
 // "Não" marks the next word of its sentence, so that "conheço do recurso" isn't found in its own
 // denial.
@@ -23,6 +34,15 @@ pub fn Joint.parts_words(self) -> Bool { @has(word_break) }
 pub fn Joint.denies(self) -> Bool { @has(denial) }
 
 pub fn Joint.is_hyphen(self) -> Bool { @has(hyphen) }
+
+// Whether the sentence goes straight on here, though a ruling with this ending has it end.
+pub fn Joint.overruns(self, ending: Ending) -> Bool {
+  match ending {
+    :open => false
+    :full_stop => @has(going_on)
+    :marks_and_stop => @has(going_on) or @has(going_on_after_marks)
+  }
+}
 
 fn Joint.has(self, flag: u8) -> Bool { (@flags & flag) != 0 }
 

@@ -44,7 +44,7 @@ test "rulings that need action come first, each with its reason" with scenarios 
       [
         "1,1000004-00.2026.8.26.0100,06/03/2026,,Cite-se.,no,",
         "2,{case_c},05/03/2026,1/SP,Defiro o pedido de tutela de urgência.,no,",
-        "3,{case_a},05/03/2026,1/SP 2/RJ 3/MG,Cite-se.,no,",
+        "3,{case_a},05/03/2026,1/SP 2/RJ 3/MG,Cite-se,no,",
         "4,{case_b},03/03/2026,1/SP,Cite-se.,no,",
       ],
       """

@@ -203,8 +203,12 @@ fn in_order(notices: [Notice]) -> List<Size> {
 // What a notice does for the ruling at a position in the list.
 data Share { ruling: Size, percent: Percent, doubt: Doubt? }
 
-// A late bid's words begin where the next notice may have begun.
-data Bid { ruling: Size, fit: Fit, is_late: Bool = false }
+data Bid {
+  ruling: Size,
+  fit: Fit,
+  is_late: Bool = false,  // whether its words begin where the next notice may have begun
+  goes_on: Bool = false,  // whether they go straight on past the ruling's full stop
+}
 
 // What a notice does for the rulings of one case.
 fn shares_in(
@@ -367,7 +371,7 @@ fn settle(
 
   early_claimants = claimants.count(bid => not bid.is_late)
   claimants.map(bid => {
-    doubt = doubt_about(bid.is_late, early_claimants, is_incidental)
+    doubt = doubt_about(bid.is_late, early_claimants, is_incidental, bid.goes_on)
     Share { ruling: bid.ruling, percent: bid.fit.percent(), doubt }
   })
 }
@@ -404,8 +408,9 @@ fn bids_for(
     wording = histories[ruling].ruling.wording
     fit = wording.fit_in(text)
     if fit.percent() < rules.match_percent { return none }
-    count = sure_words else return Bid { ruling, fit }
-    if not wording.begins_after(text, count) { return Bid { ruling, fit } }
+    goes_on = fit.percent() == 100 and text.overruns(wording, sure_words)
+    count = sure_words else return Bid { ruling, fit, goes_on }
+    if not wording.begins_after(text, count) { return Bid { ruling, fit, goes_on } }
 
     // A better copy further on doesn't spoil one that the court accepts.
     own_fit = wording.fit_in_first(text, count)
@@ -414,11 +419,17 @@ fn bids_for(
   })
 }
 
-table doubt_about(is_late: Bool, early_claimants: Int, is_incidental: Bool) -> Doubt? {
-  true  | _ | _     => :late_wording
-  false | 1 | false => none
-  false | 1 | true  => :short_wording
-  false | _ | _     => :same_wording
+table doubt_about(
+  is_late: Bool,
+  early_claimants: Int,
+  is_incidental: Bool,
+  goes_on: Bool,
+) -> Doubt? {
+  true  | _ | _     | _     => :late_wording
+  false | 1 | false | false => none
+  false | 1 | false | true  => :goes_on
+  false | 1 | true  | _     => :short_wording
+  false | _ | _     | _     => :same_wording
 }
 
 // A correction is for the rivals that it points at, or else for those that have appeared.
@@ -541,7 +552,15 @@ fn unsure(ruling: Size) -> Share { Share { ruling, percent: 0, doubt: :unsure_ta
 // An erratum needn't repeat the wording of the notice that it amends, but it's no better than that
 // notice, or than any since.
 fn carried_over(correction: Notice, share: Share, history: History) -> Share {
-  doubt: Doubt? = if alters(correction, history.ruling) { :altered } else { share.doubt }
+  ruling = history.ruling
+  doubt: Doubt? = if alters(correction, ruling) {
+    :altered
+  } else if strikes(correction, ruling) and correction.amends_past(ruling.wording) {
+    :goes_on
+  } else {
+    share.doubt
+  }
+
   if correction.kind is not :erratum { return Share { ..share, doubt } }
   start = last_match_on(history, correction.dates) else max(history.matches.size - 1, 0)
   weakest = history.matches[start..].min_by(found => (found.doubt is none, found.percent))
@@ -555,6 +574,9 @@ fn carried_over(correction: Notice, share: Share, history: History) -> Share {
 
 // Whether an erratum takes back some of a ruling's words, other than to give the ruling in full.
 fn alters(erratum: Notice, ruling: Ruling) -> Bool {
+  strikes(erratum, ruling) and not erratum.amends_to(ruling.wording)
+}
+
+fn strikes(erratum: Notice, ruling: Ruling) -> Bool {
   erratum.struck.any(text => ruling.wording.overlap(text) > 0)
-    and not erratum.amends_to(ruling.wording)
 }

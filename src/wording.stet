@@ -1,11 +1,12 @@
 // Measures how much of a ruling's text a notice prints.
 import ./joint { Joint, between_words, inside_word }
 import ./plain
+import ./sentence { Ending }
 import ./tokens { Token, Tokens }
 
 // The letters of a text's words, with a joint before each letter and after the last. They may
 // include a sealed case's names, so the fields are private, and nothing here returns any text.
-pub type Wording { letters: List<u8>, joints: List<Joint> }
+pub type Wording { letters: List<u8>, joints: List<Joint>, ending: Ending = :open }
   claim @joints.size == @letters.size + 1
 
 pub type Percent = Int where 0 <= it <= 100
@@ -25,12 +26,12 @@ pub fn Wording.of_tokens(tokens: [Token]) -> Wording {
     if follows_not and stops != 1 { joints[start].deny() }  // A row of dots ends no sentence.
     letters.extend(key)
     joints.grow_by(key.size, inside_word)
-    joints[letters.size] = between_words
+    joints[letters.size] = Joint.after(token)
     for offset in token.hyphens() { joints[start + offset].hyphenate() }
     (follows_not, stops) = (key == "nao", 0)
   }
 
-  Wording { letters, joints }
+  Wording { letters, joints, ending: sentence.ending_of(tokens) }
 }
 
 pub fn Wording.of(text: Str) -> Wording { Wording.of_tokens(Tokens(plain.to_ascii(text)).list()) }
@@ -58,7 +59,7 @@ pub fn Wording.split_at(self, count: Size) -> (Wording, Wording) {
     if words == count {
       return (
         Wording { letters: @letters[..at], joints: @joints[..at + 1] },
-        Wording { letters: @letters[at..], joints: @joints[at..] },
+        Wording { letters: @letters[at..], joints: @joints[at..], ending: @ending },
       )
     }
 
@@ -118,12 +119,40 @@ pub fn Wording.overlap(self, other: Wording) -> Int {
 }
 
 // Whether a word-for-word copy of the ruling begins here, which is among the first `limit` words.
-spec fn Wording.prints_at(self, ruling: Wording, limit: Size?, at: Int) -> Bool {
+spec fn Wording.has_early_at(self, ruling: Wording, limit: Size?, at: Int) -> Bool {
   @has_at(ruling, at) and if limit is some(count) { @words_before(at) < count }
+}
+
+spec fn Wording.has_early(self, ruling: Wording, limit: Size) -> Bool {
+  any at in 0..@joints.size { @has_early_at(ruling, limit, at) }
+}
+
+// Whether such a copy begins here, and doesn't go straight on past the ruling's full stop.
+spec fn Wording.prints_at(self, ruling: Wording, limit: Size?, at: Int) -> Bool {
+  @has_early_at(ruling, limit, at) and not @joints[at + ruling.letters.size].overruns(ruling.ending)
 }
 
 pub spec fn Wording.prints(self, ruling: Wording, limit: Size?) -> Bool {
   any at in 0..@joints.size { @prints_at(ruling, limit, at) }
+}
+
+// Whether each copy of the ruling that begins among the first `limit` words goes straight on past
+// the ruling's full stop.
+pub fn Wording.overruns(self, ruling: Wording, limit: Size?) -> Bool {
+  claim result == not @prints(ruling, limit)
+
+  var searched = 0
+  while @find(ruling, searched) is some(start) {
+    invariant every at in 0..searched { not @prints_at(ruling, limit, at) }
+
+    if not @joints[start + ruling.letters.size].overruns(ruling.ending) {
+      return limit is some(count) and @words_before(start) >= count
+    }
+
+    searched = start + 1
+  }
+
+  true
 }
 
 // Whether it's the notice, apart from letters that were blanked out.
@@ -209,11 +238,11 @@ pub fn Wording.fit_in(self, notice: Wording) -> Fit {
 pub fn Wording.fit_in_first(self, notice: Wording, count: Size) -> Fit {
   require not @is_empty()
   claim result.total == @word_count()
-  claim if result.found == result.total { notice.has(self) and notice.prints(self, count) }
+  claim if result.found == result.total { notice.has(self) and notice.has_early(self, count) }
 
   early = notice.split_at(count).0
   prove every at in 0..early.joints.size {
-    if early.has_at(self, at) { notice.prints_at(self, count, at) }
+    if early.has_at(self, at) { notice.has_early_at(self, count, at) }
   }
 
   @fit_in(early)
@@ -221,7 +250,7 @@ pub fn Wording.fit_in_first(self, notice: Wording, count: Size) -> Fit {
 
 // Whether a ruling that fits a notice begins only after the notice's first `count` words.
 pub fn Wording.begins_after(self, notice: Wording, count: Size) -> Bool {
-  claim if notice.has(self) and not result { notice.prints(self, count) }
+  claim if notice.has(self) { result != notice.has_early(self, count) }
 
   if notice.find(self, 0) is some(start) { return notice.words_before(start) >= count }
 

@@ -24,7 +24,7 @@ spec fn are_heeded(
 
 spec fn Share.is_exact(self) -> Bool { @percent == 100 and @doubt is none }
 
-spec fn Bid.is_exact(self) -> Bool { @fit.found == @fit.total and not @is_late }
+spec fn Bid.is_exact(self) -> Bool { @fit.found == @fit.total and not @is_late and not @goes_on }
 
 // Whether an erratum amends a match that's sure and word for word.
 spec fn amends_exact_match(notice: Notice, history: History) -> Bool {
