@@ -253,6 +253,8 @@ fn check_days(
   editions: [Str],
   lawyers: [Str] = [],
   issued: [Int] = [],
+  first_day: Int = 3,
+  rules: Str = `{"days_to_publish": 1}`,
 ) -> CommandResult {
   var list = "id,case,issued,sealed,parties,lawyers,text\n", command = "--rules rules.json list.csv"
   for at, (case, text) in rulings {
@@ -260,10 +262,10 @@ fn check_days(
     list.add("{at + 1},{case},{march(issued.get(at) else 2)},no,Rui Melo,{required},{text}\n")
   }
 
-  write_file("rules.json", `{"days_to_publish": 1}`)
+  write_file("rules.json", rules)
   write_file("list.csv", list)
   for at, edition in editions {
-    day = (at + 3).zero_pad(2)
+    day = (at + first_day).zero_pad(2)
     write_file("2026-03-{day}.txt", "Disponibilização: {day}/03/2026\n{edition}\n")
     command.add(" 2026-03-{day}.txt")
   }
@@ -736,6 +738,134 @@ test "a notice whose sentence goes on past the ruling's full stop goes to a cler
             Effective 2026-03-04, by the notice of 2026-03-03 (2026-03-03.txt:5).
           {entry(case_d, 4)}
             Effective 2026-03-04, by the notice of 2026-03-03 (2026-03-03.txt:6).
+
+        """,
+    }
+  })
+}
+
+// The report's lines on a notice of 3 March that one of the 4th withdrew, given each one's line.
+fn withdrawn(notice: Int, withdrawal: Int) -> Text {
+  """
+    See the notice of 2026-03-04 (2026-03-04.txt:{withdrawal}).
+        It may not count: it withdraws or changes a publication.
+        A correction may have replaced the notice of 2026-03-03 (2026-03-03.txt:{notice}).
+    """
+}
+
+test "a correction that quotes a ruling to undo it sends it to a clerk" with scenarios {
+  on_a_machine(() => {
+    voided = notice_of(case_a, "Fica sem efeito o despacho \"{grant}\"")
+    changed = notice_of(case_b, "Onde constou \"{grant}\", passa a constar \"Indefiro o pedido.\"")
+    result = check_days(
+      [(case_a, grant), (case_b, grant)],
+      [
+        "{notice_of(case_a, grant)}\n{notice_of(case_b, grant)}",
+        "ERRATA\n{voided}\nRETIFICAÇÃO\n{changed}",
+      ],
+    )
+    expect result == CommandResult {
+      exit_code: 1,
+      stdout: """
+        Checked 2 rulings against 2 editions (2026-03-03 to 2026-03-04). Needing action: 2.
+
+        To check by hand (2)
+          {entry(case_a, 1)}
+            {withdrawn(2, 2)}
+          {entry(case_b, 2)}
+            {withdrawn(3, 4)}
+
+        """,
+    }
+  })
+}
+
+test "a ruling that voids a publication is published, and undoes the one before" with scenarios {
+  on_a_machine(() => {
+    result = check_days(
+      [(case_a, grant), (case_a, "Torno sem efeito a publicação retro."), (case_b, grant)],
+      [
+        "{notice_of(case_a, grant)}\n{notice_of(case_b, grant)}",
+        notice_of(case_a, "Torno sem efeito\na publicação retro."),
+      ],
+      issued: [2, 3],
+    )
+    expect result == CommandResult {
+      exit_code: 1,
+      stdout: """
+        Checked 3 rulings against 2 editions (2026-03-03 to 2026-03-04). Needing action: 1.
+
+        To check by hand (1)
+          {entry(case_a, 1)}
+            {withdrawn(2, 2)}
+
+        Published (2)
+          {entry(case_a, 2, issued: 3)}
+            Effective 2026-03-05, by the notice of 2026-03-04 (2026-03-04.txt:2).
+          {entry(case_b, 3)}
+            Effective 2026-03-04, by the notice of 2026-03-03 (2026-03-03.txt:3).
+
+        """,
+    }
+  })
+}
+
+test "a withdrawn ruling takes effect by its next complete notice" with scenarios {
+  on_a_machine(() => {
+    result = check_days(
+      [(case_a, grant), (case_a, reply)],
+      [
+        notice_of(case_a, grant),
+        notice_of(case_b, grant),
+        notice_of(case_a, reply),
+        notice_of(case_a, "Torno sem efeito a publicação de 02/03/2026."),
+        notice_of(case_a, grant),
+      ],
+      issued: [2, 4],
+      first_day: 2,
+      rules: `{"days_to_publish": 1, "correction_restarts": false}`,
+    )
+    expect result == CommandResult {
+      stdout: """
+        Checked 2 rulings against 5 editions (2026-03-02 to 2026-03-06). Needing action: 0.
+
+        Published (2)
+          {entry(case_a, 1)}
+            Effective 2026-03-09, by the notice of 2026-03-06 (2026-03-06.txt:2).
+            A correction replaced the notice of 2026-03-02 (2026-03-02.txt:2).
+          {entry(case_a, 2, issued: 4)}
+            Effective 2026-03-05, by the notice of 2026-03-04 (2026-03-04.txt:2).
+
+        """,
+    }
+  })
+}
+
+test "the court's phrases make a withdrawal, but not as a ruling's own words" with scenarios {
+  on_a_machine(() => {
+    release = "Torno sem efeito a penhora do imóvel."
+    disregard = notice_of(case_b, "DESCONSIDERAR o despacho \"{grant}\"")
+    result = check_days(
+      [(case_a, release), (case_b, grant)],
+      [
+        "{notice_of(case_a, release)}\n{notice_of(case_b, grant)}",
+        "REPUBLICAÇÃO\n{notice_of(case_a, release)}\nERRATA\n{disregard}",
+      ],
+      rules: `{"days_to_publish": 1, "withdrawal_phrases": ["sem efeito", "desconsiderar"]}`,
+    )
+    expect result == CommandResult {
+      exit_code: 1,
+      stdout: """
+        Checked 2 rulings against 2 editions (2026-03-03 to 2026-03-04). Needing action: 1.
+
+        To check by hand (1)
+          {entry(case_b, 2)}
+            {withdrawn(3, 4)}
+
+        Published by a correction (1)
+          {entry(case_a, 1)}
+            Effective 2026-03-05, by the notice of 2026-03-04 (2026-03-04.txt:2).
+            A correction replaced the notice of 2026-03-03 (2026-03-03.txt:2).
 
         """,
     }
