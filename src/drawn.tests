@@ -14,6 +14,7 @@ pub fn Case.other(self) -> Case {
 pub table Order | verb: Str | text: Str {
   grant         | "Defiro"  | "Defiro a tutela de urgência pedida na inicial."
   hearing       | "Designo" | "Designo audiência de conciliação, e intimem-se as partes."
+  voiding       | "Torno"   | "Torno sem efeito a publicação retro, por erro da serventia."
   longer        | "Defiro"  | "Defiro a tutela de urgência pedida na inicial. Cite-se logo o réu."
 }
 
@@ -22,12 +23,14 @@ pub data Lawyers { ana: Bool, eva: Bool }
 pub data Issued { case: Case, order: Order, day: Day, lawyers: Lawyers }
 
 // A correction may give the day of the notice that it corrects. An erratum takes back an order's
-// verb, or else only a name.
+// verb, or else only a name. A remark is a correction that prints nothing, and a withdrawal may
+// quote an order.
 pub type Content =
   | original(Order)
   | republication(Order, Day?)
   | erratum(Order?, Day?)
-  | withdrawal(Day?)
+  | remark(Day?)
+  | withdrawal(Order?, Day?, is_correction: Bool)
 
 pub type Layout = lawyers_last | lawyers_first | bracketed
 
@@ -41,19 +44,26 @@ pub data Printed {
   layout: Layout,
 }
 
-pub fn Printed.is_correction(self) -> Bool { @content is not :original(_) }
+pub fn Printed.is_correction(self) -> Bool {
+  @content is not :original(_) | :withdrawal(_, _, false)
+}
+
+pub fn Printed.is_withdrawal(self) -> Bool {
+  @content is :withdrawal(_, _, _) or @order() == :voiding
+}
 
 pub fn Printed.order(self) -> Order? {
   match @content {
     :original(order) | :republication(order, _) => order
-    :erratum(_, _) | :withdrawal(_) => none
+    :withdrawal(quoted, _, _) => quoted
+    :erratum(_, _) | :remark(_) => none
   }
 }
 
 pub fn Printed.given_day(self) -> Day? {
   match @content {
     :original(_) => none
-    :republication(_, day) | :erratum(_, day) | :withdrawal(day) => day
+    :republication(_, day) | :erratum(_, day) | :remark(day) | :withdrawal(_, day, _) => day
   }
 }
 
@@ -76,7 +86,9 @@ fn Printed.words(self) -> Text {
   words: Text = match @content {
     :original(order) | :republication(order, _) => order.text
     :erratum(order, _) => "Onde se lê {order?.verb else "Lina"}, leia-se Lima."
-    :withdrawal(_) => "Sem efeito."
+    :remark(_) => "Saiu com erro."
+    :withdrawal(quoted, _, true) => "Sem efeito. {quoted?.text else ""}"
+    :withdrawal(quoted, _, false) => "Fica SEM EFEITO a publicacao. {quoted?.text else ""}"
   }
 
   citation = if @cites_other { " Como no Processo {@case.other().number} - Rel. Lima." } else { "" }

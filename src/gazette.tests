@@ -330,8 +330,8 @@ test "each notice reads back as it was written, in any layout and wherever its l
     expect notice.unsure_lawyers.is_empty()
     expect notice.sure_dates == if facts.given_day() is some(day) { [march(day)] } else { [] }
     expect notice.kind == match facts.content {
-      :original(_) => Kind.original
-      :republication(_, _) | :withdrawal(_) => :republication
+      :original(_) | :withdrawal(_, _, false) => Kind.original
+      :republication(_, _) | :remark(_) | :withdrawal(_, _, true) => :republication
       :erratum(_, _) => :erratum
     }
 

@@ -82,11 +82,25 @@ fn Card.note(edit self, notice: Printed, is_sure: Bool, court: Court) {
   }
 }
 
-// The cards that a notice goes on, of those of one case's issued rulings, and whether it's sure.
-fn concerned(cards: [Card], notice: Printed, has_strays: Bool) -> List<(Int, Bool)> {
-  // Only an order that's in the list can keep its words from a shorter one.
+// Only an order that's in the list can keep its words from a shorter one.
+fn order_in(notice: Printed, cards: [Card]) -> Order? {
   is_listed = cards.any(card => card.ruling.order == notice.order())
-  order: Order? = if notice.order() == :longer and not is_listed { :grant } else { notice.order() }
+  if notice.order() == :longer and not is_listed { :grant } else { notice.order() }
+}
+
+// The cards that a withdrawal sends to a clerk, of those of one case's issued rulings.
+fn withdrawn(cards: [Card], notice: Printed) -> List<Int> {
+  if not notice.is_withdrawal() { return [] }
+  order = order_in(notice, cards)
+  others = cards.filter(card => order != :voiding or card.ruling.order != :voiding)
+  named = others.filter(card => card.ruling.order == order or card.is_dated_by(notice))
+  sent = if named.is_empty() { others.filter(card => card.status is not none) } else { named }
+  sent.map(card => card.id)
+}
+
+// The cards that a notice otherwise goes on, and whether it's sure.
+fn concerned(cards: [Card], notice: Printed, has_strays: Bool) -> List<(Int, Bool)> {
+  order = order_in(notice, cards)
   same = cards.filter(card => card.ruling.order == order)
   if not notice.is_correction() {
     awaiting = same.filter(card => not card.stands())
@@ -128,10 +142,15 @@ fn cards_for(issued: [Issued], printed: [Printed], court: Court) -> List<Card> {
   var cards = List.filled_by(issued.size, id => Card { id, ruling: issued[id] })
   for case in Case.all {
     var has_strays = false
-    for notice in printed.sorted_by(each => (each.day, each.is_correction())) {
+    for notice in printed.sorted_by(
+      each => (each.day, each.is_correction() or each.is_withdrawal())
+    ) {
       if notice.case != case and not notice.is_joint { continue }
       open = cards.filter(card => card.ruling.case == case and card.ruling.day <= notice.day)
-      found = concerned(open, notice, has_strays)
+      voided = withdrawn(open, notice)
+      found = concerned(open, notice, has_strays).filter(each => not voided.has(each.0))
+        + voided.map(id => (id, false))
+      for id in voided { cards[id].effective = none }
       if found.is_empty() { has_strays = true }
       for (id, is_sure) in found { cards[id].note(notice, is_sure, court) }
     }

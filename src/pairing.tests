@@ -147,6 +147,9 @@ fn republishing(text: Str, lawyers: Str = "ANA (OAB 1/SP)") -> Text {
   "REPUBLICAÇÃO\n{printing(text, lawyers)}"
 }
 
+// Only the first makes a correction a withdrawal.
+const disavowals = ["Sem efeito.", "Saiu com erro."]
+
 fn erratum(preamble: Str = "", lawyers: Str = "ANA (OAB 1/SP)") -> Text {
   "ERRATA\n{printing("{preamble} onde se lê Ana Lina, leia-se Ana Lima.", lawyers)}"
 }
@@ -228,7 +231,7 @@ test "an erratum stands just if its date can mean only one of the rulings that h
 
 test "a correction that withdraws a notice, or swaps its ruling, isn't taken for its publication" {
   first = (3, printing(grant))
-  expect outcomes([ruling(2, grant)], [first, (5, republishing("Sem efeito."))]) == "unclear 5"
+  expect outcomes([ruling(2, grant)], [first, (5, republishing(each(disavowals)))]) == "unclear 5"
 
   swap = republishing(
     each("Em lugar da de 03/03/2026: {hearing}", "Onde se lê {grant} leia-se {hearing}")
@@ -359,7 +362,7 @@ test "late words don't publish a ruling by way of a correction" {
 test "late words don't hide that a correction withdraws a notice" {
   rulings = [ruling(2, grant), ruling(2, hearing)]
   first = (3, printing(grant))
-  withdrawal = republishing("Sem efeito.")
+  withdrawal = republishing(each(disavowals))
   expect outcomes(rulings, [first, (5, withdrawal + unlisted(grant))]) == "unclear 5, unmatched"
   expect outcomes(rulings, [first, (5, withdrawal + unlisted(hearing))]) == "unclear 5, unclear 5"
 }
@@ -371,7 +374,7 @@ test "late words don't say which notice a correction is for" {
   expect outcomes([ruling(2, grant), ruling(4, grant)], twins) == "unclear 9, unclear 9"
 
   rulings = [ruling(2, grant), ruling(2, hearing)]
-  withdrawal = [first, (5, printing(hearing)), (9, republishing("Sem efeito.") + late)]
+  withdrawal = [first, (5, printing(hearing)), (9, republishing(each(disavowals)) + late)]
   expect outcomes(rulings, withdrawal) == "unclear 9, unclear 9"
 
   // They may still be its own, so they're enough to raise a doubt.
@@ -384,7 +387,13 @@ test "an erratum's change that isn't closed doesn't borrow the next notice's law
 }
 
 test "no part of an erratum in the next, unlisted notice makes a correction stand" {
-  pieces = ["Sem efeito.", "Onde se lê Lina", "leia-se Lima.", "Onde se lê Lina, leia-se Lima."]
+  pieces = [
+    "Sem efeito.",
+    "Saiu com erro.",
+    "Onde se lê Lina",
+    "leia-se Lima.",
+    "Onde se lê Lina, leia-se Lima.",
+  ]
   (own, next) = (each(pieces), each(pieces))
   correction = each(republishing(own), "ERRATA\nProcesso {case_a} - ADV: ANA (OAB 1/SP) {own}\n")
   rulings = [ruling(2, grant, each("1/SP", "2/RJ"))]
@@ -499,4 +508,112 @@ test "a copy that goes on doesn't publish a ruling by way of an erratum" {
   longer = republishing("No despacho “{grant}” Onde se lê urgência, leia-se {in_part}")
   (first, second) = each((printing(in_part), erratum()), (printing(grant), longer))
   expect outcomes([ruling(2, grant)], [(3, first), (5, second)]) == "unclear 5"
+}
+
+const retraction = "Torno sem efeito a publicação retro."
+const release = "Torno sem efeito a penhora do imóvel e determino que se oficie ao registro."
+
+test "each phrase makes a withdrawal of a correction, but only in its own words" {
+  phrase = each(
+    "Sem efeito",
+    "SEM\nEFEI-\nTO",
+    "Onde se lia",
+    "onde consta",
+    "Onde constou",
+    "Passa a constar",
+  )
+  (notice, expected) = each(
+    (republishing("{phrase}: {grant}"), "unclear 5"),
+    (republishing("{grant} {phrase}."), "unclear 5"),
+    (printing("{phrase}: {grant}"), "stands 3"),
+    (republishing(grant) + unlisted(phrase), "stands 5"),
+    (republishing("Onde se lê “{phrase}”, leia-se “Lima”."), "stands 5"),
+    (printing(hearing) + unlisted(retraction), "stands 3"),
+  )
+  expect outcomes([ruling(2, grant)], [(3, printing(grant)), (5, notice)]) == expected
+}
+
+test "a phrase makes a withdrawal just if it's outside each ruling that's printed, in any case" {
+  rulings = [ruling(2, grant), ruling(2, release, case: each(case_a, case_b))]
+  printed = each(release, "{release} {release}", release.replace("registro", "cartório"))
+  (outside, expected) = each(("", "stands 5, stands 5"), ("Sem efeito.", "unclear 5, unclear 5"))
+  text = each("{outside} {printed} {grant}", "{grant} {printed} {outside}")
+  joint = republishing(text).replace(case_a, "{case_a} e {case_b}")
+  expect outcomes(rulings, [(5, joint)], lenient) == expected
+}
+
+test "a withdrawal sends what it prints and what it dates to a clerk, or else all that has appeared" {
+  rulings = [
+    ruling(2, grant),
+    ruling(2, hearing),
+    ruling(2, "Cite-se."),
+    ruling(2, denial),
+    ruling(11, grant),
+  ]
+  (words, expected) = each(
+    ("", "unclear 10, unclear 10, unclear 10, unmatched"),
+    ("Em 20/02/2026.", "unclear 10, unclear 10, unclear 10, unmatched"),
+    ("Em 05/03/2026.", "stands 2, unclear 10, stands 6, unmatched"),
+    ("Em 04/03/2026. {grant}", "unclear 10, unclear 10, stands 6, unmatched"),
+    ("{hearing} Cite-se.", "stands 2, unclear 10, unclear 10, unmatched"),
+    (in_part, "unclear 10, stands 4, stands 6, unmatched"),
+    (denial, "stands 2, stands 4, stands 6, unclear 10"),
+  )
+  withdrawal = each(printing("{retraction} {words}"), republishing("Sem efeito. {words}"))
+  editions = [
+    (2, printing(grant)),
+    (4, printing(hearing)),
+    (6, printing("Cite-se.")),
+    (10, withdrawal),
+  ]
+  expect outcomes(rulings, editions) == "{expected}, unmatched"
+}
+
+test "late words don't say what a withdrawal concerns" {
+  withdrawal = printing(retraction) + unlisted(each(hearing, "Em 06/03/2026."))
+  editions = [(3, printing(grant)), (6, printing(hearing)), (10, withdrawal)]
+  expect outcomes([ruling(2, grant), ruling(2, hearing)], editions) == "unclear 10, unclear 10"
+}
+
+test "a withdrawal publishes neither of two rulings with the same wording" {
+  editions = [(3, printing(grant)), (5, printing("{retraction} {grant}"))]
+  expect outcomes([ruling(2, grant), ruling(4, grant)], editions) == "unclear 5, unclear 5"
+}
+
+test "an erratum that withdraws one ruling still takes back another's words" {
+  both = republishing("Sem efeito: {hearing} Onde se lê Defiro, leia-se Indefiro.")
+  editions = [(3, printing(grant) + printing(hearing)), (5, both)]
+  expect outcomes([ruling(2, grant), ruling(2, hearing)], editions) == "unclear 5, unclear 5"
+}
+
+test "a ruling that voids a publication survives its reprint, but not another withdrawal" {
+  text = "Torno sem efeito a publicação de 02/03/2026."
+  (later, expected) = each((text, "stands 4"), (text.replace("02/", "04/"), "unclear 6"))
+  expect outcomes([ruling(2, text)], [(4, printing(text)), (6, printing(later))]) == expected
+}
+
+test "only a later complete notice ends a withdrawal's doubt" {
+  (day, notice, expected) = each(
+    (5, printing(grant), "unclear 5"),
+    (5, republishing(grant), "stands 5"),
+    (6, printing(grant), "stands 6"),
+    (6, printing(grant, ""), "unclear 5"),
+    (6, erratum(), "unclear 6"),
+    (6, erratum("Em 03/03/2026,"), "unclear 6"),
+  )
+  editions = [(3, printing(grant)), (5, printing(retraction)), (day, "\n{notice}")]
+  expect outcomes([ruling(2, grant)], editions) == expected
+}
+
+test "an erratum to a withdrawn notice doesn't void the date of a later one" {
+  rules = Rules { correction_restarts: false }
+  rulings = [ruling(2, grant)]
+  printed = notices([
+    (2, printing(grant)),
+    (4, printing(retraction)),
+    (5, printing(grant)),
+    (9, erratum("Em 02/03/2026,")),
+    (10, republishing(grant)),
+  ])
+  expect pair(rulings, printed, rules)[0].effective_date(4, rules) == samples.march(6)
 }
