@@ -3,7 +3,6 @@
 ## Open questions about the spec
 - **Should a title's words go on counting where they always have?** What counted for a notice still does, so a notice can take in a title that has no line ending in a full stop. See the lines marked "despite rule 9" below.
 - **Should "DESPACHOS:" hide a heading where the lawyers come before the ruling?** By the five-letter rule it does, once that ruling has ended a sentence, since it can't be told from "Nesse sentido:". A line that's all in capitals could be taken for a title instead.
-- **Should a correction stand if it only quotes the ruling?** It does, unless "onde se lê …, leia-se …" takes the words back. So "Fica sem efeito …", "onde se lia" and "passa a constar" publish the ruling that they undo. The rules could list such phrases, or only "Republicação" could stand without a clerk.
 - **If a notice printed two rulings, does republishing one replace it for both?** It doesn't, so the report may give that notice as replaced for one and standing for the other. The other could go to a clerk.
 - **Should a correction's note count if it follows a later case number?** It does, since it may be the notice's own. So the next, unlisted notice's note can make a reprint move the effective date. It could go to a clerk.
 - **Are "OAB/SP 123/A", "123/SP-A" and "123-a" the lawyer 123 or 123-A?** They're read as 123. Only a capital that's joined to the number, or follows its hyphen, counts as a letter. A sample of the court's gazette would settle it.
@@ -23,6 +22,7 @@
 10. A notice whose last line ends in a full stop keeps all of its text, whether it ends the edition or another notice follows it, and wherever its lines break. Closing quotes or brackets after that full stop never cost it any.
 11. A bracket around a list of lawyers, closed or not, never hides the next notice's heading.
 12. A ruling that ends in a full stop is never published by a copy that goes straight on with a comma, a lower-case word or more of its last number.
+13. Once a withdrawal has sent a ruling to a clerk, neither it nor any earlier notice stands for that ruling, or gives its effective date.
 
 ## Other rules
 Dates
@@ -60,12 +60,20 @@ Lawyers
 
 Corrections
 - An incomplete correction undoes a complete notice, so a correction has to name every lawyer itself.
-- Within one day, corrections count as coming after the other notices.
+- Within one day, corrections and withdrawals count as coming after the other notices.
 - An erratum needn't repeat the ruling. It amends the notice whose date it gives, or, if it gives no date and each of the case's earlier notices went to a ruling, the only ruling to have appeared. It has only as much of the wording as that notice and each one since, and any doubt about them.
 - Any of a correction's dates before its first "onde se lê" may name a notice, and none after it does. If it prints a ruling that has already appeared, its dates leave the other rulings alone.
 - If an erratum prints no ruling, and a date that names one ruling's notice is also the date of issue of another that has appeared, both go to a clerk.
 - What an erratum takes back doesn't count. If that, or a part of it in quotes, overlaps the ruling or shares two words in a row with it, the ruling goes to a clerk, unless all of it follows the "leia-se". An erratum that prints one ruling sends another to a clerk if what it takes back is more like that one.
 - Any other correction that prints none of the listed rulings sends those that it may concern to a clerk. Words that rule 8 covers count neither as printing a ruling nor as an erratum, and a date, a change or a correction's note among them can raise a doubt but never settles which notice is corrected.
+
+Withdrawals
+- A ruling that a withdrawal prints, and whose own text has "sem efeito a publicação", is paired as with any other notice. But one that's already published, and is only a close match short of `complete_percent`, is among the others unless the notice is a correction.
+- Of its case's other rulings, it sends to a clerk those that it prints, and those whose notice's date it gives. If there are none, it sends all that have appeared. A joint notice does so for each case.
+- Here a close match counts as printed, and so does a short ruling, a copy that goes on, and each of several rulings with the same wording.
+- A date among the words that rule 8 covers sends its ruling too, but spares no other.
+- A phrase that an erratum takes back makes no withdrawal.
+- A later complete notice ends the doubt. An incomplete one doesn't, and nor does an erratum to the withdrawn notice that doesn't print the ruling.
 
 Sealed cases
 - The list alone says what's sealed, and one sealed ruling seals its case.

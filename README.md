@@ -15,7 +15,7 @@ pipe gives 141, as with other commands.
 |-|-|
 | Never published | no notice matches it, and its time is up |
 | Published incompletely | its notice, or the correction that replaced it, lacks a required lawyer |
-| To check by hand | a notice's wording is only close or goes on, or it isn't sure whose notice it is |
+| To check by hand | a notice's wording is only close or goes on, it isn't sure whose notice it is, or it was withdrawn |
 | Not due yet | no notice matches it, but the last edition supplied is too early to tell |
 | Published by a correction | a complete correction stands |
 | Published | a complete notice stands |
@@ -64,6 +64,9 @@ date's slash.
   such as `(republicado por incorreção)`. With `onde se lê …, leia-se …`, it's an erratum. Words that
   stop at `de`, `da`, `do`, `em` or `por` aren't a correction's title. Asterisks, dashes, `=`, `|` or
   square brackets may frame a title or a note.
+- A withdrawal is any notice whose own words have `sem efeito a publicação`, or a correction whose
+  own words have one of `withdrawal_phrases` outside the rulings that it prints. The rulings that it
+  concerns are to check by hand, until a later complete notice.
 
 **The rules** are JSON, and each may be left out. Weekends are never business days.
 
@@ -72,12 +75,13 @@ date's slash.
 | `holidays`, `recesses` | none | other closed days, as in [example/rules.json](example/rules.json) |
 | `publication_lag` | 1 | business days from an edition's coming out to its counting as published |
 | `days_to_publish` | 5 | business days from a ruling's issue to the edition that it's due in |
-| `correction_restarts` | true | if false, a corrected ruling keeps the date of its first complete notice |
+| `correction_restarts` | true | if false, a corrected ruling keeps the date of its first complete notice since any withdrawal |
 | `match_percent` | 70 | how much of a ruling's wording a notice needs, to be paired with it |
 | `complete_percent` | 100 | how much it needs to stand without a clerk's check. 100 is word for word |
 | `headings` | Processo, Processos, Proc., Autos | the words that open a notice |
 | `correction_titles` | Republicação, Retificação, Errata | see above |
 | `correction_notes` | Republicado por, Republicada por, Republicação por | see above |
+| `withdrawal_phrases` | sem efeito, onde se lia, onde consta, onde constou, passa a constar | see above |
 | `date_labels` | Disponibilização, Data de disponibilização | what begins the line with the date |
 | `ignored_lines` | none | what begins the page headers and footers to skip |
 
@@ -121,12 +125,20 @@ A lawyer passes for another whose number lacks its end: `OAB/SP 123/A`, `OAB 123
 `OAB/SP 123 456` are all read as OAB/SP 123.
 
 A correction is misunderstood:
-- It quotes the ruling to withdraw it, or to change it by other words than `onde se lê …, leia-se …`.
 - An erratum changes the ruling, but has all of its old words somewhere after `leia-se`.
 - Another ruling's notice happens to fall on a date that it gives, such as a hearing's. A date of
   issue is allowed for only in an erratum that prints no ruling, and only if the ruling of that day
   is in the list and has appeared.
 - An erratum gives its notice's date only after `onde se lê`.
+
+A withdrawal is missed, or misses its ruling:
+- It has other words, such as `Anulo a publicação`, or has a listed phrase but isn't marked as a
+  correction, as in `Torno sem efeito o despacho`. If it quotes the ruling, it can even publish it.
+- Its phrase follows its lawyers and a later case number, or its heading lacks the ruling's case.
+- A correction has a listed phrase only inside a ruling that it prints.
+- It neither prints the ruling nor dates its notice, but does so for another, even one as short as
+  `Intime-se.` That may be the ruling that orders it, if the list leaves out `sem efeito a publicação`.
+- It quotes, in order to undo it, a ruling that has `sem efeito a publicação` itself.
 
 A correction is missed, so that the notice it replaced still stands, or one is seen where there's
 none, so that a reprint gives the effective date:
@@ -145,7 +157,9 @@ none, so that a reprint gives the effective date:
 - Each ruling gets exactly one finding. It's called published only if a notice that names every
   required lawyer stands, and none of the corrections paired with it came out later.
 - A match that's marked as doubtful never stands. One that's sure, has enough of the wording and
-  names every lawyer publishes its ruling, unless a correction follows.
+  names every lawyer publishes its ruling, unless a correction or a withdrawal follows.
+- Once a withdrawal has sent a ruling to a clerk, neither it nor an earlier notice stands for it.
+- A notice that was read as having `sem efeito a publicação` stands only for a ruling with those words.
 
 The next three are proved for `complete_percent` of 100, the default, and only tested below that. A
 ruling's *own* notice has its case in the heading, came out once it was issued, has it word for word,
@@ -168,7 +182,7 @@ and `não`), and measuring a close fit, are only tested.
 - A ruling with no match is never published if `days_to_publish` business days had passed by the
   latest edition, and otherwise it's not due yet.
 - The effective date is that of the notice that stands or, if corrections don't restart it, of the
-  first complete one.
+  first complete one since the ruling's last withdrawal.
 
 **Sealed names.** The compiler lets an id, a party or a file's name into the report only through the
 seal, and a ruling's or a notice's words not at all. It's proved that:
@@ -190,11 +204,11 @@ seal, and a ruling's or a notice's words not at all. It's proved that:
 **Only tested** are the rest of the reading (the list, numbers, dates, headings, lawyers' labels,
 sentences' ends, titles, corrections, and how many words come before a later case number), passing
 on only the notices of listed cases, choosing among rulings with the same wording, telling a longer
-ruling's misprint from a shorter ruling, finding what an erratum or a withdrawal concerns and whether
-it changes the ruling, the warnings of missing editions, the exit code, and the report's text,
+ruling's misprint from a shorter ruling, recognizing a withdrawal, finding what it or an erratum
+concerns and whether an erratum changes the ruling, the warnings of missing editions, the exit code, and the report's text,
 including that it gives each finding once with its status and date.
-- The printed report is compared with a plain model on drawn courts, with errata, equal wordings,
-  holidays, recesses and either rule on restarts.
+- The printed report is compared with a plain model on drawn courts, with errata, withdrawals,
+  equal wordings, holidays, recesses and either rule on restarts.
 - Drawn notices have to read back as they were written, in three layouts. Other tests draw titles,
   text under the lawyers, brackets, unlisted headings, and line and page breaks.
 - The report has to be the same whatever a sealed party is called.

@@ -4,7 +4,7 @@ import ./calendar { Period }
 import ./case_number { CaseNumber }
 import ./docket { Ruling }
 import ./gazette { Edition, Notice }
-import ./history { History, Outcome, is_backed }
+import ./history { History, Outcome, is_backed, may_stand_for }
 import ./pairing
 import ./rules { Rules }
 import ./secrecy { FileName }
@@ -86,6 +86,15 @@ pub fn audit(rulings: [Ruling], editions: [Edition], notices: [Notice], rules: R
         found.notice.kind == :original
           or found.notice.is_no_later_than(finding.history.matches[at].notice)
       }
+    }
+  }
+
+  // Once a withdrawal has sent a ruling to a clerk, neither it nor any earlier notice stands. Nor
+  // does a notice that voids a publication, unless the ruling itself has those words.
+  claim every finding in result.findings {
+    if finding.outcome is :stands(at) {
+      finding.history.is_unwithdrawn(at, finding.history.matches.size)
+        and may_stand_for(finding.history.matches[at].notice, finding.history.ruling)
     }
   }
 

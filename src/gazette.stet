@@ -12,6 +12,9 @@ import ./secrecy { FileName }
 import ./tokens { Token, Tokens }
 import ./wording { Wording }
 
+// These words make any notice a withdrawal, whatever the court's rules say.
+pub const voiding_phrase = Wording.of("sem efeito a publicação")
+
 pub data Edition {
   file: FileName,
   available: Date,  // the day it came out
@@ -28,11 +31,12 @@ pub data Notice {
   wording: Wording,
   sure_words: Size?,  // how many words are surely its own, if the rest may be the next notice's
   kind: Kind,
-  is_marked_late: Bool,    // whether what makes it a correction may be the next notice's
-  struck: List<Wording>,   // what an erratum takes back
-  amendments: Wording,     // its words from the first "leia-se" on
-  dates: List<Date>,       // one of which may say which notice a correction replaces
-  sure_dates: List<Date>,  // those of them that can't be the next notice's
+  is_marked_late: Bool,     // whether what makes it a correction may be the next notice's
+  voids_publication: Bool,  // whether its own words have the voiding phrase
+  struck: List<Wording>,    // what an erratum takes back
+  amendments: Wording,      // its words from the first "leia-se" on
+  dates: List<Date>,        // one of which may say which notice a correction replaces
+  sure_dates: List<Date>,   // those of them that can't be the next notice's
 }
 
 pub fn Notice.is_correction(self) -> Bool { @kind is not :original }
@@ -53,11 +57,13 @@ fn Notice.own_amendment_words(self) -> Size? {
   Size.of(@amendments.word_count() - late_words)
 }
 
-// Within a day, corrections come after the other notices.
+// Within a day, corrections and withdrawals come after the other notices.
 pub spec fn Notice.is_no_later_than(self, other: Notice) -> Bool {
   @edition.available < other.edition.available
     or @edition.available == other.edition.available
-      and (@kind == :original or other.kind != :original)
+      and (@kind == :original and not @voids_publication
+        or other.kind != :original
+        or other.voids_publication)
 }
 
 // Passes each notice to `found` as it's read, since most of a large edition is about other cases.
@@ -179,6 +185,13 @@ fn Draft.finish(self, text_size: Size, edition: Edition, line: Int) -> Notice {
   parts = if is_correction { Parts.amended(text, end) } else { Parts.unchanged(text, end) }
   is_marked_late = is_correction and @marked_size is some(size) and size > end
   kept = parts.own + parts.late
+  wording = Wording.of_tokens(kept)
+  sure_words: Size? = if parts.late.is_empty() {
+    none
+  } else {
+    Wording.of_tokens(parts.own).word_count()
+  }
+
   Notice {
     edition,
     line,
@@ -186,12 +199,8 @@ fn Draft.finish(self, text_size: Size, edition: Edition, line: Int) -> Notice {
     cited: Set.of(cases_in(kept) + cases_in(titles)).difference(Set.of(@cases)).keys(),
     lawyers: lawyers_in(parts.own),
     unsure_lawyers: lawyers_in(parts.late),
-    wording: Wording.of_tokens(kept),
-    sure_words: if parts.late.is_empty() {
-      none
-    } else {
-      Wording.of_tokens(parts.own).word_count()
-    },
+    wording,
+    sure_words,
     kind: if not is_correction {
       :original
     } else if parts.has_own_change() and not is_marked_late {
@@ -200,6 +209,7 @@ fn Draft.finish(self, text_size: Size, edition: Edition, line: Int) -> Notice {
       :republication
     },
     is_marked_late,
+    voids_publication: wording.copies_of(voiding_phrase, sure_words) > 0,
     struck: parts.struck.flat_map(tokens => passages_in(tokens)),
     amendments: Wording.of_tokens(kept[parts.preamble.size..]),
     dates: dates_in(parts.preamble),

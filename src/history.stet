@@ -1,7 +1,7 @@
 // One ruling's notices, and which of them stands.
 import time { Date }
 import ./docket { Ruling }
-import ./gazette { Notice }
+import ./gazette { Notice, voiding_phrase }
 import ./registration { Registration }
 import ./rules { Rules }
 import ./wording { Percent }
@@ -14,9 +14,14 @@ pub table Doubt | explanation: Str {
   altered       | "it's an erratum that takes back some of the ruling's own words"
   late_wording  | "its wording comes after a later case number, where the next notice may have begun"
   goes_on       | "its sentence goes on where the ruling's ends"
+  withdrawn     | "it withdraws or changes a publication"
+  amends_void   | "it withdraws or changes a publication"  // It's an erratum to what was withdrawn.
 }
 
 pub data Match { notice: read Notice, percent: Percent, doubt: Doubt? }
+
+// Whether it's neither a correction, nor a withdrawal of this ruling.
+spec fn Match.undoes_nothing(self) -> Bool { @notice.kind == :original and @doubt != :withdrawn }
 
 pub type History { pub readonly ruling: read Ruling, pub readonly matches: List<Match> = [] }
   // A notice never matches a ruling issued after it, or one whose case isn't in its heading.
@@ -33,6 +38,15 @@ pub type History { pub readonly ruling: read Ruling, pub readonly matches: List<
   claim every found in @matches {
     is_backed(found.notice, found.percent, found.doubt, @ruling, @matches)
   }
+
+  // A notice that voids a publication is a sure match only for a ruling that does so itself.
+  claim every found in @matches {
+    found.doubt is not none or may_stand_for(found.notice, @ruling)
+  }
+
+pub spec fn may_stand_for(notice: Notice, ruling: Ruling) -> Bool {
+  not notice.voids_publication or ruling.wording.has(voiding_phrase)
+}
 
 // Whether a notice has the ruling word for word, beginning before any later case number, and not
 // going straight on past its full stop.
@@ -67,6 +81,7 @@ pub fn History.add(edit self, take found: Match) {
   proved require @can_match(found.notice)
   proved require @ends_by(found.notice)
   proved require is_backed(found.notice, found.percent, found.doubt, @ruling, @matches)
+  proved require found.doubt is not none or may_stand_for(found.notice, @ruling)
 
   @matches.push(found)
 }
@@ -107,28 +122,30 @@ pub spec fn is_good(found: Match, ruling: Ruling, rules: Rules) -> Bool {
 // A case holds the position of the match that decides it.
 pub type Outcome = stands(Size) | lacks_lawyers(Size) | unclear(Size) | unmatched
 
-// How many of the matches, from the first on, a later correction replaced.
+// How many of the matches, from the first on, a later correction or withdrawal replaced.
 pub fn History.replaced_count(self) -> Size {
-  @matches.find_last_where(found => found.notice.is_correction()) else 0
+  @matches.find_last_where(found => found.notice.is_correction() or found.doubt == :withdrawn)
+    else 0
 }
 
 // Of the notices that weren't replaced, the first complete one stands. Printing it again changes
 // nothing.
 pub fn History.outcome(self, rules: Rules) -> Outcome {
-  // The notice that stands names every required lawyer, and no correction came after it.
+  // The notice that stands names every required lawyer, and no correction or withdrawal came after
+  // it.
   claim if result is :stands(at) {
     at < @matches.size
       and names_everyone(@matches[at].notice, @ruling)
-      and every later in @matches[at + 1..] { later.notice.kind == :original }
+      and every later in @matches[at + 1..] { later.undoes_nothing() }
   }
 
   // A notice that may not count never stands.
   claim if result is :stands(at) { is_good(@matches[at], @ruling, rules) }
 
-  // A reprint never moves the date: a good notice gives way only to a correction.
+  // A reprint never moves the date: a good notice gives way only to a correction or a withdrawal.
   claim every at, found in @matches {
     if is_good(found, @ruling, rules)
-        and every later in @matches[at + 1..] { later.notice.kind == :original } {
+        and every later in @matches[at + 1..] { later.undoes_nothing() } {
       result is :stands(standing) and standing <= at
     }
   }
@@ -137,7 +154,7 @@ pub fn History.outcome(self, rules: Rules) -> Outcome {
   claim if result is :lacks_lawyers(_) {
     every at, found in @matches {
       not names_everyone(found.notice, @ruling)
-        or any later in @matches[at + 1..] { later.notice.kind != :original }
+        or any later in @matches[at + 1..] { not later.undoes_nothing() }
     }
   }
 
@@ -170,7 +187,7 @@ pub fn History.outcome(self, rules: Rules) -> Outcome {
 }
 
 // The date of publication, given the match that stands. Where corrections don't restart it, it's
-// still never that of an incomplete notice.
+// still never that of an incomplete notice, or of one that was withdrawn.
 pub fn History.effective_date(self, standing: Size, rules: Rules) -> Date {
   require standing < @matches.size
   claim if rules.correction_restarts { result == @matches[standing].notice.edition.published }
@@ -180,17 +197,35 @@ pub fn History.effective_date(self, standing: Size, rules: Rules) -> Date {
     }
   }
 
-  // Without a restart, it's the date of the first complete notice.
+  // It's the date of a notice that came after each of the ruling's withdrawals.
+  claim if @outcome(rules) == :stands(standing) {
+    any at, found in @matches {
+      result == found.notice.edition.published and @is_unwithdrawn(at, @matches.size)
+    }
+  }
+
+  // Without a restart, it's the date of the first complete notice since the last withdrawal.
   claim if not rules.correction_restarts {
     every at in 0..=standing {
       if is_good(@matches[at], @ruling, rules)
-          and every earlier in @matches[..at] { not is_good(earlier, @ruling, rules) } {
+          and @is_unwithdrawn(at, standing)
+          and every earlier in 0..at {
+            not (is_good(@matches[earlier], @ruling, rules) and @is_unwithdrawn(earlier, standing))
+          } {
         result == @matches[at].notice.edition.published
       }
     }
   }
 
-  first_complete = @matches[..standing].find_where(found => @is_complete(found, rules))
-  at = if rules.correction_restarts { standing } else { first_complete else standing }
-  @matches[at].notice.edition.published
+  if rules.correction_restarts { return @matches[standing].notice.edition.published }
+  start = @matches[..standing].find_last_where(found => found.doubt == :withdrawn) else 0
+  first_complete = @matches[start..standing].first_where(found => @is_complete(found, rules))
+  (first_complete else @matches[standing]).notice.edition.published
+}
+
+// Whether no match from `start` up to `end` is a withdrawal that sent the ruling to a clerk.
+pub spec fn History.is_unwithdrawn(self, start: Int, end: Int) -> Bool {
+  every at, found in @matches {
+    if start <= at < end { found.doubt != :withdrawn }
+  }
 }

@@ -1,10 +1,10 @@
 // Pairs notices with the rulings that they print.
-part proofs/pairing
+part withdrawals, proofs/pairing
 
 import time { Date }
 import ./case_number { CaseNumber }
 import ./docket { Ruling }
-import ./gazette { Notice }
+import ./gazette { Notice, voiding_phrase }
 import ./history { Doubt, History, Match, is_backed }
 import ./rules { Rules }
 import ./wording { Fit, Percent, Wording, leftovers_print_apart }
@@ -26,6 +26,7 @@ pub fn pair(rulings: [Ruling], notices: [Notice], rules: Rules) -> List<History>
   var histories = rulings.map(ruling => History(ruling))
   rulings_by_case = positions_by_case(rulings)
   var has_strays = Set<CaseNumber>()  // the cases with a notice that matched no ruling
+  phrases = rules.withdrawal_phrases.map(phrase => Wording.of(phrase))
   order = in_order(notices)
   for done, position in order {
     invariant are_heeded(notices, order[..done], histories, rulings, rules)
@@ -33,6 +34,7 @@ pub fn pair(rulings: [Ruling], notices: [Notice], rules: Rules) -> List<History>
 
     notice = notices[position]
     prove if done > 0 { notices[order[done - 1]].is_no_later_than(notice) }
+    withdraws = is_withdrawal(notice, phrases, rulings_by_case, histories, rules)
     for cases_done, case in notice.cases {
       invariant are_heeded(notices, order[..done], histories, rulings, rules)
       invariant is_heeded(notice, notice.cases[..cases_done], histories, rulings, rules)
@@ -40,7 +42,8 @@ pub fn pair(rulings: [Ruling], notices: [Notice], rules: Rules) -> List<History>
       invariant are_histories_of(histories, rulings)
 
       in_case = rulings_by_case.get(case) else continue
-      shares = shares_in(notice, in_case, histories, has_strays.has(case), rules)
+      var shares = shares_in(notice, in_case, histories, has_strays.has(case), rules)
+      if withdraws { shares = withdraw(notice, shares, in_case, histories, rules) }
       prove are_positions_of(in_case, case, rulings)
       prove every share in shares { in_case.has(share.ruling) }
       prove every share in shares {
@@ -186,7 +189,8 @@ spec fn are_histories_of(histories: [History], rulings: [Ruling]) -> Bool {
     and every at in 0..rulings.size { histories[at].ruling == rulings[at] }
 }
 
-// The notices' positions, oldest first. Within a day, a correction follows what it may correct.
+// The notices' positions, oldest first. Within a day, a correction or a withdrawal follows what it
+// may undo.
 fn in_order(notices: [Notice]) -> List<Size> {
   claim every at in result { at < notices.size }
   claim every at in 0..notices.size { result.has(at) }
@@ -196,7 +200,8 @@ fn in_order(notices: [Notice]) -> List<Size> {
 
   List.filled_by(notices.size, at => Size(at)).sorted_by(at => {
     notice = notices[at]
-    (notice.edition.available, notice.is_correction(), notice.edition.file, notice.line)
+    may_undo = notice.is_correction() or notice.voids_publication
+    (notice.edition.available, may_undo, notice.edition.file, notice.line)
   })
 }
 
@@ -564,7 +569,14 @@ fn carried_over(correction: Notice, share: Share, history: History) -> Share {
   if correction.kind is not :erratum { return Share { ..share, doubt } }
   start = last_match_on(history, correction.dates) else max(history.matches.size - 1, 0)
   weakest = history.matches[start..].min_by(found => (found.doubt is none, found.percent))
-  inherited: Doubt? = if share.percent == 100 { none } else { weakest?.doubt }
+  inherited: Doubt? = if share.percent == 100 {
+    none
+  } else if weakest?.doubt == :withdrawn {
+    :amends_void
+  } else {
+    weakest?.doubt
+  }
+
   Share {
     ruling: share.ruling,
     percent: max(share.percent, weakest?.percent else 0),

@@ -18,6 +18,9 @@ pub data Rules {
   headings: List<Phrase> = ["Processo", "Processos", "Proc.", "Autos"],
   correction_titles: List<Phrase> = ["Republicação", "Retificação", "Errata"],
   correction_notes: List<Phrase> = ["Republicado por", "Republicada por", "Republicação por"],
+  withdrawal_phrases: List<Phrase> = [
+    "sem efeito", "onde se lia", "onde consta", "onde constou", "passa a constar",
+  ],
   correction_restarts: Bool = true,
   match_percent: Threshold = 70,
   complete_percent: Threshold = 100,

@@ -72,6 +72,14 @@ pub fn Wording.split_at(self, count: Size) -> (Wording, Wording) {
 // Whether all of `phrase` is here, word for word.
 pub fn Wording.has(self, phrase: Wording) -> Bool { @find(phrase, 0) is not none }
 
+// How many word-for-word copies of `phrase` lie within the first `limit` words.
+pub fn Wording.copies_of(self, phrase: Wording, limit: Size? = none) -> Int {
+  if limit is some(count) { return @split_at(count).0.copies_of(phrase) }
+  var copies = 0, searched = 0
+  while @find(phrase, searched) is some(start) { (copies, searched) = (copies + 1, start + 1) }
+  copies
+}
+
 // Where the first word-for-word copy of `phrase` begins, from `start` on.
 fn Wording.find(self, phrase: Wording, start: Size) -> Size? {
   claim never panics
@@ -281,7 +289,7 @@ pub fn Wording.without(take self, ruling: Wording, fit: Fit) -> Wording {
   if fit.found == fit.total { @without_copies(ruling) } else { @without_pairs(ruling) }
 }
 
-fn Wording.without_copies(take self, ruling: Wording) -> Wording {
+pub fn Wording.without_copies(take self, ruling: Wording) -> Wording {
   claim result.is_left_of(self) and result.is_rid_of(ruling, self)
 
   var letters = copy @letters, searched = 0
