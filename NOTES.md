@@ -1,13 +1,7 @@
 # Notes
 
 ## Open questions about the spec
-- **Should a title's words go on counting where they always have?** What counted for a notice still does, so a notice can take in a title that has no line ending in a full stop. See the lines marked "despite rule 9" below.
-- **Should "DESPACHOS:" hide a heading where the lawyers come before the ruling?** By the five-letter rule it does, once that ruling has ended a sentence, since it can't be told from "Nesse sentido:". A line that's all in capitals could be taken for a title instead.
-- **If a notice printed two rulings, does republishing one replace it for both?** It doesn't, so the report may give that notice as replaced for one and standing for the other. The other could go to a clerk.
-- **Should a correction's note count if it follows a later case number?** It does, since it may be the notice's own. So the next, unlisted notice's note can make a reprint move the effective date. It could go to a clerk.
-- **Are "OAB/SP 123/A", "123/SP-A" and "123-a" the lawyer 123 or 123-A?** They're read as 123. Only a capital that's joined to the number, or follows its hyphen, counts as a letter. A sample of the court's gazette would settle it.
-- **Should an erratum with no date stand after a reprint?** It goes to a clerk, though only one ruling has appeared. The reprint could count as that ruling's notice.
-- **May an error give a file's name that has a sealed name in it?** It does, since errors aren't the report and the clerk has to find the file. It could give the file's position in the command instead.
+None.
 
 ## Rules that must always hold
 1. A notice never matches a ruling that was issued after it.
@@ -41,6 +35,7 @@ Wording
 - Capitals, accents, punctuation and line breaks don't matter, except at a hyphen. That joins two words into one, unless the case changes there and the second isn't a pronoun. So "CITE-se" is "Cite-se", and "Melo-Defiro" sets off a ruling that begins "Defiro".
 - A word that the list hyphenates matches that word in any capitals, even if a line breaks at its hyphen. If one of a case's rulings parts it, as "Procurador-Geral" does, it counts as two words in all of them.
 - A word that follows "não" in its sentence differs from the same word elsewhere.
+- The list's text may be any unbroken part of a ruling, so a copy may begin inside a sentence.
 - If each of a notice's own copies of a ruling goes straight on (rule 12), the ruling goes to a clerk, unless another notice stands. So it does if an erratum takes back some of its words for such a copy.
 - Quotes or brackets may close after a ruling's final full stop, and a row of dots isn't one. If marks come before it, as in "10%.", a copy also goes on after "%" or a closing quote or bracket.
 - A full stop ends a copy's sentence, unless a comma or more of the number follows, or it's that of "Ltda.", "S.A.", "Cia.", "Jr." or "etc." before a lower-case word.
@@ -53,12 +48,16 @@ Wording
 
 Lawyers
 - A lawyer is known by state, number and any letter, and not by name. In the gazette, the number needs "OAB" before it, unless it's written like SP123456.
+- Only a capital that's joined to the number, or follows its hyphen, is its letter. So "OAB/SP 123/A", "123/SP-A" and "123-a" are all the lawyer 123.
 - The label that begins a lawyers' bracket is "Adv", "Advs", "Advº", "Advª" or a form of "Advogado". In lower case it needs a full stop, a colon or a bracket after it, so "(advogado ausente" still runs on.
 - A joint notice is judged for each ruling by that ruling's lawyers, wherever in the notice they are.
 - A lawyer who's named after both a list of lawyers and a later case number may belong to the next notice. A ruling that needs that lawyer goes to a clerk.
 - A ruling with no lawyers in the list needs none, and the report says so.
 
 Corrections
+- A correction replaces a notice only for the rulings that it concerns. So the report may give one notice as replaced for one ruling and standing for another.
+- A correction's note counts even after a later case number, since it may be the notice's own. So the next, unlisted notice's note can make a reprint move the effective date.
+- A correction that only quotes a ruling stands for it, unless it's a withdrawal or takes the ruling's words back.
 - An incomplete correction undoes a complete notice, so a correction has to name every lawyer itself.
 - Within one day, corrections and withdrawals count as coming after the other notices.
 - An erratum needn't repeat the ruling. It amends the notice whose date it gives, or, if it gives no date and each of the case's earlier notices went to a ruling, the only ruling to have appeared. It has only as much of the wording as that notice and each one since, and any doubt about them.
