@@ -63,10 +63,9 @@ pub fn Markers.framed_title(self, line: Str) -> Str? {
 }
 
 // Whether a title or a note begins here, inside a notice. In the middle of a sentence, the same
-// words are the ruling's own.
-pub fn Markers.begin_at(self, tokens: Tokens, above: [Token]) -> Bool {
+// words are the ruling's own. `tokens` begins with `next`.
+pub fn Markers.begin_at(self, next: Token, tokens: Tokens, above: [Token]) -> Bool {
   if above.last() is some(previous) and not is_break(previous) {
-    next = tokens.peek() else return false
     follows_stop = next.kind is :word and tokens.is_at_space() and final_stop(above) is not none
     if not follows_stop and not next.opens_line() { return false }
   }

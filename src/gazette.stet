@@ -128,7 +128,7 @@ fn each_draft(text: Str, rules: Rules, found: fn(Draft, Size)) {
 
 // `here` reads on from the token.
 fn Draft.push(edit self, take token: Token, here: Tokens, markers: Markers) {
-  is_marker = markers.begin_at(here, @body.tokens)
+  is_marker = markers.begin_at(token, here, @body.tokens)
   is_note = is_marker and markers.is_note(here, heading.ends_with_lawyers(@body.tokens))
   @body.push(token)
   if is_marker and @marked_size is none { @marked_size = @body.tokens.size }

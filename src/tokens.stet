@@ -31,6 +31,7 @@ pub fn Token.key(self) -> Text? {
 }
 
 fn word_key(word: Str) -> Text? {
+  if not word.has('-') { return word.lower_ascii() }
   word.lower_ascii().bytes.filter(byte => byte.is_letter() or byte.is_digit()).into_text()
 }
 

@@ -376,17 +376,17 @@ data Word { letters: [u8], is_denied: Bool }
 fn Wording.words(self) -> List<Word> {
   claim result.size == @word_count()
 
-  var words = List<Word>(), end = @letters.size
-  for at in reverse 0..@letters.size {
-    invariant words.size + @words_before(at) == @word_count()
-
-    if not @joints[at].parts_words() { continue }
-    words.push(Word { letters: @letters[at..end], is_denied: @joints[at].denies() })
-    end = at
+  // Close matches spend much of their time here, so the loop over the letters has no branch.
+  var starts = List.filled(@word_count() + 1, Size(0)), count = 0
+  for at, joint in @joints {
+    starts[count] = at
+    count += Int(joint.parts_words())
   }
 
-  words.reverse()
-  words
+  List.filled_by(starts.size - 1, at => Word {
+    letters: @letters[starts[at]..starts[at + 1]],
+    is_denied: @joints[starts[at]].denies(),
+  })
 }
 
 type Pair = (Word, Word)
@@ -395,9 +395,7 @@ fn Wording.pairs(self) -> List<Pair> {
   claim result.size == max(@word_count() - 1, 0)
 
   words = @words()
-  var pairs = List<Pair>()
-  for at in 1..words.size { pairs.push((words[at - 1], words[at])) }
-  pairs
+  List.filled_by(max(words.size - 1, 0), at => (words[at], words[at + 1]))
 }
 
 fn Wording.pair_counts(self) -> Map<Pair, Int> {
