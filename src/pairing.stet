@@ -520,10 +520,9 @@ fn follow(
   // It's surely about a ruling if it names that one's notice, or names none and has no other
   // choice.
   names_one = named.any(at => surely_points_at(correction, histories[at], rules))
+  issue_dates = possible_issue_dates(correction, named, histories)
   suspects = appeared.filter(at => {
-    not names_one
-      or named.has(at)
-      or named.any(other => may_mean_issue(correction, histories[at].ruling, histories[other]))
+    not names_one or named.has(at) or issue_dates.has(histories[at].ruling.issued)
   })
 
   is_identified = names_one or correction.dates.is_empty() and not has_strays
@@ -536,11 +535,10 @@ fn follow(
   suspects.map(at => unsure(at))
 }
 
-// Whether a date by which an erratum names a notice may be this ruling's date of issue instead.
-fn may_mean_issue(correction: Notice, ruling: Ruling, named: History) -> Bool {
-  correction.kind is :erratum
-    and correction.dates.has(ruling.issued)
-    and has_notice_on(named, [ruling.issued])
+// A date by which an erratum names one ruling's notice may be another's date of issue instead.
+fn possible_issue_dates(correction: Notice, named: [Size], histories: [History]) -> List<Date> {
+  if correction.kind is not :erratum { return [] }
+  correction.dates.filter(date => named.any(at => has_notice_on(histories[at], [date])))
 }
 
 // Whether an erratum takes back words that are this ruling's, rather than any that it prints.
