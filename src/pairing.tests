@@ -575,6 +575,20 @@ test "late words don't say what a withdrawal concerns" {
   expect outcomes([ruling(2, grant), ruling(2, hearing)], editions) == "unclear 10, unclear 10"
 }
 
+test "no late words spare a ruling that a withdrawal would otherwise send to a clerk" {
+  lates: List<Text> = ["", unlisted(grant), unlisted(denial), unlisted(hearing)]
+  quoted = each("", grant, grant.replace("urgência", "urgênca"))
+  date = if quoted.is_empty() { "05/03/2026" } else { "09/03/2026" }
+  editions = [
+    (2, printing(grant)),
+    (5, printing("Junte-se.") + each(lates)),
+    (9, printing(hearing)),
+    (11, printing("{retraction} Em {date}. {quoted}") + each(lates)),
+  ]
+  expect outcomes([ruling(2, grant), ruling(2, hearing), ruling(2, denial)], editions)
+    .starts_with("unclear 11, unclear 11")
+}
+
 test "a withdrawal publishes neither of two rulings with the same wording" {
   editions = [(3, printing(grant)), (5, printing("{retraction} {grant}"))]
   expect outcomes([ruling(2, grant), ruling(4, grant)], editions) == "unclear 5, unclear 5"
