@@ -70,7 +70,7 @@ Withdrawals
 - A ruling that a withdrawal prints, and whose own text has "sem efeito a publicação", is paired as with any other notice. But one that's already published, and is only a close match short of `complete_percent`, is among the others unless the notice is a correction.
 - Of its case's other rulings, it sends to a clerk those that it prints, and those whose notice's date it gives. If there are none, it sends all that have appeared. A joint notice does so for each case.
 - Here a close match counts as printed, and so does a short ruling, a copy that goes on, and each of several rulings with the same wording.
-- A date among the words that rule 8 covers sends its ruling too, but spares no other.
+- A date among the words that rule 8 covers sends its ruling too, but spares no other. Nor does the date of a notice that had a ruling only among such words.
 - A phrase that an erratum takes back makes no withdrawal.
 - A later complete notice ends the doubt. An incomplete one doesn't, and nor does an erratum to the withdrawn notice that doesn't print the ruling.
 

@@ -476,9 +476,11 @@ fn has_notice_on(history: History, dates: [Date]) -> Bool {
 }
 
 fn last_match_on(history: History, dates: [Date]) -> Size? {
-  history.matches.find_last_where(found => {
-    dates.has(found.notice.edition.available) or dates.has(found.notice.edition.published)
-  })
+  history.matches.find_last_where(found => is_on(found.notice, dates))
+}
+
+fn is_on(notice: Notice, dates: [Date]) -> Bool {
+  dates.has(notice.edition.available) or dates.has(notice.edition.published)
 }
 
 // Adds the rulings that a correction affects without printing them to those that it prints.

@@ -41,7 +41,16 @@ fn is_withdrawal(
 fn all_printed(notice: Notice, in_case: [Size], histories: [History], rules: Rules) -> List<Share> {
   candidates = in_case.filter(at => histories[at].can_match(notice))
   blank = candidates.map(at => History(histories[at].ruling))
-  share_out(notice, List.filled_by(blank.size, at => Size(at)), blank, rules)
+  positions = List.filled_by(blank.size, at => Size(at))
+  var shares = share_out(notice, positions, blank, rules)
+
+  // A better copy in the next notice mustn't hide one of this notice's own.
+  if notice.sure_words is some(count) {
+    own_part = Notice { ..notice, wording: notice.wording.split_at(count).0, sure_words: none }
+    shares += share_out(own_part, positions, blank, rules)
+  }
+
+  shares
     .filter(share => share.doubt != :late_wording)
     .map(share => Share { ..share, ruling: candidates[share.ruling] })
 }
@@ -84,8 +93,12 @@ fn withdraw(
   })
 
   others = in_case.filter(at => histories[at].can_match(notice) and not has_share(orders, at))
-  names_any =
-    others.any(at => has_share(printed, at) or has_notice_on(histories[at], notice.sure_dates))
+  names_any = others.any(at => {
+    has_share(printed, at) or histories[at].matches.any(found => {
+      found.doubt != :late_wording and is_on(found.notice, notice.sure_dates)
+    })
+  })
+
   sent = others.filter(at => {
     has_share(printed, at)
       or has_notice_on(histories[at], notice.dates)
