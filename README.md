@@ -193,7 +193,8 @@ seal, and a ruling's or a notice's words not at all. It's proved that:
   so is finding the names inside an entry such as `Espólio de Ana Lima`.
 
 **Reading** is proved only in part, and only once the text is divided into words, marks and numbers.
-- When a notice is ended, it keeps its text down to its last line that ends in a full stop.
+- When a notice is ended, it keeps its text down to its last line that ends in a full stop, whatever
+  quotes or brackets close after it.
 - A line that ends in a full stop, or is taken for a title, runs on only if it has a bracket with no
   lawyers' label or registration after it.
 - A line that's taken for a notice's text runs on if it ends in a comma or a colon, or has such a
@@ -204,13 +205,13 @@ seal, and a ruling's or a notice's words not at all. It's proved that:
 **Only tested** are the rest of the reading (the list, numbers, dates, headings, lawyers' labels,
 sentences' ends, titles, corrections, and how many words come before a later case number), passing
 on only the notices of listed cases, choosing among rulings with the same wording, telling a longer
-ruling's misprint from a shorter ruling, recognizing a withdrawal, finding what it or an erratum
-concerns and whether an erratum changes the ruling, the warnings of missing editions, the exit code, and the report's text,
-including that it gives each finding once with its status and date.
+ruling's misprint from a shorter ruling, recognizing a withdrawal, finding which rulings it or an
+erratum concerns, whether an erratum changes the ruling, the warnings of missing editions, the exit
+code, and the report's text, including that it gives each finding once with its status and date.
 - The printed report is compared with a plain model on drawn courts, with errata, withdrawals,
   equal wordings, holidays, recesses and either rule on restarts.
 - Drawn notices have to read back as they were written, in three layouts. Other tests draw titles,
-  text under the lawyers, brackets, unlisted headings, and line and page breaks.
+  text under the lawyers, brackets, quotes, hyphens, unlisted headings, and line and page breaks.
 - The report has to be the same whatever a sealed party is called.
 - The built program is run on 30,000 rulings, which takes it a few seconds, and on a notice that
   lists 150,000 cases.

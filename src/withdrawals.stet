@@ -99,6 +99,7 @@ fn withdraw(
     })
   })
 
+  // The last condition makes sure that it publishes none of the others.
   sent = others.filter(at => {
     has_share(printed, at)
       or has_notice_on(histories[at], notice.dates)
