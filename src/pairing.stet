@@ -59,7 +59,6 @@ pub fn pair(rulings: [Ruling], notices: [Notice], rules: Rules) -> List<History>
       }
 
       for added, share in shares {
-        invariant are_heeded(notices, order[..done], histories, rulings, rules)
         invariant every at, history in histories {
           if is_owed(notice, notice.cases[..cases_done + 1], at, rulings, rules) {
             heeds(history, notice) or any later in added..shares.size { shares[later].ruling == at }

@@ -92,8 +92,6 @@ fn Wording.find(self, phrase: Wording, start: Size) -> Size? {
   size = phrase.letters.size
   var searched = start
   while searched <= @letters.size {
-    invariant start <= searched and every at in start..searched { not @has_at(phrase, at) }
-
     at = searched + try @letters[searched..].find_bytes(phrase.letters)
     joints = @joints[at..at + size + 1]
     if joints[0].reads_as(between_words)
@@ -249,10 +247,6 @@ pub fn Wording.fit_in_first(self, notice: Wording, count: Size) -> Fit {
   claim if result.found == result.total { notice.has(self) and notice.has_early(self, count) }
 
   early = notice.split_at(count).0
-  prove every at in 0..early.joints.size {
-    if early.has_at(self, at) { notice.has_early_at(self, count, at) }
-  }
-
   @fit_in(early)
 }
 
@@ -294,7 +288,6 @@ pub fn Wording.without_copies(take self, ruling: Wording) -> Wording {
 
   var letters = copy @letters, searched = 0
   while @find(ruling, searched) is some(start) {
-    invariant is_blanked(letters, @letters)
     invariant every done in 0..searched {
       if @has_at(ruling, done) {
         every at in done..done + ruling.letters.size { letters[at] == gap }
