@@ -56,11 +56,20 @@ test "a name is no open case's party, whatever stands beside it in a sealed entr
   right: Text,
 ) {
   open = each("Ana Lima", "ANA LIMA (autora)", "Espólio de Ana Lima")
-  stranger = "Mariana Lima{"z".repeat(left.size + right.size)}"  // It's too long to be drawn.
+  padding = "z".repeat(left.size + right.size)  // It makes a word too long to be drawn.
+  stranger = "M{padding}ariana Lima{padding}"
   expect captions([
     listed(case_a, "1", "{left} Ana Lima {right}", true),
     listed(case_b, open, "{open}; {stranger}", false),
   ])[1] == Caption { id: none, parties: stranger, is_sealed: false }
+}
+
+test "a sealed party of one word is left out of a longer name" {
+  rulings = [
+    listed(case_a, "1", "Mariana; Ana Lima", true),
+    listed(case_b, "2", "Mariana Reis", false),
+  ]
+  expect captions(rulings)[1].parties is none
 }
 
 test "a file's name is left out, whatever sets a sealed name off in it" {
