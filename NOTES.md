@@ -1,7 +1,8 @@
 # Notes
 
 ## Open questions about the spec
-None.
+- Do several brackets in a row, as in "(apensado ao …) (processo principal …)", all "directly follow" a heading with `{lawyers}`? Only the first is taken to, so a case in the second sends the ruling to a clerk.
+- Is a heading with `{lawyers}` a list of lawyers for rule 9, as well as rule 8? It's taken to be, so until a sentence ends, the lines under it may be a section's titles.
 
 ## Rules that must always hold
 1. A notice never matches a ruling that was issued after it.
@@ -11,19 +12,33 @@ None.
 5. A notice that a correction replaced is never given as the one that stands.
 6. The names of a sealed case's parties never appear in the report.
 7. Every ruling in the list is in the report, once.
-8. Words that begin after a notice's list of lawyers and a later case number never make a ruling published.
+8. Words that begin after a notice's list of lawyers and a later case number never make a ruling published. A heading with `{lawyers}` is such a list. A case in the brackets that directly follow it isn't a later case number, and nor is the notice's own in an inner heading.
 9. Putting a section's title between two notices changes no ruling's status or effective date, if none of its lines ends in a full stop.
 10. A notice whose last line ends in a full stop keeps all of its text, whether it ends the edition or another notice follows it, and wherever its lines break. Closing quotes or brackets after that full stop never cost it any.
 11. A bracket around a list of lawyers, closed or not, never hides the next notice's heading.
 12. A ruling that ends in a full stop is never published by a copy that goes straight on with a comma, a lower-case word or more of its last number.
 13. Once a withdrawal has sent a ruling to a clerk, neither it nor any earlier notice stands for that ruling, or gives its effective date.
+14. Where a form has `{lawyers}`, a ruling is published only if its own notice's heading names every lawyer that it requires.
+15. A heading that fits a form gives the same cases and lawyers wherever its lines or pages break, outside its class.
+16. Without `heading_forms`, `inner_headings` and `plain_letters`, nothing that they bring changes a report.
 
 ## Other rules
 Dates
 - A ruling can appear in the edition of the day it's issued. "Issued after" is judged against the day the edition came out, and not the later day on which it counts as published.
 
+Forms
+- A form's words match only whole words, so "Nº" isn't found in "INTERNO". A capital after a lower-case letter begins a new word, as in "NºATOrd". A symbol such as "§" or "•" counts as a space.
+- Nothing that a form lacks may come before its first number, not even "nº" or a colon.
+- A joint list is the longest that lets the form fit. Between its numbers it may repeat what leads to `{case}`, from the form's first word or the first after `{lawyers}`, as in "Processo A e Processo B". It may not if that begins with `{class}`.
+- `{class}` and `{lawyers}` are the shortest that fit, and `{lawyers}` may be empty. A heading's words are no part of its notice's wording, except for a class that ends the form.
+- A word in a class is in lower case if its first letter is. "Pré-executividade" is one word.
+- A correction's title or note also marks a heading if it's set off inside it, as among its lawyers. A class that begins a heading is never a title, nor begins with one that's set off.
+- A heading that's only a citation is so down to the first place where it could end. None of those lines opens a notice, unless it begins with a correction's title.
+- An inner heading counts even under a line that runs on, or after a correction's title.
+- A brace with no partner refuses its form.
+
 Sections' titles
-- A list of lawyers is a line with a label such as "ADV:", or one that ends with a registration.
+- A list of lawyers is a line with a label such as "ADV:", one that ends with a registration, or a heading with `{lawyers}`.
 - A title's words and dates don't count for the notice above, even as a match to check by hand.
 - Despite rule 9, lines count if they carry on from the lawyers or a correction's note, as by starting in lower case. All the lines under the lawyers count once a sentence has ended among them.
 - Despite rule 9, a title can hide the next notice's heading. That happens if its last line runs on, as "DESPACHOS:" does, and either a sentence has ended since the lawyers or the notice above has none. The hidden notice's case is then only cited, so its ruling is called never published. A heading under a correction's title isn't hidden this way.
@@ -43,15 +58,17 @@ Wording
 - Of a case's rulings, the one that fits a notice best takes its words, however often they're printed, and the others can match only what's left. One of under five words that matches that way goes to a clerk.
 - If a longer ruling loses its words that way, but the notice has a third of those that it adds, both go to a clerk. That's unless the longer one is already published and the notice isn't a correction.
 - Among rulings with the same wording, a notice goes to the one that was already issued and is still unpublished. Rulings that wording can't tell apart go to a clerk.
-- The "later case number" of rule 8 may be the notice's own. A close match begins before it if at least as much of the match is there as after it, or if its words lead up to the number.
+- The "later case number" of rule 8 may be the notice's own, outside an inner heading. A close match begins before it if at least as much of the match is there as after it, or if its words lead up to the number.
 - Printing a published ruling again changes nothing, unless it's marked as a correction. The reprint goes to no ruling, so a later erratum with no date goes to a clerk.
 
 Lawyers
-- A lawyer is known by state, number and any letter, and not by name. In the gazette, the number needs "OAB" before it, unless it's written like SP123456.
+- A lawyer is known by state, number and any letter but a plain one, and not by name. That goes for a registration in a ruling's text too. In the gazette, the number needs "OAB" before it, unless it's written like SP123456.
 - Only a capital that's joined to the number, or follows its hyphen, is its letter. So "OAB/SP 123/A", "123/SP-A" and "123-a" are all the lawyer 123.
 - The label that begins a lawyers' bracket is "Adv", "Advs", "Advº", "Advª" or a form of "Advogado". In lower case it needs a full stop, a colon or a bracket after it, so "(advogado ausente" still runs on.
-- A joint notice is judged for each ruling by that ruling's lawyers, wherever in the notice they are.
+- A joint notice is judged for each ruling by that ruling's lawyers, wherever in the notice they are, or in its heading if any form has `{lawyers}`.
 - A lawyer who's named after both a list of lawyers and a later case number may belong to the next notice. A ruling that needs that lawyer goes to a clerk.
+- If any form has `{lawyers}`, a ruling that needs a lawyer who's named only outside the heading goes to a clerk, even under a form that has none.
+- The brackets that directly follow such a heading spare a case only if they're closed, and no list of lawyers comes before it inside them.
 - A ruling with no lawyers in the list needs none, and the report says so.
 
 Corrections
