@@ -47,11 +47,11 @@ pub Problem is Shown {
   }
 }
 
-pub fn read(text: Str) -> List<Ruling> {
-  read_rows(text) catch csv.ParseError(error) { fail Problem.not_csv(error) }
+pub fn read(text: Str, plain_letters: [Text] = []) -> List<Ruling> {
+  read_rows(text, plain_letters) catch csv.ParseError(error) { fail Problem.not_csv(error) }
 }
 
-fn read_rows(text: Str) -> List<Ruling> {
+fn read_rows(text: Str, plain_letters: [Text]) -> List<Ruling> {
   var rows = csv.named_reader(text, csv.guess_separator(text))
   rows.rename_columns(name => standard_name(name))
   if Column.all.first_where(column => not rows.names.has(column.name)) is some(missing) {
@@ -61,7 +61,7 @@ fn read_rows(text: Str) -> List<Ruling> {
   var rulings = List<Ruling>(), line_of_id = Map<Text, Int>()
   while rows.next() {
     if rows.row.all(cell => cell.is_blank()) { continue }  // Spreadsheets leave such rows.
-    ruling = read_ruling(rows)
+    ruling = read_ruling(rows, plain_letters)
     if line_of_id.put(cell(rows, :id), ruling.line) is some(first_line) {
       fail Problem.repeated_id(ruling.line, first_line)
     }
@@ -108,7 +108,7 @@ fn cell(rows: csv.Reader, column: Column) -> Str {
   (rows.get(column.name) else panic("the header was checked")).trim()
 }
 
-fn read_ruling(rows: csv.Reader) -> Ruling {
+fn read_ruling(rows: csv.Reader, plain_letters: [Text]) -> Ruling {
   line = rows.line
   id = cell(rows, :id)
   if id.is_empty() { fail Problem.bad_cell(line, :id) }
@@ -119,8 +119,9 @@ fn read_ruling(rows: csv.Reader) -> Ruling {
     line,
     case: case_number.parse(cell(rows, :case)) else fail Problem.bad_cell(line, :case),
     issued: calendar.parse_date(cell(rows, :issued)) else fail Problem.bad_cell(line, :issued),
-    lawyers: registration.parse_list(cell(rows, :lawyers))
+    lawyers: registration.parse_list(cell(rows, :lawyers), plain_letters)
       else fail Problem.bad_cell(line, :lawyers),
-    wording: RulingText.of(Wording.of(cell(rows, :text))) else fail Problem.bad_cell(line, :text),
+    wording: RulingText.of(Wording.of(cell(rows, :text), plain_letters))
+      else fail Problem.bad_cell(line, :text),
   }
 }

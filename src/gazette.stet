@@ -113,7 +113,9 @@ fn each_draft(text: Str, rules: Rules, found: fn(Draft, Size)) {
       continue
     }
 
-    if edit open is some(draft) { draft.push(token, here, markers) }
+    if edit open is some(draft) {
+      draft.push(token.without(rules.plain_letters), here, markers)
+    }
 
     // The last dash of a title such as "-DESPACHOS-" doesn't join it to the heading below.
     if tokens.from_break_in(token) is some(below)

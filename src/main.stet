@@ -49,9 +49,9 @@ fn read_rules(file: cli.File) -> Rules {
   json.decode_strict<Rules>(text) catch e { fail bad_input(file, "{e}") }
 }
 
-fn read_rulings(file: cli.File) -> List<Ruling> {
+fn read_rulings(file: cli.File, rules: Rules) -> List<Ruling> {
   text = read_text(file)
-  docket.read(text) catch e { fail bad_input(file, "{e}") }
+  docket.read(text, rules.plain_letters) catch e { fail bad_input(file, "{e}") }
 }
 
 type Gazette {
@@ -100,7 +100,7 @@ fn run(options: Options) -> Exit {
   }
 
   rules = read_rules(options.rules)
-  rulings = read_rulings(options.rulings)
+  rulings = read_rulings(options.rulings, rules)
   Gazette { editions, notices, blank_days } = read_gazette(options.editions, rulings, rules)
   checked = audit.audit(rulings, editions, notices, rules)
   io.with_stdout(print => print(report.as_text(checked, Seal.of(rulings), blank_days))) catch e {

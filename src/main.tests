@@ -871,3 +871,72 @@ test "the court's phrases make a withdrawal, but not as a ruling's own words" wi
     }
   })
 }
+
+// Runs the command on the rows of a list, and on daily editions from 3 March.
+fn check_court(rules: Str, rows: Str, editions: [Str]) -> CommandResult {
+  var command = "--rules rules.json list.csv"
+  write_file("rules.json", rules)
+  write_file("list.csv", "id,case,issued,sealed,parties,lawyers,text\n{rows}\n")
+  for at, edition in editions {
+    write_file("{march(at + 3)}.txt", "Disponibilização: 0{at + 3}/03/2026\n{edition}\n")
+    command.add(" {march(at + 3)}.txt")
+  }
+
+  run_command(command)
+}
+
+test "a plain letter is dropped in the list and the gazette, and no other is" with scenarios {
+  on_a_machine(() => {
+    result = check_court(
+      `{"days_to_publish": 1, "plain_letters": ["N"]}`,
+      """
+        1,1000001-51.2026.8.26.0100,2026-03-02,no,Rui Melo,111111N-SP; 22222/RJ,{grant}
+        2,1000002-36.2026.8.26.0100,2026-03-02,no,Eva Rocha,333-N/MG,{reply}
+        """,
+      [
+        """
+          Processo 1000001-51.2026.8.26.0100 - Monitória - {grant} - ADV: ANA LIMA - OAB 111111/SP, IVO REIS - OAB 22222N-RJ
+          Processo 1000002-36.2026.8.26.0100 - Monitória - {reply} - ADV: LIA BRAGA - OAB 333A-MG
+          """,
+      ],
+    )
+    expect result == CommandResult {
+      exit_code: 1,
+      stdout: """
+        Checked 2 rulings against 1 edition (2026-03-03). Needing action: 1.
+
+        Published incompletely: needs republication (1)
+          1000002-36.2026.8.26.0100, ruling 2, issued 2026-03-02
+            Parties: Eva Rocha
+            See the notice of 2026-03-03 (2026-03-03.txt:3).
+            It doesn't name OAB/MG 333.
+
+        Published (1)
+          1000001-51.2026.8.26.0100, ruling 1, issued 2026-03-02
+            Parties: Rui Melo
+            Effective 2026-03-04, by the notice of 2026-03-03 (2026-03-03.txt:2).
+
+        """,
+    }
+  })
+}
+
+test "a plain letter doesn't change a ruling's wording" with scenarios {
+  (listed, printed) = each(("7N-SP", "7/SP"), ("7/SP", "7N-SP"))
+  on_a_machine(() => {
+    result = check_days(
+      [(case_a, "Nomeio Eva (OAB {listed}) curadora.")],
+      [notice_of(case_a, "Nomeio Eva (OAB {printed}) curadora.")],
+      rules: `{"plain_letters": ["N"]}`,
+    )
+    expect result.stdout.contains("\nPublished (1)\n")
+  })
+}
+
+test "a plain letter has to be one capital" with scenarios {
+  letter = each("", "n", "NN", "1", "Ç", " N")
+  on_a_machine(() => {
+    expect check([], "", "\{\"plain_letters\": [\"A\", \"{letter}\"]}")
+      == refusal("rules.json: \"plain_letters[1]\": must be one capital, from A to Z")
+  })
+}

@@ -36,6 +36,25 @@ type Letter = u8 where 'A' <= it <= 'Z'
 // Each state numbers its own lawyers, and a letter (as in 123456-A) marks a separate register.
 pub type Registration { state: State, number: Size, letter: Letter? }
 
+// Some courts put a letter on ordinary registrations too.
+pub fn Registration.without(self, plain_letters: [Text]) -> Registration {
+  // It drops a plain letter, and nothing else that tells lawyers apart.
+  claim result.state == @state and result.number == @number
+  claim result.letter
+    == if @letter is some(own) and any listed in plain_letters { listed.has(own) } {
+      none
+    } else {
+      @letter
+    }
+
+  letter = @letter else return self
+  if plain_letters.any(each => each.has(letter)) {
+    Registration { ..self, letter: none }
+  } else {
+    self
+  }
+}
+
 // Without "OAB", a shorter number is more likely a highway, such as SP330.
 const min_unlabeled_number = 1000
 
@@ -58,14 +77,14 @@ pub fn read_at(edit cursor: Cursor) -> Registration? {
 
 // Reads text that holds only registrations, so "OAB" is optional. Anything else in it gives none,
 // because a lawyer who was skipped here would never be missed in a notice.
-pub fn parse_list(text: Str) -> List<Registration>? {
+pub fn parse_list(text: Str, plain_letters: [Text] = []) -> List<Registration>? {
   upper = plain.to_ascii(text).upper_ascii()
   var cursor = Cursor(upper), registrations = List<Registration>()
   loop {
     cursor.eat_while(list_separators)
     if cursor.peek() is none { return registrations }
     _ = eat_label(edit cursor)
-    registrations.push_unique(try read_after_label(edit cursor))
+    registrations.push_unique((try read_after_label(edit cursor)).without(plain_letters))
   }
 }
 

@@ -56,3 +56,8 @@ test "a list is refused whole if any of it can't be read" {
 test "any registration reads back as it's printed" (registration: Registration) {
   expect parse_list("{registration}") == [registration]
 }
+
+test "a plain letter marks no other lawyer" {
+  expect parse_list("1N-SP; 1/SP; OAB/SP 1-N; 1A/SP; 1B/RJ", ["B", "N"])
+    == parse_list("1/SP; 1A/SP; 1/RJ")
+}

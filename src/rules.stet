@@ -7,6 +7,7 @@ import ./phrases
 type Days = Int where 0 <= it <= 365
 type Threshold = Int where 1 <= it <= 100
 type Phrase = Text where not phrases.keys_of(it).is_empty(), "must have a word in it"
+type Capital = Text where it.size == 1 and it[0] is 'A'..='Z', "must be one capital, from A to Z"
 
 pub data Rules {
   holidays: List<Date> = [],
@@ -21,6 +22,7 @@ pub data Rules {
   withdrawal_phrases: List<Phrase> = [
     "sem efeito", "onde se lia", "onde consta", "onde constou", "passa a constar",
   ],
+  plain_letters: List<Capital> = [],
   correction_restarts: Bool = true,
   match_percent: Threshold = 70,
   complete_percent: Threshold = 100,

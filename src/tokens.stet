@@ -19,6 +19,13 @@ pub fn Token.is_capitalized(self) -> Bool { @text.get(0) is some('A'..='Z') }
 // Whether it starts a line, and doesn't just carry on a sentence there.
 pub fn Token.opens_line(self) -> Bool { @starts_line and @text.get(0) is not some('a'..='z') }
 
+pub fn Token.without(take self, plain_letters: [Text]) -> Token {
+  from self
+
+  :lawyer(lawyer) = @kind else return self
+  Token { ..self, kind: :lawyer(lawyer.without(plain_letters)) }
+}
+
 // What a token is compared by, however it was written. A mark has no key.
 pub fn Token.key(self) -> Text? {
   match @kind {

@@ -34,7 +34,9 @@ pub fn Wording.of_tokens(tokens: [Token]) -> Wording {
   Wording { letters, joints, ending: sentence.ending_of(tokens) }
 }
 
-pub fn Wording.of(text: Str) -> Wording { Wording.of_tokens(Tokens(plain.to_ascii(text)).list()) }
+pub fn Wording.of(text: Str, plain_letters: [Text] = []) -> Wording {
+  Wording.of_tokens(Tokens(plain.to_ascii(text)).map(token => token.without(plain_letters)))
+}
 
 pub fn Wording.is_empty(self) -> Bool { @letters.is_empty() }
 
