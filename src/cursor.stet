@@ -20,10 +20,18 @@ pub fn Cursor.is_in_word(self) -> Bool {
   @peek() is some(next) and (next.is_letter() or next.is_digit())
 }
 
-pub fn Cursor.advance(edit self) {
-  require @peek() is not none
+// Whether a word or a number goes on across this place. A capital after a lower-case letter begins
+// another, as in "NoATOrd".
+pub fn Cursor.is_inside_word(self) -> Bool {
+  (some(last), some(next)) = (@text.get(@at - 1), @peek()) else return false
+  last.is_digit() and next.is_digit()
+    or last.is_letter() and next.is_letter() and not (last is 'a'..='z' and next is 'A'..='Z')
+}
 
-  @at += 1
+pub fn Cursor.advance(edit self, count: Size = 1) {
+  require count <= @rest().size
+
+  @at += count
 }
 
 pub fn Cursor.go_back(edit self, count: Size) { @at -= count }

@@ -3,9 +3,9 @@ import time { Date }
 import ./body { Body }
 import ./case_number { CaseNumber }
 import ./corrections { Kind, Markers, Parts }
-import ./heading { Headings }
+import ./heading
+import ./layout { Heading, Layout }
 import ./pages { Joined }
-import ./phrases { Phrases }
 import ./registration { Registration }
 import ./rules { Rules }
 import ./secrecy { FileName }
@@ -98,7 +98,7 @@ type Draft {
 
 // Passes on each draft with the size of its text, which leaves out the next section's titles.
 fn each_draft(text: Str, rules: Rules, found: fn(Draft, Size)) {
-  var headings = Headings(Phrases.of(rules.headings))
+  var layout = Layout.of(rules)
   markers = Markers.of(rules)
   var tokens = Tokens(text), open: Draft? = none
   loop {
@@ -106,7 +106,7 @@ fn each_draft(text: Str, rules: Rules, found: fn(Draft, Size)) {
     token = tokens.next() else break
     if token.starts_line
         and may_open(open, here, markers)
-        and open_draft(here, edit headings, markers) is some((draft, rest))
+        and open_draft(here, edit layout) is some((draft, rest))
         and not (open is some(above) and above.body.runs_on(draft.marked_size is not none, rest)) {
       if open is some(done) { found(done, done.body.size_above_titles()) }
       (open, tokens) = (draft, copy rest)
@@ -120,7 +120,7 @@ fn each_draft(text: Str, rules: Rules, found: fn(Draft, Size)) {
     // The last dash of a title such as "-DESPACHOS-" doesn't join it to the heading below.
     if tokens.from_break_in(token) is some(below)
         and (open is none or open is some(above) and above.body.can_end_at_dash())
-        and open_draft(below, edit headings, markers) is not none {
+        and layout.heading_at(below) is not none {
       tokens = copy below
     }
   }
@@ -145,15 +145,13 @@ fn may_open(above: Draft?, here: Tokens, markers: Markers) -> Bool {
 }
 
 // Reads a heading, with any correction's title above it, and returns the tokens that follow too.
-fn open_draft(start: Tokens, edit headings: Headings, markers: Markers) -> (Draft, Tokens)? {
+fn open_draft(start: Tokens, edit layout: Layout) -> (Draft, Tokens)? {
   from start
 
-  var tokens = start
-  title = markers.read_title(edit tokens)
-  cases = try headings.read_at(edit tokens)
+  Heading { cases, title, rest } = try layout.heading_at(start)
   line = (try start.peek()).line
   marked_size: Size? = if title is none { none } else { 0 }
-  (Draft { line, cases, marked_size, body: Body(title else []) }, tokens)
+  (Draft { line, cases, marked_size, body: Body(title else []) }, rest)
 }
 
 fn Draft.finish(self, text_size: Size, edition: Edition, line: Int) -> Notice {

@@ -28,7 +28,7 @@ pub fn Headings.read_at(edit self, edit tokens: Tokens) -> List<CaseNumber>? {
     cases.push(number)
     last_line = ahead.line
     if can_follow_heading(ahead.peek()) { (size, tokens) = (cases.size, ahead) }
-    ahead.skip_while(token => token.kind is :mark(',' | ';' | '/') or token.key() == "e")
+    skip_separators(edit ahead)
     _ = @openers.eat_capitalized(edit ahead)
   }
 
@@ -39,14 +39,19 @@ pub fn Headings.read_at(edit self, edit tokens: Tokens) -> List<CaseNumber>? {
   none
 }
 
-fn read_case(edit tokens: Tokens) -> CaseNumber? {
+// Skips what parts the cases of a joint notice.
+pub fn skip_separators(edit tokens: Tokens) {
+  tokens.skip_while(token => token.kind is :mark(',' | ';' | '/') or token.key() == "e")
+}
+
+pub fn read_case(edit tokens: Tokens) -> CaseNumber? {
   tokens.skip_while(token => token.kind is :mark('.' | ':') or token.is_one_of(fillers))
   :case(number) = (try tokens.next()).kind else return none
   number
 }
 
 // A heading's numbers are set off from what follows. In "Processo A foi extinto", they aren't.
-fn can_follow_heading(next: Token?) -> Bool {
+pub fn can_follow_heading(next: Token?) -> Bool {
   token = next else return true
   match token.kind {
     :mark(mark) =>

@@ -940,3 +940,21 @@ test "a plain letter has to be one capital" with scenarios {
       == refusal("rules.json: \"plain_letters[1]\": must be one capital, from A to Z")
   })
 }
+
+test "a form needs its case, and has no other word in braces" with scenarios {
+  misbraced = "has a lone brace, or an unknown or repeated word in braces"
+  (form, fault) = each(
+    ("", `must have {case} in it`),
+    ("Processo", `must have {case} in it`),
+    (`Processo {case} {vara}`, misbraced),
+    (`Processo {CASE}`, misbraced),
+    (`Processo {case} {}`, misbraced),
+    (`Processo {case} e {case}`, misbraced),
+    (`Processo {case} {class`, misbraced),
+    (`Processo {case}}`, misbraced),
+  )
+  on_a_machine(() => {
+    expect check([], "", "\{\"heading_forms\": [\"{form}\"]}")
+      == refusal("rules.json: \"heading_forms[0]\": {fault}")
+  })
+}

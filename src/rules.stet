@@ -2,11 +2,18 @@
 import json { Json }
 import time { Date }
 import ./calendar { Calendar, Period }
+import ./forms
 import ./phrases
 
 type Days = Int where 0 <= it <= 365
 type Threshold = Int where 1 <= it <= 100
 type Phrase = Text where not phrases.keys_of(it).is_empty(), "must have a word in it"
+
+type Braced = Text
+  where forms.pieces_of(it) is not none,
+    "has a lone brace, or an unknown or repeated word in braces"
+
+type Form = Braced where it.contains(`{case}`), "must have \{case} in it"
 type Capital = Text where it.size == 1 and it[0] is 'A'..='Z', "must be one capital, from A to Z"
 
 pub data Rules {
@@ -17,6 +24,7 @@ pub data Rules {
   date_labels: List<Phrase> = ["Disponibilização", "Data de disponibilização"],
   ignored_lines: List<Phrase> = [],
   headings: List<Phrase> = ["Processo", "Processos", "Proc.", "Autos"],
+  heading_forms: List<Form> = [],
   correction_titles: List<Phrase> = ["Republicação", "Retificação", "Errata"],
   correction_notes: List<Phrase> = ["Republicado por", "Republicada por", "Republicação por"],
   withdrawal_phrases: List<Phrase> = [

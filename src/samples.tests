@@ -31,11 +31,11 @@ pub fn ruling(day: Int, text: Str, lawyers: Str = "1/SP", case: Str = case_a) ->
 }
 
 // The notices in a run of editions, each given as its day in March and its text.
-pub fn notices(editions: [(Int, Text)]) -> List<Notice> {
+pub fn notices(editions: [(Int, Text)], rules: Rules = Rules {}) -> List<Notice> {
   var all = List<Notice>()
   for (day, body) in editions {
     text = "Disponibilização: {day}/03/2026\n{body}"
-    _ = gazette.read("{day}.txt", text, Rules {}, notice => all.push(notice))
+    _ = gazette.read("{day}.txt", text, rules, notice => all.push(notice))
   }
 
   all

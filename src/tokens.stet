@@ -99,6 +99,18 @@ pub fn Tokens.peek(self) -> Token? {
   ahead.next()
 }
 
+// How many bytes have been read.
+pub fn Tokens.at(self) -> Size { @cursor.at }
+
+pub fn Tokens.rest(self) -> Str { @cursor.rest() }
+
+// Reads on from so many bytes ahead, even if that's inside a token.
+pub fn Tokens.skipping(self, count: Size) -> Tokens {
+  var cursor = @cursor
+  cursor.advance(count)
+  Tokens { cursor, line: @line + cursor.since(@at()).count("\n") }
+}
+
 pub fn Tokens.is_at_space(self) -> Bool { @cursor.peek() is some(next) and next.is_space() }
 
 pub fn Tokens.skip_while(edit self, is_skipped: fn(Token) -> Bool) {

@@ -1,0 +1,101 @@
+// Fits the forms in a court's rules to the gazette's text.
+import ./case_number { CaseNumber }
+import ./cursor { Cursor }
+import ./forms { Form, Piece }
+import ./heading
+import ./tokens { Tokens }
+
+pub data Fit {
+  cases: List<CaseNumber>,
+  rest: Tokens,  // what follows it
+}
+
+// Fits a list of forms to one text, from top to bottom.
+pub type Fitter { forms: List<(Form, RuledOut)> }
+
+// How far a form is known not to fit, so that a long list isn't read again from each of its lines.
+data RuledOut { starts_to: Size = 0 }
+
+pub fn Fitter.new(texts: [Text]) -> Fitter {
+  Fitter { forms: texts.map(text => (Form.of(text), RuledOut {})) }
+}
+
+pub fn Fitter.is_empty(self) -> Bool { @forms.is_empty() }
+
+// The first form that fits here wins.
+pub fn Fitter.fit_at(edit self, start: Tokens) -> Fit? {
+  from start
+
+  for edit (form, ruled_out) in @forms {
+    if fit_form(form, start, edit ruled_out) is some(fit) { return fit }
+  }
+
+  none
+}
+
+fn fit_form(form: Form, start: Tokens, edit ruled_out: RuledOut) -> Fit? {
+  from start
+
+  if start.at() < ruled_out.starts_to or is_at_lower_case(start) { return none }
+  var ahead = try after_pieces(form.before, start)
+  var cases = List<CaseNumber>(), longest: (Size, Tokens)? = none, list_end = 0
+  while heading.read_case(edit ahead) is some(number) {
+    cases.push(number)
+    list_end = ahead.at()
+    if after_cases(form, ahead) is some(rest) { longest = (cases.size, rest) }
+    heading.skip_separators(edit ahead)
+    if not is_at_lower_case(ahead) and after_pieces(form.before, ahead) is some(next) {
+      ahead = copy next
+    }
+  }
+
+  if longest is some((size, rest)) { return Fit { cases: Set.of(cases[..size]).keys(), rest } }
+  ruled_out.starts_to = list_end
+  none
+}
+
+fn is_at_lower_case(tokens: Tokens) -> Bool { tokens.rest().trim_start().get(0) is some('a'..='z') }
+
+fn after_cases(form: Form, list_end: Tokens) -> Tokens? {
+  from list_end
+
+  if form.after.is_empty() and not heading.can_follow_heading(list_end.peek()) { return none }
+  after_pieces(form.after, list_end)
+}
+
+// What follows the pieces, if they fit here. A last {case} is left unread.
+fn after_pieces(pieces: [Piece], start: Tokens) -> Tokens? {
+  from start
+
+  piece = pieces.first() else return start
+  match piece {
+    :words(words) => after_pieces(pieces[1..], try after_words(words, start))
+    :case => if start.peek()?.kind is some(:case(_)) { start } else { none }
+  }
+}
+
+// The words may be in any capitals, and spaced or broken in any way.
+fn after_words(words: Str, start: Tokens) -> Tokens? {
+  from start
+
+  var ahead = Cursor(start.rest()), previous: u8 = ' '
+  for byte in words.bytes {
+    if byte.is_letter() { skip_hyphenation(edit ahead, previous) }
+    previous = byte
+    if byte.is_space() { continue }
+    ahead.skip_spaces()
+    if (try ahead.peek()).lower_ascii() != byte.lower_ascii() { return none }
+    ahead.advance()
+  }
+
+  if ahead.is_inside_word() { none } else { start.skipping(ahead.at) }
+}
+
+// Skips a hyphen that only breaks a word across lines, or that the next line repeats.
+fn skip_hyphenation(edit cursor: Cursor, previous: u8) {
+  var ahead = cursor
+  if (previous == '-' or previous.is_letter() and ahead.eat("-")) and ahead.skip_line_break() {
+    ahead.eat("-")
+    cursor = ahead
+  }
+}

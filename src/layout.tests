@@ -1,0 +1,93 @@
+import ./gazette { Notice }
+import ./samples { case_a, case_b, case_c, cases, notices }
+import ./wording { Wording }
+
+// "#a" stands for case_a, and so on.
+fn read_by(rules: Rules, text: Str) -> List<Notice> {
+  notices([(3, text.replace("#a", case_a).replace("#b", case_b).replace("#c", case_c))], rules)
+}
+
+fn notices_by(form: Str, text: Str) -> List<Notice> {
+  read_by(Rules { heading_forms: [form] }, text)
+}
+
+// The notices' cases, as in "ab c" for a joint notice and another.
+fn letters(found: [Notice]) -> Text {
+  all = cases([case_a, case_b, case_c])
+  found
+    .map(
+      notice => notice.cases
+        .map(case => ["a", "b", "c"][all.find(case) else panic("unknown")])
+        .join("")
+    )
+    .join(" ")
+}
+
+fn opened(form: Str, text: Str) -> Text { letters(notices_by(form, text)) }
+
+const national = `Processo Nº {case} Órgão:`
+
+test "a form fits in any capitals, accents and spacing" {
+  text = each(
+    "Processo Nº #a Órgão: Cite-se.",
+    "  PROCESSO N° #a ORGAO : Cite-se.",
+    "ProcessoNº#aÓrgão:Cite-se.",
+    "Processo\n\nn º\r\n#a\u{c}órgão\n:\nCite-se.",
+    "Pro-\ncesso Nº #a ÓR-\nGÃO: Cite-se.",
+  )
+  [notice] = notices_by(national, text) else panic("one")
+  expect notice.cases == cases([case_a]) and notice.wording == Wording.of("Cite-se.")
+}
+
+test "a form's hyphen may be repeated on the next line" {
+  expect opened(`Sub-processo {case}`, "Sub-{each("", "\n", "\n-")}processo #a") == "a"
+  expect opened(`Sub-processo {case}`, "Subprocesso #a") == ""
+}
+
+test "a heading has all of its form and no more, and starts a line, but not in lower case" {
+  text = each(
+    "Processo #a Órgão: 1ª Vara",
+    "Processo Nº #a Órgão 1ª Vara",
+    "Processo Nº #a - 1ª Vara",
+    "Processo Nº: #a Órgão: 1ª Vara",
+    "Processo Nºs #a Órgão: 1ª Vara",
+    "Processo Nº 583.00.2005.123456 Órgão: 1ª Vara",
+    "processo Nº #a Órgão: 1ª Vara",
+    "Vistos. Processo Nº #a Órgão: 1ª Vara",
+  )
+  expect opened(national, text) == ""
+}
+
+test "a form's last word isn't the start of a longer one" {
+  expect opened(`{case} Vara`, "#a Varas\n#b Vara Cível\n#c VaraCível") == "b c"
+}
+
+test "cases that end a form are set off as in any heading" {
+  expect opened(`Feito {case}`, "Feito #a{each("", " - Rui", ": Rui", " (1)", "\nRui")}") == "a"
+  expect opened(`Feito {case}`, "Feito #a{each(".", ", Rui", " Rui", "\nfoi extinto")}") == ""
+}
+
+test "a form takes a joint notice's list" {
+  list = each(
+    "#a, #b e\n#c",
+    "#a; nº #b / #c / #a",
+    "#a e Processo Nº #b, Processo Nº #c",
+    "#a\nProcesso Nº #b\nProcesso Nº #c",
+  )
+  expect opened(national, "Processo Nº {list} Órgão: 1ª Vara") == "abc"
+  expect opened(`Feito {case} /`, "Feito #a / #b / #c, apenso") == "ab"
+}
+
+test "the first form that fits wins" {
+  (short, long) = (`Feito {case} /`, `Feito {case} - Vara`)
+  text = "Feito #a / #b - Vara"
+  expect letters(read_by(Rules { heading_forms: [short, long] }, text)) == "a"
+  expect letters(read_by(Rules { heading_forms: [long, short] }, text)) == "ab"
+}
+
+test "a form's heading under a line that runs on is only a citation" {
+  line = each("Nesse sentido:", "Como no", "Sigo (TJSP;")
+  [notice] =
+    notices_by(`Feito {case}`, "Feito #a - {line}\nFeito #b - Rel. Lima.") else panic("one")
+  expect notice.cited == cases([case_b])
+}
