@@ -3,7 +3,7 @@ import ./case_number { CaseNumber }
 import ./cursor { Cursor }
 import ./forms { Form, Piece }
 import ./heading
-import ./tokens { Tokens }
+import ./tokens { Token, Tokens }
 
 pub data Fit {
   cases: List<CaseNumber>,
@@ -44,7 +44,7 @@ fn fit_form(form: Form, start: Tokens, edit ruled_out: RuledOut) -> Fit? {
     list_end = ahead.at()
     if after_cases(form, ahead) is some(rest) { longest = (cases.size, rest) }
     heading.skip_separators(edit ahead)
-    if not is_at_lower_case(ahead) and after_pieces(form.before, ahead) is some(next) {
+    if not is_at_lower_case(ahead) and after_pieces(form.lead, ahead) is some(next) {
       ahead = copy next
     }
   }
@@ -68,10 +68,57 @@ fn after_pieces(pieces: [Piece], start: Tokens) -> Tokens? {
   from start
 
   piece = pieces.first() else return start
+  later = pieces[1..]
   match piece {
-    :words(words) => after_pieces(pieces[1..], try after_words(words, start))
+    :words(words) => after_pieces(later, try after_words(words, start))
+    // Nothing shows where a last class ends and the ruling begins, so it's left to the notice.
+    :class if later.is_empty() => if class_ends(start).is_empty() { none } else { start }
+    :class => after_first(class_ends(start), later)
     :case => if start.peek()?.kind is some(:case(_)) { start } else { none }
   }
+}
+
+fn after_first(starts: [Tokens], pieces: [Piece]) -> Tokens? {
+  from starts
+
+  for start in starts {
+    if after_pieces(pieces, start) is some(rest) { return rest }
+  }
+
+  none
+}
+
+// The places where a class that begins here may end.
+fn class_ends(start: Tokens) -> List<Tokens> {
+  from start
+
+  var ends = List<Tokens>(), ahead = start, depth = 0
+  first = start.peek() else return ends
+  if first.text[0] is not 'A'..='Z' | '0'..='9' { return ends }
+  while ahead.peek() is some(token)
+      and token.kind is not :case(_)
+      and not has_lower_case_word(token) {
+    for (mark, end) in ahead.read_parts() {
+      if end.line > first.line { return ends }
+      match mark {
+        none | some('-' | '/') => {}
+        some('(') => depth += 1
+        some(')') if depth > 0 => depth -= 1
+        else => return ends
+      }
+
+      if depth == 0 { ends.push(end) }
+    }
+  }
+
+  ends
+}
+
+// A class may have a short one, such as "de" or "dos".
+fn has_lower_case_word(token: Token) -> Bool {
+  token.text.cut('\n').0.words().any(word => {
+    word[0] is 'a'..='z' and word.bytes.count(byte => byte.is_letter()) > 3
+  })
 }
 
 // The words may be in any capitals, and spaced or broken in any way.

@@ -2,11 +2,12 @@
 import ./plain
 
 // The form's own words and marks are in ASCII.
-pub type Piece = words(Text) | case
+pub type Piece = words(Text) | case | class
 
 table slot_named(name: Str) -> Piece? {
-  "case" => :case
-  else   => none
+  "case"  => :case
+  "class" => :class
+  else    => none
 }
 
 // None if a brace has no partner, or a word in braces is unknown or repeated.
@@ -30,10 +31,17 @@ pub fn pieces_of(form: Str) -> List<Piece>? {
 pub type Form {
   pub readonly before: List<Piece>,  // up to {case}, which is the last of them
   pub readonly after: List<Piece>,
+  pub readonly lead: List<Piece>,  // what a joint list may repeat before each case
 }
 
 pub fn Form.of(text: Str) -> Form {
   pieces = pieces_of(text) else panic("the rules were checked")
   size = 1 + (pieces.find(:case) else panic("the rules were checked"))
-  Form { before: pieces[..size], after: pieces[size..] }
+  before = pieces[..size]
+  Form { before, after: pieces[size..], lead: lead_of(before) }
+}
+
+// A class with no word before it would let any text join a cited case to the list.
+fn lead_of(before: [Piece]) -> List<Piece> {
+  if before[0] is :class { [] } else { before }
 }

@@ -91,3 +91,61 @@ test "a form's heading under a line that runs on is only a citation" {
     notices_by(`Feito {case}`, "Feito #a - {line}\nFeito #b - Rel. Lima.") else panic("one")
   expect notice.cited == cases([case_b])
 }
+
+const labour = `Processo Nº {class}-{case}`
+const federal = `{class} Nº {case} /`
+
+test "a class has capitals, digits, short words, dashes, slashes and paired brackets" {
+  class = each(
+    "ATOrd",
+    "ED-Ag-AIRR",
+    "2ª APELAÇÃO / REMESSA (CÍVEL (1728))",
+    "Cumprimento de Sentença dos Autos - Exceção de Pré-executividade",
+    "Nº",
+  )
+  (form, text) = each(
+    (labour, "Processo Nº {class}-#a"),
+    (labour, "PROCESSO Nº\n{class}-\n#a"),
+    (labour, "Processo Nº{class.upper_ascii()}\n- #a"),
+    (federal, "{class} Nº #a /"),
+    (federal, "{class}\nNº #a /"),
+    (`Processo {case} ({class})`, "Processo #a ({class})"),
+    (`{class} - Processo {case}`, "{class}-PROCESSO #a"),
+  )
+  [notice] = notices_by(form, "{text}\nCite-se.") else panic("one")
+  expect notice.cases == cases([case_a]) and notice.wording == Wording.of("Cite-se.")
+}
+
+test "no other text is a class" {
+  text = each(
+    "",
+    "da Apelação",
+    "(7) Apelação",
+    "Veja para Apelação",
+    "Pauta de 5 de março de 2026",
+    "Ap. Cível",
+    "Apelação, Cível",
+    "OAB: 1/SP",
+    "Apelação (7",
+    "Apelação 7) (",
+    "Apenso #b Apelação",
+    "Apelação\nCível",
+    "Apela-\nção",
+  )
+  expect opened(`Feito {class} Nº {case} /`, "Feito {text} Nº #a / SP") == ""
+}
+
+test "a form's word isn't the end of a class's" {
+  expect opened(federal, "AGRAVO INTERNO #a / SP\nAGRAVO INTERNO Nº #b / SP") == "b"
+}
+
+test "a class that ends a form is left to the notice" {
+  [notice] = notices_by(`Feito {case} - {class}`, "Feito #a - Cite-se.\nFeito #b - citado.")
+    else panic("one")
+  expect notice.wording.has(Wording.of("Cite-se."))
+}
+
+test "a joint list repeats a class only after the form's own word" {
+  expect opened(labour, "Processo Nº ATOrd-#a\nProcesso Nº ATSum-#b e #c\nCite-se.") == "abc"
+  expect opened(federal, "AGRAVO Nº #a e #b / SP - Origem Nº #c / SP") == "ab"
+}

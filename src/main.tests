@@ -958,3 +958,110 @@ test "a form needs its case, and has no other word in braces" with scenarios {
       == refusal("rules.json: \"heading_forms[0]\": {fault}")
   })
 }
+
+test "a labour court's notices are read by their form" with scenarios {
+  on_a_machine(() => {
+    result = check_court(
+      `{"days_to_publish": 1, "heading_forms": ["Processo Nº {class}-{case}"]}`,
+      """
+        1,1000001-48.2026.5.03.0001,2026-03-02,no,Rui Melo,111111/SP; 22222/RJ,{grant}
+        2,1000002-33.2026.5.03.0001,2026-03-02,no,Eva Rocha,111111/SP; 22222/RJ,{reply}
+        3,1000003-18.2026.5.03.0001,2026-03-02,no,Caio Mota,111111/SP,{reply}
+        """,
+      [
+        """
+          1ª Vara do Trabalho
+          Processo Nº ATOrd-1000001-48.2026.5.03.0001
+          RECLAMANTE RUI MELO
+          ADVOGADO ANA LIMA(OAB: 111111/SP)
+          RECLAMADO BANCO AZUL S.A.
+          ADVOGADO IVO REIS(OAB: 22222/RJ)
+          {grant} Assim já decidiu este juízo.
+          Processo 1000003-18.2026.5.03.0001 - "{reply}"
+          PROCESSO Nº CumSen-
+          1000002-33.2026.5.03.0001
+          RECLAMANTE EVA ROCHA
+          ADVOGADO ANA LIMA(OAB: 111111/SP)
+          {reply}
+          """,
+      ],
+    )
+    expect result == CommandResult {
+      exit_code: 1,
+      stdout: """
+        Checked 3 rulings against 1 edition (2026-03-03). Needing action: 2.
+
+        Never published: needs publication (1)
+          1000003-18.2026.5.03.0001, ruling 3, issued 2026-03-02
+            Parties: Caio Mota
+            No match: the notice of 2026-03-03 (2026-03-03.txt:3) only cites this case.
+
+        Published incompletely: needs republication (1)
+          1000002-33.2026.5.03.0001, ruling 2, issued 2026-03-02
+            Parties: Eva Rocha
+            See the notice of 2026-03-03 (2026-03-03.txt:10).
+            It doesn't name OAB/RJ 22222.
+
+        Published (1)
+          1000001-48.2026.5.03.0001, ruling 1, issued 2026-03-02
+            Parties: Rui Melo
+            Effective 2026-03-04, by the notice of 2026-03-03 (2026-03-03.txt:3).
+
+        """,
+    }
+  })
+}
+
+test "a federal court's notices are read by their form" with scenarios {
+  on_a_machine(() => {
+    result = check_court(
+      `{"days_to_publish": 1, "heading_forms": ["{class} Nº {case} /"]}`,
+      """
+        1,1000001-68.2026.4.03.6100,2026-03-02,no,Rui Melo,111111/SP; 22222/RJ,{grant}
+        2,1000002-53.2026.4.03.6100,2026-03-02,no,Eva Rocha,111111/SP,{reply}
+        3,1000003-38.2026.4.03.6100,2026-03-02,no,Caio Mota,111111/SP,{reply}
+        """,
+      [
+        """
+          PROCEDIMENTO COMUM CÍVEL (7) Nº 1000001-68.2026.4.03.6100 / 1ª Vara Federal
+          Advogado do(a) AUTOR: ANA LIMA - SP111111
+          {grant}
+          Nesse sentido decidiu a APELAÇÃO CÍVEL (198) Nº 1000003-38.2026.4.03.6100 / SP: "{reply}"
+          RETIFICAÇÃO DE REGISTRO CIVIL (1682) Nº
+          1000002-53.2026.4.03.6100 / 1ª Vara Federal
+          Advogado do(a) REQUERENTE: ANA LIMA - SP111111
+          {reply}
+          """,
+        """
+          REPUBLICAÇÃO - PROCEDIMENTO COMUM CÍVEL (7) Nº 1000001-68.2026.4.03.6100 / 1ª Vara Federal
+          Advogados do(a) AUTOR: ANA LIMA - SP111111, IVO REIS - RJ22222
+          {grant} Há um precedente neste sentido:
+          APELAÇÃO CÍVEL (198) Nº 1000003-38.2026.4.03.6100 / SP - "{reply}"
+          """,
+      ],
+    )
+    expect result == CommandResult {
+      exit_code: 1,
+      stdout: """
+        Checked 3 rulings against 2 editions (2026-03-03 to 2026-03-04). Needing action: 1.
+
+        Never published: needs publication (1)
+          1000003-38.2026.4.03.6100, ruling 3, issued 2026-03-02
+            Parties: Caio Mota
+            No match: the notice of 2026-03-03 (2026-03-03.txt:2) only cites this case.
+
+        Published by a correction (1)
+          1000001-68.2026.4.03.6100, ruling 1, issued 2026-03-02
+            Parties: Rui Melo
+            Effective 2026-03-05, by the notice of 2026-03-04 (2026-03-04.txt:2).
+            A correction replaced the notice of 2026-03-03 (2026-03-03.txt:2).
+
+        Published (1)
+          1000002-53.2026.4.03.6100, ruling 2, issued 2026-03-02
+            Parties: Eva Rocha
+            Effective 2026-03-04, by the notice of 2026-03-03 (2026-03-03.txt:6).
+
+        """,
+    }
+  })
+}

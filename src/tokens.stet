@@ -111,6 +111,24 @@ pub fn Tokens.skipping(self, count: Size) -> Tokens {
   Tokens { cursor, line: @line + cursor.since(@at()).count("\n") }
 }
 
+// Reads a token by its runs of letters or digits and its marks, since a form may divide a word such
+// as "MONITORIA-PROCESSO". Gives what follows each part, and the part itself if it's a mark.
+pub fn Tokens.read_parts(edit self) -> List<(u8?, Tokens)> {
+  var parts = List<(u8?, Tokens)>(), ahead = self
+  _ = @next()
+  while ahead.at() < @at() {
+    var part = Cursor(ahead.rest())
+    part.skip_spaces()
+    mark = if part.is_in_word() { none } else { part.peek() }
+    part.advance()
+    while part.is_inside_word() { part.advance() }
+    ahead = ahead.skipping(part.at)
+    parts.push((mark, ahead))
+  }
+
+  parts
+}
+
 pub fn Tokens.is_at_space(self) -> Bool { @cursor.peek() is some(next) and next.is_space() }
 
 pub fn Tokens.skip_while(edit self, is_skipped: fn(Token) -> Bool) {
