@@ -27,21 +27,32 @@ pub fn Markers.of(rules: Rules) -> Markers {
 }
 
 // Reads a title and the marks that set it off. Returns its tokens after the title's own phrase.
-pub fn Markers.read_title(self, edit tokens: Tokens) -> List<Token>? {
+pub fn Markers.read_title(self, edit tokens: Tokens, is_one_line: Bool = false) -> List<Token>? {
   from tokens
 
   var ahead = tokens, rest = List<Token>()
   if not @titles.eat_capitalized(edit ahead) { return none }
   while ahead.peek() is some(next) and can_be_in_title(next) {
+    if is_one_line and next.starts_line and not next.is_one_of(prepositions) { break }
     rest.push(next)
     _ = ahead.next()
   }
 
   if rest.last() is some(last) and last.is_one_of(prepositions) { return none }
   if ahead.peek() is some(next) and not is_break(next) and not next.opens_line() { return none }
-  ahead.skip_while(token => is_punctuation(token) or is_frame(token) and not token.starts_line)
+  ahead.skip_while(token => {
+    if token.starts_line { is_punctuation(token) and not is_one_line } else { is_break(token) }
+  })
+
   tokens = ahead
   rest
+}
+
+pub fn Markers.starts_with_title(self, start: Tokens) -> Bool {
+  [false, true].any(is_one_line => {
+    var ahead = copy start
+    @read_title(edit ahead, is_one_line) is not none
+  })
 }
 
 fn is_break(token: Token) -> Bool { is_punctuation(token) or is_frame(token) }

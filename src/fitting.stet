@@ -1,11 +1,13 @@
 // Fits the forms in a court's rules to the gazette's text.
 import ./case_number { CaseNumber }
+import ./corrections { Markers }
 import ./cursor { Cursor }
 import ./forms { Form, Piece }
 import ./heading
 import ./tokens { Token, Tokens }
 
 pub data Fit {
+  start: Tokens,
   cases: List<CaseNumber>,
   rest: Tokens,  // what follows it
 }
@@ -23,21 +25,21 @@ pub fn Fitter.new(texts: [Text]) -> Fitter {
 pub fn Fitter.is_empty(self) -> Bool { @forms.is_empty() }
 
 // The first form that fits here wins.
-pub fn Fitter.fit_at(edit self, start: Tokens) -> Fit? {
+pub fn Fitter.fit_at(edit self, start: Tokens, markers: Markers) -> Fit? {
   from start
 
   for edit (form, ruled_out) in @forms {
-    if fit_form(form, start, edit ruled_out) is some(fit) { return fit }
+    if fit_form(form, start, markers, edit ruled_out) is some(fit) { return fit }
   }
 
   none
 }
 
-fn fit_form(form: Form, start: Tokens, edit ruled_out: RuledOut) -> Fit? {
+fn fit_form(form: Form, start: Tokens, markers: Markers, edit ruled_out: RuledOut) -> Fit? {
   from start
 
   if start.at() < ruled_out.starts_to or is_at_lower_case(start) { return none }
-  var ahead = try after_pieces(form.before, start)
+  var ahead = try first_case(form, start, markers)
   var cases = List<CaseNumber>(), longest: (Size, Tokens)? = none, list_end = 0
   while heading.read_case(edit ahead) is some(number) {
     cases.push(number)
@@ -49,9 +51,21 @@ fn fit_form(form: Form, start: Tokens, edit ruled_out: RuledOut) -> Fit? {
     }
   }
 
-  if longest is some((size, rest)) { return Fit { cases: Set.of(cases[..size]).keys(), rest } }
+  if longest is some((size, rest)) {
+    return Fit { start, cases: Set.of(cases[..size]).keys(), rest }
+  }
+
   ruled_out.starts_to = list_end
   none
+}
+
+// Reads up to a heading's first case. A correction's title is no part of a class that follows it.
+fn first_case(form: Form, start: Tokens, markers: Markers) -> Tokens? {
+  from start
+
+  if form.before[0] is not :class { return after_pieces(form.before, start) }
+  ends = class_ends(start).filter(end => not markers.starts_with_title(Tokens(start.text_to(end))))
+  after_first(ends, form.before[1..])
 }
 
 fn is_at_lower_case(tokens: Tokens) -> Bool { tokens.rest().trim_start().get(0) is some('a'..='z') }

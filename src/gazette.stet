@@ -96,6 +96,12 @@ type Draft {
   body: Body,
 }
 
+fn Draft.new(take opening: Heading, line: Int) -> Draft {
+  title = opening.title else opening.inner_title
+  marked_size: Size? = if title is none { none } else { 0 }
+  Draft { line, cases: opening.cases, marked_size, body: Body(title else []) }
+}
+
 // Passes on each draft with the size of its text, which leaves out the next section's titles.
 fn each_draft(text: Str, rules: Rules, found: fn(Draft, Size)) {
   var layout = Layout.of(rules)
@@ -106,10 +112,10 @@ fn each_draft(text: Str, rules: Rules, found: fn(Draft, Size)) {
     token = tokens.next() else break
     if token.starts_line
         and may_open(open, here, markers)
-        and open_draft(here, edit layout) is some((draft, rest))
-        and not (open is some(above) and above.body.runs_on(draft.marked_size is not none, rest)) {
+        and layout.heading_at(here) is some(next)
+        and not (open is some(above) and above.body.runs_on(next.title is not none, next.rest)) {
       if open is some(done) { found(done, done.body.size_above_titles()) }
-      (open, tokens) = (draft, copy rest)
+      (open, tokens) = (Draft(next, token.line), copy next.rest)
       continue
     }
 
@@ -139,19 +145,8 @@ fn Draft.push(edit self, take token: Token, here: Tokens, markers: Markers) {
 
 // Asking this first saves reading a long list of cited cases again from each of its lines.
 fn may_open(above: Draft?, here: Tokens, markers: Markers) -> Bool {
-  var ahead = copy here
   not (above is some(draft) and draft.body.ends_in_mid_sentence())
-    or markers.read_title(edit ahead) is not none
-}
-
-// Reads a heading, with any correction's title above it, and returns the tokens that follow too.
-fn open_draft(start: Tokens, edit layout: Layout) -> (Draft, Tokens)? {
-  from start
-
-  Heading { cases, title, rest } = try layout.heading_at(start)
-  line = (try start.peek()).line
-  marked_size: Size? = if title is none { none } else { 0 }
-  (Draft { line, cases, marked_size, body: Body(title else []) }, rest)
+    or markers.starts_with_title(here)
 }
 
 fn Draft.finish(self, text_size: Size, edition: Edition, line: Int) -> Notice {

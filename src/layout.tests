@@ -1,5 +1,5 @@
 import ./gazette { Notice }
-import ./samples { case_a, case_b, case_c, cases, notices }
+import ./samples { case_a, case_b, case_c, cases, march, notices }
 import ./wording { Wording }
 
 // "#a" stands for case_a, and so on.
@@ -148,4 +148,53 @@ test "a class that ends a form is left to the notice" {
 test "a joint list repeats a class only after the form's own word" {
   expect opened(labour, "Processo Nº ATOrd-#a\nProcesso Nº ATSum-#b e #c\nCite-se.") == "abc"
   expect opened(federal, "AGRAVO Nº #a e #b / SP - Origem Nº #c / SP") == "ab"
+}
+
+test "a title above or before a form's heading marks it, whatever the heading begins with" {
+  title = each("REPUBLICAÇÃO\n", "Errata - ", "*** ERRATA ***\n", "Republicação por incorreção:\n")
+  (form, text) = each(
+    (federal, "AGRAVO Nº #b /"),
+    (federal, "RETIFICAÇÃO DE REGISTRO CIVIL (1682) Nº #b /"),
+    (labour, "Processo Nº ATOrd-#b"),
+  )
+  rules = Rules { heading_forms: [form, `Feito {case}`] }
+  found = read_by(rules, "Feito #a - Seguem:\n{title}{text}\nCite-se.\n{text}\nJunte-se.")
+  expect found.map(notice => (notice.line, notice.kind))
+    == [(2, :original), (3, :republication), (5 + title.count("\n"), :original)]
+}
+
+test "a title doesn't take the first words or marks of the heading below it" {
+  (form, text) = each(
+    (federal, "SENTENÇA ESTRANGEIRA Nº #a /"),
+    (federal, "INTIMAÇÃO (123) Nº #a /"),
+    (`Despacho Nº {case}`, "Despacho Nº #a"),
+    (`({case})`, "(#a)"),
+  )
+  rules = Rules { heading_forms: [form, `Feito {case}`] }
+  found = read_by(rules, "Feito #b - Seguem:\nERRATA\n{text}\nCite-se.")
+  expect found.map(notice => (notice.line, notice.kind)) == [(2, :original), (3, :republication)]
+}
+
+test "a class that breaks before its preposition is no title" {
+  expect notices_by(federal, "RETIFICAÇÃO\nDE REGISTRO CIVIL Nº #a /").map(notice => notice.kind)
+    == [:original]
+}
+
+test "a title is no class" {
+  expect opened(federal, "ERRATA{each(" ", "\n", " - ")}Nº #a / SP") == ""
+}
+
+test "a title that's set off inside a heading marks it, and gives its date" {
+  title = "Retificação da Publicação de 02/03/2026"
+  (form, text) = each(
+    (federal, "AGRAVO ({title}) Nº #a /"),
+    (`Feito {case} - {class} -`, "Feito #a - {title} -"),
+    ("{title}: \{case}", "{title}: #a"),
+  )
+  [notice] = notices_by(form, "{text}\nCite-se.") else panic("one")
+  expect notice.kind == :republication and notice.dates == [march(2)]
+}
+
+test "a title inside a heading doesn't open it under a line that runs on" {
+  expect opened(federal, "AGRAVO Nº #a / Nesse sentido:\nAGRAVO (ERRATA) Nº #b / SP") == "a"
 }

@@ -104,6 +104,12 @@ pub fn Tokens.at(self) -> Size { @cursor.at }
 
 pub fn Tokens.rest(self) -> Str { @cursor.rest() }
 
+pub fn Tokens.text_to(self, end: Tokens) -> Str {
+  from self
+
+  @rest()[..end.at() - @at()]
+}
+
 // Reads on from so many bytes ahead, even if that's inside a token.
 pub fn Tokens.skipping(self, count: Size) -> Tokens {
   var cursor = @cursor
