@@ -194,7 +194,7 @@ fn Body.size_by_context(self, start: Size) -> Size {
   @tokens.size
 }
 
-fn ends_sentence(text: [Token]) -> Bool {
+pub fn ends_sentence(text: [Token]) -> Bool {
   word = word_before_stop(text) else return false
   word.bytes.count(byte => byte.is_letter()) >= min_last_word_letters
 }

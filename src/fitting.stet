@@ -1,4 +1,5 @@
 // Fits the forms in a court's rules to the gazette's text.
+import ./body
 import ./case_number { CaseNumber }
 import ./corrections { Markers }
 import ./cursor { Cursor }
@@ -16,7 +17,10 @@ pub data Fit {
 pub type Fitter { forms: List<(Form, RuledOut)> }
 
 // How far a form is known not to fit, so that a long list isn't read again from each of its lines.
-data RuledOut { starts_to: Size = 0 }
+data RuledOut {
+  starts_to: Size = 0,   // where the latest list of cases that didn't fit ends
+  lawyers_to: Size = 0,  // the same of a list of lawyers
+}
 
 pub fn Fitter.new(texts: [Text]) -> Fitter {
   Fitter { forms: texts.map(text => (Form.of(text), RuledOut {})) }
@@ -39,14 +43,19 @@ fn fit_form(form: Form, start: Tokens, markers: Markers, edit ruled_out: RuledOu
   from start
 
   if start.at() < ruled_out.starts_to or is_at_lower_case(start) { return none }
-  var ahead = try first_case(form, start, markers)
+  var ahead = try first_case(form, start, markers, edit ruled_out)
   var cases = List<CaseNumber>(), longest: (Size, Tokens)? = none, list_end = 0
   while heading.read_case(edit ahead) is some(number) {
     cases.push(number)
     list_end = ahead.at()
-    if after_cases(form, ahead) is some(rest) { longest = (cases.size, rest) }
+    if can_end_list(form, ahead)
+        and after_pieces(form, form.after, ahead, edit ruled_out) is some(rest) {
+      longest = (cases.size, rest)
+    }
+
     heading.skip_separators(edit ahead)
-    if not is_at_lower_case(ahead) and after_pieces(form.lead, ahead) is some(next) {
+    if not is_at_lower_case(ahead)
+        and after_pieces(form, form.lead, ahead, edit ruled_out) is some(next) {
       ahead = copy next
     }
   }
@@ -60,46 +69,69 @@ fn fit_form(form: Form, start: Tokens, markers: Markers, edit ruled_out: RuledOu
 }
 
 // Reads up to a heading's first case. A correction's title is no part of a class that follows it.
-fn first_case(form: Form, start: Tokens, markers: Markers) -> Tokens? {
+fn first_case(form: Form, start: Tokens, markers: Markers, edit ruled_out: RuledOut) -> Tokens? {
   from start
 
-  if form.before[0] is not :class { return after_pieces(form.before, start) }
+  if form.before[0] is not :class {
+    return after_pieces(form, form.before, start, edit ruled_out)
+  }
+
   ends = class_ends(start).filter(end => not markers.starts_with_title(Tokens(start.text_to(end))))
-  after_first(ends, form.before[1..])
+  after_first(form, form.before[1..], ends, edit ruled_out)
 }
 
 fn is_at_lower_case(tokens: Tokens) -> Bool { tokens.rest().trim_start().get(0) is some('a'..='z') }
 
-fn after_cases(form: Form, list_end: Tokens) -> Tokens? {
-  from list_end
-
-  if form.after.is_empty() and not heading.can_follow_heading(list_end.peek()) { return none }
-  after_pieces(form.after, list_end)
+fn can_end_list(form: Form, rest: Tokens) -> Bool {
+  not form.after.is_empty() or heading.can_follow_heading(rest.peek())
 }
 
-// What follows the pieces, if they fit here. A last {case} is left unread.
-fn after_pieces(pieces: [Piece], start: Tokens) -> Tokens? {
+// What follows some of a form's pieces, if they fit here. A last {case} is left unread.
+fn after_pieces(form: Form, pieces: [Piece], start: Tokens, edit ruled_out: RuledOut) -> Tokens? {
   from start
 
   piece = pieces.first() else return start
   later = pieces[1..]
   match piece {
-    :words(words) => after_pieces(later, try after_words(words, start))
+    :words(words) => after_pieces(form, later, try after_words(words, start), edit ruled_out)
+    :case => if start.peek()?.kind is some(:case(_)) { start } else { none }
     // Nothing shows where a last class ends and the ruling begins, so it's left to the notice.
     :class if later.is_empty() => if class_ends(start).is_empty() { none } else { start }
-    :class => after_first(class_ends(start), later)
-    :case => if start.peek()?.kind is some(:case(_)) { start } else { none }
+    :class => after_first(form, later, class_ends(start), edit ruled_out)
+    :lawyers => {
+      if start.at() < ruled_out.lawyers_to { return none }
+      ends = lawyer_ends(start, form.later_words)
+      rest = after_first(form, later, ends, edit ruled_out)
+      if rest is none { ruled_out.lawyers_to = ends[ends.size - 1].at() }
+      rest
+    }
   }
 }
 
-fn after_first(starts: [Tokens], pieces: [Piece]) -> Tokens? {
+// The same, from the first of several places where they fit.
+fn after_first(form: Form, pieces: [Piece], starts: [Tokens], edit ruled_out: RuledOut) -> Tokens? {
   from starts
 
   for start in starts {
-    if after_pieces(pieces, start) is some(rest) { return rest }
+    if after_pieces(form, pieces, start, edit ruled_out) is some(rest) { return rest }
   }
 
   none
+}
+
+// The places where a list of lawyers that begins here may end.
+fn lawyer_ends(start: Tokens, later_words: [Text]) -> List<Tokens> {
+  from start
+
+  var ends: List<Tokens> = [start], ahead = start, seen = List<Token>()
+  while ahead.peek() is some(token) {
+    seen.push(token)
+    is_later_word = token.key() is some(key) and later_words.has(key)
+    if token.kind is :case(_) or is_later_word or body.ends_sentence(seen) { break }
+    for (_, end) in ahead.read_parts() { ends.push(end) }
+  }
+
+  ends
 }
 
 // The places where a class that begins here may end.

@@ -27,7 +27,7 @@ pub data Notice {
   cases: List<CaseNumber>,  // those in its heading
   cited: List<CaseNumber>,  // those that only its text mentions
   lawyers: List<Registration>,
-  unsure_lawyers: List<Registration>,  // those that may belong to the next notice
+  unsure_lawyers: List<Registration>,  // those that may be the next notice's, or are misplaced
   wording: Wording,
   sure_words: Size?,  // how many words are surely its own, if the rest may be the next notice's
   kind: Kind,
@@ -73,16 +73,22 @@ pub fn read(file: Str, text: Str, rules: Rules, found: fn(Notice)) -> Edition {
   }
 
   // Each notice has that date, and keeps its text down to the last line that ends in a full stop.
-  claim before Draft.finish(draft, size, edition, _) {
+  claim before Draft.finish(draft, size, edition, _, _) {
     rules.counts_as_published(edition.available, edition.published)
       and draft.body.has_no_stopped_line_from(size)
+  }
+
+  // Just where a form has lawyers, only those in a notice's heading count.
+  claim before Draft.finish(_, _, _, _, is_strict) {
+    is_strict == any form in rules.heading_forms { form.contains(`{lawyers}`) }
   }
 
   Joined { available, text: body, file_lines } = pages.join(text, rules)
   published = rules.publication_date(available) else fail pages.Problem.date_too_late
   edition = Edition { file: FileName(file), available, published }
+  heading_only = rules.has_lawyers_in_headings()
   each_draft(body, rules, (draft, size) => {
-    found(draft.finish(size, edition, file_lines[draft.line - 1]))
+    found(draft.finish(size, edition, file_lines[draft.line - 1], heading_only))
   })
 
   edition
@@ -92,14 +98,21 @@ pub fn read(file: Str, text: Str, rules: Rules, found: fn(Notice)) -> Edition {
 type Draft {
   line: Int,  // in the joined text
   cases: List<CaseNumber>,
-  marked_size: Size?,  // the body's size when it was first called a correction
+  heading: List<Token>,  // if it fits a form
+  marked_size: Size?,    // the body's size when it was first called a correction
   body: Body,
 }
 
 fn Draft.new(take opening: Heading, line: Int) -> Draft {
   title = opening.title else opening.inner_title
   marked_size: Size? = if title is none { none } else { 0 }
-  Draft { line, cases: opening.cases, marked_size, body: Body(title else []) }
+  Draft {
+    line,
+    cases: opening.cases,
+    heading: opening.tokens,
+    marked_size,
+    body: Body(title else []),
+  }
 }
 
 // Passes on each draft with the size of its text, which leaves out the next section's titles.
@@ -149,26 +162,37 @@ fn may_open(above: Draft?, here: Tokens, markers: Markers) -> Bool {
     or markers.starts_with_title(here)
 }
 
-fn Draft.finish(self, text_size: Size, edition: Edition, line: Int) -> Notice {
+// With `heading_only`, a lawyer counts only in the heading.
+fn Draft.finish(self, text_size: Size, edition: Edition, line: Int, heading_only: Bool) -> Notice {
   // Only the heading gives a notice its cases.
   claim result.edition == edition and result.cases == @cases
 
-  // Each lawyer that it surely names is in its own text: not in a title below it, nor after a case
-  // number that follows a registration.
-  claim every lawyer in result.lawyers {
+  // Where the lawyers belong in the heading, it surely names just those that are there.
+  claim if heading_only {
+    (every lawyer in result.lawyers {
+      any token in @heading { token.kind == :lawyer(lawyer) }
+    })
+      and every token in @heading {
+        if token.kind is :lawyer(lawyer) { result.lawyers.has(lawyer) }
+      }
+  }
+
+  // Elsewhere, each lawyer that it surely names is in its own text: not in a title below it, nor
+  // after a case number that follows a registration.
+  claim heading_only or every lawyer in result.lawyers {
     any at in 0..text_size {
       @body.tokens[at].kind == :lawyer(lawyer) and has_no_late_case(@body.tokens, at)
     }
   }
 
   // Unless it's a correction, which may take words back, a case number after a registration ends
-  // what's sure, and a registration before any case number always counts.
+  // what's sure, and a registration before any case number counts, if only for a clerk to check.
   claim if result.kind == :original {
     (result.sure_words is not none or has_no_late_case(@body.tokens, text_size))
       and every at in 0..text_size {
         if @body.tokens[at].kind is :lawyer(lawyer)
             and every token in @body.tokens[..at] { token.kind is not :case(_) } {
-          result.lawyers.has(lawyer)
+          if heading_only { result.unsure_lawyers.has(lawyer) } else { result.lawyers.has(lawyer) }
         }
       }
   }
@@ -192,8 +216,8 @@ fn Draft.finish(self, text_size: Size, edition: Edition, line: Int) -> Notice {
     line,
     cases: @cases,
     cited: Set.of(cases_in(kept) + cases_in(titles)).difference(Set.of(@cases)).keys(),
-    lawyers: lawyers_in(parts.own),
-    unsure_lawyers: lawyers_in(parts.late),
+    lawyers: lawyers_in(if heading_only { @heading } else { parts.own }),
+    unsure_lawyers: lawyers_in(if heading_only { kept } else { parts.late }),
     wording,
     sure_words,
     kind: if not is_correction {

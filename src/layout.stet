@@ -9,6 +9,7 @@ import ./tokens { Token, Tokens }
 
 pub data Heading {
   cases: List<CaseNumber>,
+  tokens: List<Token> = [],  // all of them, if it fits a form
   title: List<Token>?,  // a correction's title above or before it, less the title's own phrase
   inner_title: List<Token>? = none,  // the same of a title or a note that's set off inside it
   rest: Tokens,  // what follows it
@@ -18,6 +19,7 @@ pub type Layout {
   markers: Markers,
   openers: Headings,  // These are used only if there are no forms.
   forms: Fitter,
+  plain_letters: List<Text>,
 }
 
 pub fn Layout.of(rules: Rules) -> Layout {
@@ -25,6 +27,7 @@ pub fn Layout.of(rules: Rules) -> Layout {
     markers: Markers.of(rules),
     openers: Headings(Phrases.of(rules.headings)),
     forms: Fitter(rules.heading_forms),
+    plain_letters: rules.plain_letters,
   }
 }
 
@@ -40,7 +43,8 @@ pub fn Layout.heading_at(edit self, start: Tokens) -> Heading? {
 
   (title, fit) = try fit_under_title(edit @forms, start, @markers)
   inner_title = title_inside(fit.start, fit.rest.at(), @markers)
-  Heading { cases: fit.cases, title, inner_title, rest: fit.rest }
+  tokens = Tokens(fit.start.text_to(fit.rest)).map(token => token.without(@plain_letters))
+  Heading { cases: fit.cases, tokens, title, inner_title, rest: fit.rest }
 }
 
 // A heading may begin with words that could be its title's, such as the class "SENTENÇA

@@ -198,3 +198,49 @@ test "a title that's set off inside a heading marks it, and gives its date" {
 test "a title inside a heading doesn't open it under a line that runs on" {
   expect opened(federal, "AGRAVO Nº #a / Nesse sentido:\nAGRAVO (ERRATA) Nº #b / SP") == "a"
 }
+
+const lawyers_first = `ADV: {lawyers} - Processo {case}`
+
+// For each notice, the lawyers that it surely names.
+fn named(found: [Notice]) -> Text { "{found.map(notice => notice.lawyers)}" }
+
+test "a heading's lawyers may be any text, on any number of lines" {
+  (lawyers, registrations) = each(
+    (" ", ""),
+    (" DEFENSORIA", ""),
+    (" Dra. Ana Lima - OAB/SP nº 1, e outros ", "OAB/SP 1"),
+    ("\nANA (OAB\n1/SP),\nADV: BRU-\nNO - RJ2222\n", "OAB/SP 1, OAB/RJ 2222"),
+  )
+  (form, closing) = each(
+    (lawyers_first, "-PROCESSO #a"),
+    (`ADV: {lawyers}. Processo Nº {case}`, ". Processo Nº #a"),
+    (`ADV: {lawyers} - {class} Nº {case} /`, "- AGRAVO (7) Nº #a /"),
+  )
+  [notice] = notices_by(form, "ADV:{lawyers}{closing}\nCite-se.") else panic("one")
+  expect named([notice]) == "[[{registrations}]]" and notice.wording == Wording.of("Cite-se.")
+}
+
+test "a heading's lawyers don't run past a case, a sentence's end or a later word of the form" {
+  obstacle = each("#b", "Intime-se.", "processo 583.00.2005.123456", "Pro-\ncesso", "ÓRGÃO")
+  found = notices_by(
+    `ADV: {lawyers} - Processo {case} Órgão`,
+    "ADV: IVO (OAB 2/RJ) {obstacle}\nADV: ANA (OAB 1/SP) - Processo #a Órgão",
+  )
+  expect letters(found) == "a" and named(found) == "[[OAB/SP 1]]"
+}
+
+test "if any form has lawyers, those outside a heading are unsure, whichever form it fits" {
+  rules = Rules { heading_forms: [`Feito {case}`, lawyers_first], plain_letters: ["N"] }
+  found = read_by(rules, """
+    ADV: ANA (OAB 1N-SP) - Processo #a - Ouça-se IVO (OAB 2N-RJ).
+    Feito #b - Cite-se. EVA (OAB 3/MG)
+    """)
+  expect named(found) == "[[OAB/SP 1], []]"
+  expect "{found.map(notice => notice.unsure_lawyers)}" == "[[OAB/RJ 2], [OAB/MG 3]]"
+}
+
+test "a joint list may repeat the word that follows the lawyers" {
+  (list, joined) =
+    each(("#a e Processo #b", "ab"), ("#a\nProcesso #b", "ab"), ("#a - Processo #b", "a"))
+  expect opened(lawyers_first, "ADV: ANA (OAB 1/SP) - Processo {list} - Cite-se.") == joined
+}

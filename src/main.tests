@@ -941,8 +941,9 @@ test "a plain letter has to be one capital" with scenarios {
   })
 }
 
-test "a form needs its case, and has no other word in braces" with scenarios {
+test "a form needs its case, after any lawyers, and has no other word in braces" with scenarios {
   misbraced = "has a lone brace, or an unknown or repeated word in braces"
+  misplaced = `can't begin with {lawyers}, or have it after {case}`
   (form, fault) = each(
     ("", `must have {case} in it`),
     ("Processo", `must have {case} in it`),
@@ -952,6 +953,8 @@ test "a form needs its case, and has no other word in braces" with scenarios {
     (`Processo {case} e {case}`, misbraced),
     (`Processo {case} {class`, misbraced),
     (`Processo {case}}`, misbraced),
+    (` {lawyers} - Processo {case}`, misplaced),
+    (`Processo {case} - ADV: {lawyers}`, misplaced),
   )
   on_a_machine(() => {
     expect check([], "", "\{\"heading_forms\": [\"{form}\"]}")
@@ -1060,6 +1063,55 @@ test "a federal court's notices are read by their form" with scenarios {
           1000002-53.2026.4.03.6100, ruling 2, issued 2026-03-02
             Parties: Eva Rocha
             Effective 2026-03-04, by the notice of 2026-03-03 (2026-03-03.txt:6).
+
+        """,
+    }
+  })
+}
+
+test "corrections, withdrawals and sealing work where the lawyers come first" with scenarios {
+  on_a_machine(() => {
+    result = check_court(
+      `{"days_to_publish": 1, "heading_forms": ["ADV: {lawyers} Processo {case}"]}`,
+      """
+        1,1000001-15.2026.8.06.0001,2026-03-02,yes,Clara Prado,111111/SP; 22222/RJ,{grant}
+        2,1000002-97.2026.8.06.0001,2026-03-02,no,Eva Rocha,111111/SP,{reply}
+        """,
+      [
+        """
+          ADV: ANA LIMA (OAB 111111/SP)
+          Processo 1000001-15.2026.8.06.0001 - Alimentos - Clara Prado - {grant}
+
+          ADV: ANA LIMA (OAB 111111/SP), IVO REIS (OAB 22222/RJ)
+          Processo 1000002-97.2026.8.06.0001 - Monitória - {reply}
+          """,
+        """
+          ADV: ANA LIMA (OAB 111111/SP)
+          Processo 1000002-97.2026.8.06.0001 - Monitória - Torno sem efeito a publicação retro.
+
+          REPUBLICAÇÃO
+          ADV: ANA LIMA (OAB 111111/SP), IVO REIS (OAB 22222/RJ)
+          Processo 1000001-15.2026.8.06.0001 - Alimentos - Clara Prado - {grant}
+          """,
+      ],
+    )
+    expect result == CommandResult {
+      exit_code: 1,
+      stdout: """
+        Checked 2 rulings against 2 editions (2026-03-03 to 2026-03-04). Needing action: 1.
+
+        To check by hand (1)
+          1000002-97.2026.8.06.0001, ruling 2, issued 2026-03-02
+            Parties: Eva Rocha
+            See the notice of 2026-03-04 (2026-03-04.txt:2).
+            It may not count: it withdraws or changes a publication.
+            A correction may have replaced the notice of 2026-03-03 (2026-03-03.txt:5).
+
+        Published by a correction (1)
+          1000001-15.2026.8.06.0001, ruling 1, issued 2026-03-02
+            Sealed case.
+            Effective 2026-03-05, by the notice of 2026-03-04 (2026-03-04.txt:5).
+            A correction replaced the notice of 2026-03-03 (2026-03-03.txt:2).
 
         """,
     }

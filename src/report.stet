@@ -5,6 +5,7 @@ import ./calendar { Period }
 import ./docket { Ruling }
 import ./gazette { Notice }
 import ./history { History, Match }
+import ./rules { Rules }
 import ./secrecy { Caption, Seal }
 
 pub fn as_text(audit: Audit, seal: Seal, blank_days: [Date] = []) -> Text {
@@ -60,7 +61,7 @@ fn details(finding: Finding, audit: Audit, seal: Seal) -> List<Text> {
       date = history.effective_date(at, audit.rules)
       ["Effective {date}, by {place(history.matches[at].notice, seal)}."]
     }
-    :lacks_lawyers(at) | :unclear(at) => faults(history, history.matches[at], seal)
+    :lacks_lawyers(at) | :unclear(at) => faults(history, history.matches[at], seal, audit.rules)
     :unmatched =>
       finding.leads.map(lead => "No match: {place(lead.notice, seal)} {lead.miss.explanation}.")
   }
@@ -88,7 +89,7 @@ fn details(finding: Finding, audit: Audit, seal: Seal) -> List<Text> {
   lines
 }
 
-fn faults(history: History, found: Match, seal: Seal) -> List<Text> {
+fn faults(history: History, found: Match, seal: Seal, rules: Rules) -> List<Text> {
   var lines: List<Text> = ["See {place(found.notice, seal)}."]
   if found.doubt is some(doubt) { lines.push("It may not count: {doubt.explanation}.") }
 
@@ -98,10 +99,12 @@ fn faults(history: History, found: Match, seal: Seal) -> List<Text> {
 
   for lawyer in history.missing_lawyers(found.notice) {
     lines.push(
-      if found.notice.unsure_lawyers.has(lawyer) {
-        "It names {lawyer} only after a later case number, where the next notice may have begun."
-      } else {
+      if not found.notice.unsure_lawyers.has(lawyer) {
         "It doesn't name {lawyer}."
+      } else if rules.has_lawyers_in_headings() {
+        "It names {lawyer} only outside its heading."
+      } else {
+        "It names {lawyer} only after a later case number, where the next notice may have begun."
       }
     )
   }

@@ -14,6 +14,10 @@ type Braced = Text
     "has a lone brace, or an unknown or repeated word in braces"
 
 type Form = Braced where it.contains(`{case}`), "must have \{case} in it"
+
+type HeadingForm = Form
+  where not forms.has_misplaced_lawyers(it), "can't begin with \{lawyers}, or have it after \{case}"
+
 type Capital = Text where it.size == 1 and it[0] is 'A'..='Z', "must be one capital, from A to Z"
 
 pub data Rules {
@@ -24,7 +28,7 @@ pub data Rules {
   date_labels: List<Phrase> = ["Disponibilização", "Data de disponibilização"],
   ignored_lines: List<Phrase> = [],
   headings: List<Phrase> = ["Processo", "Processos", "Proc.", "Autos"],
-  heading_forms: List<Form> = [],
+  heading_forms: List<HeadingForm> = [],
   correction_titles: List<Phrase> = ["Republicação", "Retificação", "Errata"],
   correction_notes: List<Phrase> = ["Republicado por", "Republicada por", "Republicação por"],
   withdrawal_phrases: List<Phrase> = [
@@ -37,6 +41,11 @@ pub data Rules {
 } where match_percent <= complete_percent, "match_percent is above complete_percent"
 
 pub Rules is Json
+
+// Whether only the lawyers in a notice's heading count for it.
+pub fn Rules.has_lawyers_in_headings(self) -> Bool {
+  @heading_forms.any(form => form.contains(`{lawyers}`))
+}
 
 pub fn Rules.calendar(self) -> Calendar { Calendar { holidays: @holidays, recesses: @recesses } }
 
