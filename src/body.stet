@@ -10,7 +10,9 @@ type Place = in_text | in_lawyers | in_titles(start: Size)
 
 pub type Body { pub readonly tokens: List<Token>, place: Place = :in_text, min_text_size: Size = 0 }
 
-pub fn Body.new(take tokens: List<Token>) -> Body { Body { tokens } }
+pub fn Body.new(take tokens: List<Token>, follows_lawyers: Bool) -> Body {
+  Body { tokens, place: if follows_lawyers { :in_lawyers } else { :in_text } }
+}
 
 fn Body.is_in_titles(self) -> Bool { @place is :in_titles(_) }
 

@@ -10,7 +10,8 @@ import ./tokens { Token, Tokens }
 pub data Fit {
   start: Tokens,
   cases: List<CaseNumber>,
-  rest: Tokens,  // what follows it
+  has_lawyers: Bool,  // whether its form has them
+  rest: Tokens,       // what follows it
 }
 
 // Fits a list of forms to one text, from top to bottom.
@@ -61,7 +62,7 @@ fn fit_form(form: Form, start: Tokens, markers: Markers, edit ruled_out: RuledOu
   }
 
   if longest is some((size, rest)) {
-    return Fit { start, cases: Set.of(cases[..size]).keys(), rest }
+    return Fit { start, cases: Set.of(cases[..size]).keys(), has_lawyers: form.has_lawyers(), rest }
   }
 
   ruled_out.starts_to = list_end

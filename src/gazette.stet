@@ -99,6 +99,7 @@ type Draft {
   line: Int,  // in the joined text
   cases: List<CaseNumber>,
   heading: List<Token>,  // if it fits a form
+  listed_size: Size?,    // the body's size after the heading, if that's a list of lawyers
   marked_size: Size?,    // the body's size when it was first called a correction
   body: Body,
 }
@@ -106,12 +107,14 @@ type Draft {
 fn Draft.new(take opening: Heading, line: Int) -> Draft {
   title = opening.title else opening.inner_title
   marked_size: Size? = if title is none { none } else { 0 }
+  body = Body(title else [], opening.has_lawyers)
   Draft {
     line,
     cases: opening.cases,
     heading: opening.tokens,
+    listed_size: if opening.has_lawyers { body.tokens.size } else { none },
     marked_size,
-    body: Body(title else []),
+    body,
   }
 }
 
@@ -197,10 +200,17 @@ fn Draft.finish(self, text_size: Size, edition: Edition, line: Int, heading_only
       }
   }
 
+  // So does any case number under a heading with lawyers, except in the brackets that follow it.
+  claim if result.kind == :original and result.sure_words is none and @listed_size is some(start) {
+    every at in start..text_size {
+      if @body.tokens[at].kind is :case(_) { is_in_brackets(@body.tokens, start, at) }
+    }
+  }
+
   text = @body.tokens[..text_size]
   titles = @body.tokens[text_size..]
   is_correction = @marked_size is some(size) and size <= text_size
-  end = own_part_size(text)
+  end = own_part_size(text, @listed_size.map(size => after_brackets(text, size)))
   parts = if is_correction { Parts.amended(text, end) } else { Parts.unchanged(text, end) }
   is_marked_late = is_correction and @marked_size is some(size) and size > end
   kept = parts.own + parts.late
@@ -237,22 +247,62 @@ fn Draft.finish(self, text_size: Size, edition: Edition, line: Int, heading_only
 }
 
 // A case number after a list of lawyers may open the next notice, under a heading that wasn't
-// recognized. That one's lawyers, words and errata mustn't publish this one's rulings.
-fn own_part_size(body: [Token]) -> Size {
+// recognized. That one's lawyers, words and errata mustn't publish this one's rulings. If the
+// heading is such a list, it counts from `listed_from` on.
+fn own_part_size(body: [Token], listed_from: Size?) -> Size {
   claim result == body.size or result < body.size and body[result].kind is :case(_)
   claim has_no_late_case(body, result)
+  claim if listed_from is some(start) {
+    every at in start..result { body[at].kind is not :case(_) }
+  }
 
   var has_listed_lawyers = false
   for at, token in body {
     invariant has_listed_lawyers or every earlier in 0..at { body[earlier].kind is not :lawyer(_) }
 
-    if has_listed_lawyers and token.kind is :case(_) { return at }
+    follows_list = has_listed_lawyers or listed_from is some(start) and at >= start
+    if follows_list and token.kind is :case(_) { return at }
     if token.kind is :lawyer(_) | :mark(':') and heading.ends_with_lawyers(body[..at + 1]) {
       has_listed_lawyers = true
     }
   }
 
   body.size
+}
+
+// Skips the round brackets that open at `start`, if there are any and they're closed.
+fn after_brackets(text: [Token], start: Size) -> Size {
+  claim every at in start + 1..result - 1 { is_in_brackets(text, start, at) }
+  claim result == start
+    or result <= text.size
+      and text[start].kind is :mark('(')
+      and text[result - 1].kind is :mark(')')
+
+  if text.get(start)?.kind != :mark('(') { return start }
+  var depth = 0
+  for at in start..text.size {
+    if text[at].kind is :mark('(') { depth += 1 }
+    if text[at].kind is :mark(')') { depth -= 1 }
+    if depth == 0 { return at + 1 }
+  }
+
+  start
+}
+
+// Whether a bracket opens at `start`, and is still open at this token but not to the end.
+spec fn is_in_brackets(tokens: [Token], start: Int, at: Int) -> Bool {
+  0 <= start < at < tokens.size
+    and (every last in start..at + 1 { open_brackets(tokens, start, last + 1) > 0 })
+    and any last in at..tokens.size { open_brackets(tokens, start, last + 1) == 0 }
+}
+
+spec fn open_brackets(tokens: [Token], start: Int, end: Int) -> Int {
+  if start < 0 or end <= start or end > tokens.size { return 0 }
+  open_brackets(tokens, start, end - 1) + match tokens[end - 1].kind {
+    :mark('(') => 1
+    :mark(')') => -1
+    else => 0
+  }
 }
 
 // Whether no case number follows a registration, among the first `size` tokens.

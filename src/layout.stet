@@ -10,6 +10,7 @@ import ./tokens { Token, Tokens }
 pub data Heading {
   cases: List<CaseNumber>,
   tokens: List<Token> = [],  // all of them, if it fits a form
+  has_lawyers: Bool = false,  // whether that form has them
   title: List<Token>?,  // a correction's title above or before it, less the title's own phrase
   inner_title: List<Token>? = none,  // the same of a title or a note that's set off inside it
   rest: Tokens,  // what follows it
@@ -44,7 +45,14 @@ pub fn Layout.heading_at(edit self, start: Tokens) -> Heading? {
   (title, fit) = try fit_under_title(edit @forms, start, @markers)
   inner_title = title_inside(fit.start, fit.rest.at(), @markers)
   tokens = Tokens(fit.start.text_to(fit.rest)).map(token => token.without(@plain_letters))
-  Heading { cases: fit.cases, tokens, title, inner_title, rest: fit.rest }
+  Heading {
+    cases: fit.cases,
+    tokens,
+    has_lawyers: fit.has_lawyers,
+    title,
+    inner_title,
+    rest: fit.rest,
+  }
 }
 
 // A heading may begin with words that could be its title's, such as the class "SENTENÇA

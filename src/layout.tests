@@ -244,3 +244,37 @@ test "a joint list may repeat the word that follows the lawyers" {
     each(("#a e Processo #b", "ab"), ("#a\nProcesso #b", "ab"), ("#a - Processo #b", "a"))
   expect opened(lawyers_first, "ADV: ANA (OAB 1/SP) - Processo {list} - Cite-se.") == joined
 }
+
+// Whether the word "Cite-se" is surely the first notice's.
+fn is_summons_sure(found: [Notice]) -> Bool {
+  found[0].wording.copies_of(Wording.of("Cite-se"), found[0].sure_words) > 0
+}
+
+test "a case under a heading with lawyers is a later one, unless it's in brackets straight after" {
+  (text, is_sure) = each(
+    ("(processo principal #b)", true),
+    ("\n(apenso (1) ao\n#b e ao #c)", true),
+    ("- Monitória (processo principal #b)", false),
+    ("(digital) (processo principal #b)", false),
+    ("(processo principal #b", false),
+    ("(digital\nADV: IVO (OAB 2/RJ) - Agravo #b - a)", false),
+    ("- Nos autos #a", false),
+  )
+  title = each("", "Errata da edição de 02/03/2026 - ")
+  heading = "{title}ADV: {each("ANA (OAB 1/SP)", "")} - Processo #a"
+  expect is_summons_sure(notices_by(lawyers_first, "{heading} {text} - Cite-se.")) == is_sure
+}
+
+test "a heading whose form has no lawyers is no list of them" {
+  rules = Rules { heading_forms: [lawyers_first, `Feito {case}`] }
+  expect is_summons_sure(read_by(rules, "Feito #a - Como no #b. Cite-se."))
+}
+
+test "lines under a heading with lawyers may be titles, until a sentence ends" {
+  first = "ADV: ANA (OAB 1/SP) - Processo #a - "
+  next = "\nADV: IVO (OAB 2/RJ) - Processo #b - Nego."
+  titled = notices_by(lawyers_first, "{first}Cite o réu.\nSeção II - Errata\nDESPACHOS:{next}")
+  expect letters(titled) == "a b"
+    and titled[0] == notices_by(lawyers_first, "{first}Cite o réu.")[0]
+  expect opened(lawyers_first, "{first}{each("", "Cite-se.\n")}Nesse sentido:{next}") == "a"
+}

@@ -1117,3 +1117,101 @@ test "corrections, withdrawals and sealing work where the lawyers come first" wi
     }
   })
 }
+
+test "notices that begin with their lawyers are read by their form" with scenarios {
+  on_a_machine(() => {
+    result = check_court(
+      `{"days_to_publish": 1, "heading_forms": ["ADV: {lawyers} - Processo {case}"]}`,
+      """
+        1,1000001-15.2026.8.06.0001,2026-03-02,no,Rui Melo,111111/SP; 22222/RJ,{grant}
+        2,1000002-97.2026.8.06.0001,2026-03-02,no,Eva Rocha,111111/SP,{reply}
+        3,1000003-82.2026.8.06.0001,2026-03-02,no,Caio Mota,111111/SP,{reply}
+        4,1000004-67.2026.8.06.0001,2026-03-02,no,Lia Braga,111111/SP,{reply}
+        5,1000005-52.2026.8.06.0001,2026-03-02,no,Rui Melo,111111/SP,{grant}
+        """,
+      [
+        """
+          RELAÇÃO Nº 0123/2026
+          ADV: ANA LIMA (OAB 111111/SP),
+          ADV: IVO REIS (OAB 22222/RJ) -
+          Processo 1000001-15.2026.8.06.0001 (processo principal 1000005-52.2026.8.06.0001) - Cumprimento de sentença - {grant}
+          ADV: IVO REIS (OAB 22222/RJ) - Processo 1000002-97.2026.8.06.0001 - Monitória - {reply}
+          ADV: ANA LIMA (OAB 111111/SP) - Processo 1000003-82.2026.8.06.0001 e 1000004-67.2026.8.06.0001 - Monitória - {reply}
+          """,
+      ],
+    )
+    expect result == CommandResult {
+      exit_code: 1,
+      stdout: """
+        Checked 5 rulings against 1 edition (2026-03-03). Needing action: 2.
+
+        Never published: needs publication (1)
+          1000005-52.2026.8.06.0001, ruling 5, issued 2026-03-02
+            Parties: Rui Melo
+            No match: the notice of 2026-03-03 (2026-03-03.txt:3) only cites this case.
+
+        Published incompletely: needs republication (1)
+          1000002-97.2026.8.06.0001, ruling 2, issued 2026-03-02
+            Parties: Eva Rocha
+            See the notice of 2026-03-03 (2026-03-03.txt:6).
+            It doesn't name OAB/SP 111111.
+
+        Published (3)
+          1000001-15.2026.8.06.0001, ruling 1, issued 2026-03-02
+            Parties: Rui Melo
+            Effective 2026-03-04, by the notice of 2026-03-03 (2026-03-03.txt:3).
+          1000003-82.2026.8.06.0001, ruling 3, issued 2026-03-02
+            Parties: Caio Mota
+            Effective 2026-03-04, by the notice of 2026-03-03 (2026-03-03.txt:7).
+          1000004-67.2026.8.06.0001, ruling 4, issued 2026-03-02
+            Parties: Lia Braga
+            Effective 2026-03-04, by the notice of 2026-03-03 (2026-03-03.txt:7).
+
+        """,
+    }
+  })
+}
+
+test "a heading with lawyers lends none, and is a list of lawyers" with scenarios {
+  on_a_machine(() => {
+    result = check_court(
+      `{"days_to_publish": 1, "heading_forms": ["ADV: {lawyers} - Processo {case}"]}`,
+      """
+        1,1000001-15.2026.8.06.0001,2026-03-02,no,Rui Melo,111111/SP; 22222/RJ,{grant}
+        2,1000002-97.2026.8.06.0001,2026-03-02,no,Eva Rocha,22222/RJ,{reply}
+        3,1000003-82.2026.8.06.0001,2026-03-02,no,Caio Mota,111111/SP,{grant}
+        """,
+      [
+        """
+          ADV: ANA LIMA (OAB 111111/SP) - Processo 1000001-15.2026.8.06.0001 - Monitória - {grant}
+          ADV: IVO REIS (OAB 22222/RJ) - Processo 583.00.2005.123456 - Diga o réu.
+          ADV: ANA LIMA (OAB 111111/SP) - Processo 1000002-97.2026.8.06.0001 - Monitória - {reply}
+          ADV: ANA LIMA (OAB 111111/SP) - Processo 1000003-82.2026.8.06.0001 - Monitória - Reunido ao processo 1000004-67.2026.8.06.0001. {grant}
+          """,
+      ],
+    )
+    expect result == CommandResult {
+      exit_code: 1,
+      stdout: """
+        Checked 3 rulings against 1 edition (2026-03-03). Needing action: 3.
+
+        Published incompletely: needs republication (1)
+          1000002-97.2026.8.06.0001, ruling 2, issued 2026-03-02
+            Parties: Eva Rocha
+            See the notice of 2026-03-03 (2026-03-03.txt:4).
+            It doesn't name OAB/RJ 22222.
+
+        To check by hand (2)
+          1000001-15.2026.8.06.0001, ruling 1, issued 2026-03-02
+            Parties: Rui Melo
+            See the notice of 2026-03-03 (2026-03-03.txt:2).
+            It names OAB/RJ 22222 only outside its heading.
+          1000003-82.2026.8.06.0001, ruling 3, issued 2026-03-02
+            Parties: Caio Mota
+            See the notice of 2026-03-03 (2026-03-03.txt:5).
+            It may not count: its wording comes after a later case number, where the next notice may have begun.
+
+        """,
+    }
+  })
+}
