@@ -14,6 +14,9 @@ pub data Fit {
   rest: Tokens,       // what follows it
 }
 
+// How much of a joint list to take, if it could end in several places.
+pub type Extent = shortest | longest
+
 // Fits a list of forms to one text, from top to bottom.
 pub type Fitter { forms: List<(Form, RuledOut)> }
 
@@ -30,28 +33,35 @@ pub fn Fitter.new(texts: [Text]) -> Fitter {
 pub fn Fitter.is_empty(self) -> Bool { @forms.is_empty() }
 
 // The first form that fits here wins.
-pub fn Fitter.fit_at(edit self, start: Tokens, markers: Markers) -> Fit? {
+pub fn Fitter.fit_at(edit self, start: Tokens, extent: Extent, markers: Markers) -> Fit? {
   from start
 
   for edit (form, ruled_out) in @forms {
-    if fit_form(form, start, markers, edit ruled_out) is some(fit) { return fit }
+    if fit_form(form, start, extent, markers, edit ruled_out) is some(fit) { return fit }
   }
 
   none
 }
 
-fn fit_form(form: Form, start: Tokens, markers: Markers, edit ruled_out: RuledOut) -> Fit? {
+fn fit_form(
+  form: Form,
+  start: Tokens,
+  extent: Extent,
+  markers: Markers,
+  edit ruled_out: RuledOut,
+) -> Fit? {
   from start
 
   if start.at() < ruled_out.starts_to or is_at_lower_case(start) { return none }
   var ahead = try first_case(form, start, markers, edit ruled_out)
-  var cases = List<CaseNumber>(), longest: (Size, Tokens)? = none, list_end = 0
+  var cases = List<CaseNumber>(), fitted: (Size, Tokens)? = none, list_end = 0
   while heading.read_case(edit ahead) is some(number) {
     cases.push(number)
     list_end = ahead.at()
     if can_end_list(form, ahead)
         and after_pieces(form, form.after, ahead, edit ruled_out) is some(rest) {
-      longest = (cases.size, rest)
+      fitted = (cases.size, rest)
+      if extent is :shortest { break }
     }
 
     heading.skip_separators(edit ahead)
@@ -61,7 +71,7 @@ fn fit_form(form: Form, start: Tokens, markers: Markers, edit ruled_out: RuledOu
     }
   }
 
-  if longest is some((size, rest)) {
+  if fitted is some((size, rest)) {
     return Fit { start, cases: Set.of(cases[..size]).keys(), has_lawyers: form.has_lawyers(), rest }
   }
 

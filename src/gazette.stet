@@ -135,15 +135,18 @@ fn each_draft(text: Str, rules: Rules, found: fn(Draft, Size)) {
       continue
     }
 
+    if token.starts_line { layout.pass_over(here) }
     if edit open is some(draft) {
       draft.push(token.without(rules.plain_letters), here, markers)
     }
 
     // The last dash of a title such as "-DESPACHOS-" doesn't join it to the heading below.
-    if tokens.from_break_in(token) is some(below)
-        and (open is none or open is some(above) and above.body.can_end_at_dash())
+    below = tokens.from_break_in(token) else continue
+    if (open is none or open is some(above) and above.body.can_end_at_dash())
         and layout.heading_at(below) is not none {
       tokens = copy below
+    } else {
+      layout.pass_over(below)
     }
   }
 

@@ -1,7 +1,7 @@
 // Finds the headings of one text, from top to bottom, as the court's rules lay them out.
 import ./case_number { CaseNumber }
 import ./corrections { Markers }
-import ./fitting { Fit, Fitter }
+import ./fitting { Extent, Fit, Fitter }
 import ./heading { Headings }
 import ./phrases { Phrases }
 import ./rules { Rules }
@@ -21,6 +21,7 @@ pub type Layout {
   openers: Headings,  // These are used only if there are no forms.
   forms: Fitter,
   plain_letters: List<Text>,
+  hidden_to: Size = 0,  // the end of the latest heading that was only a citation
 }
 
 pub fn Layout.of(rules: Rules) -> Layout {
@@ -42,7 +43,9 @@ pub fn Layout.heading_at(edit self, start: Tokens) -> Heading? {
     return Heading { cases, title, rest }
   }
 
-  (title, fit) = try fit_under_title(edit @forms, start, @markers)
+  // Were its later lines to open a notice, a citation would do so or not by where they break.
+  if start.at() < @hidden_to and not @markers.starts_with_title(start) { return none }
+  (title, fit) = try fit_under_title(edit @forms, start, :longest, @markers)
   inner_title = title_inside(fit.start, fit.rest.at(), @markers)
   tokens = Tokens(fit.start.text_to(fit.rest)).map(token => token.without(@plain_letters))
   Heading {
@@ -55,18 +58,31 @@ pub fn Layout.heading_at(edit self, start: Tokens) -> Heading? {
   }
 }
 
+// Notes a line that opens no notice.
+pub fn Layout.pass_over(edit self, start: Tokens) {
+  if @forms.is_empty() or start.at() < @hidden_to { return }
+  if fit_under_title(edit @forms, start, :shortest, @markers) is some((_, fit)) {
+    @hidden_to = fit.rest.at()
+  }
+}
+
 // A heading may begin with words that could be its title's, such as the class "SENTENÇA
 // ESTRANGEIRA".
-fn fit_under_title(edit forms: Fitter, start: Tokens, markers: Markers) -> (List<Token>?, Fit)? {
+fn fit_under_title(
+  edit forms: Fitter,
+  start: Tokens,
+  extent: Extent,
+  markers: Markers,
+) -> (List<Token>?, Fit)? {
   from start
 
   for is_one_line in [false, true] {
     var ahead = start
     title = markers.read_title(edit ahead, is_one_line) else continue
-    if forms.fit_at(ahead, markers) is some(fit) { return (title, fit) }
+    if forms.fit_at(ahead, extent, markers) is some(fit) { return (title, fit) }
   }
 
-  (none, try forms.fit_at(start, markers))
+  (none, try forms.fit_at(start, extent, markers))
 }
 
 fn title_inside(start: Tokens, end: Size, markers: Markers) -> List<Token>? {

@@ -278,3 +278,24 @@ test "lines under a heading with lawyers may be titles, until a sentence ends" {
     and titled[0] == notices_by(lawyers_first, "{first}Cite o réu.")[0]
   expect opened(lawyers_first, "{first}{each("", "Cite-se.\n")}Nesse sentido:{next}") == "a"
 }
+
+test "no later line of a cited heading opens a notice" {
+  rules = Rules { heading_forms: [lawyers_first, `Processo {case}`] }
+  above = each("Nesse sentido:", "Sigo (TJSP;", "Sigo (TJSP-")
+  cited = each(
+    "ADV: IVO (OAB 2/RJ),\nADV: EVA (OAB 3/MG) - Processo #b",
+    "ADV: IVO (OAB 2/RJ) -\nProcesso #b",
+    "Processo #a;\nProcesso #b",
+  )
+  found = read_by(rules, "ADV: ANA - Processo #a - Cite-se. {above}\n{cited} - Nego.\nProcesso #c")
+  expect letters(found) == "a c" and found[0].cited == cases([case_b])
+}
+
+test "a cited heading hides neither the one after it, nor one under a title" {
+  expect opened(labour, "Processo Nº AT-#a - Como no\nProcesso Nº AT-#b\nProcesso Nº AT-#c")
+    == "a c"
+  expect opened(
+    lawyers_first,
+    "ADV: - Processo #a - Cite-se:\nADV: IVO\nERRATA\nADV: - Processo #b",
+  ) == "a b"
+}
