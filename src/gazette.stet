@@ -102,6 +102,7 @@ type Draft {
   listed_size: Size?,    // the body's size after the heading, if that's a list of lawyers
   marked_size: Size?,    // the body's size when it was first called a correction
   body: Body,
+  inner: Set<Size> = Set(),  // the positions of the body's tokens that are in inner headings
 }
 
 fn Draft.new(take opening: Heading, line: Int) -> Draft {
@@ -137,6 +138,7 @@ fn each_draft(text: Str, rules: Rules, found: fn(Draft, Size)) {
 
     if token.starts_line { layout.pass_over(here) }
     if edit open is some(draft) {
+      if layout.is_in_inner_heading(tokens) { draft.inner.add(draft.body.tokens.size) }
       draft.push(token.without(rules.plain_letters), here, markers)
     }
 
@@ -187,33 +189,32 @@ fn Draft.finish(self, text_size: Size, edition: Edition, line: Int, heading_only
   // after a case number that follows a registration.
   claim heading_only or every lawyer in result.lawyers {
     any at in 0..text_size {
-      @body.tokens[at].kind == :lawyer(lawyer) and has_no_late_case(@body.tokens, at)
+      @body.tokens[at].kind == :lawyer(lawyer) and @has_no_late_case(at)
     }
   }
 
   // Unless it's a correction, which may take words back, a case number after a registration ends
   // what's sure, and a registration before any case number counts, if only for a clerk to check.
   claim if result.kind == :original {
-    (result.sure_words is not none or has_no_late_case(@body.tokens, text_size))
-      and every at in 0..text_size {
-        if @body.tokens[at].kind is :lawyer(lawyer)
-            and every token in @body.tokens[..at] { token.kind is not :case(_) } {
-          if heading_only { result.unsure_lawyers.has(lawyer) } else { result.lawyers.has(lawyer) }
-        }
+    (result.sure_words is not none or @has_no_late_case(text_size)) and every at in 0..text_size {
+      if @body.tokens[at].kind is :lawyer(lawyer)
+          and every token in @body.tokens[..at] { token.kind is not :case(_) } {
+        if heading_only { result.unsure_lawyers.has(lawyer) } else { result.lawyers.has(lawyer) }
       }
+    }
   }
 
   // So does any case number under a heading with lawyers, except in the brackets that follow it.
   claim if result.kind == :original and result.sure_words is none and @listed_size is some(start) {
     every at in start..text_size {
-      if @body.tokens[at].kind is :case(_) { is_in_brackets(@body.tokens, start, at) }
+      if @is_new_case(at) { is_in_brackets(@body.tokens, start, at) }
     }
   }
 
   text = @body.tokens[..text_size]
   titles = @body.tokens[text_size..]
   is_correction = @marked_size is some(size) and size <= text_size
-  end = own_part_size(text, @listed_size.map(size => after_brackets(text, size)))
+  end = @own_part_size(text_size, @listed_size.map(size => after_brackets(text, size)))
   parts = if is_correction { Parts.amended(text, end) } else { Parts.unchanged(text, end) }
   is_marked_late = is_correction and @marked_size is some(size) and size > end
   kept = parts.own + parts.late
@@ -252,25 +253,48 @@ fn Draft.finish(self, text_size: Size, edition: Edition, line: Int, heading_only
 // A case number after a list of lawyers may open the next notice, under a heading that wasn't
 // recognized. That one's lawyers, words and errata mustn't publish this one's rulings. If the
 // heading is such a list, it counts from `listed_from` on.
-fn own_part_size(body: [Token], listed_from: Size?) -> Size {
-  claim result == body.size or result < body.size and body[result].kind is :case(_)
-  claim has_no_late_case(body, result)
+fn Draft.own_part_size(self, text_size: Size, listed_from: Size?) -> Size {
+  claim result == text_size or result < text_size and @is_new_case(result)
+  claim @has_no_late_case(result)
   claim if listed_from is some(start) {
-    every at in start..result { body[at].kind is not :case(_) }
+    every at in start..result { not @is_new_case(at) }
   }
 
+  text = @body.tokens[..text_size]
+  own_cases = Set.of(@cases)
   var has_listed_lawyers = false
-  for at, token in body {
-    invariant has_listed_lawyers or every earlier in 0..at { body[earlier].kind is not :lawyer(_) }
+  for at, token in text {
+    invariant has_listed_lawyers or every earlier in 0..at { text[earlier].kind is not :lawyer(_) }
 
     follows_list = has_listed_lawyers or listed_from is some(start) and at >= start
-    if follows_list and token.kind is :case(_) { return at }
-    if token.kind is :lawyer(_) | :mark(':') and heading.ends_with_lawyers(body[..at + 1]) {
+    if follows_list
+        and token.kind is :case(number)
+        and not (@inner.has(at) and own_cases.has(number)) {
+      return at
+    }
+
+    if token.kind is :lawyer(_) | :mark(':') and heading.ends_with_lawyers(text[..at + 1]) {
       has_listed_lawyers = true
     }
   }
 
-  body.size
+  text_size
+}
+
+// Whether this is a case number, other than one of the notice's own in an inner heading.
+spec fn Draft.is_new_case(self, at: Int) -> Bool {
+  0 <= at < @body.tokens.size
+    and @body.tokens[at].kind is :case(number)
+    and not (@inner.has(at) and @cases.has(number))
+}
+
+// Whether no such number follows a registration, among the first `size` tokens.
+spec fn Draft.has_no_late_case(self, size: Int) -> Bool {
+  every at in 0..size {
+    if @is_new_case(at) {
+      every earlier in 0..at { @body.tokens[earlier].kind is not :lawyer(_) }
+    }
+  }
 }
 
 // Skips the round brackets that open at `start`, if there are any and they're closed.
@@ -305,15 +329,6 @@ spec fn open_brackets(tokens: [Token], start: Int, end: Int) -> Int {
     :mark('(') => 1
     :mark(')') => -1
     else => 0
-  }
-}
-
-// Whether no case number follows a registration, among the first `size` tokens.
-spec fn has_no_late_case(tokens: [Token], size: Int) -> Bool {
-  every at, token in tokens {
-    if at < size and token.kind is :case(_) {
-      every earlier in 0..at { tokens[earlier].kind is not :lawyer(_) }
-    }
   }
 }
 

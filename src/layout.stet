@@ -20,8 +20,10 @@ pub type Layout {
   markers: Markers,
   openers: Headings,  // These are used only if there are no forms.
   forms: Fitter,
+  inner_forms: Fitter,
   plain_letters: List<Text>,
   hidden_to: Size = 0,  // the end of the latest heading that was only a citation
+  inner_to: Size = 0,   // the end of the latest inner heading
 }
 
 pub fn Layout.of(rules: Rules) -> Layout {
@@ -29,6 +31,7 @@ pub fn Layout.of(rules: Rules) -> Layout {
     markers: Markers.of(rules),
     openers: Headings(Phrases.of(rules.headings)),
     forms: Fitter(rules.heading_forms),
+    inner_forms: Fitter(rules.inner_headings),
     plain_letters: rules.plain_letters,
   }
 }
@@ -58,12 +61,26 @@ pub fn Layout.heading_at(edit self, start: Tokens) -> Heading? {
   }
 }
 
-// Notes a line that opens no notice.
+// Notes a line that opens no notice, but may begin a hidden heading or an inner one.
 pub fn Layout.pass_over(edit self, start: Tokens) {
-  if @forms.is_empty() or start.at() < @hidden_to { return }
-  if fit_under_title(edit @forms, start, :shortest, @markers) is some((_, fit)) {
-    @hidden_to = fit.rest.at()
+  if @forms.is_empty() and @inner_forms.is_empty() or start.at() < @hidden_to { return }
+  if @hidden_end(start) is some(end) {
+    @hidden_to = end
+  } else if start.at() >= @inner_to
+      and fit_under_title(edit @inner_forms, start, :longest, @markers) is some((_, fit)) {
+    @inner_to = fit.rest.at()
   }
+}
+
+fn Layout.hidden_end(edit self, start: Tokens) -> Size? {
+  if @forms.is_empty() { return (try @heading_at(start)).rest.at() }
+  (_, fit) = try fit_under_title(edit @forms, start, :shortest, @markers)
+  fit.rest.at()
+}
+
+// Whether the token that was just read is in an inner heading, and in no hidden one.
+pub fn Layout.is_in_inner_heading(self, tokens: Tokens) -> Bool {
+  @hidden_to < tokens.at() <= @inner_to
 }
 
 // A heading may begin with words that could be its title's, such as the class "SENTENÇA

@@ -299,3 +299,40 @@ test "a cited heading hides neither the one after it, nor one under a title" {
     "ADV: - Processo #a - Cite-se:\nADV: IVO\nERRATA\nADV: - Processo #b",
   ) == "a b"
 }
+
+test "only a notice's own number in an inner heading isn't a later one" {
+  (lines, is_sure) = each(
+    ("Autos: #a", true),
+    ("DECISÃO:\nAUTOS :\n#b e #a - Rui", true),
+    ("-DECISÃO-\nAutos: #a\nVARA\nAutos: #b", true),
+    ("AGRAVO (7) Nº #a / SP", true),
+    ("Autos: #c", false),
+    ("Autos: #a e #c", false),
+    ("Autos: #a - apenso ao #b", false),
+    ("Autos: #a, Rel. Lima", false),
+    ("autos: #a", false),
+    ("Nos Autos: #a", false),
+  )
+  (court, top) = each(
+    (Rules {}, "Processo #a e #b\nANA (OAB 1/SP)"),
+    (Rules { heading_forms: [`Feito {case}`] }, "Feito #a e #b\nANA (OAB 1/SP)"),
+    (Rules { heading_forms: [lawyers_first] }, "ADV: ANA (OAB 1/SP) - Processo #a e #b - Rui"),
+  )
+  rules = Rules { ..court, headings: ["Processo"], inner_headings: [`Autos: {case}`, federal] }
+  found = read_by(rules, "{top}\n{lines}\nCite-se. IVO (OAB 2/RJ)")
+  expect letters(found) == "ab" and is_summons_sure(found) == is_sure
+  expect found[0].unsure_lawyers.is_empty() == (is_sure and not rules.has_lawyers_in_headings())
+}
+
+test "a heading, even a hidden one, is no inner heading" {
+  (court, heading) = each(
+    (Rules {}, "Processo #a"),
+    (Rules { heading_forms: [`Processo {case}`] }, "Processo #a"),
+    (Rules { heading_forms: [lawyers_first] }, "ADV: -\nProcesso #a"),
+  )
+  rules = Rules { ..court, inner_headings: [`Processo {case}`] }
+  top = "{heading} - ANA (OAB 1/SP) - Vistos."
+  expect letters(read_by(rules, "{top}\n{heading}\nCite-se.")) == "a a"
+  hidden = read_by(rules, "{top} Como no\n{heading}\nCite-se.")
+  expect letters(hidden) == "a" and not is_summons_sure(hidden)
+}

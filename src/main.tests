@@ -1215,3 +1215,65 @@ test "a heading with lawyers lends none, and is a list of lawyers" with scenario
     }
   })
 }
+
+test "an inner heading may repeat its notice's number, but not give another" with scenarios {
+  on_a_machine(() => {
+    result = check_court(
+      `{"days_to_publish": 1, "heading_forms": ["Processo {case} Órgão:"], "inner_headings": ["Processo: {case}"]}`,
+      """
+        1,1000001-51.2026.8.26.0100,2026-03-02,no,Rui Melo,111111/SP,{grant}
+        2,1000002-36.2026.8.26.0100,2026-03-02,no,Eva Rocha,111111/SP,{reply}
+        """,
+      [
+        """
+          Processo 1000001-51.2026.8.26.0100
+          Órgão: 1ª Vara Cível
+          Data de disponibilização: 03/03/2026
+          Advogado(s): ANA LIMA - OAB SP-111111
+          PODER JUDICIÁRIO
+          Processo: 1000001-51.2026.8.26.0100
+          DECISÃO
+          {grant}
+          Processo 1000002-36.2026.8.26.0100
+          Órgão: 1ª Vara Cível
+          Data de disponibilização: 03/03/2026
+          Advogado(s): ANA LIMA - OAB SP-111111
+          PODER JUDICIÁRIO
+          Processo: 1000003-21.2026.8.26.0100
+          DECISÃO
+          {reply}
+          """,
+      ],
+    )
+    expect result == CommandResult {
+      exit_code: 1,
+      stdout: """
+        Checked 2 rulings against 1 edition (2026-03-03). Needing action: 1.
+
+        To check by hand (1)
+          1000002-36.2026.8.26.0100, ruling 2, issued 2026-03-02
+            Parties: Eva Rocha
+            See the notice of 2026-03-03 (2026-03-03.txt:10).
+            It may not count: its wording comes after a later case number, where the next notice may have begun.
+
+        Published (1)
+          1000001-51.2026.8.26.0100, ruling 1, issued 2026-03-02
+            Parties: Rui Melo
+            Effective 2026-03-04, by the notice of 2026-03-03 (2026-03-03.txt:2).
+
+        """,
+    }
+  })
+}
+
+test "an inner heading is a form with no lawyers" with scenarios {
+  (form, fault) = each(
+    ("Processo:", `must have {case} in it`),
+    (`{class} {class} {case}`, "has a lone brace, or an unknown or repeated word in braces"),
+    (`ADV: {lawyers} Processo {case}`, `can't have {lawyers} in it`),
+  )
+  on_a_machine(() => {
+    expect check([], "", "\{\"inner_headings\": [\"{form}\"]}")
+      == refusal("rules.json: \"inner_headings[0]\": {fault}")
+  })
+}

@@ -18,6 +18,7 @@ type Form = Braced where it.contains(`{case}`), "must have \{case} in it"
 type HeadingForm = Form
   where not forms.has_misplaced_lawyers(it), "can't begin with \{lawyers}, or have it after \{case}"
 
+type InnerForm = Form where not it.contains(`{lawyers}`), "can't have \{lawyers} in it"
 type Capital = Text where it.size == 1 and it[0] is 'A'..='Z', "must be one capital, from A to Z"
 
 pub data Rules {
@@ -29,6 +30,7 @@ pub data Rules {
   ignored_lines: List<Phrase> = [],
   headings: List<Phrase> = ["Processo", "Processos", "Proc.", "Autos"],
   heading_forms: List<HeadingForm> = [],
+  inner_headings: List<InnerForm> = [],
   correction_titles: List<Phrase> = ["Republicação", "Retificação", "Errata"],
   correction_notes: List<Phrase> = ["Republicado por", "Republicada por", "Republicação por"],
   withdrawal_phrases: List<Phrase> = [
