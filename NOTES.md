@@ -29,7 +29,7 @@ Dates
 Forms
 - A form's words match only whole words, so "Nº" isn't found in "INTERNO". A capital after a lower-case letter begins a new word, as in "NºATOrd". A symbol such as "§" or "•" counts as a space.
 - Nothing that a form lacks may come before its first number, not even "nº" or a colon.
-- A joint list is the longest that lets the form fit. Between its numbers it may repeat what leads to `{case}`, from the form's first word or the first after `{lawyers}`, as in "Processo A e Processo B". It may not if that begins with `{class}`.
+- A joint list is the longest that lets the form fit. Between its numbers it may repeat what leads to `{case}`, from the form's first word or the first after `{lawyers}`, as in "Processo A e Processo B". It may not if that begins with `{class}`. If the form goes on after `{case}`, a comma, a semicolon, a slash or "e" has to come first.
 - `{class}` and `{lawyers}` are the shortest that fit, and `{lawyers}` may be empty. A heading's words are no part of its notice's wording, except for a class that ends the form.
 - A word in a class is in lower case if its first letter is. "Pré-executividade" is one word.
 - A correction's title or note also marks a heading if it's set off inside it, as among its lawyers. A class that begins a heading is never a title, nor begins with one that's set off.

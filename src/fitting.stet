@@ -64,8 +64,10 @@ fn fit_form(
       if extent is :shortest { break }
     }
 
+    // A number that lacks the rest of its form may only end the notice above the next heading.
     heading.skip_separators(edit ahead)
-    if not is_at_lower_case(ahead)
+    if (form.after.is_empty() or ahead.at() > list_end)
+        and not is_at_lower_case(ahead)
         and after_pieces(form, form.lead, ahead, edit ruled_out) is some(next) {
       ahead = copy next
     }

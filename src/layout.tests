@@ -72,10 +72,16 @@ test "a form takes a joint notice's list" {
     "#a, #b e\n#c",
     "#a; nº #b / #c / #a",
     "#a e Processo Nº #b, Processo Nº #c",
-    "#a\nProcesso Nº #b\nProcesso Nº #c",
+    "#a;\nProcesso Nº #b;\nProcesso Nº #c",
   )
   expect opened(national, "Processo Nº {list} Órgão: 1ª Vara") == "abc"
   expect opened(`Feito {case} /`, "Feito #a / #b / #c, apenso") == "ab"
+}
+
+test "a line with half of a form neither joins nor hides the heading below it" {
+  above = each("Apenso:", "Cite-se.")
+  text = "Processo Nº #a Órgão: {above}\nProcesso Nº #b\nProcesso Nº #c\nÓrgão: 1ª Vara"
+  expect opened(national, text) == "a c"
 }
 
 test "the first form that fits wins" {
