@@ -1,4 +1,5 @@
 // The facts about a made-up court, and the list and gazette that it would write.
+import ./rules { Rules }
 import ./samples { Width, wrapped }
 
 pub table Case | number: Str                 | party: Str   | sealed: Str {
@@ -95,15 +96,54 @@ fn Printed.words(self) -> Text {
   "Vistos. {date}{words}{citation}"
 }
 
-fn Printed.text(self) -> Text {
+// How a court heads its notices. All but the first need forms.
+pub type Style = usual | labour | federal | national | lawyers_in_heading
+
+pub fn Style.add_to(self, rules: Rules) -> Rules {
+  match self {
+    :usual => rules
+    :labour => Rules { ..rules, heading_forms: [`Processo Nº {class}-{case}`] }
+    :federal => Rules { ..rules, heading_forms: [`{class} Nº {case} /`] }
+    :national => Rules {
+      ..rules,
+      heading_forms: [`Feito {case} Órgão:`],
+      inner_headings: [`Autos: {case} -`],
+    }
+    :lawyers_in_heading => Rules { ..rules, heading_forms: [`ADV: {lawyers} - Processo {case}`] }
+  }
+}
+
+// Whether the lawyers are at the end of a notice that should have them in its heading.
+pub fn Printed.misplaces_lawyers(self, style: Style) -> Bool {
+  style is :lawyers_in_heading and @layout is :lawyers_last
+}
+
+// A line always ends at "|".
+fn Printed.text(self, style: Style) -> Text {
   title = if @is_correction() { "REPUBLICAÇÃO - " } else { "" }
   cases = @case.number + if @is_joint { " e {@case.other().number}" } else { "" }
   ana = if @lawyers.ana { " ANA (OAB 1234/SP)," } else { "" }
   eva = if @lawyers.eva { " EVA (OAB/SP nº 1.234-A)" } else { "" }
+  heading: Text = match style {
+    :usual => match @layout {
+      :lawyers_last => "Processo {cases} -"
+      :lawyers_first => "Processo nº {cases} -"
+      :bracketed => "Proc. {cases} -"
+    }
+    :labour => "Processo Nº ATOrd-{cases} -"
+    :federal => "AGRAVO(7) Nº {cases} /"
+    :national => "Feito {cases} Órgão:"
+    :lawyers_in_heading if @misplaces_lawyers(style) => "ADV: - Processo {cases} -"
+    :lawyers_in_heading => "ADV:{ana}{eva} - Processo {cases} -"
+  }
+
+  inner = if style is :national { "|Autos: {@case.number} - " } else { "" }
+  label = if style is :lawyers_in_heading { "Advs" } else { "ADV" }
   match @layout {
-    :lawyers_last => "{title}Processo {cases} - {@case.party} - {@words()} - ADV:{ana}{eva}"
-    :lawyers_first => "Processo nº {cases} - {@case.party}. Advogados:{ana}{eva}. {title}{@words()}"
-    :bracketed => "Proc. {cases} - {title}{@case.party} (Adv(s).{ana}{eva} Despacho: {@words()}"
+    :lawyers_last => "{title}{heading} {@case.party} - {inner}{@words()} - {label}:{ana}{eva}"
+    _ if style is :lawyers_in_heading => "{title}{heading} {@case.party} - {@words()}"
+    :lawyers_first => "{heading} {@case.party}. Advogados:{ana}{eva}. {inner}{title}{@words()}"
+    :bracketed => "{heading} {title}{@case.party} (Adv(s).{ana}{eva} {inner}Despacho: {@words()}"
   }
 }
 
@@ -115,10 +155,16 @@ pub table LineEnd | text: Str {
 
 pub data Typesetting { width: Width, line_end: LineEnd, breaks_at_hyphens: Bool }
 
-pub fn edition_text(day: Day, printed: [Printed], setting: Typesetting) -> Text {
+pub fn edition_text(
+  day: Day,
+  printed: [Printed],
+  setting: Typesetting,
+  style: Style = :usual,
+) -> Text {
   var body = ""
   for notice in printed {
-    if notice.day == day { body.add(wrapped(notice.text(), setting.width)) }
+    if notice.day != day { continue }
+    for lines in notice.text(style).split('|') { body.add(wrapped(lines, setting.width)) }
   }
 
   if setting.breaks_at_hyphens { body = body.replace("-", "-\n") }

@@ -3,7 +3,7 @@
 import ./audit { Status }
 import ./calendar { Period }
 import ./docket
-import ./drawn { Case, Day, Issued, Order, Printed, Typesetting }
+import ./drawn { Case, Day, Issued, Order, Printed, Style, Typesetting }
 import ./gazette { Edition, Notice }
 import ./report
 import ./rules { Rules }
@@ -65,14 +65,16 @@ fn Card.is_dated_by(self, notice: Printed) -> Bool {
   notice.given_day() is some(day) and @days.has(day)
 }
 
-fn Card.note(edit self, notice: Printed, is_sure: Bool, court: Court) {
+fn Card.note(edit self, notice: Printed, is_sure: Bool, court: Court, style: Style) {
   published = court.day_after(notice.day, court.lag)
   @days += [Int(notice.day), published]
   @is_in_doubt = not is_sure
   if is_sure { @sure_days += [Int(notice.day), published] } else { @sure_days.clear() }
   lacks_ana = @ruling.lawyers.ana and not notice.lawyers.ana
   lacks_eva = @ruling.lawyers.eva and not notice.lawyers.eva
-  if not is_sure {
+  needs_any = @ruling.lawyers.ana or @ruling.lawyers.eva
+  if not is_sure
+      or notice.misplaces_lawyers(style) and needs_any and not lacks_ana and not lacks_eva {
     @status = :unclear
   } else if not lacks_ana and not lacks_eva {
     @status = if notice.is_correction() { :corrected } else { :published }
@@ -138,7 +140,7 @@ fn concerned(cards: [Card], notice: Printed, has_strays: Bool) -> List<(Int, Boo
   })
 }
 
-fn cards_for(issued: [Issued], printed: [Printed], court: Court) -> List<Card> {
+fn cards_for(issued: [Issued], printed: [Printed], court: Court, style: Style) -> List<Card> {
   var cards = List.filled_by(issued.size, id => Card { id, ruling: issued[id] })
   for case in Case.all {
     var has_strays = false
@@ -152,7 +154,7 @@ fn cards_for(issued: [Issued], printed: [Printed], court: Court) -> List<Card> {
         + voided.map(id => (id, false))
       for id in voided { cards[id].effective = none }
       if found.is_empty() { has_strays = true }
-      for (id, is_sure) in found { cards[id].note(notice, is_sure, court) }
+      for (id, is_sure) in found { cards[id].note(notice, is_sure, court, style) }
     }
   }
 
@@ -193,13 +195,33 @@ test "each day's report agrees with a plain model, however the gazette is set" (
   court: Court,
   setting: Typesetting,
 ) {
+  compare_reports(issued, printed, court, setting, :usual)
+}
+
+test "so it does where forms describe the headings" (
+  issued: Docket,
+  printed: Notices,
+  court: Court,
+  setting: Typesetting,
+) {
+  style = each(Style.labour, :federal, :national, :lawyers_in_heading)
+  compare_reports(issued, printed, court, setting, style)
+}
+
+fn compare_reports(
+  issued: [Issued],
+  printed: [Printed],
+  court: Court,
+  setting: Typesetting,
+  style: Style,
+) {
   rulings = docket.read(drawn.list_text(issued))
-  rules = court.rules()
+  rules = style.add_to(court.rules())
   var editions = List<Edition>(), notices = List<Notice>()
   for today in 5..=10 {
     // The editions are supplied in no order.
     var found = List<Notice>()
-    edition = drawn.edition_text(today, printed, setting)
+    edition = drawn.edition_text(today, printed, setting, style)
     editions.insert(
       editions.size / 2,
       gazette.read("{today}.txt", edition, rules, notice => found.push(notice)),
@@ -209,7 +231,7 @@ test "each day's report agrees with a plain model, however the gazette is set" (
     text = report.as_text(audit.audit(rulings, editions, notices, rules), Seal.of(rulings))
     expect not text.contains("Zoé") and not text.contains("Sigilo")
 
-    cards = cards_for(issued, printed.filter(notice => notice.day <= today), court)
+    cards = cards_for(issued, printed.filter(notice => notice.day <= today), court, style)
     expect entries_in(text) == cards.map(card => card.entry(court, today))
   }
 }
