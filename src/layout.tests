@@ -1,4 +1,6 @@
+import ./drawn { LineEnd }
 import ./gazette { Notice }
+import ./plain
 import ./samples { case_a, case_b, case_c, cases, march, notices }
 import ./wording { Wording }
 
@@ -201,6 +203,27 @@ test "a title that's set off inside a heading marks it, and gives its date" {
   expect notice.kind == :republication and notice.dates == [march(2)]
 }
 
+test "a form's marks may frame a title that has a line to itself" {
+  (form, text) = each(
+    (`Feito {case} –`, "Feito #a\n- REPUBLICAÇÃO -\n"),
+    (`Feito {case} [{class}]`, "Feito #a\n[Errata]\n"),
+    (`ADV: {lawyers} | Feito {case}`, "ADV: ANA\n* ERRATA |\nFeito #a - "),
+    (`Feito - {case}`, "- ERRATA -\nFeito - #a - "),
+  )
+  found = read_by(
+    Rules { heading_forms: [form, `Autos {case}`] },
+    "Autos #b\nNego.\n{text}Cite-se.\nAutos #c",
+  )
+  expect found.map(notice => (notice.line, notice.kind))
+    == [(2, :original), (4, :republication), (5 + text.count("\n"), :original)]
+}
+
+test "an inner heading's dash may frame a title" {
+  rules = Rules { inner_headings: [`Feito: {case} -`] }
+  found = read_by(rules, "Processo #a\nAdvogados:\nFeito: #a\n- REPUBLICAÇÃO -\nCite-se.")
+  expect found[0].kind == :republication and is_summons_sure(found)
+}
+
 test "a title inside a heading doesn't open it under a line that runs on" {
   expect opened(federal, "AGRAVO Nº #a / Nesse sentido:\nAGRAVO (ERRATA) Nº #b / SP") == "a"
 }
@@ -341,4 +364,86 @@ test "a heading, even a hidden one, is no inner heading" {
   expect letters(read_by(rules, "{top}\n{heading}\nCite-se.")) == "a a"
   hidden = read_by(rules, "{top} Como no\n{heading}\nCite-se.")
   expect letters(hidden) == "a" and not is_summons_sure(hidden)
+}
+
+// A line may break at a space or at "|", and with a hyphen at "~". A class has "_" for its spaces.
+table Sample | form: Str                             | text: Str {
+  labour     | `Processo Nº {class}-{case}`          | "Pro~ces~so Nº ED-RR-|#a e Pro~cesso Nº AT-|#b"
+  federal    | `{class} Nº {case} /`                 | "AGRAVO_DE_INSTRUMENTO_(202) Nº #a , #b /"
+  national   | `Processo {case} Órgão:`              | "PRO~CESSO #a ; #b ÓR~GÃO|:"
+  dashed     | `ADV: {lawyers} - Processo {case}`    | "ADV|: ANA LI~MA (|OAB 1/|SP|), ADV: IVO (OAB/|RJ nº 2-|A)-|Pro~cesso #a e #b"
+  bare       | `ADV: {lawyers} Processo {case}`      | "ADV: Dra. Ana -|OAB SP-|1 ADV: IVO OAB 2A-|RJ e DEFEN~SORIA PROCESSO #a #b"
+  classed    | `Advs. {lawyers} - {class} Nº {case}` | "Advs. BRU~NO - OAB 1/SP - IVO - OAB/RJ 2A - AGRAVO Nº #a e #b"
+}
+
+fn broken(text: Str, breaks: [Bool], line_end: Str) -> Text {
+  var out = "", places = 0
+  for char in text.chars {
+    if char is not ' ' | '|' | '~' {
+      out.push_char(if char == '_' { ' ' } else { char })
+      continue
+    }
+
+    if not breaks.is_empty() and breaks[places % breaks.size] {
+      out.add(if char == '~' { "-{line_end}" } else { line_end })
+    } else if char == ' ' {
+      out.push(' ')
+    }
+
+    places += 1
+  }
+
+  out
+}
+
+test "a heading gives the same cases and lawyers, wherever its lines or pages break" (
+  breaks: List<Bool>,
+  line_end: LineEnd,
+) {
+  sample = each(Sample.all)
+  rules = Rules { heading_forms: [sample.form, `Feito {case}`] }
+  heading = broken(sample.text, breaks, line_end.text.replace("DAY", "3"))
+  title = each("", "ERRATA\n")
+  found = read_by(rules, "Feito #c - Vistos.\n{title}{heading} - Cite-se.")
+  expect letters(found) == "c ab" and found[1].wording == Wording.of("Cite-se.")
+  expect found[1].is_correction() == (title != "")
+  expect named(found)
+    == if rules.has_lawyers_in_headings() { "[[], [OAB/SP 1, OAB/RJ 2-A]]" } else { "[[], []]" }
+
+  // Under a line that runs on, it gives none.
+  expect letters(read_by(rules, "Feito #c - Vistos. Como no\n{heading} - Cite-se.")) == "c"
+}
+
+table Scrap | text: Str {
+  label     | "ADV:"
+  ana       | "ANA (OAB 1/SP)"
+  ivo       | "IVO - RJ2222"
+  opener    | "Processo"
+  sign      | "Nº"
+  first     | "1000001-51.2026.8.26.0100"
+  second    | "1000002-36.2026.8.26.0100"
+  class     | "AGRAVO"
+  organ     | "Órgão:"
+  title     | "ERRATA"
+  sentence  | "Cite-se."
+  dash      | "-"
+  slash     | "/"
+  comma     | ","
+  bracket   | "("
+}
+
+test "what was ruled out above never changes whether a form fits" (scraps: List<(Scrap, Bool)>) {
+  rules = Rules { heading_forms: [each(Sample.all).form] }
+  text = plain.to_ascii(
+    scraps.map(((scrap, ends_line)) => "{scrap.text}{if ends_line { "\n" } else { " " }}").join("")
+  )
+  var layout = Layout.of(rules), tokens = Tokens(text)
+  while tokens.peek() is some(token) {
+    var fresh = Layout.of(rules)
+    if token.starts_line {
+      expect layout.heading_at(tokens)?.rest.at() == fresh.heading_at(tokens)?.rest.at()
+    }
+
+    _ = tokens.next()
+  }
 }

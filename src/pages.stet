@@ -40,7 +40,17 @@ pub fn join(edition: Str, rules: Rules) -> Joined {
         if available is some(known) and known != date { fail Problem.second_date(index + 1) }
         available = date
       } else if markers.framed_title(line) is some(title) {
-        text.add("{title} -")  // It has to start its line, to belong to the heading below.
+        // It has to start its line, to belong to the heading below. But its frame may be a form's
+        // own marks, in a heading that happens to break around it.
+        (left, right) = line.cut_text(title)
+        if rules.has_in_a_form(left) {
+          text.add("{left}\n")
+          file_lines.push(index + 1)
+        }
+
+        text.add(
+          "{title} {if right is some(marks) and rules.has_in_a_form(marks) { marks } else { "-" }}"
+        )
       } else if not ignored.eat_capitalized(edit tokens) {
         text.add(line)
       }

@@ -4,6 +4,7 @@ import time { Date }
 import ./calendar { Calendar, Period }
 import ./forms
 import ./phrases
+import ./plain
 
 type Days = Int where 0 <= it <= 365
 type Threshold = Int where 1 <= it <= 100
@@ -47,6 +48,12 @@ pub Rules is Json
 // Whether only the lawyers in a notice's heading count for it.
 pub fn Rules.has_lawyers_in_headings(self) -> Bool {
   @heading_forms.any(form => form.contains(`{lawyers}`))
+}
+
+pub fn Rules.has_in_a_form(self, marks: Str) -> Bool {
+  not marks.is_blank()
+    and (@heading_forms.any(form => plain.to_ascii(form).contains(marks.trim()))
+      or @inner_headings.any(form => plain.to_ascii(form).contains(marks.trim())))
 }
 
 pub fn Rules.calendar(self) -> Calendar { Calendar { holidays: @holidays, recesses: @recesses } }
