@@ -1,10 +1,25 @@
 #!/usr/bin/env python3
 # Runs the built program on a large court's month, where each ruling's fate is known.
-import os, random, re, subprocess, sys, textwrap
+# Usage: large.py [RULINGS [LAYOUT]]
+import json, os, random, re, subprocess, sys, textwrap
 
 RULINGS = int(sys.argv[1]) if len(sys.argv) > 1 else 30_000
+LAYOUT = sys.argv[2] if len(sys.argv) > 2 else "usual"
 DAYS = [day for day in range(2, 28) if day % 7 not in (0, 1)]  # the weekdays of March 2026
 FATES = ["Never published", "Published incompletely", "Published by a correction", "Published"]
+
+# Each layout's rules, and its notice. A line always ends at "|".
+RULES, NOTICE = {
+    "usual": ({}, "Processo {case} - Monitória - Vistos. {text}. - ADV: {names}"),
+    "forms": (
+        {
+            "heading_forms": ["{class} Nº {case} /", "ADV: {lawyers} - Processo {case}"],
+            "inner_headings": ["Processo: {case}"],
+            "plain_letters": ["N"],
+        },
+        "ADV: {names} - Processo {case} - Monitória|Processo: {case}|Vistos. {text}.",
+    ),
+}[LAYOUT]
 
 rng = random.Random(1)
 words = ["".join(rng.choices("abcdefgilmnoprstuçãé", k=rng.randint(3, 9))) for _ in range(5000)]
@@ -17,8 +32,8 @@ def case_number(n):
 
 def publish(day, case, text, lawyers, title=""):
     names = ", ".join(f"NOME (OAB {lawyer}/SP)" for lawyer in lawyers)
-    notice = f"{title}Processo {case} - Monitória - Vistos. {text}. - ADV: {names}"
-    editions[day].append(textwrap.fill(notice, 100))
+    notice = title + NOTICE.format(case=case, text=text, names=names)
+    editions[day] += [textwrap.fill(lines, 100) for lines in notice.split("|")]
 
 
 expected = {}
@@ -45,7 +60,7 @@ for day, notices in editions.items():
     with open(f"{day}.txt", "w", encoding="utf-8") as edition:
         edition.write("\n".join(notices))
 with open("rules.json", "w") as rules:
-    rules.write("{}")
+    json.dump(RULES, rules)
 
 command = [os.environ["PROGRAM"], "--rules", "rules.json", "list.csv"]
 run = subprocess.run(command + [f"{day}.txt" for day in DAYS], capture_output=True, text=True)
