@@ -207,7 +207,7 @@ fn Draft.finish(self, text_size: Size, edition: Edition, line: Int, heading_only
   // So does any case number under a heading with lawyers, except in the brackets that follow it.
   claim if result.kind == :original and result.sure_words is none and @listed_size is some(start) {
     every at in start..text_size {
-      if @is_new_case(at) { is_in_brackets(@body.tokens, start, at) }
+      if @is_new_case(at) { is_in_brackets(@body.tokens[..text_size], start, at) }
     }
   }
 
