@@ -38,7 +38,7 @@ Forms
 - A brace with no partner refuses its form.
 
 Sections' titles
-- A list of lawyers is a line with a label such as "ADV:", one that ends with a registration, or a heading with `{lawyers}`.
+- A list of lawyers is a line with a label such as "ADV:", one that ends with a registration, or a heading with `{lawyers}`. A heading whose form ends in such a label is one too.
 - A title's words and dates don't count for the notice above, even as a match to check by hand.
 - Despite rule 9, lines count if they carry on from the lawyers or a correction's note, as by starting in lower case. All the lines under the lawyers count once a sentence has ended among them.
 - Despite rule 9, a title can hide the next notice's heading. That happens if its last line runs on, as "DESPACHOS:" does, and either a sentence has ended since the lawyers or the notice above has none. The hidden notice's case is then only cited, so its ruling is called never published. A heading under a correction's title isn't hidden this way.

@@ -108,12 +108,13 @@ type Draft {
 fn Draft.new(take opening: Heading, line: Int) -> Draft {
   title = opening.title else opening.inner_title
   marked_size: Size? = if title is none { none } else { 0 }
-  body = Body(title else [], opening.has_lawyers)
+  is_list = opening.has_lawyers or heading.ends_with_lawyers(opening.tokens)
+  body = Body(title else [], is_list)
   Draft {
     line,
     cases: opening.cases,
     heading: opening.tokens,
-    listed_size: if opening.has_lawyers { body.tokens.size } else { none },
+    listed_size: if is_list { body.tokens.size } else { none },
     marked_size,
     body,
   }

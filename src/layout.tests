@@ -299,6 +299,12 @@ test "a heading whose form has no lawyers is no list of them" {
   expect is_summons_sure(read_by(rules, "Feito #a - Como no #b. Cite-se."))
 }
 
+test "a lawyers' label is a list of them, though it ends a form" {
+  found =
+    notices_by(`Feito {case} Advogados:`, "Feito #a Advogados:\nAgravo #b - Cite-se. OAB 1/SP")
+  expect named(found) == "[[]]" and not is_summons_sure(found)
+}
+
 test "lines under a heading with lawyers may be titles, until a sentence ends" {
   first = "ADV: ANA (OAB 1/SP) - Processo #a - "
   next = "\nADV: IVO (OAB 2/RJ) - Processo #b - Nego."
