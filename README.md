@@ -38,7 +38,7 @@ List all of a case's rulings for the period, so that one's notice can't pass for
 
 **The gazette** is plain text, with one edition to a file and a line such as
 `Disponibilização: 30/03/2026`. Lines and pages may break between words, at a hyphen, or after a
-date's slash.
+date's slash. For headings of another shape, see [Other courts' layouts](#other-courts-layouts).
 - A notice opens at a line such as `Processo NUMBER - …`, or `Processos NUMBER e NUMBER - …` for a
   joint one. A dash, a colon, a bracket or the end of the line follows the numbers. Any other
   mention of a case is a citation, and so is such a line if the line above runs on into it.
@@ -79,6 +79,9 @@ date's slash.
 | `match_percent` | 70 | how much of a ruling's wording a notice needs, to be paired with it |
 | `complete_percent` | 100 | how much it needs to stand without a clerk's check. 100 is word for word |
 | `headings` | Processo, Processos, Proc., Autos | the words that open a notice |
+| `heading_forms` | none | the forms that open a notice. If there are any, `headings` isn't used |
+| `inner_headings` | none | the forms of lines that repeat a notice's own number inside it |
+| `plain_letters` | none | the capitals that the court puts on ordinary registrations |
 | `correction_titles` | Republicação, Retificação, Errata | see above |
 | `correction_notes` | Republicado por, Republicada por, Republicação por | see above |
 | `withdrawal_phrases` | sem efeito, onde se lia, onde consta, onde constou, passa a constar | see above |
@@ -87,15 +90,54 @@ date's slash.
 
 [NOTES.md](NOTES.md) has the finer rules, and the open questions.
 
+## Other courts' layouts
+| The gazette has | Rules |
+|-|-|
+| `Processo Nº ATOrd-NUMBER`, as in a labour court | `{"heading_forms": ["Processo Nº {class}-{case}"]}` |
+| `PROCEDIMENTO COMUM CÍVEL (7) Nº NUMBER / 1ª Vara`, as in a federal court | `{"heading_forms": ["{class} Nº {case} /"]}` |
+| `ADV: ANA (OAB 111111/SP) - Processo NUMBER - …` | `{"heading_forms": ["ADV: {lawyers} - Processo {case}"]}` |
+| The same with no dash, as when the lawyers have their own lines | `{"heading_forms": ["ADV: {lawyers} Processo {case}"]}` |
+| `Processo NUMBER`, then `Órgão:`, and `Processo: NUMBER` under the lawyers, as in the national gazette | `{"heading_forms": ["Processo {case} Órgão:"], "inner_headings": ["Processo: {case}"]}` |
+| `OAB 111111N-SP` for OAB/SP 111111 | `{"plain_letters": ["N"]}` |
+
+A heading needs all of its form's own words and marks. Capitals, accents, spacing and breaks don't
+matter, but it starts a line, and not in lower case. The first form that fits wins. Lines that run on
+and corrections' titles work as with any other heading.
+
+| In a form | Stands for |
+|-|-|
+| `{case}` | a case number, or a joint notice's list. If it ends the form, a dash, a colon, a bracket or the end of the line follows |
+| `{class}` | text on one line that begins with a capital or a digit, with no case number, no lower-case word of over three letters, and no marks but dashes, slashes and paired round brackets |
+| `{lawyers}` | text on any number of lines, with no case number, no sentence's end and none of the form's later words |
+
+- Each form needs `{case}`, and may have each of the others once. `{lawyers}` can't begin a form,
+  follow `{case}` or be in `inner_headings`.
+- If any form has `{lawyers}`, only the registrations in a notice's own heading count for it. A
+  ruling whose lawyer is named only elsewhere in the notice is to check by hand.
+- Such a heading is a list of lawyers, so a ruling whose words begin after a later case number is to
+  check by hand. A case in the round brackets that directly follow the heading is only cited.
+- Nor is the notice's own number a later one in an inner heading, unless a heading fits there too,
+  even a hidden one. The default `headings` fit `Processo: NUMBER`, so give `heading_forms` as well.
+- A class that's broken across lines isn't read whole, so its heading may be missed.
+
+**A loose form can turn a citation into a heading.** Under `{class} {case}`, any line such as
+`Vide Apelação NUMBER - Rel. Lima` opens a notice, unless the line above runs on. That cuts the real
+notice short, and publishes the cited case's ruling if its wording and lawyers follow. `Nº` is little
+help by itself, since it reads as `no`: `{class} Nº {case}` fits `Como no NUMBER (TJSP)`. So give a
+form every word and mark that the court's headings always have, on both sides of the number. Even
+`{class} Nº {case} /` fits a precedent that's cited as `APELAÇÃO Nº NUMBER / SP`, if a line begins
+with it or inside its class.
+
 ## How a ruling can still be wrongly called published
 Plain text can't always show where a notice begins. These are the known ways.
 
-A citation that's set out like a heading, at the start of a line, opens a notice. It publishes the
+A citation that's set out like a heading, or fits a form, at the start of a line, opens a notice. It publishes the
 cited case's ruling if that ruling's wording and lawyers follow. That happens when:
 - The line above doesn't run on, as after a full stop, in a bracket opened two lines up, or in one
   that begins with a lawyers' label or has a registration after it on its line.
 - It follows a list of lawyers with no sentence ended since, so that the ruling's first lines, or
-  `Nesse sentido:`, pass for a title. Any line that ends with a registration counts as such a list.
+  `Nesse sentido:`, pass for a title. Any line that ends with a registration counts as such a list,
+  and so does a heading with `{lawyers}`.
 - A correction's title comes just before it, outside brackets.
 
 Text that isn't a notice's own is counted for it:
@@ -107,6 +149,10 @@ Text that isn't a notice's own is counted for it:
   `Juiz: Dr. Caio Mota.` Its words can publish a ruling, and an `Errata` in it marks that notice.
 - A title's words also count if a sentence has ended since the lawyers, if it names a lawyer or
   starts in lower case, or if nothing above the lawyers looks like a ruling (see NOTES.md).
+- A heading with `{lawyers}` begins at the first line that fits. If the notice above ends with an
+  `ADV:` line of its own, and no sentence ends after it, those lawyers count for the notice below.
+- Under a form that ends in `{case}`, a heading with no text is joint with one straight below it.
+- An inner heading's form may fit the next notice of the same case, if no heading's form does.
 
 The wording misleads:
 - A short ruling, such as `Cite-se.`, matches the notice of a ruling that's missing from the list.
@@ -199,22 +245,30 @@ seal, and a ruling's or a notice's words not at all. It's proved that:
   lawyers' label or registration after it.
 - A line that's taken for a notice's text runs on if it ends in a comma or a colon, or has such a
   bracket and none closes after it, unless it ends with lawyers or a correction's title follows.
-- A notice counts only registrations that are in its own text, and none after a case number that
-  follows a registration. If it isn't a correction, it counts all those before any case number.
+- If any form has `{lawyers}`, a notice counts just the registrations in what was read as its
+  heading. So a ruling is published only if that names every lawyer that it requires.
+- Otherwise a notice counts only registrations that are in its own text, and none after a case number
+  that follows a registration. If it isn't a correction, it counts all those before any case number.
+  Only its own number, in what was read as an inner heading, is no such case number.
+- A notice that isn't a correction, and whose heading was read as a list of lawyers, is marked as
+  having words that may be the next notice's if it has such a number outside the brackets that
+  directly follow that heading.
 
-**Only tested** are the rest of the reading (the list, numbers, dates, headings, lawyers' labels,
-sentences' ends, titles, corrections, and how many words come before a later case number), passing
-on only the notices of listed cases, choosing among rulings with the same wording, telling a longer
-ruling's misprint from a shorter ruling, recognizing a withdrawal, finding which rulings it or an
-erratum concerns, whether an erratum changes the ruling, the warnings of missing editions, the exit
-code, and the report's text, including that it gives each finding once with its status and date.
+**Only tested** are the rest of the reading (the list, numbers, plain letters, dates, headings,
+fitting forms and refusing bad ones, lawyers' labels, sentences' ends, titles, corrections, and how
+many words come before a later case number), passing on only the notices of listed cases, choosing
+among rulings with the same wording, telling a longer ruling's misprint from a shorter ruling,
+recognizing a withdrawal, finding which rulings it or an erratum concerns, whether an erratum
+changes the ruling, the warnings of missing editions, the exit code, and the report's text,
+including that it gives each finding once with its status and date.
 - The printed report is compared with a plain model on drawn courts, with errata, withdrawals,
-  equal wordings, holidays, recesses and either rule on restarts.
+  equal wordings, holidays, recesses and either rule on restarts, with no forms and under four.
+- A heading has to give the same cases and lawyers wherever its lines or pages break, under six forms.
 - Drawn notices have to read back as they were written, in three layouts. Other tests draw titles,
   text under the lawyers, brackets, quotes, hyphens, unlisted headings, and line and page breaks.
 - The report has to be the same whatever a sealed party is called.
 - The built program is run on 30,000 rulings, which takes it a few seconds, and on a notice that
-  lists 150,000 cases.
+  lists 150,000 cases or lawyers, both with forms and without.
 
 The tests' gazettes are made up, so try a real edition before relying on it. Layouts in which
-lawyers come before the heading, or one text precedes a list of separate entries, aren't understood.
+one text precedes a list of separate entries aren't understood.

@@ -453,3 +453,12 @@ test "what was ruled out above never changes whether a form fits" (scraps: List<
     _ = tokens.next()
   }
 }
+
+test "the loose forms in README.md do turn citations into headings" {
+  (form, citation) = each(
+    (`{class} {case}`, "Vide Apelação #b - Rel. Lima"),
+    (`{class} Nº {case}`, "Como no #b (TJSP)"),
+    (federal, "APELAÇÃO Nº #b / SP"),
+  )
+  expect opened(form, "Há precedente.\n{citation}") == "b"
+}
