@@ -34,6 +34,7 @@ Forms
 - A word in a class is in lower case if its first letter is. "Pré-executividade" is one word.
 - A correction's title or note also marks a heading if it's set off inside it, as among its lawyers. A class that begins a heading is never a title, nor begins with one that's set off.
 - A heading that's only a citation is so down to the first place where it could end. None of those lines opens a notice, unless it begins with a correction's title.
+- A line that begins a heading with `{lawyers}` is no line of the notice above, even if it ends in a full stop, so rule 10 doesn't keep it there.
 - An inner heading counts even under a line that runs on, or after a correction's title.
 - A brace with no partner refuses its form.
 

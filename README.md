@@ -248,8 +248,8 @@ seal, and a ruling's or a notice's words not at all. It's proved that:
 - If any form has `{lawyers}`, a notice counts just the registrations in what was read as its
   heading. So a ruling is published only if that names every lawyer that it requires.
 - Otherwise a notice counts only registrations that are in its own text, and none after a case number
-  that follows a registration. If it isn't a correction, it counts all those before any case number.
-  Only its own number, in what was read as an inner heading, is no such case number.
+  that follows a registration, other than its own in what was read as an inner heading. If it isn't a
+  correction, it counts all those before any case number.
 - A notice that isn't a correction, and whose heading was read as a list of lawyers, is marked as
   having words that may be the next notice's if it has such a number outside the brackets that
   directly follow that heading.
