@@ -1,8 +1,8 @@
 # Notes
 
 ## Open questions about the spec
-- Do several brackets in a row, as in "(apensado ao …) (processo principal …)", all "directly follow" a heading with `{lawyers}`? Only the first is taken to, so a case in the second sends the ruling to a clerk.
-- Is a heading with `{lawyers}` a list of lawyers for rule 9, as well as rule 8? It's taken to be, so until a sentence ends, the lines under it may be a section's titles.
+- May a sealed case have an excerpt? It's given none, under rule 6: its text may name a party by a first name alone, or one that the list leaves out.
+- What should an open case show if its excerpt would have a sealed name? It gets no "Text:" line, under rule 6. Nothing says why, but a reader who has the ruling could guess that it names a sealed party.
 
 ## Rules that must always hold
 1. A notice never matches a ruling that was issued after it.
@@ -12,7 +12,7 @@
 5. A notice that a correction replaced is never given as the one that stands.
 6. The names of a sealed case's parties never appear in the report.
 7. Every ruling in the list is in the report, once.
-8. Words that begin after a notice's list of lawyers and a later case number never make a ruling published. A heading with `{lawyers}` is such a list. A case in the brackets that directly follow it isn't a later case number, and nor is the notice's own in an inner heading.
+8. Words that begin after a notice's list of lawyers and a later case number never make a ruling published. A heading with `{lawyers}` is such a list. A case in the round brackets that directly follow it, one or several in a row, isn't a later case number, and nor is the notice's own in an inner heading.
 9. Putting a section's title between two notices changes no ruling's status or effective date, if none of its lines ends in a full stop.
 10. A notice whose last line ends in a full stop keeps all of its text, whether it ends the edition or another notice follows it, and wherever its lines break. Closing quotes or brackets after that full stop never cost it any.
 11. A bracket around a list of lawyers, closed or not, never hides the next notice's heading.
@@ -21,6 +21,8 @@
 14. Where a form has `{lawyers}`, a ruling is published only if its own notice's heading names every lawyer that it requires.
 15. A heading that fits a form gives the same cases and lawyers wherever its lines or pages break, outside its class.
 16. Without `heading_forms`, `inner_headings` and `plain_letters`, nothing that they bring changes a report.
+17. `--excerpts` only adds its "Text:" lines. The rest of the report, and the exit code, are the same without it.
+18. An excerpt comes only from its own ruling's text, and never takes more than one line.
 
 ## Other rules
 Dates
@@ -69,7 +71,7 @@ Lawyers
 - A joint notice is judged for each ruling by that ruling's lawyers, wherever in the notice they are, or in its heading if any form has `{lawyers}`.
 - A lawyer who's named after both a list of lawyers and a later case number may belong to the next notice. A ruling that needs that lawyer goes to a clerk.
 - If any form has `{lawyers}`, a ruling that needs a lawyer who's named only outside the heading goes to a clerk, even under a form that has none.
-- The brackets that directly follow such a heading spare a case only if they're closed, and no list of lawyers comes before it inside them.
+- Brackets are in a row after such a heading if only spaces or breaks come between them. Each spares a case only if it's closed, and no list of lawyers comes before that case anywhere in the row. After a form that only ends in a lawyers' label, just the first does.
 - A ruling with no lawyers in the list needs none, and the report says so.
 
 Corrections
@@ -98,7 +100,13 @@ Sealed cases
 - A sealed name is also left out where it's an open case's party, or is in an id or a file's name. An open case's parties show no sign of the omission. If neighboring parties together spell a sealed name, none of that ruling's parties is shown.
 - A sealed name is a party as the list gives it, the same without a label ("Ré:") or a bracket, or two or more words in it that marks or a role ("Espólio de") set off. It may be in any script, and capitals alone may set it off, as in "despachoAnaLima". A name that's shortened or spelled differently may not be recognized.
 - An open case's party is also left out if its name is two to ten words in a row of a sealed entry, whatever stands around them. So a sealed "Ana Lima Souza" hides an open "Ana Lima".
-- Neither the report nor an error quotes a ruling or the gazette. An error gives its file's name as it was typed, even if that has a sealed name.
+- An open case's excerpt is left out if a sealed name begins in it, even one that ends after the twelfth word. A name that begins later costs it nothing.
+- In an excerpt, two to ten words in a row of a sealed entry count as a name too, unless they begin or end with a role or a word such as "da". So a sealed "Ana Lima da Silva" hides "Intime-se Ana Lima hoje", but not "Intime-se Rui da Silva".
+- Ordinary words can spell a sealed name, so a party listed as "D. O. S." hides each excerpt that has "dos".
+- The report quotes a ruling only in its excerpt, and never the gazette. An error quotes neither, but gives its file's name as it was typed, even if that has a sealed name.
+
+Excerpts
+- Words are parted by what Unicode calls white space, such as a tab or a no-break space. A space of no width parts none, as in the gazette.
 
 Inputs
 - One unreadable row, rule or edition refuses the whole run. Wrong check digits in the list only get a remark.
