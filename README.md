@@ -115,7 +115,9 @@ and corrections' titles work as with any other heading.
 - If any form has `{lawyers}`, only the registrations in a notice's own heading count for it. A
   ruling whose lawyer is named only elsewhere in the notice is to check by hand.
 - Such a heading is a list of lawyers, so a ruling whose words begin after a later case number is to
-  check by hand. A case in the round brackets that directly follow the heading is only cited.
+  check by hand. A case in the round brackets that directly follow the heading is only cited. There
+  may be several in a row, as in `(apensado ao …) (processo principal …)`, with only spaces or breaks
+  between them.
 - Nor is the notice's own number a later one in an inner heading, unless a heading fits there too,
   even a hidden one. The default `headings` fit `Processo: NUMBER`, so give `heading_forms` as well.
 - A class that's broken across lines isn't read whole, so its heading may be missed.

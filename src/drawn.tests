@@ -124,6 +124,7 @@ fn Printed.text(self, style: Style) -> Text {
   cases = @case.number + if @is_joint { " e {@case.other().number}" } else { "" }
   ana = if @lawyers.ana { " ANA (OAB 1234/SP)," } else { "" }
   eva = if @lawyers.eva { " EVA (OAB/SP nº 1.234-A)" } else { "" }
+  related = if @cites_other { " (digital) (apensado ao {@case.other().number})" } else { "" }
   heading: Text = match style {
     :usual => match @layout {
       :lawyers_last => "Processo {cases} -"
@@ -133,8 +134,8 @@ fn Printed.text(self, style: Style) -> Text {
     :labour => "Processo Nº ATOrd-{cases} -"
     :federal => "AGRAVO(7) Nº {cases} /"
     :national => "Feito {cases} Órgão:"
-    :lawyers_in_heading if @misplaces_lawyers(style) => "ADV: - Processo {cases} -"
-    :lawyers_in_heading => "ADV:{ana}{eva} - Processo {cases} -"
+    :lawyers_in_heading if @misplaces_lawyers(style) => "ADV: - Processo {cases}{related} -"
+    :lawyers_in_heading => "ADV:{ana}{eva} - Processo {cases}{related} -"
   }
 
   inner = if style is :national { "|Autos: {@case.number} - " } else { "" }

@@ -99,6 +99,7 @@ type Draft {
   line: Int,  // in the joined text
   cases: List<CaseNumber>,
   heading: List<Token>,  // if it fits a form
+  has_lawyers: Bool,     // whether that form has them
   listed_size: Size?,    // the body's size after the heading, if that's a list of lawyers
   marked_size: Size?,    // the body's size when it was first called a correction
   body: Body,
@@ -114,6 +115,7 @@ fn Draft.new(take opening: Heading, line: Int) -> Draft {
     line,
     cases: opening.cases,
     heading: opening.tokens,
+    has_lawyers: opening.has_lawyers,
     listed_size: if is_list { body.tokens.size } else { none },
     marked_size,
     body,
@@ -208,14 +210,19 @@ fn Draft.finish(self, text_size: Size, edition: Edition, line: Int, heading_only
   // So does any case number under a heading with lawyers, except in the brackets that follow it.
   claim if result.kind == :original and result.sure_words is none and @listed_size is some(start) {
     every at in start..text_size {
-      if @is_new_case(at) { is_in_brackets(@body.tokens[..text_size], start, at) }
+      if @is_new_case(at) {
+        is_in_brackets(@body.tokens[..text_size], start, at, @has_lawyers)
+      }
     }
   }
 
   text = @body.tokens[..text_size]
   titles = @body.tokens[text_size..]
   is_correction = @marked_size is some(size) and size <= text_size
-  end = @own_part_size(text_size, @listed_size.map(size => after_brackets(text, size)))
+  end = @own_part_size(
+    text_size,
+    @listed_size.map(size => after_brackets(text, size, @has_lawyers)),
+  )
   parts = if is_correction { Parts.amended(text, end) } else { Parts.unchanged(text, end) }
   is_marked_late = is_correction and @marked_size is some(size) and size > end
   kept = parts.own + parts.late
@@ -298,29 +305,39 @@ spec fn Draft.has_no_late_case(self, size: Int) -> Bool {
   }
 }
 
-// Skips the round brackets that open at `start`, if there are any and they're closed.
-fn after_brackets(text: [Token], start: Size) -> Size {
-  claim every at in start + 1..result - 1 { is_in_brackets(text, start, at) }
+// Skips the round brackets that open at `start`, if there are any and they're closed. With
+// `whole_row`, it goes on to skip any that open straight after those.
+fn after_brackets(text: [Token], start: Size, whole_row: Bool) -> Size {
+  claim every at in start..result {
+    text[at].kind is :mark('(' | ')') or is_in_brackets(text, start, at, whole_row)
+  }
+
   claim result == start
     or result <= text.size
       and text[start].kind is :mark('(')
       and text[result - 1].kind is :mark(')')
 
-  if text.get(start)?.kind != :mark('(') { return start }
-  var depth = 0
+  var depth = 0, end = start
   for at in start..text.size {
+    if depth == 0 and text[at].kind is not :mark('(') { break }
     if text[at].kind is :mark('(') { depth += 1 }
     if text[at].kind is :mark(')') { depth -= 1 }
-    if depth == 0 { return at + 1 }
+    if depth > 0 { continue }
+    end = at + 1
+    if not whole_row { break }
   }
 
-  start
+  end
 }
 
-// Whether a bracket opens at `start`, and is still open at this token but not to the end.
-spec fn is_in_brackets(tokens: [Token], start: Int, at: Int) -> Bool {
+// Whether a bracket is open at this token but not to the end, and opens at `start`. With
+// `whole_row` it may open later, if nothing before it is outside brackets.
+spec fn is_in_brackets(tokens: [Token], start: Int, at: Int, whole_row: Bool) -> Bool {
   0 <= start < at < tokens.size
-    and (every last in start..at + 1 { open_brackets(tokens, start, last + 1) > 0 })
+    and (every last in start..at + 1 {
+      open_brackets(tokens, start, last + 1) > 0
+        or whole_row and open_brackets(tokens, start, last) > 0
+    })
     and any last in at..tokens.size { open_brackets(tokens, start, last + 1) == 0 }
 }
 

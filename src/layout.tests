@@ -284,7 +284,18 @@ test "a case under a heading with lawyers is a later one, unless it's in bracket
     ("(processo principal #b)", true),
     ("\n(apenso (1) ao\n#b e ao #c)", true),
     ("- Monitória (processo principal #b)", false),
-    ("(digital) (processo principal #b)", false),
+    ("(digital) (processo principal #b)", true),
+    ("(apenso #c)(1)\n\u{c}\n(processo (2) principal\n#b)", true),
+    ("(apenso #c) (digital", true),
+    ("(apenso #c) (processo principal #b", false),
+    ("(apenso #c) - (processo principal #b)", false),
+    ("(apenso #c), (processo principal #b)", false),
+    ("(apenso #c) e (processo principal #b)", false),
+    ("(apenso #c)) (processo principal #b)", false),
+    ("(apenso #c) [processo principal #b]", false),
+    ("(apenso #c) (digital) #b", false),
+    ("(apenso #c) (IVO (OAB 2/RJ) - Agravo #b)", false),
+    ("(IVO (OAB 2/RJ)) (Agravo #b)", false),
     ("(processo principal #b", false),
     ("(digital\nADV: IVO (OAB 2/RJ) - Agravo #b - a)", false),
     ("- Nos autos #a", false),
@@ -303,6 +314,12 @@ test "a lawyers' label is a list of them, though it ends a form" {
   found =
     notices_by(`Feito {case} Advogados:`, "Feito #a Advogados:\nAgravo #b - Cite-se. OAB 1/SP")
   expect named(found) == "[[]]" and not is_summons_sure(found)
+}
+
+test "only the first bracket after such a label spares a case" {
+  (text, is_sure) = each(("(apenso #b) (digital)", true), ("(digital) (apenso #b)", false))
+  found = notices_by(`Feito {case} Advogados:`, "Feito #a Advogados: {text} Cite-se.")
+  expect is_summons_sure(found) == is_sure
 }
 
 test "lines under a heading with lawyers may be titles, until a sentence ends" {

@@ -1216,6 +1216,46 @@ test "a heading with lawyers lends none, and is a list of lawyers" with scenario
   })
 }
 
+const lawyers_first =
+  `{"heading_forms": ["ADV: {lawyers} - Processo {case}"], "days_to_publish": 1}`
+
+const two_parties = "Rui Melo; Banco Azul S/A"
+
+test "cases in a row of brackets after a heading with lawyers are only cited" with scenarios {
+  on_a_machine(() => {
+    result = check_court(
+      lawyers_first,
+      """
+        1,{case_a},2026-03-02,não,{two_parties},111111/SP,{grant}
+        2,{case_b},2026-03-02,não,{two_parties},111111/SP,{grant}
+        """,
+      [
+        """
+          ADV: {ana} - Processo {case_a} (583.00.2009.123456) (apensado ao processo {case_c})
+          (processo principal {case_b}) - Cumprimento de sentença - Vistos. {grant}
+          """,
+      ],
+    )
+    expect result == CommandResult {
+      exit_code: 1,
+      stdout: """
+        Checked 2 rulings against 1 edition (2026-03-03). Needing action: 1.
+
+        Never published: needs publication (1)
+          {case_b}, ruling 2, issued 2026-03-02
+            Parties: {two_parties}
+            No match: the notice of 2026-03-03 (2026-03-03.txt:2) only cites this case.
+
+        Published (1)
+          {case_a}, ruling 1, issued 2026-03-02
+            Parties: {two_parties}
+            Effective 2026-03-04, by the notice of 2026-03-03 (2026-03-03.txt:2).
+
+        """,
+    }
+  })
+}
+
 test "an inner heading may repeat its notice's number, but not give another" with scenarios {
   on_a_machine(() => {
     result = check_court(
