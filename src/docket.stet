@@ -115,7 +115,7 @@ fn read_ruling(rows: csv.Reader, plain_letters: [Text]) -> Ruling {
   is_sealed =
     yes_or_no(standard_form(cell(rows, :sealed))) else fail Problem.bad_cell(line, :sealed)
   Ruling {
-    identity: Identity(id, cell(rows, :parties), is_sealed),
+    identity: Identity(id, cell(rows, :parties), is_sealed, cell(rows, :text)),
     line,
     case: case_number.parse(cell(rows, :case)) else fail Problem.bad_cell(line, :case),
     issued: calendar.parse_date(cell(rows, :issued)) else fail Problem.bad_cell(line, :issued),

@@ -8,12 +8,19 @@ fn complaint(text: Str) -> Text {
 }
 
 test "a list may be in English or Portuguese, with any other columns" {
-  text = each(
-    "{header}no,,7,{case_a},2026-03-02,OAB/SP 1; 2/RJ,\"Vistos.\nCite-se.\"\n",
-    "Segredo;Partes;Texto;Juiz;ID;Processo;Data;Advogados\r\nNÃO;;Vistos. Cite-se.;Eva; 7 ;{case_a};2/3/2026;OAB/SP nº 1, RJ 2\r\n;;;;;;;\r\n",
+  (words, text) = each(
+    (
+      "Vistos.\nCite-se.",
+      "{header}no,,7,{case_a},2026-03-02,OAB/SP 1; 2/RJ,\"Vistos.\nCite-se.\"\n",
+    ),
+    (
+      "Vistos. Cite-se.",
+      "Segredo;Partes;Texto;Juiz;ID;Processo;Data;Advogados\r\nNÃO;;Vistos. Cite-se.;Eva; 7 ;{case_a};2/3/2026;OAB/SP nº 1, RJ 2\r\n;;;;;;;\r\n",
+    ),
   )
   [ruling] = read(text) else panic("one")
-  expect (ruling.identity, ruling.line, ruling.issued) == (Identity("7", "", false), 2, march(2))
+  expect (ruling.identity, ruling.line, ruling.issued)
+    == (Identity("7", "", false, words), 2, march(2))
   expect [ruling.case] == cases([case_a])
   expect ruling.lawyers == registration.parse_list("1/SP 2/RJ")
   expect ruling.wording.has(Wording.of("vistos cite-se"))

@@ -21,7 +21,7 @@ pub fn cases(texts: [Str]) -> List<CaseNumber> {
 
 pub fn ruling(day: Int, text: Str, lawyers: Str = "1/SP", case: Str = case_a) -> Ruling {
   Ruling {
-    identity: Identity("1", "", false),
+    identity: Identity("1", "", false, text),
     line: 2,
     case: cases([case])[0],
     issued: march(day),

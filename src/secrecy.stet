@@ -3,16 +3,17 @@ import printf
 import unicode
 import ./case_number { CaseNumber }
 import ./docket { Ruling }
+import ./excerpt { Excerpt }
 import ./plain
 
 // The list's free text about a ruling. It's private, and only a Seal gives any of it out.
-pub type Identity { id: Text, parties: List<Text>, is_sealed: Bool }
+pub type Identity { id: Text, parties: List<Text>, is_sealed: Bool, text: Text }
 
 const party_separators = ascii_set(";|\n")
 
-pub fn Identity.new(id: Str, parties: Str, is_sealed: Bool) -> Identity {
+pub fn Identity.new(id: Str, parties: Str, is_sealed: Bool, text: Str) -> Identity {
   names = parties.split_in(party_separators).map(name => copy name.trim())
-  Identity { id, parties: names.filter(name => not name.is_empty()), is_sealed }
+  Identity { id, parties: names.filter(name => not name.is_empty()), is_sealed, text }
 }
 
 // An edition's file may be named after a party, so only a Seal gives that out too.
@@ -102,6 +103,39 @@ pub fn Seal.caption(self, ruling: Ruling) -> Caption {
   }
 }
 
+// A sealed case has no excerpt, since its text may name a party in ways that the list doesn't.
+pub fn Seal.excerpt(self, ruling: Ruling) -> Text? {
+  claim if @cases.has(ruling.case) { result is none }
+  claim if result is some(line) { @is_clean(words_in(line)) }
+
+  // It's its own ruling's, and nothing in it can break a line.
+  claim if result is some(line) {
+    line == printf.replace_control_chars(Excerpt.of(ruling.identity.text).line())
+      and every char in line.chars.remaining() { not char.is_unsafe_to_print() }
+  }
+
+  if @cases.has(ruling.case) { return none }
+  excerpt = Excerpt.of(ruling.identity.text)
+  if @has_part_of_name(excerpt) { none } else { @quote(excerpt.line()) }
+}
+
+// An excerpt may end in the middle of a name, and nothing in a sentence sets a shortened one off.
+fn Seal.has_part_of_name(self, excerpt: Excerpt) -> Bool {
+  shown = words_in(excerpt.beginning)
+  words = shown + words_in(excerpt.rest)
+  for start in 0..shown.size {
+    if @begins_name(words, start) { return true }
+    if is_beside_names(words[start]) { continue }
+    var letters = ""
+    for word in words[start..].first_items(max_name_words) {
+      letters.add(word)
+      if @runs.has(letters) and not is_beside_names(word) { return true }
+    }
+  }
+
+  false
+}
+
 pub fn Seal.file_name(self, file: FileName) -> Text? {
   claim if result is some(name) { @is_clean(words_in(name)) }
 
@@ -126,20 +160,29 @@ fn Seal.allows(self, text: Str) -> Bool {
   for start in 0..words.size {
     invariant every earlier in 0..start { @begins_no_name(words, earlier, words.size) }
 
-    var letters = ""
-    for at in start..words.size {
-      invariant letters.bytes == spelled(words[start..at])
-      invariant @begins_no_name(words, start, at)
-
-      letters.add(words[at])
-      prove letters.bytes == spelled(words[start..at + 1])
-
-      if letters.size > @longest_name { break }
-      if @names.has(letters) { return false }
-    }
+    if @begins_name(words, start) { return false }
   }
 
   true
+}
+
+fn Seal.begins_name(self, words: [Text], start: Size) -> Bool {
+  require start < words.size
+  claim result or @begins_no_name(words, start, words.size)
+
+  var letters = ""
+  for at in start..words.size {
+    invariant letters.bytes == spelled(words[start..at])
+    invariant @begins_no_name(words, start, at)
+
+    letters.add(words[at])
+    prove letters.bytes == spelled(words[start..at + 1])
+
+    if letters.size > @longest_name { break }
+    if @names.has(letters) { return true }
+  }
+
+  false
 }
 
 const not_letters = ascii_set_where(c => not c.is_letter())
@@ -190,6 +233,11 @@ const roles: List<Text> = [
   "representado", "representada", "assistido", "assistida", "por", "exequente", "executado",
   "executada", "herdeiros", "sr", "sra", "dr", "dra", "cpf", "cnpj",
 ]
+
+// With such a word at either end, a run such as "da Silva" or "espólio de" is nobody's name.
+fn is_beside_names(word: Str) -> Bool {
+  word is "de" | "da" | "do" | "das" | "dos" | "e" or roles.has(word)
+}
 
 // A party as it's listed, the same without its label or bracket, and any full names inside it, as
 // in "Autora: Ana Lima x Rui Lima (menor)".

@@ -1,7 +1,10 @@
 import ./samples { case_a, case_b, ruling }
 
 fn listed(case: Str, id: Str, parties: Str, is_sealed: Bool) -> Ruling {
-  Ruling { ..ruling(2, "Cite-se.", case: case), identity: Identity(id, parties, is_sealed) }
+  Ruling {
+    ..ruling(2, "Cite-se.", case: case),
+    identity: Identity(id, parties, is_sealed, "Cite-se."),
+  }
 }
 
 fn captions(rulings: [Ruling]) -> List<Caption> {
@@ -102,4 +105,51 @@ test "a sealed name isn't put together from an open case's parties" {
 test "the list's text can't add a line to the report, or control the terminal" {
   expect captions([listed(case_a, "1\n2", "Eva\u{1b}Sá", false)])
     == [Caption { id: "1\u{fffd}2", parties: "Eva\u{fffd}Sá", is_sealed: false }]
+}
+
+// The excerpt of an open case's text, in a list where another case has these sealed parties.
+fn excerpt_beside(sealed: Str, text: Str) -> Text? {
+  open = ruling(2, text, case: case_b)
+  Seal.of([listed(case_a, "1", sealed, true), open]).excerpt(open)
+}
+
+test "a sealed case has no excerpt, whichever row seals it and whoever it lists" {
+  rulings = [listed(case_a, "1", each("", "Ana Lima"), true), ruling(2, "Ouça-se a menor Bia.")]
+  expect rulings.all(each => Seal.of(rulings).excerpt(each) is none)
+}
+
+test "an excerpt is left out if a sealed name begins in it, wherever it ends" {
+  (sealed, name) = each(
+    ("João Lima", "João Lima"),
+    ("João Lima", "JOAO\nLIMA,"),
+    ("João Lima", "joão\u{a0}li-\nma"),
+    ("João Lima", "João\u{1b}Lima"),
+    ("Autor: João da Silva Lima (menor)", "João da Silva Lima"),
+    ("Espólio de João Lima", "João Lima"),
+    ("João Lima brasileiro casado", "João Lima"),
+    ("João Lima da Silva", "João Lima"),
+    ("Maria João da Silva", "João da Silva"),
+    ("J. P. Lima", "J. P. Lima"),
+    ("Petrobras", "PETROBRAS"),
+    ("Иван Петров", "ИВАН ПЕТРОВ"),
+  )
+  before = each(0..=13)
+  excerpt = excerpt_beside(sealed, "{"ouça ".repeat(before)}{name} amanhã")
+  expect excerpt == if before < 12 { none } else { "{"ouça ".repeat(12)}[...]" }
+}
+
+test "an excerpt may share a word with a sealed name, and the words around one" {
+  text = each(
+    "Intime-se Ana Souza.",
+    "Intime-se Rui da Silva hoje.",
+    "Intime-se Mariana Limas.",
+    "Cite-se o espólio de Rui Melo, representado por Eva.",
+  )
+  expect excerpt_beside("Espólio de Ana Lima da Silva representado por Ivo Reis", text) == text
+}
+
+test "an excerpt shows a control character as a party's name does" {
+  text = "Eva{each("\u{0}", "\u{1b}", "\u{1c}", "\u{7f}", "\u{9b}", "\u{202e}")}Sá"
+  expect excerpt_beside("", text) == "Eva\u{fffd}Sá"
+  expect captions([listed(case_a, "1", text, false)])[0].parties == "Eva\u{fffd}Sá"
 }
