@@ -20,6 +20,15 @@ pipe gives 141, as with other commands.
 | Published by a correction | a complete correction stands |
 | Published | a complete notice stands |
 
+With `--excerpts`, a ruling's entry also shows how it begins, straight after its parties:
+
+    Text: Manifeste-se a parte autora sobre a contestação e os documentos juntados, no [...]
+
+That's the first twelve words of the list's text, with single spaces between them, and `[...]` if
+there are more. The gazette is never quoted. A sealed case has no such line, and nor has any other
+ruling if a sealed party's name begins in those words. A name that's spelled differently from the
+list, or a first name alone, isn't recognized there.
+
 ## Inputs
 Files may be in UTF-8, Latin-1 or a mix of the two.
 

@@ -16,6 +16,7 @@ import ./secrecy { Seal }
 // Checks that each of a court's rulings was published in its gazette.
 data Options {
   rules: cli.File,     // the court's rules, as JSON
+  excerpts: Bool,      // show each ruling's first twelve words, unless they may name a sealed party
   rulings: cli.File,   // the court's list of rulings, as CSV
   editions: Editions,  // the gazette as plain text, with a file for each edition
 }
@@ -87,6 +88,10 @@ claim before Seal.caption(seal, _) {
   any docket.read returned rulings { seal.covers(rulings) }
 }
 
+claim before Seal.excerpt(seal, _) {
+  any docket.read returned rulings { seal.covers(rulings) }
+}
+
 claim before Seal.file_name(seal, _) {
   any docket.read returned rulings { seal.covers(rulings) }
 }
@@ -99,11 +104,15 @@ fn run(options: Options) -> Exit {
     any report.as_text returned text { io.printed() == text.bytes }
   }
 
+  // No ruling is quoted unless that was asked for.
+  claim if not options.excerpts { Seal.excerpt never called }
+
   rules = read_rules(options.rules)
   rulings = read_rulings(options.rulings, rules)
   Gazette { editions, notices, blank_days } = read_gazette(options.editions, rulings, rules)
   checked = audit.audit(rulings, editions, notices, rules)
-  io.with_stdout(print => print(report.as_text(checked, Seal.of(rulings), blank_days))) catch e {
+  report_text = report.as_text(checked, Seal.of(rulings), blank_days, options.excerpts)
+  io.with_stdout(print => print(report_text)) catch e {
     fail Failure { exit: :output_lost, message: "the report is incomplete: {e}" }
   }
 

@@ -209,7 +209,12 @@ data Listing { is_case_a: Bool, is_in_id: Bool, parties: Mention, treatment: Tre
 type Listings = List<Listing> where it.size <= 6
 
 // The first row seals case A, and the others don't say that it's sealed.
-fn report_about(name: Str, listings: [Listing], is_in_file_name: Bool) -> CommandResult {
+fn report_about(
+  name: Str,
+  listings: [Listing],
+  is_in_file_name: Bool,
+  options: Str,
+) -> CommandResult {
   var rows: List<Text> = ["0,{case_a},04/03/2026,1/SP,Junte-se.,sim,{name}"]
   var edition = "Disponibilização: 05/03/2026\n"
   for at, listing in listings {
@@ -223,17 +228,18 @@ fn report_about(name: Str, listings: [Listing], is_in_file_name: Bool) -> Comman
 
   file = if is_in_file_name { "{name.replace(" ", "_")}.txt" } else { "old.txt" }
   write_file(file, edition)
-  check([rows.join("\n")], "", options: file)
+  check([rows.join("\n")], "", options: "{file} {options}")
 }
 
 test "the report is the same whatever a sealed party is called" (
   listings: Listings,
   is_in_file_name: Bool,
 ) with scenarios {
+  options = each("", "--excerpts")
   on_a_machine(() => {
-    first = report_about("Maria Sigilo", listings, is_in_file_name)
+    first = report_about("Maria Sigilo", listings, is_in_file_name, options)
     expect first.stdout.count(", issued ") == listings.size + 1
-    expect report_about("ZOÉ ÁVILA", listings, is_in_file_name) == first
+    expect report_about("ZOÉ ÁVILA", listings, is_in_file_name, options) == first
   })
 }
 
@@ -873,8 +879,8 @@ test "the court's phrases make a withdrawal, but not as a ruling's own words" wi
 }
 
 // Runs the command on the rows of a list, and on daily editions from 3 March.
-fn check_court(rules: Str, rows: Str, editions: [Str]) -> CommandResult {
-  var command = "--rules rules.json list.csv"
+fn check_court(rules: Str, rows: Str, editions: [Str], options: Str = "") -> CommandResult {
+  var command = "{options} --rules rules.json list.csv"
   write_file("rules.json", rules)
   write_file("list.csv", "id,case,issued,sealed,parties,lawyers,text\n{rows}\n")
   for at, edition in editions {
@@ -1315,5 +1321,216 @@ test "an inner heading is a form with no lawyers" with scenarios {
   on_a_machine(() => {
     expect check([], "", "\{\"inner_headings\": [\"{form}\"]}")
       == refusal("rules.json: \"inner_headings[0]\": {fault}")
+  })
+}
+
+const long_reply = "Manifeste-se a parte autora sobre a contestação e os documentos juntados, no prazo de quinze dias."
+
+fn without_excerpts(result: CommandResult) -> CommandResult {
+  lines = result.stdout.split('\n').filter(line => not line.starts_with("    Text: "))
+  CommandResult { ..result, stdout: lines.join("\n") }
+}
+
+test "an excerpt follows the parties under any status, if it's asked for" with scenarios {
+  on_a_machine(() => {
+    result = check_court(
+      `{"days_to_publish": 1}`,
+      """
+        1,{case_a},2026-03-02,não,{two_parties},111111/SP,{grant}
+        2,{case_a},2026-03-02,não,{two_parties},111111/SP,"{long_reply}"
+        3,{case_b},2026-03-02,não,{two_parties},111111/SP; 22222/RJ,Cite-se o réu por edital.
+        4,{case_c},2026-03-03,não,{two_parties},111111/SP,Arquivem-se os autos.
+        """,
+      [
+        """
+          Processo {case_a} - Monitória - Vistos. {grant} - ADV: {ana}
+          Processo {case_b} - Monitória - Vistos. Cite-se o réu por edital. - ADV: {ana}
+          """,
+      ],
+      "--excerpts",
+    )
+    expect result == CommandResult {
+      exit_code: 1,
+      stdout: """
+        Checked 4 rulings against 1 edition (2026-03-03). Needing action: 2.
+
+        Never published: needs publication (1)
+          {case_a}, ruling 2, issued 2026-03-02
+            Parties: {two_parties}
+            Text: Manifeste-se a parte autora sobre a contestação e os documentos juntados, no [...]
+
+        Published incompletely: needs republication (1)
+          {case_b}, ruling 3, issued 2026-03-02
+            Parties: {two_parties}
+            Text: Cite-se o réu por edital.
+            See the notice of 2026-03-03 (2026-03-03.txt:3).
+            It doesn't name OAB/RJ 22222.
+
+        Not due yet (1)
+          {case_c}, ruling 4, issued 2026-03-03
+            Parties: {two_parties}
+            Text: Arquivem-se os autos.
+
+        Published (1)
+          {case_a}, ruling 1, issued 2026-03-02
+            Parties: {two_parties}
+            Text: {grant}
+            Effective 2026-03-04, by the notice of 2026-03-03 (2026-03-03.txt:2).
+
+        """,
+    }
+
+    expect run_command("--rules rules.json list.csv 2026-03-03.txt") == without_excerpts(result)
+  })
+}
+
+test "an excerpt has twelve words, and a lone dash is one" with scenarios {
+  on_a_machine(() => {
+    result = check_court(
+      `{}`,
+      """
+        1,{case_a},2026-03-02,não,{two_parties},111111/SP,"Julgo extinta a execução, com fundamento no art. 924, II, do CPC."
+        2,{case_b},2026-03-02,não,{two_parties},111111/SP,Fls. 45 - Defiro o prazo de dez dias pedido pelo perito judicial.
+        """,
+      [
+        """
+          Processo {case_a} - Monitória - Vistos. Julgo extinta a execução, com fundamento no art. 924, II, do CPC. - ADV: {ana}
+          Processo {case_b} - Monitória - Vistos. Fls. 45 - Defiro o prazo de dez dias pedido pelo perito judicial. - ADV: {ana}
+          """,
+      ],
+      "--excerpts",
+    )
+    expect result == CommandResult {
+      stdout: """
+        Checked 2 rulings against 1 edition (2026-03-03). Needing action: 0.
+
+        Published (2)
+          {case_a}, ruling 1, issued 2026-03-02
+            Parties: {two_parties}
+            Text: Julgo extinta a execução, com fundamento no art. 924, II, do CPC.
+            Effective 2026-03-04, by the notice of 2026-03-03 (2026-03-03.txt:2).
+          {case_b}, ruling 2, issued 2026-03-02
+            Parties: {two_parties}
+            Text: Fls. 45 - Defiro o prazo de dez dias pedido pelo perito [...]
+            Effective 2026-03-04, by the notice of 2026-03-03 (2026-03-03.txt:3).
+
+        """,
+    }
+  })
+}
+
+test "an excerpt comes first if no parties do, and changes only the text's spacing" with scenarios {
+  on_a_machine(() => {
+    result = check_court(
+      `{"plain_letters": ["N"]}`,
+      """
+        1,{case_a},2026-03-02,não,,,"Anote-se   o\tsubstabelecimento
+
+        (OAB 22222N-RJ),  ""SEM RESERVAS""."
+        """,
+      [
+        """
+          Processo {case_a} - Monitória - Vistos. Anote-se o substabelecimento (OAB 22222N-RJ), "sem reservas". - ADV: {ana}
+          """,
+      ],
+      "--excerpts",
+    )
+    expect result == CommandResult {
+      stdout: """
+        Checked 1 ruling against 1 edition (2026-03-03). Needing action: 0.
+
+        Published (1)
+          {case_a}, ruling 1, issued 2026-03-02
+            Text: Anote-se o substabelecimento (OAB 22222N-RJ), "SEM RESERVAS".
+            Effective 2026-03-04, by the notice of 2026-03-03 (2026-03-03.txt:2).
+            The list requires no lawyer.
+
+        """,
+    }
+  })
+}
+
+test "an excerpt has the list's words, and not the notice's" with scenarios {
+  on_a_machine(() => {
+    result = check_court(
+      `{}`,
+      """
+        1,{case_a},2026-03-02,não,{two_parties},111111/SP,{grant}
+        2,{case_b},2026-03-02,não,{two_parties},111111/SP,"{long_reply}"
+        """,
+      [
+        """
+          Processo {case_a} - Monitória - Vistos. DEFIRO o pedido de tutela de urgência em parte. - ADV: {ana}
+          Processo {case_b} - Monitória - Vistos. {long_reply} - ADV: {ana}
+          """,
+        """
+          REPUBLICAÇÃO
+          Processo {case_b} - Monitória - Vistos. MANIFESTE-SE A PARTE AUTORA SOBRE A CONTESTAÇÃO E OS DOCUMENTOS JUNTADOS, NO PRAZO DE QUINZE DIAS. - ADV: {ana}
+          """,
+      ],
+      "--excerpts",
+    )
+    expect result == CommandResult {
+      exit_code: 1,
+      stdout: """
+        Checked 2 rulings against 2 editions (2026-03-03 to 2026-03-04). Needing action: 1.
+
+        To check by hand (1)
+          {case_a}, ruling 1, issued 2026-03-02
+            Parties: {two_parties}
+            Text: {grant}
+            See the notice of 2026-03-03 (2026-03-03.txt:2).
+            It may not count: its sentence goes on where the ruling's ends.
+
+        Published by a correction (1)
+          {case_b}, ruling 2, issued 2026-03-02
+            Parties: {two_parties}
+            Text: Manifeste-se a parte autora sobre a contestação e os documentos juntados, no [...]
+            Effective 2026-03-05, by the notice of 2026-03-04 (2026-03-04.txt:2).
+            A correction replaced the notice of 2026-03-03 (2026-03-03.txt:3).
+
+        """,
+    }
+  })
+}
+
+test "a bracket that doesn't follow the row sends a ruling to a clerk, with its excerpt"
+    with scenarios {
+  on_a_machine(() => {
+    result = check_court(
+      lawyers_first,
+      """
+        1,{case_a},2026-03-02,não,{two_parties},111111/SP,{grant}
+        """,
+      [
+        """
+          ADV: {ana} - Processo {case_a} (apensado ao processo {case_c}) - Cumprimento de sentença (processo principal {case_b}) - Vistos. {grant}
+          """,
+      ],
+      "--excerpts",
+    )
+    expect result == CommandResult {
+      exit_code: 1,
+      stdout: """
+        Checked 1 ruling against 1 edition (2026-03-03). Needing action: 1.
+
+        To check by hand (1)
+          {case_a}, ruling 1, issued 2026-03-02
+            Parties: {two_parties}
+            Text: {grant}
+            See the notice of 2026-03-03 (2026-03-03.txt:2).
+            It may not count: its wording comes after a later case number, where the next notice may have begun.
+
+        """,
+    }
+  })
+}
+
+test "the help gives the option for excerpts, and errors are the same with it" with scenarios {
+  on_a_machine(() => {
+    expect run_command("--help").stdout.contains("--excerpts")
+    rows = [each("7,1,05/03/2026,,Cite-se.,no,", "7,{case_a},05/03/2026,,...,no,")]
+    refused = check(rows, "")
+    expect refused.exit_code == 2 and check(rows, "", options: "--excerpts") == refused
   })
 }

@@ -1,4 +1,4 @@
-// Words the audit for a clerk. It quotes neither a ruling nor the gazette.
+// Words the audit for a clerk. It quotes a ruling only in an excerpt, and never the gazette.
 import time { Date }
 import ./audit { Audit, Finding, Status }
 import ./calendar { Period }
@@ -8,7 +8,12 @@ import ./history { History, Match }
 import ./rules { Rules }
 import ./secrecy { Caption, Seal }
 
-pub fn as_text(audit: Audit, seal: Seal, blank_days: [Date] = []) -> Text {
+pub fn as_text(
+  audit: Audit,
+  seal: Seal,
+  blank_days: [Date] = [],
+  with_excerpts: Bool = false,
+) -> Text {
   var lines = [summary(audit)] + warnings(audit, blank_days).map(warning => "Warning: {warning}")
   for status in Status.all {
     count = audit.findings.count(finding => finding.status == status)
@@ -19,7 +24,9 @@ pub fn as_text(audit: Audit, seal: Seal, blank_days: [Date] = []) -> Text {
       ruling = finding.history.ruling
       caption = seal.caption(ruling)
       lines.push("  {ruling.case}, {label(ruling, caption)}, issued {ruling.issued}")
-      for detail in parties(caption) + details(finding, audit, seal) { lines.push("    {detail}") }
+      for line in parties(caption) { lines.push("    {line}") }
+      if with_excerpts and seal.excerpt(ruling) is some(text) { lines.push("    Text: {text}") }
+      for detail in details(finding, audit, seal) { lines.push("    {detail}") }
     }
   }
 
