@@ -1534,3 +1534,57 @@ test "the help gives the option for excerpts, and errors are the same with it" w
     expect refused.exit_code == 2 and check(rows, "", options: "--excerpts") == refused
   })
 }
+
+table Piece | listed: Str  | shown: Str {
+  plain     | "réu"        | "réu"
+  capitals  | "CITE-se,"   | "CITE-se,"
+  dash      | "–"          | "–"
+  quoted    | "\"\"Já\"\"" | "\"Já\""
+  escape    | "\u{1b}[2J"  | "\u{fffd}[2J"
+  reversed  | "a\u{202e}b" | "a\u{fffd}b"
+  name      | "ZoéÁvila"   | "ZoéÁvila"
+}
+
+table Gap   | text: Str {
+  space     | " "
+  spaces    | " \t "
+  hard      | "\u{a0}"
+  wide      | "\u{3000}"
+  line      | "\n"
+  lines     | "\r\n\r\n"
+  page      | "\u{c}"
+  paragraph | "\u{2029}"
+}
+
+data Written { is_sealed: Bool, pieces: List<(Gap, Piece)> }
+type Writings = List<Written> where it.size <= 4
+
+test "the option adds to an entry just one line, of its own ruling's first words" (
+  writings: Writings,
+) with scenarios {
+  var rows: List<Text> = ["0,{case_a},05/03/2026,,Junte-se.,sim,Zoé Ávila"]
+  var expected: List<(Int, Text)> = []
+  for at, Written { is_sealed, pieces } in writings {
+    text = pieces.map(((gap, piece)) => "{gap.text}{piece.listed}").join("")
+    rows.push(
+      "{at + 1},{if is_sealed { case_a } else { case_b }},05/03/2026,,\"Item{at}{text}\",não,"
+    )
+    shown = pieces.first_items(11).map(((_, piece)) => " {piece.shown}").join("")
+    if is_sealed or shown.contains("Zoé") { continue }
+    expected.push((at + 1, "Item{at}{shown}{if pieces.size > 11 { " [...]" } else { "" }}"))
+  }
+
+  on_a_machine(() => {
+    edition = "Processo {case_b} - Vistos. Item1 réu."
+    plain = check([rows.join("\n")], edition)
+    var stdout = plain.stdout
+    for (id, excerpt) in expected {
+      heading = "ruling {id}, issued 2026-03-05\n"
+      stdout = stdout.replace(heading, "{heading}    Text: {excerpt}\n")
+    }
+
+    expect plain.stdout.count(", issued ") == rows.size
+    expect check([rows.join("\n")], edition, options: "--excerpts")
+      == CommandResult { ..plain, stdout }
+  })
+}

@@ -186,6 +186,18 @@ fn entries_in(text: Str) -> List<Entry>? {
   entries.sorted_by(entry => entry.0)
 }
 
+// Only an open case lists its parties. No order has more than twelve words.
+fn with_excerpts(text: Str, issued: [Issued]) -> Text {
+  var out = "", id = 0
+  for line in text.lines() {
+    out.add("{line}\n")
+    if line.cut_text(", ruling ").1 is some(rest) { id = rest.cut(',').0.to_int() else panic("id") }
+    if line.starts_with("    Parties: ") { out.add("    Text: {issued[id].order.text}\n") }
+  }
+
+  out
+}
+
 type Docket = List<Issued> where it.size <= 6
 type Notices = List<Printed> where it.size <= 10
 
@@ -228,11 +240,14 @@ fn compare_reports(
     )
     notices = if today % 2 == 0 { notices + found } else { found + notices }
 
-    text = report.as_text(audit.audit(rulings, editions, notices, rules), Seal.of(rulings))
+    checked = audit.audit(rulings, editions, notices, rules)
+    text = report.as_text(checked, Seal.of(rulings))
     expect not text.contains("Zoé") and not text.contains("Sigilo")
 
     cards = cards_for(issued, printed.filter(notice => notice.day <= today), court, style)
     expect entries_in(text) == cards.map(card => card.entry(court, today))
+    expect report.as_text(checked, Seal.of(rulings), with_excerpts: true)
+      == with_excerpts(text, issued)
   }
 }
 

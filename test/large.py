@@ -36,7 +36,7 @@ def publish(day, case, text, lawyers, title=""):
     editions[day] += [textwrap.fill(lines, 100) for lines in notice.split("|")]
 
 
-expected = {}
+expected, excerpts = {}, {}
 with open("list.csv", "w", encoding="utf-8") as rows:
     rows.write("id,case,issued,sealed,parties,lawyers,text\n")
     for n in range(RULINGS):
@@ -48,6 +48,8 @@ with open("list.csv", "w", encoding="utf-8") as rows:
         sealed, party = ("sim", "Maria Sigilo") if number % 10 == 1 else ("não", "Rui Melo")
         rows.write(f"{n},{case},{DAYS[at]}/03/2026,{sealed},{party},")
         rows.write(f"{lawyers[0]}/SP;{lawyers[1]}/SP,{text}\n")
+        if sealed == "não":
+            excerpts[n] = re.sub(r"^((\w+ ){12}).+", r"\1[...]", text)
 
         fate = expected[n] = rng.choice(FATES)
         if fate != "Never published":
@@ -63,7 +65,8 @@ with open("rules.json", "w") as rules:
     json.dump(RULES, rules)
 
 command = [os.environ["PROGRAM"], "--rules", "rules.json", "list.csv"]
-run = subprocess.run(command + [f"{day}.txt" for day in DAYS], capture_output=True, text=True)
+command += [f"{day}.txt" for day in DAYS]
+run = subprocess.run(command, capture_output=True, text=True)
 assert (run.returncode, run.stderr) == (1, ""), run.stderr
 assert "Sigilo" not in run.stdout
 
@@ -73,3 +76,9 @@ for section in run.stdout.split("\n\n")[1:]:
     found.update((int(n), title) for n in re.findall(r", ruling (\d+),", section))
 wrong = [(n, fate, found.get(n)) for n, fate in expected.items() if found.get(n) != fate]
 assert not wrong, wrong[:5]
+
+quoted = subprocess.run(command + ["--excerpts"], capture_output=True, text=True)
+assert (quoted.returncode, quoted.stderr) == (1, ""), quoted.stderr
+assert re.sub(r"    Text: .*\n", "", quoted.stdout) == run.stdout
+shown = re.findall(r", ruling (\d+),.*\n.*\n    Text: (.*)", quoted.stdout)
+assert {int(n): text for n, text in shown} == excerpts
