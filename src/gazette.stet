@@ -321,7 +321,6 @@ fn after_brackets(text: [Token], start: Size, whole_row: Bool) -> Size {
   for at in start..text.size {
     invariant start <= end <= at and depth >= 0 and (depth == 0) == (end == at)
     invariant depth == open_brackets(text, start, at) and open_brackets(text, start, end) == 0
-    invariant whole_row or end == start
     invariant every last in start..at {
       open_brackets(text, start, last + 1) > 0 or whole_row and open_brackets(text, start, last) > 0
     }

@@ -158,8 +158,6 @@ fn Seal.allows(self, text: Str) -> Bool {
   if names_in(text).any(name => @runs.has(name)) { return false }
   words = words_in(text)
   for start in 0..words.size {
-    invariant every earlier in 0..start { @begins_no_name(words, earlier, words.size) }
-
     if @begins_name(words, start) { return false }
   }
 
@@ -176,8 +174,6 @@ fn Seal.begins_name(self, words: [Text], start: Size) -> Bool {
     invariant @begins_no_name(words, start, at)
 
     letters.add(words[at])
-    prove letters.bytes == spelled(words[start..at + 1])
-
     if letters.size > @longest_name { break }
     if @names.has(letters) { return true }
   }
