@@ -241,13 +241,19 @@ and `não`), and measuring a close fit, are only tested.
 - The effective date is that of the notice that stands or, if corrections don't restart it, of the
   first complete one since the ruling's last withdrawal.
 
-**Sealed names.** The compiler lets an id, a party or a file's name into the report only through the
-seal, and a ruling's or a notice's words not at all. It's proved that:
+**Sealed names.** The compiler lets an id, a party, a ruling's words or a file's name into the report
+only through the seal, and a notice's words not at all. It's proved that:
 - A run prints only the report, and its seal knows every sealed case and all their listed parties.
-- A sealed case is shown with no parties, and no id with a letter in it.
-- No run of words in an open case's id, its line of parties or a file's name spells a sealed party as
-  the list gives it. Dividing text into words without their accents and capitals is only tested, and
-  so is finding the names inside an entry such as `Espólio de Ana Lima`.
+- A sealed case is shown with no parties, no excerpt, and no id with a letter in it.
+- No run of words in an open case's id, its line of parties, its excerpt or a file's name spells a
+  sealed party as the list gives it. Dividing text into words without their accents and capitals is
+  only tested, and so is finding the names inside an entry such as `Espólio de Ana Lima`, and those
+  that an excerpt shortens or cuts off.
+
+**Excerpts.** It's proved that none is made without `--excerpts`, and that any that the seal gives for
+a ruling is made from that ruling's text alone, with no line break or other control character. It's
+only tested that it has the right words, that it's shown under its ruling unless a sealed name is in
+the way, and that the option changes nothing else.
 
 **Reading** is proved only in part, and only once the text is divided into words, marks and numbers.
 - When a notice is ended, it keeps its text down to its last line that ends in a full stop, whatever
@@ -263,7 +269,7 @@ seal, and a ruling's or a notice's words not at all. It's proved that:
   correction, it counts all those before any case number.
 - A notice that isn't a correction, and whose heading was read as a list of lawyers, is marked as
   having words that may be the next notice's if it has such a number outside the brackets that
-  directly follow that heading.
+  directly follow that heading. That a number inside them is spared is only tested.
 
 **Only tested** are the rest of the reading (the list, numbers, plain letters, dates, headings,
 fitting forms and refusing bad ones, lawyers' labels, sentences' ends, titles, corrections, and how
@@ -277,7 +283,7 @@ including that it gives each finding once with its status and date.
 - A heading has to give the same cases and lawyers wherever its lines or pages break, under six forms.
 - Drawn notices have to read back as they were written, in three layouts. Other tests draw titles,
   text under the lawyers, brackets, quotes, hyphens, unlisted headings, and line and page breaks.
-- The report has to be the same whatever a sealed party is called.
+- The report has to be the same whatever a sealed party is called, with excerpts or without.
 - The built program is run on 30,000 rulings, which takes it a few seconds, and on a notice that
   lists 150,000 cases or lawyers, both with forms and without.
 
