@@ -52,7 +52,7 @@ pub fn read(text: Str, plain_letters: [Text] = []) -> List<Ruling> {
 }
 
 fn read_rows(text: Str, plain_letters: [Text]) -> List<Ruling> {
-  var rows = csv.named_reader(text, csv.guess_separator(text))
+  var rows = csv.named_reader(text, separator_of(text))
   rows.rename_columns(name => standard_name(name))
   if Column.all.first_where(column => not rows.names.has(column.name)) is some(missing) {
     fail Problem.missing_column(missing)
@@ -71,6 +71,19 @@ fn read_rows(text: Str, plain_letters: [Text]) -> List<Ruling> {
 
   divide_alike(edit rulings)
   rulings
+}
+
+// The lines of a ruling in quotes can mislead the guess, so the header has the last word.
+fn separator_of(text: Str) -> csv.Separator {
+  guess = csv.guess_separator(text)
+  candidates: List<csv.Separator> = [guess, ',', ';']
+  candidates.first_where(separator => has_every_column(text, separator)) else guess
+}
+
+fn has_every_column(text: Str, separator: csv.Separator) -> Bool {
+  rows = csv.named_reader(text, separator) catch _ { return false }
+  names = rows.names.map(name => standard_name(name))
+  Column.all.all(column => names.has(column.name))
 }
 
 // A case's rulings compete for a notice by their numbers of words, so "Procurador-Geral" in one

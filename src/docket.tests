@@ -26,6 +26,17 @@ test "a list may be in English or Portuguese, with any other columns" {
   expect ruling.wording.has(Wording.of("vistos cite-se"))
 }
 
+test "the lines of a ruling in quotes don't change the list's separator" {
+  words = each(
+    "Item0 \t a\r\n\r\nb \t –\r\n\r\nc \t réu\r\n\r\nCITE-se, \t –",
+    "Determino: a) cite-se;\nb) intime-se;\nc) oficie-se;\nd) anote-se; e arquive-se.",
+    "Cite-se, já\nIntime-se, já\nOficie-se, já\nAnote-se, já",
+  )
+  list = "{header}no,,7,{case_a},2026-03-02,,WORDS\n".replace(",", each(",", ";"))
+  expect read(list.replace("WORDS", "\"{words}\"")).map(ruling => ruling.identity)
+    == [Identity("7", "", false, words)]
+}
+
 test "a mistake in the list is refused, with its line and column" {
   expect read("") fails :missing_column(:id)
   expect read("id,case,issued,text\n") fails :missing_column(:lawyers)
