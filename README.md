@@ -218,37 +218,44 @@ none, so that a reprint gives the effective date:
 - Once a withdrawal has sent a ruling to a clerk, neither it nor an earlier notice stands for it.
 - A notice that was read as having `sem efeito a publicação` stands only for a ruling with those words.
 
-The next three are proved for `complete_percent` of 100, the default, and only tested below that. A
-ruling's *own* notice has its case in the heading, came out once it was issued, has it word for word,
-and fits each of the case's other rulings less well. What counts as the same word (capitals, hyphens
-and `não`), and measuring a close fit, are only tested.
-- The notice that stands has the ruling word for word, beginning among the words that were read as
-  surely that notice's. If the ruling ends in a full stop, that copy doesn't go straight on. For an
-  erratum, it's enough that another of the ruling's notices has such a copy. Reading whether a ruling
-  ends in a full stop, and where a sentence goes straight on, is only tested.
-- One ruling's own notice, unless it's an erratum, publishes another only by a copy that shares no
-  word with any copy of the first.
-- A ruling with its own notice is never called never published or not due yet. If that notice is a
-  correction, with no case number after its lawyers, it's always paired with the ruling. That it
-  then stands, and doesn't go to a clerk, is only tested.
+**Wording** is proved for `complete_percent` of 100, the default, and only tested below that. What
+counts as the same word (capitals, hyphens, dates and `não`), where a sentence ends, and measuring a
+close match are only tested.
+- The notice that stands has the ruling word for word, beginning in what was read as surely that
+  notice's text. If the ruling ends in a full stop, the notice's sentence doesn't go straight on.
+  An erratum needn't repeat the ruling, if another of the ruling's notices has it that way.
+- A notice that belongs to one ruling publishes a second only if it prints the two separately,
+  without overlap. This isn't proved of errata.
+- If a notice belongs to a ruling, that ruling isn't called "Never published" or "Not due yet". If
+  it's a correction, with no case number after its lawyers, it's always paired with that ruling.
+  That it then stands, and doesn't go to a clerk, is only tested.
+
+A notice *belongs* to a ruling if it has the case in its heading, came out once the ruling was issued,
+has it word for word, and scores higher for it than for the case's other rulings. A ruling's score is
+its words found less its words missing. So being printed word for word isn't enough: a short ruling
+can lose its notice, or its correction, to a longer one that's only a close match.
 
 **Dates** are proved, given the dates that were read.
 - A business day is any but a weekend, a holiday or a day in a recess, and counting them counts
   exactly the number asked for.
 - An edition counts as published `publication_lag` business days after it came out.
-- A ruling with no match is never published if `days_to_publish` business days had passed by the
-  latest edition, and otherwise it's not due yet.
+- A ruling with no match is called "Never published" if `days_to_publish` business days had passed
+  by the latest edition, and otherwise "Not due yet".
 - The effective date is that of the notice that stands or, if corrections don't restart it, of the
   first complete one since the ruling's last withdrawal.
 
 **Sealed names.** The compiler lets an id, a party, a ruling's words or a file's name into the report
-only through the seal, and a notice's words not at all. It's proved that:
-- A run prints only the report, and its seal knows every sealed case and all their listed parties.
+only through one filter, the seal, and a notice's words not at all. Of the list as it was read, it's
+proved that:
+- The seal knows every sealed case, and each entry under its `parties`.
+- A run with no error prints only the report. An error gives its file's name unfiltered.
 - A sealed case is shown with no parties, no excerpt, and no id with a letter in it.
-- No run of words in an open case's id, its line of parties, its excerpt or a file's name spells a
-  sealed party as the list gives it. Dividing text into words without their accents and capitals is
-  only tested, and so is finding the names inside an entry such as `Espólio de Ana Lima`, and those
-  that an excerpt shortens or cuts off.
+- A sealed party's *whole entry* is never spelled out in a file's name, or in an open case's id,
+  parties or excerpt.
+
+Hiding a name that's just a part of its entry is only tested. It works for `Espólio de Ana Lima`, but
+can fail for `Apelante Ana Lima`, so list bare names. Also only tested are reading the list's
+encoding, ignoring accents and capitals, and finding a name that an excerpt shortens or cuts off.
 
 **Excerpts.** It's proved that none is made without `--excerpts`, and that any that the seal gives for
 a ruling is made from that ruling's text alone, with no line break or other control character. It's
@@ -262,14 +269,15 @@ the way, and that the option changes nothing else.
   lawyers' label or registration after it.
 - A line that's taken for a notice's text runs on if it ends in a comma or a colon, or has such a
   bracket and none closes after it, unless it ends with lawyers or a correction's title follows.
+  That a heading under such a line is then just a citation is only tested.
 - If any form has `{lawyers}`, a notice counts just the registrations in what was read as its
   heading. So a ruling is published only if that names every lawyer that it requires.
-- Otherwise a notice counts only registrations that are in its own text, and none after a case number
-  that follows a registration, other than its own in what was read as an inner heading. If it isn't a
-  correction, it counts all those before any case number.
-- A notice that isn't a correction, and whose heading was read as a list of lawyers, is marked as
-  having words that may be the next notice's if it has such a number outside the brackets that
-  directly follow that heading. That a number inside them is spared is only tested.
+- Otherwise a notice counts only the registrations in its own text, and stops at the first case number
+  that follows one. Unless it's a correction, it counts all those before any case number.
+- Under a heading that lists lawyers, a case number marks the notice as having words that may be the
+  next notice's, unless it's in the brackets straight after the heading. That such a number is
+  spared is only tested, and so is this whole rule for corrections.
+- The last two rules leave out the notice's own number, in what was read as an inner heading.
 
 **Only tested** are the rest of the reading (the list, numbers, plain letters, dates, headings,
 fitting forms and refusing bad ones, lawyers' labels, sentences' ends, titles, corrections, and how
@@ -288,4 +296,5 @@ including that it gives each finding once with its status and date.
   lists 150,000 cases or lawyers, both with forms and without.
 
 The tests' gazettes are made up, so try a real edition before relying on it. Layouts in which
-one text precedes a list of separate entries aren't understood.
+one text precedes a list of separate entries aren't understood. [REVIEWS.md](REVIEWS.md) has the
+bugs that a review found in the parts that are only tested.
