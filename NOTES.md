@@ -1,8 +1,7 @@
 # Notes
 
 ## Open questions about the spec
-- May a sealed case have an excerpt? It's given none, under rule 6: its text may name a party by a first name alone, or one that the list leaves out.
-- What should an open case show if its excerpt would have a sealed name? It gets no "Text:" line, under rule 6. Nothing says why, but a reader who has the ruling could guess that it names a sealed party.
+None.
 
 ## Rules that must always hold
 1. A notice never matches a ruling that was issued after it.
@@ -100,7 +99,8 @@ Sealed cases
 - A sealed name is also left out where it's an open case's party, or is in an id or a file's name. An open case's parties show no sign of the omission. If neighboring parties together spell a sealed name, none of that ruling's parties is shown.
 - A sealed name is a party as the list gives it, the same without a label ("Ré:") or a bracket, or two or more words in it that marks or a role ("Espólio de") set off. It may be in any script, and capitals alone may set it off, as in "despachoAnaLima". A name that's shortened or spelled differently may not be recognized.
 - An open case's party is also left out if its name is two to ten words in a row of a sealed entry, whatever stands around them. So a sealed "Ana Lima Souza" hides an open "Ana Lima".
-- An open case's excerpt is left out if a sealed name begins in it, even one that ends after the twelfth word. A name that begins later costs it nothing.
+- A sealed case has no excerpt, since its text may name a party by a first name alone, or one that the list leaves out.
+- An open case's excerpt is left out, with no mark, if a sealed name begins in it, even one that ends after the twelfth word. A name that begins later costs it nothing.
 - In an excerpt, two to ten words in a row of a sealed entry count as a name too, unless they begin or end with a role or a word such as "da". So a sealed "Ana Lima da Silva" hides "Intime-se Ana Lima hoje", but not "Intime-se Rui da Silva".
 - Ordinary words can spell a sealed name, so a party listed as "D. O. S." hides each excerpt that has "dos".
 - The report quotes a ruling only in its excerpt, and never the gazette. An error quotes neither, but gives its file's name as it was typed, even if that has a sealed name.
