@@ -878,17 +878,22 @@ test "the court's phrases make a withdrawal, but not as a ruling's own words" wi
   })
 }
 
-// Runs the command on the rows of a list, and on daily editions from 3 March.
-fn check_court(rules: Str, rows: Str, editions: [Str], options: Str = "") -> CommandResult {
-  var command = "{options} --rules rules.json list.csv"
+// Runs the command on the rows of a list, and on the editions that `arguments` names.
+fn check_files(rules: Str, rows: Str, arguments: Str) -> CommandResult {
   write_file("rules.json", rules)
   write_file("list.csv", "id,case,issued,sealed,parties,lawyers,text\n{rows}\n")
+  run_command("--rules rules.json list.csv {arguments}")
+}
+
+// The same, on daily editions from 3 March.
+fn check_court(rules: Str, rows: Str, editions: [Str], options: Str = "") -> CommandResult {
+  var arguments = "{options}"
   for at, edition in editions {
     write_file("{march(at + 3)}.txt", "Disponibilização: 0{at + 3}/03/2026\n{edition}\n")
-    command.add(" {march(at + 3)}.txt")
+    arguments.add(" {march(at + 3)}.txt")
   }
 
-  run_command(command)
+  check_files(rules, rows, arguments)
 }
 
 test "a plain letter is dropped in the list and the gazette, and no other is" with scenarios {
@@ -1586,5 +1591,47 @@ test "the option adds to an entry just one line, of its own ruling's first words
     expect plain.stdout.count(", issued ") == rows.size
     expect check([rows.join("\n")], edition, options: "--excerpts")
       == CommandResult { ..plain, stdout }
+  })
+}
+
+test "a sealed name stays out, whatever stands beside it and with or without its da"
+    with scenarios {
+  on_a_machine(() => {
+    write_file(
+      "Clara Nunes Prado.txt",
+      """
+        Disponibilização: 30/03/2026
+        Processo {case_b} - Cite-se o réu. - ADV: {ana}
+        Processo {case_a} - Intime-se Maria Silva para pagar as custas. - ADV: {ana}
+        Processo {case_c} - {grant} - ADV: {ana}
+        """,
+    )
+    result = check_files(
+      `{"days_to_publish": 1}`,
+      """
+        1,{case_b},2026-03-27,sim,"Apelante Clara Nunes Prado; Agravado Ivo Rocha; Maria da Silva; Davi Reis, criado pela tia Lia Torres Reis",OAB/SP 111111,Cite-se o réu.
+        2,{case_a},2026-03-27,não,Rui Melo; Apelada Clara Nunes Prado; Agravante Ivo Rocha; Lia Torres Reis ME; Eva Nunes Prado,OAB/SP 111111,Intime-se Maria Silva para pagar as custas.
+        3,{case_c},2026-03-27,não,Rui Melo,OAB/SP 111111,{grant}
+        """,
+      "--excerpts 'Clara Nunes Prado.txt'",
+    )
+    expect result == CommandResult {
+      stdout: """
+        Checked 3 rulings against 1 edition (2026-03-30). Needing action: 0.
+
+        Published (3)
+          {case_b}, ruling 1, issued 2026-03-27
+            Sealed case.
+            Effective 2026-03-31, by the notice of 2026-03-30 (line 2).
+          {case_a}, ruling 2, issued 2026-03-27
+            Parties: Rui Melo; Eva Nunes Prado
+            Effective 2026-03-31, by the notice of 2026-03-30 (line 3).
+          {case_c}, ruling 3, issued 2026-03-27
+            Parties: Rui Melo
+            Text: {grant}
+            Effective 2026-03-31, by the notice of 2026-03-30 (line 4).
+
+        """,
+    }
   })
 }
