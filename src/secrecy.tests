@@ -153,3 +153,115 @@ test "an excerpt shows a control character as a party's name does" {
   expect excerpt_beside("", text) == "Eva\u{fffd}Sá"
   expect captions([listed(case_a, "1", text, false)])[0].parties == "Eva\u{fffd}Sá"
 }
+
+// Whether a text is shown as an open case's id, party and excerpt, and as a file's name.
+fn shown_beside(sealed: Str, text: Str) -> List<Bool> {
+  open = Ruling {
+    ..ruling(2, "Cite-se.", case: case_b),
+    identity: Identity(text, text, false, text),
+  }
+
+  seal = Seal.of([listed(case_a, "1", sealed, true), open])
+  caption = seal.caption(open)
+  [caption.id, caption.parties, seal.excerpt(open), seal.file_name(FileName(text))].map(
+    shown => shown is not none
+  )
+}
+
+const nowhere = [false, false, false, false]
+const everywhere = [true, true, true, true]
+
+table Link | text: Str {
+  absent   | " "
+  de       | " de "
+  da       | " da "
+  do       | " DO "
+  das      | " das "
+  dos      | " Dos "
+}
+
+// The words of a name, with whatever links are drawn between them.
+fn linked(words: [Str], drawn: [Link]) -> Text {
+  var name = "{words[0]}"
+  for at, word in words[1..] { name.add("{(drawn.get(at) else :absent).text}{word}") }
+  name
+}
+
+type Neighbor = apelante | tia | curadora | menor | por | e | x | ltda
+
+fn among(name: Str, neighbors: (List<Neighbor>, List<Neighbor>)) -> Text {
+  (left, right) = neighbors
+  "{left.map(word => word.name).join(" ")} {name} {right.map(word => word.name).join(" ")}".trim()
+}
+
+test "three words in a row of a sealed name are shown nowhere, whatever is around or between them" (
+  listed_links: List<Link>,
+  shown_links: List<Link>,
+  in_entry: (List<Neighbor>, List<Neighbor>),
+  in_text: (List<Neighbor>, List<Neighbor>),
+) {
+  name = each(
+    ["Clara", "Nunes", "Prado", "Sá", "Reis"],
+    ["Clara", "N.", "P.", "S.", "Reis"],
+    ["Анна", "Мария", "Ивановна", "Петрова", "Ким"],
+  )
+  start = each(0..3)
+  text = among(linked(name[start..start + 3], shown_links), (in_text.0.first_items(5), in_text.1))
+  expect shown_beside(among(linked(name, listed_links), in_entry), text) == nowhere
+}
+
+test "so they are if they're run together, with the list's links or none" (links: List<Link>) {
+  name = linked(["Lia", "Torres", "Reis"], links)
+  text = each(name, "Lia Torres Reis").replace(" ", "").lower_ascii()
+  expect shown_beside("Davi, criado pela tia {name} Melo", "dje-{text}.txt") == nowhere
+}
+
+test "a name is the same with any links or none, and they aren't among its three words" (
+  listed_links: List<Link>,
+  shown_links: List<Link>,
+) {
+  sealed = linked(["Maria", "Silva"], listed_links)
+  expect shown_beside(sealed, "Ouça {linked(["Maria", "Silva"], shown_links)} hoje") == nowhere
+  expect shown_beside(sealed, linked(["Eva", "Silva"], listed_links)) == everywhere
+
+  // Two words are enough to leave out an excerpt.
+  longer = linked(["Clara", "Nunes", "Prado"], listed_links)
+  expect shown_beside(longer, linked(["Eva", "Nunes", "Prado"], shown_links))
+    == [true, true, false, true]
+}
+
+test "a role sets off a name of two words" {
+  role = each(
+    "Mãe",
+    "Pai",
+    "Apelante",
+    "Apelado",
+    "Apelada",
+    "Agravante",
+    "Agravado",
+    "Agravada",
+    "Recorrente",
+    "Recorrido",
+    "Recorrida",
+    "Reclamante",
+    "Reclamado",
+    "Reclamada",
+    "Embargante",
+    "Embargado",
+    "Embargada",
+  )
+  sealed = each("{role} Ivo Rocha", "Ivo Rocha {role}", "{role} dos Ivo da Rocha")
+  expect shown_beside(sealed, "Ivo Rocha ME") == nowhere
+  expect shown_beside(sealed, "{role} Ivo Melo") == everywhere
+}
+
+test "less than three words of a sealed name hide no stranger" {
+  (sealed, open) = each(("De Paula", "Paula Reis"), ("A. N. A. P.", "Ana Reis"))
+  expect shown_beside(sealed, open) == everywhere
+  expect shown_beside("Иван Петров", "Мария Сидорова") == [true, true, false, true]
+}
+
+test "three words that are mostly roles leave out a party, but not an excerpt" {
+  expect shown_beside("Davi, menor representado por sua mãe Lia", "Ivo representado por sua mãe")
+    == [false, false, true, false]
+}
