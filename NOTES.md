@@ -22,6 +22,7 @@ None.
 16. Without `heading_forms`, `inner_headings` and `plain_letters`, nothing that they bring changes a report.
 17. `--excerpts` only adds its "Text:" lines. The rest of the report, and the exit code, are the same without it.
 18. An excerpt comes only from its own ruling's text, and never takes more than one line.
+19. Three words in a row of a sealed party's name never appear in the report. "De", "da", "do", "das" and "dos" aren't counted. README.md says when a word is taken for a role instead.
 
 ## Other rules
 Dates
@@ -98,6 +99,8 @@ Sealed cases
 - A sealed ruling whose id has letters is shown by its line in the list.
 - A sealed name is also left out where it's an open case's party, or is in an id or a file's name. An open case's parties show no sign of the omission. If neighboring parties together spell a sealed name, none of that ruling's parties is shown.
 - A sealed name is a party as the list gives it, the same without a label ("Ré:") or a bracket, or two or more words in it that marks or a role ("Espólio de") set off. It may be in any script, and capitals alone may set it off, as in "despachoAnaLima". A name that's shortened or spelled differently may not be recognized.
+- A name is the same with or without "de", "da", "do", "das" and "dos", if two words are left. So a sealed "Maria da Silva" hides "Maria Silva", but "De Paula" doesn't hide "Paula Reis".
+- Of three words in a row, each initial is one, and so is each part of "D'Ávila" or "McDonald". They're found where they're run together too, as in "liatorresreis.txt", unless two of them are initials or roles.
 - An open case's party is also left out if its name is two to ten words in a row of a sealed entry, whatever stands around them. So a sealed "Ana Lima Souza" hides an open "Ana Lima".
 - A sealed case has no excerpt, since its text may name a party by a first name alone, or one that the list leaves out.
 - An open case's excerpt is left out, with no mark, if a sealed name begins in it, even one that ends after the twelfth word. A name that begins later costs it nothing.

@@ -99,6 +99,24 @@ date's slash. For headings of another shape, see [Other courts' layouts](#other-
 
 [NOTES.md](NOTES.md) has the finer rules, and the open questions.
 
+## Sealed names
+A party, an id or a file's name is left out if it has a sealed name, or shares three words in a row
+with an entry under a sealed case's `parties`. `De`, `da`, `do`, `das` and `dos` are ignored. So
+`Apelante Clara Nunes Prado` hides `Apelada Clara Nunes do Prado`, but not `Eva Nunes Prado`.
+
+A shorter name inside an entry is found if marks or a role set it off. The roles are `autor`,
+`autora`, `réu`, `ré`, `mãe`, `pai`, `menor`, `espólio`, `herdeiros`, `por`, `Sr`, `Sra`, `Dr`, `Dra`,
+`CPF`, `CNPJ`, `requerente`, `exequente`, `apelante`, `agravante`, `recorrente`, `reclamante` and
+`embargante`, those seven's opponents in either gender, `representado` and `assistido` and their
+feminines. Text can't settle every role, so **list bare names**:
+- Any other role, such as `tia`, `curador` or the plural `apelantes`, is taken for part of the name.
+  So `Curador Ivo Rocha` hides an open `Ivo Rocha`, but not `Ivo Rocha ME` or `Ivo Rocha.txt`.
+- A name of one word isn't set off by a role alone, as in `Apelante Petrobras`.
+- A word of a name that's also a role, such as the surname `Pai`, is taken for the role. An excerpt
+  may show three words of an entry if two are roles, as in `representado por sua`.
+- Three words needn't be a name. A stranger who's also listed as `menor representado por …` is left
+  out too.
+
 ## Other courts' layouts
 | The gazette has | Rules |
 |-|-|
@@ -252,10 +270,12 @@ proved that:
 - A sealed case is shown with no parties, no excerpt, and no id with a letter in it.
 - A sealed party's *whole entry* is never spelled out in a file's name, or in an open case's id,
   parties or excerpt.
+- No file's name, id or line of parties has three words in a row of a sealed entry. Nor has an
+  excerpt, unless two of them are roles.
 
-Hiding a name that's just a part of its entry is only tested. It works for `Espólio de Ana Lima`, but
-can fail for `Apelante Ana Lima`, so list bare names. Also only tested are reading the list's
-encoding, ignoring accents and capitals, and finding a name that an excerpt shortens or cuts off.
+Dividing text into those words, with no accents or capitals and without `de`, `da`, `do`, `das` and
+`dos`, is only tested. So are hiding two words of an entry, or three that are run together, reading
+the list's encoding, and finding a name that an excerpt shortens or cuts off.
 
 **Excerpts.** It's proved that none is made without `--excerpts`, and that any that the seal gives for
 a ruling is made from that ruling's text alone, with no line break or other control character. It's

@@ -28,7 +28,8 @@ pub type Seal {
   cases: Set<CaseNumber>,
   names: Set<Text>,
   longest_name: Size,
-  runs: Set<Text>,  // the runs of words in sealed entries, any of which may be a name
+  runs: Set<Text>,       // the runs of words in sealed entries, any of which may be a name
+  triples: Set<Triple>,  // each three words in a row of a sealed entry
 }
   claim every name in @names { name.size <= @longest_name }
 
@@ -37,9 +38,15 @@ pub spec fn Seal.covers(self, rulings: [Ruling]) -> Bool {
   every ruling in rulings {
     (if ruling.identity.is_sealed { @cases.has(ruling.case) })
       and if @cases.has(ruling.case) {
-        every party in ruling.identity.parties { @names.has(letters_of(party)) }
+        every party in ruling.identity.parties { @knows(party) }
       }
   }
+}
+
+spec fn Seal.knows(self, party: Str) -> Bool {
+  opaque
+
+  @names.has(letters_of(party)) and every triple in triples_in(party) { @triples.has(triple) }
 }
 
 // Whether no run of these words spells a sealed name.
@@ -54,6 +61,10 @@ spec fn Seal.begins_no_name(self, words: [Text], start: Int, limit: Int) -> Bool
   }
 }
 
+spec fn Seal.shares_no_triple(self, text: Str) -> Bool {
+  every triple in triples_in(text) { not @triples.has(triple) }
+}
+
 spec fn spelled(words: [Text]) -> [u8] { words.flat_map(word => word.bytes) }
 
 // One sealed ruling seals its whole case.
@@ -65,10 +76,28 @@ pub fn Seal.of(rulings: [Ruling]) -> Seal {
     if ruling.identity.is_sealed { cases.add(ruling.case) }
   }
 
-  sealed = rulings.filter(ruling => cases.has(ruling.case))
-  names = sealed.flat_map(ruling => ruling.identity.parties.flat_map(party => names_in(party)))
+  Seal.of_parties(cases, parties_in(rulings, cases))
+}
+
+fn parties_in(rulings: [Ruling], cases: Set<CaseNumber>) -> List<Text> {
+  claim every ruling in rulings {
+    if cases.has(ruling.case) {
+      every party in ruling.identity.parties { result.has(party) }
+    }
+  }
+
+  rulings.filter(ruling => cases.has(ruling.case)).flat_map(ruling => ruling.identity.parties)
+}
+
+fn Seal.of_parties(cases: Set<CaseNumber>, parties: [Text]) -> Seal {
+  claim identical(result.cases, cases)
+  claim every party in parties { result.knows(party) }
+
+  names = parties.map(party => letters_of(party))
+    + parties.flat_map(party => names_in(party) + spelled_triples(party))
   longest_name = names.map(name => name.size).max() else 0
-  Seal { cases, names: Set.of(names), longest_name, runs: runs_in(sealed) }
+  triples = Set.of(parties.flat_map(party => triples_in(party)))
+  Seal { cases, names: Set.of(names), longest_name, runs: runs_in(parties), triples }
 }
 
 // What the report may say about a ruling, exactly as it's printed.
@@ -83,9 +112,12 @@ pub fn Seal.caption(self, ruling: Ruling) -> Caption {
       }
   }
 
-  // Nothing that's printed for an open case has a sealed name in it.
-  claim if not @cases.has(ruling.case) and result.id is some(id) { @is_clean(words_in(id)) }
-  claim if result.parties is some(names) { @is_clean(words_in(names)) }
+  // Nothing that's printed for an open case has a sealed name in it, or three words of its entry.
+  claim if not @cases.has(ruling.case) and result.id is some(id) {
+    @is_clean(words_in(id)) and @shares_no_triple(id)
+  }
+
+  claim if result.parties is some(names) { @is_clean(words_in(names)) and @shares_no_triple(names) }
 
   identity = ruling.identity
   if @cases.has(ruling.case) {
@@ -95,7 +127,7 @@ pub fn Seal.caption(self, ruling: Ruling) -> Caption {
   }
 
   // A line break in a name divides it between two parties, so they're checked together too.
-  parties = identity.parties.filter(party => @allows(party))
+  parties = identity.parties.filter(party => @allows(party) and not @has_triple(party))
   Caption {
     id: @quote(identity.id),
     parties: if parties.is_empty() { none } else { @quote(parties.join("; ")) },
@@ -107,6 +139,9 @@ pub fn Seal.caption(self, ruling: Ruling) -> Caption {
 pub fn Seal.excerpt(self, ruling: Ruling) -> Text? {
   claim if @cases.has(ruling.case) { result is none }
   claim if result is some(line) { @is_clean(words_in(line)) }
+  claim if result is some(line) {
+    every triple in triples_in(line) { not (@triples.has(triple) and may_be_name(triple)) }
+  }
 
   // It's its own ruling's, and nothing in it can break a line.
   claim if result is some(line) {
@@ -116,13 +151,19 @@ pub fn Seal.excerpt(self, ruling: Ruling) -> Text? {
 
   if @cases.has(ruling.case) { return none }
   excerpt = Excerpt.of(ruling.identity.text)
-  if @has_part_of_name(excerpt) { none } else { @quote(excerpt.line()) }
+  line = printf.replace_control_chars(excerpt.line())
+  shown = words_in(excerpt.beginning)
+  rest = words_in(excerpt.rest)
+  is_hidden = not @allows(line)
+    or triples_in(line).any(triple => @triples.has(triple) and may_be_name(triple))
+    or @has_part_of_name(shown, rest)
+    or @has_part_of_name(without_links(shown), without_links(rest))
+  if is_hidden { none } else { line }
 }
 
 // An excerpt may end in the middle of a name, and nothing in a sentence sets a shortened one off.
-fn Seal.has_part_of_name(self, excerpt: Excerpt) -> Bool {
-  shown = words_in(excerpt.beginning)
-  words = shown + words_in(excerpt.rest)
+fn Seal.has_part_of_name(self, shown: [Text], rest: [Text]) -> Bool {
+  words = shown + rest
   for start in 0..shown.size {
     if @begins_name(words, start) { return true }
     if is_beside_names(words[start]) { continue }
@@ -137,15 +178,17 @@ fn Seal.has_part_of_name(self, excerpt: Excerpt) -> Bool {
 }
 
 pub fn Seal.file_name(self, file: FileName) -> Text? {
-  claim if result is some(name) { @is_clean(words_in(name)) }
+  claim if result is some(name) { @is_clean(words_in(name)) and @shares_no_triple(name) }
 
   @quote(file.text)
 }
 
 fn Seal.quote(self, text: Str) -> Text? {
   printed = printf.replace_control_chars(text)
-  if @allows(printed) { printed } else { none }
+  if @allows(printed) and not @has_triple(printed) { printed } else { none }
 }
+
+fn Seal.has_triple(self, text: Str) -> Bool { triples_in(text).any(triple => @triples.has(triple)) }
 
 fn is_only_numbers(id: Str) -> Bool {
   id.bytes.all(byte => byte is '0'..='9' | '.' | '-' | '/' | ' ')
@@ -157,11 +200,18 @@ fn Seal.allows(self, text: Str) -> Bool {
 
   if names_in(text).any(name => @runs.has(name)) { return false }
   words = words_in(text)
+  not @has_name(words)
+    and not (words.any(word => is_link(word)) and @has_name(without_links(words)))
+}
+
+fn Seal.has_name(self, words: [Text]) -> Bool {
+  claim result or @is_clean(words)
+
   for start in 0..words.size {
-    if @begins_name(words, start) { return false }
+    if @begins_name(words, start) { return true }
   }
 
-  true
+  false
 }
 
 fn Seal.begins_name(self, words: [Text], start: Size) -> Bool {
@@ -183,8 +233,14 @@ fn Seal.begins_name(self, words: [Text], start: Size) -> Bool {
 
 const not_letters = ascii_set_where(c => not c.is_letter())
 
-fn words_in(text: Str) -> List<Text> {
-  folded(split_at_capitals(text))
+// Each letter of another script is a word of its own, since some scripts have no spaces.
+fn words_in(text: Str) -> List<Text> { words_of(text, letter_gap: " ") }
+
+// Words that are to be counted have to stay whole, in any script.
+fn whole_words_in(text: Str) -> List<Text> { words_of(text, letter_gap: "") }
+
+fn words_of(text: Str, letter_gap: Str) -> List<Text> {
+  folded(split_at_capitals(text), letter_gap)
     .split_in(not_letters)
     .filter(word => not word.is_empty())
     .map(word => copy word)
@@ -207,14 +263,13 @@ fn letters_of(text: Str) -> Text { words_in(text).join("") }
 
 const first_non_latin = '\u{370}'
 
-// Drops capitals, accents and typography. A letter of another script is kept as a word of its own,
-// since some scripts have no spaces.
-fn folded(text: Str) -> Text {
+// Drops capitals, accents and typography. A letter of another script is kept, between two gaps.
+fn folded(text: Str, letter_gap: Str = " ") -> Text {
   if text.is_ascii() { return text.lower_ascii() }
   var kept = ""
   for char in unicode.nfkd(text).chars {
     is_foreign = char >= first_non_latin and unicode.is_letter(char)
-    kept.add(if is_foreign { " {char} " } else { plain.to_ascii("{char}") })
+    kept.add(if is_foreign { "{letter_gap}{char}{letter_gap}" } else { plain.to_ascii("{char}") })
   }
 
   unicode.fold_simple(kept)
@@ -227,29 +282,38 @@ const brackets = ascii_set("([")
 const roles: List<Text> = [
   "autor", "autora", "reu", "re", "requerente", "requerido", "requerida", "menor", "espolio",
   "representado", "representada", "assistido", "assistida", "por", "exequente", "executado",
-  "executada", "herdeiros", "sr", "sra", "dr", "dra", "cpf", "cnpj",
+  "executada", "herdeiros", "sr", "sra", "dr", "dra", "cpf", "cnpj", "mae", "pai",
+  "apelante", "apelado", "apelada", "agravante", "agravado", "agravada", "recorrente", "recorrido",
+  "recorrida", "reclamante", "reclamado", "reclamada", "embargante", "embargado", "embargada",
 ]
 
-// With such a word at either end, a run such as "da Silva" or "espólio de" is nobody's name.
-fn is_beside_names(word: Str) -> Bool {
-  word is "de" | "da" | "do" | "das" | "dos" | "e" or roles.has(word)
+// "Maria da Silva" and "Maria Silva" are one name.
+fn is_link(word: Str) -> Bool { word is "de" | "da" | "do" | "das" | "dos" }
+
+fn without_links(words: [Text]) -> List<Text> { words.filter(word => not is_link(word)) }
+
+// A name's letters, with its links and without them. "De Paula" isn't every Paula, though.
+fn spellings_of(name: [Text]) -> List<Text> {
+  bare = without_links(name)
+  if 2 <= bare.size < name.size { [name.join(""), bare.join("")] } else { [name.join("")] }
 }
+
+// With such a word at either end, a run such as "da Silva" or "espólio de" is nobody's name.
+fn is_beside_names(word: Str) -> Bool { is_link(word) or word == "e" or roles.has(word) }
 
 // A party as it's listed, the same without its label or bracket, and any full names inside it, as
 // in "Autora: Ana Lima x Rui Lima (menor)".
 fn names_in(party: Str) -> List<Text> {
-  claim result.has(letters_of(party))
-
   text = folded(party)
   (label, after_label) = text.cut_in(brackets).0.cut(':')
-  var names: List<Text> = [letters_of(party), letters_of(after_label else label)]
+  var names = spellings_of(words_in(party)) + spellings_of(words_in(after_label else label))
   for clause in text.split_in(clause_marks) {
     words = words_in(clause)
     for person in words.split_where(word => word is "e" | "x" | "v" | "vs" | "versus" | "contra") {
-      if is_full_name(person) { names.push(person.join("")) }
+      if is_full_name(person) { names += spellings_of(person) }
       for part in person.split_where(word => roles.has(word)) {
-        name = if part is ["de" | "da" | "do", ..] { part[1..] } else { part }
-        if is_full_name(name) { names.push(name.join("")) }
+        name = if part is [first, ..] and is_link(first) { part[1..] } else { part }
+        if is_full_name(name) { names += spellings_of(name) }
       }
     }
   }
@@ -262,16 +326,43 @@ fn is_full_name(words: [Text]) -> Bool { words.count(word => word.size > 1) >= 2
 // Without a limit, an entry that lists hundreds of people would have too many runs to keep.
 const max_name_words = 10
 
-fn runs_in(rulings: [Ruling]) -> Set<Text> {
+fn runs_in(parties: [Text]) -> Set<Text> {
   var runs = Set<Text>()
-  for party in rulings.flat_map(ruling => ruling.identity.parties) {
+  for party in parties {
     words = words_in(party)
     for start in 0..words.size {
       for end in start..=min(start + max_name_words, words.size) {
-        if is_full_name(words[start..end]) { runs.add(words[start..end].join("")) }
+        if is_full_name(words[start..end]) { runs.extend(spellings_of(words[start..end])) }
       }
     }
   }
 
   runs
+}
+
+type Triple = (Text, Text, Text)
+
+// Each three words in a row, not counting links.
+fn triples_in(text: Str) -> List<Triple> {
+  words = without_links(whole_words_in(text))
+  List.filled_by(max(words.size - 2, 0), at => (words[at], words[at + 1], words[at + 2]))
+}
+
+// Words such as "menor representado por" may be in any ruling.
+fn may_be_name(triple: Triple) -> Bool {
+  [triple.0, triple.1, triple.2].count(word => roles.has(word)) <= 1
+}
+
+// The letters of the triples that may be names, so that they're found where they're run together.
+// Initials are left out, since ordinary words spell them.
+fn spelled_triples(party: Str) -> List<Text> {
+  words = whole_words_in(party)
+  counted = List.filled_by(words.size, at => Size(at)).filter(at => not is_link(words[at]))
+  var names = List<Text>()
+  for at, triple in triples_in(party) {
+    name = words[counted[at]..counted[at + 2] + 1]
+    if may_be_name(triple) and is_full_name(without_links(name)) { names += spellings_of(name) }
+  }
+
+  names
 }
