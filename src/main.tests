@@ -1635,3 +1635,72 @@ test "a sealed name stays out, whatever stands beside it and with or without its
     }
   })
 }
+
+test "an erratum that takes back part of a date, or a denied word, goes to a clerk" with scenarios {
+  on_a_machine(() => {
+    write_file(
+      "2026-03-30.txt",
+      """
+        Disponibilização: 30/03/2026
+        Processo {case_a} - Designo audiência de conciliação para o dia 12 de maio de 2026, às 14 horas. - ADV: {ana}
+        Processo {case_b} - Designo audiência de instrução para 12/05/2026, às 14 horas. - ADV: {ana}
+        Processo {case_c} - O réu não pagou a dívida. - ADV: {ana}
+        Processo {case_d} - Designo audiência de conciliação para o dia 12 de maio de 2026, às 14 horas. - ADV: {ana}
+        """,
+    )
+    write_file(
+      "2026-03-31.txt",
+      """
+        Disponibilização: 31/03/2026
+        ERRATA
+        Processo {case_a} - Onde se lê "dia 12 de maio", leia-se "dia 19 de maio". - ADV: {ana}
+        ERRATA
+        Processo {case_b} - Onde se lê "12/05", leia-se "19/05". - ADV: {ana}
+        ERRATA
+        Processo {case_c} - Onde se lê "pagou", leia-se "contestou". - ADV: {ana}
+        ERRATA
+        Processo {case_d} - Onde se lê "Rui de Mello", leia-se "Rui de Melo". - ADV: {ana}
+        """,
+    )
+    result = check_files(
+      `{"days_to_publish": 1}`,
+      """
+        1,{case_a},2026-03-27,não,Rui Melo,OAB/SP 111111,"Designo audiência de conciliação para o dia 12 de maio de 2026, às 14 horas."
+        2,{case_b},2026-03-27,não,Rui Melo,OAB/SP 111111,"Designo audiência de instrução para 12/05/2026, às 14 horas."
+        3,{case_c},2026-03-27,não,Rui Melo,OAB/SP 111111,O réu não pagou a dívida.
+        4,{case_d},2026-03-27,não,Rui Melo,OAB/SP 111111,"Designo audiência de conciliação para o dia 12 de maio de 2026, às 14 horas."
+        """,
+      "2026-03-30.txt 2026-03-31.txt",
+    )
+    expect result == CommandResult {
+      exit_code: 1,
+      stdout: """
+        Checked 4 rulings against 2 editions (2026-03-30 to 2026-03-31). Needing action: 3.
+
+        To check by hand (3)
+          {case_a}, ruling 1, issued 2026-03-27
+            Parties: Rui Melo
+            See the notice of 2026-03-31 (2026-03-31.txt:2).
+            It may not count: it's an erratum that takes back some of the ruling's own words.
+            A correction may have replaced the notice of 2026-03-30 (2026-03-30.txt:2).
+          {case_b}, ruling 2, issued 2026-03-27
+            Parties: Rui Melo
+            See the notice of 2026-03-31 (2026-03-31.txt:4).
+            It may not count: it's an erratum that takes back some of the ruling's own words.
+            A correction may have replaced the notice of 2026-03-30 (2026-03-30.txt:3).
+          {case_c}, ruling 3, issued 2026-03-27
+            Parties: Rui Melo
+            See the notice of 2026-03-31 (2026-03-31.txt:6).
+            It may not count: it's an erratum that takes back some of the ruling's own words.
+            A correction may have replaced the notice of 2026-03-30 (2026-03-30.txt:4).
+
+        Published by a correction (1)
+          {case_d}, ruling 4, issued 2026-03-27
+            Parties: Rui Melo
+            Effective 2026-04-01, by the notice of 2026-03-31 (2026-03-31.txt:8).
+            A correction replaced the notice of 2026-03-30 (2026-03-30.txt:5).
+
+        """,
+    }
+  })
+}
