@@ -286,6 +286,64 @@ test "an erratum goes to a clerk just if the stretch that it takes back reaches 
   expect outcomes([ruling(2, grant)], editions) == if is_reached { "unclear 5" } else { "stands 5" }
 }
 
+// A piece of a ruling as the list has it, and as a notice may. An erratum can cut it at each "|".
+table Cuttable | listed: Str                 | printed: Str {
+  plain        | "audiência"                 | "audiência"
+  denied       | "não pagou"                 | "não |pagou"
+  in_words     | "12 de maio de 2026"        | "12 |de |maio |de |2026"
+  in_figures   | "12/05/2026"                | "12|/05|/2026"
+  spelled_out  | "03/06/2026"                | "3 |de |junho |de |2026"
+  padded       | "4 de julho de 2026"        | "04|/07|/2026"
+  unpadded     | "09/08/2026"                | "9|/8|/2026"
+  ordinal      | "01/09/2026"                | "1º |de |setembro |de |2026"
+  weekday      | "terça-feira"               | "terça|-feira"
+  office       | "vice-procurador-geral"     | "vice|-procurador|-geral"
+  case         | "1000002-36.2026.8.26.0100" | "1000002|-36|.2026|.8|.26|.0100"
+  lawyer       | "OAB/RJ 22222"              | "OAB |22222|/RJ"
+  dotted       | "OAB/MG 33333"              | "OAB|/MG |33.333"
+}
+
+type Cuttables = List<Cuttable> where 1 <= it.size <= 4
+
+test "an erratum that takes back any stretch of a ruling, as its notice has it, goes to a clerk" (
+  pieces: Cuttables,
+  first: u8,
+  more: u8,
+) {
+  listed = pieces.map(piece => piece.listed).join(", ")
+  cuts = pieces.map(piece => piece.printed).join(", |").split_text("|").map(cut => copy cut)
+  stretch = cuts[Int(first) % cuts.size..].first_items(1 + Int(more) % 4).join("")
+  editions = [
+    (3, "Processo {case_a} - ADV: ANA (OAB 1/SP)\nDecido: {cuts.join("")}."),
+    (5, republishing("Onde se lê “{stretch}”, leia-se “nada”.")),
+  ]
+  rulings = [ruling(2, "Decido: {listed}.")]
+  expect outcomes(rulings, editions[..1]) == "stands 3"
+  expect outcomes(rulings, editions) == "unclear 5"
+}
+
+test "an erratum may take back a date, a case or a lawyer that only resembles the ruling's" {
+  text = "Ouça-se EVA (OAB 3/SP) em 12 de maio de 2026, no {case_b}."
+  struck =
+    each("30 de março de 2026", "11/05/2026", "19 de junho", case_c, "OAB/SP 4", "Cite-se Ivo")
+  editions = [(3, printing(text)), (5, republishing("Onde se lê “{struck}”, leia-se “nada”."))]
+  expect outcomes([ruling(2, text)], editions) == "stands 5"
+}
+
+test "an erratum that takes back a whole date reaches a ruling that has part of it" {
+  text = "Designo audiência para 12 de maio, às 14 horas."
+  change = republishing("Onde se lê {each("12 de maio de 2026", "12/05/2026")}, leia-se nada.")
+  expect outcomes([ruling(2, text)], [(3, printing(text)), (5, change)]) == "unclear 5"
+}
+
+test "an erratum that prints a ruling undoes another whose date or undenied word it takes back" {
+  (text, struck) = each(("Pague em 12/05/2026.", "12/05"), ("O réu pagou a dívida.", "pagou a"))
+  other = "O réu não pagou a dívida."
+  change = republishing("Onde se lê “{struck}”, leia-se {other}")
+  editions = [(3, printing(text)), (4, printing(other)), (5, change)]
+  expect outcomes([ruling(2, text), ruling(2, other)], editions) == "unclear 5, stands 5"
+}
+
 test "an erratum that puts one published ruling in place of another sends that one to a clerk" {
   swap = republishing("Onde se lê {grant} leia-se {hearing}")
   editions = [(3, printing(grant)), (4, printing(hearing)), (5, swap)]
