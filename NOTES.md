@@ -84,6 +84,7 @@ Corrections
 - Any of a correction's dates before its first "onde se lê" may name a notice, and none after it does. If it prints a ruling that has already appeared, its dates leave the other rulings alone.
 - If an erratum prints no ruling, and a date that names one ruling's notice is also the date of issue of another that has appeared, both go to a clerk.
 - What an erratum takes back doesn't count. If that, or a part of it in quotes, overlaps the ruling or shares two words in a row with it, the ruling goes to a clerk, unless all of it follows the "leia-se". An erratum that prints one ruling sends another to a clerk if what it takes back is more like that one.
+- What's taken back may be part of a date in any of its spellings, or of a hyphenated word, a case number or a registration, and a "não" before it doesn't matter. But two whole dates or numbers that differ share no words, even in the same month.
 - Any other correction that prints none of the listed rulings sends those that it may concern to a clerk. Words that rule 8 covers count neither as printing a ruling nor as an erratum, and a date, a change or a correction's note among them can raise a doubt but never settles which notice is corrected.
 
 Withdrawals

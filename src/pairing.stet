@@ -7,7 +7,7 @@ import ./docket { Ruling }
 import ./gazette { Notice, voiding_phrase }
 import ./history { Doubt, History, Match, is_backed }
 import ./rules { Rules }
-import ./wording { Fit, Percent, Wording, leftovers_print_apart }
+import ./wording { Fit, Percent, Wording, leftovers_print_apart, no_overlap }
 
 // A shorter ruling, such as "Intime-se.", may turn up in any other ruling's notice.
 const min_distinctive_words = 5
@@ -589,5 +589,5 @@ fn alters(erratum: Notice, ruling: Ruling) -> Bool {
 }
 
 fn strikes(erratum: Notice, ruling: Ruling) -> Bool {
-  erratum.struck.any(text => ruling.wording.overlap(text) > 0)
+  erratum.struck.any(text => ruling.wording.overlap(text) > no_overlap)
 }

@@ -202,7 +202,7 @@ fn eat_hyphen(edit cursor: Cursor) -> Bool {
   true
 }
 
-const months = [
+pub const months = [
   "janeiro", "fevereiro", "marco", "abril", "maio", "junho",
   "julho", "agosto", "setembro", "outubro", "novembro", "dezembro",
 ]
