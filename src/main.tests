@@ -1704,3 +1704,68 @@ test "an erratum that takes back part of a date, or a denied word, goes to a cle
     }
   })
 }
+
+test "a note in capitals straight above a heading is that heading's title" with scenarios {
+  on_a_machine(() => {
+    write_file(
+      "2026-03-30.txt",
+      """
+        Disponibilização: 30/03/2026
+        Processo {case_a} - {grant} - ADV: {ana}
+        Processo {case_b} - {grant} - ADV: {ana}
+        Processo {case_c} - {grant} - ADV: {ana}
+        Processo {case_d} - {grant} - ADV: {ana}
+        """,
+    )
+    write_file(
+      "2026-03-31.txt",
+      """
+        Disponibilização: 31/03/2026
+        Processo {case_b} - {grant} - ADV: {ana}
+        REPUBLICADO POR INCORREÇÃO
+        Processo {case_a} - {grant} - ADV: IVO REIS (OAB 22222/RJ)
+        Processo {case_c} - {grant} - ADV: {ana}
+        (Republicado por incorreção)
+        Processo {case_d} - {grant} - ADV: {ana}
+        """,
+    )
+    result = check_files(
+      `{"days_to_publish": 1}`,
+      """
+        1,{case_a},2026-03-27,não,Rui Melo,OAB/SP 111111,{grant}
+        2,{case_b},2026-03-27,não,Rui Melo,OAB/SP 111111,{grant}
+        3,{case_c},2026-03-27,não,Rui Melo,OAB/SP 111111,{grant}
+        4,{case_d},2026-03-27,não,Rui Melo,OAB/SP 111111,{grant}
+        """,
+      "2026-03-30.txt 2026-03-31.txt",
+    )
+    expect result == CommandResult {
+      exit_code: 1,
+      stdout: """
+        Checked 4 rulings against 2 editions (2026-03-30 to 2026-03-31). Needing action: 1.
+
+        Published incompletely: needs republication (1)
+          {case_a}, ruling 1, issued 2026-03-27
+            Parties: Rui Melo
+            See the notice of 2026-03-31 (2026-03-31.txt:3).
+            It doesn't name OAB/SP 111111.
+            A correction replaced the notice of 2026-03-30 (2026-03-30.txt:2).
+
+        Published by a correction (1)
+          {case_c}, ruling 3, issued 2026-03-27
+            Parties: Rui Melo
+            Effective 2026-04-01, by the notice of 2026-03-31 (2026-03-31.txt:5).
+            A correction replaced the notice of 2026-03-30 (2026-03-30.txt:4).
+
+        Published (2)
+          {case_b}, ruling 2, issued 2026-03-27
+            Parties: Rui Melo
+            Effective 2026-03-31, by the notice of 2026-03-30 (2026-03-30.txt:3).
+          {case_d}, ruling 4, issued 2026-03-27
+            Parties: Rui Melo
+            Effective 2026-03-31, by the notice of 2026-03-30 (2026-03-30.txt:5).
+
+        """,
+    }
+  })
+}
