@@ -389,3 +389,41 @@ test "a bracket around lawyers hides no heading, and any other on its line still
   expect found.flat_map(notice => notice.cases)
     == if is_cited { cases([case_a]) } else { cases([case_a, case_b]) }
 }
+
+// What may follow a note's own words, on a line that's a title.
+table Reason | text: Str {
+  fault      | " INCORREÇÃO"
+  longer     | " TER SAÍDO SEM O NOME DO ADVOGADO"
+  dated      | " NA EDIÇÃO DE 03/03/2026"
+  ordinal    | " DA 2ª VARA, DJE Nº 12"
+  stop       | " CF. FLS. 3"
+  dash       | " -"
+  lawyer     | " DE ANA OAB 1/SP"
+}
+
+test "a note in capitals above a heading does just what a title does there" (
+  drawn: List<(Printed, Bool, List<Reason>, Bool)>,
+  width: Width,
+  has_pages: Bool,
+) {
+  note = each("REPUBLICADO POR", "REPUBLICAÇÃO POR")
+  rulings =
+    [case_a, case_b].flat_map(case => Order.all.map(order => ruling(2, order.text, case: case)))
+  var titled = List<(Day, Text)>(), noted = List<(Day, Text)>()
+  for (notice, is_case_a, reasons, has_colon) in drawn {
+    text = wrapped(
+      Printed { ..notice, is_correction: false }.text(if is_case_a { case_a } else { case_b }),
+      width,
+    )
+    if notice.is_correction {
+      titled.push((notice.day, "REPUBLICAÇÃO"))
+      ending = if has_colon { ":" } else { "" }
+      noted.push((notice.day, "{note}{reasons.map(reason => reason.text).join("")}{ending}"))
+    }
+
+    titled.push((notice.day, text))
+    noted.push((notice.day, text))
+  }
+
+  expect fates(rulings, noted, has_pages) == fates(rulings, titled, false)
+}

@@ -145,6 +145,30 @@ test "a title or a note marks the same notice, whatever frames it" {
     == [:original, kind, :original]
 }
 
+test "any other note under a notice is that notice's" {
+  note = each(
+    "Republicado por incorreção",
+    "REPUBLICADO POR Incorreção",
+    "REPUBLICADO POR INCORREÇÃO.",
+    "REPUBLICADO POR “INCORREÇÃO.”",
+    "(REPUBLICADO POR INCORREÇÃO)",
+    "REPUBLICADO POR INCORREÇÃO (FLS. 3)",
+    "REPUBLICADO POR INCORREÇÃO [2]",
+    "* REPUBLICADO POR INCORREÇÃO",
+    "REPUBLICADO POR INCORREÇÃO\n2ª VARA CÍVEL",
+    "REPUBLICADO POR INCORREÇÃO\n-----",
+  )
+  expect kinds_between_two_notices("Processo {case_a} - Cite-se. - ADV: ANA (OAB 1/SP)\n{note}")
+    == [:original, :republication, :original]
+}
+
+test "a note in capitals that runs on into a case only cites it" {
+  line = "REPUBLICADO POR INCORREÇÃO{each(" NO", ",")}"
+  [notice] = notices_in("Processo {case_a} - Sigo o despacho\n{line}\nProcesso {case_b} - Nego.")
+    else panic("one")
+  expect notice.cited == cases([case_b])
+}
+
 test "a row of asterisks doesn't carry a note on to the next notice" {
   note = "Processo {case_a} - Cite-se. - ADV: ANA (OAB 1/SP)\nRepublicação por incorreção.\n* * *"
   expect kinds_between_two_notices(note) == [:original, :republication, :original]

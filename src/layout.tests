@@ -171,6 +171,22 @@ test "a title above or before a form's heading marks it, whatever the heading be
     == [(2, :original), (3, :republication), (5 + title.count("\n"), :original)]
 }
 
+test "a note in capitals is a title under any form, and gives its date" {
+  (form, text) = each(
+    (federal, "AGRAVO Nº #b /"),
+    (labour, "Processo Nº ATOrd-#b"),
+    (lawyers_first, "ADV: ANA (OAB 1/SP) -\nProcesso #b"),
+  )
+  above = each("Cite-se.", "Seguem:", "Cite-se:\nADV: IVO")
+  found = read_by(
+    Rules { heading_forms: [form, `Feito {case}`] },
+    "Feito #a - {above}\nREPUBLICADO POR ERRO EM 02/03/2026\n{text}\nCite-se.",
+  )
+  expect found.map(notice => (notice.line, notice.kind))
+    == [(2, :original), (3 + above.count("\n"), :republication)]
+  expect found[1].dates == [march(2)]
+}
+
 test "a title doesn't take the first words or marks of the heading below it" {
   (form, text) = each(
     (federal, "SENTENÇA ESTRANGEIRA Nº #a /"),
