@@ -46,7 +46,8 @@ Sections' titles
 - Despite rule 9, lines count if they carry on from the lawyers or a correction's note, as by starting in lower case. All the lines under the lawyers count once a sentence has ended among them.
 - Despite rule 9, a title can hide the next notice's heading. That happens if its last line runs on, as "DESPACHOS:" does, and either a sentence has ended since the lawyers or the notice above has none. The hidden notice's case is then only cited, so its ruling is called never published. A heading under a correction's title isn't hidden this way.
 - Despite rule 9, if nothing above the lawyers looks like a ruling, by a sentence's end or a full stop after a lower-case word, the notice keeps its text down to the last line with a full stop anywhere in it, and the lines that carry on from that one. With no full stop, it keeps everything.
-- A correction's note under the lawyers, or "(Republicação)" straight after them, is the notice's own. "Errata" or the like in a section's title, below the notice's own text, marks neither neighbor, unless it starts a line and leads straight to the heading.
+- A note in capitals isn't the title of the heading below if it ends in a comma or a word such as "NO", since that may make the heading a citation (rule 3). Nor is it if another line comes between, even a row of dashes. "Nº" and "2ª" count as capitals, and neither notice has that line's lawyers, or its words after a case number (rules 2 and 8).
+- Any other correction's note under the lawyers, or "(Republicação)" straight after them, is the notice's own. "Errata" or the like in a section's title, below the notice's own text, marks neither neighbor, unless it starts a line and leads straight to the heading.
 - A title that leaves a bracket open runs on only if the bracket is closed after the heading, before a sentence ends, a lawyer is named or another line leaves a bracket open.
 
 Wording

@@ -73,6 +73,9 @@ date's slash. For headings of another shape, see [Other courts' layouts](#other-
   such as `(republicado por incorreção)`. With `onde se lê …, leia-se …`, it's an erratum. Words that
   stop at `de`, `da`, `do`, `em` or `por` aren't a correction's title. Asterisks, dashes, `=`, `|` or
   square brackets may frame a title or a note.
+- A line such as `REPUBLICADO POR INCORREÇÃO` is the title of the heading straight below it, and
+  doesn't mark the notice above. It has to be in capitals, begin with a note, and have no bracket and
+  no final full stop. Text can't settle whose line it is, so its looks alone decide.
 - A withdrawal is any notice whose own words have `sem efeito a publicação`, or a correction whose
   own words have one of `withdrawal_phrases` outside the rulings that it prints. The rulings that it
   concerns are to check by hand, until a later complete notice.
@@ -225,6 +228,10 @@ none, so that a reprint gives the effective date:
 - An `ERRATA` under its lawyers passes for a section's title if none of its lines ends in a full
   stop. A short ruling can be lost that way too, and called never published.
 - A notice's last line is only a correction's title, such as `Republicação.`, so it marks the next.
+- A notice's own note is in capitals on its last line, with no bracket or final full stop, so it marks
+  the next notice instead. That notice takes the line's words too, and neither has its lawyers.
+- A note that's meant for the heading below marks the notice above if it isn't in capitals, has a
+  bracket, a final full stop or a frame before it, runs on, or is broken across lines.
 
 ## What's proved, and what's only tested
 **Pairing** is proved of the rulings and notices as they were read.

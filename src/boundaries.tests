@@ -416,7 +416,8 @@ test "a note in capitals above a heading does just what a title does there" (
       width,
     )
     if notice.is_correction {
-      titled.push((notice.day, "REPUBLICAÇÃO"))
+      date = if reasons.has(:dated) { " DA EDIÇÃO DE 03/03/2026" } else { "" }
+      titled.push((notice.day, "REPUBLICAÇÃO{date}"))
       ending = if has_colon { ":" } else { "" }
       noted.push((notice.day, "{note}{reasons.map(reason => reason.text).join("")}{ending}"))
     }

@@ -1,4 +1,5 @@
 // Recognizes the notices that correct an earlier one.
+import ./heading
 import ./phrases { Phrases }
 import ./rules { Rules }
 import ./tokens { Token, Tokens, final_stop }
@@ -53,6 +54,45 @@ pub fn Markers.starts_with_title(self, start: Tokens) -> Bool {
     var ahead = copy start
     @read_title(edit ahead, is_one_line) is not none
   })
+}
+
+const brackets = ascii_set("()[]\{}")
+
+// Reads a line such as "REPUBLICADO POR INCORREÇÃO", which is a title if a heading comes next.
+// Returns its tokens after the note's own phrase.
+pub fn Markers.read_note_line(self, edit tokens: Tokens) -> List<Token>? {
+  from tokens
+
+  line = tokens.rest().trim_start().cut('\n').0
+  if not is_in_capitals(line) or line.bytes.find_in(brackets) is not none { return none }
+  var ahead = Tokens(line.trim_end().trim_suffix(":"))
+  if not @notes.eat(edit ahead) { return none }
+  words = (copy ahead).list()
+  if final_stop(Tokens(line).list()) is not none or heading.runs_on(words) { return none }
+  tokens = tokens.skipping(tokens.rest().size - tokens.rest().trim_start().size + line.size)
+
+  // The line may really be another notice's, whose lawyers or ruling mustn't complete the one
+  // below.
+  end = words.find_where(token => token.kind is :case(_)).map(at => at + 1) else words.size
+  words[..end].filter(token => token.kind is not :lawyer(_))
+}
+
+// In ASCII, "1º", "2ª" and "Nº" end in a lower-case letter.
+fn is_in_capitals(line: Str) -> Bool {
+  var previous: u8 = ' '
+  for byte in line.bytes {
+    is_raised = byte is 'o' | 'a' and previous is '0'..='9' | 'N' | '.'
+    if byte is 'a'..='z' and not is_raised { return false }
+    previous = byte
+  }
+
+  true
+}
+
+// Whether a line may be a correction's title for a heading below it.
+pub fn Markers.may_lead_to_heading(self, start: Tokens) -> Bool {
+  var ahead = copy start
+  @starts_with_title(start) or @read_note_line(edit ahead) is not none
 }
 
 fn is_break(token: Token) -> Bool { is_punctuation(token) or is_frame(token) }

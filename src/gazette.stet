@@ -170,7 +170,7 @@ fn Draft.push(edit self, take token: Token, here: Tokens, markers: Markers) {
 // Asking this first saves reading a long list of cited cases again from each of its lines.
 fn may_open(above: Draft?, here: Tokens, markers: Markers) -> Bool {
   not (above is some(draft) and draft.body.ends_in_mid_sentence())
-    or markers.starts_with_title(here)
+    or markers.may_lead_to_heading(here)
 }
 
 // With `heading_only`, a lawyer counts only in the heading.

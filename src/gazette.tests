@@ -162,6 +162,16 @@ test "any other note under a notice is that notice's" {
     == [:original, :republication, :original]
 }
 
+test "a note in capitals lends the notice below no words that follow a case number" {
+  [_, second] = notices_in("""
+    Processo {case_a} - Nego. - ADV: ANA (OAB 1/SP)
+    REPUBLICADO POR INCORREÇÃO - AGRAVO {case_c} - CITE-SE
+    Processo {case_b} - Nego.
+    """)
+    else panic("two")
+  expect second.cited == cases([case_c]) and not second.wording.has(Wording.of("Cite-se"))
+}
+
 test "a note in capitals that runs on into a case only cites it" {
   line = "REPUBLICADO POR INCORREÇÃO{each(" NO", ",")}"
   [notice] = notices_in("Processo {case_a} - Sigo o despacho\n{line}\nProcesso {case_b} - Nego.")

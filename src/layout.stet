@@ -39,6 +39,20 @@ pub fn Layout.of(rules: Rules) -> Layout {
 pub fn Layout.heading_at(edit self, start: Tokens) -> Heading? {
   from start
 
+  // Were its later lines to open a notice, a citation would do so or not by where they break.
+  is_hidden = not @forms.is_empty() and start.at() < @hidden_to
+  if is_hidden and not @markers.may_lead_to_heading(start) { return none }
+  if @read_heading(start) is some(found) { return found }
+
+  var below = start
+  title = try @markers.read_note_line(edit below)
+  found = try @read_heading(below)
+  if found.title is none { Heading { ..found, title } } else { none }
+}
+
+fn Layout.read_heading(edit self, start: Tokens) -> Heading? {
+  from start
+
   if @forms.is_empty() {
     var rest = start
     title = @markers.read_title(edit rest)
@@ -46,8 +60,6 @@ pub fn Layout.heading_at(edit self, start: Tokens) -> Heading? {
     return Heading { cases, title, rest }
   }
 
-  // Were its later lines to open a notice, a citation would do so or not by where they break.
-  if start.at() < @hidden_to and not @markers.starts_with_title(start) { return none }
   (title, fit) = try fit_under_title(edit @forms, start, :longest, @markers)
   inner_title = title_inside(fit.start, fit.rest.at(), @markers)
   tokens = Tokens(fit.start.text_to(fit.rest)).map(token => token.without(@plain_letters))
