@@ -1769,3 +1769,61 @@ test "a note in capitals straight above a heading is that heading's title" with 
     }
   })
 }
+
+test "an edition of the 1º doesn't publish a ruling of the 2nd" with scenarios {
+  on_a_machine(() => {
+    write_file(
+      "2026-04-01.txt",
+      """
+        Disponibilização: 1º/04/2026 - Publicação: 02/04/2026
+        Processo {case_a} - {grant} - ADV: {ana}
+        Processo {case_b} - {grant} - ADV: {ana}
+        """,
+    )
+    result = check_files(
+      `{"days_to_publish": 1}`,
+      """
+        1,{case_a},2026-04-01,não,Rui Melo,OAB/SP 111111,{grant}
+        2,{case_b},2026-04-02,não,Rui Melo,OAB/SP 111111,{grant}
+        """,
+      "2026-04-01.txt",
+    )
+    expect result == CommandResult {
+      stdout: """
+        Checked 2 rulings against 1 edition (2026-04-01). Needing action: 0.
+
+        Not due yet (1)
+          {case_b}, ruling 2, issued 2026-04-02
+            Parties: Rui Melo
+            No match: the notice of 2026-04-01 (2026-04-01.txt:3) has its wording, but came out before it was issued.
+
+        Published (1)
+          {case_a}, ruling 1, issued 2026-04-01
+            Parties: Rui Melo
+            Effective 2026-04-02, by the notice of 2026-04-01 (2026-04-01.txt:2).
+
+        """,
+    }
+  })
+}
+
+test "an edition whose own date can't be read is refused" with scenarios {
+  on_a_machine(() => {
+    write_file(
+      "edition.txt",
+      """
+        Disponibilização: 01.04.2026 - Publicação: 02/04/2026
+        Processo {case_a} - {grant} - ADV: {ana}
+        """,
+    )
+    result = check_files(
+      `{"days_to_publish": 1}`,
+      """
+        1,{case_a},2026-04-02,não,Rui Melo,OAB/SP 111111,{grant}
+        """,
+      "edition.txt",
+    )
+    expect result
+      == refusal("edition.txt: line 1 has no readable date after its label, such as 05/03/2026")
+  })
+}
