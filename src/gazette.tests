@@ -22,8 +22,60 @@ test "an edition needs exactly one date" {
   expect read("", "Disponibilização: 31/12/9999", Rules {}, _ => {}) fails :date_too_late
 }
 
+table Written    | text: Str              | is_readable: Bool {
+  figures        | "01/04/2026"           | true
+  short          | "1/4/2026"             | true
+  ordinal        | "1º/04/2026"           | true
+  degree         | "1°/4/2026"            | true
+  words          | "1º de abril de 2026"  | true
+  dotted_ordinal | "1.º de abril de 2026" | false
+  dots           | "01.04.2026"           | false
+  dashes         | "01-04-2026"           | false
+  year_first     | "2026-04-01"           | false
+  short_year     | "01/04/26"             | false
+  no_year        | "1 de abril"           | false
+  short_month    | "1 abr. 2026"          | false
+  no_such_day    | "31/04/2026"           | false
+  spelled_day    | "primeiro de abril"    | false
+}
+
+table Sequel | text: Str {
+  label      | " - Publicação:"
+  words      | ", publicado em"
+  page       | " Página 12"
+  figures    | " 02/04/2026"
+  in_words   | " 3 de abril de 2026"
+}
+
+test "an edition has the first date after its label, or is refused, whatever follows on the line" (
+  written: Written,
+  sequels: List<Sequel>,
+  has_weekday: Bool,
+) {
+  weekday = if has_weekday { "quarta-feira, " } else { "" }
+  rest = sequels.map(sequel => sequel.text).join("")
+  line = "Disponibilização: {weekday}{written.text}{rest} 06/04/2026"
+
+  // A readable line elsewhere excuses nothing.
+  text = "{each("Diário", "Disponibilização: 01/04/2026")}\n{line}"
+  day = read("", text, Rules {}, _ => {}).available catch problem {
+    expect not written.is_readable and "{problem}".starts_with("line 2 has no readable date")
+    return
+  }
+
+  expect written.is_readable and "{day}" == "2026-04-01"
+}
+
+test "a label with no date doesn't take the next label's" {
+  expect read("", "Disponibilização: - Publicação: 02/04/2026", Rules {}, _ => {}) fails _
+}
+
 test "a line with some other date is no page header" {
-  line = each("Audiência: 09/03/2026", "Disponibilização do laudo em 09/03/2026")
+  line = each(
+    "Audiência: 09/03/2026",
+    "Disponibilização do laudo em 09/03/2026",
+    "Disponibilização: em breve",
+  )
   [notice] = notices_in("Processo {case_a} - Vistos.\n{line}") else panic("one")
   expect notice.wording.has(Wording.of(line))
 }
