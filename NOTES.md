@@ -23,10 +23,13 @@ None.
 17. `--excerpts` only adds its "Text:" lines. The rest of the report, and the exit code, are the same without it.
 18. An excerpt comes only from its own ruling's text, and never takes more than one line.
 19. Three words in a row of a sealed party's name never appear in the report. "De", "da", "do", "das" and "dos" aren't counted. README.md says when a word is taken for a role instead.
+20. An edition never takes its day from a later date on its line.
 
 ## Other rules
 Dates
 - A ruling can appear in the edition of the day it's issued. "Issued after" is judged against the day the edition came out, and not the later day on which it counts as published.
+- Under rule 20, a date's line also refuses its file if a month's name or a second colon comes before its first number, as in "Disponibilização: - Publicação: 02/04/2026". A label with no number after it is ordinary text.
+- "1º/04/2026" is a date in a ruling's text and a notice's too, but not in the list's `issued` column.
 
 Forms
 - A form's words match only whole words, so "Nº" isn't found in "INTERNO". A capital after a lower-case letter begins a new word, as in "NºATOrd". A symbol such as "§" or "•" counts as a space.

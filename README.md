@@ -46,8 +46,10 @@ List all of a case's rulings for the period, so that one's notice can't pass for
 | `text`, `texto` | the words that the gazette should print: the ruling, or an unbroken part of it. A final full stop means that the sentence ends there |
 
 **The gazette** is plain text, with one edition to a file and a line such as
-`Disponibilização: 30/03/2026`. Lines and pages may break between words, at a hyphen, or after a
-date's slash. For headings of another shape, see [Other courts' layouts](#other-courts-layouts).
+`Disponibilização: 30/03/2026`. The first number after that colon has to begin a date like that one,
+`1º/04/2026` or `1º de abril de 2026`, all on that line, or the file is refused. Elsewhere, lines and
+pages may break between words, at a hyphen, or after a date's slash.
+For headings of another shape, see [Other courts' layouts](#other-courts-layouts).
 - A notice opens at a line such as `Processo NUMBER - …`, or `Processos NUMBER e NUMBER - …` for a
   joint one. A dash, a colon, a bracket or the end of the line follows the numbers. Any other
   mention of a case is a citation, and so is such a line if the line above runs on into it.

@@ -67,7 +67,12 @@ test "an edition has the first date after its label, or is refused, whatever fol
 }
 
 test "a label with no date doesn't take the next label's" {
-  expect read("", "Disponibilização: - Publicação: 02/04/2026", Rules {}, _ => {}) fails _
+  expect read(
+    "",
+    "Disponibilização: - Publicação: 02/04/2026",
+    Rules {},
+    _ => {},
+  ) fails :unreadable_date(1)
 }
 
 test "a line with some other date is no page header" {

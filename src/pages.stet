@@ -4,7 +4,7 @@ import ./corrections { Markers }
 import ./phrases { Phrases }
 import ./plain
 import ./rules { Rules }
-import ./tokens { Tokens }
+import ./tokens { Tokens, months }
 
 pub data Joined {
   available: Date,
@@ -12,12 +12,14 @@ pub data Joined {
   file_lines: List<Int>,  // for each line of the text, its number in the file
 }
 
-pub type Problem = no_date | second_date(line: Int) | date_too_late
+pub type Problem = no_date | unreadable_date(line: Int) | second_date(line: Int) | date_too_late
 
 pub Problem is Shown {
   fn text(self) -> Text {
     match self {
       :no_date => "no line gives the edition's date, as in \"Disponibilização: 05/03/2026\""
+      :unreadable_date(line) =>
+        "line {line} has no readable date after its label, such as 05/03/2026"
       :second_date(line) => "line {line} gives another date, but a file holds one edition"
       :date_too_late => "the edition's date is too far in the future"
     }
@@ -36,7 +38,7 @@ pub fn join(edition: Str, rules: Rules) -> Joined {
   for index, file_line in ascii.lines() {
     for line in file_line.split_in(other_breaks) {
       var tokens = Tokens(line)
-      if labeled_date(line, labels) is some(date) {
+      if labeled_date(line, index + 1, labels) is some(date) {
         if available is some(known) and known != date { fail Problem.second_date(index + 1) }
         available = date
       } else if markers.framed_title(line) is some(title) {
@@ -63,11 +65,15 @@ pub fn join(edition: Str, rules: Rules) -> Joined {
   Joined { available: available else fail Problem.no_date, text, file_lines }
 }
 
-fn labeled_date(line: Str, labels: Phrases) -> Date? {
+// Only the first number can begin the date, since a later date on the line is another day's.
+fn labeled_date(line: Str, number: Int, labels: Phrases) -> Date? {
   var tokens = Tokens(line)
   if not labels.eat_capitalized(edit tokens) or tokens.next()?.kind != :mark(':') { return none }
+  var is_past_date = false  // It's past one in words, or has come to another label.
   while tokens.next() is some(token) {
-    if token.kind is :date(date) { return date }
+    if token.kind is :date(date) and not is_past_date { return date }
+    if token.text.bytes.any(byte => byte.is_digit()) { fail Problem.unreadable_date(number) }
+    if token.kind is :mark(':') or token.is_one_of(months) { is_past_date = true }
   }
 
   none

@@ -221,6 +221,7 @@ fn read_date(edit cursor: Cursor) -> Date? {
 
 // Reads all that stands between a day and its year.
 fn read_month(edit cursor: Cursor) -> Int? {
+  cursor.eat("o")  // The first of the month is "1º".
   if cursor.eat("/") {
     cursor.skip_line_break()
     number = cursor.eat_digits().to_int()
@@ -229,7 +230,6 @@ fn read_month(edit cursor: Cursor) -> Int? {
     return number
   }
 
-  cursor.eat("o")  // The first of the month is "1º".
   if next_word(edit cursor) != "de" { return none }
   name = try next_word(edit cursor)
   if next_word(edit cursor) != "de" { return none }
