@@ -1827,3 +1827,71 @@ test "an edition whose own date can't be read is refused" with scenarios {
       == refusal("edition.txt: line 1 has no readable date after its label, such as 05/03/2026")
   })
 }
+
+test "the rules' phrases work with marks, a first digit or a lower-case letter" with scenarios {
+  on_a_machine(() => {
+    write_file(
+      "2026-03-30.txt",
+      """
+        Disponibilização: 30/03/2026
+        Processo {case_a} - {grant} - ADV: {ana}
+        Processo 1000005-88.2026.8.26.0100 - Cumpra-se o decidido no
+        Diário da Justiça - Caderno 3
+        Processo {case_b} - Cite-se o réu. - ADV: {ana}
+        Processo {case_c} - Defiro o pedido de
+        www.dje.jus.br
+        tutela de urgência. - ADV: {ana}
+        Processo {case_d} - {grant} - ADV: {ana}
+        """,
+    )
+    write_file(
+      "2026-03-31.txt",
+      """
+        Disponibilização: 31/03/2026
+        Processo {case_a} - {grant} (Rep. por incorreção) - ADV: IVO REIS (OAB 22222/RJ)
+        2ª PUBLICAÇÃO
+        Processo {case_d} - {grant} - ADV: {ana}
+        """,
+    )
+    result = check_files(
+      `{"days_to_publish": 1, "correction_notes": ["Rep. por incorreção"], "correction_titles": ["2ª PUBLICAÇÃO"], "ignored_lines": ["Diário da Justiça - Caderno 3", "www.dje.jus.br"]}`,
+      """
+        1,{case_a},2026-03-27,não,Rui Melo,OAB/SP 111111,{grant}
+        2,{case_b},2026-03-27,não,Rui Melo,OAB/SP 111111,Cite-se o réu.
+        3,{case_c},2026-03-27,não,Rui Melo,OAB/SP 111111,{grant}
+        4,{case_d},2026-03-27,não,Rui Melo,OAB/SP 111111,{grant}
+        """,
+      "2026-03-30.txt 2026-03-31.txt",
+    )
+    expect result == CommandResult {
+      exit_code: 1,
+      stdout: """
+        Checked 4 rulings against 2 editions (2026-03-30 to 2026-03-31). Needing action: 2.
+
+        Never published: needs publication (1)
+          {case_b}, ruling 2, issued 2026-03-27
+            Parties: Rui Melo
+            No match: the notice of 2026-03-30 (2026-03-30.txt:3) only cites this case.
+
+        Published incompletely: needs republication (1)
+          {case_a}, ruling 1, issued 2026-03-27
+            Parties: Rui Melo
+            See the notice of 2026-03-31 (2026-03-31.txt:2).
+            It doesn't name OAB/SP 111111.
+            A correction replaced the notice of 2026-03-30 (2026-03-30.txt:2).
+
+        Published by a correction (1)
+          {case_d}, ruling 4, issued 2026-03-27
+            Parties: Rui Melo
+            Effective 2026-04-01, by the notice of 2026-03-31 (2026-03-31.txt:3).
+            A correction replaced the notice of 2026-03-30 (2026-03-30.txt:9).
+
+        Published (1)
+          {case_c}, ruling 3, issued 2026-03-27
+            Parties: Rui Melo
+            Effective 2026-03-31, by the notice of 2026-03-30 (2026-03-30.txt:6).
+
+        """,
+    }
+  })
+}
