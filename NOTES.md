@@ -1,7 +1,7 @@
 # Notes
 
 ## Open questions about the spec
-None.
+- Should `"ignored_lines": ["Publicação Oficial"]` drop a line such as "publicação oficial do edital."? It doesn't, since that may be a ruling's sentence that wraps there (rule 10). A line in lower case is dropped only if the phrase begins in lower case too, or is all of the line.
 
 ## Rules that must always hold
 1. A notice never matches a ruling that was issued after it.
@@ -24,12 +24,17 @@ None.
 18. An excerpt comes only from its own ruling's text, and never takes more than one line.
 19. Three words in a row of a sealed party's name never appear in the report. "De", "da", "do", "das" and "dos" aren't counted. README.md says when a word is taken for a role instead.
 20. An edition never takes its day from a later date on its line.
+21. Marks inside a phrase in the rules never stop it from matching its own text.
 
 ## Other rules
 Dates
 - A ruling can appear in the edition of the day it's issued. "Issued after" is judged against the day the edition came out, and not the later day on which it counts as published.
 - Under rule 20, a date's line also refuses its file if a month's name or a second colon comes before its first number, as in "Disponibilização: - Publicação: 02/04/2026". A label with no number after it is ordinary text.
 - "1º/04/2026" is a date in a ruling's text and a notice's too, but not in the list's `issued` column.
+
+Phrases
+- Of a rule's phrases, the longest wins that the rest of its heading, title or label can follow.
+- A title that's listed in round brackets, as "(Republicação)", is the same as without them.
 
 Forms
 - A form's words match only whole words, so "Nº" isn't found in "INTERNO". A capital after a lower-case letter begins a new word, as in "NºATOrd". A symbol such as "§" or "•" counts as a space.

@@ -102,6 +102,12 @@ For headings of another shape, see [Other courts' layouts](#other-courts-layouts
 | `date_labels` | Disponibilização, Data de disponibilização | what begins the line with the date |
 | `ignored_lines` | none | what begins the page headers and footers to skip |
 
+A phrase may have marks, or begin with a digit, as `Rep. por incorreção` and `2ª PUBLICAÇÃO` do. The
+gazette may leave its marks out, but not add others. A heading, a title or a date's label can't be
+printed with a lower-case first letter. An ignored line can, if its phrase has one too, as
+`www.dje.jus.br` does, or fills the line. So **give an ignored phrase the capitals that it's printed
+with**: `publicação oficial` would also drop any line of a ruling that wraps at those words.
+
 [NOTES.md](NOTES.md) has the finer rules, and the open questions.
 
 ## Sealed names

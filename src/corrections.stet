@@ -1,6 +1,7 @@
 // Recognizes the notices that correct an earlier one.
 import ./heading
 import ./phrases { Phrases }
+import ./plain
 import ./rules { Rules }
 import ./tokens { Token, Tokens, final_stop }
 
@@ -24,15 +25,39 @@ fn can_be_in_title(token: Token) -> Bool {
 pub type Markers { titles: Phrases, notes: Phrases }
 
 pub fn Markers.of(rules: Rules) -> Markers {
-  Markers { titles: Phrases.of(rules.correction_titles), notes: Phrases.of(rules.correction_notes) }
+  Markers {
+    titles: Phrases.of(rules.correction_titles.map(title => without_breaks(title))),
+    notes: Phrases.of(rules.correction_notes),
+  }
+}
+
+const breaks = ascii_set("-:.()*=[]| ")
+
+// The marks that end any title, or a bracket around all of it, only set it off.
+fn without_breaks(title: Str) -> Text {
+  ascii = plain.to_ascii(title)
+  bare = ascii.trim_start().trim_end_chars(breaks)
+  if bare.has(')') { bare } else { bare.trim_prefix("(") }
 }
 
 // Reads a title and the marks that set it off. Returns its tokens after the title's own phrase.
 pub fn Markers.read_title(self, edit tokens: Tokens, is_one_line: Bool = false) -> List<Token>? {
   from tokens
 
-  var ahead = tokens, rest = List<Token>()
-  if not @titles.eat_capitalized(edit ahead) { return none }
+  for end in @titles.capitalized_ends(copy tokens) {
+    var ahead = end
+    rest = read_rest_of_title(edit ahead, is_one_line) else continue
+    tokens = ahead
+    return rest
+  }
+
+  none
+}
+
+fn read_rest_of_title(edit ahead: Tokens, is_one_line: Bool) -> List<Token>? {
+  from ahead
+
+  var rest = List<Token>()
   while ahead.peek() is some(next) and can_be_in_title(next) {
     if is_one_line and next.starts_line and not next.is_one_of(prepositions) { break }
     rest.push(next)
@@ -45,7 +70,6 @@ pub fn Markers.read_title(self, edit tokens: Tokens, is_one_line: Bool = false) 
     if token.starts_line { is_punctuation(token) and not is_one_line } else { is_break(token) }
   })
 
-  tokens = ahead
   rest
 }
 
@@ -65,9 +89,8 @@ pub fn Markers.read_note_line(self, edit tokens: Tokens) -> List<Token>? {
 
   line = tokens.rest().trim_start().cut('\n').0
   if not is_in_capitals(line) or line.bytes.find_in(brackets) is not none { return none }
-  var ahead = Tokens(line.trim_end().trim_suffix(":"))
-  if not @notes.eat(edit ahead) { return none }
-  words = (copy ahead).list()
+  ends = @notes.ends(Tokens(line.trim_end().trim_suffix(":")))
+  words = (copy (try ends.first())).list()
   if final_stop(Tokens(line).list()) is not none or heading.runs_on(words) { return none }
   tokens = tokens.skipping(tokens.rest().size - tokens.rest().trim_start().size + line.size)
 
@@ -122,15 +145,15 @@ pub fn Markers.begin_at(self, next: Token, tokens: Tokens, above: [Token]) -> Bo
   }
 
   var ahead = copy tokens
-  @notes.eat(edit ahead) or @read_title(edit ahead) is not none
+  @notes.is_at(tokens) or @read_title(edit ahead) is not none
 }
 
 // Whether the title or note that begins here is about the text above, and so can't be part of the
 // next section's title. That includes "(Republicação)" just after the lawyers, but not a title with
 // a line to itself.
 pub fn Markers.is_note(self, tokens: Tokens, follows_lawyers: Bool) -> Bool {
+  if @notes.is_at(tokens) { return true }
   var ahead = copy tokens
-  if @notes.eat(edit ahead) { return true }
   first = tokens.peek() else return false
   if not follows_lawyers or @read_title(edit ahead) is none { return false }
   not first.starts_line or ahead.peek()?.line == first.line

@@ -23,13 +23,13 @@ pub fn Headings.new(take openers: Phrases) -> Headings { Headings { openers } }
 // Reads a heading such as "Processo A" or "Processos A, B e C", and returns its cases.
 pub fn Headings.read_at(edit self, edit tokens: Tokens) -> List<CaseNumber>? {
   var ahead = tokens, cases = List<CaseNumber>(), size = 0, last_line = @ruled_out_to
-  if not @openers.eat_capitalized(edit ahead) or ahead.line <= @ruled_out_to { return none }
+  if not @eat_opener(edit ahead) or ahead.line <= @ruled_out_to { return none }
   while read_case(edit ahead) is some(number) {
     cases.push(number)
     last_line = ahead.line
     if can_follow_heading(ahead.peek()) { (size, tokens) = (cases.size, ahead) }
     skip_separators(edit ahead)
-    _ = @openers.eat_capitalized(edit ahead)
+    _ = @eat_opener(edit ahead)
   }
 
   if size > 0 { return Set.of(cases[..size]).keys() }
@@ -37,6 +37,18 @@ pub fn Headings.read_at(edit self, edit tokens: Tokens) -> List<CaseNumber>? {
   // No later part of this list can be a heading either, so a long one needn't be read again.
   @ruled_out_to = last_line
   none
+}
+
+// Reads a word such as "Processo", if a case follows it.
+fn Headings.eat_opener(self, edit tokens: Tokens) -> Bool {
+  for end in @openers.capitalized_ends(copy tokens) {
+    var ahead = copy end
+    if read_case(edit ahead) is none { continue }
+    tokens = end
+    return true
+  }
+
+  false
 }
 
 // Skips what parts the cases of a joint notice.

@@ -31,13 +31,12 @@ const other_breaks = ascii_set("\r\u{c}")
 
 pub fn join(edition: Str, rules: Rules) -> Joined {
   labels = Phrases.of(rules.date_labels)
-  ignored = Phrases.of(rules.ignored_lines)
+  ignored = Ignored.of(rules.ignored_lines)
   markers = Markers.of(rules)
   ascii = plain.to_ascii(edition)
   var available: Date? = none, text = "", file_lines = List<Int>()
   for index, file_line in ascii.lines() {
     for line in file_line.split_in(other_breaks) {
-      var tokens = Tokens(line)
       if labeled_date(line, index + 1, labels) is some(date) {
         if available is some(known) and known != date { fail Problem.second_date(index + 1) }
         available = date
@@ -53,7 +52,7 @@ pub fn join(edition: Str, rules: Rules) -> Joined {
         text.add(
           "{title} {if right is some(marks) and rules.has_in_a_form(marks) { marks } else { "-" }}"
         )
-      } else if not ignored.eat_capitalized(edit tokens) {
+      } else if not ignored.has(line) {
         text.add(line)
       }
 
@@ -65,10 +64,30 @@ pub fn join(edition: Str, rules: Rules) -> Joined {
   Joined { available: available else fail Problem.no_date, text, file_lines }
 }
 
+// What begins the page headers and footers to skip.
+type Ignored { all: Phrases, in_lower_case: Phrases }
+
+fn Ignored.of(texts: [Text]) -> Ignored {
+  lower = texts.filter(text => phrases.begins_in_lower_case(plain.to_ascii(text)))
+  Ignored { all: Phrases.of(texts), in_lower_case: Phrases.of(lower) }
+}
+
+// A line in lower case may be a ruling's sentence that wraps at the same words. So the phrase has
+// to be in lower case too, or fill the line.
+fn Ignored.has(self, line: Str) -> Bool {
+  start = Tokens(line)
+  ends = @all.ends(start)
+  not ends.is_empty()
+    and (not phrases.begins_in_lower_case(line)
+      or @in_lower_case.is_at(start)
+      or ends.any(end => end.peek() is none))
+}
+
 // Only the first number can begin the date, since a later date on the line is another day's.
 fn labeled_date(line: Str, number: Int, labels: Phrases) -> Date? {
-  var tokens = Tokens(line)
-  if not labels.eat_capitalized(edit tokens) or tokens.next()?.kind != :mark(':') { return none }
+  ends = labels.capitalized_ends(Tokens(line))
+  var tokens = copy (try ends.first_where(end => end.peek()?.kind == :mark(':')))
+  _ = tokens.next()
   var is_past_date = false  // It's past one in words, or has come to another label.
   while tokens.next() is some(token) {
     if token.kind is :date(date) and not is_past_date { return date }

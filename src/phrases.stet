@@ -2,31 +2,80 @@
 import ./plain
 import ./tokens { Tokens }
 
-// Any one of several phrases, whatever their capitals and accents.
-pub type Phrases { keys: List<List<Text>> }
+type Piece = word(Text) | mark(u8)
+
+// Any one of several phrases, whatever their capitals and accents. A text may leave out a phrase's
+// marks, but can't add its own.
+pub type Phrases { phrases: List<List<Piece>> }
 
 pub fn keys_of(text: Str) -> List<Text> {
   Tokens(plain.to_ascii(text)).filter_map(token => token.key())
 }
 
 pub fn Phrases.of(texts: [Text]) -> Phrases {
-  Phrases { keys: texts.map(text => keys_of(text)).sorted_by(keys => -keys.size) }
-}
-
-// A capital tells a title from a sentence that happens to wrap there.
-pub fn Phrases.eat_capitalized(self, edit tokens: Tokens) -> Bool {
-  tokens.peek() is some(first) and first.is_capitalized() and @eat(edit tokens)
-}
-
-// Reads the longest of the phrases that comes next.
-pub fn Phrases.eat(self, edit tokens: Tokens) -> Bool {
-  for keys in @keys {
-    var ahead = tokens
-    if keys.all(key => ahead.next()?.key() == key) {
-      tokens = ahead
-      return true
+  var phrases = List<List<Piece>>()
+  for text in texts {
+    // The capitals around a hyphen decide whether it's a mark, or part of a word.
+    ascii = plain.to_ascii(text)
+    for written in [ascii, ascii.upper_ascii(), ascii.replace("-", " - ")] {
+      phrases.push_unique(pieces_of(written))
     }
   }
 
-  false
+  Phrases {
+    phrases: phrases.sorted_by(pieces => (-pieces.count(piece => piece is :word(_)), -pieces.size)),
+  }
 }
+
+fn pieces_of(ascii: Str) -> List<Piece> {
+  Tokens(ascii)
+    .map(token => if token.key() is some(key) { Piece.word(key) } else { :mark(token.text[0]) })
+}
+
+const marks = ascii_set_where(byte => not byte.is_letter() and not byte.is_digit())
+
+pub fn begins_in_lower_case(ascii: Str) -> Bool {
+  ascii.get(ascii.bytes.skip(0, marks)) is some('a'..='z')
+}
+
+// A capital or a digit tells a title from a sentence that happens to wrap there.
+pub fn Phrases.capitalized_ends(self, start: Tokens) -> List<Tokens> {
+  from start
+
+  if start.rest().trim_start().get(0) is some('a'..='z') { return [] }
+  @ends(start).filter(end => not begins_in_lower_case(start.text_to(end)))
+}
+
+// The places where a phrase that comes next may end, the longest first. Only the caller can tell
+// whether a last mark is the phrase's, or sets it off.
+pub fn Phrases.ends(self, start: Tokens) -> List<Tokens> {
+  from start
+
+  var ends = List<Tokens>()
+  for pieces in @phrases { ends += ends_of(pieces, start) }
+  ends
+}
+
+fn ends_of(pieces: [Piece], start: Tokens) -> List<Tokens> {
+  from start
+
+  var ahead = start, ends = List<Tokens>()
+  for piece in pieces {
+    match piece {
+      :word(key) => {
+        if ahead.next()?.key() != key { return [] }
+        ends.clear()
+      }
+      :mark(mark) => {
+        if ahead.peek()?.kind != :mark(mark) { continue }
+        _ = ahead.next()
+      }
+    }
+
+    ends.insert(0, ahead)
+  }
+
+  ends
+}
+
+pub fn Phrases.is_at(self, start: Tokens) -> Bool { not @ends(start).is_empty() }

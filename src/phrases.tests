@@ -77,8 +77,8 @@ test "a title matches its own text" (phrase: Drawn) {
 
 test "a note matches its own text" (phrase: Drawn) {
   rules = Rules { correction_notes: [phrase.listed()] }
-  expect kinds("{first_notice} ({phrase.printed()})\n{first_notice}", rules)
-    == [:republication, :original]
+  noted = first_notice.replace("réu.", "réu. ({phrase.printed()})")
+  expect kinds("{noted}\n{first_notice}", rules) == [:republication, :original]
 }
 
 test "a withdrawal's phrase matches its own text" (phrase: Drawn) {
