@@ -1895,3 +1895,59 @@ test "the rules' phrases work with marks, a first digit or a lower-case letter" 
     }
   })
 }
+
+test "1/5 doesn't publish 1,5, and a lawyer may be written Oab or 8184/A/MT" with scenarios {
+  on_a_machine(() => {
+    write_file(
+      "2026-03-30.txt",
+      """
+        Disponibilização: 30/03/2026
+        Processo {case_a} - Fixo os alimentos provisórios em 1/5 salário mínimo mensal, devidos desde a citação. - ADV: {ana}
+        Processo {case_b} - {grant} - ADV: Ana Lima (Oab 111111/SP)
+        Processo {case_c} - {grant} - ADV: IVO REIS (OAB 8184/A/MT)
+        Processo {case_d} - {grant} - ADV: IVO REIS (OAB 8184/A/MT)
+        """,
+    )
+    write_file(
+      "2026-03-31.txt",
+      """
+        Disponibilização: 31/03/2026
+        Processo {case_a} - Fixo os alimentos provisórios em 1,5 salário mínimo mensal, devidos desde a citação. - ADV: {ana}
+        """,
+    )
+    result = check_files(
+      `{"days_to_publish": 1}`,
+      """
+        1,{case_a},2026-03-27,não,Rui Melo,OAB/SP 111111,"Fixo os alimentos provisórios em 1,5 salário mínimo mensal, devidos desde a citação."
+        2,{case_b},2026-03-27,não,Rui Melo,OAB/SP 111111,{grant}
+        3,{case_c},2026-03-27,não,Rui Melo,OAB/MT 8184-A,{grant}
+        4,{case_d},2026-03-27,não,Rui Melo,OAB/MT 8184,{grant}
+        """,
+      "2026-03-30.txt 2026-03-31.txt",
+    )
+    expect result == CommandResult {
+      exit_code: 1,
+      stdout: """
+        Checked 4 rulings against 2 editions (2026-03-30 to 2026-03-31). Needing action: 1.
+
+        Published incompletely: needs republication (1)
+          {case_d}, ruling 4, issued 2026-03-27
+            Parties: Rui Melo
+            See the notice of 2026-03-30 (2026-03-30.txt:5).
+            It doesn't name OAB/MT 8184.
+
+        Published (3)
+          {case_a}, ruling 1, issued 2026-03-27
+            Parties: Rui Melo
+            Effective 2026-04-01, by the notice of 2026-03-31 (2026-03-31.txt:2).
+          {case_b}, ruling 2, issued 2026-03-27
+            Parties: Rui Melo
+            Effective 2026-03-31, by the notice of 2026-03-30 (2026-03-30.txt:3).
+          {case_c}, ruling 3, issued 2026-03-27
+            Parties: Rui Melo
+            Effective 2026-03-31, by the notice of 2026-03-30 (2026-03-30.txt:4).
+
+        """,
+    }
+  })
+}
