@@ -123,3 +123,31 @@ test "a hyphen parts two words just if the capitals change there" {
   expect fit("Procurador Geral", "Procurador-Geral").percent() == 100
   expect fit("Defiro", each("IN-DEFIRO", "In-\ndefiro", "Defiro-o")).percent() == 0
 }
+
+table Between  | text: Str | is_comma: Bool | is_slash: Bool {
+  comma        | ","       | true           | false
+  spaced_comma | ", "      | true           | false
+  broken_comma | ",\n"     | true           | false
+  slash        | "/"       | false          | true
+  spaced_slash | " / "     | false          | true
+  broken_slash | "/\n"     | false          | true
+  stop         | "."       | false          | false
+  dash         | "-"       | false          | false
+  space        | " "       | false          | false
+}
+
+test "a copy is word for word unless it swaps a comma and a slash between digits" (
+  pieces: List<(Between, Between, Bool)>,
+) {
+  var listed = "Fixo 1", printed = "Fixo 1", follows_digit = true, is_swapped = false
+  for (in_list, in_print, is_digit) in pieces {
+    next = if is_digit { "5" } else { "(bis)" }
+    listed.add("{in_list.text}{next}")
+    printed.add("{in_print.text}{next}")
+    differ = in_list.is_comma and in_print.is_slash or in_list.is_slash and in_print.is_comma
+    if differ and follows_digit and is_digit { is_swapped = true }
+    follows_digit = is_digit
+  }
+
+  expect (fit(listed, "Vistos. {printed}/2").percent() < 100) == is_swapped
+}
