@@ -61,6 +61,7 @@ Sections' titles
 Wording
 - Capitals, accents, punctuation and line breaks don't matter, except at a hyphen. That joins two words into one, unless the case changes there and the second isn't a pronoun. So "CITE-se" is "Cite-se", and "Melo-Defiro" sets off a ruling that begins "Defiro".
 - A word that the list hyphenates matches that word in any capitals, even if a line breaks at its hyphen. If one of a case's rulings parts it, as "Procurador-Geral" does, it counts as two words in all of them.
+- Between digits, a slash and a comma differ, even with spaces or a break beside them. So "1/5" is only a close match for "1,5", but "1.5" is word for word for either.
 - A word that follows "não" in its sentence differs from the same word elsewhere.
 - The list's text may be any unbroken part of a ruling, so a copy may begin inside a sentence.
 - If each of a notice's own copies of a ruling goes straight on (rule 12), the ruling goes to a clerk, unless another notice stands. So it does if an erratum takes back some of its words for such a copy.

@@ -1,4 +1,5 @@
 // What stands between two letters of a text, or at one of its ends.
+import ./cursor { Cursor }
 import ./sentence { Ending }
 import ./tokens { Token }
 
@@ -10,6 +11,8 @@ const denial: u8 = 2
 const hyphen: u8 = 4
 const going_on: u8 = 8
 const going_on_after_marks: u8 = 16
+const comma_in_number: u8 = 32
+const slash_in_number: u8 = 64
 
 pub const inside_word = Joint { flags: 0 }
 pub const between_words = Joint { flags: word_break }
@@ -18,7 +21,21 @@ pub fn Joint.after(word: Token) -> Joint {
   var flags = word_break
   if sentence.goes_on(word) { flags |= going_on }
   if sentence.goes_on_after_marks(word) { flags |= going_on_after_marks }
+  mark = mark_between_digits(word)
+  if mark == ',' { flags |= comma_in_number }
+  if mark == '/' { flags |= slash_in_number }
   Joint { flags }
+}
+
+// Spaces don't matter here either, since a line may break beside the mark.
+fn mark_between_digits(word: Token) -> u8? {
+  if word.text.bytes.last() is not some('0'..='9') { return none }
+  var ahead = Cursor(word.after)
+  ahead.skip_spaces()
+  mark = try ahead.peek()
+  ahead.advance()
+  ahead.skip_spaces()
+  if ahead.peek() is some('0'..='9') { mark } else { none }
 }
 
 // "Não" marks the next word of its sentence, so that "conheço do recurso" isn't found in its own
@@ -50,5 +67,13 @@ fn Joint.has(self, flag: u8) -> Bool { (@flags & flag) != 0 }
 // hyphen that decide whether it parts words, so any two hyphens are alike.
 pub fn Joint.reads_as(self, other: Joint) -> Bool {
   @is_hyphen() and other.is_hyphen()
-    or @parts_words() == other.parts_words() and @denies() == other.denies()
+    or @parts_words() == other.parts_words()
+      and @denies() == other.denies()
+      and not @is_other_number(other)
+}
+
+// "1,5" isn't "1/5".
+fn Joint.is_other_number(self, other: Joint) -> Bool {
+  @has(comma_in_number) and other.has(slash_in_number)
+    or @has(slash_in_number) and other.has(comma_in_number)
 }
