@@ -61,3 +61,23 @@ test "a plain letter marks no other lawyer" {
   expect parse_list("1N-SP; 1/SP; OAB/SP 1-N; 1A/SP; 1B/RJ", ["B", "N"])
     == parse_list("1/SP; 1A/SP; 1/RJ")
 }
+
+test "any registration is read with its label in any capitals, and its letter wherever it may be" (
+  lawyer: Registration,
+  capitals: [Bool; 3],
+) {
+  letters = List.filled_by(3, at => (if capitals[at] { "OAB" } else { "oab" })[at..at + 1])
+  label = letters.join(each("", "."))
+  state = lawyer.state.name.upper_ascii()
+  slash = each("/", "/\n", " / ")
+  letter = if lawyer.letter is some(own) { "{each("", "-", slash)}{Char(own)}" } else { "" }
+  expect found_in("{label} {lawyer.number}{letter}{slash}{state})") == "{lawyer}"
+}
+
+test "only a lone capital between slashes, before a state, is a letter" {
+  expect found_in(each("OAB 99/a/RJ", "OAB 99/AB/RJ", "OAB 99/A", "OAB 99/A/XX", "oab 99 se"))
+    is none
+  expect found_in(each("OAB/RJ 99/A", "OAB/RJ 99/A/Ana", "OAB 99/RJ/A/SP")) == "OAB/RJ 99"
+  expect found_in("OAB/RJ 99/A/RJ") == "OAB/RJ 99-A"
+  expect listed("OAB 99/A/RJ; 99/RJ") == "OAB/RJ 99-A; OAB/RJ 99"
+}
