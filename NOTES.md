@@ -75,8 +75,8 @@ Wording
 - Printing a published ruling again changes nothing, unless it's marked as a correction. The reprint goes to no ruling, so a later erratum with no date goes to a clerk.
 
 Lawyers
-- A lawyer is known by state, number and any letter but a plain one, and not by name. That goes for a registration in a ruling's text too. In the gazette, the number needs "OAB" before it, unless it's written like SP123456.
-- Only a capital that's joined to the number, or follows its hyphen, is its letter. So "OAB/SP 123/A", "123/SP-A" and "123-a" are all the lawyer 123.
+- A lawyer is known by state, number and any letter but a plain one, and not by name. That goes for a registration in a ruling's text too. In the gazette, the number needs "OAB" before it, in any capitals, unless it's written like SP123456. The state has to be in capitals there.
+- Only a capital that's joined to the number, follows its hyphen, or stands between slashes before the state, as in "8184/A/MT", is its letter. So "OAB/SP 123/A", "123/SP-A" and "123-a" are all the lawyer 123.
 - The label that begins a lawyers' bracket is "Adv", "Advs", "Advº", "Advª" or a form of "Advogado". In lower case it needs a full stop, a colon or a bracket after it, so "(advogado ausente" still runs on.
 - A joint notice is judged for each ruling by that ruling's lawyers, wherever in the notice they are, or in its heading if any form has `{lawyers}`.
 - A lawyer who's named after both a list of lawyers and a later case number may belong to the next notice. A ruling that needs that lawyer goes to a clerk.

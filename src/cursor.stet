@@ -42,6 +42,15 @@ pub fn Cursor.eat(edit self, expected: Str) -> ignorable Bool {
   true
 }
 
+pub fn Cursor.eat_no_case(edit self, expected: Str) -> Bool {
+  if not @text.bytes[@at..].first_items(expected.size).equals_no_case_ascii(expected) {
+    return false
+  }
+
+  @at += expected.size
+  true
+}
+
 pub fn Cursor.eat_while(edit self, set: AsciiSet) -> ignorable Str {
   start = @at
   @at = @text.bytes.skip(start, set)

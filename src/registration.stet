@@ -88,7 +88,9 @@ pub fn parse_list(text: Str, plain_letters: [Text] = []) -> List<Registration>? 
   }
 }
 
-fn eat_label(edit cursor: Cursor) -> Bool { cursor.eat("OAB") or cursor.eat("O.A.B") }
+fn eat_label(edit cursor: Cursor) -> Bool {
+  cursor.eat_no_case("OAB") or cursor.eat_no_case("O.A.B")
+}
 
 // Reads either "/SP no 123.456-A" or ": 123456A/SP".
 fn read_after_label(edit cursor: Cursor) -> Registration? {
@@ -138,11 +140,28 @@ fn read_number(edit cursor: Cursor) -> Size? {
 
 fn read_letter(edit cursor: Cursor) -> Letter? {
   var ahead = cursor
-  if ahead.eat("-") { ahead.skip_line_break() }
+  has_slash = eat_slash(edit ahead)
+  if not has_slash and ahead.eat("-") { ahead.skip_line_break() }
   [letter] = ahead.eat_letters().bytes else return none
   if letter is not 'A'..='Z' { return none }
+
+  // After a slash, it has to lead to the state, as in "8184/A/MT".
+  var after = copy ahead
+  if has_slash and not (eat_slash(edit after) and read_state(edit after) is not none) {
+    return none
+  }
+
   cursor = ahead
   letter
+}
+
+fn eat_slash(edit cursor: Cursor) -> Bool {
+  var ahead = cursor
+  ahead.skip_spaces()
+  if not ahead.eat("/") { return false }
+  ahead.skip_spaces()
+  cursor = ahead
+  true
 }
 
 pub Registration is Shown {
