@@ -1951,3 +1951,58 @@ test "1/5 doesn't publish 1,5, and a lawyer may be written Oab or 8184/A/MT" wit
     }
   })
 }
+
+test "a reprint doesn't make it known that a correction replaced a notice" with scenarios {
+  on_a_machine(() => {
+    write_file(
+      "2026-03-30.txt",
+      """
+        Disponibilização: 30/03/2026
+        Processo {case_a} - {grant} - ADV: {ana}
+        Processo {case_b} - {grant} - ADV: {ana}
+        """,
+    )
+    write_file(
+      "2026-03-31.txt",
+      """
+        Disponibilização: 31/03/2026
+        REPUBLICAÇÃO
+        Processo {case_a} - Manifeste-se a parte autora sobre a contestação. - ADV: {ana}
+        REPUBLICAÇÃO
+        Processo {case_b} - {grant} - ADV: IVO REIS (OAB 22222/RJ)
+        """,
+    )
+    write_file(
+      "2026-04-01.txt",
+      """
+        Disponibilização: 01/04/2026
+        Processo {case_a} - {grant} - ADV: {ana}
+        Processo {case_b} - {grant} - ADV: {ana}
+        """,
+    )
+    result = check_files(
+      `{"days_to_publish": 1}`,
+      """
+        1,{case_a},2026-03-27,não,Rui Melo,OAB/SP 111111,{grant}
+        2,{case_b},2026-03-27,não,Rui Melo,OAB/SP 111111,{grant}
+        """,
+      "2026-03-30.txt 2026-03-31.txt 2026-04-01.txt",
+    )
+    expect result == CommandResult {
+      stdout: """
+        Checked 2 rulings against 3 editions (2026-03-30 to 2026-04-01). Needing action: 0.
+
+        Published (2)
+          {case_a}, ruling 1, issued 2026-03-27
+            Parties: Rui Melo
+            Effective 2026-04-02, by the notice of 2026-04-01 (2026-04-01.txt:2).
+            A correction may have replaced the notice of 2026-03-30 (2026-03-30.txt:2).
+          {case_b}, ruling 2, issued 2026-03-27
+            Parties: Rui Melo
+            Effective 2026-04-02, by the notice of 2026-04-01 (2026-04-01.txt:3).
+            A correction replaced the notice of 2026-03-30 (2026-03-30.txt:3).
+
+        """,
+    }
+  })
+}
