@@ -2006,3 +2006,49 @@ test "a reprint doesn't make it known that a correction replaced a notice" with 
     }
   })
 }
+
+// What a later edition has in a ruling's case, and whether that surely undoes its notices.
+table Event     | title: Str | text: Str                              | surely_undoes: Bool {
+  reprint       | ""         | "TEXT"                                 | false
+  misprint      | ""         | "Não TEXT"                             | false
+  other_ruling  | "ERRATA"   | "Junte-se o laudo."                    | false
+  late_copy     | "ERRATA"   | "ADV: IVO (OAB 2/RJ) Agravo 1000002-36.2026.8.26.0100 - TEXT" | false
+  republication | "ERRATA"   | "TEXT"                                 | true
+  dated_erratum | "ERRATA"   | "Em 02/03/2026, onde se lê Lina, leia-se Lima." | true
+  reversal      | "ERRATA"   | "Em 02/03/2026, onde se lê Defiro, leia-se Nego." | true
+  withdrawal    | ""         | "Torno sem efeito a publicação retro." | true
+}
+
+type Events = List<Event> where it.size <= 6
+
+test "a reprinted ruling's notice is called replaced just if a later one surely undid it" (
+  later: Events,
+) with scenarios {
+  events = [Event.reprint] + later + [Event.reprint]
+  on_a_machine(() => {
+    editions =
+      events.map(event => "{event.title}\n{notice_of(case_a, event.text.replace("TEXT", grant))}")
+    report = check_days([(case_a, grant)], editions, first_day: 2).stdout
+    expect report.contains("Needing action: 0.")
+    expect report.contains("replaced the notice of 2026-03-02")
+      == later.any(event => event is not :reprint | :misprint)
+    for at in 0..events.size {
+      is_known = events[at + 1..].any(event => event.surely_undoes)
+      wrong_verb = if is_known { "may have replaced" } else { "replaced" }
+      expect not report.contains("A correction {wrong_verb} the notice of {march(at + 2)}")
+    }
+  })
+}
+
+test "nor is it known of a correction that fits another ruling just as well" with scenarios {
+  on_a_machine(() => {
+    notice = notice_of(case_a, grant)
+    result = check_days(
+      [(case_a, grant), (case_a, grant)],
+      [notice, notice, "ERRATA\n{notice}", "ERRATA DE 03/03/2026\n{notice}", notice],
+      issued: [2, 4],
+    )
+    expect result.stdout.contains("A correction replaced the notice of 2026-03-03")
+    expect result.stdout.contains("A correction may have replaced the notice of 2026-03-04")
+  })
+}
