@@ -86,6 +86,7 @@ Lawyers
 
 Corrections
 - A correction replaces a notice only for the rulings that it concerns. So the report may give one notice as replaced for one ruling and standing for another.
+- The report says that a correction "replaced" a notice only if a later correction surely concerns the ruling, or a withdrawal sent it to a clerk. It says "may have replaced" otherwise, and while a doubt keeps the ruling with a clerk. A correction surely concerns a ruling if it prints it and fits no other as well, or if it's an erratum that takes back its words or amends a notice that's surely its own.
 - A correction's note counts even after a later case number, since it may be the notice's own. So the next, unlisted notice's note can make a reprint move the effective date.
 - A correction that only quotes a ruling stands for it, unless it's a withdrawal or takes the ruling's words back.
 - An incomplete correction undoes a complete notice, so a correction has to name every lawyer itself.

@@ -18,7 +18,24 @@ pub table Doubt | explanation: Str {
   amends_void   | "it withdraws or changes a publication"  // It's an erratum to what was withdrawn.
 }
 
-pub data Match { notice: read Notice, percent: Percent, doubt: Doubt? }
+pub data Match {
+  notice: read Notice,
+  percent: Percent,
+  doubt: Doubt?,
+  // It's this ruling's erratum, but an earlier match is in doubt.
+  only_inherits_doubt: Bool = false,
+}
+
+// Whether it's surely about this ruling, even if it may not count for it.
+pub fn Match.is_surely_own(self) -> Bool {
+  doubt = @doubt else return true
+  @only_inherits_doubt or match doubt {
+    :same_wording | :short_wording | :unsure_target | :late_wording => false
+    :altered | :goes_on | :withdrawn | :amends_void => true
+  }
+}
+
+fn Match.may_undo(self) -> Bool { @notice.is_correction() or @doubt == :withdrawn }
 
 // Whether it's neither a correction, nor a withdrawal of this ruling.
 spec fn Match.undoes_nothing(self) -> Bool { @notice.kind == :original and @doubt != :withdrawn }
@@ -124,8 +141,12 @@ pub type Outcome = stands(Size) | lacks_lawyers(Size) | unclear(Size) | unmatche
 
 // How many of the matches, from the first on, a later correction or withdrawal replaced.
 pub fn History.replaced_count(self) -> Size {
-  @matches.find_last_where(found => found.notice.is_correction() or found.doubt == :withdrawn)
-    else 0
+  @matches.find_last_where(found => found.may_undo()) else 0
+}
+
+// The same, counting only those that are surely about this ruling.
+pub fn History.surely_replaced_count(self) -> Size {
+  @matches.find_last_where(found => found.may_undo() and found.is_surely_own()) else 0
 }
 
 // Of the notices that weren't replaced, the first complete one stands. Printing it again changes

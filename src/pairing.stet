@@ -78,7 +78,12 @@ pub fn pair(rulings: [Ruling], notices: [Notice], rules: Rules) -> List<History>
           )
         }
 
-        histories[share.ruling].add(Match { notice, percent: share.percent, doubt: share.doubt })
+        histories[share.ruling].add(Match {
+          notice,
+          percent: share.percent,
+          doubt: share.doubt,
+          only_inherits_doubt: share.only_inherits_doubt,
+        })
       }
     }
   }
@@ -205,7 +210,7 @@ fn in_order(notices: [Notice]) -> List<Size> {
 }
 
 // What a notice does for the ruling at a position in the list.
-data Share { ruling: Size, percent: Percent, doubt: Doubt? }
+data Share { ruling: Size, percent: Percent, doubt: Doubt?, only_inherits_doubt: Bool = false }
 
 data Bid {
   ruling: Size,
@@ -576,11 +581,10 @@ fn carried_over(correction: Notice, share: Share, history: History) -> Share {
     weakest?.doubt
   }
 
-  Share {
-    ruling: share.ruling,
-    percent: max(share.percent, weakest?.percent else 0),
-    doubt: doubt else inherited,
-  }
+  percent = max(share.percent, weakest?.percent else 0)
+  if doubt is not none or inherited is none { return Share { ..share, percent, doubt } }
+  is_own = share.percent > 0 or history.matches.get(start)?.is_surely_own() == true
+  Share { ruling: share.ruling, percent, doubt: inherited, only_inherits_doubt: is_own }
 }
 
 // Whether an erratum takes back some of a ruling's words, other than to give the ruling in full.

@@ -73,14 +73,10 @@ fn details(finding: Finding, audit: Audit, seal: Seal) -> List<Text> {
       finding.leads.map(lead => "No match: {place(lead.notice, seal)} {lead.miss.explanation}.")
   }
 
-  replaced = history.matches[..history.replaced_count()]
-  verb = if finding.outcome is :unclear(at) and history.matches[at].doubt is not none {
-    "may have replaced"
-  } else {
-    "replaced"
-  }
-
-  for found in replaced {
+  is_in_doubt = finding.outcome is :unclear(at) and history.matches[at].doubt is not none
+  sure_count = if is_in_doubt { 0 } else { history.surely_replaced_count() }
+  for position, found in history.matches[..history.replaced_count()] {
+    verb = if position < sure_count { "replaced" } else { "may have replaced" }
     lines.push("A correction {verb} {place(found.notice, seal)}.")
   }
 
