@@ -89,7 +89,8 @@ pub fn parse_list(text: Str, plain_letters: [Text] = []) -> List<Registration>? 
 }
 
 fn eat_label(edit cursor: Cursor) -> Bool {
-  cursor.eat_no_case("OAB") or cursor.eat_no_case("O.A.B")
+  // This is asked of every word, so the first letter goes first.
+  cursor.peek() is some('O' | 'o') and (cursor.eat_no_case("OAB") or cursor.eat_no_case("O.A.B"))
 }
 
 // Reads either "/SP no 123.456-A" or ": 123456A/SP".

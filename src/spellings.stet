@@ -21,6 +21,8 @@ pub fn Spellings.of(key: Str, hyphens: [Size]) -> Spellings {
   } else if key.strip_prefix("OAB/") is some(rest)
       and rest[2..].cut('-').0.to_int() is some(number) {
     of_lawyer(rest[..2], number)
+  } else if hyphens.is_empty() {
+    []
   } else {
     hyphens.map(at => cut(key, [at])) + [cut(key, hyphens)]
   }
