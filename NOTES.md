@@ -59,7 +59,7 @@ Sections' titles
 - A title that leaves a bracket open runs on only if the bracket is closed after the heading, before a sentence ends, a lawyer is named or another line leaves a bracket open.
 
 Wording
-- Capitals, accents, punctuation and line breaks don't matter, except at a hyphen. That joins two words into one, unless the case changes there and the second isn't a pronoun. So "CITE-se" is "Cite-se", and "Melo-Defiro" sets off a ruling that begins "Defiro".
+- Capitals, accents, punctuation and line breaks don't matter, except between digits (below) and at a hyphen. A hyphen joins two words into one, unless the case changes there and the second isn't a pronoun. So "CITE-se" is "Cite-se", and "Melo-Defiro" sets off a ruling that begins "Defiro".
 - A word that the list hyphenates matches that word in any capitals, even if a line breaks at its hyphen. If one of a case's rulings parts it, as "Procurador-Geral" does, it counts as two words in all of them.
 - Between digits, a slash and a comma differ, even with spaces or a break beside them. So "1/5" is only a close match for "1,5", but "1.5" is word for word for either.
 - A word that follows "não" in its sentence differs from the same word elsewhere.

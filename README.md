@@ -48,8 +48,8 @@ List all of a case's rulings for the period, so that one's notice can't pass for
 **The gazette** is plain text, with one edition to a file and a line such as
 `Disponibilização: 30/03/2026`. The first number after that colon has to begin a date like that one,
 `1º/04/2026` or `1º de abril de 2026`, all on that line, or the file is refused. Elsewhere, lines and
-pages may break between words, at a hyphen, or after a date's slash.
-For headings of another shape, see [Other courts' layouts](#other-courts-layouts).
+pages may break between words, at a hyphen, or after a date's slash. For headings of another shape,
+see [Other courts' layouts](#other-courts-layouts).
 - A notice opens at a line such as `Processo NUMBER - …`, or `Processos NUMBER e NUMBER - …` for a
   joint one. A dash, a colon, a bracket or the end of the line follows the numbers. Any other
   mention of a case is a citation, and so is such a line if the line above runs on into it.
@@ -288,9 +288,9 @@ proved that:
 - No file's name, id or line of parties has three words in a row of a sealed entry. Nor has an
   excerpt, unless two of them are roles.
 
-Dividing text into those words, with no accents or capitals and without `de`, `da`, `do`, `das` and
-`dos`, is only tested. So are hiding two words of an entry, or three that are run together, reading
-the list's encoding, and finding a name that an excerpt shortens or cuts off.
+Finding a text's words and its runs of three, with no accents or capitals and without `de`, `da`,
+`do`, `das` and `dos`, is only tested. So are hiding two words of an entry, or three that are run
+together, reading the list's encoding, and finding a name that an excerpt shortens or cuts off.
 
 **Excerpts.** It's proved that none is made without `--excerpts`, and that any that the seal gives for
 a ruling is made from that ruling's text alone, with no line break or other control character. It's
@@ -314,22 +314,26 @@ the way, and that the option changes nothing else.
   spared is only tested, and so is this whole rule for corrections.
 - The last two rules leave out the notice's own number, in what was read as an inner heading.
 
-**Only tested** are the rest of the reading (the list, numbers, plain letters, dates, headings,
-fitting forms and refusing bad ones, lawyers' labels, sentences' ends, titles, corrections, and how
-many words come before a later case number), passing on only the notices of listed cases, choosing
-among rulings with the same wording, telling a longer ruling's misprint from a shorter ruling,
-recognizing a withdrawal, finding which rulings it or an erratum concerns, whether an erratum
-changes the ruling, the warnings of missing editions, the exit code, and the report's text,
-including that it gives each finding once with its status and date.
+**Only tested** are the rest of the reading (the list, numbers, plain letters, dates, phrases,
+headings, fitting forms and refusing bad ones, lawyers' labels, sentences' ends, titles,
+corrections, and how many words come before a later case number), passing on only the notices of
+listed cases, choosing among rulings with the same wording, telling a longer ruling's misprint from
+a shorter ruling, recognizing a withdrawal, finding which rulings it or an erratum concerns, whether
+an erratum changes the ruling, the warnings of missing editions, the exit code, and the report's
+text, including that it gives each finding once with its status and date, and whether it says
+`replaced`.
 - The printed report is compared with a plain model on drawn courts, with errata, withdrawals,
   equal wordings, holidays, recesses and either rule on restarts, with no forms and under four.
 - A heading has to give the same cases and lawyers wherever its lines or pages break, under six forms.
 - Drawn notices have to read back as they were written, in three layouts. Other tests draw titles,
   text under the lawyers, brackets, quotes, hyphens, unlisted headings, and line and page breaks.
+- Drawn phrases with marks have to match their own text in each rule. A drawn date line has to give
+  its first date, or be refused. A note in capitals above a heading has to do what a title does.
+- An erratum that takes back a drawn stretch of a ruling has to send it to a clerk.
 - The report has to be the same whatever a sealed party is called, with excerpts or without.
 - The built program is run on 30,000 rulings, which takes it a few seconds, and on a notice that
   lists 150,000 cases or lawyers, both with forms and without.
 
 The tests' gazettes are made up, so try a real edition before relying on it. Layouts in which
 one text precedes a list of separate entries aren't understood. [REVIEWS.md](REVIEWS.md) has the
-bugs that a review found in the parts that are only tested.
+bugs that reviews found in the parts that are only tested, and says which are still open.

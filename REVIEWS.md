@@ -1,4 +1,7 @@
 # Reviews
+Bugs 1, 3, 8 and 9 are fixed. The others are open, and bugs 6 and 15 can print a sealed name or a
+part of one. Of the gaps, `REPUBLICADO POR INCORREÇÃO` and `REPUBLICAÇÃO POR TER SAÍDO COM INCORREÇÃO`
+above a heading, `Oab/SP 111111` and `1º/06/2026` are now read.
 
 ## 2027-01-08, of ee9a34b
 I read the code, and ran the built program on about 75 small courts: rulings that share a formula,
