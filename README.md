@@ -252,8 +252,8 @@ none, so that a reprint gives the effective date:
 - A notice that was read as having `sem efeito a publicação` stands only for a ruling with those words.
 
 **Wording** is proved for `complete_percent` of 100, the default, and only tested below that. What
-counts as the same word (capitals, hyphens, dates, `1,5` and `não`), where a sentence ends, and measuring a
-close match are only tested.
+counts as the same word (capitals, hyphens, dates, `1,5` and `não`), where a sentence ends, and
+measuring a close match are only tested.
 - The notice that stands has the ruling word for word, beginning in what was read as surely that
   notice's text. If the ruling ends in a full stop, the notice's sentence doesn't go straight on.
   An erratum needn't repeat the ruling, if another of the ruling's notices has it that way.
