@@ -1,39 +1,32 @@
 # Notes
 
-## Open questions about the spec
-- Should `"ignored_lines": ["Publicação Oficial"]` drop a line such as "publicação oficial do edital."? It doesn't, since that may be a ruling's sentence that wraps there (rule 10). A line in lower case is dropped only if the phrase begins in lower case too, or is all of the line.
-
 ## Rules that must always hold
 1. A notice never matches a ruling that was issued after it.
-2. A ruling is reported as published only if one notice names every lawyer that it requires.
+2. A ruling is reported as published only if one notice names every lawyer that it requires. Where a form has `{lawyers}`, that notice's own heading has to name them.
 3. A case that's merely cited inside another case's notice isn't published by it. README.md says what's read as a citation.
 4. The notice of one ruling doesn't pass for another ruling in the same case.
-5. A notice that a correction replaced is never given as the one that stands.
-6. The names of a sealed case's parties never appear in the report.
+5. A notice that a correction replaced never stands. Once a withdrawal has sent a ruling to a clerk, neither it nor any earlier notice stands for that ruling, or gives its effective date.
+6. The name of a sealed case's party never appears in the report, and nor do three words in a row of it. "De", "da", "do", "das" and "dos" aren't counted. README.md says when a word is taken for a role instead.
 7. Every ruling in the list is in the report, once.
 8. Words that begin after a notice's list of lawyers and a later case number never make a ruling published. A heading with `{lawyers}` is such a list. A case in the round brackets that directly follow it, one or several in a row, isn't a later case number, and nor is the notice's own in an inner heading.
 9. Putting a section's title between two notices changes no ruling's status or effective date, if none of its lines ends in a full stop.
 10. A notice whose last line ends in a full stop keeps all of its text, whether it ends the edition or another notice follows it, and wherever its lines break. Closing quotes or brackets after that full stop never cost it any.
 11. A bracket around a list of lawyers, closed or not, never hides the next notice's heading.
 12. A ruling that ends in a full stop is never published by a copy that goes straight on with a comma, a lower-case word or more of its last number.
-13. Once a withdrawal has sent a ruling to a clerk, neither it nor any earlier notice stands for that ruling, or gives its effective date.
-14. Where a form has `{lawyers}`, a ruling is published only if its own notice's heading names every lawyer that it requires.
-15. A heading that fits a form gives the same cases and lawyers wherever its lines or pages break, outside its class.
-16. Without `heading_forms`, `inner_headings` and `plain_letters`, nothing that they bring changes a report.
-17. `--excerpts` only adds its "Text:" lines. The rest of the report, and the exit code, are the same without it.
-18. An excerpt comes only from its own ruling's text, and never takes more than one line.
-19. Three words in a row of a sealed party's name never appear in the report. "De", "da", "do", "das" and "dos" aren't counted. README.md says when a word is taken for a role instead.
-20. An edition never takes its day from a later date on its line.
-21. Marks inside a phrase in the rules never stop it from matching its own text.
+13. A heading that fits a form gives the same cases and lawyers wherever its lines or pages break, outside its class.
+14. An edition never takes its day from a later date on its line.
+15. Marks inside a phrase in the rules never stop it from matching its own text.
+16. `--excerpts` adds at most one line to a ruling's entry, which comes only from that ruling's text. It changes nothing else in the report, nor the exit code.
 
 ## Other rules
 Dates
 - A ruling can appear in the edition of the day it's issued. "Issued after" is judged against the day the edition came out, and not the later day on which it counts as published.
-- Under rule 20, a date's line also refuses its file if a month's name or a second colon comes before its first number, as in "Disponibilização: - Publicação: 02/04/2026". A label with no number after it is ordinary text.
+- Under rule 14, a date's line also refuses its file if a month's name or a second colon comes before its first number, as in "Disponibilização: - Publicação: 02/04/2026". A label with no number after it is ordinary text.
 - "1º/04/2026" is a date in a ruling's text and a notice's too, but not in the list's `issued` column.
 
 Phrases
 - Of a rule's phrases, the longest wins that the rest of its heading, title or label can follow.
+- "Publicação Oficial" in `ignored_lines` doesn't drop the line "publicação oficial do edital.", which may be a ruling's sentence that wraps there (rule 10).
 - A title that's listed in round brackets, as "(Republicação)", is the same as without them.
 
 Forms
