@@ -1,6 +1,27 @@
 // These run the real main on a simulated machine.
+import shlex
 import server/scenarios { CommandResult, run_command, write_file }
-import ./samples { case_a, case_b, case_c, march }
+import ./command/court { EditionFile, ana, due_next_day }
+import ./samples { case_a, case_b, case_c, grant, march }
+
+// Runs the real main on a new simulated machine, which has just these files.
+pub fn run_audit(
+  list: Str,
+  editions: [EditionFile],
+  rules: Str = due_next_day,
+  options: Str = "",
+) -> CommandResult {
+  var result = CommandResult {}
+  scenarios.run(main, autostart: false, () => {
+    write_file("rules.json", rules)
+    write_file("list.csv", list)
+    for edition in editions { write_file(edition.name, edition.contents) }
+    names = shlex.join(editions.map(edition => edition.name))
+    result = run_command("--rules rules.json list.csv {names} {options}")
+  })
+
+  result
+}
 
 const columns = "id,case,issued,lawyers,text,sealed,parties"
 
@@ -16,83 +37,6 @@ fn on_a_machine(scene: fn()) { scenarios.run(main, autostart: false, scene) }
 
 fn refusal(message: Str) -> CommandResult {
   CommandResult { exit_code: 2, stderr: "gazette: {message}\n" }
-}
-
-test "a published ruling takes effect by the court's calendar" with scenarios {
-  on_a_machine(() => {
-    result = check(
-      ["7,{case_a},05/03/2026,1/SP,Cite-se.,no,"],
-      "Processo {case_a} - Cite-se. - ADV: ANA (OAB 1/SP)",
-      rules: `{"holidays": ["2026-03-09"]}`,
-    )
-    expect result == CommandResult {
-      stdout: """
-        Checked 1 ruling against 1 edition (2026-03-06). Needing action: 0.
-
-        Published (1)
-          {case_a}, ruling 7, issued 2026-03-05
-            Effective 2026-03-10, by the notice of 2026-03-06 (day.txt:2).
-
-        """,
-    }
-  })
-}
-
-test "rulings that need action come first, each with its reason" with scenarios {
-  on_a_machine(() => {
-    result = check(
-      [
-        "1,1000004-00.2026.8.26.0100,06/03/2026,,Cite-se.,no,",
-        "2,{case_c},05/03/2026,1/SP,Defiro o pedido de tutela de urgência.,no,",
-        "3,{case_a},05/03/2026,1/SP 2/RJ 3/MG,Cite-se,no,",
-        "4,{case_b},03/03/2026,1/SP,Cite-se.,no,",
-      ],
-      """
-        Processo {case_c} - Indefiro o pedido de tutela de urgência. - ADV: ANA (OAB 1/SP)
-        Processo {case_a} - Cite-se, como no {case_b}. - ADV: ANA (OAB 1/SP)
-        Agravo 1000005-88.2026.8.26.0100 - Nego. - ADV: RUI (OAB 2/RJ)
-        """,
-      rules: `{"days_to_publish": 2}`,
-    )
-    expect result == CommandResult {
-      exit_code: 1,
-      stdout: """
-        Checked 4 rulings against 1 edition (2026-03-06). Needing action: 3.
-        Warning: no edition was supplied for 2026-03-04 to 2026-03-05.
-
-        Never published: needs publication (1)
-          {case_b}, ruling 4, issued 2026-03-03
-            No match: the notice of 2026-03-06 (day.txt:3) only cites this case.
-            Some editions since the ruling weren't supplied.
-
-        Published incompletely: needs republication (1)
-          {case_a}, ruling 3, issued 2026-03-05
-            See the notice of 2026-03-06 (day.txt:3).
-            It names OAB/RJ 2 only after a later case number, where the next notice may have begun.
-            It doesn't name OAB/MG 3.
-            Some editions since the ruling weren't supplied.
-
-        To check by hand (1)
-          {case_c}, ruling 2, issued 2026-03-05
-            See the notice of 2026-03-06 (day.txt:2).
-            It has 71% of the ruling's wording.
-            Some editions since the ruling weren't supplied.
-
-        Not due yet (1)
-          1000004-00.2026.8.26.0100, ruling 1, issued 2026-03-06
-            The list requires no lawyer.
-            The case number's check digits are wrong: it may be mistyped in the list.
-
-        """,
-    }
-  })
-}
-
-test "an edition in an unknown layout gets a warning" with scenarios {
-  on_a_machine(() => {
-    expect check([], "Agravo {case_a} - Cite-se.").stdout.lines()[1]
-      == "Warning: no notice was found in an edition of 2026-03-06. Do the rules list its headings?"
-  })
 }
 
 test "bad input is refused, and nothing is reported" with scenarios {
@@ -243,9 +187,7 @@ test "the report is the same whatever a sealed party is called" (
   })
 }
 
-const grant = "Defiro o pedido de tutela de urgência."
 const reply = "Manifeste-se a parte autora sobre a contestação em quinze dias."
-const ana = "ANA LIMA (OAB 111111/SP)"
 const ana_and_ivo = "111111/SP;22222/RJ"
 
 fn notice_of(case: Str, text: Str) -> Text {
@@ -1764,43 +1706,6 @@ test "a note in capitals straight above a heading is that heading's title" with 
           {case_d}, ruling 4, issued 2026-03-27
             Parties: Rui Melo
             Effective 2026-03-31, by the notice of 2026-03-30 (2026-03-30.txt:5).
-
-        """,
-    }
-  })
-}
-
-test "an edition of the 1º doesn't publish a ruling of the 2nd" with scenarios {
-  on_a_machine(() => {
-    write_file(
-      "2026-04-01.txt",
-      """
-        Disponibilização: 1º/04/2026 - Publicação: 02/04/2026
-        Processo {case_a} - {grant} - ADV: {ana}
-        Processo {case_b} - {grant} - ADV: {ana}
-        """,
-    )
-    result = check_files(
-      `{"days_to_publish": 1}`,
-      """
-        1,{case_a},2026-04-01,não,Rui Melo,OAB/SP 111111,{grant}
-        2,{case_b},2026-04-02,não,Rui Melo,OAB/SP 111111,{grant}
-        """,
-      "2026-04-01.txt",
-    )
-    expect result == CommandResult {
-      stdout: """
-        Checked 2 rulings against 1 edition (2026-04-01). Needing action: 0.
-
-        Not due yet (1)
-          {case_b}, ruling 2, issued 2026-04-02
-            Parties: Rui Melo
-            No match: the notice of 2026-04-01 (2026-04-01.txt:3) has its wording, but came out before it was issued.
-
-        Published (1)
-          {case_a}, ruling 1, issued 2026-04-01
-            Parties: Rui Melo
-            Effective 2026-04-02, by the notice of 2026-04-01 (2026-04-01.txt:2).
 
         """,
     }

@@ -1,6 +1,5 @@
-import ./samples { case_a, case_b, case_c, notices, ruling }
+import ./samples { case_a, case_b, case_c, grant, notices, ruling }
 
-const grant = "Defiro o pedido de tutela de urgência."
 const denial = "Indefiro o pedido de tutela de urgência."
 const hearing = "Designo audiência de conciliação para abril."
 
