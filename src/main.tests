@@ -1,8 +1,10 @@
 // These run the real main on a simulated machine.
 import shlex
 import server/scenarios { CommandResult, run_command, write_file }
-import ./command/court { EditionFile, ana, due_next_day }
-import ./samples { case_a, case_b, case_c, grant, march }
+import ./command/court {
+  EditionFile, ana, ana_and_ivo, due_next_day, entry, full_notice_of, notice_under_lawyer,
+}
+import ./samples { case_a, case_b, case_c, case_d, grant, march, reply, summons }
 
 // Runs the real main on a new simulated machine, which has just these files.
 pub fn run_audit(
@@ -187,13 +189,6 @@ test "the report is the same whatever a sealed party is called" (
   })
 }
 
-const reply = "Manifeste-se a parte autora sobre a contestação em quinze dias."
-const ana_and_ivo = "111111/SP;22222/RJ"
-
-fn notice_of(case: Str, text: Str) -> Text {
-  "Processo {case} - Procedimento Comum Cível - Rui Melo - Vistos. {text} - ADV: {ana}"
-}
-
 // Runs the command on rulings, each a case and a text, and on daily editions in March. Each ruling
 // requires Ana alone and is of the 2nd, unless `lawyers` or `issued` has an entry for it.
 fn check_days(
@@ -221,145 +216,9 @@ fn check_days(
   run_command(command)
 }
 
-// How the report begins its entry for one of those rulings.
-fn entry(case: Str, id: Int, issued: Int = 2) -> Text {
-  "{case}, ruling {id}, issued {march(issued)}\n    Parties: Rui Melo"
-}
-
-test "words under the next, unlisted heading go to a clerk" with scenarios {
-  on_a_machine(() => {
-    next = "Apelação Cível nº {case_b} - {reply} - ADV: IVO REIS (OAB 22222/RJ)"
-    result =
-      check_days([(case_a, grant), (case_a, reply)], ["{notice_of(case_a, grant)}\n\n{next}"])
-    expect result == CommandResult {
-      exit_code: 1,
-      stdout: """
-        Checked 2 rulings against 1 edition (2026-03-03). Needing action: 1.
-
-        To check by hand (1)
-          {entry(case_a, 2)}
-            See the notice of 2026-03-03 (2026-03-03.txt:2).
-            It may not count: its wording comes after a later case number, where the next notice may have begun.
-
-        Published (1)
-          {entry(case_a, 1)}
-            Effective 2026-03-04, by the notice of 2026-03-03 (2026-03-03.txt:2).
-
-        """,
-    }
-  })
-}
-
-test "a ruling may run past a case number that follows its lawyers" with scenarios {
-  on_a_machine(() => {
-    text = "Determino o apensamento destes autos ao processo {case_b} para julgamento conjunto."
-    edition = "Processo {case_a} - Procedimento Comum Cível\nAdvogado(s): {ana}\nVistos. {text}"
-    expect check_days([(case_a, text)], [edition]) == CommandResult {
-      stdout: """
-        Checked 1 ruling against 1 edition (2026-03-03). Needing action: 0.
-
-        Published (1)
-          {entry(case_a, 1)}
-            Effective 2026-03-04, by the notice of 2026-03-03 (2026-03-03.txt:2).
-
-        """,
-    }
-  })
-}
-
-test "a heading under a section's title opens a notice" with scenarios {
-  on_a_machine(() => {
-    result = check_days(
-      [(case_a, grant), (case_a, reply), (case_b, reply)],
-      ["{notice_of(case_a, grant)}\n\nDESPACHOS:\n\n{notice_of(case_b, reply)}"],
-    )
-    expect result == CommandResult {
-      exit_code: 1,
-      stdout: """
-        Checked 3 rulings against 1 edition (2026-03-03). Needing action: 1.
-
-        Never published: needs publication (1)
-          {entry(case_a, 2)}
-
-        Published (2)
-          {entry(case_a, 1)}
-            Effective 2026-03-04, by the notice of 2026-03-03 (2026-03-03.txt:2).
-          {entry(case_b, 3)}
-            Effective 2026-03-04, by the notice of 2026-03-03 (2026-03-03.txt:6).
-
-        """,
-    }
-  })
-}
-
-test "a section's title may have several lines, and end a page" with scenarios {
-  on_a_machine(() => {
-    edition = """
-      {notice_of(case_a, grant)}
-      2ª Vara Cível
-      Juiz de Direito: Dr. Caio Mota
-      Ficam as partes intimadas dos despachos abaixo:
-      \u{c}Disponibilização: 03/03/2026
-      {notice_of(case_b, reply)}
-      """
-    expect check_days([(case_a, grant), (case_b, reply)], [edition]) == CommandResult {
-      stdout: """
-        Checked 2 rulings against 1 edition (2026-03-03). Needing action: 0.
-
-        Published (2)
-          {entry(case_a, 1)}
-            Effective 2026-03-04, by the notice of 2026-03-03 (2026-03-03.txt:2).
-          {entry(case_b, 2)}
-            Effective 2026-03-04, by the notice of 2026-03-03 (2026-03-03.txt:7).
-
-        """,
-    }
-  })
-}
-
-// The answer when the first ruling's notice only cites the second's case.
-fn second_only_cited() -> CommandResult {
-  CommandResult {
-    exit_code: 1,
-    stdout: """
-      Checked 2 rulings against 1 edition (2026-03-03). Needing action: 1.
-
-      Never published: needs publication (1)
-        {entry(case_b, 2)}
-          No match: the notice of 2026-03-03 (2026-03-03.txt:2) only cites this case.
-
-      Published (1)
-        {entry(case_a, 1)}
-          Effective 2026-03-04, by the notice of 2026-03-03 (2026-03-03.txt:2).
-
-      """,
-  }
-}
-
-test "a colon runs on once a sentence has ended since the lawyers" with scenarios {
-  on_a_machine(() => {
-    edition = """
-      Processo {case_a} - Procedimento Comum Cível
-      Advogado(s): {ana}
-      Vistos. {grant}
-      Nesse sentido:
-      Processo {case_b} - "{reply}"
-      """
-    expect check_days([(case_a, grant), (case_b, reply)], [edition]) == second_only_cited()
-  })
-}
-
-test "a precedent in brackets doesn't take over the notice" with scenarios {
-  on_a_machine(() => {
-    text = "Sigo o precedente (TJSP;\nProcesso {case_b} - Rel. Des. Lima). {grant}"
-    expect check_days([(case_a, grant), (case_b, grant)], [notice_of(case_a, text)])
-      == second_only_cited()
-  })
-}
-
 test "a line break doesn't turn a case's subject into a correction" with scenarios {
   on_a_machine(() => {
-    reprint = notice_of(case_a, grant).replace("Rui Melo", "Retificação de\nNome - Rui Melo")
+    reprint = full_notice_of(case_a, grant).replace("Rui Melo", "Retificação de\nNome - Rui Melo")
     complete = "{reprint}, IVO REIS (OAB 22222/RJ)"
     expect check_days([(case_a, grant)], [complete, reprint], [ana_and_ivo]) == CommandResult {
       stdout: """
@@ -371,140 +230,6 @@ test "a line break doesn't turn a case's subject into a correction" with scenari
 
         """,
     }
-  })
-}
-
-const summons = "Cite-se o réu."
-const deadline = "Manifeste-se a parte autora sobre a contestação em 15 dias."
-
-fn lawyer_first(case: Str, text: Str) -> Text {
-  """
-    Processo nº {case} - Monitória.
-    Autor: Rui Almeida.
-    Advogada: Ana Lima (OAB/SP 111111).
-    {text}
-    """
-}
-
-fn above_another(notice: Str) -> Text { "{notice}\n{lawyer_first(case_b, "Despacho: {grant}")}" }
-
-// The answer when each of two cases' rulings has its notice, the second at `line`.
-fn both_published(line: Int) -> CommandResult {
-  CommandResult {
-    stdout: """
-      Checked 2 rulings against 1 edition (2026-03-03). Needing action: 0.
-
-      Published (2)
-        {entry(case_a, 1)}
-          Effective 2026-03-04, by the notice of 2026-03-03 (2026-03-03.txt:2).
-        {entry(case_b, 2)}
-          Effective 2026-03-04, by the notice of 2026-03-03 (2026-03-03.txt:{line}).
-
-      """,
-  }
-}
-
-test "an erratum under its lawyers is found, though another notice follows" with scenarios {
-  on_a_machine(() => {
-    original = lawyer_first(case_a, "Vistos. {deadline}")
-    erratum = lawyer_first(case_a, "ERRATA\nOnde se lê 15 dias, leia-se 30 dias.")
-    expect check_days([(case_a, deadline)], [original, above_another(erratum)]) == CommandResult {
-      exit_code: 1,
-      stdout: """
-        Checked 1 ruling against 2 editions (2026-03-03 to 2026-03-04). Needing action: 1.
-
-        To check by hand (1)
-          {entry(case_a, 1)}
-            See the notice of 2026-03-04 (2026-03-04.txt:2).
-            It may not count: it's an erratum that takes back some of the ruling's own words.
-            A correction may have replaced the notice of 2026-03-03 (2026-03-03.txt:2).
-
-        """,
-    }
-  })
-}
-
-test "a short ruling under its lawyers is published" with scenarios {
-  on_a_machine(() => {
-    edition = above_another(lawyer_first(case_a, "Despacho: {summons}"))
-    expect check_days([(case_a, summons), (case_b, grant)], [edition]) == both_published(6)
-  })
-}
-
-test "a notice keeps a last line of one short word" with scenarios {
-  on_a_machine(() => {
-    edition = above_another("""
-      Processo nº {case_a} - Monitória. Autor: Rui Almeida. Advogada:
-      Ana Lima (OAB/SP 111111). Despacho: {deadline}
-      Disponibilização: 03/03/2026
-      Int.
-      """)
-    expect check_days([(case_a, "{deadline} Int."), (case_b, grant)], [edition])
-      == both_published(6)
-  })
-}
-
-test "a title under a short ruling doesn't count, though it has a full stop inside" with scenarios {
-  on_a_machine(() => {
-    title = "Ficam as partes intimadas dos despachos do Dr. Caio Mota:"
-    result = check_days(
-      [(case_a, summons), (case_a, "Ficam as partes intimadas."), (case_b, grant)],
-      [above_another(lawyer_first(case_a, "Despacho: {summons}\n{title}"))],
-    )
-    expect result == CommandResult {
-      exit_code: 1,
-      stdout: """
-        Checked 3 rulings against 1 edition (2026-03-03). Needing action: 1.
-
-        Never published: needs publication (1)
-          {entry(case_a, 2)}
-
-        Published (2)
-          {entry(case_a, 1)}
-            Effective 2026-03-04, by the notice of 2026-03-03 (2026-03-03.txt:2).
-          {entry(case_b, 3)}
-            Effective 2026-03-04, by the notice of 2026-03-03 (2026-03-03.txt:7).
-
-        """,
-    }
-  })
-}
-
-// Neither party's bracket is ever closed.
-fn bracketed(case: Str, text: Str, defender: Str = "IVO REIS (OAB/RJ-022222)") -> Text {
-  """
-    Proc. {case} - RUI ALMEIDA (Adv(s). Dr(a). ANA LIMA (OAB/SP-111111) X
-    BANCO AZUL S.A. (Adv(s). Dr(a). {defender} Despacho: {text}
-    """
-}
-
-test "an open bracket around the lawyers doesn't hide the next notice" with scenarios {
-  on_a_machine(() => {
-    edition = "{bracketed(case_a, summons)}\n{bracketed(case_b, grant)}"
-    expect check_days([(case_a, summons), (case_b, grant)], [edition], [ana_and_ivo, ana_and_ivo])
-      == both_published(4)
-  })
-}
-
-test "a lawyers' bracket needs no registration, and may end a page" with scenarios {
-  on_a_machine(() => {
-    referral = "Ao Ministério Público."
-    edition = """
-      {bracketed(case_a, referral, "DEFENSOR PÚBLICO")}
-      Disponibilização: 03/03/2026
-      {bracketed(case_b, grant)}
-      """
-    expect check_days([(case_a, referral), (case_b, grant)], [edition], ["111111/SP", ana_and_ivo])
-      == both_published(5)
-  })
-}
-
-test "a precedent's bracket runs on from the lawyers' own line" with scenarios {
-  on_a_machine(() => {
-    text = "{grant} Sigo o precedente (TJSP;\nProcesso {case_b} - Rel. Des. Lima). Int."
-    edition = bracketed(case_a, text)
-    expect check_days([(case_a, grant), (case_b, grant)], [edition], [ana_and_ivo, ana_and_ivo])
-      == second_only_cited()
   })
 }
 
@@ -552,45 +277,16 @@ test "a copy of an edition changes nothing, but another file of its day counts" 
   })
 }
 
-test "an erratum or a ruling under its lawyers may end in a closing quote" with scenarios {
-  on_a_machine(() => {
-    edition = [
-      lawyer_first(case_a, "ERRATA\nOnde se lê \"quinze dias\", leia-se \"trinta dias.\""),
-      lawyer_first(case_b, "Despacho: “{summons}”"),
-      lawyer_first(case_c, grant),
-    ].join("\n")
-    result = check_days(
-      [(case_a, reply), (case_b, summons), (case_c, grant)],
-      [lawyer_first(case_a, reply), edition],
-    )
-    expect result == CommandResult {
-      exit_code: 1,
-      stdout: """
-        Checked 3 rulings against 2 editions (2026-03-03 to 2026-03-04). Needing action: 1.
-
-        To check by hand (1)
-          {entry(case_a, 1)}
-            See the notice of 2026-03-04 (2026-03-04.txt:2).
-            It may not count: it's an erratum that takes back some of the ruling's own words.
-            A correction may have replaced the notice of 2026-03-03 (2026-03-03.txt:2).
-
-        Published (2)
-          {entry(case_b, 2)}
-            Effective 2026-03-05, by the notice of 2026-03-04 (2026-03-04.txt:7).
-          {entry(case_c, 3)}
-            Effective 2026-03-05, by the notice of 2026-03-04 (2026-03-04.txt:11).
-
-        """,
-    }
-  })
-}
-
 test "an erratum's date may be one ruling's notice's, or another's date of issue" with scenarios {
   on_a_machine(() => {
     change = `No despacho de 03/03/2026, onde se lê "Rui Mello", leia-se "Rui Melo".`
     result = check_days(
       [(case_a, grant), (case_a, reply)],
-      [notice_of(case_a, grant), notice_of(case_a, reply), "ERRATA\n{notice_of(case_a, change)}"],
+      [
+        full_notice_of(case_a, grant),
+        full_notice_of(case_a, reply),
+        "ERRATA\n{full_notice_of(case_a, change)}",
+      ],
       issued: [2, 3],
     )
     expect result == CommandResult {
@@ -613,17 +309,15 @@ test "an erratum's date may be one ruling's notice's, or another's date of issue
   })
 }
 
-const case_d = "1000004-06.2026.8.26.0100"
-
 test "a hyphenated word matches in any capitals, and a dash sets off a ruling" with scenarios {
   on_a_machine(() => {
     referral = "Remetam-se os autos ao Procurador-Geral de Justiça."
     in_capitals = "REMETAM-SE OS AUTOS AO PROCURADOR-GERAL DE JUSTIÇA."
     decree = `"Defiro a liminar, nos termos do Decreto-Lei 911/69."`
     edition = [
-      notice_of(case_a, in_capitals),
-      notice_of(case_b, "Defiro a liminar, nos termos do Decreto-\nlei 911/69."),
-      notice_of(case_c, referral),
+      full_notice_of(case_a, in_capitals),
+      full_notice_of(case_b, "Defiro a liminar, nos termos do Decreto-\nlei 911/69."),
+      full_notice_of(case_c, referral),
       "Processo {case_d} - Monitória - Rui Melo-{grant} - ADV: {ana}",
     ].join("\n")
     result = check_days(
@@ -654,10 +348,10 @@ test "a notice whose sentence goes on past the ruling's full stop goes to a cler
     judgment = "Julgo o pedido procedente."
     award = "Condeno o réu a pagar à autora R$ 1.000."
     edition = [
-      notice_of(case_a, "Julgo o pedido procedente\nem parte."),
-      notice_of(case_b, "{award}000."),
-      notice_of(case_c, grant),
-      notice_of(case_d, "Julgo o pedido procedente"),
+      full_notice_of(case_a, "Julgo o pedido procedente\nem parte."),
+      full_notice_of(case_b, "{award}000."),
+      full_notice_of(case_c, grant),
+      full_notice_of(case_d, "Julgo o pedido procedente"),
     ].join("\n")
     result = check_days(
       [
@@ -703,12 +397,13 @@ fn withdrawn(notice: Int, withdrawal: Int) -> Text {
 
 test "a correction that quotes a ruling to undo it sends it to a clerk" with scenarios {
   on_a_machine(() => {
-    voided = notice_of(case_a, "Fica sem efeito o despacho \"{grant}\"")
-    changed = notice_of(case_b, "Onde constou \"{grant}\", passa a constar \"Indefiro o pedido.\"")
+    voided = full_notice_of(case_a, "Fica sem efeito o despacho \"{grant}\"")
+    changed =
+      full_notice_of(case_b, "Onde constou \"{grant}\", passa a constar \"Indefiro o pedido.\"")
     result = check_days(
       [(case_a, grant), (case_b, grant)],
       [
-        "{notice_of(case_a, grant)}\n{notice_of(case_b, grant)}",
+        "{full_notice_of(case_a, grant)}\n{full_notice_of(case_b, grant)}",
         "ERRATA\n{voided}\nRETIFICAÇÃO\n{changed}",
       ],
     )
@@ -733,8 +428,8 @@ test "a ruling that voids a publication is published, and undoes the one before"
     result = check_days(
       [(case_a, grant), (case_a, "Torno sem efeito a publicação retro."), (case_b, grant)],
       [
-        "{notice_of(case_a, grant)}\n{notice_of(case_b, grant)}",
-        notice_of(case_a, "Torno sem efeito\na publicação retro."),
+        "{full_notice_of(case_a, grant)}\n{full_notice_of(case_b, grant)}",
+        full_notice_of(case_a, "Torno sem efeito\na publicação retro."),
       ],
       issued: [2, 3],
     )
@@ -763,11 +458,11 @@ test "a withdrawn ruling takes effect by its next complete notice" with scenario
     result = check_days(
       [(case_a, grant), (case_a, reply)],
       [
-        notice_of(case_a, grant),
-        notice_of(case_b, grant),
-        notice_of(case_a, reply),
-        notice_of(case_a, "Torno sem efeito a publicação de 02/03/2026."),
-        notice_of(case_a, grant),
+        full_notice_of(case_a, grant),
+        full_notice_of(case_b, grant),
+        full_notice_of(case_a, reply),
+        full_notice_of(case_a, "Torno sem efeito a publicação de 02/03/2026."),
+        full_notice_of(case_a, grant),
       ],
       issued: [2, 4],
       first_day: 2,
@@ -792,12 +487,12 @@ test "a withdrawn ruling takes effect by its next complete notice" with scenario
 test "the court's phrases make a withdrawal, but not as a ruling's own words" with scenarios {
   on_a_machine(() => {
     release = "Torno sem efeito a penhora do imóvel."
-    disregard = notice_of(case_b, "DESCONSIDERAR o despacho \"{grant}\"")
+    disregard = full_notice_of(case_b, "DESCONSIDERAR o despacho \"{grant}\"")
     result = check_days(
       [(case_a, release), (case_b, grant)],
       [
-        "{notice_of(case_a, release)}\n{notice_of(case_b, grant)}",
-        "REPUBLICAÇÃO\n{notice_of(case_a, release)}\nERRATA\n{disregard}",
+        "{full_notice_of(case_a, release)}\n{full_notice_of(case_b, grant)}",
+        "REPUBLICAÇÃO\n{full_notice_of(case_a, release)}\nERRATA\n{disregard}",
       ],
       rules: `{"days_to_publish": 1, "withdrawal_phrases": ["sem efeito", "desconsiderar"]}`,
     )
@@ -879,7 +574,7 @@ test "a plain letter doesn't change a ruling's wording" with scenarios {
   on_a_machine(() => {
     result = check_days(
       [(case_a, "Nomeio Eva (OAB {listed}) curadora.")],
-      [notice_of(case_a, "Nomeio Eva (OAB {printed}) curadora.")],
+      [full_notice_of(case_a, "Nomeio Eva (OAB {printed}) curadora.")],
       rules: `{"plain_letters": ["N"]}`,
     )
     expect result.stdout.contains("\nPublished (1)\n")
@@ -1931,8 +1626,9 @@ test "a reprinted ruling's notice is called replaced just if a later one surely 
 ) with scenarios {
   events = [Event.reprint] + later + [Event.reprint]
   on_a_machine(() => {
-    editions =
-      events.map(event => "{event.title}\n{notice_of(case_a, event.text.replace("TEXT", grant))}")
+    editions = events.map(
+      event => "{event.title}\n{full_notice_of(case_a, event.text.replace("TEXT", grant))}"
+    )
     report = check_days([(case_a, grant)], editions, first_day: 2).stdout
     expect report.contains("Needing action: 0.")
     expect report.contains("replaced the notice of 2026-03-02")
@@ -1947,7 +1643,7 @@ test "a reprinted ruling's notice is called replaced just if a later one surely 
 
 test "nor is it known of a correction that fits another ruling just as well" with scenarios {
   on_a_machine(() => {
-    notice = notice_of(case_a, grant)
+    notice = full_notice_of(case_a, grant)
     result = check_days(
       [(case_a, grant), (case_a, grant)],
       [notice, notice, "ERRATA\n{notice}", "ERRATA DE 03/03/2026\n{notice}", notice],

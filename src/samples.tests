@@ -16,8 +16,11 @@ pub fn april(day: Int) -> Date { Date.of(2026, 4, day) else panic("April has no 
 pub const case_a = "1000001-51.2026.8.26.0100"
 pub const case_b = "1000002-36.2026.8.26.0100"
 pub const case_c = "1000003-21.2026.8.26.0100"
+pub const case_d = "1000004-06.2026.8.26.0100"
 
 pub const grant = "Defiro o pedido de tutela de urgência."
+pub const reply = "Manifeste-se a parte autora sobre a contestação em quinze dias."
+pub const summons = "Cite-se o réu."
 
 pub fn cases(texts: [Str]) -> List<CaseNumber> {
   texts.map(text => case_number.parse(text) else panic("that isn't a case number"))

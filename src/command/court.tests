@@ -7,6 +7,7 @@ pub const due_next_day = `{"days_to_publish": 1}`
 
 pub const ana = "ANA LIMA (OAB 111111/SP)"
 pub const ivo = "IVO REIS (OAB 22222/RJ)"
+pub const ana_and_ivo = "111111/SP;22222/RJ"  // as the list has them
 
 pub data Row {
   case: Text,
@@ -59,9 +60,34 @@ pub fn edition_of(day: Date, lines: [Str], file: Str? = none) -> EditionFile {
   EditionFile(file else "{day}.txt", ["Disponibilização: {date}", lines.join("\n")])
 }
 
+// An edition for each text, on one day of March after another.
+pub fn daily(texts: [Str], first_day: Int = 3) -> List<EditionFile> {
+  List.filled_by(texts.size, at => edition_of(march(first_day + at), [texts[at]]))
+}
+
 // The edition of Friday 6 March.
 pub fn friday(text: Str) -> EditionFile { edition_of(march(6), [text], "day.txt") }
 
 pub fn notice_of(case: Str, text: Str, lawyers: Str = ana) -> Text {
   "Processo {case} - {text} - ADV: {lawyers}"
+}
+
+// The same, with a class and a party before the ruling.
+pub fn full_notice_of(case: Str, text: Str) -> Text {
+  notice_of(case, "Procedimento Comum Cível - Rui Melo - Vistos. {text}")
+}
+
+// A notice of four lines, whose lawyer comes before its text.
+pub fn notice_under_lawyer(case: Str, text: Str) -> Text {
+  """
+    Processo nº {case} - Monitória.
+    Autor: Rui Almeida.
+    Advogada: Ana Lima (OAB/SP 111111).
+    {text}
+    """
+}
+
+// How the report begins its entry for a row with the default party.
+pub fn entry(case: Str, id: Int, issued: Int = 2) -> Text {
+  "{case}, ruling {id}, issued {march(issued)}\n    Parties: Rui Melo"
 }
