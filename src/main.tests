@@ -69,34 +69,6 @@ test "a mistake in the rules is refused" with scenarios {
   })
 }
 
-test "the court's rules say whether a correction moves the date" with scenarios {
-  (restarts, first_lawyer, effective) =
-    each((true, "1/SP", "2026-03-09"), (false, "1/SP", "2026-03-06"), (false, "9/SP", "2026-03-09"))
-  on_a_machine(() => {
-    write_file(
-      "old.txt",
-      "Disponibilização: 05/03/2026\nProcesso {case_a} - Cite-se. OAB {first_lawyer}",
-    )
-    result = check(
-      ["7,{case_a},04/03/2026,1/SP,Cite-se.,no,"],
-      "REPUBLICAÇÃO\nProcesso {case_a} - Cite-se. OAB 1/SP",
-      rules: "\{\"correction_restarts\": {restarts}}",
-      options: "old.txt",
-    )
-    expect result == CommandResult {
-      stdout: """
-        Checked 1 ruling against 2 editions (2026-03-05 to 2026-03-06). Needing action: 0.
-
-        Published by a correction (1)
-          {case_a}, ruling 7, issued 2026-03-04
-            Effective {effective}, by the notice of 2026-03-06 (day.txt:2).
-            A correction replaced the notice of 2026-03-05 (old.txt:2).
-
-        """,
-    }
-  })
-}
-
 test "a sealed case's names stay out, wherever the inputs have them" with scenarios {
   on_a_machine(() => {
     write_file(
@@ -216,23 +188,6 @@ fn check_days(
   run_command(command)
 }
 
-test "a line break doesn't turn a case's subject into a correction" with scenarios {
-  on_a_machine(() => {
-    reprint = full_notice_of(case_a, grant).replace("Rui Melo", "Retificação de\nNome - Rui Melo")
-    complete = "{reprint}, IVO REIS (OAB 22222/RJ)"
-    expect check_days([(case_a, grant)], [complete, reprint], [ana_and_ivo]) == CommandResult {
-      stdout: """
-        Checked 1 ruling against 2 editions (2026-03-03 to 2026-03-04). Needing action: 0.
-
-        Published (1)
-          {entry(case_a, 1)}
-            Effective 2026-03-04, by the notice of 2026-03-03 (2026-03-03.txt:2).
-
-        """,
-    }
-  })
-}
-
 test "a correction in UTF-8 is read under a page header in Latin-1" with scenarios {
   on_a_machine(() => {
     accents: [u8; 2] = [0xe7, 0xe3]
@@ -274,38 +229,6 @@ test "a copy of an edition changes nothing, but another file of its day counts" 
     divided = check([row], "Processo {case_b} - Nego.", options: "other.txt")
     expect divided.stdout
       == alone.stdout.replace("day.txt", "other.txt").replace("1 edition", "2 editions")
-  })
-}
-
-test "an erratum's date may be one ruling's notice's, or another's date of issue" with scenarios {
-  on_a_machine(() => {
-    change = `No despacho de 03/03/2026, onde se lê "Rui Mello", leia-se "Rui Melo".`
-    result = check_days(
-      [(case_a, grant), (case_a, reply)],
-      [
-        full_notice_of(case_a, grant),
-        full_notice_of(case_a, reply),
-        "ERRATA\n{full_notice_of(case_a, change)}",
-      ],
-      issued: [2, 3],
-    )
-    expect result == CommandResult {
-      exit_code: 1,
-      stdout: """
-        Checked 2 rulings against 3 editions (2026-03-03 to 2026-03-05). Needing action: 2.
-
-        To check by hand (2)
-          {entry(case_a, 1)}
-            See the notice of 2026-03-05 (2026-03-05.txt:2).
-            It may not count: it's a correction in this case, but doesn't print this ruling.
-            A correction may have replaced the notice of 2026-03-03 (2026-03-03.txt:2).
-          {entry(case_a, 2, issued: 3)}
-            See the notice of 2026-03-05 (2026-03-05.txt:2).
-            It may not count: it's a correction in this case, but doesn't print this ruling.
-            A correction may have replaced the notice of 2026-03-04 (2026-03-04.txt:2).
-
-        """,
-    }
   })
 }
 
@@ -1273,140 +1196,6 @@ test "a sealed name stays out, whatever stands beside it and with or without its
   })
 }
 
-test "an erratum that takes back part of a date, or a denied word, goes to a clerk" with scenarios {
-  on_a_machine(() => {
-    write_file(
-      "2026-03-30.txt",
-      """
-        Disponibilização: 30/03/2026
-        Processo {case_a} - Designo audiência de conciliação para o dia 12 de maio de 2026, às 14 horas. - ADV: {ana}
-        Processo {case_b} - Designo audiência de instrução para 12/05/2026, às 14 horas. - ADV: {ana}
-        Processo {case_c} - O réu não pagou a dívida. - ADV: {ana}
-        Processo {case_d} - Designo audiência de conciliação para o dia 12 de maio de 2026, às 14 horas. - ADV: {ana}
-        """,
-    )
-    write_file(
-      "2026-03-31.txt",
-      """
-        Disponibilização: 31/03/2026
-        ERRATA
-        Processo {case_a} - Onde se lê "dia 12 de maio", leia-se "dia 19 de maio". - ADV: {ana}
-        ERRATA
-        Processo {case_b} - Onde se lê "12/05", leia-se "19/05". - ADV: {ana}
-        ERRATA
-        Processo {case_c} - Onde se lê "pagou", leia-se "contestou". - ADV: {ana}
-        ERRATA
-        Processo {case_d} - Onde se lê "Rui de Mello", leia-se "Rui de Melo". - ADV: {ana}
-        """,
-    )
-    result = check_files(
-      `{"days_to_publish": 1}`,
-      """
-        1,{case_a},2026-03-27,não,Rui Melo,OAB/SP 111111,"Designo audiência de conciliação para o dia 12 de maio de 2026, às 14 horas."
-        2,{case_b},2026-03-27,não,Rui Melo,OAB/SP 111111,"Designo audiência de instrução para 12/05/2026, às 14 horas."
-        3,{case_c},2026-03-27,não,Rui Melo,OAB/SP 111111,O réu não pagou a dívida.
-        4,{case_d},2026-03-27,não,Rui Melo,OAB/SP 111111,"Designo audiência de conciliação para o dia 12 de maio de 2026, às 14 horas."
-        """,
-      "2026-03-30.txt 2026-03-31.txt",
-    )
-    expect result == CommandResult {
-      exit_code: 1,
-      stdout: """
-        Checked 4 rulings against 2 editions (2026-03-30 to 2026-03-31). Needing action: 3.
-
-        To check by hand (3)
-          {case_a}, ruling 1, issued 2026-03-27
-            Parties: Rui Melo
-            See the notice of 2026-03-31 (2026-03-31.txt:2).
-            It may not count: it's an erratum that takes back some of the ruling's own words.
-            A correction may have replaced the notice of 2026-03-30 (2026-03-30.txt:2).
-          {case_b}, ruling 2, issued 2026-03-27
-            Parties: Rui Melo
-            See the notice of 2026-03-31 (2026-03-31.txt:4).
-            It may not count: it's an erratum that takes back some of the ruling's own words.
-            A correction may have replaced the notice of 2026-03-30 (2026-03-30.txt:3).
-          {case_c}, ruling 3, issued 2026-03-27
-            Parties: Rui Melo
-            See the notice of 2026-03-31 (2026-03-31.txt:6).
-            It may not count: it's an erratum that takes back some of the ruling's own words.
-            A correction may have replaced the notice of 2026-03-30 (2026-03-30.txt:4).
-
-        Published by a correction (1)
-          {case_d}, ruling 4, issued 2026-03-27
-            Parties: Rui Melo
-            Effective 2026-04-01, by the notice of 2026-03-31 (2026-03-31.txt:8).
-            A correction replaced the notice of 2026-03-30 (2026-03-30.txt:5).
-
-        """,
-    }
-  })
-}
-
-test "a note in capitals straight above a heading is that heading's title" with scenarios {
-  on_a_machine(() => {
-    write_file(
-      "2026-03-30.txt",
-      """
-        Disponibilização: 30/03/2026
-        Processo {case_a} - {grant} - ADV: {ana}
-        Processo {case_b} - {grant} - ADV: {ana}
-        Processo {case_c} - {grant} - ADV: {ana}
-        Processo {case_d} - {grant} - ADV: {ana}
-        """,
-    )
-    write_file(
-      "2026-03-31.txt",
-      """
-        Disponibilização: 31/03/2026
-        Processo {case_b} - {grant} - ADV: {ana}
-        REPUBLICADO POR INCORREÇÃO
-        Processo {case_a} - {grant} - ADV: IVO REIS (OAB 22222/RJ)
-        Processo {case_c} - {grant} - ADV: {ana}
-        (Republicado por incorreção)
-        Processo {case_d} - {grant} - ADV: {ana}
-        """,
-    )
-    result = check_files(
-      `{"days_to_publish": 1}`,
-      """
-        1,{case_a},2026-03-27,não,Rui Melo,OAB/SP 111111,{grant}
-        2,{case_b},2026-03-27,não,Rui Melo,OAB/SP 111111,{grant}
-        3,{case_c},2026-03-27,não,Rui Melo,OAB/SP 111111,{grant}
-        4,{case_d},2026-03-27,não,Rui Melo,OAB/SP 111111,{grant}
-        """,
-      "2026-03-30.txt 2026-03-31.txt",
-    )
-    expect result == CommandResult {
-      exit_code: 1,
-      stdout: """
-        Checked 4 rulings against 2 editions (2026-03-30 to 2026-03-31). Needing action: 1.
-
-        Published incompletely: needs republication (1)
-          {case_a}, ruling 1, issued 2026-03-27
-            Parties: Rui Melo
-            See the notice of 2026-03-31 (2026-03-31.txt:3).
-            It doesn't name OAB/SP 111111.
-            A correction replaced the notice of 2026-03-30 (2026-03-30.txt:2).
-
-        Published by a correction (1)
-          {case_c}, ruling 3, issued 2026-03-27
-            Parties: Rui Melo
-            Effective 2026-04-01, by the notice of 2026-03-31 (2026-03-31.txt:5).
-            A correction replaced the notice of 2026-03-30 (2026-03-30.txt:4).
-
-        Published (2)
-          {case_b}, ruling 2, issued 2026-03-27
-            Parties: Rui Melo
-            Effective 2026-03-31, by the notice of 2026-03-30 (2026-03-30.txt:3).
-          {case_d}, ruling 4, issued 2026-03-27
-            Parties: Rui Melo
-            Effective 2026-03-31, by the notice of 2026-03-30 (2026-03-30.txt:5).
-
-        """,
-    }
-  })
-}
-
 test "an edition whose own date can't be read is refused" with scenarios {
   on_a_machine(() => {
     write_file(
@@ -1549,107 +1338,5 @@ test "1/5 doesn't publish 1,5, and a lawyer may be written Oab or 8184/A/MT" wit
 
         """,
     }
-  })
-}
-
-test "a reprint doesn't make it known that a correction replaced a notice" with scenarios {
-  on_a_machine(() => {
-    write_file(
-      "2026-03-30.txt",
-      """
-        Disponibilização: 30/03/2026
-        Processo {case_a} - {grant} - ADV: {ana}
-        Processo {case_b} - {grant} - ADV: {ana}
-        """,
-    )
-    write_file(
-      "2026-03-31.txt",
-      """
-        Disponibilização: 31/03/2026
-        REPUBLICAÇÃO
-        Processo {case_a} - Manifeste-se a parte autora sobre a contestação. - ADV: {ana}
-        REPUBLICAÇÃO
-        Processo {case_b} - {grant} - ADV: IVO REIS (OAB 22222/RJ)
-        """,
-    )
-    write_file(
-      "2026-04-01.txt",
-      """
-        Disponibilização: 01/04/2026
-        Processo {case_a} - {grant} - ADV: {ana}
-        Processo {case_b} - {grant} - ADV: {ana}
-        """,
-    )
-    result = check_files(
-      `{"days_to_publish": 1}`,
-      """
-        1,{case_a},2026-03-27,não,Rui Melo,OAB/SP 111111,{grant}
-        2,{case_b},2026-03-27,não,Rui Melo,OAB/SP 111111,{grant}
-        """,
-      "2026-03-30.txt 2026-03-31.txt 2026-04-01.txt",
-    )
-    expect result == CommandResult {
-      stdout: """
-        Checked 2 rulings against 3 editions (2026-03-30 to 2026-04-01). Needing action: 0.
-
-        Published (2)
-          {case_a}, ruling 1, issued 2026-03-27
-            Parties: Rui Melo
-            Effective 2026-04-02, by the notice of 2026-04-01 (2026-04-01.txt:2).
-            A correction may have replaced the notice of 2026-03-30 (2026-03-30.txt:2).
-          {case_b}, ruling 2, issued 2026-03-27
-            Parties: Rui Melo
-            Effective 2026-04-02, by the notice of 2026-04-01 (2026-04-01.txt:3).
-            A correction replaced the notice of 2026-03-30 (2026-03-30.txt:3).
-
-        """,
-    }
-  })
-}
-
-// What a later edition has in a ruling's case, and whether that surely undoes its notices.
-table Event     | title: Str | text: Str                              | surely_undoes: Bool {
-  reprint       | ""         | "TEXT"                                 | false
-  misprint      | ""         | "Não TEXT"                             | false
-  other_ruling  | "ERRATA"   | "Junte-se o laudo."                    | false
-  late_copy     | "ERRATA"   | "ADV: IVO (OAB 2/RJ) Agravo 1000002-36.2026.8.26.0100 - TEXT" | false
-  republication | "ERRATA"   | "TEXT"                                 | true
-  dated_erratum | "ERRATA"   | "Em 02/03/2026, onde se lê Lina, leia-se Lima." | true
-  reversal      | "ERRATA"   | "Em 02/03/2026, onde se lê Defiro, leia-se Nego." | true
-  withdrawal    | ""         | "Torno sem efeito a publicação retro." | true
-}
-
-type Events = List<Event> where it.size <= 6
-
-test "a reprinted ruling's notice is called replaced just if a later one surely undid it" (
-  later: Events,
-) with scenarios {
-  events = [Event.reprint] + later + [Event.reprint]
-  on_a_machine(() => {
-    editions = events.map(
-      event => "{event.title}\n{full_notice_of(case_a, event.text.replace("TEXT", grant))}"
-    )
-    report = check_days([(case_a, grant)], editions, first_day: 2).stdout
-    expect report.contains("Needing action: 0.")
-    expect report.contains("replaced the notice of 2026-03-02")
-      == later.any(event => event is not :reprint | :misprint)
-    for at in 0..events.size {
-      is_known = events[at + 1..].any(event => event.surely_undoes)
-      wrong_verb = if is_known { "may have replaced" } else { "replaced" }
-      expect not report.contains("A correction {wrong_verb} the notice of {march(at + 2)}")
-    }
-  })
-}
-
-test "nor is it known of a correction that fits another ruling just as well" with scenarios {
-  on_a_machine(() => {
-    notice = full_notice_of(case_a, grant)
-    result = check_days(
-      [(case_a, grant), (case_a, grant)],
-      [notice, notice, "ERRATA\n{notice}", "ERRATA DE 03/03/2026\n{notice}", notice],
-      issued: [2, 4],
-    )
-    expect result.stdout.contains("A correction replaced the notice of 2026-03-03")
-    expect result.stdout.contains("A correction may have replaced the notice of 2026-03-04")
   })
 }

@@ -55,7 +55,7 @@ pub fn EditionFile.new(name: Str, lines: [Str]) -> EditionFile {
 }
 
 // By default, the file is named after its day. Its first line gives the date.
-pub fn edition_of(day: Date, lines: [Str], file: Str? = none) -> EditionFile {
+pub fn edition_of(day: Date, lines: [Text], file: Str? = none) -> EditionFile {
   date = "{Int(day.day).zero_pad(2)}/{Int(day.month).zero_pad(2)}/{day.year}"
   EditionFile(file else "{day}.txt", ["Disponibilização: {date}", lines.join("\n")])
 }
@@ -75,6 +75,11 @@ pub fn notice_of(case: Str, text: Str, lawyers: Str = ana) -> Text {
 // The same, with a class and a party before the ruling.
 pub fn full_notice_of(case: Str, text: Str) -> Text {
   notice_of(case, "Procedimento Comum Cível - Rui Melo - Vistos. {text}")
+}
+
+// A title and a notice, on two lines.
+pub fn erratum_of(case: Str, wrong: Str, right: Str) -> Text {
+  "ERRATA\n{notice_of(case, "Onde se lê \"{wrong}\", leia-se \"{right}\".")}"
 }
 
 // A notice of four lines, whose lawyer comes before its text.
