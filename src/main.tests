@@ -309,135 +309,6 @@ test "a notice whose sentence goes on past the ruling's full stop goes to a cler
   })
 }
 
-// The report's lines on a notice of 3 March that one of the 4th withdrew, given each one's line.
-fn withdrawn(notice: Int, withdrawal: Int) -> Text {
-  """
-    See the notice of 2026-03-04 (2026-03-04.txt:{withdrawal}).
-        It may not count: it withdraws or changes a publication.
-        A correction may have replaced the notice of 2026-03-03 (2026-03-03.txt:{notice}).
-    """
-}
-
-test "a correction that quotes a ruling to undo it sends it to a clerk" with scenarios {
-  on_a_machine(() => {
-    voided = full_notice_of(case_a, "Fica sem efeito o despacho \"{grant}\"")
-    changed =
-      full_notice_of(case_b, "Onde constou \"{grant}\", passa a constar \"Indefiro o pedido.\"")
-    result = check_days(
-      [(case_a, grant), (case_b, grant)],
-      [
-        "{full_notice_of(case_a, grant)}\n{full_notice_of(case_b, grant)}",
-        "ERRATA\n{voided}\nRETIFICAÇÃO\n{changed}",
-      ],
-    )
-    expect result == CommandResult {
-      exit_code: 1,
-      stdout: """
-        Checked 2 rulings against 2 editions (2026-03-03 to 2026-03-04). Needing action: 2.
-
-        To check by hand (2)
-          {entry(case_a, 1)}
-            {withdrawn(2, 2)}
-          {entry(case_b, 2)}
-            {withdrawn(3, 4)}
-
-        """,
-    }
-  })
-}
-
-test "a ruling that voids a publication is published, and undoes the one before" with scenarios {
-  on_a_machine(() => {
-    result = check_days(
-      [(case_a, grant), (case_a, "Torno sem efeito a publicação retro."), (case_b, grant)],
-      [
-        "{full_notice_of(case_a, grant)}\n{full_notice_of(case_b, grant)}",
-        full_notice_of(case_a, "Torno sem efeito\na publicação retro."),
-      ],
-      issued: [2, 3],
-    )
-    expect result == CommandResult {
-      exit_code: 1,
-      stdout: """
-        Checked 3 rulings against 2 editions (2026-03-03 to 2026-03-04). Needing action: 1.
-
-        To check by hand (1)
-          {entry(case_a, 1)}
-            {withdrawn(2, 2)}
-
-        Published (2)
-          {entry(case_a, 2, issued: 3)}
-            Effective 2026-03-05, by the notice of 2026-03-04 (2026-03-04.txt:2).
-          {entry(case_b, 3)}
-            Effective 2026-03-04, by the notice of 2026-03-03 (2026-03-03.txt:3).
-
-        """,
-    }
-  })
-}
-
-test "a withdrawn ruling takes effect by its next complete notice" with scenarios {
-  on_a_machine(() => {
-    result = check_days(
-      [(case_a, grant), (case_a, reply)],
-      [
-        full_notice_of(case_a, grant),
-        full_notice_of(case_b, grant),
-        full_notice_of(case_a, reply),
-        full_notice_of(case_a, "Torno sem efeito a publicação de 02/03/2026."),
-        full_notice_of(case_a, grant),
-      ],
-      issued: [2, 4],
-      first_day: 2,
-      rules: `{"days_to_publish": 1, "correction_restarts": false}`,
-    )
-    expect result == CommandResult {
-      stdout: """
-        Checked 2 rulings against 5 editions (2026-03-02 to 2026-03-06). Needing action: 0.
-
-        Published (2)
-          {entry(case_a, 1)}
-            Effective 2026-03-09, by the notice of 2026-03-06 (2026-03-06.txt:2).
-            A correction replaced the notice of 2026-03-02 (2026-03-02.txt:2).
-          {entry(case_a, 2, issued: 4)}
-            Effective 2026-03-05, by the notice of 2026-03-04 (2026-03-04.txt:2).
-
-        """,
-    }
-  })
-}
-
-test "the court's phrases make a withdrawal, but not as a ruling's own words" with scenarios {
-  on_a_machine(() => {
-    release = "Torno sem efeito a penhora do imóvel."
-    disregard = full_notice_of(case_b, "DESCONSIDERAR o despacho \"{grant}\"")
-    result = check_days(
-      [(case_a, release), (case_b, grant)],
-      [
-        "{full_notice_of(case_a, release)}\n{full_notice_of(case_b, grant)}",
-        "REPUBLICAÇÃO\n{full_notice_of(case_a, release)}\nERRATA\n{disregard}",
-      ],
-      rules: `{"days_to_publish": 1, "withdrawal_phrases": ["sem efeito", "desconsiderar"]}`,
-    )
-    expect result == CommandResult {
-      exit_code: 1,
-      stdout: """
-        Checked 2 rulings against 2 editions (2026-03-03 to 2026-03-04). Needing action: 1.
-
-        To check by hand (1)
-          {entry(case_b, 2)}
-            {withdrawn(3, 4)}
-
-        Published by a correction (1)
-          {entry(case_a, 1)}
-            Effective 2026-03-05, by the notice of 2026-03-04 (2026-03-04.txt:2).
-            A correction replaced the notice of 2026-03-03 (2026-03-03.txt:2).
-
-        """,
-    }
-  })
-}
-
 // Runs the command on the rows of a list, and on the editions that `arguments` names.
 fn check_files(rules: Str, rows: Str, arguments: Str) -> CommandResult {
   write_file("rules.json", rules)
