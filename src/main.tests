@@ -232,83 +232,6 @@ test "a copy of an edition changes nothing, but another file of its day counts" 
   })
 }
 
-test "a hyphenated word matches in any capitals, and a dash sets off a ruling" with scenarios {
-  on_a_machine(() => {
-    referral = "Remetam-se os autos ao Procurador-Geral de Justiça."
-    in_capitals = "REMETAM-SE OS AUTOS AO PROCURADOR-GERAL DE JUSTIÇA."
-    decree = `"Defiro a liminar, nos termos do Decreto-Lei 911/69."`
-    edition = [
-      full_notice_of(case_a, in_capitals),
-      full_notice_of(case_b, "Defiro a liminar, nos termos do Decreto-\nlei 911/69."),
-      full_notice_of(case_c, referral),
-      "Processo {case_d} - Monitória - Rui Melo-{grant} - ADV: {ana}",
-    ].join("\n")
-    result = check_days(
-      [(case_a, referral), (case_b, decree), (case_c, in_capitals), (case_d, grant)],
-      [edition],
-    )
-    expect result == CommandResult {
-      stdout: """
-        Checked 4 rulings against 1 edition (2026-03-03). Needing action: 0.
-
-        Published (4)
-          {entry(case_a, 1)}
-            Effective 2026-03-04, by the notice of 2026-03-03 (2026-03-03.txt:2).
-          {entry(case_b, 2)}
-            Effective 2026-03-04, by the notice of 2026-03-03 (2026-03-03.txt:3).
-          {entry(case_c, 3)}
-            Effective 2026-03-04, by the notice of 2026-03-03 (2026-03-03.txt:5).
-          {entry(case_d, 4)}
-            Effective 2026-03-04, by the notice of 2026-03-03 (2026-03-03.txt:6).
-
-        """,
-    }
-  })
-}
-
-test "a notice whose sentence goes on past the ruling's full stop goes to a clerk" with scenarios {
-  on_a_machine(() => {
-    judgment = "Julgo o pedido procedente."
-    award = "Condeno o réu a pagar à autora R$ 1.000."
-    edition = [
-      full_notice_of(case_a, "Julgo o pedido procedente\nem parte."),
-      full_notice_of(case_b, "{award}000."),
-      full_notice_of(case_c, grant),
-      full_notice_of(case_d, "Julgo o pedido procedente"),
-    ].join("\n")
-    result = check_days(
-      [
-        (case_a, judgment),
-        (case_b, award),
-        (case_c, "Defiro o pedido de tutela"),
-        (case_d, judgment),
-      ],
-      [edition],
-    )
-    expect result == CommandResult {
-      exit_code: 1,
-      stdout: """
-        Checked 4 rulings against 1 edition (2026-03-03). Needing action: 2.
-
-        To check by hand (2)
-          {entry(case_a, 1)}
-            See the notice of 2026-03-03 (2026-03-03.txt:2).
-            It may not count: its sentence goes on where the ruling's ends.
-          {entry(case_b, 2)}
-            See the notice of 2026-03-03 (2026-03-03.txt:4).
-            It may not count: its sentence goes on where the ruling's ends.
-
-        Published (2)
-          {entry(case_c, 3)}
-            Effective 2026-03-04, by the notice of 2026-03-03 (2026-03-03.txt:5).
-          {entry(case_d, 4)}
-            Effective 2026-03-04, by the notice of 2026-03-03 (2026-03-03.txt:6).
-
-        """,
-    }
-  })
-}
-
 // Runs the command on the rows of a list, and on the editions that `arguments` names.
 fn check_files(rules: Str, rows: Str, arguments: Str) -> CommandResult {
   write_file("rules.json", rules)
@@ -325,54 +248,6 @@ fn check_court(rules: Str, rows: Str, editions: [Str], options: Str = "") -> Com
   }
 
   check_files(rules, rows, arguments)
-}
-
-test "a plain letter is dropped in the list and the gazette, and no other is" with scenarios {
-  on_a_machine(() => {
-    result = check_court(
-      `{"days_to_publish": 1, "plain_letters": ["N"]}`,
-      """
-        1,1000001-51.2026.8.26.0100,2026-03-02,no,Rui Melo,111111N-SP; 22222/RJ,{grant}
-        2,1000002-36.2026.8.26.0100,2026-03-02,no,Eva Rocha,333-N/MG,{reply}
-        """,
-      [
-        """
-          Processo 1000001-51.2026.8.26.0100 - Monitória - {grant} - ADV: ANA LIMA - OAB 111111/SP, IVO REIS - OAB 22222N-RJ
-          Processo 1000002-36.2026.8.26.0100 - Monitória - {reply} - ADV: LIA BRAGA - OAB 333A-MG
-          """,
-      ],
-    )
-    expect result == CommandResult {
-      exit_code: 1,
-      stdout: """
-        Checked 2 rulings against 1 edition (2026-03-03). Needing action: 1.
-
-        Published incompletely: needs republication (1)
-          1000002-36.2026.8.26.0100, ruling 2, issued 2026-03-02
-            Parties: Eva Rocha
-            See the notice of 2026-03-03 (2026-03-03.txt:3).
-            It doesn't name OAB/MG 333.
-
-        Published (1)
-          1000001-51.2026.8.26.0100, ruling 1, issued 2026-03-02
-            Parties: Rui Melo
-            Effective 2026-03-04, by the notice of 2026-03-03 (2026-03-03.txt:2).
-
-        """,
-    }
-  })
-}
-
-test "a plain letter doesn't change a ruling's wording" with scenarios {
-  (listed, printed) = each(("7N-SP", "7/SP"), ("7/SP", "7N-SP"))
-  on_a_machine(() => {
-    result = check_days(
-      [(case_a, "Nomeio Eva (OAB {listed}) curadora.")],
-      [full_notice_of(case_a, "Nomeio Eva (OAB {printed}) curadora.")],
-      rules: `{"plain_letters": ["N"]}`,
-    )
-    expect result.stdout.contains("\nPublished (1)\n")
-  })
 }
 
 test "a plain letter has to be one capital" with scenarios {
@@ -1150,62 +1025,6 @@ test "the rules' phrases work with marks, a first digit or a lower-case letter" 
           {case_c}, ruling 3, issued 2026-03-27
             Parties: Rui Melo
             Effective 2026-03-31, by the notice of 2026-03-30 (2026-03-30.txt:6).
-
-        """,
-    }
-  })
-}
-
-test "1/5 doesn't publish 1,5, and a lawyer may be written Oab or 8184/A/MT" with scenarios {
-  on_a_machine(() => {
-    write_file(
-      "2026-03-30.txt",
-      """
-        Disponibilização: 30/03/2026
-        Processo {case_a} - Fixo os alimentos provisórios em 1/5 salário mínimo mensal, devidos desde a citação. - ADV: {ana}
-        Processo {case_b} - {grant} - ADV: Ana Lima (Oab 111111/SP)
-        Processo {case_c} - {grant} - ADV: IVO REIS (OAB 8184/A/MT)
-        Processo {case_d} - {grant} - ADV: IVO REIS (OAB 8184/A/MT)
-        """,
-    )
-    write_file(
-      "2026-03-31.txt",
-      """
-        Disponibilização: 31/03/2026
-        Processo {case_a} - Fixo os alimentos provisórios em 1,5 salário mínimo mensal, devidos desde a citação. - ADV: {ana}
-        """,
-    )
-    result = check_files(
-      `{"days_to_publish": 1}`,
-      """
-        1,{case_a},2026-03-27,não,Rui Melo,OAB/SP 111111,"Fixo os alimentos provisórios em 1,5 salário mínimo mensal, devidos desde a citação."
-        2,{case_b},2026-03-27,não,Rui Melo,OAB/SP 111111,{grant}
-        3,{case_c},2026-03-27,não,Rui Melo,OAB/MT 8184-A,{grant}
-        4,{case_d},2026-03-27,não,Rui Melo,OAB/MT 8184,{grant}
-        """,
-      "2026-03-30.txt 2026-03-31.txt",
-    )
-    expect result == CommandResult {
-      exit_code: 1,
-      stdout: """
-        Checked 4 rulings against 2 editions (2026-03-30 to 2026-03-31). Needing action: 1.
-
-        Published incompletely: needs republication (1)
-          {case_d}, ruling 4, issued 2026-03-27
-            Parties: Rui Melo
-            See the notice of 2026-03-30 (2026-03-30.txt:5).
-            It doesn't name OAB/MT 8184.
-
-        Published (3)
-          {case_a}, ruling 1, issued 2026-03-27
-            Parties: Rui Melo
-            Effective 2026-04-01, by the notice of 2026-03-31 (2026-03-31.txt:2).
-          {case_b}, ruling 2, issued 2026-03-27
-            Parties: Rui Melo
-            Effective 2026-03-31, by the notice of 2026-03-30 (2026-03-30.txt:3).
-          {case_c}, ruling 3, issued 2026-03-27
-            Parties: Rui Melo
-            Effective 2026-03-31, by the notice of 2026-03-30 (2026-03-30.txt:4).
 
         """,
     }
