@@ -5,9 +5,13 @@ import ../samples { march }
 pub const default_rules = `{}`
 pub const due_next_day = `{"days_to_publish": 1}`
 
+pub const lawyers_in_headings =
+  `{"days_to_publish": 1, "heading_forms": ["ADV: {lawyers} - Processo {case}"]}`
+
 pub const ana = "ANA LIMA (OAB 111111/SP)"
 pub const ivo = "IVO REIS (OAB 22222/RJ)"
 pub const ana_and_ivo = "111111/SP;22222/RJ"  // as the list has them
+pub const two_parties = "Rui Melo; Banco Azul S/A"
 
 pub data Row {
   case: Text,
