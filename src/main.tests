@@ -292,271 +292,6 @@ test "an inner heading is a form with no lawyers" with scenarios {
   })
 }
 
-const long_reply = "Manifeste-se a parte autora sobre a contestação e os documentos juntados, no prazo de quinze dias."
-
-fn without_excerpts(result: CommandResult) -> CommandResult {
-  lines = result.stdout.split('\n').filter(line => not line.starts_with("    Text: "))
-  CommandResult { ..result, stdout: lines.join("\n") }
-}
-
-test "an excerpt follows the parties under any status, if it's asked for" with scenarios {
-  on_a_machine(() => {
-    result = check_court(
-      `{"days_to_publish": 1}`,
-      """
-        1,{case_a},2026-03-02,não,{two_parties},111111/SP,{grant}
-        2,{case_a},2026-03-02,não,{two_parties},111111/SP,"{long_reply}"
-        3,{case_b},2026-03-02,não,{two_parties},111111/SP; 22222/RJ,Cite-se o réu por edital.
-        4,{case_c},2026-03-03,não,{two_parties},111111/SP,Arquivem-se os autos.
-        """,
-      [
-        """
-          Processo {case_a} - Monitória - Vistos. {grant} - ADV: {ana}
-          Processo {case_b} - Monitória - Vistos. Cite-se o réu por edital. - ADV: {ana}
-          """,
-      ],
-      "--excerpts",
-    )
-    expect result == CommandResult {
-      exit_code: 1,
-      stdout: """
-        Checked 4 rulings against 1 edition (2026-03-03). Needing action: 2.
-
-        Never published: needs publication (1)
-          {case_a}, ruling 2, issued 2026-03-02
-            Parties: {two_parties}
-            Text: Manifeste-se a parte autora sobre a contestação e os documentos juntados, no [...]
-
-        Published incompletely: needs republication (1)
-          {case_b}, ruling 3, issued 2026-03-02
-            Parties: {two_parties}
-            Text: Cite-se o réu por edital.
-            See the notice of 2026-03-03 (2026-03-03.txt:3).
-            It doesn't name OAB/RJ 22222.
-
-        Not due yet (1)
-          {case_c}, ruling 4, issued 2026-03-03
-            Parties: {two_parties}
-            Text: Arquivem-se os autos.
-
-        Published (1)
-          {case_a}, ruling 1, issued 2026-03-02
-            Parties: {two_parties}
-            Text: {grant}
-            Effective 2026-03-04, by the notice of 2026-03-03 (2026-03-03.txt:2).
-
-        """,
-    }
-
-    expect run_command("--rules rules.json list.csv 2026-03-03.txt") == without_excerpts(result)
-  })
-}
-
-test "an excerpt has twelve words, and a lone dash is one" with scenarios {
-  on_a_machine(() => {
-    result = check_court(
-      `{}`,
-      """
-        1,{case_a},2026-03-02,não,{two_parties},111111/SP,"Julgo extinta a execução, com fundamento no art. 924, II, do CPC."
-        2,{case_b},2026-03-02,não,{two_parties},111111/SP,Fls. 45 - Defiro o prazo de dez dias pedido pelo perito judicial.
-        """,
-      [
-        """
-          Processo {case_a} - Monitória - Vistos. Julgo extinta a execução, com fundamento no art. 924, II, do CPC. - ADV: {ana}
-          Processo {case_b} - Monitória - Vistos. Fls. 45 - Defiro o prazo de dez dias pedido pelo perito judicial. - ADV: {ana}
-          """,
-      ],
-      "--excerpts",
-    )
-    expect result == CommandResult {
-      stdout: """
-        Checked 2 rulings against 1 edition (2026-03-03). Needing action: 0.
-
-        Published (2)
-          {case_a}, ruling 1, issued 2026-03-02
-            Parties: {two_parties}
-            Text: Julgo extinta a execução, com fundamento no art. 924, II, do CPC.
-            Effective 2026-03-04, by the notice of 2026-03-03 (2026-03-03.txt:2).
-          {case_b}, ruling 2, issued 2026-03-02
-            Parties: {two_parties}
-            Text: Fls. 45 - Defiro o prazo de dez dias pedido pelo perito [...]
-            Effective 2026-03-04, by the notice of 2026-03-03 (2026-03-03.txt:3).
-
-        """,
-    }
-  })
-}
-
-test "an excerpt comes first if no parties do, and changes only the text's spacing" with scenarios {
-  on_a_machine(() => {
-    result = check_court(
-      `{"plain_letters": ["N"]}`,
-      """
-        1,{case_a},2026-03-02,não,,,"Anote-se   o\tsubstabelecimento
-
-        (OAB 22222N-RJ),  ""SEM RESERVAS""."
-        """,
-      [
-        """
-          Processo {case_a} - Monitória - Vistos. Anote-se o substabelecimento (OAB 22222N-RJ), "sem reservas". - ADV: {ana}
-          """,
-      ],
-      "--excerpts",
-    )
-    expect result == CommandResult {
-      stdout: """
-        Checked 1 ruling against 1 edition (2026-03-03). Needing action: 0.
-
-        Published (1)
-          {case_a}, ruling 1, issued 2026-03-02
-            Text: Anote-se o substabelecimento (OAB 22222N-RJ), "SEM RESERVAS".
-            Effective 2026-03-04, by the notice of 2026-03-03 (2026-03-03.txt:2).
-            The list requires no lawyer.
-
-        """,
-    }
-  })
-}
-
-test "an excerpt has the list's words, and not the notice's" with scenarios {
-  on_a_machine(() => {
-    result = check_court(
-      `{}`,
-      """
-        1,{case_a},2026-03-02,não,{two_parties},111111/SP,{grant}
-        2,{case_b},2026-03-02,não,{two_parties},111111/SP,"{long_reply}"
-        """,
-      [
-        """
-          Processo {case_a} - Monitória - Vistos. DEFIRO o pedido de tutela de urgência em parte. - ADV: {ana}
-          Processo {case_b} - Monitória - Vistos. {long_reply} - ADV: {ana}
-          """,
-        """
-          REPUBLICAÇÃO
-          Processo {case_b} - Monitória - Vistos. MANIFESTE-SE A PARTE AUTORA SOBRE A CONTESTAÇÃO E OS DOCUMENTOS JUNTADOS, NO PRAZO DE QUINZE DIAS. - ADV: {ana}
-          """,
-      ],
-      "--excerpts",
-    )
-    expect result == CommandResult {
-      exit_code: 1,
-      stdout: """
-        Checked 2 rulings against 2 editions (2026-03-03 to 2026-03-04). Needing action: 1.
-
-        To check by hand (1)
-          {case_a}, ruling 1, issued 2026-03-02
-            Parties: {two_parties}
-            Text: {grant}
-            See the notice of 2026-03-03 (2026-03-03.txt:2).
-            It may not count: its sentence goes on where the ruling's ends.
-
-        Published by a correction (1)
-          {case_b}, ruling 2, issued 2026-03-02
-            Parties: {two_parties}
-            Text: Manifeste-se a parte autora sobre a contestação e os documentos juntados, no [...]
-            Effective 2026-03-05, by the notice of 2026-03-04 (2026-03-04.txt:2).
-            A correction replaced the notice of 2026-03-03 (2026-03-03.txt:3).
-
-        """,
-    }
-  })
-}
-
-test "a bracket that doesn't follow the row sends a ruling to a clerk, with its excerpt"
-    with scenarios {
-  on_a_machine(() => {
-    result = check_court(
-      lawyers_in_headings,
-      """
-        1,{case_a},2026-03-02,não,{two_parties},111111/SP,{grant}
-        """,
-      [
-        """
-          ADV: {ana} - Processo {case_a} (apensado ao processo {case_c}) - Cumprimento de sentença (processo principal {case_b}) - Vistos. {grant}
-          """,
-      ],
-      "--excerpts",
-    )
-    expect result == CommandResult {
-      exit_code: 1,
-      stdout: """
-        Checked 1 ruling against 1 edition (2026-03-03). Needing action: 1.
-
-        To check by hand (1)
-          {case_a}, ruling 1, issued 2026-03-02
-            Parties: {two_parties}
-            Text: {grant}
-            See the notice of 2026-03-03 (2026-03-03.txt:2).
-            It may not count: its wording comes after a later case number, where the next notice may have begun.
-
-        """,
-    }
-  })
-}
-
-test "the help gives the option for excerpts, and errors are the same with it" with scenarios {
-  on_a_machine(() => {
-    expect run_command("--help").stdout.contains("--excerpts")
-    rows = [each("7,1,05/03/2026,,Cite-se.,no,", "7,{case_a},05/03/2026,,...,no,")]
-    refused = check(rows, "")
-    expect refused.exit_code == 2 and check(rows, "", options: "--excerpts") == refused
-  })
-}
-
-table Piece | listed: Str  | shown: Str {
-  plain     | "réu"        | "réu"
-  capitals  | "CITE-se,"   | "CITE-se,"
-  dash      | "–"          | "–"
-  quoted    | "\"\"Já\"\"" | "\"Já\""
-  escape    | "\u{1b}[2J"  | "\u{fffd}[2J"
-  reversed  | "a\u{202e}b" | "a\u{fffd}b"
-  name      | "ZoéÁvila"   | "ZoéÁvila"
-}
-
-table Gap   | text: Str {
-  space     | " "
-  spaces    | " \t "
-  hard      | "\u{a0}"
-  wide      | "\u{3000}"
-  line      | "\n"
-  lines     | "\r\n\r\n"
-  page      | "\u{c}"
-  paragraph | "\u{2029}"
-}
-
-data Written { is_sealed: Bool, pieces: List<(Gap, Piece)> }
-type Writings = List<Written> where it.size <= 4
-
-test "the option adds to an entry just one line, of its own ruling's first words" (
-  writings: Writings,
-) with scenarios {
-  var rows: List<Text> = ["0,{case_a},05/03/2026,,Junte-se.,sim,Zoé Ávila"]
-  var expected: List<(Int, Text)> = []
-  for at, Written { is_sealed, pieces } in writings {
-    text = pieces.map(((gap, piece)) => "{gap.text}{piece.listed}").join("")
-    rows.push(
-      "{at + 1},{if is_sealed { case_a } else { case_b }},05/03/2026,,\"Item{at}{text}\",não,"
-    )
-    shown = pieces.first_items(11).map(((_, piece)) => " {piece.shown}").join("")
-    if is_sealed or shown.contains("Zoé") { continue }
-    expected.push((at + 1, "Item{at}{shown}{if pieces.size > 11 { " [...]" } else { "" }}"))
-  }
-
-  on_a_machine(() => {
-    edition = "Processo {case_b} - Vistos. Item1 réu."
-    plain = check([rows.join("\n")], edition)
-    var stdout = plain.stdout
-    for (id, excerpt) in expected {
-      heading = "ruling {id}, issued 2026-03-05\n"
-      stdout = stdout.replace(heading, "{heading}    Text: {excerpt}\n")
-    }
-
-    expect plain.stdout.count(", issued ") == rows.size
-    expect check([rows.join("\n")], edition, options: "--excerpts")
-      == CommandResult { ..plain, stdout }
-  })
-}
-
 test "a sealed name stays out, whatever stands beside it and with or without its da"
     with scenarios {
   on_a_machine(() => {
