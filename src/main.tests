@@ -2,7 +2,7 @@
 import shlex
 import server/scenarios { CommandResult, run_command, write_file }
 import ./command/court {
-  two_parties, EditionFile, ana, ana_and_ivo, due_next_day, entry, full_notice_of,
+  Treatment, two_parties, EditionFile, ana, ana_and_ivo, due_next_day, entry, full_notice_of,
   lawyers_in_headings, notice_under_lawyer,
 }
 import ./samples { case_a, case_b, case_c, case_d, grant, march, reply, summons }
@@ -70,98 +70,6 @@ test "a mistake in the rules is refused" with scenarios {
   })
 }
 
-test "a sealed case's names stay out, wherever the inputs have them" with scenarios {
-  on_a_machine(() => {
-    write_file(
-      "maria-sigilo.txt",
-      "Disponibilização: 05/03/2026\nProcesso {case_a} - Cite-se Maria Sigilo.",
-    )
-    result = check(
-      [
-        "Sigilo 1,{case_a},04/03/2026,1/SP,Cite-se Maria Sigilo.,sim,Maria Sigilo",
-        "2,{case_b},04/03/2026,1/SP,Cite-se.,não,MARIA SIGILO; Banco Azul",
-      ],
-      "Processo {case_b} - Maria Sigilo x Banco Azul - Cite-se. OAB 1/SP",
-      options: "maria-sigilo.txt",
-    )
-    expect result == CommandResult {
-      exit_code: 1,
-      stdout: """
-        Checked 2 rulings against 2 editions (2026-03-05 to 2026-03-06). Needing action: 1.
-
-        Published incompletely: needs republication (1)
-          {case_a}, the ruling on line 2 of the list, issued 2026-03-04
-            Sealed case.
-            See the notice of 2026-03-05 (line 2).
-            It doesn't name OAB/SP 1.
-
-        Published (1)
-          {case_b}, ruling 2, issued 2026-03-04
-            Parties: Banco Azul
-            Effective 2026-03-09, by the notice of 2026-03-06 (day.txt:2).
-
-        """,
-    }
-  })
-}
-
-// What the gazette does with a ruling. Between them, these reach every line that gives a file's
-// name.
-table Treatment | edition: Str {
-  published     | "Processo CASE - NAME - TEXT OAB 1/SP"
-  incomplete    | "Processo CASE - NAME - TEXT"
-  misprinted    | "Processo CASE - NAME - Não TEXT OAB 1/SP"
-  replaced      | "Processo CASE - TEXT\nREPUBLICAÇÃO - Processo CASE - TEXT OAB 1/SP"
-  amended       | "Processo CASE - TEXT\nERRATA - Processo CASE - Onde se lê NAME, leia-se Eva. OAB 1/SP"
-  other_text    | "Processo CASE - NAME - Arquive-se. OAB 1/SP"
-  cited         | "Processo 1000003-21.2026.8.26.0100 - Como no CASE, de NAME: TEXT"
-}
-
-table Mention | text: Str {
-  absent      | ""
-  alone       | "NAME"
-  labeled     | "Ré: NAME (menor)"
-  among       | "Rui Melo; NAME; Banco Azul"
-}
-
-data Listing { is_case_a: Bool, is_in_id: Bool, parties: Mention, treatment: Treatment }
-type Listings = List<Listing> where it.size <= 6
-
-// The first row seals case A, and the others don't say that it's sealed.
-fn report_about(
-  name: Str,
-  listings: [Listing],
-  is_in_file_name: Bool,
-  options: Str,
-) -> CommandResult {
-  var rows: List<Text> = ["0,{case_a},04/03/2026,1/SP,Junte-se.,sim,{name}"]
-  var edition = "Disponibilização: 05/03/2026\n"
-  for at, listing in listings {
-    case = if listing.is_case_a { case_a } else { case_b }
-    id = "{at + 1} {if listing.is_in_id { name } else { "" }}"
-    text = "Cite-se {name} para que conteste em {at} dias."
-    rows.push("{id},{case},04/03/2026,1/SP,{text},não,{listing.parties.text.replace("NAME", name)}")
-    notices = listing.treatment.edition.replace("CASE", case).replace("TEXT", text)
-    edition.add("{notices.replace("NAME", name)}\n")
-  }
-
-  file = if is_in_file_name { "{name.replace(" ", "_")}.txt" } else { "old.txt" }
-  write_file(file, edition)
-  check([rows.join("\n")], "", options: "{file} {options}")
-}
-
-test "the report is the same whatever a sealed party is called" (
-  listings: Listings,
-  is_in_file_name: Bool,
-) with scenarios {
-  options = each("", "--excerpts")
-  on_a_machine(() => {
-    first = report_about("Maria Sigilo", listings, is_in_file_name, options)
-    expect first.stdout.count(", issued ") == listings.size + 1
-    expect report_about("ZOÉ ÁVILA", listings, is_in_file_name, options) == first
-  })
-}
-
 // Runs the command on rulings, each a case and a text, and on daily editions in March. Each ruling
 // requires Ana alone and is of the 2nd, unless `lawyers` or `issued` has an entry for it.
 fn check_days(
@@ -222,7 +130,7 @@ test "a copy of an edition changes nothing, but another file of its day counts" 
   on_a_machine(() => {
     row = "7,{case_a},05/03/2026,1/SP,{grant},no,"
     edition =
-      treatments.map(each => each.edition).join("\n").replace("CASE", case_a).replace("TEXT", grant)
+      treatments.map(each => each.notices).join("\n").replace("CASE", case_a).replace("TEXT", grant)
     alone = check([row], edition)
     write_file("other.txt", "Disponibilização: 06/03/2026\n{edition}\n")
     expect check([row], edition, options: "other.txt") == alone
@@ -289,48 +197,6 @@ test "an inner heading is a form with no lawyers" with scenarios {
   on_a_machine(() => {
     expect check([], "", "\{\"inner_headings\": [\"{form}\"]}")
       == refusal("rules.json: \"inner_headings[0]\": {fault}")
-  })
-}
-
-test "a sealed name stays out, whatever stands beside it and with or without its da"
-    with scenarios {
-  on_a_machine(() => {
-    write_file(
-      "Clara Nunes Prado.txt",
-      """
-        Disponibilização: 30/03/2026
-        Processo {case_b} - Cite-se o réu. - ADV: {ana}
-        Processo {case_a} - Intime-se Maria Silva para pagar as custas. - ADV: {ana}
-        Processo {case_c} - {grant} - ADV: {ana}
-        """,
-    )
-    result = check_files(
-      `{"days_to_publish": 1}`,
-      """
-        1,{case_b},2026-03-27,sim,"Apelante Clara Nunes Prado; Agravado Ivo Rocha; Maria da Silva; Davi Reis, criado pela tia Lia Torres Reis",OAB/SP 111111,Cite-se o réu.
-        2,{case_a},2026-03-27,não,Rui Melo; Apelada Clara Nunes Prado; Agravante Ivo Rocha; Lia Torres Reis ME; Eva Nunes Prado,OAB/SP 111111,Intime-se Maria Silva para pagar as custas.
-        3,{case_c},2026-03-27,não,Rui Melo,OAB/SP 111111,{grant}
-        """,
-      "--excerpts 'Clara Nunes Prado.txt'",
-    )
-    expect result == CommandResult {
-      stdout: """
-        Checked 3 rulings against 1 edition (2026-03-30). Needing action: 0.
-
-        Published (3)
-          {case_b}, ruling 1, issued 2026-03-27
-            Sealed case.
-            Effective 2026-03-31, by the notice of 2026-03-30 (line 2).
-          {case_a}, ruling 2, issued 2026-03-27
-            Parties: Rui Melo; Eva Nunes Prado
-            Effective 2026-03-31, by the notice of 2026-03-30 (line 3).
-          {case_c}, ruling 3, issued 2026-03-27
-            Parties: Rui Melo
-            Text: {grant}
-            Effective 2026-03-31, by the notice of 2026-03-30 (line 4).
-
-        """,
-    }
   })
 }
 

@@ -100,3 +100,15 @@ pub fn notice_under_lawyer(case: Str, text: Str) -> Text {
 pub fn entry(case: Str, id: Int, issued: Int = 2) -> Text {
   "{case}, ruling {id}, issued {march(issued)}\n    Parties: Rui Melo"
 }
+
+// What the gazette does with a ruling. Between them, these reach every line that gives a file's
+// name.
+pub table Treatment | notices: Str {
+  published         | "Processo CASE - NAME - TEXT OAB 1/SP"
+  incomplete        | "Processo CASE - NAME - TEXT"
+  misprinted        | "Processo CASE - NAME - Não TEXT OAB 1/SP"
+  replaced          | "Processo CASE - TEXT\nREPUBLICAÇÃO - Processo CASE - TEXT OAB 1/SP"
+  amended           | "Processo CASE - TEXT\nERRATA - Processo CASE - Onde se lê NAME, leia-se Eva. OAB 1/SP"
+  other_text        | "Processo CASE - NAME - Arquive-se. OAB 1/SP"
+  cited             | "Processo 1000003-21.2026.8.26.0100 - Como no CASE, de NAME: TEXT"
+}
