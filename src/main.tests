@@ -2,10 +2,10 @@
 import shlex
 import server/scenarios { CommandResult, run_command, write_file }
 import ./command/court {
-  EditionFile, Treatment, default_rules, due_next_day, edition_of, friday, ivo, list_of, notice_of,
-  row,
+  EditionFile, Treatment, ana, default_rules, due_next_day, edition_of, friday, ivo, list_of,
+  notice_of, row,
 }
-import ./samples { april, case_a, case_b, case_c, case_d, grant, march, summons }
+import ./samples { april, case_a, case_b, case_c, case_d, grant, march, reply, summons }
 
 // Runs the real main on a new simulated machine, which has just these files.
 pub fn run_audit(
@@ -38,6 +38,12 @@ test "bad input is refused, and nothing is reported" with scenarios {
   expect run_audit(list_of([]), [friday("")], options: "gone.txt")
     == refusal("gone.txt: no such file or folder")
   expect run_audit(list_of([]), []).exit_code == 2
+}
+
+test "a list that repeats an id is refused" with scenarios {
+  list = list_of([row(case_a, grant, id: "1"), row(case_b, grant, id: "1")])
+  expect run_audit(list, [edition_of(march(3), [notice_of(case_a, grant)])])
+    == refusal("list.csv: line 3: line 2 has the same id")
 }
 
 test "an edition whose own date can't be read is refused" with scenarios {
@@ -188,4 +194,64 @@ test "a copy of an edition changes nothing, but another file of its day counts" 
   divided = run_audit(list, [friday("Processo {case_b} - Nego."), other], default_rules)
   expect divided.stdout
     == alone.stdout.replace("day.txt", "other.txt").replace("1 edition", "2 editions")
+}
+
+test "a list may be in Portuguese, with semicolons and Windows line ends" with scenarios {
+  list = """
+    id;processo;data;segredo;partes;advogados;texto
+    d-1;{case_a};02/03/2026;sim;Clara Prado;111111/SP;{grant}
+    2;10000023620268260100;02/03/2026;não;Rui Melo;"111111/SP; 22222/RJ";{grant}
+    3;1000003-00.2026.8.26.0100;02/03/2026;não;Eva Rocha;111111/SP;{grant}
+
+    """
+  edition = edition_of(march(3), [
+    "Processos {case_a} e {case_b} - {grant} - ADV: {ana}",
+    notice_of(case_c, grant),
+  ])
+  result = run_audit(list.replace("\n", "\r\n"), [edition])
+  expect result == CommandResult {
+    exit_code: 1,
+    stdout: """
+      Checked 3 rulings against 1 edition (2026-03-03). Needing action: 2.
+
+      Never published: needs publication (1)
+        1000003-00.2026.8.26.0100, ruling 3, issued 2026-03-02
+          Parties: Eva Rocha
+          The case number's check digits are wrong: it may be mistyped in the list.
+
+      Published incompletely: needs republication (1)
+        {case_b}, ruling 2, issued 2026-03-02
+          Parties: Rui Melo
+          See the notice of 2026-03-03 (2026-03-03.txt:2).
+          It doesn't name OAB/RJ 22222.
+
+      Published (1)
+        {case_a}, the ruling on line 2 of the list, issued 2026-03-02
+          Sealed case.
+          Effective 2026-03-04, by the notice of 2026-03-03 (2026-03-03.txt:2).
+
+      """,
+  }
+}
+
+test "the rules' headings and date labels replace the defaults" with scenarios {
+  rules = `{"complete_percent": 80, "headings": ["Feito"], "date_labels": ["Divulgação"]}`
+  first = EditionFile("2026-03-03.txt", [
+    "Divulgação: terça-feira, 3 de março de 2026",
+    "Feito nº {case_a} - {reply.replace("dias", "dais")} - ADV: {ana}",
+  ])
+  second = EditionFile("2026-03-04.txt", ["Divulgação: 04/03/2026", notice_of(case_b, grant)])
+  editions = [first, EditionFile { ..first, name: "copy.txt" }, second]
+  result = run_audit(list_of([row(case_a, reply, parties: "")]), editions, rules)
+  expect result == CommandResult {
+    stdout: """
+      Checked 1 ruling against 2 editions (2026-03-03 to 2026-03-04). Needing action: 0.
+      Warning: no notice was found in an edition of 2026-03-04. Do the rules list its headings?
+
+      Published (1)
+        {case_a}, ruling 1, issued 2026-03-02
+          Effective 2026-03-04, by the notice of 2026-03-03 (2026-03-03.txt:2).
+
+      """,
+  }
 }

@@ -241,3 +241,58 @@ test "a correction that fits two rulings equally well only may have replaced a n
   expect result.stdout.contains("A correction replaced the notice of 2026-03-03")
   expect result.stdout.contains("A correction may have replaced the notice of 2026-03-04")
 }
+
+test "framed titles, notes and dated errata are followed, though the editions are out of order"
+    with scenarios {
+  list = list_of([
+    row(case_a, grant, parties: ""),
+    row(case_b, grant, parties: ""),
+    row(case_c, grant, parties: ""),
+    row(case_c, reply, parties: ""),
+  ])
+  editions = [
+    edition_of(march(3), [
+      notice_of(case_a, grant),
+      notice_of(case_b, grant),
+      notice_of(case_c, grant, ivo),
+    ]),
+    edition_of(march(5), [notice_of(case_c, reply)]),
+    edition_of(march(4), [
+      "*** REPUBLICAÇÃO ***",
+      notice_of(case_a, grant),
+      notice_of(case_b, grant, ivo),
+      "* Republicado por incorreção.",
+      notice_of(case_d, grant),
+    ]),
+    edition_of(march(6), [
+      "RETIFICAÇÃO DA PUBLICAÇÃO DE 03/03/2026",
+      notice_of(case_c, `Onde se lê "IVO REIS", leia-se "ANA LIMA".`),
+    ]),
+  ]
+  result = run_audit(list, editions)
+  expect result == CommandResult {
+    exit_code: 1,
+    stdout: """
+      Checked 4 rulings against 4 editions (2026-03-03 to 2026-03-06). Needing action: 1.
+
+      Published incompletely: needs republication (1)
+        {case_b}, ruling 2, issued 2026-03-02
+          See the notice of 2026-03-04 (2026-03-04.txt:4).
+          It doesn't name OAB/SP 111111.
+          A correction replaced the notice of 2026-03-03 (2026-03-03.txt:3).
+
+      Published by a correction (2)
+        {case_a}, ruling 1, issued 2026-03-02
+          Effective 2026-03-05, by the notice of 2026-03-04 (2026-03-04.txt:2).
+          A correction replaced the notice of 2026-03-03 (2026-03-03.txt:2).
+        {case_c}, ruling 3, issued 2026-03-02
+          Effective 2026-03-09, by the notice of 2026-03-06 (2026-03-06.txt:2).
+          A correction replaced the notice of 2026-03-03 (2026-03-03.txt:4).
+
+      Published (1)
+        {case_c}, ruling 4, issued 2026-03-02
+          Effective 2026-03-06, by the notice of 2026-03-05 (2026-03-05.txt:2).
+
+      """,
+  }
+}

@@ -115,3 +115,41 @@ test "the report is the same whatever a sealed party is called" (
   expect first.stdout.count(", issued ") == listings.size + 1
   expect report_about("ZOÉ ÁVILA", listings, is_in_file_name, options) == first
 }
+
+test "a sealed name stays out where it's run together, shortened or cut off" with scenarios {
+  sealed = "Davi Reis, menor representado por sua mãe Lia Torres de Sá Prado; Espólio de Ivo Rocha"
+  list = list_of([
+    row(case_a, grant, parties: sealed, sealed: "sim"),
+    row(
+      case_b,
+      "Tendo em vista a certidão retro, intime-se por carta a testemunha Ivo Rocha.",
+      parties: "Torres de Sá; Rui Melo",
+      id: "despachoIvoRocha",
+    ),
+    row(
+      case_c,
+      "Cite-se o menor representado por sua avó.",
+      parties: "Caio Mota, menor representado por Eva Braga; Ivo Melo",
+    ),
+  ])
+  edition = edition_of(march(3), [notice_of(case_a, grant)], "liatorressa.txt")
+  result = run_audit(list, [edition], `{"days_to_publish": 5}`, "--excerpts")
+  expect result == CommandResult {
+    stdout: """
+      Checked 3 rulings against 1 edition (2026-03-03). Needing action: 0.
+
+      Not due yet (2)
+        {case_b}, the ruling on line 3 of the list, issued 2026-03-02
+          Parties: Rui Melo
+        {case_c}, ruling 3, issued 2026-03-02
+          Parties: Ivo Melo
+          Text: Cite-se o menor representado por sua avó.
+
+      Published (1)
+        {case_a}, ruling 1, issued 2026-03-02
+          Sealed case.
+          Effective 2026-03-04, by the notice of 2026-03-03 (line 2).
+
+      """,
+  }
+}

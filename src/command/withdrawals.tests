@@ -2,7 +2,7 @@
 import server/scenarios { CommandResult }
 import ../main { run_audit }
 import ../samples { case_a, case_b, grant, march, reply }
-import ./court { daily, entry, full_notice_of, list_of, row }
+import ./court { daily, edition_of, entry, erratum_of, full_notice_of, list_of, notice_of, row }
 
 // The report's lines on a notice of 3 March that one of the 4th withdrew, given each one's line.
 fn withdrawn(notice: Int, withdrawal: Int) -> Text {
@@ -121,6 +121,45 @@ test "the court's phrases make a withdrawal, but not as a ruling's own words" wi
       Published by a correction (1)
         {entry(case_a, 1)}
           Effective 2026-03-05, by the notice of 2026-03-04 (2026-03-04.txt:2).
+          A correction replaced the notice of 2026-03-03 (2026-03-03.txt:2).
+
+      """,
+  }
+}
+
+test "an erratum doesn't end a withdrawal's doubt, and a reprint ends an erratum's" with scenarios {
+  list = list_of([row(case_a, grant, parties: ""), row(case_b, grant, parties: "")])
+  editions = [
+    edition_of(march(3), [
+      notice_of(case_a, "Defiro o pedido de tutela de urgência em parte."),
+      notice_of(case_b, grant),
+    ]),
+    edition_of(march(4), [
+      erratum_of(case_a, "Rui Mello", "Rui Melo"),
+      notice_of(case_b, "Torno sem efeito a publicação retro."),
+    ]),
+    edition_of(march(5), [
+      notice_of(case_a, grant),
+      "ERRATA DE 03/03/2026",
+      notice_of(case_b, `Onde se lê "Rui Mello", leia-se "Rui Melo".`),
+    ]),
+  ]
+  result = run_audit(list, editions)
+  expect result == CommandResult {
+    exit_code: 1,
+    stdout: """
+      Checked 2 rulings against 3 editions (2026-03-03 to 2026-03-05). Needing action: 1.
+
+      To check by hand (1)
+        {case_b}, ruling 2, issued 2026-03-02
+          See the notice of 2026-03-05 (2026-03-05.txt:3).
+          It may not count: it withdraws or changes a publication.
+          A correction may have replaced the notice of 2026-03-03 (2026-03-03.txt:3).
+          A correction may have replaced the notice of 2026-03-04 (2026-03-04.txt:4).
+
+      Published (1)
+        {case_a}, ruling 1, issued 2026-03-02
+          Effective 2026-03-06, by the notice of 2026-03-05 (2026-03-05.txt:2).
           A correction replaced the notice of 2026-03-03 (2026-03-03.txt:2).
 
       """,
