@@ -9,19 +9,23 @@ import ./samples { Width, case_a, case_b, case_c, cases, march, notices, ruling,
 import ./secrecy { FileName }
 import ./wording { Wording }
 
-table Order | text: Str {
-  grant     | "Vistos. Defiro o pedido de tutela de urgência feito na inicial."
-  denial    | "Vistos. Indefiro o pedido de tutela de urgência feito na inicial."
-  reply     | "Manifeste-se a parte autora sobre a contestação em quinze dias."
+// The first two differ by one word, so each is a close match for the other. The orders in
+// drawn.tests never are, since the model doesn't measure wording.
+table Decision | text: Str {
+  grant        | "Vistos. Defiro o pedido de tutela de urgência feito na inicial."
+  denial       | "Vistos. Indefiro o pedido de tutela de urgência feito na inicial."
+  reply        | "Manifeste-se a parte autora sobre a contestação em quinze dias."
 }
 
-type Day = Int where 3 <= it <= 5
-data Printed { order: Order, day: Day, is_complete: Bool, is_correction: Bool }
+type EditionDay = Int where 3 <= it <= 5
 
-fn Printed.text(self, case: Str) -> Text {
+// A notice of one line, under the default heading and with its lawyer last.
+data PlainNotice { decision: Decision, day: EditionDay, is_complete: Bool, is_correction: Bool }
+
+fn PlainNotice.text(self, case: Str) -> Text {
   title = if @is_correction { "REPUBLICAÇÃO - " } else { "" }
   lawyer = if @is_complete { "ANA (OAB 1/SP)" } else { "IVO (OAB 2/RJ)" }
-  "{title}Processo {case} - Monitória - {@order.text} - ADV: {lawyer}"
+  "{title}Processo {case} - Monitória - {@decision.text} - ADV: {lawyer}"
 }
 
 // A ruling's status, and its effective date if it's published.
@@ -35,7 +39,7 @@ fn paged(day: Int, text: Str, has_pages: Bool) -> (Int, Text) {
 
 fn fates(
   rulings: [Ruling],
-  pieces: [(Day, Text)],
+  pieces: [(EditionDay, Text)],
   has_pages: Bool,
   rules: Rules = Rules {},
 ) -> List<Fate> {
@@ -58,26 +62,26 @@ fn fates(
 }
 
 // What another case's notice says, under a heading that the rules don't list.
-type Unlisted = order(Order) | misprint(Order)
+type Unlisted = decision(Decision) | misprint(Decision)
 
 fn Unlisted.text(self) -> Text {
   words = match self {
-    :order(order) => order.text
-    :misprint(order) => order.text.replace("pedido", "pleito").replace("quinze", "dez")
+    :decision(decision) => decision.text
+    :misprint(decision) => decision.text.replace("pedido", "pleito").replace("quinze", "dez")
   }
 
   "Apelação Cível nº {case_b} - {words} - ADV: ANA (OAB 1/SP)"
 }
 
 test "a notice under an unlisted heading publishes nothing, and undoes nothing" (
-  drawn: List<(Printed, Unlisted?)>,
+  drawn: List<(PlainNotice, Unlisted?)>,
   width: Width,
   has_pages: Bool,
   is_lenient: Bool,
 ) {
   rules = Rules { complete_percent: if is_lenient { 70 } else { 100 } }
-  rulings = Order.all.map(order => ruling(2, order.text))
-  var alone = List<(Day, Text)>(), mixed = List<(Day, Text)>()
+  rulings = Decision.all.map(decision => ruling(2, decision.text))
+  var alone = List<(EditionDay, Text)>(), mixed = List<(EditionDay, Text)>()
   for (notice, next) in drawn {
     alone.push((notice.day, notice.text(case_a)))
     mixed.push((notice.day, wrapped(notice.text(case_a), width)))
@@ -86,11 +90,11 @@ test "a notice under an unlisted heading publishes nothing, and undoes nothing" 
 
   before = fates(rulings, alone, false, rules)
   after = fates(rulings, mixed, has_pages, rules)
-  for at, order in Order.all {
+  for at, decision in Decision.all {
     expect after[at].effective == before[at].effective
     if before[at].effective is not none {
       expect after[at].status == before[at].status
-    } else if drawn.any(each => each.1 == :order(order) and each.0.day == 5)
+    } else if drawn.any(each => each.1 == :decision(decision) and each.0.day == 5)
         and not drawn.any(each => each.0.is_correction and each.0.day == 5) {
       // No correction comes later, to settle the doubt.
       expect after[at].status == :unclear
@@ -114,7 +118,7 @@ test "no words of a correction under an unlisted heading make a ruling published
   late: List<Remark>,
 ) {
   rulings = [2, each(2, 4, 9)].map(day => ruling(day, Remark.ruling.text))
-  first = (Day(3), "Processo {case_a} - {Remark.ruling.text} - ADV:")
+  first = (EditionDay(3), "Processo {case_a} - {Remark.ruling.text} - ADV:")
   second = "Processo {case_a} - {remarks(own)} - ADV: ANA (OAB 1/SP)"
   before = fates(rulings, [first, (5, second)], false)
   after = fates(rulings, [first, (5, "{second}\nApelação {case_b} - {remarks(late)}")], false)
@@ -135,28 +139,28 @@ table TitleLine | text: Str {
   registry      | "Retificação\nRegistros Públicos"
 }
 
-table Ending | text: Str       | runs_on: Bool {
-  bare       | ""              | false
-  colon      | ":"             | true
-  comma      | ","             | true
-  dash       | "-"             | false
-  word       | " da"           | true
-  bracket    | " (continuação" | true
+table TitleEnding | text: Str       | runs_on: Bool {
+  bare            | ""              | false
+  colon           | ":"             | true
+  comma           | ","             | true
+  dash            | "-"             | false
+  word            | " da"           | true
+  bracket         | " (continuação" | true
 }
 
 // A line that ended in a full stop would be the text of the notice above.
-fn title_line(line: TitleLine, ending: Ending) -> Text {
+fn title_line(line: TitleLine, ending: TitleEnding) -> Text {
   (line.text + ending.text).trim_suffix(".")
 }
 
 test "a section's title between two notices changes nothing" (
-  drawn: List<(Printed, Bool, List<(TitleLine, Ending)>)>,
+  drawn: List<(PlainNotice, Bool, List<(TitleLine, TitleEnding)>)>,
   width: Width,
   has_pages: Bool,
 ) {
-  texts = Order.all.map(order => order.text) + ["Ficam as partes intimadas."]
+  texts = Decision.all.map(decision => decision.text) + ["Ficam as partes intimadas."]
   rulings = [case_a, case_b].flat_map(case => texts.map(text => ruling(2, text, case: case)))
-  var alone = List<(Day, Text)>(), titled = List<(Day, Text)>()
+  var alone = List<(EditionDay, Text)>(), titled = List<(EditionDay, Text)>()
   for (notice, is_case_a, title) in drawn {
     text = notice.text(if is_case_a { case_a } else { case_b })
     alone.push((notice.day, text))
@@ -167,23 +171,23 @@ test "a section's title between two notices changes nothing" (
   expect fates(rulings, titled, has_pages) == fates(rulings, alone, false)
 }
 
-fn lawyer_first(text: Str) -> Text {
+fn notice_under_ana(text: Str) -> Text {
   "Processo {case_a} - Monitória.\nAdvogada: ANA (OAB 1/SP).\n{text}"
 }
 
 test "a title under a ruling hides the next heading just if it runs on after a sentence's end" (
-  title: List<(TitleLine, Ending)>,
-  next: Printed,
+  title: List<(TitleLine, TitleEnding)>,
+  next: PlainNotice,
   has_pages: Bool,
 ) {
   (text, ends_sentence) =
     each(("Defiro o pedido de tutela de urgência.", true), ("Cite-se o réu.", false))
-  rulings = [ruling(2, text), ruling(2, next.order.text, case: case_b)]
-  first = (next.day, lawyer_first(text))
+  rulings = [ruling(2, text), ruling(2, next.decision.text, case: case_b)]
+  first = (next.day, notice_under_ana(text))
   second = (next.day, next.text(case_b))
   lines = title.map(((line, ending)) => (next.day, title_line(line, ending)))
   before = fates(rulings, [first, second], false)
-  after = fates(rulings + [ruling(2, Order.reply.text)], [first] + lines + [second], has_pages)
+  after = fates(rulings + [ruling(2, Decision.reply.text)], [first] + lines + [second], has_pages)
 
   is_hidden = ends_sentence and title.last()?.1.runs_on == true and not next.is_correction
   expect after[1]
@@ -209,21 +213,22 @@ test "a case in an open bracket is cited, and the bracket hides no later heading
   outside: List<Aside>,
   inside: List<Aside>,
   is_closed: Bool,
-  next: Printed,
+  next: PlainNotice,
   has_pages: Bool,
 ) {
   before = outside.map(aside => aside.text).join(" ")
   within = inside.map(aside => aside.text).join(" ")
   closer = if is_closed { ")" } else { "" }
-  citing = "a) Sigo {before} ({within}\nProcesso {case_b} - Rel. Lima{closer}. {Order.grant.text}"
+  citing =
+    "a) Sigo {before} ({within}\nProcesso {case_b} - Rel. Lima{closer}. {Decision.grant.text}"
   notice = each(
     "Processo {case_a} - {citing} - ADV: ANA (OAB 1/SP",
-    "Processo {case_a}\nAdvogada: ANA (OAB 1/SP)\n{Order.grant.text} {citing}",
+    "Processo {case_a}\nAdvogada: ANA (OAB 1/SP)\n{Decision.grant.text} {citing}",
   )
   rulings = [
-    ruling(2, Order.grant.text),
-    ruling(2, Order.grant.text, case: case_b),
-    ruling(2, next.order.text, case: case_c),
+    ruling(2, Decision.grant.text),
+    ruling(2, Decision.grant.text, case: case_b),
+    ruling(2, next.decision.text, case: case_c),
   ]
   following = (next.day, next.text(case_c))
   found = fates(rulings, [(next.day, notice), following], has_pages)
@@ -240,11 +245,11 @@ table Noun      | text: Str {
 type Preposition = de | da | do | em | por
 
 test "a case's subject changes nothing, wherever its line breaks" (
-  drawn: List<(Printed, Noun, Preposition, Width)>,
+  drawn: List<(PlainNotice, Noun, Preposition, Width)>,
   has_pages: Bool,
 ) {
-  rulings = Order.all.map(order => ruling(2, order.text))
-  var usual = List<(Day, Text)>(), renamed = List<(Day, Text)>()
+  rulings = Decision.all.map(decision => ruling(2, decision.text))
+  var usual = List<(EditionDay, Text)>(), renamed = List<(EditionDay, Text)>()
   for (notice, noun, preposition, width) in drawn {
     text = notice.text(case_a)
     subject = "{noun.text} {preposition.name} Registro Civil"
@@ -265,11 +270,11 @@ table Passage | text: Str {
   erratum     | "- ERRATA: Onde se lê 15 dias, leia-se 30 dias."
 }
 
-table Lawyers | text: Str {
-  labeled     | "Advogada: Ana Lima (OAB/SP 1)."
-  several     | "ADV: ANA (OAB 1/SP), IVO (OAB 2/RJ) e outros"
-  unlabeled   | "ANA - SP123456"
-  unnumbered  | "ADV: DEFENSORIA PÚBLICA"
+table LawyersLine | text: Str {
+  labeled         | "Advogada: Ana Lima (OAB/SP 1)."
+  several         | "ADV: ANA (OAB 1/SP), IVO (OAB 2/RJ) e outros"
+  unlabeled       | "ANA - SP123456"
+  unnumbered      | "ADV: DEFENSORIA PÚBLICA"
 }
 
 // Each ends in a full stop, but by the five-letter rule no sentence ends in it.
@@ -285,11 +290,11 @@ table LastWords | text: Str {
 
 test "a notice that ends in a full stop keeps all its text, whatever follows it" (
   above: List<Passage>,
-  lawyers: Lawyers,
+  lawyers: LawyersLine,
   below: List<Passage>,
   last: LastWords,
   width: Width,
-  next: Printed,
+  next: PlainNotice,
   has_pages: Bool,
 ) {
   top = "{above.map(passage => passage.text).join(" ")} {lawyers.text}"
@@ -322,12 +327,12 @@ table Closer   | text: Str {
 }
 
 test "quotes and brackets that close after a notice's last full stop cost it nothing" (
-  lawyers: Lawyers,
+  lawyers: LawyersLine,
   below: List<Passage>,
   last: LastWords,
   closers: List<Closer>,
   width: Width,
-  next: Printed,
+  next: PlainNotice,
   has_pages: Bool,
 ) {
   top = "Processo {case_a} - {Passage.party.text}\n{lawyers.text}\n"
@@ -341,10 +346,10 @@ test "quotes and brackets that close after a notice's last full stop cost it not
 }
 
 test "a section's title under a short ruling is no part of its notice" (
-  lawyers: Lawyers,
+  lawyers: LawyersLine,
   last: LastWords,
-  title: List<(TitleLine, Ending)>,
-  next: Printed,
+  title: List<(TitleLine, TitleEnding)>,
+  next: PlainNotice,
   has_pages: Bool,
 ) {
   text = "Processo {case_a} - {Passage.party.text}\n{lawyers.text}\n{last.text}\n"
@@ -373,7 +378,7 @@ test "a bracket around lawyers hides no heading, and any other on its line still
   others: List<(Bracketed, Bool)>,
   asides: List<Aside>,
   last: LastWords,
-  next: Printed,
+  next: PlainNotice,
   has_pages: Bool,
 ) {
   var line = "Processo {case_a} - Rui Melo"
@@ -402,17 +407,18 @@ table Reason | text: Str {
 }
 
 test "a note in capitals above a heading does just what a title does there" (
-  drawn: List<(Printed, Bool, List<Reason>, Bool)>,
+  drawn: List<(PlainNotice, Bool, List<Reason>, Bool)>,
   width: Width,
   has_pages: Bool,
 ) {
   note = each("REPUBLICADO POR", "REPUBLICAÇÃO POR")
-  rulings =
-    [case_a, case_b].flat_map(case => Order.all.map(order => ruling(2, order.text, case: case)))
-  var titled = List<(Day, Text)>(), noted = List<(Day, Text)>()
+  rulings = [case_a, case_b].flat_map(
+    case => Decision.all.map(decision => ruling(2, decision.text, case: case))
+  )
+  var titled = List<(EditionDay, Text)>(), noted = List<(EditionDay, Text)>()
   for (notice, is_case_a, reasons, has_colon) in drawn {
     text = wrapped(
-      Printed { ..notice, is_correction: false }.text(if is_case_a { case_a } else { case_b }),
+      PlainNotice { ..notice, is_correction: false }.text(if is_case_a { case_a } else { case_b }),
       width,
     )
     if notice.is_correction {

@@ -33,7 +33,7 @@ pub type Content =
   | remark(Day?)
   | withdrawal(Order?, Day?, is_correction: Bool)
 
-pub type Layout = lawyers_last | lawyers_first | bracketed
+pub type Arrangement = lawyers_last | lawyers_first | bracketed
 
 pub data Printed {
   case: Case,
@@ -42,7 +42,7 @@ pub data Printed {
   content: Content,
   day: Day,
   lawyers: Lawyers,
-  layout: Layout,
+  arrangement: Arrangement,
 }
 
 pub fn Printed.is_correction(self) -> Bool {
@@ -115,7 +115,7 @@ pub fn Style.add_to(self, rules: Rules) -> Rules {
 
 // Whether the lawyers are at the end of a notice that should have them in its heading.
 pub fn Printed.misplaces_lawyers(self, style: Style) -> Bool {
-  style is :lawyers_in_heading and @layout is :lawyers_last
+  style is :lawyers_in_heading and @arrangement is :lawyers_last
 }
 
 // A line always ends at "|".
@@ -126,7 +126,7 @@ fn Printed.text(self, style: Style) -> Text {
   eva = if @lawyers.eva { " EVA (OAB/SP nº 1.234-A)" } else { "" }
   related = if @cites_other { " (digital) (apensado ao {@case.other().number})" } else { "" }
   heading: Text = match style {
-    :usual => match @layout {
+    :usual => match @arrangement {
       :lawyers_last => "Processo {cases} -"
       :lawyers_first => "Processo nº {cases} -"
       :bracketed => "Proc. {cases} -"
@@ -140,7 +140,7 @@ fn Printed.text(self, style: Style) -> Text {
 
   inner = if style is :national { "|Autos: {@case.number} - " } else { "" }
   label = if style is :lawyers_in_heading { "Advs" } else { "ADV" }
-  match @layout {
+  match @arrangement {
     :lawyers_last => "{title}{heading} {@case.party} - {inner}{@words()} - {label}:{ana}{eva}"
     _ if style is :lawyers_in_heading => "{title}{heading} {@case.party} - {@words()}"
     :lawyers_first => "{heading} {@case.party}. Advogados:{ana}{eva}. {inner}{title}{@words()}"

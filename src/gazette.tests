@@ -1,13 +1,7 @@
 import ./drawn { Order, Printed, Typesetting }
-import ./samples { case_a, case_b, case_c, cases, march }
+import ./samples { case_a, case_b, case_c, cases, march, notices_in }
 
 const header = "Disponibilização: sexta-feira, 6 de março de 2026   Diário da Justiça   Página 1"
-
-fn notices_in(body: Str, rules: Rules = Rules {}) -> List<Notice> {
-  var notices = List<Notice>()
-  _ = read("day.txt", "{header}\n{body}", rules, notice => notices.push(notice))
-  notices
-}
 
 fn Notice.lawyer_list(self) -> Text { @lawyers.map(lawyer => "{lawyer}").join(", ") }
 
@@ -202,7 +196,7 @@ test "a title or a note marks the same notice, whatever frames it" {
     == [:original, kind, :original]
 }
 
-test "any other note under a notice is that notice's" {
+test "a note stays with the notice above, unless it's in bare capitals straight above a heading" {
   note = each(
     "Republicado por incorreção",
     "REPUBLICADO POR Incorreção",

@@ -124,7 +124,7 @@ test "a class has capitals, digits, short words, dashes, slashes and paired brac
   expect notice.cases == cases([case_a]) and notice.wording == Wording.of("Cite-se.")
 }
 
-test "no other text is a class" {
+test "text with a long lower-case word, a stray mark, a case or a line break is no class" {
   text = each(
     "",
     "da Apelação",
@@ -175,7 +175,7 @@ test "a note in capitals is a title under any form, and gives its date" {
   (form, text) = each(
     (federal, "AGRAVO Nº #b /"),
     (labour, "Processo Nº ATOrd-#b"),
-    (lawyers_first, "ADV: ANA (OAB 1/SP) -\nProcesso #b"),
+    (form_with_lawyers, "ADV: ANA (OAB 1/SP) -\nProcesso #b"),
   )
   above = each("Cite-se.", "Seguem:", "Cite-se:\nADV: IVO")
   found = read_by(
@@ -244,7 +244,7 @@ test "a title inside a heading doesn't open it under a line that runs on" {
   expect opened(federal, "AGRAVO Nº #a / Nesse sentido:\nAGRAVO (ERRATA) Nº #b / SP") == "a"
 }
 
-const lawyers_first = `ADV: {lawyers} - Processo {case}`
+const form_with_lawyers = `ADV: {lawyers} - Processo {case}`
 
 // For each notice, the lawyers that it surely names.
 fn named(found: [Notice]) -> Text { "{found.map(notice => notice.lawyers)}" }
@@ -257,7 +257,7 @@ test "a heading's lawyers may be any text, on any number of lines" {
     ("\nANA (OAB\n1/SP),\nADV: BRU-\nNO - RJ2222\n", "OAB/SP 1, OAB/RJ 2222"),
   )
   (form, closing) = each(
-    (lawyers_first, "-PROCESSO #a"),
+    (form_with_lawyers, "-PROCESSO #a"),
     (`ADV: {lawyers}. Processo Nº {case}`, ". Processo Nº #a"),
     (`ADV: {lawyers} - {class} Nº {case} /`, "- AGRAVO (7) Nº #a /"),
   )
@@ -275,7 +275,7 @@ test "a heading's lawyers don't run past a case, a sentence's end or a later wor
 }
 
 test "if any form has lawyers, those outside a heading are unsure, whichever form it fits" {
-  rules = Rules { heading_forms: [`Feito {case}`, lawyers_first], plain_letters: ["N"] }
+  rules = Rules { heading_forms: [`Feito {case}`, form_with_lawyers], plain_letters: ["N"] }
   found = read_by(rules, """
     ADV: ANA (OAB 1N-SP) - Processo #a - Ouça-se IVO (OAB 2N-RJ).
     Feito #b - Cite-se. EVA (OAB 3/MG)
@@ -287,7 +287,7 @@ test "if any form has lawyers, those outside a heading are unsure, whichever for
 test "a joint list may repeat the word that follows the lawyers" {
   (list, joined) =
     each(("#a e Processo #b", "ab"), ("#a\nProcesso #b", "ab"), ("#a - Processo #b", "a"))
-  expect opened(lawyers_first, "ADV: ANA (OAB 1/SP) - Processo {list} - Cite-se.") == joined
+  expect opened(form_with_lawyers, "ADV: ANA (OAB 1/SP) - Processo {list} - Cite-se.") == joined
 }
 
 // Whether the word "Cite-se" is surely the first notice's.
@@ -318,11 +318,11 @@ test "a case under a heading with lawyers is a later one, unless it's in bracket
   )
   title = each("", "Errata da edição de 02/03/2026 - ")
   heading = "{title}ADV: {each("ANA (OAB 1/SP)", "")} - Processo #a"
-  expect is_summons_sure(notices_by(lawyers_first, "{heading} {text} - Cite-se.")) == is_sure
+  expect is_summons_sure(notices_by(form_with_lawyers, "{heading} {text} - Cite-se.")) == is_sure
 }
 
 test "a heading whose form has no lawyers is no list of them" {
-  rules = Rules { heading_forms: [lawyers_first, `Feito {case}`] }
+  rules = Rules { heading_forms: [form_with_lawyers, `Feito {case}`] }
   expect is_summons_sure(read_by(rules, "Feito #a - Como no #b. Cite-se."))
 }
 
@@ -332,7 +332,7 @@ test "a lawyers' label is a list of them, though it ends a form" {
   expect named(found) == "[[]]" and not is_summons_sure(found)
 }
 
-test "only the first bracket after such a label spares a case" {
+test "after a form that ends in a lawyers' label, only the first bracket spares a case" {
   (text, is_sure) = each(("(apenso #b) (digital)", true), ("(digital) (apenso #b)", false))
   found = notices_by(`Feito {case} Advogados:`, "Feito #a Advogados: {text} Cite-se.")
   expect is_summons_sure(found) == is_sure
@@ -341,14 +341,14 @@ test "only the first bracket after such a label spares a case" {
 test "lines under a heading with lawyers may be titles, until a sentence ends" {
   first = "ADV: ANA (OAB 1/SP) - Processo #a - "
   next = "\nADV: IVO (OAB 2/RJ) - Processo #b - Nego."
-  titled = notices_by(lawyers_first, "{first}Cite o réu.\nSeção II - Errata\nDESPACHOS:{next}")
+  titled = notices_by(form_with_lawyers, "{first}Cite o réu.\nSeção II - Errata\nDESPACHOS:{next}")
   expect letters(titled) == "a b"
-    and titled[0] == notices_by(lawyers_first, "{first}Cite o réu.")[0]
-  expect opened(lawyers_first, "{first}{each("", "Cite-se.\n")}Nesse sentido:{next}") == "a"
+    and titled[0] == notices_by(form_with_lawyers, "{first}Cite o réu.")[0]
+  expect opened(form_with_lawyers, "{first}{each("", "Cite-se.\n")}Nesse sentido:{next}") == "a"
 }
 
 test "no later line of a cited heading opens a notice" {
-  rules = Rules { heading_forms: [lawyers_first, `Processo {case}`] }
+  rules = Rules { heading_forms: [form_with_lawyers, `Processo {case}`] }
   above = each("Nesse sentido:", "Sigo (TJSP;", "Sigo (TJSP-")
   cited = each(
     "ADV: IVO (OAB 2/RJ),\nADV: EVA (OAB 3/MG) - Processo #b",
@@ -363,7 +363,7 @@ test "a cited heading hides neither the one after it, nor one under a title" {
   expect opened(labour, "Processo Nº AT-#a - Como no\nProcesso Nº AT-#b\nProcesso Nº AT-#c")
     == "a c"
   expect opened(
-    lawyers_first,
+    form_with_lawyers,
     "ADV: - Processo #a - Cite-se:\nADV: IVO\nERRATA\nADV: - Processo #b",
   ) == "a b"
 }
@@ -384,7 +384,7 @@ test "only a notice's own number in an inner heading isn't a later one" {
   (court, top) = each(
     (Rules {}, "Processo #a e #b\nANA (OAB 1/SP)"),
     (Rules { heading_forms: [`Feito {case}`] }, "Feito #a e #b\nANA (OAB 1/SP)"),
-    (Rules { heading_forms: [lawyers_first] }, "ADV: ANA (OAB 1/SP) - Processo #a e #b - Rui"),
+    (Rules { heading_forms: [form_with_lawyers] }, "ADV: ANA (OAB 1/SP) - Processo #a e #b - Rui"),
   )
   rules = Rules { ..court, headings: ["Processo"], inner_headings: [`Autos: {case}`, federal] }
   found = read_by(rules, "{top}\n{lines}\nCite-se. IVO (OAB 2/RJ)")
@@ -396,7 +396,7 @@ test "a heading, even a hidden one, is no inner heading" {
   (court, heading) = each(
     (Rules {}, "Processo #a"),
     (Rules { heading_forms: [`Processo {case}`] }, "Processo #a"),
-    (Rules { heading_forms: [lawyers_first] }, "ADV: -\nProcesso #a"),
+    (Rules { heading_forms: [form_with_lawyers] }, "ADV: -\nProcesso #a"),
   )
   rules = Rules { ..court, inner_headings: [`Processo {case}`] }
   top = "{heading} - ANA (OAB 1/SP) - Vistos."

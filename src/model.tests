@@ -1,5 +1,5 @@
 // Compares the report on a drawn court's list and gazette with a plain model that works from the
-// drawn facts. The model follows NOTES.md, and shares no code with the program.
+// drawn facts. The model follows README.md and NOTES.md, and shares no code with the program.
 import ./audit { Status }
 import ./calendar { Period }
 import ./docket
@@ -210,7 +210,7 @@ test "each day's report agrees with a plain model, however the gazette is set" (
   compare_reports(issued, printed, court, setting, :usual)
 }
 
-test "so it does where forms describe the headings" (
+test "each day's report agrees with a plain model where forms describe the headings" (
   issued: Docket,
   printed: Notices,
   court: Court,

@@ -7,13 +7,13 @@ import ./rules { Rules }
 import ./samples { case_a, case_b, cases, march, notices, ruling }
 import ./wording { Wording }
 
-table Part | text: Str {
-  short    | "Rep"
-  word     | "incorreção"
-  capitals | "DJE"
-  initial  | "Caderno"
-  ordinal  | "2ª"
-  number   | "3"
+table PhraseWord | text: Str {
+  short          | "Rep"
+  word           | "incorreção"
+  capitals       | "DJE"
+  initial        | "Caderno"
+  ordinal        | "2ª"
+  number         | "3"
 }
 
 table Mark | text: Str {
@@ -31,9 +31,15 @@ table Mark | text: Str {
   other    | "! #"
 }
 
-type Parts = List<(Mark, Part)> where it.size <= 4
+type MarkedWords = List<(Mark, PhraseWord)> where it.size <= 4
 
-data Drawn { has_sign: Bool, is_numbered: Bool, parts: Parts, ending: Mark, is_in_capitals: Bool }
+data Drawn {
+  has_sign: Bool,
+  is_numbered: Bool,
+  parts: MarkedWords,
+  ending: Mark,
+  is_in_capitals: Bool,
+}
 
 fn Drawn.listed(self) -> Text {
   first = "{if @has_sign { "(*) " } else { "" }}{if @is_numbered { "2ª " } else { "" }}Aviso"

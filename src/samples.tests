@@ -48,6 +48,11 @@ pub fn notices(editions: [(Int, Text)], rules: Rules = Rules {}) -> List<Notice>
   all
 }
 
+// The notices in the edition of Friday 6 March.
+pub fn notices_in(text: Str, rules: Rules = Rules {}) -> List<Notice> {
+  notices([(6, text)], rules)
+}
+
 pub type Width = Int where 1 <= it <= 100
 
 pub fn wrapped(text: Str, width: Width) -> Text {

@@ -53,22 +53,22 @@ test "a match is full just when the words appear in a row" (
   expect (percent == 100) == is_in_a_row
 }
 
-type Piece = nao | defiro | pedido
+type SentenceWord = nao | defiro | pedido
 
 // Each word comes with whether it ends its sentence.
-fn sentences(words: [(Piece, Bool)]) -> Text {
+fn sentences(words: [(SentenceWord, Bool)]) -> Text {
   words.map(((word, is_last)) => "{word.name}{if is_last { "." } else { "" }}").join(" ")
 }
 
 test "any unbroken part of a text is found in it, unless it leaves out the não that denies it" (
-  above: List<(Piece, Bool)>,
-  first: (Piece, Bool),
-  rest: List<(Piece, Bool)>,
-  below: List<(Piece, Bool)>,
+  above: List<(SentenceWord, Bool)>,
+  first: (SentenceWord, Bool),
+  rest: List<(SentenceWord, Bool)>,
+  below: List<(SentenceWord, Bool)>,
 ) {
   excerpt = [first] + rest
   is_found = fit(sentences(excerpt), sentences(above + excerpt + below)).percent() == 100
-  if above.last() != (Piece.nao, false) { expect is_found }
+  if above.last() != (SentenceWord.nao, false) { expect is_found }
   if first.0 != :nao {
     expect fit(sentences(excerpt), "não {sentences(excerpt)}").percent() < 100
   }
@@ -95,12 +95,12 @@ table Hyphen | text: Str {
   repeated   | "-\n-"
 }
 
-type Part = procurador | geral | ex | lhe | a
+type CompoundPart = procurador | geral | ex | lhe | a
 
 test "a hyphenated word counts the same in any capitals, and wherever a line breaks at its hyphens" (
   first: (Capitals, Capitals),
-  second: (Part, Capitals, Capitals, Hyphen),
-  rest: List<(Part, Capitals, Capitals, Hyphen)>,
+  second: (CompoundPart, Capitals, Capitals, Hyphen),
+  rest: List<(CompoundPart, Capitals, Capitals, Hyphen)>,
 ) {
   head = each("vice", "nao")
   var listed = first.0.set(head), printed = first.1.set(head)
