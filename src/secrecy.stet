@@ -1,10 +1,12 @@
 // Keeps the names of sealed cases' parties out of the report.
 import printf
-import unicode
 import ./case_number { CaseNumber }
 import ./docket { Ruling }
 import ./excerpt { Excerpt }
-import ./plain
+import ./party_names {
+  Triple, is_beside_names, is_link, letters_of, max_name_words, may_be_name, names_in, runs_in,
+  spelled_triples, triples_in, without_links, words_in,
+}
 
 // The list's free text about a ruling. It's private, and only a Seal gives any of it out.
 pub type Identity { id: Text, parties: List<Text>, is_sealed: Bool, text: Text }
@@ -229,140 +231,4 @@ fn Seal.begins_name(self, words: [Text], start: Size) -> Bool {
   }
 
   false
-}
-
-const not_letters = ascii_set_where(c => not c.is_letter())
-
-// Each letter of another script is a word of its own, since some scripts have no spaces.
-fn words_in(text: Str) -> List<Text> { words_of(text, letter_gap: " ") }
-
-// Words that are to be counted have to stay whole, in any script.
-fn whole_words_in(text: Str) -> List<Text> { words_of(text, letter_gap: "") }
-
-fn words_of(text: Str, letter_gap: Str) -> List<Text> {
-  folded(split_at_capitals(text), letter_gap)
-    .split_in(not_letters)
-    .filter(word => not word.is_empty())
-    .map(word => copy word)
-}
-
-// Turns "DJEAnaLima" into "DJE Ana Lima".
-fn split_at_capitals(text: Str) -> Text {
-  chars = text.char_list()
-  var spaced = ""
-  for at, char in chars {
-    neighbors = chars[max(at - 1, 0)..min(at + 2, chars.size)]
-    if unicode.is_upper(char) and neighbors.any(each => unicode.is_lower(each)) { spaced.push(' ') }
-    spaced.push_char(char)
-  }
-
-  spaced
-}
-
-fn letters_of(text: Str) -> Text { words_in(text).join("") }
-
-const first_non_latin = '\u{370}'
-
-// Drops capitals, accents and typography. A letter of another script is kept, between two gaps.
-fn folded(text: Str, letter_gap: Str = " ") -> Text {
-  if text.is_ascii() { return text.lower_ascii() }
-  var kept = ""
-  for char in unicode.nfkd(text).chars {
-    is_foreign = char >= first_non_latin and unicode.is_letter(char)
-    kept.add(if is_foreign { "{letter_gap}{char}{letter_gap}" } else { plain.to_ascii("{char}") })
-  }
-
-  unicode.fold_simple(kept)
-}
-
-const clause_marks = ascii_set(",:()[]\"-/&")
-const brackets = ascii_set("([")
-
-// Words that stand beside a name with no mark between, as in "Espólio de Ana Lima".
-const roles: List<Text> = [
-  "autor", "autora", "reu", "re", "requerente", "requerido", "requerida", "menor", "espolio",
-  "representado", "representada", "assistido", "assistida", "por", "exequente", "executado",
-  "executada", "herdeiros", "sr", "sra", "dr", "dra", "cpf", "cnpj", "mae", "pai",
-  "apelante", "apelado", "apelada", "agravante", "agravado", "agravada", "recorrente", "recorrido",
-  "recorrida", "reclamante", "reclamado", "reclamada", "embargante", "embargado", "embargada",
-]
-
-// "Maria da Silva" and "Maria Silva" are one name.
-fn is_link(word: Str) -> Bool { word is "de" | "da" | "do" | "das" | "dos" }
-
-fn without_links(words: [Text]) -> List<Text> { words.filter(word => not is_link(word)) }
-
-// A name's letters, with its links and without them. "De Paula" isn't every Paula, though.
-fn spellings_of(name: [Text]) -> List<Text> {
-  bare = without_links(name)
-  if 2 <= bare.size < name.size { [name.join(""), bare.join("")] } else { [name.join("")] }
-}
-
-// With such a word at either end, a run such as "da Silva" or "espólio de" is nobody's name.
-fn is_beside_names(word: Str) -> Bool { is_link(word) or word == "e" or roles.has(word) }
-
-// A party as it's listed, the same without its label or bracket, and any full names inside it, as
-// in "Autora: Ana Lima x Rui Lima (menor)".
-fn names_in(party: Str) -> List<Text> {
-  text = folded(party)
-  (label, after_label) = text.cut_in(brackets).0.cut(':')
-  var names = spellings_of(words_in(party)) + spellings_of(words_in(after_label else label))
-  for clause in text.split_in(clause_marks) {
-    words = words_in(clause)
-    for person in words.split_where(word => word is "e" | "x" | "v" | "vs" | "versus" | "contra") {
-      if is_full_name(person) { names += spellings_of(person) }
-      for part in person.split_where(word => roles.has(word)) {
-        name = if part is [first, ..] and is_link(first) { part[1..] } else { part }
-        if is_full_name(name) { names += spellings_of(name) }
-      }
-    }
-  }
-
-  names
-}
-
-fn is_full_name(words: [Text]) -> Bool { words.count(word => word.size > 1) >= 2 }
-
-// Without a limit, an entry that lists hundreds of people would have too many runs to keep.
-const max_name_words = 10
-
-fn runs_in(parties: [Text]) -> Set<Text> {
-  var runs = Set<Text>()
-  for party in parties {
-    words = words_in(party)
-    for start in 0..words.size {
-      for end in start..=min(start + max_name_words, words.size) {
-        if is_full_name(words[start..end]) { runs.extend(spellings_of(words[start..end])) }
-      }
-    }
-  }
-
-  runs
-}
-
-type Triple = (Text, Text, Text)
-
-// Each three words in a row, not counting links.
-fn triples_in(text: Str) -> List<Triple> {
-  words = without_links(whole_words_in(text))
-  List.filled_by(max(words.size - 2, 0), at => (words[at], words[at + 1], words[at + 2]))
-}
-
-// Words such as "menor representado por" may be in any ruling.
-fn may_be_name(triple: Triple) -> Bool {
-  [triple.0, triple.1, triple.2].count(word => roles.has(word)) <= 1
-}
-
-// The letters of the triples that may be names, so that they're found where they're run together.
-// Initials are left out, since ordinary words spell them.
-fn spelled_triples(party: Str) -> List<Text> {
-  words = whole_words_in(party)
-  counted = List.filled_by(words.size, at => Size(at)).filter(at => not is_link(words[at]))
-  var names = List<Text>()
-  for at, triple in triples_in(party) {
-    name = words[counted[at]..counted[at + 2] + 1]
-    if may_be_name(triple) and is_full_name(without_links(name)) { names += spellings_of(name) }
-  }
-
-  names
 }
