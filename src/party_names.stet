@@ -58,18 +58,43 @@ const roles: List<Text> = [
   "recorrida", "reclamante", "reclamado", "reclamada", "embargante", "embargado", "embargada",
 ]
 
-// "Maria da Silva" and "Maria Silva" are one name.
-pub fn is_link(word: Str) -> Bool { word is "de" | "da" | "do" | "das" | "dos" }
+fn is_link(word: Str) -> Bool { word is "de" | "da" | "do" | "das" | "dos" }
 
-pub fn without_links(words: [Text]) -> List<Text> { words.filter(word => not is_link(word)) }
+// "Maria da Silva" and "Maria Silva" are one name, so words are compared both with their links and
+// without. Only this type drops them.
+pub type Words { pub readonly written: [Text], unlinked_at: List<Size> }
+
+pub fn Words.of(written: [Text]) -> Words {
+  positions = List.filled_by(written.size, at => Size(at))
+  Words { written, unlinked_at: positions.filter(at => not is_link(written[at])) }
+}
+
+pub fn Words.has_links(self) -> Bool { @unlinked_at.size < @written.size }
+
+pub fn Words.unlinked(self) -> List<Text> { @unlinked_at.map(at => @written[at]) }
+
+// Three words in a row, not counting links.
+pub type Triple = (Text, Text, Text)
+
+fn Words.triples(self) -> List<Triple> {
+  List.filled_by(max(@unlinked_at.size - 2, 0), at => {
+    (@written[@unlinked_at[at]], @written[@unlinked_at[at + 1]], @written[@unlinked_at[at + 2]])
+  })
+}
+
+// The words of the triple at this position, with any links between them.
+fn Words.around_triple(self, at: Size) -> [Text] {
+  @written[@unlinked_at[at]..@unlinked_at[at + 2] + 1]
+}
 
 // A name's letters, with its links and without them. "De Paula" isn't every Paula, though.
 fn spellings_of(name: [Text]) -> List<Text> {
-  bare = without_links(name)
-  if 2 <= bare.size < name.size { [name.join(""), bare.join("")] } else { [name.join("")] }
+  words = Words.of(name)
+  if not words.has_links() or words.unlinked_at.size < 2 { return [name.join("")] }
+  [name.join(""), words.unlinked().join("")]
 }
 
-// With such a word at either end, a run such as "da Silva" or "espólio de" is nobody's name.
+// With such a word at either end, a fragment such as "da Silva" or "espólio de" is nobody's name.
 pub fn is_beside_names(word: Str) -> Bool { is_link(word) or word == "e" or roles.has(word) }
 
 // A party as it's listed, the same without its label or bracket, and any full names inside it, as
@@ -83,6 +108,7 @@ pub fn names_in(party: Str) -> List<Text> {
     for person in words.split_where(word => word is "e" | "x" | "v" | "vs" | "versus" | "contra") {
       if is_full_name(person) { names += spellings_of(person) }
       for part in person.split_where(word => roles.has(word)) {
+        // A first link is the role's own, as in "Espólio de".
         name = if part is [first, ..] and is_link(first) { part[1..] } else { part }
         if is_full_name(name) { names += spellings_of(name) }
       }
@@ -94,29 +120,27 @@ pub fn names_in(party: Str) -> List<Text> {
 
 fn is_full_name(words: [Text]) -> Bool { words.count(word => word.size > 1) >= 2 }
 
-// Without a limit, an entry that lists hundreds of people would have too many runs to keep.
-pub const max_name_words = 10
+// Without a limit, an entry that lists hundreds of people would have too many fragments to keep.
+pub const max_fragment_words = 10
 
-pub fn runs_in(parties: [Text]) -> Set<Text> {
-  var runs = Set<Text>()
+// The letters of each two to ten words in a row of the entries, any of which may be a name.
+pub fn fragments_in(parties: [Text]) -> Set<Text> {
+  var fragments = Set<Text>()
   for party in parties {
     words = words_in(party)
     for start in 0..words.size {
-      for end in start..=min(start + max_name_words, words.size) {
-        if is_full_name(words[start..end]) { runs.extend(spellings_of(words[start..end])) }
+      for end in start..=min(start + max_fragment_words, words.size) {
+        if is_full_name(words[start..end]) { fragments.extend(spellings_of(words[start..end])) }
       }
     }
   }
 
-  runs
+  fragments
 }
 
-pub type Triple = (Text, Text, Text)
-
-// Each three words in a row, not counting links.
 pub fn triples_in(text: Str) -> List<Triple> {
-  words = without_links(whole_words_in(text))
-  List.filled_by(max(words.size - 2, 0), at => (words[at], words[at + 1], words[at + 2]))
+  words = whole_words_in(text)
+  Words.of(words).triples()
 }
 
 // Words such as "menor representado por" may be in any ruling.
@@ -124,16 +148,17 @@ pub fn may_be_name(triple: Triple) -> Bool {
   [triple.0, triple.1, triple.2].count(word => roles.has(word)) <= 1
 }
 
-// The letters of the triples that may be names, so that they're found where they're run together.
-// Initials are left out, since ordinary words spell them.
-pub fn spelled_triples(party: Str) -> List<Text> {
-  words = whole_words_in(party)
-  counted = List.filled_by(words.size, at => Size(at)).filter(at => not is_link(words[at]))
-  var names = List<Text>()
-  for at, triple in triples_in(party) {
-    name = words[counted[at]..counted[at + 2] + 1]
-    if may_be_name(triple) and is_full_name(without_links(name)) { names += spellings_of(name) }
+// The letters of the triples that may be names, as in "liatorresreis". Those that are mostly
+// initials are left out, since ordinary words spell them.
+pub fn joined_triples_in(party: Str) -> List<Text> {
+  written = whole_words_in(party)
+  words = Words.of(written)
+  var joined = List<Text>()
+  for at, triple in words.triples() {
+    if may_be_name(triple) and is_full_name([triple.0, triple.1, triple.2]) {
+      joined += spellings_of(words.around_triple(at))
+    }
   }
 
-  names
+  joined
 }

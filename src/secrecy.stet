@@ -4,8 +4,8 @@ import ./case_number { CaseNumber }
 import ./docket { Ruling }
 import ./excerpt { Excerpt }
 import ./party_names {
-  Triple, is_beside_names, is_link, letters_of, max_name_words, may_be_name, names_in, runs_in,
-  spelled_triples, triples_in, without_links, words_in,
+  Triple, Words, fragments_in, is_beside_names, joined_triples_in, letters_of, max_fragment_words,
+  may_be_name, names_in, triples_in, words_in,
 }
 
 // The list's free text about a ruling. It's private, and only a Seal gives any of it out.
@@ -96,10 +96,10 @@ fn Seal.of_parties(cases: Set<CaseNumber>, parties: [Text]) -> Seal {
   claim every party in parties { result.knows(party) }
 
   names = parties.map(party => letters_of(party))
-    + parties.flat_map(party => names_in(party) + spelled_triples(party))
+    + parties.flat_map(party => names_in(party) + joined_triples_in(party))
   longest_name = names.map(name => name.size).max() else 0
   triples = Set.of(parties.flat_map(party => triples_in(party)))
-  Seal { cases, names: Set.of(names), longest_name, runs: runs_in(parties), triples }
+  Seal { cases, names: Set.of(names), longest_name, runs: fragments_in(parties), triples }
 }
 
 // What the report may say about a ruling, exactly as it's printed.
@@ -159,7 +159,7 @@ pub fn Seal.excerpt(self, ruling: Ruling) -> Text? {
   is_hidden = not @allows(line)
     or triples_in(line).any(triple => @triples.has(triple) and may_be_name(triple))
     or @has_part_of_name(shown, rest)
-    or @has_part_of_name(without_links(shown), without_links(rest))
+    or @has_part_of_name(Words.of(shown).unlinked(), Words.of(rest).unlinked())
   if is_hidden { none } else { line }
 }
 
@@ -170,7 +170,7 @@ fn Seal.has_part_of_name(self, shown: [Text], rest: [Text]) -> Bool {
     if @begins_name(words, start) { return true }
     if is_beside_names(words[start]) { continue }
     var letters = ""
-    for word in words[start..].first_items(max_name_words) {
+    for word in words[start..].first_items(max_fragment_words) {
       letters.add(word)
       if @runs.has(letters) and not is_beside_names(word) { return true }
     }
@@ -201,9 +201,9 @@ fn Seal.allows(self, text: Str) -> Bool {
   claim if result { @is_clean(words_in(text)) }
 
   if names_in(text).any(name => @runs.has(name)) { return false }
-  words = words_in(text)
-  not @has_name(words)
-    and not (words.any(word => is_link(word)) and @has_name(without_links(words)))
+  written = words_in(text)
+  words = Words.of(written)
+  not @has_name(written) and not (words.has_links() and @has_name(words.unlinked()))
 }
 
 fn Seal.has_name(self, words: [Text]) -> Bool {
