@@ -71,6 +71,8 @@ pub fn Words.of(written: [Text]) -> Words {
 
 pub fn Words.has_links(self) -> Bool { @unlinked_at.size < @written.size }
 
+pub fn Words.unlinked_count(self) -> Size { @unlinked_at.size }
+
 pub fn Words.unlinked(self) -> List<Text> { @unlinked_at.map(at => @written[at]) }
 
 // Three words in a row, not counting links.
@@ -90,7 +92,7 @@ fn Words.around_triple(self, at: Size) -> [Text] {
 // A name's letters, with its links and without them. "De Paula" isn't every Paula, though.
 fn spellings_of(name: [Text]) -> List<Text> {
   words = Words.of(name)
-  if not words.has_links() or words.unlinked_at.size < 2 { return [name.join("")] }
+  if not words.has_links() or words.unlinked_count() < 2 { return [name.join("")] }
   [name.join(""), words.unlinked().join("")]
 }
 

@@ -3,6 +3,7 @@ import printf
 import ./case_number { CaseNumber }
 import ./docket { Ruling }
 import ./excerpt { Excerpt }
+import ./letter_set { LetterSet }
 import ./party_names {
   Triple, Words, fragments_in, is_beside_names, joined_triples_in, letters_of, max_fragment_words,
   may_be_name, names_in, triples_in, words_in,
@@ -25,15 +26,22 @@ pub FileName is Ordered
 
 pub fn FileName.new(text: Str) -> FileName { FileName { text } }
 
-// Names are kept as bare letters, so that "Ana Lima" is also found in "ana-lima.txt".
+// What's known of the sealed cases. There are three rules about their parties' entries, and a field
+// for each.
 pub type Seal {
   cases: Set<CaseNumber>,
-  names: Set<Text>,
-  longest_name: Size,
-  runs: Set<Text>,       // the runs of words in sealed entries, any of which may be a name
-  triples: Set<Triple>,  // each three words in a row of a sealed entry
+
+  // No text may spell these, however it spaces them: an entry, a name that's set off inside one, or
+  // three of its words that look like a name.
+  never_spelled: LetterSet,
+
+  // No text may share three words in a row with an entry, though an excerpt may if two are roles.
+  never_in_a_row: Set<Triple>,
+
+  // No text may give a fragment of an entry, of two to ten words, as a name. In an excerpt, one
+  // counts wherever it is, since nothing in a sentence sets a name off.
+  never_as_name: Set<Text>,
 }
-  claim every name in @names { name.size <= @longest_name }
 
 // Whether it knows every sealed case in the list, and every party that any row gives for one.
 pub spec fn Seal.covers(self, rulings: [Ruling]) -> Bool {
@@ -48,26 +56,16 @@ pub spec fn Seal.covers(self, rulings: [Ruling]) -> Bool {
 spec fn Seal.knows(self, party: Str) -> Bool {
   opaque
 
-  @names.has(letters_of(party)) and every triple in triples_in(party) { @triples.has(triple) }
+  @never_spelled.all.has(letters_of(party))
+    and every triple in triples_in(party) { @never_in_a_row.has(triple) }
 }
 
 // Whether no run of these words spells a sealed name.
-spec fn Seal.is_clean(self, words: [Text]) -> Bool {
-  every start in 0..words.size { @begins_no_name(words, start, words.size) }
-}
-
-spec fn Seal.begins_no_name(self, words: [Text], start: Int, limit: Int) -> Bool {
-  if start < 0 or limit > words.size { return false }
-  every end in start + 1..limit + 1 {
-    every name in @names { name.bytes != spelled(words[start..end]) }
-  }
-}
+spec fn Seal.is_clean(self, words: [Text]) -> Bool { @never_spelled.is_absent_from(words) }
 
 spec fn Seal.shares_no_triple(self, text: Str) -> Bool {
-  every triple in triples_in(text) { not @triples.has(triple) }
+  every triple in triples_in(text) { not @never_in_a_row.has(triple) }
 }
-
-spec fn spelled(words: [Text]) -> [u8] { words.flat_map(word => word.bytes) }
 
 // One sealed ruling seals its whole case.
 pub fn Seal.of(rulings: [Ruling]) -> Seal {
@@ -95,11 +93,14 @@ fn Seal.of_parties(cases: Set<CaseNumber>, parties: [Text]) -> Seal {
   claim identical(result.cases, cases)
   claim every party in parties { result.knows(party) }
 
-  names = parties.map(party => letters_of(party))
+  spelled = parties.map(party => letters_of(party))
     + parties.flat_map(party => names_in(party) + joined_triples_in(party))
-  longest_name = names.map(name => name.size).max() else 0
-  triples = Set.of(parties.flat_map(party => triples_in(party)))
-  Seal { cases, names: Set.of(names), longest_name, runs: fragments_in(parties), triples }
+  Seal {
+    cases,
+    never_spelled: LetterSet.of(spelled),
+    never_in_a_row: Set.of(parties.flat_map(party => triples_in(party))),
+    never_as_name: fragments_in(parties),
+  }
 }
 
 // What the report may say about a ruling, exactly as it's printed.
@@ -129,7 +130,7 @@ pub fn Seal.caption(self, ruling: Ruling) -> Caption {
   }
 
   // A line break in a name divides it between two parties, so they're checked together too.
-  parties = identity.parties.filter(party => @allows(party) and not @has_triple(party))
+  parties = identity.parties.filter(party => @allows(party))
   Caption {
     id: @quote(identity.id),
     parties: if parties.is_empty() { none } else { @quote(parties.join("; ")) },
@@ -142,7 +143,7 @@ pub fn Seal.excerpt(self, ruling: Ruling) -> Text? {
   claim if @cases.has(ruling.case) { result is none }
   claim if result is some(line) { @is_clean(words_in(line)) }
   claim if result is some(line) {
-    every triple in triples_in(line) { not (@triples.has(triple) and may_be_name(triple)) }
+    every triple in triples_in(line) { not (@never_in_a_row.has(triple) and may_be_name(triple)) }
   }
 
   // It's its own ruling's, and nothing in it can break a line.
@@ -154,29 +155,7 @@ pub fn Seal.excerpt(self, ruling: Ruling) -> Text? {
   if @cases.has(ruling.case) { return none }
   excerpt = Excerpt.of(ruling.identity.text)
   line = printf.replace_control_chars(excerpt.line())
-  shown = words_in(excerpt.beginning)
-  rest = words_in(excerpt.rest)
-  is_hidden = not @allows(line)
-    or triples_in(line).any(triple => @triples.has(triple) and may_be_name(triple))
-    or @has_part_of_name(shown, rest)
-    or @has_part_of_name(Words.of(shown).unlinked(), Words.of(rest).unlinked())
-  if is_hidden { none } else { line }
-}
-
-// An excerpt may end in the middle of a name, and nothing in a sentence sets a shortened one off.
-fn Seal.has_part_of_name(self, shown: [Text], rest: [Text]) -> Bool {
-  words = shown + rest
-  for start in 0..shown.size {
-    if @begins_name(words, start) { return true }
-    if is_beside_names(words[start]) { continue }
-    var letters = ""
-    for word in words[start..].first_items(max_fragment_words) {
-      letters.add(word)
-      if @runs.has(letters) and not is_beside_names(word) { return true }
-    }
-  }
-
-  false
+  if @allows_excerpt(line, excerpt) { line } else { none }
 }
 
 pub fn Seal.file_name(self, file: FileName) -> Text? {
@@ -187,47 +166,66 @@ pub fn Seal.file_name(self, file: FileName) -> Text? {
 
 fn Seal.quote(self, text: Str) -> Text? {
   printed = printf.replace_control_chars(text)
-  if @allows(printed) and not @has_triple(printed) { printed } else { none }
+  if @allows(printed) { printed } else { none }
 }
-
-fn Seal.has_triple(self, text: Str) -> Bool { triples_in(text).any(triple => @triples.has(triple)) }
 
 fn is_only_numbers(id: Str) -> Bool {
   id.bytes.all(byte => byte is '0'..='9' | '.' | '-' | '/' | ' ')
 }
 
-// Whether text is free of every sealed name, whatever its capitals, accents and punctuation.
+// Whether an id, an open case's parties or a file's name may be shown.
 fn Seal.allows(self, text: Str) -> Bool {
-  claim if result { @is_clean(words_in(text)) }
+  claim if result { @is_clean(words_in(text)) and @shares_no_triple(text) }
 
-  if names_in(text).any(name => @runs.has(name)) { return false }
+  not (@gives_fragment_as_name(text)
+    or @spells_name(text)
+    or triples_in(text).any(triple => @never_in_a_row.has(triple)))
+}
+
+// Whether an excerpt may be shown, as this line.
+fn Seal.allows_excerpt(self, line: Str, excerpt: Excerpt) -> Bool {
+  not (@gives_fragment_as_name(line)
+    or @spells_name(line)
+    or triples_in(line).any(triple => @never_in_a_row.has(triple) and may_be_name(triple))
+    or @begins_name_in(excerpt))
+}
+
+// Whether a fragment is all of a text, or a name that's set off inside it.
+fn Seal.gives_fragment_as_name(self, text: Str) -> Bool {
+  names_in(text).any(name => @never_as_name.has(name))
+}
+
+// Capitals, accents, punctuation and links don't matter.
+fn Seal.spells_name(self, text: Str) -> Bool {
+  claim result or @is_clean(words_in(text))
+
   written = words_in(text)
   words = Words.of(written)
-  not @has_name(written) and not (words.has_links() and @has_name(words.unlinked()))
+  @never_spelled.is_in(written) or words.has_links() and @never_spelled.is_in(words.unlinked())
 }
 
-fn Seal.has_name(self, words: [Text]) -> Bool {
-  claim result or @is_clean(words)
+// Whether a name or a fragment begins in an excerpt, even if the excerpt ends before it does.
+fn Seal.begins_name_in(self, excerpt: Excerpt) -> Bool {
+  shown = words_in(excerpt.beginning)
+  written = shown + words_in(excerpt.rest)
+  words = Words.of(written)
+  @begins_name_among(written, shown.size)
+    or words.has_links() and @begins_name_among(words.unlinked(), Words.of(shown).unlinked_count())
+}
 
-  for start in 0..words.size {
-    if @begins_name(words, start) { return true }
+// Whether one begins among the first `count` words.
+fn Seal.begins_name_among(self, words: [Text], count: Size) -> Bool {
+  any start in 0..count {
+    @never_spelled.begins_at(words, start) or @begins_with_fragment(words[start..])
   }
-
-  false
 }
 
-fn Seal.begins_name(self, words: [Text], start: Size) -> Bool {
-  require start < words.size
-  claim result or @begins_no_name(words, start, words.size)
-
+fn Seal.begins_with_fragment(self, words: [Text]) -> Bool {
+  if is_beside_names(words[0]) { return false }
   var letters = ""
-  for at in start..words.size {
-    invariant letters.bytes == spelled(words[start..at])
-    invariant @begins_no_name(words, start, at)
-
-    letters.add(words[at])
-    if letters.size > @longest_name { break }
-    if @names.has(letters) { return true }
+  for word in words.first_items(max_fragment_words) {
+    letters.add(word)
+    if @never_as_name.has(letters) and not is_beside_names(word) { return true }
   }
 
   false
