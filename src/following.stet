@@ -77,7 +77,7 @@ fn follow(
     // A ruling that hadn't appeared may be in place of one that was printed by mistake.
     is_new = not printed.any(share => appeared.has(share.ruling))
     displaced = appeared.filter(at => {
-      is_new and named.has(at) or takes_back(correction, histories[at].ruling, printed, histories)
+      is_new and named.has(at) or swaps_out(correction, histories[at].ruling, printed, histories)
     })
 
     return carried + displaced.map(at => unsure(at))
@@ -107,10 +107,12 @@ fn possible_issue_dates(correction: Notice, named: [Size], histories: [History])
   correction.dates.filter(date => named.any(at => has_notice_on(histories[at], [date])))
 }
 
-// Whether an erratum takes back words that are this ruling's, rather than any that it prints.
-fn takes_back(erratum: Notice, ruling: Ruling, printed: [Share], histories: [History]) -> Bool {
+// Whether an erratum puts the rulings that it prints in place of this one, since the words that it
+// takes back are more like this one's than any of theirs.
+fn swaps_out(erratum: Notice, ruling: Ruling, printed: [Share], histories: [History]) -> Bool {
+  if doubt_from_changes(erratum, ruling) != :altered { return false }
   own = ruling.wording
-  alters(erratum, ruling) and erratum.struck.any(text => printed.all(share => {
+  erratum.struck.any(text => printed.all(share => {
     other = histories[share.ruling].ruling.wording
     own.overlap(text) > other.overlap(text) or text.has(own) and not other.has(own)
   }))
@@ -121,15 +123,7 @@ fn unsure(ruling: Size) -> Share { Share { ruling, percent: 0, doubt: :unsure_ta
 // An erratum needn't repeat the wording of the notice that it amends, but it's no better than that
 // notice, or than any since.
 fn carried_over(correction: Notice, share: Share, history: History) -> Share {
-  ruling = history.ruling
-  doubt: Doubt? = if alters(correction, ruling) {
-    :altered
-  } else if strikes(correction, ruling) and correction.amends_past(ruling.wording) {
-    :goes_on
-  } else {
-    share.doubt
-  }
-
+  doubt = doubt_from_changes(correction, history.ruling) else share.doubt
   if correction.kind is not :erratum { return Share { ..share, doubt } }
   start = last_match_on(history, correction.dates) else max(history.matches.size - 1, 0)
   weakest = history.matches[start..].min_by(found => (found.doubt is none, found.percent))
@@ -147,11 +141,10 @@ fn carried_over(correction: Notice, share: Share, history: History) -> Share {
   Share { ruling: share.ruling, percent, doubt: inherited, only_inherits_doubt: is_own }
 }
 
-// Whether an erratum takes back some of a ruling's words, other than to give the ruling in full.
-fn alters(erratum: Notice, ruling: Ruling) -> Bool {
-  strikes(erratum, ruling) and not erratum.amends_to(ruling.wording)
-}
-
-fn strikes(erratum: Notice, ruling: Ruling) -> Bool {
-  erratum.struck.any(text => ruling.wording.overlap(text) > no_overlap)
+// The doubt that an erratum raises by taking back some of a ruling's words. There's none if it then
+// gives the ruling in full, and ends where the ruling does.
+fn doubt_from_changes(erratum: Notice, ruling: Ruling) -> Doubt? {
+  if not erratum.struck.any(text => ruling.wording.overlap(text) > no_overlap) { return none }
+  if not erratum.amends_to(ruling.wording) { return :altered }
+  if erratum.amends_past(ruling.wording) { :goes_on } else { none }
 }
