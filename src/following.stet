@@ -72,7 +72,7 @@ fn follow(
   appeared = candidates.filter(at => not histories[at].matches.is_empty())
   named = appeared.filter(at => points_at(correction, histories[at], rules))
   if not printed.is_empty() {
-    carried = printed.map(share => carried_over(correction, share, histories[share.ruling]))
+    changed = printed.map(share => with_changes(correction, share, histories[share.ruling]))
 
     // A ruling that hadn't appeared may be in place of one that was printed by mistake.
     is_new = not printed.any(share => appeared.has(share.ruling))
@@ -80,7 +80,7 @@ fn follow(
       is_new and named.has(at) or swaps_out(correction, histories[at].ruling, printed, histories)
     })
 
-    return carried + displaced.map(at => unsure(at))
+    return changed + displaced.map(at => unsure(at))
   }
 
   // It's surely about a ruling if it names that one's notice, or names none and has no other
@@ -93,9 +93,8 @@ fn follow(
 
   is_identified = names_one or correction.dates.is_empty() and not has_strays
   if correction.kind is :erratum and is_identified and suspects is [only] {
-    return [
-      carried_over(correction, Share { ruling: only, percent: 0, doubt: none }, histories[only]),
-    ]
+    unprinted = Share { ruling: only, bearing: Bearing(percent: none, doubt: none) }
+    return [with_changes(correction, unprinted, histories[only])]
   }
 
   suspects.map(at => unsure(at))
@@ -118,27 +117,39 @@ fn swaps_out(erratum: Notice, ruling: Ruling, printed: [Share], histories: [Hist
   }))
 }
 
-fn unsure(ruling: Size) -> Share { Share { ruling, percent: 0, doubt: :unsure_target } }
+fn unsure(ruling: Size) -> Share {
+  Share { ruling, bearing: Bearing(percent: none, doubt: :unsure_target) }
+}
+
+// A ruling's share in a correction, once any "onde se lê …, leia-se …" is taken into account.
+fn with_changes(correction: Notice, share: Share, history: History) -> Share {
+  var bearing = share.bearing
+  if doubt_from_changes(correction, history.ruling) is some(doubt) {
+    bearing = Bearing(bearing.percent, doubt)
+  }
+
+  if correction.kind is :erratum { bearing = carried_over(correction, bearing, history) }
+  Share { ..share, bearing }
+}
 
 // An erratum needn't repeat the wording of the notice that it amends, but it's no better than that
 // notice, or than any since.
-fn carried_over(correction: Notice, share: Share, history: History) -> Share {
-  doubt = doubt_from_changes(correction, history.ruling) else share.doubt
-  if correction.kind is not :erratum { return Share { ..share, doubt } }
-  start = last_match_on(history, correction.dates) else max(history.matches.size - 1, 0)
-  weakest = history.matches[start..].min_by(found => (found.doubt is none, found.percent))
-  inherited: Doubt? = if share.percent == 100 {
-    none
-  } else if weakest?.doubt == :withdrawn {
-    :amends_void
-  } else {
-    weakest?.doubt
-  }
+fn carried_over(erratum: Notice, own: Bearing, history: History) -> Bearing {
+  if own.percent == 100 { return own }
+  start = last_match_on(history, erratum.dates) else max(history.matches.size - 1, 0)
+  since = history.matches[start..].map(found => found.bearing)
+  weakest = since.min_by(each => (each.doubt is none, each.percent else 0)) else return own
+  has_more = (weakest.percent else 0) > (own.percent else 0)
+  percent = if has_more { weakest.percent } else { own.percent }
+  if own.doubt is not none { return Bearing { ..own, percent } }
 
-  percent = max(share.percent, weakest?.percent else 0)
-  if doubt is not none or inherited is none { return Share { ..share, percent, doubt } }
-  is_own = share.percent > 0 or history.matches.get(start)?.is_surely_own() == true
-  Share { ruling: share.ruling, percent, doubt: inherited, only_inherits_doubt: is_own }
+  doubt: Doubt? = if weakest.doubt == :withdrawn { :amends_void } else { weakest.doubt }
+  inherited = Bearing(percent, doubt)
+
+  // The doubt may be about whose some notice in between is. The erratum is still surely this
+  // ruling's if it prints the ruling, or if the notice that it amends is surely this ruling's.
+  is_tied_to_ruling = own.percent is not none or since[0].is_surely_own
+  Bearing { ..inherited, is_surely_own: inherited.is_surely_own or is_tied_to_ruling }
 }
 
 // The doubt that an erratum raises by taking back some of a ruling's words. There's none if it then

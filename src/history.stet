@@ -18,27 +18,36 @@ pub table Doubt | explanation: Str {
   amends_void   | "it withdraws or changes a publication"  // It's an erratum to what was withdrawn.
 }
 
-pub data Match {
-  notice: read Notice,
-  percent: Percent,
+// Whether the notice may be about another ruling altogether.
+table may_be_anothers(doubt: Doubt) -> Bool {
+  :same_wording or :short_wording or :unsure_target or :late_wording => true
+  :altered or :goes_on or :withdrawn or :amends_void                 => false
+}
+
+// How a notice bears on one ruling.
+pub data Bearing {
+  percent: Percent?,  // of the ruling's wording, or none if it neither prints nor carries over any
   doubt: Doubt?,
-  // It's this ruling's erratum, but an earlier match is in doubt.
-  only_inherits_doubt: Bool = false,
+  is_surely_own: Bool,  // whether it's surely about this ruling, even if it may not count for it
 }
 
-// Whether it's surely about this ruling, even if it may not count for it.
-pub fn Match.is_surely_own(self) -> Bool {
-  doubt = @doubt else return true
-  @only_inherits_doubt or match doubt {
-    :same_wording | :short_wording | :unsure_target | :late_wording => false
-    :altered | :goes_on | :withdrawn | :amends_void => true
-  }
+pub fn Bearing.new(percent: Percent?, doubt: Doubt?) -> Bearing {
+  Bearing { percent, doubt, is_surely_own: not (doubt is some(reason) and may_be_anothers(reason)) }
 }
 
-fn Match.may_undo(self) -> Bool { @notice.is_correction() or @doubt == :withdrawn }
+// Whether it has as much of the wording as the court asks for.
+pub fn Bearing.has_enough_wording(self, rules: Rules) -> Bool {
+  @percent is some(percent) and percent >= rules.complete_percent
+}
+
+pub data Match { notice: read Notice, bearing: Bearing }
+
+fn Match.may_undo(self) -> Bool { @notice.is_correction() or @bearing.doubt == :withdrawn }
 
 // Whether it's neither a correction, nor a withdrawal of this ruling.
-spec fn Match.undoes_nothing(self) -> Bool { @notice.kind == :original and @doubt != :withdrawn }
+spec fn Match.undoes_nothing(self) -> Bool {
+  @notice.kind == :original and @bearing.doubt != :withdrawn
+}
 
 pub type History { pub readonly ruling: read Ruling, pub readonly matches: List<Match> = [] }
   // A notice never matches a ruling issued after it, or one whose case isn't in its heading.
@@ -53,12 +62,12 @@ pub type History { pub readonly ruling: read Ruling, pub readonly matches: List<
   // A match is sure and word for word only if its notice prints the ruling, or amends one that
   // does.
   claim every found in @matches {
-    is_backed(found.notice, found.percent, found.doubt, @ruling, @matches)
+    is_backed(found.notice, found.bearing.percent, found.bearing.doubt, @ruling, @matches)
   }
 
   // A notice that voids a publication is a sure match only for a ruling that does so itself.
   claim every found in @matches {
-    found.doubt is not none or may_stand_for(found.notice, @ruling)
+    found.bearing.doubt is not none or may_stand_for(found.notice, @ruling)
   }
 
 pub spec fn may_stand_for(notice: Notice, ruling: Ruling) -> Bool {
@@ -73,12 +82,12 @@ pub spec fn prints(notice: Notice, ruling: Ruling) -> Bool {
 
 pub spec fn is_backed(
   notice: Notice,
-  percent: Percent,
+  percent: Percent?,
   doubt: Doubt?,
   ruling: Ruling,
   matches: [Match],
 ) -> Bool {
-  percent < 100
+  percent != 100
     or doubt is not none
     or prints(notice, ruling)
     or notice.kind == :erratum and any amended in matches { prints(amended.notice, ruling) }
@@ -97,15 +106,17 @@ pub spec fn History.ends_by(self, notice: Notice) -> Bool {
 pub fn History.add(edit self, take found: Match) {
   proved require @can_match(found.notice)
   proved require @ends_by(found.notice)
-  proved require is_backed(found.notice, found.percent, found.doubt, @ruling, @matches)
-  proved require found.doubt is not none or may_stand_for(found.notice, @ruling)
+  proved require is_backed(
+    found.notice, found.bearing.percent, found.bearing.doubt, @ruling, @matches,
+  )
+  proved require found.bearing.doubt is not none or may_stand_for(found.notice, @ruling)
 
   @matches.push(found)
 }
 
 // Words that may be the next notice's don't count as an appearance.
 pub fn History.has_surely_appeared(self) -> Bool {
-  @matches.any(found => found.doubt != :late_wording)
+  @matches.any(found => found.bearing.doubt != :late_wording)
 }
 
 pub fn History.missing_lawyers(self, notice: Notice) -> List<Registration> {
@@ -117,8 +128,8 @@ fn History.names_all_lawyers(self, notice: Notice) -> Bool {
 }
 
 fn History.is_complete(self, found: Match, rules: Rules) -> Bool {
-  found.doubt is none
-    and found.percent >= rules.complete_percent
+  found.bearing.doubt is none
+    and found.bearing.has_enough_wording(rules)
     and @names_all_lawyers(found.notice)
 }
 
@@ -131,8 +142,9 @@ spec fn names_everyone(notice: Notice, ruling: Ruling) -> Bool {
 // Whether a match is sure, has as much of the wording as the court asks for, and names every
 // lawyer.
 pub spec fn is_good(found: Match, ruling: Ruling, rules: Rules) -> Bool {
-  found.doubt is none
-    and found.percent >= rules.complete_percent
+  found.bearing.doubt is none
+    and found.bearing.percent is some(percent)
+    and percent >= rules.complete_percent
     and names_everyone(found.notice, ruling)
 }
 
@@ -146,7 +158,7 @@ pub fn History.replaced_count(self) -> Size {
 
 // The same, counting only those that are surely about this ruling.
 pub fn History.surely_replaced_count(self) -> Size {
-  @matches.find_last_where(found => found.may_undo() and found.is_surely_own()) else 0
+  @matches.find_last_where(found => found.may_undo() and found.bearing.is_surely_own) else 0
 }
 
 // Of the notices that weren't replaced, the first complete one stands. Printing it again changes
@@ -182,8 +194,8 @@ pub fn History.outcome(self, rules: Rules) -> Outcome {
   // A ruling whose latest notice is surely its own, word for word and with every lawyer, is
   // published.
   claim if @matches.last() is some(last)
-      and last.doubt is none
-      and last.percent == 100
+      and last.bearing.doubt is none
+      and last.bearing.percent == 100
       and names_everyone(last.notice, @ruling) {
     result is :stands(_)
   }
@@ -201,7 +213,7 @@ pub fn History.outcome(self, rules: Rules) -> Outcome {
     found = @matches[at]
     may_name_all =
       @missing_lawyers(found.notice).all(lawyer => found.notice.unsure_lawyers.has(lawyer))
-    if found.doubt is not none or may_name_all { return :unclear(at) }
+    if found.bearing.doubt is not none or may_name_all { return :unclear(at) }
   }
 
   :lacks_lawyers(@matches.size - 1)
@@ -239,7 +251,7 @@ pub fn History.effective_date(self, standing: Size, rules: Rules) -> Date {
   }
 
   if rules.correction_restarts { return @matches[standing].notice.edition.published }
-  start = @matches[..standing].find_last_where(found => found.doubt == :withdrawn) else 0
+  start = @matches[..standing].find_last_where(found => found.bearing.doubt == :withdrawn) else 0
   first_complete = @matches[start..standing].first_where(found => @is_complete(found, rules))
   (first_complete else @matches[standing]).notice.edition.published
 }
@@ -247,6 +259,6 @@ pub fn History.effective_date(self, standing: Size, rules: Rules) -> Date {
 // Whether no match from `start` up to `end` is a withdrawal that sent the ruling to a clerk.
 pub spec fn History.is_unwithdrawn(self, start: Int, end: Int) -> Bool {
   every at, found in @matches {
-    if start <= at < end { found.doubt != :withdrawn }
+    if start <= at < end { found.bearing.doubt != :withdrawn }
   }
 }

@@ -8,7 +8,7 @@ fn outcome_of(printings: [Printing], rules: Rules = Rules {}) -> Outcome {
   printed = notices([(3, printings.map(each => "Processo {case_a} - {each.0}.").join("\n"))])
   var history = History(issued)
   for at, (_, percent, doubt) in printings {
-    history.add(Match { notice: printed[at], percent, doubt })
+    history.add(Match { notice: printed[at], bearing: Bearing(percent, doubt) })
   }
 
   history.outcome(rules)

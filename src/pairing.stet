@@ -5,9 +5,9 @@ import time { Date }
 import ./case_number { CaseNumber }
 import ./docket { Ruling }
 import ./gazette { Notice, voiding_phrase }
-import ./history { Doubt, History, Match, is_backed }
+import ./history { Bearing, Doubt, History, Match, is_backed }
 import ./rules { Rules }
-import ./wording { Fit, Percent, Wording, leftovers_print_apart, no_overlap }
+import ./wording { Fit, Wording, leftovers_print_apart, no_overlap }
 
 pub fn pair(rulings: [Ruling], notices: [Notice], rules: Rules) -> List<History> {
   // Each ruling has one history, in the order of the list.
@@ -68,19 +68,14 @@ pub fn pair(rulings: [Ruling], notices: [Notice], rules: Rules) -> List<History>
         invariant every each in shares {
           is_backed(
             notice,
-            each.percent,
-            each.doubt,
+            each.bearing.percent,
+            each.bearing.doubt,
             rulings[each.ruling],
             histories[each.ruling].matches,
           )
         }
 
-        histories[share.ruling].add(Match {
-          notice,
-          percent: share.percent,
-          doubt: share.doubt,
-          only_inherits_doubt: share.only_inherits_doubt,
-        })
+        histories[share.ruling].add(Match { notice, bearing: share.bearing })
       }
     }
   }
@@ -113,7 +108,7 @@ fn positions_by_case(rulings: [Ruling]) -> Map<CaseNumber, List<Size>> {
 spec fn keep_to_own_words(histories: [History], rulings: [Ruling], rules: Rules) -> Bool {
   every at, history in histories {
     every found in history.matches {
-      if found.percent == 100 and found.doubt is none {
+      if found.bearing.percent == 100 and found.bearing.doubt is none {
         borrows_no_words(found.notice, at, rulings, rules)
       }
     }
@@ -207,7 +202,7 @@ fn in_order(notices: [Notice]) -> List<Size> {
 }
 
 // What a notice does for the ruling at a position in the list.
-data Share { ruling: Size, percent: Percent, doubt: Doubt?, only_inherits_doubt: Bool = false }
+data Share { ruling: Size, bearing: Bearing }
 
 // What a notice does for the rulings of one case.
 fn shares_in(
@@ -248,9 +243,9 @@ fn shares_in(
 
   // A correction is followed by its own words. Late ones cast no doubt on a notice that stands,
   // unless the correction would do so without them.
-  own = printed.filter(share => share.doubt != :late_wording)
+  own = printed.filter(share => share.bearing.doubt != :late_wording)
   followed = follow(notice, own, candidates, histories, has_strays, rules)
-  late = printed.filter(share => share.doubt == :late_wording).filter(share => {
+  late = printed.filter(share => share.bearing.doubt == :late_wording).filter(share => {
     has_share(followed, share.ruling) or histories[share.ruling].outcome(rules) is not :stands(_)
   })
 
@@ -259,7 +254,7 @@ fn shares_in(
       or has_share(late, share.ruling)
       or heeds(histories[share.ruling], notice)
   } by {
-    prove if share.doubt != :late_wording { own.has(share) }
+    prove if share.bearing.doubt != :late_wording { own.has(share) }
   }
 
   followed.filter(share => not has_share(late, share.ruling)) + late

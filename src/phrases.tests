@@ -91,7 +91,7 @@ test "a withdrawal's phrase matches its own text" (phrase: Drawn) {
   rules = Rules { withdrawal_phrases: [phrase.listed()] }
   rulings = [ruling(2, "Cite-se o réu.")]
   printed = notices([(3, "ERRATA\n{first_notice.replace("Vistos", phrase.printed())}")], rules)
-  expect pairing.pair(rulings, printed, rules)[0].matches[0].doubt == :withdrawn
+  expect pairing.pair(rulings, printed, rules)[0].matches[0].bearing.doubt == :withdrawn
 }
 
 test "the text may leave out a phrase's marks, but not add its own" {

@@ -73,7 +73,7 @@ fn details(finding: Finding, audit: Audit, seal: Seal) -> List<Text> {
       finding.leads.map(lead => "No match: {place(lead.notice, seal)} {lead.miss.explanation}.")
   }
 
-  is_in_doubt = finding.outcome is :unclear(at) and history.matches[at].doubt is not none
+  is_in_doubt = finding.outcome is :unclear(at) and history.matches[at].bearing.doubt is not none
   sure_count = if is_in_doubt { 0 } else { history.surely_replaced_count() }
   for position, found in history.matches[..history.replaced_count()] {
     verb = if position < sure_count { "replaced" } else { "may have replaced" }
@@ -94,10 +94,10 @@ fn details(finding: Finding, audit: Audit, seal: Seal) -> List<Text> {
 
 fn faults(history: History, found: Match, seal: Seal, rules: Rules) -> List<Text> {
   var lines: List<Text> = ["See {place(found.notice, seal)}."]
-  if found.doubt is some(doubt) { lines.push("It may not count: {doubt.explanation}.") }
+  if found.bearing.doubt is some(doubt) { lines.push("It may not count: {doubt.explanation}.") }
 
-  if 0 < found.percent < 100 {
-    lines.push("It has {found.percent}% of the ruling's wording.")
+  if found.bearing.percent is some(percent) and percent < 100 {
+    lines.push("It has {percent}% of the ruling's wording.")
   }
 
   for lawyer in history.missing_lawyers(found.notice) {

@@ -11,6 +11,10 @@ data Bid {
   goes_on: Bool = false,  // whether they go straight on past the ruling's full stop
 }
 
+fn Bid.share(self, doubt: Doubt?) -> Share {
+  Share { ruling: @ruling, bearing: Bearing(@fit.percent(), doubt) }
+}
+
 // The ruling that fits best takes its words out of the notice, and the others may then match only
 // what's left. So a notice can print two rulings, but the same words never count for both.
 fn share_out(
@@ -76,12 +80,10 @@ fn may_be_misprinted(history: History, shorter: Ruling, notice: Notice, rules: R
 // A clerk has to choose between the rulings that a notice prints and those that it may misprint.
 fn disputed(printed: [Share], misprints: [Bid]) -> List<Share> {
   if misprints.is_empty() { return printed }
-  printed.map(share => Share { ..share, doubt: share.doubt else :same_wording })
-    + misprints.map(bid => Share {
-      ruling: bid.ruling,
-      percent: bid.fit.percent(),
-      doubt: :same_wording,
-    })
+  printed.map(share => Share {
+    ..share,
+    bearing: Bearing(share.bearing.percent, share.bearing.doubt else :same_wording),
+  }) + misprints.map(bid => bid.share(:same_wording))
 }
 
 // Courts repeat their formulas, so a notice goes to the rivals that still await one.
@@ -95,7 +97,7 @@ fn settle(
   claim every share in result {
     any bid in rivals {
       bid.ruling == share.ruling
-        and (share.doubt == :late_wording) == bid.is_late
+        and (share.bearing.doubt == :late_wording) == bid.is_late
         and if share.is_exact() { bid.is_exact() }
     }
   }
@@ -113,10 +115,9 @@ fn settle(
   }
 
   early_claimants = claimants.count(bid => not bid.is_late)
-  claimants.map(bid => {
-    doubt = doubt_about(bid.is_late, early_claimants, is_incidental, bid.goes_on)
-    Share { ruling: bid.ruling, percent: bid.fit.percent(), doubt }
-  })
+  claimants.map(
+    bid => bid.share(doubt_about(bid.is_late, early_claimants, is_incidental, bid.goes_on))
+  )
 }
 
 fn bids_for(

@@ -28,7 +28,7 @@ fn is_withdrawal(
   }
 
   // A close match has no clear bounds, so it accounts for as many copies as its ruling has.
-  close = printed.filter(share => share.percent < 100)
+  close = printed.filter(share => share.bearing.percent != 100)
   phrases.any(phrase => {
     copies = left.copies_of(phrase, notice.sure_words)
     copies > 0
@@ -51,7 +51,7 @@ fn all_printed(notice: Notice, in_case: [Size], histories: [History], rules: Rul
   }
 
   shares
-    .filter(share => share.doubt != :late_wording)
+    .filter(share => share.bearing.doubt != :late_wording)
     .map(share => Share { ..share, ruling: candidates[share.ruling] })
 }
 
@@ -66,14 +66,14 @@ fn withdraw(
   // It only adds doubts, and publishes no ruling but one that voids a publication itself.
   claim every share in result {
     usual.has(share)
-      or share.doubt == :withdrawn
+      or share.bearing.doubt == :withdrawn
         and in_case.has(share.ruling)
         and share.ruling < histories.size
         and histories[share.ruling].can_match(notice)
   }
 
   claim every share in result {
-    if share.doubt is none
+    if share.bearing.doubt is none
         and in_case.has(share.ruling)
         and share.ruling < histories.size
         and histories[share.ruling].can_match(notice) {
@@ -89,13 +89,13 @@ fn withdraw(
   // be the very one that it withdraws.
   orders = printed.filter(share => {
     histories[share.ruling].ruling.wording.has(voiding_phrase)
-      and (share.percent >= rules.complete_percent or has_share(usual, share.ruling))
+      and (share.bearing.has_enough_wording(rules) or has_share(usual, share.ruling))
   })
 
   others = in_case.filter(at => histories[at].can_match(notice) and not has_share(orders, at))
   names_any = others.any(at => {
     has_share(printed, at) or histories[at].matches.any(found => {
-      found.doubt != :late_wording and is_on(found.notice, notice.sure_dates)
+      found.bearing.doubt != :late_wording and is_on(found.notice, notice.sure_dates)
     })
   })
 
@@ -104,11 +104,11 @@ fn withdraw(
     has_share(printed, at)
       or has_notice_on(histories[at], notice.dates)
       or not names_any and not histories[at].matches.is_empty()
-      or usual.any(share => share.ruling == at and share.doubt is none)
+      or usual.any(share => share.ruling == at and share.bearing.doubt is none)
   })
 
   usual.filter(share => not sent.has(share.ruling)) + sent.map(ruling => {
-    percent = printed.first_where(share => share.ruling == ruling)?.percent else 0
-    Share { ruling, percent, doubt: :withdrawn }
+    percent = printed.first_where(share => share.ruling == ruling)?.bearing.percent
+    Share { ruling, bearing: Bearing(percent, :withdrawn) }
   })
 }

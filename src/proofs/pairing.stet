@@ -22,7 +22,7 @@ spec fn are_heeded(
   }
 }
 
-spec fn Share.is_exact(self) -> Bool { @percent == 100 and @doubt is none }
+spec fn Share.is_exact(self) -> Bool { @bearing.percent == 100 and @bearing.doubt is none }
 
 spec fn Bid.is_exact(self) -> Bool { @fit.found == @fit.total and not @is_late and not @goes_on }
 
@@ -30,8 +30,8 @@ spec fn Bid.is_exact(self) -> Bool { @fit.found == @fit.total and not @is_late a
 spec fn amends_exact_match(notice: Notice, history: History) -> Bool {
   notice.kind == :erratum
     and history.matches.last() is some(last)
-    and last.percent == 100
-    and last.doubt is none
+    and last.bearing.percent == 100
+    and last.bearing.doubt is none
 }
 
 spec fn is_printed(text: Wording, limit: Size?, histories: [History], at: Size) -> Bool {
@@ -71,7 +71,7 @@ spec fn Contest.may_publish(self, at: Size) -> Bool {
 spec fn Contest.are_fair(self, shares: [Share]) -> Bool {
   every share in shares {
     @in_case.has(share.ruling)
-      and (share.doubt != :late_wording or @notice.sure_words is not none)
+      and (share.bearing.doubt != :late_wording or @notice.sure_words is not none)
       and if share.is_exact() { @may_publish(share.ruling) }
   }
 }
