@@ -152,13 +152,21 @@ pub spec fn is_good(found: Match, ruling: Ruling, rules: Rules) -> Bool {
 pub type Outcome = stands(Size) | lacks_lawyers(Size) | unclear(Size) | unmatched
 
 // How many of the matches, from the first on, a later correction or withdrawal replaced.
-pub fn History.replaced_count(self) -> Size {
+fn History.replaced_count(self) -> Size {
   @matches.find_last_where(found => found.may_undo()) else 0
 }
 
-// The same, counting only those that are surely about this ruling.
-pub fn History.surely_replaced_count(self) -> Size {
-  @matches.find_last_where(found => found.may_undo() and found.bearing.is_surely_own) else 0
+pub data Replaced { notice: read Notice, is_sure: Bool }
+
+// The notices that a later correction or withdrawal replaced, or may have. It's sure only if that
+// one is surely about this ruling, and no doubt still keeps the ruling with a clerk.
+pub fn History.replaced(self, outcome: Outcome) -> List<Replaced> {
+  is_in_doubt = outcome is :unclear(at) and @matches[at].bearing.doubt is not none
+  last_sure = @matches.find_last_where(found => found.may_undo() and found.bearing.is_surely_own)
+  List.filled_by(@replaced_count(), at => Replaced {
+    notice: @matches[at].notice,
+    is_sure: not is_in_doubt and last_sure is some(undoing) and at < undoing,
+  })
 }
 
 // Of the notices that weren't replaced, the first complete one stands. Printing it again changes

@@ -73,11 +73,9 @@ fn details(finding: Finding, audit: Audit, seal: Seal) -> List<Text> {
       finding.leads.map(lead => "No match: {place(lead.notice, seal)} {lead.miss.explanation}.")
   }
 
-  is_in_doubt = finding.outcome is :unclear(at) and history.matches[at].bearing.doubt is not none
-  sure_count = if is_in_doubt { 0 } else { history.surely_replaced_count() }
-  for position, found in history.matches[..history.replaced_count()] {
-    verb = if position < sure_count { "replaced" } else { "may have replaced" }
-    lines.push("A correction {verb} {place(found.notice, seal)}.")
+  for replaced in history.replaced(finding.outcome) {
+    verb = if replaced.is_sure { "replaced" } else { "may have replaced" }
+    lines.push("A correction {verb} {place(replaced.notice, seal)}.")
   }
 
   if history.ruling.lawyers.is_empty() { lines.push("The list requires no lawyer.") }
