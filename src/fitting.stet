@@ -3,11 +3,11 @@ import ./body
 import ./case_number { CaseNumber }
 import ./corrections { Markers }
 import ./cursor { Cursor }
-import ./forms { Form, Piece }
+import ./forms { Form, FormPiece }
 import ./heading
 import ./tokens { Token, Tokens }
 
-pub data Fit {
+pub data FittedForm {
   start: Tokens,
   cases: List<CaseNumber>,
   has_lawyers: Bool,  // whether its form has them
@@ -33,7 +33,7 @@ pub fn Fitter.new(texts: [Text]) -> Fitter {
 pub fn Fitter.is_empty(self) -> Bool { @forms.is_empty() }
 
 // The first form that fits here wins.
-pub fn Fitter.fit_at(edit self, start: Tokens, extent: Extent, markers: Markers) -> Fit? {
+pub fn Fitter.fit_at(edit self, start: Tokens, extent: Extent, markers: Markers) -> FittedForm? {
   from start
 
   for edit (form, ruled_out) in @forms {
@@ -49,7 +49,7 @@ fn fit_form(
   extent: Extent,
   markers: Markers,
   edit ruled_out: RuledOut,
-) -> Fit? {
+) -> FittedForm? {
   from start
 
   if start.at() < ruled_out.starts_to or is_at_lower_case(start) { return none }
@@ -74,7 +74,12 @@ fn fit_form(
   }
 
   if fitted is some((size, rest)) {
-    return Fit { start, cases: Set.of(cases[..size]).keys(), has_lawyers: form.has_lawyers(), rest }
+    return FittedForm {
+      start,
+      cases: Set.of(cases[..size]).keys(),
+      has_lawyers: form.has_lawyers(),
+      rest,
+    }
   }
 
   ruled_out.starts_to = list_end
@@ -100,7 +105,12 @@ fn can_end_list(form: Form, rest: Tokens) -> Bool {
 }
 
 // What follows some of a form's pieces, if they fit here. A last {case} is left unread.
-fn after_pieces(form: Form, pieces: [Piece], start: Tokens, edit ruled_out: RuledOut) -> Tokens? {
+fn after_pieces(
+  form: Form,
+  pieces: [FormPiece],
+  start: Tokens,
+  edit ruled_out: RuledOut,
+) -> Tokens? {
   from start
 
   piece = pieces.first() else return start
@@ -122,7 +132,12 @@ fn after_pieces(form: Form, pieces: [Piece], start: Tokens, edit ruled_out: Rule
 }
 
 // The same, from the first of several places where they fit.
-fn after_first(form: Form, pieces: [Piece], starts: [Tokens], edit ruled_out: RuledOut) -> Tokens? {
+fn after_first(
+  form: Form,
+  pieces: [FormPiece],
+  starts: [Tokens],
+  edit ruled_out: RuledOut,
+) -> Tokens? {
   from starts
 
   for start in starts {

@@ -3,9 +3,9 @@ import ./phrases
 import ./plain
 
 // The form's own words and marks are in ASCII.
-pub type Piece = words(Text) | case | class | lawyers
+pub type FormPiece = words(Text) | case | class | lawyers
 
-table slot_named(name: Str) -> Piece? {
+table slot_named(name: Str) -> FormPiece? {
   "case"    => :case
   "class"   => :class
   "lawyers" => :lawyers
@@ -13,8 +13,8 @@ table slot_named(name: Str) -> Piece? {
 }
 
 // None if a brace has no partner, or a word in braces is unknown or repeated.
-pub fn pieces_of(form: Str) -> List<Piece>? {
-  var pieces = List<Piece>(), rest = form
+pub fn pieces_of(form: Str) -> List<FormPiece>? {
+  var pieces = List<FormPiece>(), rest = form
   loop {
     (outside, inside) = rest.cut('{')
     if outside.has('}') { return none }
@@ -38,9 +38,9 @@ pub fn has_misplaced_lawyers(form: Str) -> Bool {
 }
 
 pub type Form {
-  pub readonly before: List<Piece>,  // up to {case}, which is the last of them
-  pub readonly after: List<Piece>,
-  pub readonly lead: List<Piece>,        // what a joint list may repeat before each case
+  pub readonly before: List<FormPiece>,  // up to {case}, which is the last of them
+  pub readonly after: List<FormPiece>,
+  pub readonly lead: List<FormPiece>,    // what a joint list may repeat before each case
   pub readonly later_words: List<Text>,  // the keys of those that follow {lawyers}
 }
 
@@ -62,17 +62,17 @@ const marks = ascii_set_where(byte => not byte.is_letter() and not byte.is_digit
 
 // The pieces from the first word on. A class with no word before it would let any text join a cited
 // case to the list.
-fn lead_of(pieces: [Piece]) -> List<Piece> {
+fn lead_of(pieces: [FormPiece]) -> List<FormPiece> {
   :words(words) = pieces[0] else return []
   start = words.bytes.skip(0, marks)
   if start == words.size {
     lead_of(pieces[1..])
   } else {
-    [Piece.words(words[start..])] + pieces[1..]
+    [FormPiece.words(words[start..])] + pieces[1..]
   }
 }
 
-fn keys_in(pieces: [Piece]) -> List<Text> {
+fn keys_in(pieces: [FormPiece]) -> List<Text> {
   pieces.flat_map(piece => if piece is :words(words) {
     phrases.keys_of(words)
   } else {

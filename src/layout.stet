@@ -1,7 +1,7 @@
 // Finds the headings of one text, from top to bottom, as the court's rules lay them out.
 import ./case_number { CaseNumber }
 import ./corrections { Markers }
-import ./fitting { Extent, Fit, Fitter }
+import ./fitting { Extent, FittedForm, Fitter }
 import ./heading { Headings }
 import ./phrases { Phrases }
 import ./rules { Rules }
@@ -102,7 +102,7 @@ fn fit_under_title(
   start: Tokens,
   extent: Extent,
   markers: Markers,
-) -> (List<Token>?, Fit)? {
+) -> (List<Token>?, FittedForm)? {
   from start
 
   for is_one_line in [false, true] {

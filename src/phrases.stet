@@ -2,18 +2,18 @@
 import ./plain
 import ./tokens { Tokens }
 
-type Piece = word(Text) | mark(u8)
+type PhrasePiece = word(Text) | mark(u8)
 
 // Any one of several phrases, whatever their capitals and accents. A text may leave out a phrase's
 // marks, but can't add its own.
-pub type Phrases { phrases: List<List<Piece>> }
+pub type Phrases { phrases: List<List<PhrasePiece>> }
 
 pub fn keys_of(text: Str) -> List<Text> {
   Tokens(plain.to_ascii(text)).filter_map(token => token.key())
 }
 
 pub fn Phrases.of(texts: [Text]) -> Phrases {
-  var phrases = List<List<Piece>>()
+  var phrases = List<List<PhrasePiece>>()
   for text in texts {
     // The capitals around a hyphen decide whether it's a mark, or part of a word.
     ascii = plain.to_ascii(text)
@@ -27,9 +27,12 @@ pub fn Phrases.of(texts: [Text]) -> Phrases {
   }
 }
 
-fn pieces_of(ascii: Str) -> List<Piece> {
-  Tokens(ascii)
-    .map(token => if token.key() is some(key) { Piece.word(key) } else { :mark(token.text[0]) })
+fn pieces_of(ascii: Str) -> List<PhrasePiece> {
+  Tokens(ascii).map(token => if token.key() is some(key) {
+    PhrasePiece.word(key)
+  } else {
+    :mark(token.text[0])
+  })
 }
 
 const marks = ascii_set_where(byte => not byte.is_letter() and not byte.is_digit())
@@ -56,7 +59,7 @@ pub fn Phrases.ends(self, start: Tokens) -> List<Tokens> {
   ends
 }
 
-fn ends_of(pieces: [Piece], start: Tokens) -> List<Tokens> {
+fn ends_of(pieces: [PhrasePiece], start: Tokens) -> List<Tokens> {
   from start
 
   var ahead = start, ends = List<Tokens>()

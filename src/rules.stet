@@ -14,12 +14,12 @@ type Braced = Text
   where forms.pieces_of(it) is not none,
     "has a lone brace, or an unknown or repeated word in braces"
 
-type Form = Braced where it.contains(`{case}`), "must have \{case} in it"
+type FormText = Braced where it.contains(`{case}`), "must have \{case} in it"
 
-type HeadingForm = Form
+type HeadingForm = FormText
   where not forms.has_misplaced_lawyers(it), "can't begin with \{lawyers}, or have it after \{case}"
 
-type InnerForm = Form where not it.contains(`{lawyers}`), "can't have \{lawyers} in it"
+type InnerForm = FormText where not it.contains(`{lawyers}`), "can't have \{lawyers} in it"
 type Capital = Text where it.size == 1 and it[0] is 'A'..='Z', "must be one capital, from A to Z"
 
 pub data Rules {

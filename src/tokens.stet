@@ -4,10 +4,10 @@ import ./case_number { CaseNumber }
 import ./cursor { Cursor }
 import ./registration { Registration }
 
-pub type Kind = word | mark(u8) | case(CaseNumber) | lawyer(Registration) | date(Date)
+pub type TokenKind = word | mark(u8) | case(CaseNumber) | lawyer(Registration) | date(Date)
 
 pub data Token {
-  kind: Kind,
+  kind: TokenKind,
   text: Str,
   after: Str,  // all the text that follows it
   line: Int,
@@ -151,7 +151,7 @@ pub fn Tokens.from_break_in(self, word: Token) -> Tokens? {
   Tokens { cursor, line: @line - 1 }
 }
 
-fn read_kind(edit cursor: Cursor) -> Kind? {
+fn read_kind(edit cursor: Cursor) -> TokenKind? {
   first = try cursor.peek()
   if first.is_digit() {
     if case_number.read_at(edit cursor) is some(number) { return :case(number) }
