@@ -1,5 +1,5 @@
 // Recognizes the notices that correct an earlier one.
-import ./heading
+import ./line_ends { ends_in_mid_sentence }
 import ./phrases { Phrases }
 import ./plain
 import ./rules { Rules }
@@ -91,7 +91,7 @@ pub fn Markers.read_note_line(self, edit tokens: Tokens) -> List<Token>? {
   if not is_in_capitals(line) or line.bytes.find_in(brackets) is not none { return none }
   ends = @notes.ends(Tokens(line.trim_end().trim_suffix(":")))
   words = (copy (try ends.first())).list()
-  if final_stop(Tokens(line).list()) is not none or heading.runs_on(words) { return none }
+  if final_stop(Tokens(line).list()) is not none or ends_in_mid_sentence(words) { return none }
   tokens = tokens.skipping(tokens.rest().size - tokens.rest().trim_start().size + line.size)
 
   // The line may really be another notice's, whose lawyers or ruling mustn't complete the one

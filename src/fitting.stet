@@ -1,10 +1,10 @@
 // Fits the forms in a court's rules to the gazette's text.
-import ./body
 import ./case_number { CaseNumber }
 import ./corrections { Markers }
 import ./cursor { Cursor }
 import ./forms { Form, FormPiece }
 import ./heading
+import ./line_ends { ends_sentence }
 import ./tokens { Token, Tokens }
 
 pub data FittedForm {
@@ -155,7 +155,7 @@ fn lawyer_ends(start: Tokens, later_words: [Text]) -> List<Tokens> {
   while ahead.peek() is some(token) {
     seen.push(token)
     is_later_word = token.key() is some(key) and later_words.has(key)
-    if token.kind is :case(_) or is_later_word or body.ends_sentence(seen) { break }
+    if token.kind is :case(_) or is_later_word or ends_sentence(seen) { break }
     for (_, end) in ahead.read_parts() { ends.push(end) }
   }
 

@@ -3,7 +3,7 @@ import time { Date }
 import ./body { Body }
 import ./case_number { CaseNumber }
 import ./corrections { Kind, Markers, Parts }
-import ./heading
+import ./lawyer_lists { ends_with_lawyers }
 import ./layout { Heading, Layout }
 import ./pages { Joined }
 import ./registration { Registration }
@@ -109,7 +109,7 @@ type Draft {
 fn Draft.new(take opening: Heading, line: Int) -> Draft {
   title = opening.title else opening.inner_title
   marked_size: Size? = if title is none { none } else { 0 }
-  is_list = opening.has_lawyers or heading.ends_with_lawyers(opening.tokens)
+  is_list = opening.has_lawyers or ends_with_lawyers(opening.tokens)
   body = Body(title else [], is_list)
   Draft {
     line,
@@ -133,7 +133,8 @@ fn each_draft(text: Str, rules: Rules, found: fn(Draft, Size)) {
     if token.starts_line
         and may_open(open, here, markers)
         and layout.heading_at(here) is some(next)
-        and not (open is some(above) and above.body.runs_on(next.title is not none, next.rest)) {
+        and not (open is some(above)
+          and above.body.hides_heading(next.title is not none, next.rest)) {
       if open is some(done) { found(done, done.body.size_above_titles()) }
       (open, tokens) = (Draft(next, token.line), copy next.rest)
       continue
@@ -161,7 +162,7 @@ fn each_draft(text: Str, rules: Rules, found: fn(Draft, Size)) {
 // `here` reads on from the token.
 fn Draft.push(edit self, take token: Token, here: Tokens, markers: Markers) {
   is_marker = markers.begin_at(token, here, @body.tokens)
-  is_note = is_marker and markers.is_note(here, heading.ends_with_lawyers(@body.tokens))
+  is_note = is_marker and markers.is_note(here, ends_with_lawyers(@body.tokens))
   @body.push(token)
   if is_marker and @marked_size is none { @marked_size = @body.tokens.size }
   if is_note { @body.keep_line() }
@@ -169,7 +170,7 @@ fn Draft.push(edit self, take token: Token, here: Tokens, markers: Markers) {
 
 // Asking this first saves reading a long list of cited cases again from each of its lines.
 fn may_open(above: Draft?, here: Tokens, markers: Markers) -> Bool {
-  not (above is some(draft) and draft.body.ends_in_mid_sentence())
+  not (above is some(draft) and draft.body.text_ends_in_mid_sentence())
     or markers.may_lead_to_heading(here)
 }
 
@@ -281,7 +282,7 @@ fn Draft.own_part_size(self, text_size: Size, listed_from: Size?) -> Size {
       return at
     }
 
-    if token.kind is :lawyer(_) | :mark(':') and heading.ends_with_lawyers(text[..at + 1]) {
+    if token.kind is :lawyer(_) | :mark(':') and ends_with_lawyers(text[..at + 1]) {
       has_listed_lawyers = true
     }
   }

@@ -6,12 +6,6 @@ import ./tokens { Token, Tokens }
 // What may stand between a heading's word and its number, as in "Processo digital n.º:".
 const fillers = ["n", "no", "nos", "o", "os", "s", "numero", "numeros", "digital", "eletronico"]
 
-// Words that can't end a sentence.
-const connectives = [
-  "a", "o", "e", "as", "os", "ao", "aos", "da", "das", "de", "do", "dos", "em", "na", "nas", "no",
-  "nos", "pela", "pelo", "pelos", "com", "ou", "cf", "conforme", "ver", "vide",
-]
-
 // Reads the headings of one text, from top to bottom.
 pub type Headings {
   openers: Phrases,
@@ -70,39 +64,4 @@ pub fn can_follow_heading(next: Token?) -> Bool {
       mark is '-' | '(' | ':' | '|' or token.starts_line and mark is not ',' | '.' | ')'
     else => token.opens_line()
   }
-}
-
-// Whether text that ends a line runs on into the next, which then isn't a heading.
-pub fn runs_on(text: [Token]) -> Bool {
-  last = text.last() else return false
-  if ends_with_lawyers(text) { return false }
-  if last.kind is :mark(mark) { return mark is ',' | ':' | '(' }
-
-  // A lone capital is no connective: think of "Banco S/A".
-  last.is_one_of(connectives) and not (last.text.size == 1 and last.is_capitalized())
-}
-
-const lawyer_labels = ["adv", "advs", "advogado", "advogada", "advogados", "advogadas"]
-
-// "Advº" and "Advª" in ASCII.
-const raised_labels = ["advo", "adva"]
-
-// Whether text starts with a lawyers' label, with or without a colon. In lower case it needs a
-// mark, as in "adv. Ivo Reis", since "advogado ausente" only speaks of one.
-pub fn starts_with_lawyer_label(text: [Token]) -> Bool {
-  word = text.first() else return false
-  (word.is_one_of(lawyer_labels) or word.is_one_of(raised_labels))
-    and (word.is_capitalized() or text.get(1)?.kind is some(:mark('.' | ':' | '(')))
-}
-
-// Whether text ends with a list of lawyers, even an empty one, as in "Advogado(s):".
-pub fn ends_with_lawyers(text: [Token]) -> Bool {
-  ending = text.last_items(8)
-  last_word = ending.last_where(
-    token => token.kind is not :mark(_) and not token.is_one_of(["a", "s"])
-  ) else return false
-  last_word.kind is :lawyer(_)
-    or last_word.is_one_of(lawyer_labels)
-      and last_word.is_capitalized()
-      and text[text.size - 1].kind is :mark(':')
 }

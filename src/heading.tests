@@ -49,16 +49,3 @@ test "a sentence about a case is no heading" {
   )
   expect cases_of(text) is none
 }
-
-fn ends_unfinished(line: Str) -> Bool { runs_on(Tokens(line).list()) }
-
-test "a line runs on if its sentence can't end there" {
-  expect ends_unfinished(each("decidido no", "AUTOS DO", "Nesse sentido:", "apensos,", "Sigo ("))
-  expect not ends_unfinished(each("Intime-se.", "(OAB 1/SP)", "Banco S/A", "1a Vara Civel"))
-  expect not ends_unfinished(each("- ADV:", "Advogado(a)(s):", "ANA (OAB 1/SP),"))
-}
-
-test "a lawyers' label in lower case needs a mark after it" {
-  expect starts_with_lawyer_label(Tokens(each("adv. Ivo", "advogada: Eva", "adv(s) Ivo")).list())
-  expect not starts_with_lawyer_label(Tokens(each("advogado ausente", "advogado, ausente")).list())
-}
