@@ -3,8 +3,9 @@ import time { Date }
 import ./body { Body }
 import ./case_number { CaseNumber }
 import ./corrections { Kind, Markers, Parts }
+import ./heading { Heading }
 import ./lawyer_lists { ends_with_lawyers }
-import ./layout { Heading, Layout }
+import ./layout { Layout }
 import ./pages { Joined }
 import ./registration { Registration }
 import ./rules { Rules }

@@ -1,21 +1,31 @@
-// Recognizes the heading that opens a notice. Only the cases in its heading are a notice's own.
+// The heading that opens a notice, and how to read one that begins with a word such as "Processo".
+// Only the cases in its heading are a notice's own.
 import ./case_number { CaseNumber }
 import ./phrases { Phrases }
 import ./tokens { Token, Tokens }
 
+pub data Heading {
+  cases: List<CaseNumber>,
+  tokens: List<Token> = [],  // all of them, if it fits a form
+  has_lawyers: Bool = false,  // whether that form has them
+  title: List<Token>?,  // a correction's title above or before it, less the title's own phrase
+  inner_title: List<Token>? = none,  // the same of a title or a note that's set off inside it
+  rest: Tokens,  // what follows it
+}
+
 // What may stand between a heading's word and its number, as in "Processo digital n.º:".
 const fillers = ["n", "no", "nos", "o", "os", "s", "numero", "numeros", "digital", "eletronico"]
 
-// Reads the headings of one text, from top to bottom.
-pub type Headings {
-  openers: Phrases,
+// Reads one text's headings by the rules' `headings`, from top to bottom.
+pub type Openers {
+  phrases: Phrases,
   ruled_out_to: Int = 0,  // the last line of the latest list of cases that was no heading
 }
 
-pub fn Headings.new(take openers: Phrases) -> Headings { Headings { openers } }
+pub fn Openers.new(take phrases: Phrases) -> Openers { Openers { phrases } }
 
 // Reads a heading such as "Processo A" or "Processos A, B e C", and returns its cases.
-pub fn Headings.read_at(edit self, edit tokens: Tokens) -> List<CaseNumber>? {
+pub fn Openers.read_at(edit self, edit tokens: Tokens) -> List<CaseNumber>? {
   var ahead = tokens, cases = List<CaseNumber>(), size = 0, last_line = @ruled_out_to
   if not @eat_opener(edit ahead) or ahead.line <= @ruled_out_to { return none }
   while read_case(edit ahead) is some(number) {
@@ -34,8 +44,8 @@ pub fn Headings.read_at(edit self, edit tokens: Tokens) -> List<CaseNumber>? {
 }
 
 // Reads a word such as "Processo", if a case follows it.
-fn Headings.eat_opener(self, edit tokens: Tokens) -> Bool {
-  for end in @openers.capitalized_ends(copy tokens) {
+fn Openers.eat_opener(self, edit tokens: Tokens) -> Bool {
+  for end in @phrases.capitalized_ends(copy tokens) {
     var ahead = copy end
     if read_case(edit ahead) is none { continue }
     tokens = end

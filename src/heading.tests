@@ -4,8 +4,8 @@ import ./samples { case_a, case_b, case_c, cases }
 fn cases_of(text: Str) -> List<CaseNumber>? {
   ascii = plain.to_ascii(text)
   var tokens = Tokens(ascii)
-  var headings = Headings(Phrases.of(["Processo", "Processos", "Apelação", "Apelação Cível"]))
-  headings.read_at(edit tokens)
+  var openers = Openers(Phrases.of(["Processo", "Processos", "Apelação", "Apelação Cível"]))
+  openers.read_at(edit tokens)
 }
 
 test "a heading gives its case" {

@@ -1,24 +1,14 @@
 // Finds the headings of one text, from top to bottom, as the court's rules lay them out.
-import ./case_number { CaseNumber }
 import ./corrections { Markers }
 import ./fitting { Extent, FittedForm, Fitter }
-import ./heading { Headings }
+import ./heading { Heading, Openers }
 import ./phrases { Phrases }
 import ./rules { Rules }
 import ./tokens { Token, Tokens }
 
-pub data Heading {
-  cases: List<CaseNumber>,
-  tokens: List<Token> = [],  // all of them, if it fits a form
-  has_lawyers: Bool = false,  // whether that form has them
-  title: List<Token>?,  // a correction's title above or before it, less the title's own phrase
-  inner_title: List<Token>? = none,  // the same of a title or a note that's set off inside it
-  rest: Tokens,  // what follows it
-}
-
 pub type Layout {
   markers: Markers,
-  openers: Headings,  // These are used only if there are no forms.
+  openers: Openers,  // These are used only if there are no forms.
   forms: Fitter,
   inner_forms: Fitter,
   plain_letters: List<Text>,
@@ -29,7 +19,7 @@ pub type Layout {
 pub fn Layout.of(rules: Rules) -> Layout {
   Layout {
     markers: Markers.of(rules),
-    openers: Headings(Phrases.of(rules.headings)),
+    openers: Openers(Phrases.of(rules.headings)),
     forms: Fitter(rules.heading_forms),
     inner_forms: Fitter(rules.inner_headings),
     plain_letters: rules.plain_letters,
