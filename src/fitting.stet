@@ -5,6 +5,7 @@ import ./cursor { Cursor }
 import ./forms { Form, FormPiece }
 import ./heading
 import ./line_ends { ends_sentence }
+import ./lower_case
 import ./tokens { Token, Tokens }
 
 pub data FittedForm {
@@ -52,7 +53,7 @@ fn fit_form(
 ) -> FittedForm? {
   from start
 
-  if start.at() < ruled_out.starts_to or is_at_lower_case(start) { return none }
+  if start.at() < ruled_out.starts_to or lower_case.begins(start.rest()) { return none }
   var ahead = try first_case(form, start, markers, edit ruled_out)
   var cases = List<CaseNumber>(), fitted: (Size, Tokens)? = none, list_end = 0
   while heading.read_case(edit ahead) is some(number) {
@@ -67,7 +68,7 @@ fn fit_form(
     // A number that lacks the rest of its form may only end the notice above the next heading.
     heading.skip_separators(edit ahead)
     if (form.after.is_empty() or ahead.at() > list_end)
-        and not is_at_lower_case(ahead)
+        and not lower_case.begins(ahead.rest())
         and after_pieces(form, form.lead, ahead, edit ruled_out) is some(next) {
       ahead = copy next
     }
@@ -97,8 +98,6 @@ fn first_case(form: Form, start: Tokens, markers: Markers, edit ruled_out: Ruled
   ends = class_ends(start).filter(end => not markers.starts_with_title(Tokens(start.text_to(end))))
   after_first(form, form.before[1..], ends, edit ruled_out)
 }
-
-fn is_at_lower_case(tokens: Tokens) -> Bool { tokens.rest().trim_start().get(0) is some('a'..='z') }
 
 fn can_end_list(form: Form, rest: Tokens) -> Bool {
   not form.after.is_empty() or heading.can_follow_heading(rest.peek())
@@ -191,7 +190,7 @@ fn class_ends(start: Tokens) -> List<Tokens> {
 // A class may have a short one, such as "de" or "dos".
 fn has_lower_case_word(token: Token) -> Bool {
   token.text.cut('\n').0.words().any(word => {
-    word[0] is 'a'..='z' and word.bytes.count(byte => byte.is_letter()) > 3
+    lower_case.begins(word) and word.bytes.count(byte => byte.is_letter()) > 3
   })
 }
 

@@ -1,6 +1,7 @@
 // Tells how a line of the gazette ends: with a sentence, in the middle of one or in an open
 // bracket.
 import ./lawyer_lists { ends_with_lawyers, starts_with_lawyer_label }
+import ./lower_case
 import ./tokens { Token, Tokens, final_stop }
 
 // A full stop after a shorter word may only abbreviate it, as in "Dr.".
@@ -13,7 +14,7 @@ pub fn ends_sentence(text: [Token]) -> Bool {
 
 // A ruling may end in "réu." too, whereas "S.A." and "Ltda." only end a party's name.
 pub fn may_end_ruling(text: [Token]) -> Bool {
-  ends_sentence(text) or word_before_stop(text) is some(word) and word.get(0) is some('a'..='z')
+  ends_sentence(text) or word_before_stop(text) is some(word) and lower_case.begins(word)
 }
 
 fn word_before_stop(text: [Token]) -> Str? {

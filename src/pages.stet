@@ -1,6 +1,7 @@
 // Joins an edition's pages into one text, since a page may break in the middle of a notice.
 import time { Date }
 import ./corrections { Markers }
+import ./lower_case
 import ./phrases { Phrases }
 import ./plain
 import ./rules { Rules }
@@ -68,7 +69,7 @@ pub fn join(edition: Str, rules: Rules) -> Joined {
 type Ignored { all: Phrases, in_lower_case: Phrases }
 
 fn Ignored.of(texts: [Text]) -> Ignored {
-  lower = texts.filter(text => phrases.begins_in_lower_case(plain.to_ascii(text)))
+  lower = texts.filter(text => lower_case.begins_after_marks(plain.to_ascii(text)))
   Ignored { all: Phrases.of(texts), in_lower_case: Phrases.of(lower) }
 }
 
@@ -78,7 +79,7 @@ fn Ignored.has(self, line: Str) -> Bool {
   start = Tokens(line)
   ends = @all.ends(start)
   not ends.is_empty()
-    and (not phrases.begins_in_lower_case(line)
+    and (not lower_case.begins_after_marks(line)
       or @in_lower_case.is_at(start)
       or ends.any(end => end.peek() is none))
 }

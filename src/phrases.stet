@@ -1,4 +1,5 @@
 // The fixed phrases by which a gazette is laid out, such as "Processo" or "Disponibilização".
+import ./lower_case
 import ./plain
 import ./tokens { Tokens }
 
@@ -35,18 +36,12 @@ fn pieces_of(ascii: Str) -> List<PhrasePiece> {
   })
 }
 
-const marks = ascii_set_where(byte => not byte.is_letter() and not byte.is_digit())
-
-pub fn begins_in_lower_case(ascii: Str) -> Bool {
-  ascii.get(ascii.bytes.skip(0, marks)) is some('a'..='z')
-}
-
 // A capital or a digit tells a title from a sentence that happens to wrap there.
 pub fn Phrases.capitalized_ends(self, start: Tokens) -> List<Tokens> {
   from start
 
-  if start.rest().trim_start().get(0) is some('a'..='z') { return [] }
-  @ends(start).filter(end => not begins_in_lower_case(start.text_to(end)))
+  if lower_case.begins(start.rest()) { return [] }  // This only saves looking for the phrases.
+  @ends(start).filter(end => not lower_case.begins_after_marks(start.text_to(end)))
 }
 
 // The places where a phrase that comes next may end, the longest first. Only the caller can tell

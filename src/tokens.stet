@@ -2,6 +2,7 @@
 import time { Date }
 import ./case_number { CaseNumber }
 import ./cursor { Cursor }
+import ./lower_case
 import ./registration { Registration }
 
 pub type TokenKind = word | mark(u8) | case(CaseNumber) | lawyer(Registration) | date(Date)
@@ -17,7 +18,7 @@ pub data Token {
 pub fn Token.is_capitalized(self) -> Bool { @text.get(0) is some('A'..='Z') }
 
 // Whether it starts a line, and doesn't just carry on a sentence there.
-pub fn Token.opens_line(self) -> Bool { @starts_line and @text.get(0) is not some('a'..='z') }
+pub fn Token.opens_line(self) -> Bool { @starts_line and not lower_case.begins(@text) }
 
 pub fn Token.without(take self, plain_letters: [Text]) -> Token {
   from self
