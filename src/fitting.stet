@@ -1,11 +1,11 @@
 // Fits the forms in a court's rules to the gazette's text.
 import ./case_number { CaseNumber }
-import ./corrections { Markers }
 import ./cursor { Cursor }
 import ./forms { Form, FormPiece }
 import ./heading
 import ./line_ends { ends_sentence }
 import ./lower_case
+import ./markers { Markers }
 import ./tokens { Token, Tokens }
 
 pub data FittedForm {

@@ -2,10 +2,11 @@
 import time { Date }
 import ./body { Body }
 import ./case_number { CaseNumber }
-import ./corrections { Kind, Markers, Parts }
+import ./corrections { NoticeKind, Parts }
 import ./heading { Heading }
 import ./lawyer_lists { ends_with_lawyers }
 import ./layout { Layout }
+import ./markers { Markers }
 import ./pages { Joined }
 import ./registration { Registration }
 import ./rules { Rules }
@@ -31,7 +32,7 @@ pub data Notice {
   unsure_lawyers: List<Registration>,  // those that may be the next notice's, or are misplaced
   wording: Wording,
   sure_words: Size?,  // how many words are surely its own, if the rest may be the next notice's
-  kind: Kind,
+  kind: NoticeKind,
   is_marked_late: Bool,     // whether what makes it a correction may be the next notice's
   voids_publication: Bool,  // whether its own words have the voiding phrase
   struck: List<Wording>,    // what an erratum takes back

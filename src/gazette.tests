@@ -149,7 +149,7 @@ test "a word or a date reads the same, wherever and however it's broken" {
   expect second.wording == Wording.of("") and second.line == 2 + 2 * line_end.count("\n")
 }
 
-fn kinds_between_two_notices(text: Str) -> List<Kind> {
+fn kinds_between_two_notices(text: Str) -> List<NoticeKind> {
   other = "Processo {case_b} - Junte-se. - ADV: RUI (OAB 2/SP)"
   notices_in("{other}\n{text}\n{other}").map(notice => notice.kind)
 }
@@ -185,12 +185,12 @@ test "a title marks the heading below it, whatever mark ends it" {
 test "a title or a note marks the same notice, whatever frames it" {
   notice = "{each("Processo", "PROCESSO")} {case_a} - Cite-se. - ADV: ANA (OAB 1/SP)"
   (layout, words, kind) = each(
-    ("@\n{notice}", "REPUBLICAÇÃO", Kind.republication),
-    ("@\n{notice}", "Retificação da publicação de 03/03/2026", Kind.republication),
-    ("ERRATA (@)\n{notice}", "", Kind.republication),
-    (notice.replace("Cite-se.", "Monitória @ Cite-se."), "Republicação", Kind.republication),
-    ("{notice}\n@", "Republicado por incorreção.", Kind.republication),
-    ("{notice}\n@\n2ª Vara Cível", "ERRATA", Kind.original),
+    ("@\n{notice}", "REPUBLICAÇÃO", NoticeKind.republication),
+    ("@\n{notice}", "Retificação da publicação de 03/03/2026", NoticeKind.republication),
+    ("ERRATA (@)\n{notice}", "", NoticeKind.republication),
+    (notice.replace("Cite-se.", "Monitória @ Cite-se."), "Republicação", NoticeKind.republication),
+    ("{notice}\n@", "Republicado por incorreção.", NoticeKind.republication),
+    ("{notice}\n@\n2ª Vara Cível", "ERRATA", NoticeKind.original),
   )
   expect kinds_between_two_notices(layout.replace("@", framed(words)))
     == [:original, kind, :original]
@@ -415,7 +415,7 @@ test "each notice reads back as it was written, in any layout and wherever its l
     expect notice.unsure_lawyers.is_empty()
     expect notice.sure_dates == if facts.given_day() is some(day) { [march(day)] } else { [] }
     expect notice.kind == match facts.content {
-      :original(_) | :withdrawal(_, _, false) => Kind.original
+      :original(_) | :withdrawal(_, _, false) => NoticeKind.original
       :republication(_, _) | :remark(_) | :withdrawal(_, _, true) => :republication
       :erratum(_, _) => :erratum
     }

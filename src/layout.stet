@@ -1,7 +1,7 @@
 // Finds the headings of one text, from top to bottom, as the court's rules lay them out.
-import ./corrections { Markers }
 import ./fitting { Extent, FittedForm, Fitter }
 import ./heading { Heading, Openers }
+import ./markers { Markers }
 import ./phrases { Phrases }
 import ./rules { Rules }
 import ./tokens { Token, Tokens }

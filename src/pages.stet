@@ -1,7 +1,7 @@
 // Joins an edition's pages into one text, since a page may break in the middle of a notice.
 import time { Date }
-import ./corrections { Markers }
 import ./lower_case
+import ./markers { Markers }
 import ./phrases { Phrases }
 import ./plain
 import ./rules { Rules }

@@ -1,5 +1,5 @@
 // Tries phrases with marks in each of the rules that take them.
-import ./corrections { Kind }
+import ./corrections { NoticeKind }
 
 import ./pages
 import ./pairing
@@ -52,7 +52,7 @@ fn Drawn.printed(self) -> Text {
 
 const first_notice = "Processo {case_a} - Vistos. Cite-se o réu. - ADV: ANA (OAB 1/SP)"
 
-fn kinds(text: Str, rules: Rules) -> List<Kind> {
+fn kinds(text: Str, rules: Rules) -> List<NoticeKind> {
   notices([(3, text)], rules).map(notice => notice.kind)
 }
 
