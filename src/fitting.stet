@@ -95,7 +95,8 @@ fn first_case(form: Form, start: Tokens, markers: Markers, edit ruled_out: Ruled
     return after_pieces(form, form.before, start, edit ruled_out)
   }
 
-  ends = class_ends(start).filter(end => not markers.starts_with_title(Tokens(start.text_to(end))))
+  ends = class_ends(start)
+    .filter(end => markers.titles_before_form(Tokens(start.text_to(end))).is_empty())
   after_first(form, form.before[1..], ends, edit ruled_out)
 }
 

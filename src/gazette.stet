@@ -163,17 +163,17 @@ fn each_draft(text: Str, rules: Rules, found: fn(Draft, Size)) {
 
 // `here` reads on from the token.
 fn Draft.push(edit self, take token: Token, here: Tokens, markers: Markers) {
-  is_marker = markers.begin_at(token, here, @body.tokens)
-  is_note = is_marker and markers.is_note(here, ends_with_lawyers(@body.tokens))
+  found = markers.inside_text(token, here, @body.tokens)
   @body.push(token)
-  if is_marker and @marked_size is none { @marked_size = @body.tokens.size }
-  if is_note { @body.keep_line() }
+  marker = found else return
+  if @marked_size is none { @marked_size = @body.tokens.size }
+  if marker.is_about_text_above { @body.keep_line() }
 }
 
 // Asking this first saves reading a long list of cited cases again from each of its lines.
 fn may_open(above: Draft?, here: Tokens, markers: Markers) -> Bool {
   not (above is some(draft) and draft.body.text_ends_in_mid_sentence())
-    or markers.may_lead_to_heading(here)
+    or markers.may_be_before_heading(here)
 }
 
 // With `heading_only`, a lawyer counts only in the heading.

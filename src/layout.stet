@@ -31,24 +31,37 @@ pub fn Layout.heading_at(edit self, start: Tokens) -> Heading? {
 
   // Were its later lines to open a notice, a citation would do so or not by where they break.
   is_hidden = not @forms.is_empty() and start.at() < @hidden_to
-  if is_hidden and not @markers.may_lead_to_heading(start) { return none }
-  if @read_heading(start) is some(found) { return found }
-
-  var below = start
-  title = try @markers.read_note_line(edit below)
-  found = try @read_heading(below)
-  if found.title is none { Heading { ..found, title } } else { none }
+  if is_hidden and not @markers.may_be_before_heading(start) { return none }
+  @read_heading(start) else @read_under_note(start)
 }
 
+// A note in capitals serves as the title of the heading straight below it, unless that has its own.
+fn Layout.read_under_note(edit self, start: Tokens) -> Heading? {
+  from start
+
+  note = try @markers.note_before_heading(start)
+  found = try @read_heading(note.rest)
+  if found.title is none { Heading { ..found, title: note.details } } else { none }
+}
+
+// Reads a heading, and any title that comes before it.
 fn Layout.read_heading(edit self, start: Tokens) -> Heading? {
   from start
 
-  if @forms.is_empty() {
-    var rest = start
-    title = @markers.read_title(edit rest)
-    cases = try @openers.read_at(edit rest)
-    return Heading { cases, title, rest }
-  }
+  if @forms.is_empty() { @read_by_openers(start) } else { @read_by_forms(start) }
+}
+
+fn Layout.read_by_openers(edit self, start: Tokens) -> Heading? {
+  from start
+
+  title = @markers.title_before_opener(start)
+  var rest = title?.rest else start
+  cases = try @openers.read_at(edit rest)
+  Heading { cases, title: title?.details, rest }
+}
+
+fn Layout.read_by_forms(edit self, start: Tokens) -> Heading? {
+  from start
 
   (title, fit) = try fit_under_title(edit @forms, start, :longest, @markers)
   inner_title = title_inside(fit.start, fit.rest.at(), @markers)
@@ -85,8 +98,7 @@ pub fn Layout.is_in_inner_heading(self, tokens: Tokens) -> Bool {
   @hidden_to < tokens.at() <= @inner_to
 }
 
-// A heading may begin with words that could be its title's, such as the class "SENTENÇA
-// ESTRANGEIRA".
+// Fits a form after a title, or else with none. It also gives the title's details.
 fn fit_under_title(
   edit forms: Fitter,
   start: Tokens,
@@ -95,10 +107,8 @@ fn fit_under_title(
 ) -> (List<Token>?, FittedForm)? {
   from start
 
-  for is_one_line in [false, true] {
-    var ahead = start
-    title = markers.read_title(edit ahead, is_one_line) else continue
-    if forms.fit_at(ahead, extent, markers) is some(fit) { return (title, fit) }
+  for title in markers.titles_before_form(start) {
+    if forms.fit_at(title.rest, extent, markers) is some(fit) { return (title.details, fit) }
   }
 
   (none, try forms.fit_at(start, extent, markers))
@@ -109,9 +119,9 @@ fn title_inside(start: Tokens, end: Size, markers: Markers) -> List<Token>? {
 
   var ahead = start, above = List<Token>()
   while ahead.at() < end {
-    var here = copy ahead
+    here = copy ahead
     token = try ahead.next()
-    if markers.begin_at(token, here, above) { return markers.read_title(edit here) else [] }
+    if markers.inside_text(token, here, above) is some(marker) { return marker.details }
     above.push(token)
   }
 

@@ -1,9 +1,162 @@
-// Recognizes the titles and notes that mark a notice as a correction.
+// Recognizes the titles and notes that mark a notice as a correction. Each place has its own
+// question: before a heading, inside a notice's text, and on a framed line of a page.
+import ./lawyer_lists { ends_with_lawyers }
 import ./line_ends { ends_in_mid_sentence }
 import ./phrases { Phrases }
 import ./plain
 import ./rules { Rules }
 import ./tokens { Token, Tokens, final_stop }
+
+// Either kind of mark sets a title off from the text beside it.
+const punctuation = ascii_set("-:.()")
+const frame = ascii_set("-*=[]| ")
+const breaks = ascii_set_where(mark => punctuation.has(mark) or frame.has(mark))
+
+fn is_mark_in(token: Token, marks: AsciiSet) -> Bool {
+  token.kind is :mark(mark) and marks.has(mark)
+}
+
+pub type Markers { titles: Phrases, notes: Phrases }
+
+pub fn Markers.of(rules: Rules) -> Markers {
+  Markers {
+    titles: Phrases.of(rules.correction_titles.map(title => without_breaks(title))),
+    notes: Phrases.of(rules.correction_notes),
+  }
+}
+
+// The marks that end any title, or a bracket around all of it, only set it off.
+fn without_breaks(title: Str) -> Text {
+  ascii = plain.to_ascii(title)
+  bare = ascii.trim_start().trim_end_chars(breaks)
+  if bare.has(')') { bare } else { bare.trim_prefix("(") }
+}
+
+pub data Title {
+  details: List<Token>,  // what it has after its own phrase, such as a date
+  rest: Tokens,          // what follows it and the marks that set it off
+}
+
+// The title that begins here, before a heading that opens with one of the rules' `headings`.
+pub fn Markers.title_before_opener(self, start: Tokens) -> Title? {
+  from start
+
+  @title_at(start)
+}
+
+// The ways to read a title that begins here, before a heading that fits a form. Such a heading may
+// begin with words or marks that could be the title's, as in "SENTENÇA ESTRANGEIRA" or "(NUMBER)".
+// So the title is read as far as it goes, and then as ending with its line.
+pub fn Markers.titles_before_form(self, start: Tokens) -> List<Title> {
+  from start
+
+  phrase_ends = @titles.capitalized_ends(start)
+  Reach.all.filter_map(reach => finish_title(phrase_ends, reach))
+}
+
+const brackets = ascii_set("()[]\{}")
+
+// A line such as "REPUBLICADO POR INCORREÇÃO", read as the title that it is if a heading comes
+// next.
+pub fn Markers.note_before_heading(self, start: Tokens) -> Title? {
+  from start
+
+  line = start.rest().trim_start().cut('\n').0
+  if not is_in_capitals(line) or line.bytes.find_in(brackets) is not none { return none }
+  ends = @notes.ends(Tokens(line.trim_end().trim_suffix(":")))
+  words = (copy (try ends.first())).list()
+  if final_stop(Tokens(line).list()) is not none or ends_in_mid_sentence(words) { return none }
+
+  // The line may really be another notice's, whose lawyers or ruling mustn't complete the one
+  // below.
+  end = words.find_where(token => token.kind is :case(_)).map(at => at + 1) else words.size
+  Title {
+    details: words[..end].filter(token => token.kind is not :lawyer(_)),
+    rest: start.skipping(start.rest().size - start.rest().trim_start().size + line.size),
+  }
+}
+
+// In ASCII, "1º", "2ª" and "Nº" end in a lower-case letter.
+fn is_in_capitals(line: Str) -> Bool {
+  var previous: u8 = ' '
+  for byte in line.bytes {
+    is_raised = byte is 'o' | 'a' and previous is '0'..='9' | 'N' | '.'
+    if byte is 'a'..='z' and not is_raised { return false }
+    previous = byte
+  }
+
+  true
+}
+
+// Whether any of those three begins here, so that the line may belong to a heading below it.
+pub fn Markers.may_be_before_heading(self, start: Tokens) -> Bool {
+  not @titles_before_form(start).is_empty() or @note_before_heading(start) is not none
+}
+
+// A title or a note that's set off inside a notice.
+pub data Marker {
+  details: List<Token>,       // those of its Title, if it can be read as one
+  is_about_text_above: Bool,  // if so, it can't be part of the next section's title
+}
+
+// The marker that begins at `next`, below the tokens `above`. `start` reads on from before `next`.
+pub fn Markers.inside_text(self, next: Token, start: Tokens, above: [Token]) -> Marker? {
+  from start
+
+  if not is_set_off(next, start, above) { return none }
+  is_note = @notes.is_at(start)
+  title = @title_at(start) else {
+    return if is_note { Marker { details: [], is_about_text_above: true } } else { none }
+  }
+
+  // "(Republicação)" just after the lawyers acts as a note, but a title with a line to itself
+  // doesn't.
+  shares_line = not next.starts_line or title.rest.peek()?.line == next.line
+  is_about_text_above = is_note or shares_line and ends_with_lawyers(above)
+  Marker { details: title.details, is_about_text_above }
+}
+
+// In the middle of a sentence, a marker's words are the ruling's own.
+fn is_set_off(next: Token, start: Tokens, above: [Token]) -> Bool {
+  previous = above.last() else return true
+  is_mark_in(previous, breaks)
+    or next.kind is :word and start.is_at_space() and final_stop(above) is not none
+    or next.opens_line()
+}
+
+pub data FramedTitle { left: Str, title: Str, right: Str }
+
+// The parts of a line such as "*** ERRATA ***" or "ERRATA-".
+pub fn Markers.on_framed_line(self, line: Str) -> FramedTitle? {
+  from line
+
+  if not frame.has(try line.trim().bytes.last()) { return none }
+  title = line.trim().trim_chars(frame)
+  if (try @title_at(Tokens(title))).rest.peek() is not none { return none }
+  (left, right) = line.cut_text(title)
+  FramedTitle { left, title, right: try right }
+}
+
+// How far a title may run. Even with `own_line`, it takes a next line that begins with a
+// preposition, since "RETIFICAÇÃO" above "DE REGISTRO CIVIL" is no title.
+type Reach = any_lines | own_line
+
+fn Markers.title_at(self, start: Tokens) -> Title? {
+  from start
+
+  finish_title(@titles.capitalized_ends(start), :any_lines)
+}
+
+// Reads on from the first of these ends of a title's phrase that the rest of a title follows.
+fn finish_title(phrase_ends: [Tokens], reach: Reach) -> Title? {
+  from phrase_ends
+
+  for end in phrase_ends {
+    if title_after(end, reach) is some(title) { return title }
+  }
+
+  none
+}
 
 // What may follow a title, as in "Retificação da publicação de 03/03/2026". Other words make
 // it a subject, such as "Retificação de Registro Civil".
@@ -19,139 +172,25 @@ fn can_be_in_title(token: Token) -> Bool {
   token.kind is :date(_) or token.is_one_of(title_words) or token.is_one_of(prepositions)
 }
 
-pub type Markers { titles: Phrases, notes: Phrases }
+fn title_after(phrase_end: Tokens, reach: Reach) -> Title? {
+  from phrase_end
 
-pub fn Markers.of(rules: Rules) -> Markers {
-  Markers {
-    titles: Phrases.of(rules.correction_titles.map(title => without_breaks(title))),
-    notes: Phrases.of(rules.correction_notes),
-  }
-}
-
-const breaks = ascii_set("-:.()*=[]| ")
-
-// The marks that end any title, or a bracket around all of it, only set it off.
-fn without_breaks(title: Str) -> Text {
-  ascii = plain.to_ascii(title)
-  bare = ascii.trim_start().trim_end_chars(breaks)
-  if bare.has(')') { bare } else { bare.trim_prefix("(") }
-}
-
-// Reads a title and the marks that set it off. Returns its tokens after the title's own phrase.
-pub fn Markers.read_title(self, edit tokens: Tokens, is_one_line: Bool = false) -> List<Token>? {
-  from tokens
-
-  for end in @titles.capitalized_ends(copy tokens) {
-    var ahead = end
-    rest = read_rest_of_title(edit ahead, is_one_line) else continue
-    tokens = ahead
-    return rest
+  var details = List<Token>(), rest = phrase_end
+  while rest.peek() is some(next) and can_be_in_title(next) {
+    if reach is :own_line and next.starts_line and not next.is_one_of(prepositions) { break }
+    details.push(next)
+    _ = rest.next()
   }
 
-  none
-}
-
-fn read_rest_of_title(edit ahead: Tokens, is_one_line: Bool) -> List<Token>? {
-  from ahead
-
-  var rest = List<Token>()
-  while ahead.peek() is some(next) and can_be_in_title(next) {
-    if is_one_line and next.starts_line and not next.is_one_of(prepositions) { break }
-    rest.push(next)
-    _ = ahead.next()
+  if details.last() is some(last) and last.is_one_of(prepositions) { return none }
+  if rest.peek() is some(next) and not is_mark_in(next, breaks) and not next.opens_line() {
+    return none
   }
 
-  if rest.last() is some(last) and last.is_one_of(prepositions) { return none }
-  if ahead.peek() is some(next) and not is_break(next) and not next.opens_line() { return none }
-  ahead.skip_while(token => {
-    if token.starts_line { is_punctuation(token) and not is_one_line } else { is_break(token) }
+  rest.skip_while(token => {
+    if not token.starts_line { return is_mark_in(token, breaks) }
+    reach is :any_lines and is_mark_in(token, punctuation)
   })
 
-  rest
-}
-
-pub fn Markers.starts_with_title(self, start: Tokens) -> Bool {
-  [false, true].any(is_one_line => {
-    var ahead = copy start
-    @read_title(edit ahead, is_one_line) is not none
-  })
-}
-
-const brackets = ascii_set("()[]\{}")
-
-// Reads a line such as "REPUBLICADO POR INCORREÇÃO", which is a title if a heading comes next.
-// Returns its tokens after the note's own phrase.
-pub fn Markers.read_note_line(self, edit tokens: Tokens) -> List<Token>? {
-  from tokens
-
-  line = tokens.rest().trim_start().cut('\n').0
-  if not is_in_capitals(line) or line.bytes.find_in(brackets) is not none { return none }
-  ends = @notes.ends(Tokens(line.trim_end().trim_suffix(":")))
-  words = (copy (try ends.first())).list()
-  if final_stop(Tokens(line).list()) is not none or ends_in_mid_sentence(words) { return none }
-  tokens = tokens.skipping(tokens.rest().size - tokens.rest().trim_start().size + line.size)
-
-  // The line may really be another notice's, whose lawyers or ruling mustn't complete the one
-  // below.
-  end = words.find_where(token => token.kind is :case(_)).map(at => at + 1) else words.size
-  words[..end].filter(token => token.kind is not :lawyer(_))
-}
-
-// In ASCII, "1º", "2ª" and "Nº" end in a lower-case letter.
-fn is_in_capitals(line: Str) -> Bool {
-  var previous: u8 = ' '
-  for byte in line.bytes {
-    is_raised = byte is 'o' | 'a' and previous is '0'..='9' | 'N' | '.'
-    if byte is 'a'..='z' and not is_raised { return false }
-    previous = byte
-  }
-
-  true
-}
-
-// Whether a line may be a correction's title for a heading below it.
-pub fn Markers.may_lead_to_heading(self, start: Tokens) -> Bool {
-  var ahead = copy start
-  @starts_with_title(start) or @read_note_line(edit ahead) is not none
-}
-
-fn is_break(token: Token) -> Bool { is_punctuation(token) or is_frame(token) }
-
-fn is_punctuation(token: Token) -> Bool { token.kind is :mark('-' | ':' | '.' | '(' | ')') }
-
-const frame = ascii_set("-*=[]| ")
-
-fn is_frame(token: Token) -> Bool { token.kind is :mark(mark) and frame.has(mark) }
-
-// The title in a line such as "*** ERRATA ***" or "ERRATA-".
-pub fn Markers.framed_title(self, line: Str) -> Str? {
-  from line
-
-  if not frame.has(try line.trim().bytes.last()) { return none }
-  title = line.trim().trim_chars(frame)
-  var tokens = Tokens(title)
-  if @read_title(edit tokens) is not none and tokens.peek() is none { title } else { none }
-}
-
-// Whether a title or a note begins here, inside a notice. In the middle of a sentence, the same
-// words are the ruling's own. `tokens` begins with `next`.
-pub fn Markers.begin_at(self, next: Token, tokens: Tokens, above: [Token]) -> Bool {
-  if above.last() is some(previous) and not is_break(previous) {
-    follows_stop = next.kind is :word and tokens.is_at_space() and final_stop(above) is not none
-    if not follows_stop and not next.opens_line() { return false }
-  }
-
-  var ahead = copy tokens
-  @notes.is_at(tokens) or @read_title(edit ahead) is not none
-}
-
-// Whether the title or note that begins here is about the text above, and so can't be part of the
-// next section's title. That includes "(Republicação)" just after the lawyers, but not a title with
-// a line to itself.
-pub fn Markers.is_note(self, tokens: Tokens, follows_lawyers: Bool) -> Bool {
-  if @notes.is_at(tokens) { return true }
-  var ahead = copy tokens
-  first = tokens.peek() else return false
-  if not follows_lawyers or @read_title(edit ahead) is none { return false }
-  not first.starts_line or ahead.peek()?.line == first.line
+  Title { details, rest }
 }

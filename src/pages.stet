@@ -1,7 +1,7 @@
 // Joins an edition's pages into one text, since a page may break in the middle of a notice.
 import time { Date }
 import ./lower_case
-import ./markers { Markers }
+import ./markers { FramedTitle, Markers }
 import ./phrases { Phrases }
 import ./plain
 import ./rules { Rules }
@@ -41,18 +41,15 @@ pub fn join(edition: Str, rules: Rules) -> Joined {
       if labeled_date(line, index + 1, labels) is some(date) {
         if available is some(known) and known != date { fail Problem.second_date(index + 1) }
         available = date
-      } else if markers.framed_title(line) is some(title) {
+      } else if markers.on_framed_line(line) is some(FramedTitle { left, title, right }) {
         // It has to start its line, to belong to the heading below. But its frame may be a form's
         // own marks, in a heading that happens to break around it.
-        (left, right) = line.cut_text(title)
         if rules.has_in_a_form(left) {
           text.add("{left}\n")
           file_lines.push(index + 1)
         }
 
-        text.add(
-          "{title} {if right is some(marks) and rules.has_in_a_form(marks) { marks } else { "-" }}"
-        )
+        text.add("{title} {if rules.has_in_a_form(right) { right } else { "-" }}")
       } else if not ignored.has(line) {
         text.add(line)
       }
