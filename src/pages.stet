@@ -35,31 +35,44 @@ pub fn join(edition: Str, rules: Rules) -> Joined {
   ignored = Ignored.of(rules.ignored_lines)
   markers = Markers.of(rules)
   ascii = plain.to_ascii(edition)
-  var available: Date? = none, text = "", file_lines = List<Int>()
+  var available: Date? = none, kept = Lines {}
   for index, file_line in ascii.lines() {
+    number = index + 1
     for line in file_line.split_in(other_breaks) {
-      if labeled_date(line, index + 1, labels) is some(date) {
-        if available is some(known) and known != date { fail Problem.second_date(index + 1) }
+      if labeled_date(line, number, labels) is some(date) {
+        if available is some(known) and known != date { fail Problem.second_date(number) }
         available = date
-      } else if markers.on_framed_line(line) is some(FramedTitle { left, title, right }) {
-        // It has to start its line, to belong to the heading below. But its frame may be a form's
-        // own marks, in a heading that happens to break around it.
-        if rules.has_in_a_form(left) {
-          text.add("{left}\n")
-          file_lines.push(index + 1)
-        }
-
-        text.add("{title} {if rules.has_in_a_form(right) { right } else { "-" }}")
-      } else if not ignored.has(line) {
-        text.add(line)
+        kept.add("", number)
+      } else if markers.on_framed_line(line) is some(framed) {
+        for unframed in without_frame(framed, rules) { kept.add(unframed, number) }
+      } else {
+        kept.add(if ignored.has(line) { "" } else { line }, number)
       }
-
-      text.push('\n')
-      file_lines.push(index + 1)
     }
   }
 
+  Lines { text, file_lines } = take kept
   Joined { available: available else fail Problem.no_date, text, file_lines }
+}
+
+data Lines { text: Text = "", file_lines: List<Int> = [] }
+
+fn Lines.add(edit self, line: Str, number: Int) {
+  @text.add(line)
+  @text.push('\n')
+  @file_lines.push(number)
+}
+
+// A title has to start its line to belong to the heading below, so its frame goes. But a side of
+// the frame stays if it may be a form's own marks, in a heading that happens to break around the
+// title.
+fn without_frame(framed: FramedTitle, rules: Rules) -> List<Text> {
+  // Otherwise a dash takes the right side's place, so that the title is still set off from a next
+  // line in lower case, or one such as "DESPACHO". The space keeps that dash from being read as a
+  // hyphen.
+  ending = if rules.has_in_a_form(framed.right) { framed.right } else { "-" }
+  line = "{framed.title} {ending}"
+  if rules.has_in_a_form(framed.left) { [framed.left, line] } else { [line] }
 }
 
 // What begins the page headers and footers to skip.
