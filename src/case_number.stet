@@ -9,6 +9,8 @@ pub type CaseNumber { digits: [Digit; 20] }
 // Each group's size, and the mark that's printed before it.
 const groups: [(Str, Size)] = [("", 7), ("-", 2), (".", 4), (".", 1), (".", 2), (".", 4)]
 
+const marks = ascii_set("-.")
+
 // Reads a number with or without its marks. A line may break beside any mark.
 pub fn read_at(edit cursor: Cursor) -> CaseNumber? {
   var ahead = cursor, digits: [Digit; 20] = ['0'; 20], count = 0
@@ -46,6 +48,9 @@ pub fn CaseNumber.has_valid_check_digits(self) -> Bool {
 
   remainder == 1
 }
+
+// The digits between its marks.
+pub fn CaseNumber.groups(self) -> List<Text> { "{self}".split_in(marks).map(group => copy group) }
 
 pub CaseNumber is Shown {
   fn text(self) -> Text {

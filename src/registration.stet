@@ -34,7 +34,17 @@ type State =
 type Letter = u8 where 'A' <= it <= 'Z'
 
 // Each state numbers its own lawyers, and a letter (as in 123456-A) marks a separate register.
-pub type Registration { state: State, number: Size, letter: Letter? }
+pub type Registration { state: State, pub readonly number: Size, letter: Letter? }
+
+pub fn Registration.state_name(self) -> Str { @state.name }
+
+// How it's printed, but as one word.
+pub fn Registration.key(self) -> Text { "{self}".replace(" ", "") }
+
+pub fn Registration.of_key(key: Str) -> Registration? {
+  var cursor = Cursor(key)
+  read_at(edit cursor)
+}
 
 // Some courts put a letter on ordinary registrations too.
 pub fn Registration.without(self, plain_letters: [Text]) -> Registration {

@@ -1,8 +1,8 @@
 // A date, a case number, a registration or a hyphenated word is compared as one word. But it's
 // printed in several parts, and an erratum may take back just some of them.
 import time { Date }
-import ./case_number
-import ./tokens { months }
+import ./registration { Registration }
+import ./tokens { TokenKind, months }
 
 // The keys of a word's parts, in one of the ways to print it.
 type Spelling = List<Text>
@@ -10,21 +10,14 @@ type Spelling = List<Text>
 // One of the ways is the whole word.
 pub type Spellings { key: Text, ways: List<Spelling> }
 
-const case_marks = ascii_set("-.")
-
-// `hyphens` says how many of the word's letters come before each hyphen inside it.
+// `key` is the word's Token.key, and `hyphens` says how many of its letters come before each hyphen
+// inside it.
 pub fn Spellings.of(key: Str, hyphens: [Size]) -> Spellings {
-  ways: List<Spelling> = if Date.parse(key) is some(date) {
-    of_date(date)
-  } else if case_number.parse(key) is not none {
-    [key.split_in(case_marks).map(group => copy group)]
-  } else if key.strip_prefix("OAB/") is some(rest)
-      and rest[2..].cut('-').0.to_int() is some(number) {
-    of_lawyer(rest[..2], number)
-  } else if hyphens.is_empty() {
-    []
-  } else {
-    hyphens.map(at => cut(key, [at])) + [cut(key, hyphens)]
+  ways: List<Spelling> = match TokenKind.of_key(key) {
+    :date(date) => of_date(date)
+    :case(number) => [number.groups()]
+    :lawyer(lawyer) => of_lawyer(lawyer)
+    :word | :mark(_) => of_hyphenated(key, hyphens)
   }
 
   Spellings { key, ways: ways + [cut(key, [])] }
@@ -74,11 +67,16 @@ fn of_date(date: Date) -> List<Spelling> {
 }
 
 // The state may come before the number or after it, and dots may part its thousands.
-fn of_lawyer(state: Str, number: Int) -> List<Spelling> {
-  (label, region): (Spelling, Spelling) = (["oab"], [state.lower_ascii()])
-  groups = number.with_commas().split(',').map(group => copy group)
-  numbers: List<Spelling> = [["{number}"], groups]
+fn of_lawyer(lawyer: Registration) -> List<Spelling> {
+  (label, region): (Spelling, Spelling) = (["oab"], [lawyer.state_name()])
+  groups = lawyer.number.with_commas().split(',').map(group => copy group)
+  numbers: List<Spelling> = [["{lawyer.number}"], groups]
   numbers.flat_map(digits => [label + region + digits, label + digits + region])
+}
+
+fn of_hyphenated(key: Str, hyphens: [Size]) -> List<Spelling> {
+  if hyphens.is_empty() { return [] }
+  hyphens.map(at => cut(key, [at])) + [cut(key, hyphens)]
 }
 
 fn cut(key: Str, places: [Size]) -> Spelling {

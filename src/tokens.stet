@@ -27,15 +27,24 @@ pub fn Token.without(take self, plain_letters: [Text]) -> Token {
   Token { ..self, kind: :lawyer(lawyer.without(plain_letters)) }
 }
 
-// What a token is compared by, however it was written. A mark has no key.
+// What a token is compared by, however it was written. A mark has no key. TokenKind.of_key has to
+// be able to read each one back.
 pub fn Token.key(self) -> Text? {
   match @kind {
     :mark(_) => none
     :word => word_key(@text)
     :case(number) => "{number}"
-    :lawyer(lawyer) => "{lawyer}".replace(" ", "")
+    :lawyer(lawyer) => lawyer.key()
     :date(date) => "{date}"
   }
+}
+
+// The kind of the token that has this key. A Wording keeps only its tokens' keys.
+pub fn TokenKind.of_key(key: Str) -> TokenKind {
+  if lower_case.begins(key) { return :word }  // Most keys do, and only a word's can.
+  if Date.parse(key) is some(date) { return :date(date) }
+  if case_number.parse(key) is some(number) { return :case(number) }
+  if Registration.of_key(key) is some(lawyer) { :lawyer(lawyer) } else { :word }
 }
 
 fn word_key(word: Str) -> Text? {

@@ -10,6 +10,18 @@ test "numbers are recognized inside running text" {
   expect keys("em 5/3/2026, fls. 31/35") == "em 2026-03-05 fls 31 35"
 }
 
+test "a key gives back the kind of its token" (
+  date: Date,
+  number: CaseNumber,
+  lawyer: Registration,
+  text: Text,
+) {
+  ascii = "{date.day}/{date.month}/{Int(date.year).zero_pad(4)} {number} {lawyer} OAB 20260512 {plain.to_ascii(text)}"
+  for token in Tokens(ascii) {
+    if token.key() is some(key) { expect TokenKind.of_key(key) == token.kind }
+  }
+}
+
 test "a date in words needs its whole year" {
   expect keys("5 de maio de 26") == "5 de maio de 26"
   expect keys("5 de maio, 2026 casos") == "5 de maio 2026 casos"
