@@ -155,7 +155,7 @@ fn carried_over(erratum: Notice, own: Bearing, history: History) -> Bearing {
 // The doubt that an erratum raises by taking back some of a ruling's words. There's none if it then
 // gives the ruling in full, and ends where the ruling does.
 fn doubt_from_changes(erratum: Notice, ruling: Ruling) -> Doubt? {
-  if not erratum.struck.any(text => ruling.wording.overlap(text) > no_overlap) { return none }
+  if not erratum.struck.any(text => ruling.wording.overlap(text).exists()) { return none }
   if not erratum.amends_to(ruling.wording) { return :altered }
   if erratum.amends_past(ruling.wording) { :goes_on } else { none }
 }

@@ -7,7 +7,7 @@ import ./docket { Ruling }
 import ./gazette { Notice, voiding_phrase }
 import ./history { Bearing, Doubt, History, Match, is_backed }
 import ./rules { Rules }
-import ./wording { Fit, Wording, leftovers_print_apart, no_overlap }
+import ./wording { Fit, Wording, leftovers_print_apart }
 
 pub fn pair(rulings: [Ruling], notices: [Notice], rules: Rules) -> List<History> {
   // Each ruling has one history, in the order of the list.

@@ -5,10 +5,10 @@ import ./registration { Registration }
 import ./tokens { TokenKind, months }
 
 // The keys of a word's parts, in one of the ways to print it.
-type Spelling = List<Text>
+pub type Spelling = List<Text>
 
 // One of the ways is the whole word.
-pub type Spellings { key: Text, ways: List<Spelling> }
+pub type Spellings { pub readonly key: Text, pub readonly ways: List<Spelling> }
 
 // `key` is the word's Token.key, and `hyphens` says how many of its letters come before each hyphen
 // inside it.
@@ -23,41 +23,9 @@ pub fn Spellings.of(key: Str, hyphens: [Size]) -> Spellings {
   Spellings { key, ways: ways + [cut(key, [])] }
 }
 
-fn Spellings.first_parts(self) -> List<Text> { @ways.map(parts => parts[0]) }
+pub fn Spellings.first_parts(self) -> List<Text> { @ways.map(parts => parts[0]) }
 
-fn Spellings.last_parts(self) -> List<Text> { @ways.map(parts => parts[parts.size - 1]) }
-
-// How strongly what's struck seems to overlap a ruling, or 0 if it doesn't. Only one of them is cut
-// into parts at a time, so two dates don't overlap by sharing their year.
-pub fn overlap(ruling: [Spellings], struck: [Spellings]) -> Int {
-  if ruling.is_empty() or struck.is_empty() { return 0 }
-  if struck is [only] and ruling.any(word => word.ways.any(parts => parts.has(only.key))) {
-    return 1
-  }
-
-  meets = ruling[ruling.size - 1].last_parts().has(struck[0].key)
-    or ruling[0].first_parts().has(struck[struck.size - 1].key)
-  max(pairs_found(struck, ruling), pairs_found(ruling, struck)) + Int(meets)
-}
-
-// How many different pairs of these words are next to each other in some spelling of the text.
-fn pairs_found(words: [Spellings], text: [Spellings]) -> Int {
-  var wanted = Set<(Text, Text)>()
-  for at in 1..words.size { wanted.add((words[at - 1].key, words[at].key)) }
-  count = wanted.size
-  for at, word in text {
-    for parts in word.ways {
-      for next in 1..parts.size { _ = wanted.swap_remove((parts[next - 1], parts[next])) }
-    }
-
-    following = text.get(at + 1) else break
-    for last in word.last_parts() {
-      for first in following.first_parts() { _ = wanted.swap_remove((last, first)) }
-    }
-  }
-
-  count - wanted.size
-}
+pub fn Spellings.last_parts(self) -> List<Text> { @ways.map(parts => parts[parts.size - 1]) }
 
 fn of_date(date: Date) -> List<Spelling> {
   (day, month) = (Int(date.day), Int(date.month))

@@ -1,4 +1,6 @@
 // Measures how much of a ruling's text a notice prints.
+part overlap
+
 import ./joint { Joint, between_words, inside_word }
 import ./plain
 import ./sentence { Ending }
@@ -116,39 +118,6 @@ spec fn Wording.has_at(self, phrase: Wording, at: Int) -> Bool {
     and not @joints[at].denies()
     and @joints[at + phrase.letters.size].parts_words()
     and every inner in 1..phrase.letters.size { @joints[at + inner].reads_as(phrase.joints[inner]) }
-}
-
-// How strongly a ruling and what an erratum takes back seem to be overlapping stretches of one
-// notice. The second number breaks ties, by counting only whole words that are denied alike.
-pub type Overlap = (Int, Int)
-
-pub const no_overlap: Overlap = (0, 0)
-
-// What's taken back may begin or end anywhere, even inside a date or after a "não".
-pub fn Wording.overlap(self, struck: Wording) -> Overlap {
-  in_words = @overlap_in_words(struck)
-  (max(in_words, spellings.overlap(@spellings(), struck.spellings())), in_words)
-}
-
-// A lone word in common counts only where one text could end as the other begins.
-fn Wording.overlap_in_words(self, other: Wording) -> Int {
-  if @has(other) or other.has(self) { return min(@word_count(), other.word_count()) + 1 }
-  divided = other.divided_like(self)
-  (mine, theirs) = (@words(), divided.words())
-  @fit_in(other).found + Int(mine.last() == theirs.first() or theirs.last() == mine.first())
-}
-
-fn Wording.spellings(self) -> List<Spellings> {
-  var all = List<Spellings>(), start = 0
-  for Word { letters, .. } in @words() {
-    hyphens = List
-      .filled_by(letters.size, at => Size(at))
-      .filter(at => at > 0 and @joints[start + at].is_hyphen())
-    all.push(Spellings.of(letters.utf8_lossy(), hyphens))
-    start += letters.size
-  }
-
-  all
 }
 
 // Whether a word-for-word copy of the ruling begins here, which is among the first `limit` words.
