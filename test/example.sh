@@ -4,6 +4,9 @@ set -e
 example=$(dirname "$0")/../example
 cp "$example"/rules.json "$example"/rulings.csv "$example"/gazette/*.txt .
 
+# README.md has to show the report that's checked below.
+sed -n '/^```text$/,/^```$/p' "$example/../README.md" | grep -v '^```' | diff "$example/report.txt" -
+
 check() {
   code=0
   "$PROGRAM" --rules rules.json rulings.csv 2026-*.txt > report || code=$?
