@@ -12,7 +12,7 @@ pub fn begins_after_marks(text: Str) -> Bool {
   text.get(text.bytes.skip(0, marks)) is some('a'..='z')
 }
 
-test "only a first mark tells the two tests apart" {
+test "a text that begins with a mark is in lower case only if marks are looked past" {
   (text, is_first, is_after_marks) = each(
     ("\n errata", true, true),
     ("(*) errata", false, true),
